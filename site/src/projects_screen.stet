@@ -1,0 +1,35 @@
+// The staff's list of projects.
+import locale
+import extra/data_table { DataTable, column }
+import ../../src/projects
+import ./layout { Shell }
+import ./wording { cash, counted }
+
+view ProjectsScreen() at "/projects" in Shell {
+  live rows = await Server.projects.list()
+  live columns = [
+    column("title", "Project", cell_class: "wrap"),
+    column("work.place", "Place", filter: true),
+    column("work.purpose", "Purpose", filter: true),
+    column("finished", "Finished"),
+    column("work.results", "Results"),
+    column("work.cost", "Cost"),
+  ]
+  live table = data_table.table(@rows, row => row.id, @columns, default_sort: "-finished")
+
+  <title>"Projects"</title>
+  <header>
+    <hgroup><h1>"Projects"</h1> <p>"What the charity has spent, and what came of it."</p></hgroup>
+  </header>
+  <DataTable table={@table} label="Projects" empty="No projects yet.">
+    view cell(row, field) {
+      match field {
+        "title" => <span class="title">{row.title}</span>
+        "finished" => "{locale.date(row.finished)}"
+        "work.results" => "{counted(row.work.results, row.work)}"
+        "work.cost" => "{cash(row.work.cost)}"
+        else => "{@table.cell_text(row, field)}"
+      }
+    }
+  </DataTable>
+}

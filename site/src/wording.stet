@@ -1,0 +1,14 @@
+// How figures are put into words.
+import locale
+import ../../share/money { Money, currency }
+import ../../src/records { Work }
+
+// Cents are only shown if there are any.
+pub fn cash(amount: Money) -> Text {
+  locale.money(amount, currency, decimals: if amount.units % 100 == 0 { 0 } else { 2 })
+}
+
+// Such as "1 well" or "1,200 meals".
+pub fn counted(count: Int, work: Work) -> Text {
+  "{count.with_commas()} {if count == 1 { work.singular } else { work.plural }}"
+}

@@ -1,0 +1,31 @@
+// What staff enter. A form shows the message that follows each `where`.
+import time
+import ../share/money { Amount }
+
+pub type Name = Text
+  where not it.is_blank() and it.char_count() <= 100, "Enter a name of up to 100 characters."
+
+// A place, a purpose, or what a project's results are called.
+pub type Label = Text
+  where not it.is_blank() and it.char_count() <= 60, "Enter up to 60 characters."
+
+pub type Prose = Text where it.char_count() <= 2_000, "Keep this to 2,000 characters."
+
+// A year such as 0027 is a slip, which would send its gift or project to the front of the line.
+pub type Day = time.Date where it.year >= 1900, "Enter a date with a four-digit year."
+
+pub type ResultCount = Int where 1 <= it <= 10_000_000, "Enter a whole number from 1 to 10,000,000."
+
+// The facts about a project that matching and dividing go by.
+pub data Work {
+  place: Label,
+  purpose: Label,
+  cost: Amount,
+  results: ResultCount,
+  singular: Label,  // such as "well"
+  plural: Label,    // such as "wells"
+}
+
+pub data ProjectDetails { title: Name, story: Prose = "", finished: Day, work: Work }
+
+pub data Project { details: ProjectDetails }
