@@ -23,3 +23,9 @@
 .sign-in-again > .row { order: -1 }
 .sign-in-again::backdrop { background: var(--background) }
 fieldset[name=code] { display: contents }
+
+/* Forms */
+.form-dialog { width: 36rem }
+.form-dialog > h2 { margin-block-end: 1rem }
+.fields { display: grid; grid-template-columns: repeat(auto-fit, minmax(min(13rem, 100%), 1fr)); gap: 1rem }
+.prose { max-width: 44rem; white-space: pre-line; overflow-wrap: anywhere }

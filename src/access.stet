@@ -3,3 +3,7 @@
 part of state
 
 pub fn State.all_projects(self, _: Staff) -> Map<Text, Project> { @projects.all().to_map() }
+
+pub fn State.project(self, _: Staff, id: Str) -> Project {
+  @projects.get(id) else fail calls.not_found("There's no such project. It may have been deleted.")
+}

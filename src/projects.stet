@@ -1,4 +1,5 @@
 // The projects that staff enter.
+import calls { Edit, Seen }
 import fields
 import time
 import server/backend { Staff, Tx }
@@ -18,10 +19,36 @@ export query list(staff: Staff, db: State) -> List<ProjectRow> {
   db.all_projects(staff).map((id, project) => row_for(id, project))
 }
 
+pub data SavedProject { id: Text, details: ProjectDetails }
+
+export query one(staff: Staff, db: State, id: Text) -> SavedProject {
+  SavedProject { id, details: db.project(staff, id).details }
+}
+
 export mutation add(_: Staff, edit db: State, edit tx: Tx, details: ProjectDetails) -> Text {
   id = tx.new_id()
   db.add_project(id, checked(details, tx.now))
   id
+}
+
+export mutation update(
+  staff: Staff,
+  edit db: State,
+  edit tx: Tx,
+  id: Text,
+  change: Edit<ProjectDetails>,
+) -> ProjectDetails {
+  saved = db.project(staff, id)
+  details = checked(change.over(saved.details), tx.now)
+  db.put_project(id, Project { details })
+  details
+}
+
+export mutation delete(staff: Staff, edit db: State, seen: Seen<SavedProject>) {
+  id = seen.value.id
+  saved = db.project(staff, id)
+  seen.check_unchanged(SavedProject { id, details: saved.details })
+  db.remove_project(id)
 }
 
 fn checked(details: ProjectDetails, now: Moment) -> ProjectDetails {

@@ -2,7 +2,9 @@ import test_tabs { css }
 import server/scenarios
 import ./account { joined, signed_in }
 import ./main { play }
+import ./people { invited }
 import ./samples { day, desks, wells }
+import ./labels
 
 with scenarios
 
@@ -37,5 +39,57 @@ test "a donor can't see or add projects" {
     ann = joined("ann")
     expect ann.send(Server.projects.list()) fails e and e.kind is :forbidden
     expect ann.send(Server.projects.add(wells())) fails e and e.kind is :forbidden
+  })
+}
+
+test "staff add a project, correct it and delete it" with test_tabs {
+  play(() => {
+    tab = invited("sam", :staff).0.open_tab("/projects")
+    tab.click("Add a project")
+    tab.type("Title", "Turkana wells")
+    tab.type("Place", " Kenya ")
+    tab.type("Purpose", "Water")
+    tab.type("Cost", "0")
+    tab.type("Number of results", "4")
+    tab.type("One is called", "well")
+    tab.type("Several are called", "wells")
+    tab.click("Save")
+    expect tab.is_visible("Enter an amount from 0.01 to 1,000,000,000.")
+    tab.type("Cost", "12000.50")
+    tab.click("Save")
+    expect tab.texts(css("h1")) == ["Turkana wells"] and tab.is_visible("$12,000.50")
+
+    tab.click("Edit")
+    expect tab.value("Place") == "Kenya" and tab.value("Finished on") == "2027-03-01"
+    tab.type("Number of results", "1")
+    tab.click("Save")
+    expect tab.is_visible("1 well")
+
+    tab.click("Delete")
+    tab.click("Delete the project")
+    expect tab.address() == "/projects" and tab.is_visible("No projects yet.")
+  })
+}
+
+test "a project that someone else has changed isn't overwritten or deleted unseen" {
+  play(() => {
+    (director, (sam, _)) = (signed_in("admin"), invited("sam", :staff))
+    id = sam.send(Server.projects.add(wells()))
+    _ = director.send(Server.projects.update(id, Edit.of(wells(), desks())))
+    renamed = ProjectDetails { ..wells(), title: "Lodwar wells" }
+    expect sam.send(Server.projects.update(id, Edit.of(wells(), renamed))) fails e
+      and e.code == "changed_elsewhere"
+    expect sam.send(Server.projects.delete(Seen.of(SavedProject { id, details: wells() }))) fails e
+      and e.code == "changed_elsewhere"
+  })
+}
+
+test "each place and purpose is suggested once, however it was capitalized" {
+  play(() => {
+    director = signed_in("admin")
+    shouted = ProjectDetails { ..wells(), work: Work { ..wells().work, place: "KENYA" } }
+    for details in [desks(), wells(), shouted] { _ = director.send(Server.projects.add(details)) }
+    in_use = director.send(Server.labels.in_use())
+    expect in_use.places == ["Kenya", "Nepal"] and in_use.purposes == ["Schools", "Water"]
   })
 }

@@ -4,6 +4,7 @@ import server/http
 import ./account
 import ./account_mail
 import ./projects
+import ./labels
 import ./people
 import ./reset
 import ./state { database }
@@ -18,8 +19,9 @@ pub fn config() -> http.Config {
 // A file's add_routes serves its queries and mutations.
 pub fn add(edit router: backend.Router) {
   account.add_routes(edit router)
-  projects.add_routes(edit router)
+  labels.add_routes(edit router)
   people.add_routes(edit router)
+  projects.add_routes(edit router)
   reset.add_routes(edit router)
   backend.add_sign_out(edit router, database)
   router.background(() => account_mail.send_codes(database))

@@ -3,6 +3,7 @@
 part access
 part rules
 
+import calls
 import server/backend { Staff }
 import server/members
 import server/saved_state
@@ -31,3 +32,6 @@ pub const store_options: saved_state.Options = saved_state.Options {
 pub fn State.add_project(edit self, id: Str, take details: ProjectDetails) {
   @projects.insert(id, Project { details })
 }
+
+pub fn State.put_project(edit self, id: Str, take project: Project) { @projects.put(id, project) }
+pub fn State.remove_project(edit self, id: Str) { @projects.remove(id) }

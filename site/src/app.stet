@@ -6,6 +6,7 @@ import ../../src/account
 import ./layout { Brand, Layout, Shell }
 import ./account_screen
 import ./people_screen
+import ./project_screen
 import ./projects_screen
 import ./reset_screens
 import ./sign_in { Welcome }

@@ -1,8 +1,10 @@
 // The staff's list of projects.
+import icons { Icon }
 import locale
 import extra/data_table { DataTable, column }
 import ../../src/projects
 import ./layout { Shell }
+import ./project_forms { NewProjectDialog }
 import ./wording { cash, counted }
 
 view ProjectsScreen() at "/projects" in Shell {
@@ -16,15 +18,20 @@ view ProjectsScreen() at "/projects" in Shell {
     column("work.cost", "Cost"),
   ]
   live table = data_table.table(@rows, row => row.id, @columns, default_sort: "-finished")
+  var is_adding = false
 
   <title>"Projects"</title>
   <header>
     <hgroup><h1>"Projects"</h1> <p>"What the charity has spent, and what came of it."</p></hgroup>
+    <button class="primary" on.click={@is_adding = true}>
+      <Icon name={icons.plus}/>"Add a project"
+    </button>
   </header>
+  if @is_adding { <NewProjectDialog on.close={@is_adding = false}/> }
   <DataTable table={@table} label="Projects" empty="No projects yet.">
     view cell(row, field) {
       match field {
-        "title" => <span class="title">{row.title}</span>
+        "title" => <a class="title row-link" href="/projects/{row.id}">{row.title}</a>
         "finished" => "{locale.date(row.finished)}"
         "work.results" => "{counted(row.work.results, row.work)}"
         "work.cost" => "{cash(row.work.cost)}"
