@@ -7,3 +7,23 @@ pub fn State.all_projects(self, _: Staff) -> Map<Text, Project> { @projects.all(
 pub fn State.project(self, _: Staff, id: Str) -> Project {
   @projects.get(id) else fail calls.not_found("There's no such project. It may have been deleted.")
 }
+
+pub fn State.all_donors(self, staff: Staff) -> Map<Text, DonorDetails> {
+  var donors = Map<Text, DonorDetails>()
+  for row in @donors.all() {
+    donors[row.key()] = open_for_staff(staff, row.value()).details
+  }
+
+  donors
+}
+
+pub fn State.donor(self, staff: Staff, id: Str) -> DonorDetails {
+  stored =
+    @donors.get(id) else fail calls.not_found("There's no such donor. They may have been deleted.")
+  open_for_staff(staff, stored).details
+}
+
+// Staff may look inside any donor's rows.
+pub fn open_for_staff<T: Copy + Owned>(_: Staff, stored: Private<T>) -> T {
+  stored.read(private_rows.read_as(stored.owner)) else panic("that's the row's owner")
+}

@@ -1,4 +1,5 @@
 // What staff enter. A form shows the message that follows each `where`.
+import email { Email }
 import time
 import ../share/money { Amount }
 
@@ -29,3 +30,9 @@ pub data Work {
 pub data ProjectDetails { title: Name, story: Prose = "", finished: Day, work: Work }
 
 pub data Project { details: ProjectDetails }
+
+// Whoever shows that `email` is theirs can read this donor's reports. Without one, staff can still
+// print them.
+pub data DonorDetails { name: Name, email: Email? = none }
+
+pub data Donor { details: DonorDetails }

@@ -4,6 +4,7 @@ import server/http
 import ./account
 import ./account_mail
 import ./projects
+import ./donors
 import ./labels
 import ./people
 import ./reset
@@ -19,6 +20,7 @@ pub fn config() -> http.Config {
 // A file's add_routes serves its queries and mutations.
 pub fn add(edit router: backend.Router) {
   account.add_routes(edit router)
+  donors.add_routes(edit router)
   labels.add_routes(edit router)
   people.add_routes(edit router)
   projects.add_routes(edit router)

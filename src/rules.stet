@@ -8,13 +8,14 @@ pub State is saved_state.Stored {
   staff_role = Role.staff.rank()
 
   fn rules(before: State, after: State, edit tx: saved_state.Tx) {
-    State { names, projects } = after
+    State { names, projects, donors } = after
     is_staff = tx.role >= Role.staff.rank()
 
     only_own_name = names.all_changes(before.names, (id, _, _) => id == tx.user_id)
     tx.guard_rule("only staff can set someone else's name", only_own_name or is_staff)
 
     no_entries = projects.all_changes(before.projects, (_, _, _) => false)
+      and donors.all_changes(before.donors, (_, _, _) => false)
     kept_entries = tx.keeps_rule("only staff make entries", is_staff or no_entries)
     proved require kept_entries
   }

@@ -1,10 +1,11 @@
 // These tests break each rule on purpose. The mutations never do, so nothing else would notice if a
 // rule were weakened or removed.
-import ./samples { wells }
+import ./samples { donor, wells }
 
 fn sample_state() -> State {
   var sample = State {}
   sample.add_project("wells", wells())
+  sample.put_donor("ann", donor("Ann Abara"))
   sample
 }
 
@@ -29,4 +30,5 @@ test "only staff make entries" {
   expect broken_by(:staff, db => db.add_project("more", wells())) is none
   expect broken_by(:donor, db => db.add_project("more", wells())) == rule
   expect broken_by(:donor, db => db.projects.remove("wells")) == rule
+  expect broken_by(:donor, db => db.remove_donor("ann")) == rule
 }

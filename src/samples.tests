@@ -1,6 +1,7 @@
 // The entries that the tests share.
+import email { Email }
 import time
-import ./records { Day, ProjectDetails, Work }
+import ./records { Day, DonorDetails, Name, ProjectDetails, Work }
 
 pub fn day(text: Str) -> Day { time.Date.parse(text) else panic("that isn't a date") }
 
@@ -34,4 +35,9 @@ pub fn desks() -> ProjectDetails {
       plural: "desks",
     },
   }
+}
+
+// Ann Abara's address is ann@example.com, which is the one that `joined("ann")` signs in with.
+pub fn donor(name: Name) -> DonorDetails {
+  DonorDetails { name, email: Email.read("{name.cut(' ').0}@example.com") }
 }

@@ -6,17 +6,30 @@ part rules
 import calls
 import server/backend { Staff }
 import server/members
+import server/private_rows { Private }
 import server/saved_state
 import server/store
-import ./records { Name, Project, ProjectDetails }
+import ./records { Donor, DonorDetails, Name, Project, ProjectDetails }
 import ./roles { Role }
 
 pub type State {
   pub names: store.Table<Text, Name> = store.Table(),    // by account id
   projects: store.Table<Text, Project> = store.Table(),  // by id
+
+  // By donor id, which is also each row's owner.
+  donors: store.Table<Text, Private<Donor>, store.InMemory, DonorIndexes> = store.Table(),
 }
 
 pub State is store.Tables
+
+pub data DonorIndexes { email: store.Index<Text> }
+
+pub DonorIndexes is store.Indexes<Text, Private<Donor>> {
+  fn add_keys(edit self, _id: Text, stored: Private<Donor>) {
+    address = stored.read_for_index(@email).details.email.map(email => "{email}")
+    if address is some(key) { @email.add_unique(key) }
+  }
+}
 
 pub const database = saved_state.Database<State>.new()
 
@@ -35,3 +48,17 @@ pub fn State.add_project(edit self, id: Str, take details: ProjectDetails) {
 
 pub fn State.put_project(edit self, id: Str, take project: Project) { @projects.put(id, project) }
 pub fn State.remove_project(edit self, id: Str) { @projects.remove(id) }
+
+pub fn State.put_donor(edit self, id: Str, take details: DonorDetails) {
+  if details.email is some(email) and @donor_id_for("{email}") is some(other) and other != id {
+    fail calls.invalid("Another donor already has that address.", field: "email")
+  }
+
+  @donors.put(id, Private(id, Donor { details }))
+}
+
+pub fn State.remove_donor(edit self, id: Str) { @donors.remove(id) }
+
+fn State.donor_id_for(self, address: Str) -> Text? {
+  @donors.find(it => it.email, address).map(found => found.0)
+}

@@ -5,6 +5,8 @@ import site
 import ../../src/account
 import ./layout { Brand, Layout, Shell }
 import ./account_screen
+import ./donor_screen
+import ./donors_screen
 import ./people_screen
 import ./project_screen
 import ./projects_screen

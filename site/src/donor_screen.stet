@@ -1,0 +1,50 @@
+// One donor, for staff.
+import calls
+import router
+import widgets/dialog
+import ../../src/donors { SavedDonor }
+import ./donor_forms { EditDonorDialog }
+import ./layout { Shell }
+
+view DonorScreen(id: Text) at "/donors/{id}" in Shell {
+  live donor = await Server.donors.one(id)
+
+  <title>{@donor.details.name}</title>
+  <header>
+    <hgroup>
+      <h1>{@donor.details.name}</h1>
+      <p>
+        if @donor.details.email is some(email) {
+          "{email}"
+        } else {
+          "No email address, so their reports have to be printed."
+        }
+      </p>
+    </hgroup>
+    <DonorButtons donor={@donor}/>
+  </header>
+}
+
+view DonorButtons(donor: SavedDonor) {
+  live decision = calls.deciding_on(donor)
+  var is_editing = false
+
+  <div class="row">
+    <button on.click={@is_editing = true}>"Edit"</button>
+    <button
+      class="ghost"
+      on.click={
+        question = "Delete {donor.details.name}?"
+        if await dialog.confirm(question, accept: "Delete the donor", is_destructive: true) {
+          await Server.donors.delete(@decision.seen)
+          router.replace("/donors")
+        }
+      }
+    >
+      "Delete"
+    </button>
+  </div>
+  if @is_editing {
+    <EditDonorDialog donor={donor} on.close={@is_editing = false}/>
+  }
+}

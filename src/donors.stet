@@ -1,0 +1,44 @@
+// The donors that staff enter. A donor needs no account until they want to read a report.
+import calls { Edit, Seen }
+import fields
+import server/backend { Staff, Tx }
+import ./records { DonorDetails }
+import ./state { State }
+
+pub data DonorRow { key id: Text, name: Text, email: Text }
+pub DonorRow is fields.Fields
+
+export query list(staff: Staff, db: State) -> List<DonorRow> {
+  db.all_donors(staff).map((id, donor) => DonorRow { id, name: donor.name, email: address(donor) })
+}
+
+fn address(donor: DonorDetails) -> Text { donor.email.map(email => "{email}") else "" }
+
+pub data SavedDonor { id: Text, details: DonorDetails }
+
+export query one(staff: Staff, db: State, id: Text) -> SavedDonor {
+  SavedDonor { id, details: db.donor(staff, id) }
+}
+
+export mutation add(_: Staff, edit db: State, edit tx: Tx, donor: DonorDetails) -> Text {
+  id = tx.new_id()
+  db.put_donor(id, donor)
+  id
+}
+
+export mutation update(
+  staff: Staff,
+  edit db: State,
+  id: Text,
+  change: Edit<DonorDetails>,
+) -> DonorDetails {
+  donor = change.over(db.donor(staff, id))
+  db.put_donor(id, donor)
+  donor
+}
+
+export mutation delete(staff: Staff, edit db: State, seen: Seen<SavedDonor>) {
+  id = seen.value.id
+  seen.check_unchanged(SavedDonor { id, details: db.donor(staff, id) })
+  db.remove_donor(id)
+}

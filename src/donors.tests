@@ -1,0 +1,43 @@
+import test_tabs { css }
+import server/scenarios
+import ./account { signed_in }
+import ./main { play }
+import ./samples { donor }
+
+with scenarios
+
+test "staff add a donor, correct them and delete them" with test_tabs {
+  play(() => {
+    tab = signed_in("admin").open_tab("/donors")
+    tab.click("Add a donor")
+    tab.type("Name", "Ann Abara")
+    tab.click("Save")
+    expect tab.texts(css("h1")) == ["Ann Abara"]
+    expect tab.has_text(css("hgroup"), "No email address")
+
+    tab.click("Edit")
+    tab.type("Email (optional)", "Ann@Example.com")
+    tab.click("Save")
+    tab.click("Donors")
+    expect tab.has_text(css("tbody"), "ann@example.com")
+
+    tab.click("Ann Abara")
+    tab.click("Delete")
+    tab.click("Delete the donor")
+    expect tab.is_visible("No donors yet.")
+  })
+}
+
+test "two donors can't share an address, however it's capitalized" {
+  play(() => {
+    director = signed_in("admin")
+    refusal = "Another donor already has that address."
+    ann = director.send(Server.donors.add(donor("Ann Abara")))
+    expect director.send(Server.donors.add(donor("ANN Archer"))) fails e and e.message == refusal
+
+    bo = director.send(Server.donors.add(donor("Bo Berg")))
+    taking_hers = Edit.of(donor("Bo Berg"), donor("Ann Berg"))
+    expect director.send(Server.donors.update(bo, taking_hers)) fails e and e.message == refusal
+    _ = director.send(Server.donors.update(ann, Edit.of(donor("Ann Abara"), donor("Ann Berg"))))
+  })
+}
