@@ -8,6 +8,12 @@ pub fn State.project(self, _: Staff, id: Str) -> Project {
   @projects.get(id) else fail calls.not_found("There's no such project. It may have been deleted.")
 }
 
+pub fn State.all_gifts(self, _: Staff) -> Map<Text, Gift> { @gifts.all().to_map() }
+
+pub fn State.gift(self, _: Staff, id: Str) -> Gift {
+  @gifts.get(id) else fail calls.not_found("There's no such gift. It may have been deleted.")
+}
+
 pub fn State.all_donors(self, staff: Staff) -> Map<Text, DonorDetails> {
   var donors = Map<Text, DonorDetails>()
   for row in @donors.all() {

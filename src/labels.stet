@@ -2,20 +2,21 @@
 // spells them the same way.
 import unicode
 import server/backend { Staff }
+import ./records { Label }
 import ./state { State }
 
 pub data Labels { places: List<Text>, purposes: List<Text> }
 
 export query in_use(staff: Staff, db: State) -> Labels {
   works = db.all_projects(staff).map((_, project) => project.details.work)
-  Labels {
-    places: without_repeats(works.map(work => Text(work.place))),
-    purposes: without_repeats(works.map(work => Text(work.purpose))),
-  }
+  wishes = db.all_gifts(staff).map((_, gift) => gift.details.restriction)
+  places = works.map(work => work.place) + wishes.filter_map(wish => wish.place)
+  purposes = works.map(work => work.purpose) + wishes.filter_map(wish => wish.purpose)
+  Labels { places: without_repeats(places), purposes: without_repeats(purposes) }
 }
 
 // Keeps the first spelling of each, in alphabetical order.
-fn without_repeats(labels: [Text]) -> List<Text> {
+fn without_repeats(labels: [Label]) -> List<Text> {
   var spellings = Map<Text, Text>()
   for label in labels { _ = spellings.get_or_insert(unicode.name_key(label), label) }
   spellings.values().sorted_by(label => unicode.name_key(label))

@@ -36,3 +36,10 @@ pub data Project { details: ProjectDetails }
 pub data DonorDetails { name: Name, email: Email? = none }
 
 pub data Donor { details: DonorDetails }
+
+// A gift may pay for work in any place, or for any purpose, unless it names one.
+pub data Restriction { place: Label? = none, purpose: Label? = none }
+
+pub data GiftDetails { amount: Amount, received: Day, restriction: Restriction = Restriction {} }
+
+pub data Gift { donor_id: Text, details: GiftDetails }

@@ -5,6 +5,7 @@ import ./account
 import ./account_mail
 import ./projects
 import ./donors
+import ./gifts
 import ./labels
 import ./people
 import ./reset
@@ -21,6 +22,7 @@ pub fn config() -> http.Config {
 pub fn add(edit router: backend.Router) {
   account.add_routes(edit router)
   donors.add_routes(edit router)
+  gifts.add_routes(edit router)
   labels.add_routes(edit router)
   people.add_routes(edit router)
   projects.add_routes(edit router)

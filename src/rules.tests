@@ -1,11 +1,12 @@
 // These tests break each rule on purpose. The mutations never do, so nothing else would notice if a
 // rule were weakened or removed.
-import ./samples { donor, wells }
+import ./samples { donor, gift, wells }
 
 fn sample_state() -> State {
   var sample = State {}
   sample.add_project("wells", wells())
   sample.put_donor("ann", donor("Ann Abara"))
+  sample.add_gift("first", "ann", gift(10_000, "2026-01-10"))
   sample
 }
 
@@ -30,5 +31,13 @@ test "only staff make entries" {
   expect broken_by(:staff, db => db.add_project("more", wells())) is none
   expect broken_by(:donor, db => db.add_project("more", wells())) == rule
   expect broken_by(:donor, db => db.projects.remove("wells")) == rule
-  expect broken_by(:donor, db => db.remove_donor("ann")) == rule
+  expect broken_by(:donor, db => db.put_donor("bo", donor("Bo Berg"))) == rule
+  expect broken_by(:donor, db => db.gifts.remove("first")) == rule
+}
+
+test "every gift has a donor" {
+  rule = "every gift has a donor"
+  orphan = Gift { donor_id: "nobody", details: gift(5, "2026-01-10") }
+  expect broken_by(:staff, db => db.gifts.put("second", orphan)) == rule
+  expect broken_by(:staff, db => db.donors.remove("ann")) == rule
 }

@@ -1,7 +1,8 @@
 // The entries that the tests share.
 import email { Email }
 import time
-import ./records { Day, DonorDetails, Name, ProjectDetails, Work }
+import ../share/money { Amount }
+import ./records { Day, GiftDetails, Label, Restriction, DonorDetails, Name, ProjectDetails, Work }
 
 pub fn day(text: Str) -> Day { time.Date.parse(text) else panic("that isn't a date") }
 
@@ -40,4 +41,13 @@ pub fn desks() -> ProjectDetails {
 // Ann Abara's address is ann@example.com, which is the one that `joined("ann")` signs in with.
 pub fn donor(name: Name) -> DonorDetails {
   DonorDetails { name, email: Email.read("{name.cut(' ').0}@example.com") }
+}
+
+pub fn gift(
+  amount: Amount,
+  received: Str,
+  place: Label? = none,
+  purpose: Label? = none,
+) -> GiftDetails {
+  GiftDetails { amount, received: day(received), restriction: Restriction { place, purpose } }
 }

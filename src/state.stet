@@ -9,18 +9,25 @@ import server/members
 import server/private_rows { Private }
 import server/saved_state
 import server/store
-import ./records { Donor, DonorDetails, Name, Project, ProjectDetails }
+import ./records { Donor, DonorDetails, Gift, GiftDetails, Name, Project, ProjectDetails }
 import ./roles { Role }
 
 pub type State {
-  pub names: store.Table<Text, Name> = store.Table(),    // by account id
-  projects: store.Table<Text, Project> = store.Table(),  // by id
+  pub names: store.Table<Text, Name> = store.Table(),                           // by account id
+  projects: store.Table<Text, Project> = store.Table(),                         // by id
+  gifts: store.Table<Text, Gift, store.InMemory, GiftIndexes> = store.Table(),  // by id
 
   // By donor id, which is also each row's owner.
   donors: store.Table<Text, Private<Donor>, store.InMemory, DonorIndexes> = store.Table(),
 }
 
 pub State is store.Tables
+
+pub data GiftIndexes { donor: store.Index<Text> }
+
+pub GiftIndexes is store.Indexes<Text, Gift> {
+  fn add_keys(edit self, _id: Text, gift: Gift) { @donor.add(gift.donor_id) }
+}
 
 pub data DonorIndexes { email: store.Index<Text> }
 
@@ -57,8 +64,25 @@ pub fn State.put_donor(edit self, id: Str, take details: DonorDetails) {
   @donors.put(id, Private(id, Donor { details }))
 }
 
-pub fn State.remove_donor(edit self, id: Str) { @donors.remove(id) }
+pub fn State.remove_donor(edit self, id: Str) {
+  if @gifts.count_by(it => it.donor, id) > 0 {
+    fail calls.invalid("A donor who has gifts can't be deleted.")
+  }
+
+  @donors.remove(id)
+}
 
 fn State.donor_id_for(self, address: Str) -> Text? {
   @donors.find(it => it.email, address).map(found => found.0)
 }
+
+pub fn State.add_gift(edit self, id: Str, donor_id: Str, take details: GiftDetails) {
+  if not @donors.has(donor_id) {
+    fail calls.invalid("That donor has been deleted. Choose another.", field: "donor_id")
+  }
+
+  @gifts.insert(id, Gift { donor_id, details })
+}
+
+pub fn State.put_gift(edit self, id: Str, take gift: Gift) { @gifts.put(id, gift) }
+pub fn State.remove_gift(edit self, id: Str) { @gifts.remove(id) }

@@ -1,0 +1,94 @@
+// The gifts that staff record.
+import calls { Edit, Seen }
+import fields
+import text_search
+import extra/data_table { Query, ServerPage }
+import extra/text_order
+import server/backend { Staff, Tx }
+import ./entering { check_has_begun, trimmed }
+import ./records { Gift, GiftDetails, Restriction }
+import ./state { State }
+
+pub data SavedGift { id: Text, details: GiftDetails }
+pub SavedGift is fields.Fields
+
+pub data GiftRow { gift: SavedGift, donor_id: Text, donor_name: Text }
+pub GiftRow is fields.Fields
+
+// Gives a page of one donor's gifts, or of everyone's.
+export query list(staff: Staff, db: State, donor_id: Text?, query: Query) -> ServerPage<GiftRow> {
+  donors = db.all_donors(staff)
+  words = query.search_words()
+  var rows = List<GiftRow>()
+  for id, gift in db.all_gifts(staff) {
+    if donor_id is some(wanted) and gift.donor_id != wanted { continue }
+    row = GiftRow {
+      gift: SavedGift { id, details: gift.details },
+      donor_id: gift.donor_id,
+      donor_name: donors.get(gift.donor_id)?.name else panic("every gift has a donor"),
+    }
+
+    if words.all(word => has_word(row, word)) { rows.push(row) }
+  }
+
+  sort(edit rows, query.order("-received"))
+  query.page_of(rows)
+}
+
+fn has_word(row: GiftRow, word: Str) -> Bool {
+  Restriction { place, purpose } = row.gift.details.restriction
+  text_search.contains("{row.donor_name} {place else ""} {purpose else ""}", word)
+}
+
+fn sort(edit rows: List<GiftRow>, order: data_table.Sort) {
+  match order.field {
+    "donor" => text_order.sort_by(edit rows, row => row.donor_name)
+    "amount" => rows.sort_by(row => row.gift.details.amount)
+    else => rows.sort_by(row => row.gift.details.received)
+  }
+
+  if order.is_descending { rows.reverse() }
+}
+
+export mutation add(
+  _: Staff,
+  edit db: State,
+  edit tx: Tx,
+  donor_id: Text,
+  details: GiftDetails,
+) -> Text {
+  id = tx.new_id()
+  db.add_gift(id, donor_id, checked(details, tx.now))
+  id
+}
+
+export mutation update(
+  staff: Staff,
+  edit db: State,
+  edit tx: Tx,
+  id: Text,
+  change: Edit<GiftDetails>,
+) -> GiftDetails {
+  saved = db.gift(staff, id)
+  details = checked(change.over(saved.details), tx.now)
+  db.put_gift(id, Gift { ..saved, details })
+  details
+}
+
+export mutation delete(staff: Staff, edit db: State, seen: Seen<SavedGift>) {
+  id = seen.value.id
+  seen.check_unchanged(SavedGift { id, details: db.gift(staff, id).details })
+  db.remove_gift(id)
+}
+
+fn checked(details: GiftDetails, now: Moment) -> GiftDetails {
+  check_has_begun(details.received, now, "received")
+  Restriction { place, purpose } = details.restriction
+  GiftDetails {
+    ..details,
+    restriction: Restriction {
+      place: place.map(label => trimmed(label)),
+      purpose: purpose.map(label => trimmed(label)),
+    },
+  }
+}
