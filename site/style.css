@@ -29,3 +29,5 @@ fieldset[name=code] { display: contents }
 .form-dialog > h2 { margin-block-end: 1rem }
 .fields { display: grid; grid-template-columns: repeat(auto-fit, minmax(min(13rem, 100%), 1fr)); gap: 1rem }
 .prose { max-width: 44rem; white-space: pre-line; overflow-wrap: anywhere }
+.donor-field { display: grid; grid-template-columns: 1fr auto; gap: 0.5rem; align-items: start }
+.donor-field > button { margin-block-start: 1.6rem }

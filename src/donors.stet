@@ -1,6 +1,7 @@
 // The donors that staff enter. A donor needs no account until they want to read a report.
 import calls { Edit, Seen }
 import fields
+import text_search
 import server/backend { Staff, Tx }
 import ./records { DonorDetails }
 import ./state { State }
@@ -18,6 +19,16 @@ pub data SavedDonor { id: Text, details: DonorDetails }
 
 export query one(staff: Staff, db: State, id: Text) -> SavedDonor {
   SavedDonor { id, details: db.donor(staff, id) }
+}
+
+const max_suggestions = 20
+
+export query suggest(staff: Staff, db: State, search: Text) -> List<SavedDonor> {
+  var found = db.all_donors(staff).map((id, details) => SavedDonor { id, details })
+  found.retain(it => text_search.contains("{it.details.name} ({address(it.details)})", search))
+  found.sort_by(it => text_search.fold(it.details.name))
+  found.truncate(max_suggestions)
+  found
 }
 
 export mutation add(_: Staff, edit db: State, edit tx: Tx, donor: DonorDetails) -> Text {

@@ -54,8 +54,8 @@ export mutation add(
   _: Staff,
   edit db: State,
   edit tx: Tx,
-  donor_id: Text,
   details: GiftDetails,
+  donor_id: Text,
 ) -> Text {
   id = tx.new_id()
   db.add_gift(id, donor_id, checked(details, tx.now))

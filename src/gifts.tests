@@ -1,3 +1,4 @@
+import test_tabs { css }
 import server/scenarios { TestClient, kill, start }
 import ./account { signed_in }
 import ./donors { SavedDonor }
@@ -15,9 +16,9 @@ test "gifts can be searched, sorted, paged and narrowed to one donor" {
     staff = signed_in("admin")
     bo = staff.send(Server.donors.add(donor("Bo Berg")))
     ann = staff.send(Server.donors.add(donor("Ann Abara")))
-    _ = staff.send(Server.gifts.add(bo, gift(30, "2026-02-01", place: "Kenya")))
-    _ = staff.send(Server.gifts.add(ann, gift(10, "2026-03-01")))
-    _ = staff.send(Server.gifts.add(bo, gift(20, "2026-01-01")))
+    _ = staff.send(Server.gifts.add(gift(30, "2026-02-01", place: "Kenya"), bo))
+    _ = staff.send(Server.gifts.add(gift(10, "2026-03-01"), ann))
+    _ = staff.send(Server.gifts.add(gift(20, "2026-01-01"), bo))
 
     expect amounts(staff, Query {}) == ["10.00", "30.00", "20.00"]
     expect amounts(staff, Query { sort: "-amount" }) == ["30.00", "20.00", "10.00"]
@@ -31,7 +32,7 @@ test "gifts can be searched, sorted, paged and narrowed to one donor" {
 test "a gift is recorded once, even if it's sent again after the server is killed" {
   play(() => {
     staff = signed_in("admin")
-    recording = Server.gifts.add(staff.send(Server.donors.add(donor("Ann"))), gift(5, "2026-01-01"))
+    recording = Server.gifts.add(gift(5, "2026-01-01"), staff.send(Server.donors.add(donor("Ann"))))
     same_call = staff.with_header("idempotency-key", "k1")
     _ = same_call.send(recording)
     kill()
@@ -45,13 +46,58 @@ test "a gift needs a donor, and a date that has come" {
   play(() => {
     staff = signed_in("admin")
     ann = staff.send(Server.donors.add(donor("Ann")))
-    expect staff.send(Server.gifts.add("nobody", gift(5, "2026-01-01"))) fails e
+    expect staff.send(Server.gifts.add(gift(5, "2026-01-01"), "nobody")) fails e
       and e.message == "That donor has been deleted. Choose another."
-    expect staff.send(Server.gifts.add(ann, gift(5, "2027-03-02"))) fails e
+    expect staff.send(Server.gifts.add(gift(5, "2027-03-02"), ann)) fails e
       and e.message == "That date is in the future."
 
-    _ = staff.send(Server.gifts.add(ann, gift(5, "2027-03-01")))
+    _ = staff.send(Server.gifts.add(gift(5, "2027-03-01"), ann))
     deleting = Server.donors.delete(Seen.of(SavedDonor { id: ann, details: donor("Ann") }))
     expect staff.send(deleting) fails e and e.message == "A donor who has gifts can't be deleted."
+  })
+}
+
+// ## Through the page
+
+test "staff record a gift from a new donor, lift its restriction and delete it" with test_tabs {
+  play(() => {
+    tab = signed_in("admin").open_tab("/gifts")
+    expect tab.is_visible("No gifts yet.")
+    tab.click("Record a gift")
+    tab.type("Amount", "250.50")
+    tab.type("Only in this place", "Kenya")
+    tab.type("Only for this purpose", "Water")
+    tab.click("New donor")
+    tab.type("Name", "Ann Abara")
+    tab.press_in("Name", "enter")
+    expect tab.value("Donor") == "Ann Abara"
+    tab.click("Save")
+    expect tab.texts(css("tbody td"))[..4]
+      == ["Mar 1, 2027", "Ann Abara", "Water in Kenya", "$250.50"]
+
+    tab.click("Edit $250.50 from Ann Abara")
+    tab.type("Only in this place", "")
+    tab.click("Save")
+    expect tab.is_visible("Water, anywhere")
+
+    tab.click("Delete $250.50 from Ann Abara")
+    tab.click("Delete the gift")
+    expect tab.is_visible("No gifts yet.")
+  })
+}
+
+test "a gift goes to the donor who was picked, and only they list it" with test_tabs {
+  play(() => {
+    staff = signed_in("admin")
+    ann = staff.send(Server.donors.add(donor("Ann Abara")))
+    bo = staff.send(Server.donors.add(donor("Bo Berg")))
+    tab = staff.open_tab("/donors/{ann}")
+    tab.click("Record a gift")
+    expect tab.value("Donor") == "Ann Abara (ann@example.com)"
+    tab.type("Amount", "40")
+    tab.type("Donor", "berg")
+    tab.click(css("[role=option]"))
+    tab.click("Save")
+    expect tab.is_visible("No gifts yet.") and amounts(staff, Query {}, bo) == ["40.00"]
   })
 }

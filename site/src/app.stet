@@ -7,6 +7,7 @@ import ./layout { Brand, Layout, Shell }
 import ./account_screen
 import ./donor_screen
 import ./donors_screen
+import ./gifts_screen
 import ./people_screen
 import ./project_screen
 import ./projects_screen

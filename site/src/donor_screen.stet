@@ -4,6 +4,8 @@ import router
 import widgets/dialog
 import ../../src/donors { SavedDonor }
 import ./donor_forms { EditDonorDialog }
+import ./gift_forms { NewGiftDialog }
+import ./gifts_screen { GiftTable }
 import ./layout { Shell }
 
 view DonorScreen(id: Text) at "/donors/{id}" in Shell {
@@ -23,13 +25,16 @@ view DonorScreen(id: Text) at "/donors/{id}" in Shell {
     </hgroup>
     <DonorButtons donor={@donor}/>
   </header>
+  <GiftTable donor_id={id}/>
 }
 
 view DonorButtons(donor: SavedDonor) {
   live decision = calls.deciding_on(donor)
   var is_editing = false
+  var is_giving = false
 
   <div class="row">
+    <button class="primary" on.click={@is_giving = true}>"Record a gift"</button>
     <button on.click={@is_editing = true}>"Edit"</button>
     <button
       class="ghost"
@@ -44,6 +49,9 @@ view DonorButtons(donor: SavedDonor) {
       "Delete"
     </button>
   </div>
+  if @is_giving {
+    <NewGiftDialog from={donor} on.close={@is_giving = false}/>
+  }
   if @is_editing {
     <EditDonorDialog donor={donor} on.close={@is_editing = false}/>
   }

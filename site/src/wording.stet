@@ -1,7 +1,7 @@
 // How figures are put into words.
 import locale
 import ../../share/money { Money, currency }
-import ../../src/records { Work }
+import ../../src/records { Restriction, Work }
 
 // Cents are only shown if there are any.
 pub fn cash(amount: Money) -> Text {
@@ -11,4 +11,13 @@ pub fn cash(amount: Money) -> Text {
 // Such as "1 well" or "1,200 meals".
 pub fn counted(count: Int, work: Work) -> Text {
   "{count.with_commas()} {if count == 1 { work.singular } else { work.plural }}"
+}
+
+pub fn restricted_to(restriction: Restriction) -> Text {
+  match (restriction.purpose, restriction.place) {
+    (some(purpose), some(place)) => "{purpose} in {place}"
+    (some(purpose), none) => "{purpose}, anywhere"
+    (none, some(place)) => "Any work in {place}"
+    (none, none) => "Unrestricted"
+  }
 }

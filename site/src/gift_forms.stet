@@ -1,0 +1,116 @@
+// The dialogs that record a gift and edit one.
+import editing { Draft }
+import widgets/combobox { Option, SearchableSelect }
+import widgets/toasts
+import ../../src/donors { SavedDonor }
+import ../../src/gifts { GiftRow }
+import ../../src/labels
+import ../../src/records { GiftDetails }
+import ./donor_forms { NewDonorDialog }
+import ./form_parts { FormDialog, LabelField, SaveOrCancel, today }
+import ./layout { Field }
+
+// `from` is the donor to start with, if the screen is about one.
+pub view NewGiftDialog(from: SavedDonor? = none, on.close) {
+  var opened_on = today()
+  var draft = Draft<GiftDetails>.blank().preset((edit new) => new.received.set(@opened_on))
+  var donor = from
+  var is_adding_donor = false
+
+  <FormDialog title="Record a gift" on.close={on.close()}>
+    <form
+      edits={edit @draft}
+      key={1}
+      on.submit={
+        _ = await Server.gifts.add(form)
+        toasts.show("The gift has been recorded.", kind: :success)
+        on.close()
+      }
+    >
+      <div class="donor-field">
+        <DonorField key={@donor?.id else ""} initial={@donor}/>
+        <button type="button" on.click={@is_adding_donor = true}>"New donor"</button>
+      </div>
+      <GiftFields gift={edit @draft}/>
+      <SaveOrCancel on.cancel={on.close()}/>
+    </form>
+  </FormDialog>
+  if @is_adding_donor {
+    <NewDonorDialog
+      on.add={
+        @donor = await Server.donors.one(value)
+        @is_adding_donor = false
+      }
+      on.close={@is_adding_donor = false}
+    />
+  }
+}
+
+view DonorField(initial: SavedDonor?) {
+  var search = ""
+  live found = Server.donors.suggest(@search)
+
+  <div>
+    <label>
+      "Donor"
+      <SearchableSelect
+        name="donor_id"
+        options={@found.map(donors => donors.map(option_for))}
+        initial={initial.map(option_for)}
+        mode={:auto_highlight}
+        not_an_option="Choose a donor from the list, or add a new one."
+        on.search={@search = value}
+        required
+      />
+    </label>
+  </div>
+}
+
+// The address tells two donors with the same name apart.
+fn option_for(donor: SavedDonor) -> Option {
+  address = donor.details.email.map(email => " ({email})") else ""
+  Option { value: donor.id, label: "{donor.details.name}{address}" }
+}
+
+pub view EditGiftDialog(row: GiftRow, on.close) {
+  var draft = Draft.of(row.gift.details)
+
+  <FormDialog title="Edit the gift from {row.donor_name}" on.close={on.close()}>
+    <form
+      edits={edit @draft}
+      key={row.gift.id}
+      on.submit={
+        await Server.gifts.update(row.gift.id, form)
+        on.close()
+      }
+    >
+      <GiftFields gift={edit @draft}/>
+      <SaveOrCancel on.cancel={on.close()}/>
+    </form>
+  </FormDialog>
+}
+
+view GiftFields(edit gift: Draft<GiftDetails>) {
+  live in_use = Server.labels.in_use()
+
+  <div class="fields">
+    <Field label="Amount" inputmode="decimal" value={edit @gift.amount} required/>
+    <Field label="Received on" type="date" value={edit @gift.received} required/>
+    <LabelField
+      label="Only in this place"
+      placeholder="Anywhere"
+      text={@gift.restriction.place.text()}
+      known={@in_use?.places else []}
+      form-part={edit @gift.restriction.place}
+      on.enter={editing.enter(edit @gift.restriction.place, value)}
+    />
+    <LabelField
+      label="Only for this purpose"
+      placeholder="Any purpose"
+      text={@gift.restriction.purpose.text()}
+      known={@in_use?.purposes else []}
+      form-part={edit @gift.restriction.purpose}
+      on.enter={editing.enter(edit @gift.restriction.purpose, value)}
+    />
+  </div>
+}

@@ -1,0 +1,88 @@
+// The staff's list of gifts.
+import calls
+import icons { Icon }
+import locale
+import extra/data_table { DataTable, Query, column }
+import widgets/dialog
+import ../../src/gifts { GiftRow }
+import ./gift_forms { EditGiftDialog, NewGiftDialog }
+import ./layout { Shell }
+import ./wording { cash, restricted_to }
+
+view GiftsScreen() at "/gifts" in Shell {
+  var is_adding = false
+
+  <title>"Gifts"</title>
+  <header>
+    <hgroup>
+      <h1>"Gifts"</h1>
+      <p>"The oldest is spent first, on the oldest project that it may pay for."</p>
+    </hgroup>
+    <button class="primary" on.click={@is_adding = true}>
+      <Icon name={icons.plus}/>"Record a gift"
+    </button>
+  </header>
+  if @is_adding { <NewGiftDialog on.close={@is_adding = false}/> }
+  <GiftTable/>
+}
+
+// Lists one donor's gifts, or everyone's. There may be years of them, so the server sends a page.
+pub view GiftTable(donor_id: Text? = none) {
+  var query = Query {}
+  live latest = Server.gifts.list(donor_id, @query)
+  live found = calls.keep_previous(@latest)
+  live columns = [
+    column("received", "Received"),
+    column("donor", "Donor", hidden: donor_id is not none),
+    column("restriction", "Restricted to", sortable: false),
+    column("amount", "Amount", numeric: true),
+    data_table.actions_column("Actions", width: 96),
+  ]
+  live table = data_table.table(
+    @found.value?.rows,
+    row => row.gift.id,
+    @columns,
+    @query,
+    default_sort: "-received",
+    server_total: @found.value?.total else 0,
+    is_loading: @found.is_stale,
+    on.query: @query = value,
+  )
+
+  <DataTable table={@table} label="Gifts" empty="No gifts yet.">
+    view cell(row, field) {
+      details = row.gift.details
+      match field {
+        "received" => "{locale.date(details.received)}"
+        "donor" => <a class="title" href="/donors/{row.donor_id}">{row.donor_name}</a>
+        "restriction" => "{restricted_to(details.restriction)}"
+        "amount" => "{cash(details.amount)}"
+        else => <GiftButtons row={row}/>
+      }
+    }
+  </DataTable>
+}
+
+view GiftButtons(row: GiftRow) {
+  live decision = calls.deciding_on(row.gift)
+  live name = "{cash(row.gift.details.amount)} from {row.donor_name}"
+  var is_editing = false
+
+  <button class="ghost icon small" aria-label="Edit {@name}" on.click={@is_editing = true}>
+    <Icon name={icons.pencil}/>
+  </button>
+  <button
+    class="ghost icon small"
+    aria-label="Delete {@name}"
+    on.click={
+      if await dialog.confirm("Delete {@name}?", accept: "Delete the gift", is_destructive: true) {
+        await Server.gifts.delete(@decision.seen)
+      }
+    }
+  >
+    <Icon name={icons.trash}/>
+  </button>
+  if @is_editing {
+    <EditGiftDialog row={row} on.close={@is_editing = false}/>
+  }
+}
