@@ -1,7 +1,8 @@
-// What staff enter. A form shows the message that follows each `where`.
+// What staff enter, and what releases add to it. A form shows the message that follows each
+// `where`.
 import email { Email }
 import time
-import ../share/money { Amount }
+import ../share/money { Amount, Money }
 
 pub type Name = Text
   where not it.is_blank() and it.char_count() <= 100, "Enter a name of up to 100 characters."
@@ -29,7 +30,14 @@ pub data Work {
 
 pub data ProjectDetails { title: Name, story: Prose = "", finished: Day, work: Work }
 
-pub data Project { details: ProjectDetails }
+// Some of a project's results, which one release gave to one donor.
+pub data Credit { release: Int, donor_id: Text, count: ResultCount }
+
+// Each credit has the results that come after those of the credits before it, so no two can have
+// the same one. The results after the last are uncredited.
+pub data Project { details: ProjectDetails, funded: Money = 0, credits: List<Credit> = [] }
+  where 0 <= funded <= details.work.cost
+    and credits.sum(credit => credit.count) <= details.work.results
 
 // Whoever shows that `email` is theirs can read this donor's reports. Without one, staff can still
 // print them.
@@ -42,4 +50,8 @@ pub data Restriction { place: Label? = none, purpose: Label? = none }
 
 pub data GiftDetails { amount: Amount, received: Day, restriction: Restriction = Restriction {} }
 
-pub data Gift { donor_id: Text, details: GiftDetails }
+pub data Gift { donor_id: Text, details: GiftDetails, spent: Money = 0 }
+  where 0 <= spent <= details.amount
+
+// Some of a gift, which one release spent on one project.
+pub data Payment { release: Int, gift_id: Text, donor_id: Text, project_id: Text, amount: Amount }

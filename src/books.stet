@@ -1,0 +1,102 @@
+// The charity's records as plain values, and what the next release would add to them.
+import unicode
+import ../share/money { Amount, Money }
+import ./division
+import ./matching { Bill, Pot }
+import ./records { Credit, DonorDetails, Gift, Payment, Project, ResultCount }
+
+// The maps are by id. `release` is the number that the next release will have, so a payment or a
+// credit with that number is only a draft.
+pub data Books {
+  release: Int = 1,
+  donors: Map<Text, DonorDetails> = Map(),
+  projects: Map<Text, Project> = Map(),
+  gifts: Map<Text, Gift> = Map(),
+  payments: List<Payment> = [],
+}
+
+// Matches the money that's left to the costs that are left, and credits the results. This only adds
+// to what has been released, so a late entry can't move a result from one donor to another.
+pub fn Books.add_draft(edit self) {
+  for payment in @new_payments() {
+    edit gift = @gifts.get(payment.gift_id) else panic("it was just matched")
+    gift.spent += payment.amount
+    edit project = @projects.get(payment.project_id) else panic("it was just matched")
+    project.funded += payment.amount
+    @payments.push(payment)
+  }
+
+  for project_id, paid in @paid_by_project() {
+    edit project = @projects.get(project_id) else panic("a project that's paid for is kept")
+    project.credits.append(new_credits(project, paid, @release))
+  }
+}
+
+// Ids sort in the order that they were made, so of two with the same date, the first entered is
+// the older.
+fn Books.new_payments(self) -> List<Payment> {
+  var gifts = @gifts.map((id, gift) => (Text(id), copy gift))
+  gifts.retain(((_, gift)) => gift.spent < gift.details.amount)
+  gifts.sort_by(((id, gift)) => (gift.details.received, id[..]))
+
+  var projects = @projects.map((id, project) => (Text(id), copy project))
+  projects.retain(((_, project)) => project.funded < project.details.work.cost)
+  projects.sort_by(((id, project)) => (project.details.finished, id[..]))
+
+  pots = gifts.map(((_, gift)) => pot_for(gift))
+  bills = projects.map(((_, project)) => bill_for(project))
+  matching.oldest_first(pots, bills).map(transfer => Payment {
+    release: @release,
+    gift_id: gifts[transfer.pot].0,
+    donor_id: gifts[transfer.pot].1.donor_id,
+    project_id: projects[transfer.bill].0,
+    amount: Amount.of(Money.units(transfer.cents)) else panic("it's part of a gift"),
+  })
+}
+
+fn pot_for(gift: Gift) -> Pot {
+  restriction = gift.details.restriction
+  Pot {
+    left: (gift.details.amount - gift.spent).units,
+    place: restriction.place.map(label => unicode.name_key(label)),
+    purpose: restriction.purpose.map(label => unicode.name_key(label)),
+  }
+}
+
+fn bill_for(project: Project) -> Bill {
+  work = project.details.work
+  Bill {
+    left: (work.cost - project.funded).units,
+    place: unicode.name_key(work.place),
+    purpose: unicode.name_key(work.purpose),
+  }
+}
+
+// What each donor has paid in all, by project id and then by donor id.
+pub fn Books.paid_by_project(self) -> Map<Text, Map<Text, Money>> {
+  var paid = Map<Text, Map<Text, Money>>()
+  for payment in @payments {
+    paid
+      .get_or_insert(payment.project_id, Map())
+      .get_or_insert(payment.donor_id, 0) += payment.amount
+  }
+
+  paid
+}
+
+// A donor's payments count together, so small gifts can add up to a result over several releases.
+fn new_credits(project: Project, paid: Map<Text, Money>, release: Int) -> List<Credit> {
+  var given = Map<Text, Int>()
+  for credit in project.credits { given.get_or_insert(credit.donor_id, 0) += credit.count }
+
+  work = project.details.work
+  earned = division.divide(paid.values(), work.cost, work.results)
+  var credits = List<Credit>()
+  for i, donor_id in paid.keys() {
+    if ResultCount.of(earned[i] - (given.get(donor_id) else 0)) is some(count) {
+      credits.push(Credit { release, donor_id, count })
+    }
+  }
+
+  credits
+}
