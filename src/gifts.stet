@@ -6,7 +6,7 @@ import extra/data_table { Query, ServerPage }
 import extra/text_order
 import server/backend { Staff, Tx }
 import ./entering { check_has_begun, trimmed }
-import ./records { Gift, GiftDetails, Restriction }
+import ./records { GiftDetails, Restriction }
 import ./state { State }
 
 pub data SavedGift { id: Text, details: GiftDetails }
@@ -69,9 +69,8 @@ export mutation update(
   id: Text,
   change: Edit<GiftDetails>,
 ) -> GiftDetails {
-  saved = db.gift(staff, id)
-  details = checked(change.over(saved.details), tx.now)
-  db.put_gift(id, Gift { ..saved, details })
+  details = checked(change.over(db.gift(staff, id).details), tx.now)
+  db.correct_gift(id, details)
   details
 }
 

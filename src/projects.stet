@@ -38,9 +38,8 @@ export mutation update(
   id: Text,
   change: Edit<ProjectDetails>,
 ) -> ProjectDetails {
-  saved = db.project(staff, id)
-  details = checked(change.over(saved.details), tx.now)
-  db.put_project(id, Project { details })
+  details = checked(change.over(db.project(staff, id).details), tx.now)
+  db.correct_project(id, details)
   details
 }
 

@@ -2,6 +2,7 @@
 // `where`.
 import email { Email }
 import time
+import unicode
 import ../share/money { Amount, Money }
 
 pub type Name = Text
@@ -47,6 +48,20 @@ pub data Donor { details: DonorDetails }
 
 // A gift may pay for work in any place, or for any purpose, unless it names one.
 pub data Restriction { place: Label? = none, purpose: Label? = none }
+
+// Places and purposes are compared as names are, so capitals make no difference.
+pub fn Restriction.allows(self, work: Work) -> Bool {
+  is_met(@place, work.place) and is_met(@purpose, work.purpose)
+}
+
+fn is_met(wanted: Label?, label: Label) -> Bool {
+  if wanted is some(only) { unicode.name_key(only) == unicode.name_key(label) } else { true }
+}
+
+// Whether each part is either as it was or lifted, so that this allows all that `earlier` did.
+pub fn Restriction.is_no_tighter_than(self, earlier: Restriction) -> Bool {
+  (@place is none or @place == earlier.place) and (@purpose is none or @purpose == earlier.purpose)
+}
 
 pub data GiftDetails { amount: Amount, received: Day, restriction: Restriction = Restriction {} }
 

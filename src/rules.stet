@@ -8,7 +8,7 @@ pub State is saved_state.Stored {
   staff_role = Role.staff.rank()
 
   fn rules(before: State, after: State, edit tx: saved_state.Tx) {
-    State { names, projects, gifts, donors } = after
+    State { names, projects, gifts, donors, payments } = after
     is_staff = tx.role >= Role.staff.rank()
 
     only_own_name = names.all_changes(before.names, (id, _, _) => id == tx.user_id)
@@ -19,11 +19,25 @@ pub State is saved_state.Stored {
       and donors.all_changes(before.donors, (_, _, _) => false)
     kept_entries = tx.keeps_rule("only staff make entries", is_staff or no_entries)
     proved require kept_entries
+
+    no_spending = payments.all_changes(before.payments, (_, _, _) => false)
+      and projects.all_changes(before.projects, (_, was, now) => credits_in(was) == credits_in(now))
+    kept_spending = tx.keeps_rule(
+      "only a director spends gifts and credits results",
+      tx.role >= Role.director.rank() or no_spending,
+    )
+    proved require kept_spending
+
+    nothing_undone = payments.all_old_rows(before.payments, _ => false)
+      and projects.all_changes(before.projects, (_, was, now) => keeps_project(was, now))
+      and gifts.all_changes(before.gifts, (_, was, now) => keeps_gift(was, now))
+    kept_history = tx.keeps_rule("what has been spent and credited stands", nothing_undone)
+    proved require kept_history
   }
 
   // These are true of all the rows, and are also tested on those that a new build starts with.
   fn invariants(before: State, after: State, edit checks: saved_state.Checks) {
-    State { gifts, donors, .. } = after
+    State { projects, gifts, donors, payments, .. } = after
 
     has_donors = gifts.all_new_values(before.gifts, gift => gift.donor_id, id => donors.has(id))
       and donors.all_changes(before.donors, (id, _, _) => {
@@ -32,5 +46,80 @@ pub State is saved_state.Stored {
 
     kept_donors = checks.keeps_rule("every gift has a donor", has_donors)
     proved require kept_donors
+
+    // A Gift's type keeps its total within its amount, and a Project's within its cost.
+    totals_add_up = payments.totals_match(
+      before.payments,
+      key: payment => payment.gift_id,
+      amount: payment => payment.amount.units,
+      totals: gifts,
+      totals_before: before.gifts,
+      total: gift => gift.spent.units,
+    )
+      and payments.totals_match(
+        before.payments,
+        key: payment => payment.project_id,
+        amount: payment => payment.amount.units,
+        totals: projects,
+        totals_before: before.projects,
+        total: project => project.funded.units,
+      )
+    kept_totals = checks.keeps_rule("each total is the sum of its payments", totals_add_up)
+    proved require kept_totals
+
+    all_allowed = payments.all_changes(before.payments, (_, _, now) => {
+      payment = now else return true
+      after.allows(payment)
+    })
+
+    checks.guard_rule("no gift is spent outside its restrictions", all_allowed)
+
+    all_earned = projects.all_changes(before.projects, (id, _, _) => after.are_credits_earned(id))
+    checks.guard_rule("a donor has paid in full for each of their results", all_earned)
   }
+}
+
+fn credits_in(project: Project?) -> List<Credit> { project?.credits else [] }
+
+// Once a project has been paid for, its facts are fixed, and its credits are only added to.
+fn keeps_project(was: Project?, now: Project?) -> Bool {
+  earlier = was else return true
+  if earlier.funded == 0 { return true }
+  later = now else return false
+  later.details.work == earlier.details.work
+    and later.credits.size >= earlier.credits.size
+    and later.credits[..earlier.credits.size] == earlier.credits[..]
+}
+
+// Once a gift has been spent from, it stays its donor's, and still allows all that it did.
+fn keeps_gift(was: Gift?, now: Gift?) -> Bool {
+  earlier = was else return true
+  if earlier.spent == 0 { return true }
+  later = now else return false
+  later.donor_id == earlier.donor_id
+    and later.details.restriction.is_no_tighter_than(earlier.details.restriction)
+}
+
+fn State.allows(self, payment: Payment) -> Bool {
+  gift = @gifts.get(payment.gift_id) else return false
+  work = @projects.read(payment.project_id, project => project.details.work) else return false
+  gift.donor_id == payment.donor_id and gift.details.restriction.allows(work)
+}
+
+// This doesn't use division.stet, whose answers it checks.
+fn State.are_credits_earned(self, project_id: Str) -> Bool {
+  project = @projects.get(project_id) else return true
+  work = project.details.work
+
+  // Each donor's payments less the price of their results, in fractions of a cent.
+  var balances = Map<Text, Int>()
+  for payment in @payments.all().under(project_id).values() {
+    balances.get_or_insert(payment.donor_id, 0) += payment.amount.units * work.results
+  }
+
+  for credit in project.credits {
+    balances.get_or_insert(credit.donor_id, 0) -= credit.count * work.cost.units
+  }
+
+  balances.all((_, balance) => balance >= 0)
 }

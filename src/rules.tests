@@ -1,12 +1,22 @@
 // These tests break each rule on purpose. The mutations never do, so nothing else would notice if a
 // rule were weakened or removed.
-import ./samples { donor, gift, wells }
+import ../share/money { Amount }
+import ./records { Restriction }
+import ./samples { desks, donor, gift, wells }
 
+fn payment(project_id: Str, amount: Amount, release: Int = 2) -> Payment {
+  Payment { release, gift_id: "first", donor_id: "ann", project_id, amount }
+}
+
+// Ann has given 10,000 for Kenya. Of that, 7,000 has gone on wells, and she's credited with one.
 fn sample_state() -> State {
   var sample = State {}
   sample.add_project("wells", wells())
   sample.put_donor("ann", donor("Ann Abara"))
-  sample.add_gift("first", "ann", gift(10_000, "2026-01-10"))
+  sample.add_gift("first", "ann", gift(10_000, "2026-01-10", place: "kenya"))
+  sample.add_project("desks", desks())
+  sample.pay(payment("wells", 7_000, release: 1))
+  sample.credit("wells", [Credit { release: 1, donor_id: "ann", count: 1 }])
   sample
 }
 
@@ -30,7 +40,7 @@ test "only staff make entries" {
   rule = "only staff make entries"
   expect broken_by(:staff, db => db.add_project("more", wells())) is none
   expect broken_by(:donor, db => db.add_project("more", wells())) == rule
-  expect broken_by(:donor, db => db.projects.remove("wells")) == rule
+  expect broken_by(:donor, db => db.projects.remove("desks")) == rule
   expect broken_by(:donor, db => db.put_donor("bo", donor("Bo Berg"))) == rule
   expect broken_by(:donor, db => db.gifts.remove("first")) == rule
 }
@@ -40,4 +50,57 @@ test "every gift has a donor" {
   orphan = Gift { donor_id: "nobody", details: gift(5, "2026-01-10") }
   expect broken_by(:staff, db => db.gifts.put("second", orphan)) == rule
   expect broken_by(:staff, db => db.donors.remove("ann")) == rule
+}
+
+fn wells_for(donor_id: Str, count: Int) -> List<Credit> { [Credit { release: 2, donor_id, count }] }
+
+test "only a director spends gifts and credits results" {
+  rule = "only a director spends gifts and credits results"
+  expect broken_by(:director, db => db.pay(payment("wells", 1))) is none
+  expect broken_by(:staff, db => db.pay(payment("wells", 1))) == rule
+  expect broken_by(:director, db => db.credit("wells", wells_for("ann", 1))) is none
+  expect broken_by(:staff, db => db.credit("wells", wells_for("ann", 1))) == rule
+}
+
+test "what has been spent and credited stands" {
+  rule = "what has been spent and credited stands"
+  expect broken_by(:director, db => db.payments.remove(("wells", 1, "first"))) == rule
+  expect broken_by(:director, db => db.projects.remove("wells")) == rule
+  expect broken_by(:director, db => db.gifts.remove("first")) == rule
+  expect broken_by(:director, db => _ = db.projects.update("wells", it => it.credits.clear()))
+    == rule
+  expect broken_by(:director, db => _ =
+      db.projects.update("wells", it => { it.credits[0].donor_id = "bo" }))
+    == rule
+  expect broken_by(:director, db => _ =
+      db.projects.update("wells", it => { it.details.work.results = 5 }))
+    == rule
+  expect broken_by(:director, db => _ = db.gifts.update("first", it => { it.donor_id = "bo" }))
+    == rule
+  expect broken_by(:staff, db => restrict(edit db, Restriction { place: "Nepal" })) == rule
+  expect broken_by(:staff, db => restrict(edit db, Restriction {})) is none
+}
+
+fn restrict(edit db: State, restriction: Restriction) {
+  _ = db.gifts.update("first", it => { it.details.restriction = restriction })
+}
+
+test "each total is the sum of its payments" {
+  rule = "each total is the sum of its payments"
+  expect broken_by(:director, db => _ = db.gifts.update("first", it => { it.spent = 1 })) == rule
+  expect broken_by(:director, db => _ = db.projects.update("desks", it => { it.funded = 1 }))
+    == rule
+}
+
+test "no gift is spent outside its restrictions" {
+  rule = "no gift is spent outside its restrictions"
+  expect broken_by(:director, db => db.pay(payment("desks", 50))) == rule
+  expect broken_by(:director, db => db.pay(Payment { ..payment("wells", 50), donor_id: "bo" }))
+    == rule
+}
+
+test "a donor has paid in full for each of their results" {
+  rule = "a donor has paid in full for each of their results"
+  expect broken_by(:director, db => db.credit("wells", wells_for("ann", 2))) == rule
+  expect broken_by(:director, db => db.credit("wells", wells_for("bo", 1))) == rule
 }

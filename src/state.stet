@@ -1,6 +1,7 @@
 // What the server saves. The charity's tables are private to this module, so an export can only get
 // at them through access.stet. rules.stet has the rules that every change has to follow.
 part access
+part changes
 part rules
 
 import calls
@@ -9,7 +10,9 @@ import server/members
 import server/private_rows { Private }
 import server/saved_state
 import server/store
-import ./records { Donor, DonorDetails, Gift, GiftDetails, Name, Project, ProjectDetails }
+import ./records {
+  Credit, Payment, Donor, DonorDetails, Gift, GiftDetails, Name, Project, ProjectDetails,
+}
 import ./roles { Role }
 
 pub type State {
@@ -19,6 +22,9 @@ pub type State {
 
   // By donor id, which is also each row's owner.
   donors: store.Table<Text, Private<Donor>, store.InMemory, DonorIndexes> = store.Table(),
+
+  // By project id, release and gift id.
+  payments: store.Table<(Text, Int, Text), Payment> = store.Table(),
 }
 
 pub State is store.Tables
@@ -48,41 +54,3 @@ pub const store_options: saved_state.Options = saved_state.Options {
     top_role: Role.director.rank(),  // so that a director who leaves can be removed by another
   },
 }
-
-pub fn State.add_project(edit self, id: Str, take details: ProjectDetails) {
-  @projects.insert(id, Project { details })
-}
-
-pub fn State.put_project(edit self, id: Str, take project: Project) { @projects.put(id, project) }
-pub fn State.remove_project(edit self, id: Str) { @projects.remove(id) }
-
-pub fn State.put_donor(edit self, id: Str, take details: DonorDetails) {
-  if details.email is some(email) and @donor_id_for("{email}") is some(other) and other != id {
-    fail calls.invalid("Another donor already has that address.", field: "email")
-  }
-
-  @donors.put(id, Private(id, Donor { details }))
-}
-
-pub fn State.remove_donor(edit self, id: Str) {
-  if @gifts.count_by(it => it.donor, id) > 0 {
-    fail calls.invalid("A donor who has gifts can't be deleted.")
-  }
-
-  @donors.remove(id)
-}
-
-fn State.donor_id_for(self, address: Str) -> Text? {
-  @donors.find(it => it.email, address).map(found => found.0)
-}
-
-pub fn State.add_gift(edit self, id: Str, donor_id: Str, take details: GiftDetails) {
-  if not @donors.has(donor_id) {
-    fail calls.invalid("That donor has been deleted. Choose another.", field: "donor_id")
-  }
-
-  @gifts.insert(id, Gift { donor_id, details })
-}
-
-pub fn State.put_gift(edit self, id: Str, take gift: Gift) { @gifts.put(id, gift) }
-pub fn State.remove_gift(edit self, id: Str) { @gifts.remove(id) }

@@ -1,0 +1,101 @@
+// The only code that edits the charity's tables. Where a change would break one of the rules, it's
+// refused here first, in words that staff can act on.
+part of state
+
+// ## Projects
+
+pub fn State.add_project(edit self, id: Str, take details: ProjectDetails) {
+  @projects.insert(id, Project { details })
+}
+
+pub fn State.correct_project(edit self, id: Str, take details: ProjectDetails) {
+  saved = @projects.get(id) else fail calls.not_found()
+  if saved.funded > 0 and details.work != saved.details.work {
+    fail calls.invalid(
+      "This project is in released reports, so only its title, date and description can change."
+    )
+  }
+
+  @projects.put(id, Project { ..saved, details })
+}
+
+pub fn State.remove_project(edit self, id: Str) {
+  if @projects.get(id) is some(saved) and saved.funded > 0 {
+    fail calls.invalid("This project is in released reports, so it can't be deleted.")
+  }
+
+  @projects.remove(id)
+}
+
+// ## Donors
+
+pub fn State.put_donor(edit self, id: Str, take details: DonorDetails) {
+  if details.email is some(email) and @donor_id_for("{email}") is some(other) and other != id {
+    fail calls.invalid("Another donor already has that address.", field: "email")
+  }
+
+  @donors.put(id, Private(id, Donor { details }))
+}
+
+pub fn State.remove_donor(edit self, id: Str) {
+  if @gifts.count_by(it => it.donor, id) > 0 {
+    fail calls.invalid("A donor who has gifts can't be deleted.")
+  }
+
+  @donors.remove(id)
+}
+
+fn State.donor_id_for(self, address: Str) -> Text? {
+  @donors.find(it => it.email, address).map(found => found.0)
+}
+
+// ## Gifts
+
+pub fn State.add_gift(edit self, id: Str, donor_id: Str, take details: GiftDetails) {
+  if not @donors.has(donor_id) {
+    fail calls.invalid("That donor has been deleted. Choose another.", field: "donor_id")
+  }
+
+  @gifts.insert(id, Gift { donor_id, details })
+}
+
+pub fn State.correct_gift(edit self, id: Str, take details: GiftDetails) {
+  saved = @gifts.get(id) else fail calls.not_found()
+  if details.amount < saved.spent {
+    fail calls.invalid(
+      "Released reports say that {saved.spent} of this gift was spent, so it can't be less.",
+      field: "amount",
+    )
+  }
+
+  if saved.spent > 0 and not details.restriction.is_no_tighter_than(saved.details.restriction) {
+    fail calls.invalid(
+      "Some of this gift has been spent, so a restriction can be lifted, but not added or changed."
+    )
+  }
+
+  @gifts.put(id, Gift { ..saved, details })
+}
+
+pub fn State.remove_gift(edit self, id: Str) {
+  if @gifts.get(id) is some(saved) and saved.spent > 0 {
+    fail calls.invalid("Released reports say how this gift was spent, so it can't be deleted.")
+  }
+
+  @gifts.remove(id)
+}
+
+// ## Releases
+
+pub fn State.pay(edit self, payment: Payment) {
+  gift = @gifts.get(payment.gift_id) else panic("a payment comes from a saved gift")
+  project = @projects.get(payment.project_id) else panic("a payment goes to a saved project")
+  @gifts.put(payment.gift_id, Gift { ..gift, spent: gift.spent + payment.amount })
+  @projects.put(payment.project_id, Project { ..project, funded: project.funded + payment.amount })
+  @payments.insert((payment.project_id, payment.release, payment.gift_id), payment)
+}
+
+pub fn State.credit(edit self, project_id: Str, credits: List<Credit>) {
+  project = @projects.get(project_id) else panic("credits are for a saved project")
+  @projects.put(project_id, Project { ..project, credits: project.credits + credits })
+}
