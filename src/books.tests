@@ -1,17 +1,17 @@
 import ./records { GiftDetails, Label, ProjectDetails, Work }
 import ./samples { day, desks, gift, wells }
 
-fn Books.give(edit self, donor_id: Str, take details: GiftDetails) {
-  @gifts["g{@gifts.size.zero_pad(3)}"] = Gift { donor_id, details }
+pub fn give(edit books: Books, donor_id: Str, take details: GiftDetails) {
+  books.gifts["g{books.gifts.size.zero_pad(3)}"] = Gift { donor_id, details }
 }
 
-fn Books.build(edit self, take details: ProjectDetails) {
-  @projects["p{@projects.size.zero_pad(3)}"] = Project { details }
+pub fn build(edit books: Books, take details: ProjectDetails) {
+  books.projects["p{books.projects.size.zero_pad(3)}"] = Project { details }
 }
 
-fn Books.release_draft(edit self) {
-  @add_draft()
-  @release += 1
+pub fn release_draft(edit books: Books) {
+  books.add_draft()
+  books.release += 1
 }
 
 fn credits_of(books: Books, id: Str) -> List<Text> {
@@ -21,41 +21,41 @@ fn credits_of(books: Books, id: Str) -> List<Text> {
 
 test "dates decide the order, and not when something was entered" {
   var books = Books {}
-  books.build(desks())
-  books.build(wells())
-  books.give("bo", gift(9_000, "2026-02-01"))
-  books.give("ann", gift(7_000, "2026-01-01"))
+  build(edit books, desks())
+  build(edit books, wells())
+  give(edit books, "bo", gift(9_000, "2026-02-01"))
+  give(edit books, "ann", gift(7_000, "2026-01-01"))
   books.add_draft()
   expect credits_of(books, "p001") == ["ann 2", "bo 1"] and credits_of(books, "p000") == ["bo 80"]
 }
 
 test "an older gift that's entered after a release doesn't take anyone's results" {
   var books = Books {}
-  books.build(wells())
-  books.give("bo", gift(9_000, "2026-02-01"))
-  books.release_draft()
-  books.give("ann", gift(12_000, "2020-01-01"))
-  books.release_draft()
+  build(edit books, wells())
+  give(edit books, "bo", gift(9_000, "2026-02-01"))
+  release_draft(edit books)
+  give(edit books, "ann", gift(12_000, "2020-01-01"))
+  release_draft(edit books)
   expect credits_of(books, "p000") == ["bo 3", "ann 1"]
 }
 
 test "a donor's small gifts add up to a result" {
   var books = Books {}
-  books.build(wells())
-  books.give("ann", gift(2_000, "2026-01-01"))
-  books.release_draft()
+  build(edit books, wells())
+  give(edit books, "ann", gift(2_000, "2026-01-01"))
+  release_draft(edit books)
   expect credits_of(books, "p000").is_empty()
-  books.give("ann", gift(1_000, "2026-02-01"))
-  books.release_draft()
+  give(edit books, "ann", gift(1_000, "2026-02-01"))
+  release_draft(edit books)
   expect credits_of(books, "p000") == ["ann 1"]
 }
 
 // ## Against a slow model
 
-type Small = Int where 1 <= it <= 12
-type Choice = Int where 0 <= it <= 2
+pub type Small = Int where 1 <= it <= 12
+pub type Choice = Int where 0 <= it <= 2
 
-type Step =
+pub type Step =
   | give(donor: Choice, cents: Small, date: Choice, place: Choice?, purpose: Choice?)
   | build(cents: Small, results: Small, date: Choice, place: Choice, purpose: Choice)
   | release
@@ -63,11 +63,11 @@ type Step =
 // The first two are the same place or purpose.
 const spellings: List<Label> = ["Éire", "éIRE", "Other"]
 
-fn Books.follow(edit self, step: Step) {
+pub fn follow(edit books: Books, step: Step) {
   match step {
     :give(donor, cents, date, place, purpose) => {
       (only_in, only_for) = (place.map(i => spellings[i]), purpose.map(i => spellings[i]))
-      @give("d{donor}", gift(Money.units(cents), "202{date}-01-01", only_in, only_for))
+      give(edit books, "d{donor}", gift(Money.units(cents), "202{date}-01-01", only_in, only_for))
     }
     :build(cents, results, date, place, purpose) => {
       work = Work {
@@ -78,9 +78,9 @@ fn Books.follow(edit self, step: Step) {
         purpose: spellings[purpose],
       }
 
-      @build(ProjectDetails { ..wells(), finished: day("202{date}-01-01"), work })
+      build(edit books, ProjectDetails { ..wells(), finished: day("202{date}-01-01"), work })
     }
-    :release => @release_draft()
+    :release => release_draft(edit books)
   }
 }
 
@@ -113,7 +113,7 @@ test "any history comes out as it does when worked one cent at a time" (steps: L
   var books = Books {}, cents = List<(Text, Text)>()
   for step in steps + [Step.release] {
     if step is :release { spend_cent_by_cent(books, edit cents) }
-    books.follow(step)
+    follow(edit books, step)
   }
 
   var paid = List<(Text, Text)>()
