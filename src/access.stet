@@ -29,6 +29,35 @@ pub fn State.donor(self, staff: Staff, id: Str) -> DonorDetails {
   open_for_staff(staff, stored).details
 }
 
+// The records as they'd be if the drafts were released now.
+pub fn State.books(self, staff: Staff) -> Books {
+  var books = Books {
+    release: @releases.size() + 1,
+    donors: @all_donors(staff),
+    projects: @all_projects(staff),
+    gifts: @all_gifts(staff),
+    payments: @payments.all().values(),
+  }
+
+  books.add_draft()
+  books
+}
+
+// The statements that differ from their donors' last reports, by donor id.
+pub fn State.drafts(self, staff: Staff, books: Books) -> Map<Text, Statement> {
+  var drafts = statements.for_everyone(books)
+  drafts.retain((donor_id, draft) => {
+    newest = @reports.all().under(donor_id).reversed().limit(1).values()
+    draft.has_news(newest.first().map(stored => open_for_staff(staff, stored).statement))
+  })
+
+  drafts
+}
+
+pub fn State.all_releases(self, _: Staff) -> Map<Int, Release> { @releases.all().to_map() }
+
+pub fn may_release(rank: Int) -> Bool { rank >= Role.director.rank() }
+
 // Staff may look inside any donor's rows.
 pub fn open_for_staff<T: Copy + Owned>(_: Staff, stored: Private<T>) -> T {
   stored.read(private_rows.read_as(stored.owner)) else panic("that's the row's owner")

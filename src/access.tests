@@ -1,9 +1,11 @@
+import calls { Seen }
 import server/access_test { Customer }
-import server/scenarios { anonymous }
+import server/scenarios { TestClient, anonymous }
 import server/two_worlds
 import ./account { joined, signed_in }
 import ./main { play }
 import ./people { invited }
+import ./releases
 
 // This fails if a user can see or change what's another's, or use what's only for staff. It finds
 // each export by itself.
@@ -21,6 +23,7 @@ test "only staff can tell what a member's email address is" with scenarios {
   set_time_limit(5m)
   two_worlds.run(play, worlds => {
     (admin, (bo, _)) = (signed_in("admin"), invited("bo"))
+    try_to_release([copy bo, anonymous()])
     _ = worlds.secretly_either(
       owner: admin,
       outsiders: [bo, anonymous()],
@@ -28,6 +31,14 @@ test "only staff can tell what a member's email address is" with scenarios {
       () => admin.post_call(Server.people.invite("Ann", "amy@example.com", :donor)),
     )
   })
+}
+
+// two_worlds can't make up this call by itself.
+fn try_to_release(outsiders: [TestClient]) {
+  for outsider in outsiders {
+    expect outsider.send(Server.releases.release(Seen.of(0), "")) fails e
+      and e.kind is :forbidden | :signed_out
+  }
 }
 
 // List what a lower role may use after `except`, so that a route that's added later is refused too.
@@ -40,6 +51,8 @@ const only_for_directors = """
   /_calls/people/set_disabled
   """
 
+const releasing = "/_calls/releases/* except /_calls/releases/preview /_calls/releases/history"
+
 // This is called for each of two users, on one server. If the test can't make an export work, it
 // prints a line to add here, and a release waits for that.
 fn set_up_users(name: Str) -> Customer {
@@ -51,7 +64,11 @@ fn set_up_users(name: Str) -> Customer {
     people: [user],
     staff: [copy admin, copy clerk],  // They may see every user's data.
     staff_only: [only_for_staff],
-    refused: [(signed_out, "/_calls/account/me"), (clerk, only_for_directors)],
+    refused: [
+      (signed_out, "/_calls/account/me"),
+      (copy clerk, only_for_directors),
+      (clerk, releasing),
+    ],
     leavers: [(leaver, admin.new_call(Server.people.set_disabled(leaver_id, true)))],
   }
 }

@@ -28,6 +28,8 @@ pub fn Books.add_draft(edit self) {
 
   for project_id, paid in @paid_by_project() {
     edit project = @projects.get(project_id) else panic("a project that's paid for is kept")
+
+    // allow(slow-guard): Project's rule adds up its credits, which is only done once for each.
     project.credits.append(new_credits(project, paid, @release))
   }
 }

@@ -42,6 +42,10 @@ pub fn State.remove_donor(edit self, id: Str) {
     fail calls.invalid("A donor who has gifts can't be deleted.")
   }
 
+  if @reports.count_under(id) > 0 {
+    fail calls.invalid("A donor who has reports can't be deleted.")
+  }
+
   @donors.remove(id)
 }
 
@@ -87,7 +91,30 @@ pub fn State.remove_gift(edit self, id: Str) {
 
 // ## Releases
 
-pub fn State.pay(edit self, payment: Payment) {
+// Saves the draft that `books` has, along with the donors' statements, which are by donor id.
+pub fn State.add_release(
+  edit self,
+  books: Books,
+  drafts: Map<Text, Statement>,
+  take release: Release,
+) {
+  for payment in books.payments {
+    if payment.release == books.release { @pay(payment) }
+  }
+
+  for id, project in books.projects {
+    credits = project.credits.filter(credit => credit.release == books.release)
+    if not credits.is_empty() { @credit(id, credits) }
+  }
+
+  for donor_id, statement in drafts {
+    @reports.insert((donor_id, books.release), Private(donor_id, Report { statement }))
+  }
+
+  @releases.insert(books.release, release)
+}
+
+fn State.pay(edit self, payment: Payment) {
   gift = @gifts.get(payment.gift_id) else panic("a payment comes from a saved gift")
   project = @projects.get(payment.project_id) else panic("a payment goes to a saved project")
   @gifts.put(payment.gift_id, Gift { ..gift, spent: gift.spent + payment.amount })
@@ -95,7 +122,7 @@ pub fn State.pay(edit self, payment: Payment) {
   @payments.insert((payment.project_id, payment.release, payment.gift_id), payment)
 }
 
-pub fn State.credit(edit self, project_id: Str, credits: List<Credit>) {
+fn State.credit(edit self, project_id: Str, credits: List<Credit>) {
   project = @projects.get(project_id) else panic("credits are for a saved project")
   @projects.put(project_id, Project { ..project, credits: project.credits + credits })
 }

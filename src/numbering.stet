@@ -12,14 +12,18 @@ pub fn spans_of(credits: [Credit]) -> List<Span> {
   claim every span in result { 1 <= span.first and span.last <= credits.sum(it => it.count) }
 
   // No two credits have the same number.
-  claim every j in 0..result.size { every i in 0..j { result[i].last < result[j].first } }
+  claim every j in 0..result.size {
+    every i in 0..j { result[i].last < result[j].first }
+  }
 
   var spans = List<Span>(), taken = 0
   for done, credit in credits {
     invariant spans.size == done and taken == credits[..done].sum(it => it.count) and taken >= 0
     invariant every i in 0..done { spans[i].last - spans[i].first + 1 == credits[i].count }
     invariant every span in spans { 1 <= span.first and span.last <= taken }
-    invariant every j in 0..done { every i in 0..j { spans[i].last < spans[j].first } }
+    invariant every j in 0..done {
+      every i in 0..j { spans[i].last < spans[j].first }
+    }
 
     spans.push(Span { first: taken + 1, last: taken + credit.count })
     taken += credit.count

@@ -38,6 +38,7 @@ pub data Credit { release: Int, donor_id: Text, count: ResultCount }
 // the same one. The results after the last are uncredited.
 pub data Project { details: ProjectDetails, funded: Money = 0, credits: List<Credit> = [] }
   where 0 <= funded <= details.work.cost
+    and (funded > 0 or credits.is_empty())
     and credits.sum(credit => credit.count) <= details.work.results
 
 // Whoever shows that `email` is theirs can read this donor's reports. Without one, staff can still
@@ -70,3 +71,6 @@ pub data Gift { donor_id: Text, details: GiftDetails, spent: Money = 0 }
 
 // Some of a gift, which one release spent on one project.
 pub data Payment { release: Int, gift_id: Text, donor_id: Text, project_id: Text, amount: Amount }
+
+// `letter` is the director's, and goes at the top of each report.
+pub data Release { at: Moment, director_id: Text, letter: Prose, report_count: Int }

@@ -8,6 +8,7 @@ import ./donors
 import ./gifts
 import ./labels
 import ./people
+import ./releases
 import ./reset
 import ./state { database }
 
@@ -26,6 +27,7 @@ pub fn add(edit router: backend.Router) {
   labels.add_routes(edit router)
   people.add_routes(edit router)
   projects.add_routes(edit router)
+  releases.add_routes(edit router)
   reset.add_routes(edit router)
   backend.add_sign_out(edit router, database)
   router.background(() => account_mail.send_codes(database))

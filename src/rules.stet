@@ -7,31 +7,39 @@ pub State is saved_state.Stored {
   keeps_jobs = true
   staff_role = Role.staff.rank()
 
+  fn add_to_change(before: State, edit after: State, edit _tx: saved_state.Tx) {
+    is_same = after.has_same_entries(before)
+      and after.releases.all_changes(before.releases, (_, _, _) => false)
+    if not is_same { after.revision += 1 }
+  }
+
   fn rules(before: State, after: State, edit tx: saved_state.Tx) {
-    State { names, projects, gifts, donors, payments } = after
+    State { names, projects, gifts, donors: _, payments, releases, reports, revision: _ } = after
     is_staff = tx.role >= Role.staff.rank()
 
     only_own_name = names.all_changes(before.names, (id, _, _) => id == tx.user_id)
     tx.guard_rule("only staff can set someone else's name", only_own_name or is_staff)
 
-    no_entries = projects.all_changes(before.projects, (_, _, _) => false)
-      and gifts.all_changes(before.gifts, (_, _, _) => false)
-      and donors.all_changes(before.donors, (_, _, _) => false)
+    no_entries = after.has_same_entries(before)
     kept_entries = tx.keeps_rule("only staff make entries", is_staff or no_entries)
     proved require kept_entries
 
-    no_spending = payments.all_changes(before.payments, (_, _, _) => false)
+    nothing_released = payments.all_changes(before.payments, (_, _, _) => false)
       and projects.all_changes(before.projects, (_, was, now) => credits_in(was) == credits_in(now))
-    kept_spending = tx.keeps_rule(
-      "only a director spends gifts and credits results",
-      tx.role >= Role.director.rank() or no_spending,
+      and releases.all_changes(before.releases, (_, _, _) => false)
+      and reports.all_changes(before.reports, (_, _, _) => false)
+    kept_releases = tx.keeps_rule(
+      "only a director releases anything",
+      tx.role >= Role.director.rank() or nothing_released,
     )
-    proved require kept_spending
+    proved require kept_releases
 
     nothing_undone = payments.all_old_rows(before.payments, _ => false)
+      and releases.all_old_rows(before.releases, _ => false)
+      and reports.all_old_rows(before.reports, _ => false)
       and projects.all_changes(before.projects, (_, was, now) => keeps_project(was, now))
       and gifts.all_changes(before.gifts, (_, was, now) => keeps_gift(was, now))
-    kept_history = tx.keeps_rule("what has been spent and credited stands", nothing_undone)
+    kept_history = tx.keeps_rule("what has been released stands", nothing_undone)
     proved require kept_history
   }
 
@@ -77,6 +85,12 @@ pub State is saved_state.Stored {
     all_earned = projects.all_changes(before.projects, (id, _, _) => after.are_credits_earned(id))
     checks.guard_rule("a donor has paid in full for each of their results", all_earned)
   }
+}
+
+fn State.has_same_entries(self, before: State) -> Bool {
+  @projects.all_changes(before.projects, (_, _, _) => false)
+    and @gifts.all_changes(before.gifts, (_, _, _) => false)
+    and @donors.all_changes(before.donors, (_, _, _) => false)
 }
 
 fn credits_in(project: Project?) -> List<Credit> { project?.credits else [] }

@@ -1,11 +1,19 @@
 // These tests break each rule on purpose. The mutations never do, so nothing else would notice if a
 // rule were weakened or removed.
 import ../share/money { Amount }
-import ./records { Restriction }
+import ./records { Prose, Release, Restriction }
 import ./samples { desks, donor, gift, wells }
 
 fn payment(project_id: Str, amount: Amount, release: Int = 2) -> Payment {
   Payment { release, gift_id: "first", donor_id: "ann", project_id, amount }
+}
+
+fn report_for(donor_name: Str) -> Private<Report> {
+  Private("ann", Report { statement: Statement { donor_name } })
+}
+
+fn release_saying(letter: Prose) -> Release {
+  Release { at: Moment.epoch(), director_id: "someone", letter, report_count: 1 }
 }
 
 // Ann has given 10,000 for Kenya. Of that, 7,000 has gone on wells, and she's credited with one.
@@ -17,6 +25,8 @@ fn sample_state() -> State {
   sample.add_project("desks", desks())
   sample.pay(payment("wells", 7_000, release: 1))
   sample.credit("wells", [Credit { release: 1, donor_id: "ann", count: 1 }])
+  sample.reports.insert(("ann", 1), report_for("Ann Abara"))
+  sample.releases.insert(1, release_saying("Thank you."))
   sample
 }
 
@@ -54,16 +64,20 @@ test "every gift has a donor" {
 
 fn wells_for(donor_id: Str, count: Int) -> List<Credit> { [Credit { release: 2, donor_id, count }] }
 
-test "only a director spends gifts and credits results" {
-  rule = "only a director spends gifts and credits results"
+test "only a director releases anything" {
+  rule = "only a director releases anything"
   expect broken_by(:director, db => db.pay(payment("wells", 1))) is none
   expect broken_by(:staff, db => db.pay(payment("wells", 1))) == rule
   expect broken_by(:director, db => db.credit("wells", wells_for("ann", 1))) is none
   expect broken_by(:staff, db => db.credit("wells", wells_for("ann", 1))) == rule
+  expect broken_by(:staff, db => db.reports.put(("ann", 2), report_for("Ann"))) == rule
+  expect broken_by(:staff, db => db.releases.put(2, release_saying(""))) == rule
 }
 
-test "what has been spent and credited stands" {
-  rule = "what has been spent and credited stands"
+test "what has been released stands" {
+  rule = "what has been released stands"
+  expect broken_by(:director, db => db.reports.put(("ann", 1), report_for("Bo"))) == rule
+  expect broken_by(:director, db => db.releases.put(1, release_saying(""))) == rule
   expect broken_by(:director, db => db.payments.remove(("wells", 1, "first"))) == rule
   expect broken_by(:director, db => db.projects.remove("wells")) == rule
   expect broken_by(:director, db => db.gifts.remove("first")) == rule

@@ -1,8 +1,16 @@
 // The entries that the tests share.
+import calls { Seen }
 import email { Email }
 import time
+import server/scenarios { TestClient }
 import ../share/money { Amount }
-import ./records { Day, GiftDetails, Label, Restriction, DonorDetails, Name, ProjectDetails, Work }
+import ./donors
+import ./gifts
+import ./projects
+import ./releases
+import ./records {
+  Prose, Day, GiftDetails, Label, Restriction, DonorDetails, Name, ProjectDetails, Work,
+}
 
 pub fn day(text: Str) -> Day { time.Date.parse(text) else panic("that isn't a date") }
 
@@ -50,4 +58,35 @@ pub fn gift(
   purpose: Label? = none,
 ) -> GiftDetails {
   GiftDetails { amount, received: day(received), restriction: Restriction { place, purpose } }
+}
+
+// The ids of what `enter_sample` adds.
+pub data Sample { wells: Text, desks: Text, ann: Text, bo: Text, cy: Text, anns_gift: Text }
+
+// Worked by hand, this comes to:
+//
+//     Ann  7,000 for Kenya     7,000 on wells                   wells 1 to 2
+//     Bo   6,020 unrestricted  5,000 on wells, 1,020 on desks   well 3, desks 1 to 20
+//     Cy     900 for Water     nothing, since the wells are paid for
+//
+// Ann and Bo share the fourth well, so it's uncredited. 180 desks are too, with 8,980 unpaid.
+pub fn enter_sample(staff: TestClient) -> Sample {
+  ann = staff.send(Server.donors.add(donor("Ann Abara")))
+  bo = staff.send(Server.donors.add(donor("Bo Berg")))
+  cy = staff.send(Server.donors.add(DonorDetails { name: "Cy Chen" }))
+  _ = staff.send(Server.gifts.add(gift(900, "2026-03-10", purpose: "Water"), cy))
+  _ = staff.send(Server.gifts.add(gift(6_020, "2026-02-10"), bo))
+  Sample {
+    anns_gift: staff.send(Server.gifts.add(gift(7_000, "2026-01-10", place: "kenya"), ann)),
+    desks: staff.send(Server.projects.add(desks())),
+    wells: staff.send(Server.projects.add(wells())),
+    ann,
+    bo,
+    cy,
+  }
+}
+
+pub fn release_all(director: TestClient, letter: Prose = "") {
+  revision = director.send(Server.releases.preview()).revision
+  director.send(Server.releases.release(Seen.of(revision), letter))
 }

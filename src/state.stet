@@ -10,10 +10,12 @@ import server/members
 import server/private_rows { Private }
 import server/saved_state
 import server/store
+import ./books { Books }
 import ./records {
-  Credit, Payment, Donor, DonorDetails, Gift, GiftDetails, Name, Project, ProjectDetails,
+  Credit, Donor, DonorDetails, Gift, GiftDetails, Name, Payment, Project, ProjectDetails, Release,
 }
 import ./roles { Role }
+import ./statements { Report, Statement }
 
 pub type State {
   pub names: store.Table<Text, Name> = store.Table(),                           // by account id
@@ -25,6 +27,14 @@ pub type State {
 
   // By project id, release and gift id.
   payments: store.Table<(Text, Int, Text), Payment> = store.Table(),
+
+  releases: store.Table<Int, Release> = store.Table(),  // by number, from 1
+
+  // By donor id and release. Each row's owner is its donor's id.
+  reports: store.Table<(Text, Int), Private<Report>> = store.Table(),
+
+  // This goes up with each change that could alter the drafts.
+  pub readonly revision: Int = 0,
 }
 
 pub State is store.Tables

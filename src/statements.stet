@@ -23,6 +23,9 @@ pub data Statement {
   projects: List<ProjectLine> = [],
 }
 
+// A statement as it was released.
+pub data Report { statement: Statement }
+
 // Returns every donor's statement, by donor id.
 pub fn for_everyone(books: Books) -> Map<Text, Statement> {
   var all = Map<Text, Statement>()

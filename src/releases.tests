@@ -1,0 +1,138 @@
+import calls { Edit }
+import tasks
+import server/scenarios { TestClient }
+import ./account { signed_in }
+import ./gifts { SavedGift }
+import ./main { play }
+import ./people { invited }
+import ./projects { SavedProject }
+import ./records { DonorDetails, ProjectDetails }
+import ./samples { enter_sample, gift, release_all, wells }
+import ./donors
+
+with scenarios
+
+fn drafted_names(staff: TestClient) -> List<Text> {
+  staff.send(Server.releases.preview()).drafts.map(row => row.name)
+}
+
+// How much each release spent.
+fn spending(staff: TestClient) -> List<Money> {
+  staff.send(Server.releases.history()).map(release => release.spent)
+}
+
+test "a release takes every draft, and the next has only the donors with news" {
+  play(() => {
+    director = signed_in("admin")
+    sample = enter_sample(director)
+    expect drafted_names(director) == ["Ann Abara", "Bo Berg", "Cy Chen"]
+    release_all(director)
+    expect release_all(director) fails e and e.message == "There's nothing new to report."
+
+    _ = director.send(Server.gifts.add(gift(75, "2027-01-01"), sample.bo))
+    expect drafted_names(director) == ["Bo Berg"]
+    release_all(director)
+    expect spending(director) == [13_020, 75]
+  })
+}
+
+test "staff can't release" {
+  play(() => {
+    (sam, _) = invited("sam", :staff)
+    _ = enter_sample(sam)
+    expect not sam.send(Server.releases.preview()).may_release
+    expect release_all(sam) fails e and e.message == "Only a director can release the reports."
+  })
+}
+
+test "nothing is released if an entry has changed since the director looked" {
+  play(() => {
+    director = signed_in("admin")
+    sample = enter_sample(director)
+    seen = Seen.of(director.send(Server.releases.preview()).revision)
+    match each(0..3) {
+      0 => _ = director.send(Server.gifts.add(gift(1, "2020-01-01"), sample.cy))
+      1 => _ = director.send(Server.projects.add(wells()))
+      else => _ = director.send(
+        Server.donors.update(
+          sample.cy,
+          Edit.of(DonorDetails { name: "Cy Chen" }, DonorDetails { name: "Cy" }),
+        )
+      )
+    }
+
+    expect director.send(Server.releases.release(seen, "")) fails e
+      and e.code == "changed_elsewhere"
+    expect spending(director).is_empty()
+  })
+}
+
+test "of two directors who release at the same moment, only one does" {
+  play(() => {
+    directors = [signed_in("admin"), invited("dee", :director).0]
+    _ = enter_sample(directors[0])
+    seen = Seen.of(directors[0].send(Server.releases.preview()).revision)
+    simulate(only: [], () => {
+      replies = tasks.map_index(2, i => directors[i].post_call(Server.releases.release(seen, "")))
+      expect replies.count(reply => reply.status() == 200) == 1
+    })
+
+    expect spending(directors[1]) == [13_020]
+  })
+}
+
+test "a release is saved whole and once, even if the server crashes or its disk fails" {
+  set_time_limit(3m)
+  play(() => {
+    director = signed_in("admin")
+    _ = enter_sample(director)
+    seen = Seen.of(director.send(Server.releases.preview()).revision)
+    same_call = director.with_header("idempotency-key", "first-release")
+    _ = simulate(() => same_call.post_call(Server.releases.release(seen, "")))
+    expect (spending(director).size, drafted_names(director).size) is (0, 3) | (1, 0)
+
+    same_call.send(Server.releases.release(seen, ""))
+    expect spending(director) == [13_020] and drafted_names(director).is_empty()
+  })
+}
+
+test "a released project can be reworded, but its figures stay" {
+  play(() => {
+    director = signed_in("admin")
+    id = enter_sample(director).wells
+    release_all(director)
+
+    recounted = ProjectDetails { ..wells(), work: Work { ..wells().work, results: 5 } }
+    expect director.send(Server.projects.update(id, Edit.of(wells(), recounted))) fails e
+      and e.message.contains("only its title, date and description can change")
+    deleting = Server.projects.delete(Seen.of(SavedProject { id, details: wells() }))
+    expect director.send(deleting) fails e and e.message.contains("it can't be deleted")
+
+    renamed = ProjectDetails { ..wells(), title: "Lodwar wells" }
+    _ = director.send(Server.projects.update(id, Edit.of(wells(), renamed)))
+    expect drafted_names(director).is_empty()
+  })
+}
+
+test "a spent gift can be raised or freed, but not cut, redirected or deleted" {
+  play(() => {
+    director = signed_in("admin")
+    id = enter_sample(director).anns_gift
+    release_all(director)
+
+    was = gift(7_000, "2026-01-10", place: "kenya")
+    cut = Edit.of(was, gift(6_999.99, "2026-01-10", place: "kenya"))
+    expect director.send(Server.gifts.update(id, cut)) fails e
+      and e.message
+        == "Released reports say that 7000.00 of this gift was spent, so it can't be less."
+    redirected = Edit.of(was, gift(7_000, "2026-01-10", place: "Nepal"))
+    expect director.send(Server.gifts.update(id, redirected)) fails e
+      and e.message.contains("a restriction can be lifted, but not added or changed")
+    expect director.send(Server.gifts.delete(Seen.of(SavedGift { id, details: was }))) fails e
+      and e.message.contains("it can't be deleted")
+
+    _ = director.send(Server.gifts.update(id, Edit.of(was, gift(7_100, "2026-01-10"))))
+    release_all(director)
+    expect spending(director) == [13_020, 100]
+  })
+}
