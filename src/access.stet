@@ -2,6 +2,8 @@
 // themselves. Only the server can supply a `Staff`, and only for staff and directors.
 part of state
 
+// ## For staff
+
 pub fn State.all_projects(self, _: Staff) -> Map<Text, Project> { @projects.all().to_map() }
 
 pub fn State.project(self, _: Staff, id: Str) -> Project {
@@ -61,4 +63,36 @@ pub fn may_release(rank: Int) -> Bool { rank >= Role.director.rank() }
 // Staff may look inside any donor's rows.
 pub fn open_for_staff<T: Copy + Owned>(_: Staff, stored: Private<T>) -> T {
   stored.read(private_rows.read_as(stored.owner)) else panic("that's the row's owner")
+}
+
+// ## Reports
+
+// The right to read one donor's released reports. Only the two functions below can make one.
+pub check Folder { reader: Reader }
+
+// An account's address has been confirmed by mail, so it says which donor the user is.
+pub fn State.own_folder(self, user: User) -> Folder? {
+  member = try database.members().get(user.id)
+  donor_id = try @donor_id_for(member.name.lower_ascii())
+  Folder { reader: private_rows.read_as(donor_id) }
+}
+
+pub fn folder_for_staff(_: Staff, donor_id: Str) -> Folder {
+  Folder { reader: private_rows.read_as(donor_id) }
+}
+
+// The releases that have a report in this folder, by number, oldest first.
+pub fn State.releases_in(self, folder: Folder) -> Map<Int, Release> {
+  Map.of(@reports.all().under(folder.reader.owner).keys(), ((_, number)) => {
+    (number, @releases.get(number) else panic("a report is saved with its release"))
+  })
+}
+
+pub fn State.report(self, folder: Folder, release: Int) -> Statement? {
+  claim if result is not none {
+    @reports.row((folder.reader.owner, release))?.owner == folder.reader.owner
+  }
+
+  stored = try @reports.get((folder.reader.owner, release))
+  stored.read(folder.reader)?.statement
 }

@@ -1,11 +1,15 @@
-import calls { Seen }
+import calls { Edit, Seen }
 import server/access_test { Customer }
 import server/scenarios { TestClient, anonymous }
 import server/two_worlds
 import ./account { joined, signed_in }
+import ./donors { SavedDonor }
+import ./gifts
 import ./main { play }
 import ./people { invited }
 import ./releases
+import ./reports
+import ./samples { donor, enter_sample, gift, release_all }
 
 // This fails if a user can see or change what's another's, or use what's only for staff. It finds
 // each export by itself.
@@ -23,7 +27,7 @@ test "only staff can tell what a member's email address is" with scenarios {
   set_time_limit(5m)
   two_worlds.run(play, worlds => {
     (admin, (bo, _)) = (signed_in("admin"), invited("bo"))
-    try_to_release([copy bo, anonymous()])
+    try_refused_calls([copy bo, anonymous()])
     _ = worlds.secretly_either(
       owner: admin,
       outsiders: [bo, anonymous()],
@@ -33,17 +37,54 @@ test "only staff can tell what a member's email address is" with scenarios {
   })
 }
 
-// two_worlds can't make up this call by itself.
-fn try_to_release(outsiders: [TestClient]) {
+test "a donor can't tell who else paid for their project" with scenarios {
+  set_time_limit(5m)
+  two_worlds.run(play, worlds => {
+    (director, (ann, _)) = (signed_in("admin"), invited("ann"))
+    bo = enter_sample(director).bo
+    rename = Edit.of(donor("Bo Berg"), donor("Di Dunn"))
+    other_name = Edit.of(donor("Bo Berg"), donor("Ed Eyre"))
+    _ = worlds.secretly_either(
+      owner: director,
+      outsiders: [ann, anonymous()],
+      () => director.post_call(Server.donors.update(bo, rename)),
+      () => director.post_call(Server.donors.update(bo, other_name)),
+    )
+
+    release_all(director)
+    expect ann.send(Server.reports.mine(none)).shown is not none
+    try_refused_calls([copy ann, anonymous()], bo)
+  })
+}
+
+test "a donor can't tell what's in their draft" with scenarios {
+  set_time_limit(5m)
+  two_worlds.run(play, worlds => {
+    (director, (ann, _)) = (signed_in("admin"), invited("ann"))
+    anns_id = enter_sample(director).ann
+    release_all(director)
+    _ = worlds.secretly(owner: director, outsiders: [ann, anonymous()], () => {
+      director.post_call(Server.gifts.add(gift(500, "2027-01-01"), anns_id))
+    })
+
+    try_refused_calls([copy ann, anonymous()])
+  })
+}
+
+// two_worlds can't make up these calls by itself.
+fn try_refused_calls(outsiders: [TestClient], donor_id: Str = "") {
+  deleting = Server.donors.delete(Seen.of(SavedDonor { id: donor_id, details: donor("Di Dunn") }))
   for outsider in outsiders {
-    expect outsider.send(Server.releases.release(Seen.of(0), "")) fails e
-      and e.kind is :forbidden | :signed_out
+    for call in [Server.releases.release(Seen.of(0), ""), copy deleting] {
+      expect outsider.send(call) fails e and e.kind is :forbidden | :signed_out
+    }
   }
 }
 
 // List what a lower role may use after `except`, so that a route that's added later is refused too.
 const only_for_staff = """
   /_calls/* except /_calls/account/* /_calls/reset/* /_calls/session /_calls/sign_out
+  /_calls/reports/mine
   """
 
 const only_for_directors = """
@@ -60,6 +101,9 @@ fn set_up_users(name: Str) -> Customer {
   expect signed_out.post("/_calls/sign_out", "").status() == 204
   ((clerk, _), (leaver, leaver_id)) =
     (invited("clerk-{name}", :staff), invited("left-{name}", :staff))
+  donor_id = admin.send(Server.donors.add(donor(name)))
+  _ = admin.send(Server.gifts.add(gift(100, "2026-01-01"), donor_id))
+  release_all(admin)
   Customer {
     people: [user],
     staff: [copy admin, copy clerk],  // They may see every user's data.

@@ -16,8 +16,12 @@ import ./people
 import ./routes
 import ./state { database }
 
-// Nothing else can look inside a donor's private rows.
-claim never uses private_rows.read_as except [state.open_for_staff]
+// Nothing else can look inside a donor's private rows. The last two need a `Staff`.
+claim never uses private_rows.read_as except [
+  state.State.own_folder,
+  state.folder_for_staff,
+  state.open_for_staff,
+]
 
 fn main() {
   system.private_file_modes()  // so that this machine's other users can't read what it saves

@@ -9,6 +9,7 @@ import ./gifts
 import ./labels
 import ./people
 import ./releases
+import ./reports
 import ./reset
 import ./state { database }
 
@@ -28,6 +29,7 @@ pub fn add(edit router: backend.Router) {
   people.add_routes(edit router)
   projects.add_routes(edit router)
   releases.add_routes(edit router)
+  reports.add_routes(edit router)
   reset.add_routes(edit router)
   backend.add_sign_out(edit router, database)
   router.background(() => account_mail.send_codes(database))

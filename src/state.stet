@@ -5,9 +5,9 @@ part changes
 part rules
 
 import calls
-import server/backend { Staff }
+import server/backend { Staff, User }
 import server/members
-import server/private_rows { Private }
+import server/private_rows { Private, Reader }
 import server/saved_state
 import server/store
 import ./books { Books }
