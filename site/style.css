@@ -31,3 +31,33 @@ fieldset[name=code] { display: contents }
 .prose { max-width: 44rem; white-space: pre-line; overflow-wrap: anywhere }
 .donor-field { display: grid; grid-template-columns: 1fr auto; gap: 0.5rem; align-items: start }
 .donor-field > button { margin-block-start: 1.6rem }
+
+/* Bars and tiles. Stripes mean that something is still a draft. */
+.bar, .strip { position: relative; display: flex; height: 0.5rem; overflow: hidden; border-radius: 1rem; background: var(--border) }
+.bar .released { background: var(--primary) }
+.bar .draft { background: repeating-linear-gradient(135deg, var(--primary) 0 2px, color-mix(in srgb, var(--primary) 30%, transparent) 2px 5px) }
+.strip { height: 1.75rem; border-radius: 0.3rem }
+.strip > span { position: absolute; inset-block: 0; min-width: 2px }
+.tiles { display: flex; flex-wrap: wrap; gap: 3px }
+.tiles > span { width: 0.8rem; height: 0.8rem; border-radius: 3px; background: var(--border) }
+.tiles.numbered { gap: 5px }
+.tiles.numbered > span { display: grid; place-items: center; width: 2.1rem; height: 2.1rem; border-radius: 50%; font-size: 0.8rem; font-weight: 600; color: var(--muted-foreground) }
+.tiles > .filled, .tiles.numbered > .filled, .strip > .filled { background: var(--paint); color: var(--background) }
+.bar, .strip, .tiles, .cover { print-color-adjust: exact }
+.paint-0 { --paint: var(--primary-text) }
+
+/* Reports */
+.report, .report-tools { width: 100%; max-width: 54rem; margin-inline: auto }
+.report { display: grid; grid-template-columns: minmax(0, 1fr); gap: 2rem }
+.report-tools select { width: auto }
+.report h3 { font-size: 1.25rem }
+.cover { display: grid; gap: 1rem; padding: clamp(1.25rem, 4vw, 2.5rem); border-radius: calc(var(--radius) * 1.5); background: linear-gradient(135deg, #0b4a58, #0e6b7d); color: white }
+.cover h2 { font-size: clamp(1.6rem, 4vw, 2.4rem); line-height: 1.15; color: inherit; overflow-wrap: anywhere }
+.cover .dateline { color: #c5e8ee }
+.cover blockquote { margin: 0; border-color: #7cc4d1; color: inherit }
+.cover blockquote footer { margin-block-start: 0.5rem; color: #c5e8ee }
+.project-card { display: grid; grid-template-columns: repeat(auto-fit, minmax(min(17rem, 100%), 1fr)); gap: 1.25rem 2.5rem; align-items: start; break-inside: avoid }
+.project-card h4 { font-size: 1.1rem }
+.claim { color: var(--muted-foreground) }
+.claim strong { font: 600 1.6rem var(--font-heading); color: var(--primary-text) }
+@media print { .report-tools, .account, .no-print { display: none } }

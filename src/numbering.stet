@@ -3,8 +3,6 @@ import ./records { Credit }
 
 pub data Span { first: Int, last: Int }
 
-pub fn Span.size(self) -> Int { @last - @first + 1 }
-
 // Returns the numbers that each credit has.
 pub fn spans_of(credits: [Credit]) -> List<Span> {
   claim result.size == credits.size

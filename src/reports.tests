@@ -1,11 +1,13 @@
 import calls { Edit }
-import server/scenarios { TestClient, anonymous, kill, start }
-import ./account { joined, signed_in }
+import test_tabs { css, open_tab }
+import server/scenarios { TestClient, anonymous, becomes_true, kill, start }
+import ./account { join_by_form, joined, signed_in }
 import ./donors
 import ./gifts
 import ./main { play }
-import ./records { DonorDetails }
-import ./samples { donor, enter_sample, gift, release_all }
+import ./projects
+import ./records { DonorDetails, ProjectDetails, Work }
+import ./samples { donor, wells, enter_sample, gift, release_all }
 
 with scenarios
 
@@ -68,5 +70,88 @@ test "a released report stays the same through a late entry, another release and
     expect latest.issue.number == 2
     expect latest.statement.projects.map(line => line.numbers)
       == first?.statement.projects.map(line => line.numbers)
+  })
+}
+
+// ## Through the page
+
+test "a donor joins, waits, and then reads what their money did" with test_tabs {
+  play(() => {
+    (director, tab) = (signed_in("admin"), open_tab("/"))
+    _ = enter_sample(director)
+    join_by_form(tab, "bo")
+    expect tab.address() == "/reports" and tab.is_visible("You have no reports yet")
+
+    release_all(director, "It was a good year.")
+    expect becomes_true(15s, () => tab.is_visible("You paid for 20 desks and 1 well."))
+    expect tab.has_text(css("blockquote"), "It was a good year.")
+    expect tab.texts(css(".stats dd")) == ["$6,020", "$6,020", "$0"]
+    expect tab.texts(css(".claim")) == ["20 desks of 200", "1 well of 4"]
+    expect tab.texts(css(".paid")) == [
+      "You paid $1,020 of the $10,000 that it cost.",
+      "You paid $5,000 of the $12,000 that it cost.",
+    ]
+    expect tab.texts(css(".project-card .muted")) == [
+      "Credited to you and to nobody else: nos. 1–20. Another $20 went toward one more.",
+      "Credited to you and to nobody else: no. 3. Another $2,000 went toward one more.",
+    ]
+    expect tab.texts(css(".tiles.numbered .filled")) == ["3"]
+    expect tab.count(css(".tiles span")) == 204 and tab.count(css(".tiles .filled")) == 21
+    expect not tab.screen().contains("Abara") and not tab.screen().contains("Chen")
+  })
+}
+
+test "a donor sees what's unspent, and can go back to an earlier report" with test_tabs {
+  play(() => {
+    director = signed_in("admin")
+    sample = enter_sample(director)
+    release_all(director)
+    _ = director.send(Server.gifts.add(gift(3_000, "2027-02-01", place: "Kenya"), sample.ann))
+    meals = Work {
+      ..wells().work,
+      cost: 500,
+      results: 1_000,
+      singular: "meal",
+      plural: "meals",
+      purpose: "Food",
+    }
+
+    _ = director.send(Server.projects.add(ProjectDetails {
+      ..wells(),
+      title: "Lunches",
+      work: meals,
+    }))
+
+    release_all(director)
+
+    tab = joined("ann").open_tab("/reports")
+    expect tab.is_visible("You paid for 1,000 meals and 2 wells.")
+    expect tab.texts(css(".stats dd")) == ["$10,000", "$7,500", "$2,500"]
+    expect tab.attribute(css(".bar .released"), "style")?.contains("75") == true
+    expect tab.attribute(css(".strip .filled"), "style")?.contains("width: 100") == true
+    expect tab.texts(css("tbody td")) == [
+      "Jan 10, 2026", "Any work in kenya", "$7,000", "$7,000", "$0",
+      "Feb 1, 2027", "Any work in Kenya", "$3,000", "$500", "$2,500",
+    ]
+
+    tab.type("Report", "1")
+    expect tab.is_visible("You paid for 2 wells.") and tab.is_visible("There's a newer report")
+  })
+}
+
+test "three donors who share one well are each told that they paid for a part" with test_tabs {
+  play(() => {
+    director = signed_in("admin")
+    one_well = ProjectDetails { ..wells(), work: Work { ..wells().work, cost: 3_000, results: 1 } }
+    _ = director.send(Server.projects.add(one_well))
+    for name in ["ann", "bo", "cy"] {
+      id = director.send(Server.donors.add(donor(name)))
+      _ = director.send(Server.gifts.add(gift(1_000, "2026-01-01"), id))
+    }
+
+    release_all(director)
+    tab = joined(each("ann", "bo", "cy")).open_tab("/reports")
+    expect tab.is_visible("You helped to pay for 1 project.") and tab.count(css(".filled")) == 0
+    expect tab.screen().contains("Your $1,000 paid for part of one well.")
   })
 }

@@ -11,6 +11,7 @@ import ./gifts_screen
 import ./people_screen
 import ./project_screen
 import ./projects_screen
+import ./reports_screen
 import ./reset_screens
 import ./sign_in { Welcome }
 
@@ -21,7 +22,7 @@ view Home() at "/" in Shell {
   live me = await Server.account.me()
 
   task go_on {
-    router.replace(if @me.is_staff { "/projects" } else { "/account" })
+    router.replace(if @me.is_staff { "/projects" } else { "/reports" })
   }
 }
 
