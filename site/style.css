@@ -61,3 +61,5 @@ fieldset[name=code] { display: contents }
 .claim { color: var(--muted-foreground) }
 .claim strong { font: 600 1.6rem var(--font-heading); color: var(--primary-text) }
 @media print { .report-tools, .account, .no-print { display: none } }
+.draft-sheet { width: min(56rem, 100%); max-width: 100% }
+.draft-sheet > .row { margin-block-end: 1rem }

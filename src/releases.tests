@@ -1,6 +1,7 @@
 import calls { Edit }
 import tasks
-import server/scenarios { TestClient }
+import test_tabs { css }
+import server/scenarios { TestClient, becomes_true, wait }
 import ./account { signed_in }
 import ./gifts { SavedGift }
 import ./main { play }
@@ -134,5 +135,78 @@ test "a spent gift can be raised or freed, but not cut, redirected or deleted" {
     _ = director.send(Server.gifts.update(id, Edit.of(was, gift(7_100, "2026-01-10"))))
     release_all(director)
     expect spending(director) == [13_020, 100]
+  })
+}
+
+// ## Through the page
+
+test "a director reads the drafts, writes a letter and releases them" with test_tabs {
+  play(() => {
+    director = signed_in("admin")
+    sample = enter_sample(director)
+    tab = director.open_tab("/releases")
+    expect tab.texts(css(".stats dd")) == ["3", "$13,020", "1"]
+    expect tab.texts(css("tbody td")) == [
+      "Ann Abara", "2 wells", "$7,000", "$0",
+      "Bo Berg", "20 desks and 1 well", "$6,020", "$0",
+      "Cy Chen", "None", "$0", "$900",
+    ]
+
+    tab.type("Your letter to donors (optional)", "Thank you all.")
+    tab.click("Ann Abara")
+    expect tab.is_visible("You paid for 2 wells.")
+      and tab.has_text(css("blockquote"), "Thank you all.")
+    tab.click("Close")
+    tab.click("Release 3 reports")
+    tab.click("Release")
+    expect tab.screen().contains("There's nothing new to report.")
+    expect tab.texts(css("tbody td"))[2..] == ["Director", "3", "$13,020"]
+
+    tab.visit("/donors/{sample.cy}")
+    tab.click("Released reports")
+    expect tab.is_visible("Your money is waiting for the right project.")
+    expect tab.texts(css(".report .stats dd")) == ["$900", "$0", "$900"]
+    expect tab.has_text(css("blockquote"), "Thank you all.")
+  })
+}
+
+test "a director is stopped once if the drafts change while they're deciding" with test_tabs {
+  play(() => {
+    (director, (sam, _)) = (signed_in("admin"), invited("sam", :staff))
+    sample = enter_sample(sam)
+    tab = director.open_tab("/releases")
+    tab.click("Release 3 reports")
+    _ = sam.send(Server.gifts.add(gift(100, "2027-01-01"), sample.cy))
+    expect becomes_true(15s, () => tab.screen().contains("$13,120"))
+    tab.click("Release")
+    expect tab.screen().contains("changed since") and spending(sam).is_empty()
+
+    tab.click("Release 3 reports")
+    tab.click("Release")
+    expect spending(sam) == [13_120]
+  })
+}
+
+test "a release whose reply is lost is made once" with test_tabs {
+  play(() => {
+    director = signed_in("admin")
+    _ = enter_sample(director)
+    tab = director.open_tab("/releases")
+    tab.click("Release 3 reports")
+    tab.set_network(:lost_reply(1))
+    tab.click("Release")
+    wait(45s)
+    expect spending(director) == [13_020] and tab.screen().contains("There's nothing new")
+    expect not tab.screen().contains("changed since")
+  })
+}
+
+test "staff see the drafts, but no way to release them" with test_tabs {
+  play(() => {
+    (sam, _) = invited("sam", :staff)
+    _ = enter_sample(sam)
+    tab = sam.open_tab("/releases")
+    expect tab.is_visible("These are waiting for a director to release them.")
+    expect not tab.is_visible("Release 3 reports")
   })
 }

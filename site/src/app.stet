@@ -11,6 +11,7 @@ import ./gifts_screen
 import ./people_screen
 import ./project_screen
 import ./projects_screen
+import ./releases_screen
 import ./reports_screen
 import ./reset_screens
 import ./sign_in { Welcome }

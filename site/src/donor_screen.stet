@@ -2,17 +2,27 @@
 import calls
 import router
 import widgets/dialog
+import widgets/tabs
 import ../../src/donors { SavedDonor }
+import ../../src/reports
 import ./donor_forms { EditDonorDialog }
 import ./gift_forms { NewGiftDialog }
 import ./gifts_screen { GiftTable }
 import ./layout { Shell }
+import ./releases_screen { DraftReport }
+import ./reports_screen { ReportReader }
 
-view DonorScreen(id: Text) at "/donors/{id}" in Shell {
+table Tab | label: Str {
+  gifts   | "Gifts"
+  reports | "Released reports"
+  draft   | "Draft"
+}
+
+view DonorScreen(id: Text, edit tab: Tab = :gifts) at "/donors/{id}" in Shell {
   live donor = await Server.donors.one(id)
 
   <title>{@donor.details.name}</title>
-  <header>
+  <header class="no-print">
     <hgroup>
       <h1>{@donor.details.name}</h1>
       <p>
@@ -25,7 +35,36 @@ view DonorScreen(id: Text) at "/donors/{id}" in Shell {
     </hgroup>
     <DonorButtons donor={@donor}/>
   </header>
-  <GiftTable donor_id={id}/>
+  <tabs.Tabs
+    id="donor"
+    class="no-print"
+    aria-label="Donor"
+    items={Tab.all}
+    selected={@tab}
+    on.select={@tab = value}
+  >
+    view label(choice) { {choice.label} }
+  </tabs.Tabs>
+  <tabs.Panel id="donor" class="stack">
+    match @tab {
+      :gifts => <GiftTable donor_id={id}/>
+      :reports => <ReleasedReports donor_id={id}/>
+      :draft => <DraftReport donor_id={id}/>
+    }
+  </tabs.Panel>
+}
+
+view ReleasedReports(donor_id: Text) {
+  var release: Int? = none
+  live latest = Server.reports.of_donor(donor_id, @release)
+  live found = calls.keep_previous(@latest)
+
+  page = @found.value else return
+
+  if page.shown is none {
+    <p class="empty">"Nothing has been released to this donor yet."</p>
+  }
+  <ReportReader page={page} on.choose={@release = value}/>
 }
 
 view DonorButtons(donor: SavedDonor) {

@@ -39,6 +39,7 @@ pub view Shell(children: view()) in Layout {
           <NavLink section="projects"><Icon name={icons.sprout}/>"Projects"</NavLink>
           <NavLink section="gifts"><Icon name={icons.hand_heart}/>"Gifts"</NavLink>
           <NavLink section="donors"><Icon name={icons.users}/>"Donors"</NavLink>
+          <NavLink section="releases"><Icon name={icons.send}/>"Releases"</NavLink>
           <NavLink section="people"><Icon name={icons.key_round}/>"Accounts"</NavLink>
         </nav>
       }

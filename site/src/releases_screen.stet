@@ -1,0 +1,143 @@
+// The drafts that are waiting, the director's form for releasing them, and the releases so far.
+import calls
+import icons { Icon }
+import locale
+import extra/data_table { DataTable, column }
+import widgets/dialog
+import widgets/toasts
+import ../../src/records { Prose }
+import ../../src/releases { DraftRow, PastRelease, Preview }
+import ../../src/reports
+import ./layout { Shell }
+import ./statement_view { StatementView }
+import ./wording { cash, listed }
+
+view ReleasesScreen() at "/releases" in Shell {
+  live preview = await Server.releases.preview()
+  live history = await Server.releases.history()
+  var letter = ""
+
+  <title>"Releases"</title>
+  <header>
+    <hgroup>
+      <h1>"Releases"</h1>
+      <p>"Donors see nothing until a director releases the reports, all together."</p>
+    </hgroup>
+  </header>
+  if @preview.drafts.is_empty() {
+    <div class="empty">
+      <Icon name={icons.circle_check}/>
+      <p>
+        "There's nothing new to report. A donor gets a draft when they give, or their money is spent."
+      </p>
+    </div>
+  } else {
+    <dl class="stats">
+      <div><dt>"Draft reports"</dt><dd>{@preview.drafts.size.with_commas()}</dd></div>
+      <div><dt>"Newly spent"</dt><dd>{cash(@preview.drafts.sum(row => row.newly_spent))}</dd></div>
+      <div>
+        <dt>"To print, having no email"</dt>
+        <dd>{@preview.drafts.count(row => not row.has_email).with_commas()}</dd>
+      </div>
+    </dl>
+    <Drafts rows={@preview.drafts} letter={@letter}/>
+    if @preview.may_release {
+      <ReleaseForm preview={@preview} letter={edit @letter}/>
+    } else {
+      <p class="alert">"These are waiting for a director to release them."</p>
+    }
+  }
+  if not @history.is_empty() {
+    <section><h2>"Released"</h2> <History releases={@history}/></section>
+  }
+}
+
+// A draft opens over this screen, so that the release form notices any change made meanwhile.
+view Drafts(rows: List<DraftRow>, letter: Str) {
+  live columns = [
+    column("name", "Donor"),
+    column("results", "Newly credited", cell_class: "wrap", has_data: false),
+    column("newly_spent", "Newly spent"),
+    column("unspent", "Unspent"),
+  ]
+  live table = data_table.table(rows, row => row.donor_id, @columns, default_sort: "name")
+  var open_id: Text? = none
+
+  <DataTable table={@table} label="Draft reports">
+    view cell(row, field) {
+      match field {
+        "name" => <button class="link title" on.click={@open_id = row.donor_id}>{row.name}</button>
+        "newly_spent" => "{cash(row.newly_spent)}"
+        "unspent" => "{cash(row.unspent)}"
+        else => {
+          results = listed(row.newly_credited.map(tally => (tally.count, copy tally.work)))
+          if results.is_empty() { <span class="muted">"None"</span> } else { "{results}" }
+        }
+      }
+    }
+  </DataTable>
+  if @open_id is some(id) {
+    <dialog.Sheet
+      side={:right}
+      aria-label="Draft report"
+      class="draft-sheet"
+      on.close={@open_id = none}
+    >
+      <div class="row"><button class="end" on.click={@open_id = none}>"Close"</button></div>
+      <DraftReport donor_id={id} letter={letter}/>
+    </dialog.Sheet>
+  }
+}
+
+pub view DraftReport(donor_id: Text, letter: Str = "") {
+  live draft = Server.reports.draft(donor_id)
+
+  if @draft is some(statement) {
+    <StatementView statement={statement} dateline="Draft, not yet released" letter={letter}/>
+  }
+}
+
+view ReleaseForm(preview: Preview, edit letter: Text) {
+  live decision = calls.deciding_on(preview.revision)
+  live reports = preview.drafts.size.with_noun("report", "reports")
+
+  fn release(letter: Prose) {
+    detail = "Donors can read them straight away. What they say was spent and credited can't be taken back."
+    if not await dialog.confirm("Release {@reports}?", detail: detail, accept: "Release") { return }
+    await Server.releases.release(@decision.seen, letter)
+    @letter = ""
+    toasts.show("The reports have been released.", kind: :success)
+  }
+
+  <form class="card" key={1} on.submit={await release(form)}>
+    <div>
+      <label>
+        "Your letter to donors (optional)"
+        <textarea name="letter" rows="3" value={edit @letter}></textarea>
+      </label>
+    </div>
+    <footer><button class="primary"><Icon name={icons.send}/>"Release {@reports}"</button></footer>
+  </form>
+}
+
+view History(releases: List<PastRelease>) {
+  live columns = [
+    column("number", "Release", width: 110),
+    column("at", "When"),
+    column("director", "By"),
+    column("report_count", "Reports"),
+    column("spent", "Spent"),
+  ]
+  live table = data_table.table(releases, it => "{it.number}", @columns, default_sort: "-number")
+
+  <data_table.Table table={@table} label="Past releases">
+    view cell(release, field) {
+      match field {
+        "at" => "{locale.date_time(release.at)}"
+        "spent" => "{cash(release.spent)}"
+        else => "{@table.cell_text(release, field)}"
+      }
+    }
+  </data_table.Table>
+  if @table.page_count > 1 { <data_table.Footer table={@table}/> }
+}
