@@ -6,6 +6,7 @@
 
 /* The frame */
 .brand { display: inline-flex; align-items: center; gap: 0.5rem; font: 600 1.1rem var(--font-heading); color: var(--foreground); text-decoration: none }
+.shell .brand svg { color: var(--primary-foreground) }
 .brand svg { color: var(--primary-text) }
 .account { justify-content: space-between }
 .account a { color: var(--muted-foreground); text-decoration: none }
@@ -30,6 +31,7 @@ fieldset[name=code] { display: contents }
 .fields { display: grid; grid-template-columns: repeat(auto-fit, minmax(min(13rem, 100%), 1fr)); gap: 1rem }
 .prose { max-width: 44rem; white-space: pre-line; overflow-wrap: anywhere }
 .donor-field { display: grid; grid-template-columns: 1fr auto; gap: 0.5rem; align-items: start }
+.donor-field input { width: 100% }
 .donor-field > button { margin-block-start: 1.6rem }
 
 /* Bars and tiles. Stripes mean that something is still a draft. */
@@ -44,7 +46,19 @@ fieldset[name=code] { display: contents }
 .tiles.numbered > span { display: grid; place-items: center; width: 2.1rem; height: 2.1rem; border-radius: 50%; font-size: 0.8rem; font-weight: 600; color: var(--muted-foreground) }
 .tiles > .filled, .tiles.numbered > .filled, .strip > .filled { background: var(--paint); color: var(--background) }
 .bar, .strip, .tiles, .cover { print-color-adjust: exact }
+.money-cell { display: inline-grid; gap: 0.2rem; min-width: 6.5rem }
+.money-cell .bar { height: 0.35rem }
+.bar-key { --gap: 0.5rem; font-size: 0.85rem }
+.bar-key .bar { width: 1.75rem }
+.bar-key .bar > span { width: 100% }
+.dot { display: inline-block; width: 0.7rem; height: 0.7rem; margin-inline-end: 0.5rem; border-radius: 50%; background: var(--paint) }
 .paint-0 { --paint: var(--primary-text) }
+.paint-1 { --paint: light-dark(#0e6b7d, #5cc3d6) }
+.paint-2 { --paint: light-dark(#b45309, #f3b25e) }
+.paint-3 { --paint: light-dark(#6d4bc4, #b7a1f5) }
+.paint-4 { --paint: light-dark(#3f7d20, #93d06f) }
+.paint-5 { --paint: light-dark(#be3a6b, #f293b6) }
+.paint-6 { --paint: light-dark(#3457b2, #93aef5) }
 
 /* Reports */
 .report, .report-tools { width: 100%; max-width: 54rem; margin-inline: auto }
@@ -52,9 +66,9 @@ fieldset[name=code] { display: contents }
 .report-tools select { width: auto }
 .report h3 { font-size: 1.25rem }
 .cover { display: grid; gap: 1rem; padding: clamp(1.25rem, 4vw, 2.5rem); border-radius: calc(var(--radius) * 1.5); background: linear-gradient(135deg, #0b4a58, #0e6b7d); color: white }
-.cover h2 { font-size: clamp(1.6rem, 4vw, 2.4rem); line-height: 1.15; color: inherit; overflow-wrap: anywhere }
+.cover h2 { margin: 0; font: 600 clamp(1.6rem, 4vw, 2.4rem) / 1.15 var(--font-heading); color: inherit; overflow-wrap: anywhere }
 .cover .dateline { color: #c5e8ee }
-.cover blockquote { margin: 0; border-color: #7cc4d1; color: inherit }
+.cover blockquote { margin: 0; padding-inline-start: 1rem; border-inline-start: 2px solid #7cc4d1; color: inherit }
 .cover blockquote footer { margin-block-start: 0.5rem; color: #c5e8ee }
 .project-card { display: grid; grid-template-columns: repeat(auto-fit, minmax(min(17rem, 100%), 1fr)); gap: 1.25rem 2.5rem; align-items: start; break-inside: avoid }
 .project-card h4 { font-size: 1.1rem }

@@ -1,7 +1,9 @@
 // A project's results are numbered from 1, and each credit has the next few numbers.
+import fields
 import ./records { Credit }
 
 pub data Span { first: Int, last: Int }
+pub Span is fields.Fields
 
 // Returns the numbers that each credit has.
 pub fn spans_of(credits: [Credit]) -> List<Span> {

@@ -3,26 +3,80 @@ import calls { Edit, Seen }
 import fields
 import time
 import server/backend { Staff, Tx }
+import ../share/money { Money }
 import ./entering { check_has_begun, trimmed }
+import ./numbering { Span }
 import ./records { Project, ProjectDetails, Work }
 import ./state { State }
+import ./statements
 
-pub data ProjectRow { key id: Text, title: Text, finished: time.Date, work: Work }
-pub ProjectRow is fields.Fields
+// How far a project has been paid for and credited, counting the drafts.
+pub data Progress { funded: Money, draft: Money, credited: Int, uncredited: Int }
+pub Progress is fields.Fields
 
-fn row_for(id: Str, project: Project) -> ProjectRow {
-  ProjectDetails { title, finished, work, .. } = project.details
-  ProjectRow { id, title, finished, work }
+// `released` is the project as it's saved, and `drafted` as it would be after the next release.
+fn progress_of(drafted: Project, released: Project) -> Progress {
+  claim result.credited + result.uncredited == drafted.details.work.results
+  claim result.credited == drafted.credits.sum(credit => credit.count) and result.uncredited >= 0
+
+  credited = drafted.credits.sum(credit => credit.count)
+  Progress {
+    funded: drafted.funded,
+    draft: drafted.funded - released.funded,
+    credited,
+    uncredited: drafted.details.work.results - credited,
+  }
 }
 
+pub data ProjectRow {
+  key id: Text,
+  title: Text,
+  finished: time.Date,
+  work: Work,
+  progress: Progress,
+}
+
+pub ProjectRow is fields.Fields
+
 export query list(staff: Staff, db: State) -> List<ProjectRow> {
-  db.all_projects(staff).map((id, project) => row_for(id, project))
+  db.books(staff).projects.map((id, project) => {
+    ProjectDetails { title, finished, work, .. } = project.details
+    ProjectRow { id, title, finished, work, progress: progress_of(project, db.project(staff, id)) }
+  })
 }
 
 pub data SavedProject { id: Text, details: ProjectDetails }
 
-export query one(staff: Staff, db: State, id: Text) -> SavedProject {
-  SavedProject { id, details: db.project(staff, id).details }
+// One donor's part in a project. `draft` is the part of `paid` that hasn't been released.
+pub data Share { key donor_id: Text, name: Text, paid: Money, draft: Money, numbers: List<Span> }
+pub Share is fields.Fields
+
+// The shares are in the order of their results, and those with none come last.
+pub data ProjectPage {
+  project: SavedProject,
+  is_released: Bool,
+  progress: Progress,
+  shares: List<Share>,
+}
+
+export query one(staff: Staff, db: State, id: Text) -> ProjectPage {
+  saved = db.project(staff, id)
+  books = db.books(staff)
+  lines = statements.lines_by_project(books).get(id) else Map()
+  shares = lines.map((donor_id, line) => Share {
+    donor_id,
+    name: db.donor(staff, donor_id).name,
+    paid: line.paid,
+    draft: line.newly_paid,
+    numbers: line.numbers,
+  })
+
+  ProjectPage {
+    project: SavedProject { id, details: saved.details },
+    is_released: saved.funded > 0,
+    progress: progress_of(books.projects.get(id) else panic("it's saved"), saved),
+    shares: shares.sorted_by(share => share.numbers.first()?.first else Int.max_value()),
+  }
 }
 
 export mutation add(_: Staff, edit db: State, edit tx: Tx, details: ProjectDetails) -> Text {

@@ -1,9 +1,10 @@
 import test_tabs { css }
 import server/scenarios
 import ./account { joined, signed_in }
+import ./gifts
 import ./main { play }
 import ./people { invited }
-import ./samples { day, desks, wells }
+import ./samples { day, desks, enter_sample, gift, release_all, wells }
 import ./labels
 
 with scenarios
@@ -63,7 +64,7 @@ test "staff add a project, correct it and delete it" with test_tabs {
     expect tab.value("Place") == "Kenya" and tab.value("Finished on") == "2027-03-01"
     tab.type("Number of results", "1")
     tab.click("Save")
-    expect tab.is_visible("1 well")
+    expect tab.texts(css(".stats dd")) == ["$12,000.50", "$0", "0 wells", "1 well"]
 
     tab.click("Delete")
     tab.click("Delete the project")
@@ -91,5 +92,36 @@ test "each place and purpose is suggested once, however it was capitalized" {
     for details in [desks(), wells(), shouted] { _ = director.send(Server.projects.add(details)) }
     in_use = director.send(Server.labels.in_use())
     expect in_use.places == ["Kenya", "Nepal"] and in_use.purposes == ["Schools", "Water"]
+  })
+}
+
+test "a project's credited and uncredited results add up to its total" with test_tabs {
+  play(() => {
+    director = signed_in("admin")
+    sample = enter_sample(director)
+    release_all(director)
+    _ = director.send(Server.gifts.add(gift(510, "2027-01-01"), sample.cy))
+
+    tab = director.open_tab("/projects")
+    cells = tab.texts(css("tbody td"))
+    expect cells[4..9] == ["$10,000", "$1,530", "200 desks", "30", "170"]
+    expect cells[13..] == ["$12,000", "$12,000", "4 wells", "3", "1"]
+
+    tab.click("Gorkha desks")
+    expect tab.texts(css(".stats dd"))
+      == ["$10,000", "$1,530", "$510 in the next release", "30 desks", "170 desks"]
+    expect tab.texts(css("tbody td")) == [
+      "Bo Berg", "20 desks", "nos. 1–20", "$1,020", "",
+      "Cy Chen", "10 desks", "nos. 21–30", "$510", "$510",
+    ]
+    expect tab.screen().contains("No gift has paid for $8,470 of the cost yet")
+
+    tab.visit("/projects/{sample.wells}")
+    expect tab.screen().contains("no one donor paid for the whole of any well that's left")
+    expect tab.texts(css(".tiles .paint-1")) == ["1", "2"]
+      and tab.texts(css(".tiles .paint-2")) == ["3"]
+    expect not tab.is_visible("Delete")
+    tab.click("Edit")
+    expect tab.count(css("dialog input")) == 2
   })
 }

@@ -15,6 +15,18 @@ pub view MoneyBar(used: Money, draft: Money = 0, whole: Money) {
   </span>
 }
 
+// An amount with its bar under it, for a table.
+pub view MoneyCell(used: Money, draft: Money, whole: Money) {
+  <span class="money-cell">{cash(used)} <MoneyBar used={used} draft={draft} whole={whole}/></span>
+}
+
+pub view BarKey() {
+  <p class="row muted bar-key">
+    <span class="bar"><span class="released"></span></span> "Released"
+    <span class="bar"><span class="draft"></span></span> "In the next release"
+  </p>
+}
+
 // Some of a project's results, in one of the six colors, or in the page's own if `hue` is 0.
 pub data Stretch { span: Span, hue: Int = 0 }
 

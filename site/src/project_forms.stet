@@ -26,7 +26,7 @@ pub view NewProjectDialog(on.close) {
   </FormDialog>
 }
 
-pub view EditProjectDialog(project: SavedProject, on.close) {
+pub view EditProjectDialog(project: SavedProject, is_released: Bool, on.close) {
   var draft = Draft.of(project.details)
 
   <FormDialog title="Edit the project" on.close={on.close()}>
@@ -38,18 +38,24 @@ pub view EditProjectDialog(project: SavedProject, on.close) {
         on.close()
       }
     >
-      <ProjectFields project={edit @draft}/>
+      <ProjectFields project={edit @draft} is_released={is_released}/>
       <SaveOrCancel on.cancel={on.close()}/>
     </form>
   </FormDialog>
 }
 
-view ProjectFields(edit project: Draft<ProjectDetails>) {
+view ProjectFields(edit project: Draft<ProjectDetails>, is_released: Bool = false) {
   <div class="fields">
     <Field label="Title" value={edit @project.title} required autofocus/>
     <Field label="Finished on" type="date" value={edit @project.finished} required/>
   </div>
-  <WorkFields work={edit @project.work}/>
+  if is_released {
+    <p class="alert">
+      "This project is in released reports, so its place, purpose, cost and results can't change."
+    </p>
+  } else {
+    <WorkFields work={edit @project.work}/>
+  }
   <div>
     <label>
       "What donors should know (optional)"

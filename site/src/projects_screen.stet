@@ -3,6 +3,7 @@ import icons { Icon }
 import locale
 import extra/data_table { DataTable, column }
 import ../../src/projects
+import ./drawings { BarKey, MoneyCell }
 import ./layout { Shell }
 import ./project_forms { NewProjectDialog }
 import ./wording { cash, counted }
@@ -14,8 +15,11 @@ view ProjectsScreen() at "/projects" in Shell {
     column("work.place", "Place", filter: true),
     column("work.purpose", "Purpose", filter: true),
     column("finished", "Finished"),
-    column("work.results", "Results"),
     column("work.cost", "Cost"),
+    column("progress.funded", "Paid by gifts"),
+    column("work.results", "Results"),
+    column("progress.credited", "Credited"),
+    column("progress.uncredited", "Uncredited"),
   ]
   live table = data_table.table(@rows, row => row.id, @columns, default_sort: "-finished")
   var is_adding = false
@@ -34,9 +38,17 @@ view ProjectsScreen() at "/projects" in Shell {
         "title" => <a class="title row-link" href="/projects/{row.id}">{row.title}</a>
         "finished" => "{locale.date(row.finished)}"
         "work.results" => "{counted(row.work.results, row.work)}"
+        "progress.funded" => <MoneyCell
+          used={row.progress.funded}
+          draft={row.progress.draft}
+          whole={row.work.cost}
+        />
+        "progress.credited" => "{row.progress.credited.with_commas()}"
+        "progress.uncredited" => "{row.progress.uncredited.with_commas()}"
         "work.cost" => "{cash(row.work.cost)}"
         else => "{@table.cell_text(row, field)}"
       }
     }
   </DataTable>
+  <BarKey/>
 }
