@@ -3,14 +3,36 @@ import calls { Edit, Seen }
 import fields
 import text_search
 import server/backend { Staff, Tx }
+import ../share/money { Money }
 import ./records { DonorDetails }
 import ./state { State }
 
-pub data DonorRow { key id: Text, name: Text, email: Text }
+pub data DonorRow {
+  key id: Text,
+  name: Text,
+  email: Text,
+  given: Money = 0,
+  spent: Money = 0,
+  unspent: Money = 0,
+}
+
 pub DonorRow is fields.Fields
 
 export query list(staff: Staff, db: State) -> List<DonorRow> {
-  db.all_donors(staff).map((id, donor) => DonorRow { id, name: donor.name, email: address(donor) })
+  books = db.books(staff)
+  var rows = Map<Text, DonorRow>()
+  for id, donor in books.donors {
+    rows[id] = DonorRow { id, name: donor.name, email: address(donor) }
+  }
+
+  for _, gift in books.gifts {
+    edit row = rows.get(gift.donor_id) else panic("every gift has a donor")
+    row.given += gift.details.amount
+    row.spent += gift.spent
+    row.unspent += gift.details.amount - gift.spent
+  }
+
+  rows.values()
 }
 
 fn address(donor: DonorDetails) -> Text { donor.email.map(email => "{email}") else "" }

@@ -1,8 +1,9 @@
 import test_tabs { css }
 import server/scenarios
 import ./account { signed_in }
+import ./gifts
 import ./main { play }
-import ./samples { donor }
+import ./samples { donor, enter_sample, gift }
 
 with scenarios
 
@@ -39,5 +40,17 @@ test "two donors can't share an address, however it's capitalized" {
     taking_hers = Edit.of(donor("Bo Berg"), donor("Ann Berg"))
     expect director.send(Server.donors.update(bo, taking_hers)) fails e and e.message == refusal
     _ = director.send(Server.donors.update(ann, Edit.of(donor("Ann Abara"), donor("Ann Berg"))))
+  })
+}
+
+test "each donor's gifts are added up" with test_tabs {
+  play(() => {
+    staff = signed_in("admin")
+    _ = staff.send(
+      Server.gifts.add(gift(250, "2027-01-01", place: "Peru"), enter_sample(staff).ann)
+    )
+    cells = staff.open_tab("/donors").texts(css("tbody td"))
+    expect cells[..5] == ["Ann Abara", "ann@example.com", "$7,250", "$7,000", "$250"]
+    expect cells[10..] == ["Cy Chen", "", "$900", "$0", "$900"]
   })
 }

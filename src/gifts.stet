@@ -5,6 +5,8 @@ import text_search
 import extra/data_table { Query, ServerPage }
 import extra/text_order
 import server/backend { Staff, Tx }
+import ../share/money { Money }
+import ./books { Books }
 import ./entering { check_has_begun, trimmed }
 import ./records { GiftDetails, Restriction }
 import ./state { State }
@@ -12,27 +14,51 @@ import ./state { State }
 pub data SavedGift { id: Text, details: GiftDetails }
 pub SavedGift is fields.Fields
 
-pub data GiftRow { gift: SavedGift, donor_id: Text, donor_name: Text }
+// `spent` counts the drafts, and `draft` is the part of it that hasn't been released.
+pub data GiftRow {
+  gift: SavedGift,
+  donor_id: Text,
+  donor_name: Text,
+  spent: Money,
+  draft: Money,
+  spent_on: List<Text> = [],  // the projects' titles
+}
+
 pub GiftRow is fields.Fields
 
 // Gives a page of one donor's gifts, or of everyone's.
 export query list(staff: Staff, db: State, donor_id: Text?, query: Query) -> ServerPage<GiftRow> {
-  donors = db.all_donors(staff)
+  books = db.books(staff)
   words = query.search_words()
   var rows = List<GiftRow>()
-  for id, gift in db.all_gifts(staff) {
+  for id, gift in books.gifts {
     if donor_id is some(wanted) and gift.donor_id != wanted { continue }
     row = GiftRow {
       gift: SavedGift { id, details: gift.details },
       donor_id: gift.donor_id,
-      donor_name: donors.get(gift.donor_id)?.name else panic("every gift has a donor"),
+      donor_name: books.donors.get(gift.donor_id)?.name else panic("every gift has a donor"),
+      spent: gift.spent,
+      draft: gift.spent - db.gift(staff, id).spent,
     }
 
     if words.all(word => has_word(row, word)) { rows.push(row) }
   }
 
   sort(edit rows, query.order("-received"))
-  query.page_of(rows)
+  var page = query.page_of(rows)
+  for edit row in page.rows { row.spent_on = titles_paid_for(books, row.gift.id) }
+  page
+}
+
+fn titles_paid_for(books: Books, gift_id: Str) -> List<Text> {
+  var titles = Map<Text, Text>()
+  for payment in books.payments {
+    if payment.gift_id != gift_id { continue }
+    project = books.projects.get(payment.project_id) else panic("a project that's paid for is kept")
+    titles[payment.project_id] = project.details.title
+  }
+
+  titles.values()
 }
 
 fn has_word(row: GiftRow, word: Str) -> Bool {
@@ -44,6 +70,8 @@ fn sort(edit rows: List<GiftRow>, order: data_table.Sort) {
   match order.field {
     "donor" => text_order.sort_by(edit rows, row => row.donor_name)
     "amount" => rows.sort_by(row => row.gift.details.amount)
+    "spent" => rows.sort_by(row => row.spent)
+    "unspent" => rows.sort_by(row => row.gift.details.amount - row.spent)
     else => rows.sort_by(row => row.gift.details.received)
   }
 

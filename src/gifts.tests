@@ -3,7 +3,8 @@ import server/scenarios { TestClient, kill, start }
 import ./account { signed_in }
 import ./donors { SavedDonor }
 import ./main { play }
-import ./samples { donor, gift }
+import ./projects
+import ./samples { donor, enter_sample, gift, release_all, wells }
 
 with scenarios
 
@@ -72,8 +73,8 @@ test "staff record a gift from a new donor, lift its restriction and delete it" 
     tab.press_in("Name", "enter")
     expect tab.value("Donor") == "Ann Abara"
     tab.click("Save")
-    expect tab.texts(css("tbody td"))[..4]
-      == ["Mar 1, 2027", "Ann Abara", "Water in Kenya", "$250.50"]
+    expect tab.texts(css("tbody td"))[..5]
+      == ["Mar 1, 2027", "Ann Abara", "Water in Kenya", "Waiting for a project", "$250.50"]
 
     tab.click("Edit $250.50 from Ann Abara")
     tab.type("Only in this place", "")
@@ -99,5 +100,30 @@ test "a gift goes to the donor who was picked, and only they list it" with test_
     tab.click(css("[role=option]"))
     tab.click("Save")
     expect tab.is_visible("No gifts yet.") and amounts(staff, Query {}, bo) == ["40.00"]
+  })
+}
+
+test "each gift shows where it went and what's left, and a released one can't be deleted"
+    with test_tabs {
+  play(() => {
+    staff = signed_in("admin")
+    _ = enter_sample(staff)
+    release_all(staff)
+    tab = staff.open_tab("/gifts")
+    cells = tab.texts(css("tbody td"))
+    expect cells[1..7]
+      == ["Cy Chen", "Water, anywhere", "Waiting for a project", "$900", "$0", "$900"]
+    expect cells[9..15]
+      == ["Bo Berg", "Unrestricted", "Gorkha desks, Turkana wells", "$6,020", "$6,020", "$0"]
+    expect not tab.is_visible("Delete $6,020 from Bo Berg")
+    expect amounts(staff, Query { sort: "-unspent" })[0] == "900.00"
+    expect amounts(staff, Query { sort: "-spent" }) == ["7000.00", "6020.00", "900.00"]
+
+    // Cy's gift is now matched, but only in a draft.
+    _ = staff.send(Server.projects.add(wells()))
+    tab.reload()
+    expect tab.texts(css("tbody td"))[3..7] == ["Turkana wells", "$900", "$900", "$0"]
+    expect tab.attribute(css("tbody tr:first-child .draft"), "style")?.contains("100") == true
+    expect tab.is_visible("Delete $900 from Cy Chen")
   })
 }

@@ -5,10 +5,14 @@ import extra/data_table { DataTable, column }
 import ../../src/donors
 import ./donor_forms { NewDonorDialog }
 import ./layout { Shell }
+import ./wording { cash }
 
 view DonorsScreen() at "/donors" in Shell {
   live rows = await Server.donors.list()
-  live columns = [column("name", "Donor"), column("email", "Email")]
+  live columns = [
+    column("name", "Donor"), column("email", "Email"), column("given", "Given"),
+    column("spent", "Spent"), column("unspent", "Unspent"),
+  ]
   live table = data_table.table(@rows, row => row.id, @columns, default_sort: "name")
   var is_adding = false
 
@@ -26,6 +30,9 @@ view DonorsScreen() at "/donors" in Shell {
     view cell(row, field) {
       match field {
         "name" => <a class="title row-link" href="/donors/{row.id}">{row.name}</a>
+        "given" => "{cash(row.given)}"
+        "spent" => "{cash(row.spent)}"
+        "unspent" => "{cash(row.unspent)}"
         else => "{@table.cell_text(row, field)}"
       }
     }

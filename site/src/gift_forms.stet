@@ -9,6 +9,7 @@ import ../../src/records { GiftDetails }
 import ./donor_forms { NewDonorDialog }
 import ./form_parts { FormDialog, LabelField, SaveOrCancel, today }
 import ./layout { Field }
+import ./wording { cash }
 
 // `from` is the donor to start with, if the screen is about one.
 pub view NewGiftDialog(from: SavedDonor? = none, on.close) {
@@ -84,6 +85,11 @@ pub view EditGiftDialog(row: GiftRow, on.close) {
         on.close()
       }
     >
+      if row.spent > row.draft {
+        <p class="alert">
+          "Released reports say that {cash(row.spent - row.draft)} of this was spent. The amount can't go below that, and a restriction can only be lifted."
+        </p>
+      }
       <GiftFields gift={edit @draft}/>
       <SaveOrCancel on.cancel={on.close()}/>
     </form>

@@ -5,6 +5,7 @@ import locale
 import extra/data_table { DataTable, Query, column }
 import widgets/dialog
 import ../../src/gifts { GiftRow }
+import ./drawings { BarKey, MoneyCell }
 import ./gift_forms { EditGiftDialog, NewGiftDialog }
 import ./layout { Shell }
 import ./wording { cash, restricted_to }
@@ -35,7 +36,10 @@ pub view GiftTable(donor_id: Text? = none) {
     column("received", "Received"),
     column("donor", "Donor", hidden: donor_id is not none),
     column("restriction", "Restricted to", sortable: false),
+    column("spent_on", "Spent on", sortable: false, cell_class: "wrap"),
     column("amount", "Amount", numeric: true),
+    column("spent", "Spent", numeric: true),
+    column("unspent", "Unspent", numeric: true),
     data_table.actions_column("Actions", width: 96),
   ]
   live table = data_table.table(
@@ -57,10 +61,18 @@ pub view GiftTable(donor_id: Text? = none) {
         "donor" => <a class="title" href="/donors/{row.donor_id}">{row.donor_name}</a>
         "restriction" => "{restricted_to(details.restriction)}"
         "amount" => "{cash(details.amount)}"
+        "spent" => <MoneyCell used={row.spent} draft={row.draft} whole={details.amount}/>
+        "unspent" => "{cash(details.amount - row.spent)}"
+        "spent_on" => if row.spent_on.is_empty() {
+          <span class="badge warning">"Waiting for a project"</span>
+        } else {
+          "{row.spent_on.join(", ")}"
+        }
         else => <GiftButtons row={row}/>
       }
     }
   </DataTable>
+  <BarKey/>
 }
 
 view GiftButtons(row: GiftRow) {
@@ -71,17 +83,23 @@ view GiftButtons(row: GiftRow) {
   <button class="ghost icon small" aria-label="Edit {@name}" on.click={@is_editing = true}>
     <Icon name={icons.pencil}/>
   </button>
-  <button
-    class="ghost icon small"
-    aria-label="Delete {@name}"
-    on.click={
-      if await dialog.confirm("Delete {@name}?", accept: "Delete the gift", is_destructive: true) {
-        await Server.gifts.delete(@decision.seen)
+  if row.spent == row.draft {
+    <button
+      class="ghost icon small"
+      aria-label="Delete {@name}"
+      on.click={
+        if await dialog.confirm(
+          "Delete {@name}?",
+          accept: "Delete the gift",
+          is_destructive: true,
+        ) {
+          await Server.gifts.delete(@decision.seen)
+        }
       }
-    }
-  >
-    <Icon name={icons.trash}/>
-  </button>
+    >
+      <Icon name={icons.trash}/>
+    </button>
+  }
   if @is_editing {
     <EditGiftDialog row={row} on.close={@is_editing = false}/>
   }
