@@ -4,6 +4,7 @@ import fields
 import server/backend { Staff, Tx }
 import ../share/money { Money }
 import ./account
+import ./discretion
 import ./records { Prose, Release, Work }
 import ./state { State, may_release }
 import ./statements { Statement }
@@ -23,15 +24,22 @@ pub data DraftRow {
 
 pub DraftRow is fields.Fields
 
-pub data Preview { revision: Int, may_release: Bool, drafts: List<DraftRow> }
+// `objection` says why the drafts can't be released as they are.
+pub data Preview { revision: Int, may_release: Bool, drafts: List<DraftRow>, objection: Text? }
 
 export query preview(staff: Staff, db: State) -> Preview {
   books = db.books(staff)
-  drafts = db.drafts(staff, books).map((id, draft) => {
+  drafts = db.drafts(staff, books)
+  rows = drafts.map((id, draft) => {
     row_for(id, draft, has_email: books.donors.get(id)?.email is not none)
   })
 
-  Preview { revision: db.revision, may_release: may_release(staff.role), drafts }
+  Preview {
+    revision: db.revision,
+    may_release: may_release(staff.role),
+    drafts: rows,
+    objection: discretion.objection(drafts, books.donors, ""),
+  }
 }
 
 fn row_for(donor_id: Str, draft: Statement, has_email: Bool) -> DraftRow {
@@ -61,6 +69,7 @@ export mutation release(staff: Staff, edit db: State, edit tx: Tx, seen: Seen<In
   books = db.books(staff)
   drafts = db.drafts(staff, books)
   if drafts.is_empty() { fail calls.invalid("There's nothing new to report.") }
+  if discretion.objection(drafts, books.donors, letter) is some(why) { fail calls.invalid(why) }
 
   release = Release { at: tx.now, director_id: tx.user_id, letter, report_count: drafts.size }
   db.add_release(books, drafts, release)

@@ -210,3 +210,24 @@ test "staff see the drafts, but no way to release them" with test_tabs {
     expect not tab.is_visible("Release 3 reports")
   })
 }
+
+test "nothing is released while a project or the letter names another donor" with test_tabs {
+  play(() => {
+    director = signed_in("admin")
+    id = enter_sample(director).wells
+    named = ProjectDetails { ..wells(), title: "The Ann Abara wells" }
+    _ = director.send(Server.projects.update(id, Edit.of(wells(), named)))
+    tab = director.open_tab("/releases")
+    expect tab.has_text(css(".alert"), "“The Ann Abara wells” names the donor Ann Abara")
+    expect not tab.is_visible("Release 3 reports")
+    expect release_all(director) fails e and e.message.contains("names the donor Ann Abara")
+
+    _ = director.send(Server.projects.update(id, Edit.of(named, wells())))
+    tab.reload()
+    tab.type("Your letter to donors (optional)", "Special thanks to Cy Chen.")
+    tab.click("Release 3 reports")
+    tab.click("Release")
+    expect tab.screen().contains("The letter names the donor Cy Chen")
+      and spending(director).is_empty()
+  })
+}

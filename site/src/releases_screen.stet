@@ -41,7 +41,9 @@ view ReleasesScreen() at "/releases" in Shell {
       </div>
     </dl>
     <Drafts rows={@preview.drafts} letter={@letter}/>
-    if @preview.may_release {
+    if @preview.objection is some(objection) {
+      <p class="alert warning">"These can't be released yet. {objection}"</p>
+    } else if @preview.may_release {
       <ReleaseForm preview={@preview} letter={edit @letter}/>
     } else {
       <p class="alert">"These are waiting for a director to release them."</p>
