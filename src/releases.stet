@@ -5,6 +5,7 @@ import server/backend { Staff, Tx }
 import ../share/money { Money }
 import ./account
 import ./discretion
+import ./notices
 import ./records { Prose, Release, Work }
 import ./state { State, may_release }
 import ./statements { Statement }
@@ -70,6 +71,10 @@ export mutation release(staff: Staff, edit db: State, edit tx: Tx, seen: Seen<In
   drafts = db.drafts(staff, books)
   if drafts.is_empty() { fail calls.invalid("There's nothing new to report.") }
   if discretion.objection(drafts, books.donors, letter) is some(why) { fail calls.invalid(why) }
+
+  for donor_id, _ in drafts {
+    if books.donors.get(donor_id)?.email is some(email) { notices.add(edit tx, "{email}") }
+  }
 
   release = Release { at: tx.now, director_id: tx.user_id, letter, report_count: drafts.size }
   db.add_release(books, drafts, release)

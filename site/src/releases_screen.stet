@@ -104,7 +104,8 @@ view ReleaseForm(preview: Preview, edit letter: Text) {
   live reports = preview.drafts.size.with_noun("report", "reports")
 
   fn release(letter: Prose) {
-    detail = "Donors can read them straight away. What they say was spent and credited can't be taken back."
+    detail =
+      "Each donor is emailed a link. What they say was spent and credited can't be taken back."
     if not await dialog.confirm("Release {@reports}?", detail: detail, accept: "Release") { return }
     await Server.releases.release(@decision.seen, letter)
     @letter = ""
