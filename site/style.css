@@ -77,3 +77,14 @@ fieldset[name=code] { display: contents }
 @media print { .report-tools, .account, .no-print { display: none } }
 .draft-sheet { width: min(56rem, 100%); max-width: 100% }
 .draft-sheet > .row { margin-block-end: 1rem }
+
+/* The overview */
+.steps { display: grid; grid-template-columns: repeat(auto-fit, minmax(min(15rem, 100%), 1fr)); gap: 1rem; padding: 0; list-style: none; counter-reset: step }
+.steps > li::before { counter-increment: step; content: counter(step); font: 600 2rem var(--font-heading); color: var(--primary-text) }
+.steps > li { margin: 0 }
+.steps h2 { margin: 0 }
+.next-release { font-size: 1.05rem }
+.outcomes { display: grid; gap: 1.25rem; padding: 0; list-style: none }
+.outcomes > li { display: grid; grid-template-columns: 1fr auto; gap: 0.4rem 1rem; align-items: baseline }
+.outcomes .claim strong { font-size: 1.2rem }
+.outcomes .strip { grid-column: 1 / -1; height: 0.6rem }

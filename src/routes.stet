@@ -8,6 +8,7 @@ import ./donors
 import ./gifts
 import ./labels
 import ./notices
+import ./overview
 import ./people
 import ./releases
 import ./reports
@@ -27,6 +28,7 @@ pub fn add(edit router: backend.Router) {
   donors.add_routes(edit router)
   gifts.add_routes(edit router)
   labels.add_routes(edit router)
+  overview.add_routes(edit router)
   people.add_routes(edit router)
   projects.add_routes(edit router)
   releases.add_routes(edit router)

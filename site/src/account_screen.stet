@@ -6,7 +6,7 @@ view AccountScreen() at "/account" in Shell {
   var is_changed = false
 
   <title>"Your account"</title>
-  <h1>"Your account"</h1>
+  <header><h1>"Your account"</h1> <a href="/reports">"Your own reports"</a></header>
   <form
     class="card narrow-form"
     on.submit={

@@ -8,6 +8,7 @@ import ./account_screen
 import ./donor_screen
 import ./donors_screen
 import ./gifts_screen
+import ./overview_screen
 import ./people_screen
 import ./project_screen
 import ./projects_screen
@@ -23,7 +24,7 @@ view Home() at "/" in Shell {
   live me = await Server.account.me()
 
   task go_on {
-    router.replace(if @me.is_staff { "/projects" } else { "/reports" })
+    router.replace(if @me.is_staff { "/overview" } else { "/reports" })
   }
 }
 

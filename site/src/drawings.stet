@@ -45,14 +45,18 @@ pub view ResultMap(total: Int, stretches: [Stretch], label: Str) {
       }
     </div>
   } else {
-    <div class="strip" role="img" aria-label={label}>
-      for stretch in stretches key stretch.span.first {
-        <span
-          class="filled paint-{stretch.hue}"
-          style.left="{percent(stretch.span.first - 1, total)}%"
-          style.width="{percent(stretch.span.last - stretch.span.first + 1, total)}%"
-        ></span>
-      }
-    </div>
+    <ResultStrip total={total} stretches={stretches} label={label}/>
   }
+}
+
+pub view ResultStrip(total: Int, stretches: [Stretch], label: Str) {
+  <div class="strip" role="img" aria-label={label}>
+    for stretch in stretches key stretch.span.first {
+      <span
+        class="filled paint-{stretch.hue}"
+        style.left="{percent(stretch.span.first - 1, total)}%"
+        style.width="{percent(stretch.span.last - stretch.span.first + 1, total)}%"
+      ></span>
+    }
+  </div>
 }

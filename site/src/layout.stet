@@ -36,6 +36,7 @@ pub view Shell(children: view()) in Layout {
       <Brand/>
       if @me.is_staff {
         <nav>
+          <NavLink section="overview"><Icon name={icons.gauge}/>"Overview"</NavLink>
           <NavLink section="projects"><Icon name={icons.sprout}/>"Projects"</NavLink>
           <NavLink section="gifts"><Icon name={icons.hand_heart}/>"Gifts"</NavLink>
           <NavLink section="donors"><Icon name={icons.users}/>"Donors"</NavLink>
