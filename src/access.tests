@@ -107,7 +107,7 @@ fn set_up_users(name: Str) -> Customer {
   Customer {
     people: [user],
     staff: [copy admin, copy clerk],  // They may see every user's data.
-    staff_only: [only_for_staff],
+    staff_only: [only_for_staff, "/payments.csv"],
     refused: [
       (signed_out, "/_calls/account/me"),
       (copy clerk, only_for_directors),

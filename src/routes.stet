@@ -7,6 +7,7 @@ import ./projects
 import ./donors
 import ./gifts
 import ./labels
+import ./ledger_sheet
 import ./notices
 import ./overview
 import ./people
@@ -34,6 +35,7 @@ pub fn add(edit router: backend.Router) {
   releases.add_routes(edit router)
   reports.add_routes(edit router)
   reset.add_routes(edit router)
+  ledger_sheet.add_route(edit router)
   backend.add_sign_out(edit router, database)
   router.background(() => account_mail.send_codes(database))
   router.background(() => account_mail.send_links(database))

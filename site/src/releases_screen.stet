@@ -50,7 +50,15 @@ view ReleasesScreen() at "/releases" in Shell {
     }
   }
   if not @history.is_empty() {
-    <section><h2>"Released"</h2> <History releases={@history}/></section>
+    <section>
+      <header>
+        <h2>"Released"</h2>
+        <a class="button ghost" href="/payments.csv" download="">
+          <Icon name={icons.download}/>"Download every payment"
+        </a>
+      </header>
+      <History releases={@history}/>
+    </section>
   }
 }
 
