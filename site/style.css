@@ -12,6 +12,9 @@
 .account a { color: var(--muted-foreground); text-decoration: none }
 .narrow-form { max-width: 28rem }
 .title { font-weight: 600 }
+main > .stats { margin-block: 1.75rem 1.25rem }
+main > header + .stats { margin-block-start: 0 }
+section > h2 + :is(.tiles, .strip, .outcomes) { margin-block-start: 1rem }
 
 /* Signing in */
 .welcome { display: grid; grid-template-columns: repeat(auto-fit, minmax(min(20rem, 100%), 1fr)); gap: 2.5rem 4rem; align-content: center; align-items: center; min-height: 100dvh; max-width: 60rem; margin-inline: auto; padding: 1.5rem }
@@ -46,10 +49,11 @@ fieldset[name=code] { display: contents }
 .tiles.numbered > span { display: grid; place-items: center; width: 2.1rem; height: 2.1rem; border-radius: 50%; font-size: 0.8rem; font-weight: 600; color: var(--muted-foreground) }
 .tiles > .filled, .tiles.numbered > .filled, .strip > .filled { background: var(--paint); color: var(--background) }
 .bar, .strip, .tiles, .cover { print-color-adjust: exact }
-.money-cell { display: inline-grid; gap: 0.2rem; min-width: 6.5rem }
+.money-cell { display: inline-grid; gap: 0.2rem; min-width: 6.5rem; padding-block: 0.3rem }
 .money-cell .bar { height: 0.35rem }
 .bar-key { --gap: 0.5rem; font-size: 0.85rem }
 .bar-key .bar { width: 1.75rem }
+.bar-key .bar ~ .bar { margin-inline-start: 0.75rem }
 .bar-key .bar > span { width: 100% }
 .dot { display: inline-block; width: 0.7rem; height: 0.7rem; margin-inline-end: 0.5rem; border-radius: 50%; background: var(--paint) }
 .paint-0 { --paint: var(--primary-text) }
@@ -83,8 +87,9 @@ fieldset[name=code] { display: contents }
 .steps > li::before { counter-increment: step; content: counter(step); font: 600 2rem var(--font-heading); color: var(--primary-text) }
 .steps > li { margin: 0 }
 .steps h2 { margin: 0 }
-.next-release { font-size: 1.05rem }
+.next-release p { font-weight: 600 }
 .outcomes { display: grid; gap: 1.25rem; padding: 0; list-style: none }
 .outcomes > li { display: grid; grid-template-columns: 1fr auto; gap: 0.4rem 1rem; align-items: baseline }
+.outcomes p { margin: 0 }
 .outcomes .claim strong { font-size: 1.2rem }
-.outcomes .strip { grid-column: 1 / -1; height: 0.6rem }
+.outcomes .strip { grid-column: 1 / -1; height: 0.6rem; margin: 0 }

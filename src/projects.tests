@@ -114,7 +114,7 @@ test "a project's credited and uncredited results add up to its total" with test
       "Bo Berg", "20 desks", "nos. 1–20", "$1,020", "",
       "Cy Chen", "10 desks", "nos. 21–30", "$510", "$510",
     ]
-    expect tab.screen().contains("No gift has paid for $8,470 of the cost yet")
+    expect tab.screen().contains("$8,470 of the cost is still waiting for a gift")
 
     tab.visit("/projects/{sample.wells}")
     expect tab.screen().contains("no one donor paid for the whole of any well that's left")

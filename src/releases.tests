@@ -149,7 +149,7 @@ test "a director reads the drafts, writes a letter and releases them" with test_
     expect tab.texts(css("tbody td")) == [
       "Ann Abara", "2 wells", "$7,000", "$0",
       "Bo Berg", "20 desks and 1 well", "$6,020", "$0",
-      "Cy Chen", "None", "$0", "$900",
+      "Cy Chen No email", "None", "$0", "$900",
     ]
 
     tab.type("Your letter to donors (optional)", "Thank you all.")
@@ -163,6 +163,8 @@ test "a director reads the drafts, writes a letter and releases them" with test_
     expect tab.texts(css("tbody td"))[2..] == ["Director", "3", "$13,020"]
 
     tab.visit("/donors/{sample.cy}")
+    tab.click("Draft")
+    expect tab.is_visible("There's nothing new to tell this donor.")
     tab.click("Released reports")
     expect tab.is_visible("Your money is waiting for the right project.")
     expect tab.texts(css(".report .stats dd")) == ["$900", "$0", "$900"]

@@ -1,5 +1,4 @@
 // Reading reports: donors their own, and staff anyone's.
-import calls
 import server/backend { Staff, User }
 import ./state { database, Folder, State }
 import ./statements { Statement }
@@ -21,9 +20,11 @@ export query of_donor(staff: Staff, db: State, donor_id: Text, release: Int?) ->
   page_from(db, state.folder_for_staff(staff, donor_id), release)
 }
 
-export query draft(staff: Staff, db: State, donor_id: Text) -> Statement {
-  statements.for_everyone(db.books(staff)).get(donor_id)
-    else fail calls.not_found("There's no such donor. They may have been deleted.")
+// `statement` is none if there's nothing new to tell the donor.
+pub data DraftPage { statement: Statement? }
+
+export query draft(staff: Staff, db: State, donor_id: Text) -> DraftPage {
+  DraftPage { statement: db.drafts(staff, db.books(staff)).get(donor_id) }
 }
 
 fn page_from(db: State, folder: Folder, wanted: Int?) -> ReportPage {

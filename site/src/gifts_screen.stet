@@ -80,9 +80,6 @@ view GiftButtons(row: GiftRow) {
   live name = "{cash(row.gift.details.amount)} from {row.donor_name}"
   var is_editing = false
 
-  <button class="ghost icon small" aria-label="Edit {@name}" on.click={@is_editing = true}>
-    <Icon name={icons.pencil}/>
-  </button>
   if row.spent == row.draft {
     <button
       class="ghost icon small"
@@ -100,6 +97,9 @@ view GiftButtons(row: GiftRow) {
       <Icon name={icons.trash}/>
     </button>
   }
+  <button class="ghost icon small" aria-label="Edit {@name}" on.click={@is_editing = true}>
+    <Icon name={icons.pencil}/>
+  </button>
   if @is_editing {
     <EditGiftDialog row={row} on.close={@is_editing = false}/>
   }

@@ -65,7 +65,7 @@ fn why_uncredited(work: Work, progress: Progress) -> Text {
     return "Gifts have paid for all of it, but no one donor paid for the whole of any {work.singular} that's left."
   }
 
-  "No gift has paid for {cash(work.cost - progress.funded)} of the cost yet, and a donor is only credited with whole {work.plural}."
+  "{cash(work.cost - progress.funded)} of the cost is still waiting for a gift, and a donor is only credited with whole {work.plural}."
 }
 
 view Shares(shares: List<Share>, work: Work) {

@@ -76,7 +76,10 @@ view Drafts(rows: List<DraftRow>, letter: Str) {
   <DataTable table={@table} label="Draft reports">
     view cell(row, field) {
       match field {
-        "name" => <button class="link title" on.click={@open_id = row.donor_id}>{row.name}</button>
+        "name" => {
+          <button class="link title" on.click={@open_id = row.donor_id}>{row.name}</button>
+          if not row.has_email { " " <span class="badge">"No email"</span> }
+        }
         "newly_spent" => "{cash(row.newly_spent)}"
         "unspent" => "{cash(row.unspent)}"
         else => {
@@ -102,8 +105,12 @@ view Drafts(rows: List<DraftRow>, letter: Str) {
 pub view DraftReport(donor_id: Text, letter: Str = "") {
   live draft = Server.reports.draft(donor_id)
 
-  if @draft is some(statement) {
+  page = @draft else return
+
+  if page.statement is some(statement) {
     <StatementView statement={statement} dateline="Draft, not yet released" letter={letter}/>
+  } else {
+    <p class="empty">"There's nothing new to tell this donor."</p>
   }
 }
 
@@ -112,8 +119,7 @@ view ReleaseForm(preview: Preview, edit letter: Text) {
   live reports = preview.drafts.size.with_noun("report", "reports")
 
   fn release(letter: Prose) {
-    detail =
-      "Each donor is emailed a link. What they say was spent and credited can't be taken back."
+    detail = "Each donor who has an address is emailed a link. What they say was spent and credited can't be taken back."
     if not await dialog.confirm("Release {@reports}?", detail: detail, accept: "Release") { return }
     await Server.releases.release(@decision.seen, letter)
     @letter = ""

@@ -53,7 +53,7 @@ fn headline(statement: Statement) -> Text {
   }
 
   if statement.gifts.is_empty() {
-    return "We've corrected our records, and have no gifts from you."
+    return "We've corrected our records, which now show no gifts from you."
   }
 
   "Your money is waiting for the right project."
