@@ -12,6 +12,7 @@
 .account a { color: var(--muted-foreground); text-decoration: none }
 .narrow-form { max-width: 28rem }
 .title { font-weight: 600 }
+.stats dt + dd { font-size: clamp(1.2rem, 0.9rem + 1vw, 1.8rem); white-space: normal; overflow-wrap: anywhere }
 main > .stats { margin-block: 1.75rem 1.25rem }
 main > header + .stats { margin-block-start: 0 }
 section > h2 + :is(.tiles, .strip, .outcomes) { margin-block-start: 1rem }

@@ -1,4 +1,5 @@
 import calls { Edit, Seen }
+import test_tabs { css }
 import server/access_test { Customer }
 import server/scenarios { TestClient, anonymous }
 import server/two_worlds
@@ -68,6 +69,16 @@ test "a donor can't tell what's in their draft" with scenarios {
     })
 
     try_refused_calls([copy ann, anonymous()])
+  })
+}
+
+test "a donor who opens a staff screen is told why they can't" with scenarios, test_tabs {
+  play(() => {
+    tab = joined("ann").open_tab("/")
+    for path in ["/overview", "/projects", "/gifts", "/donors", "/releases", "/people"] {
+      tab.visit(path)
+      expect tab.texts(css("h1")) == ["You don't have permission to do that."]
+    }
   })
 }
 

@@ -10,7 +10,7 @@ pub type Name = Text
 
 // A place, a purpose, or what a project's results are called.
 pub type Label = Text
-  where not it.is_blank() and it.char_count() <= 60, "Enter up to 60 characters."
+  where not it.is_blank() and it.char_count() <= 60, "Enter a word or two, of up to 60 characters."
 
 pub type Prose = Text where it.char_count() <= 2_000, "Keep this to 2,000 characters."
 

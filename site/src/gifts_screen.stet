@@ -11,13 +11,16 @@ import ./layout { Shell }
 import ./wording { cash, restricted_to }
 
 view GiftsScreen() at "/gifts" in Shell {
+  live first_page = await Server.gifts.list(none, Query {})
   var is_adding = false
 
   <title>"Gifts"</title>
   <header>
     <hgroup>
       <h1>"Gifts"</h1>
-      <p>"The oldest is spent first, on the oldest project that it may pay for."</p>
+      <p>
+        "{@first_page.total.with_noun("gift", "gifts")} so far. The oldest is spent first, on the oldest project that it may pay for."
+      </p>
     </hgroup>
     <button class="primary" on.click={@is_adding = true}>
       <Icon name={icons.plus}/>"Record a gift"
