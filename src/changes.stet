@@ -5,7 +5,7 @@ part of state
 // ## Projects
 
 pub fn State.add_project(edit self, id: Str, take details: ProjectDetails) {
-  @projects.insert(id, Project { details })
+  @projects.insert(id, Project { details })  // allow(slow-guard): it has no credits to add up.
 }
 
 pub fn State.correct_project(edit self, id: Str, take details: ProjectDetails) {
@@ -16,7 +16,7 @@ pub fn State.correct_project(edit self, id: Str, take details: ProjectDetails) {
     )
   }
 
-  @projects.put(id, Project { ..saved, details })
+  @projects.put(id, Project { ..saved, details })  // allow(slow-guard): that check is wanted.
 }
 
 pub fn State.remove_project(edit self, id: Str) {
@@ -124,5 +124,7 @@ fn State.pay(edit self, payment: Payment) {
 
 fn State.credit(edit self, project_id: Str, credits: List<Credit>) {
   project = @projects.get(project_id) else panic("credits are for a saved project")
+
+  // allow(slow-guard): this is the check that a project's credits stay within its results.
   @projects.put(project_id, Project { ..project, credits: project.credits + credits })
 }

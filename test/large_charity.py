@@ -1,0 +1,119 @@
+#!/usr/bin/env python3
+"""Runs a large charity through the built server for two releases, and compares each project's
+payments and credits with a separate working of the rules."""
+import http.client, json, os, random, subprocess, time, uuid
+from collections import Counter
+from concurrent.futures import ThreadPoolExecutor
+
+DONORS, PROJECTS_EACH_ROUND, GIFTS_EACH_ROUND = 3000, 40, 10000
+PLACES, PURPOSES = ["Kenya", "Nepal", "Peru"], ["Water", "Schools", "Health"]
+rng, cookie = random.Random(1), ""
+
+
+def call(name, **arguments):
+    global cookie
+    headers = {"content-type": "application/json", "origin": os.environ["URL"], "cookie": cookie,
+               "idempotency-key": str(uuid.uuid4())}
+    connection = http.client.HTTPConnection("127.0.0.1", int(os.environ["PORT"]), timeout=60)
+    connection.request("POST", "/_calls/" + name, json.dumps(arguments), headers)
+    reply = connection.getresponse()
+    body = reply.read()
+    connection.close()
+    assert reply.status == 200, (name, reply.status, body[:300])
+    cookie = reply.getheader("set-cookie", cookie).split(";")[0]
+    return json.loads(body)
+
+
+def timed(name, **arguments):
+    start = time.monotonic()
+    result = call(name, **arguments)
+    print(f"{name}: {time.monotonic() - start:.2f} s", flush=True)
+    return result
+
+
+def any_day():
+    return f"{rng.randint(2015, 2024)}-{rng.randint(1, 12):02}-{rng.randint(1, 28):02}"
+
+
+def enter_all(name, rows, arguments_for):
+    with ThreadPoolExecutor(16) as pool:
+        for row, id in zip(rows, pool.map(lambda row: call(name, **arguments_for(row)), rows)):
+            row["id"] = id
+    return rows
+
+
+def new_projects():
+    # The first is so large that thousands of donors go on paying for it in the second round.
+    rows = [{"day": any_day(), "place": rng.choice(PLACES), "purpose": rng.choice(PURPOSES),
+             "cost": rng.randint(1, 9_000_000), "results": rng.randint(1, 5000), "paid": Counter()}
+            for _ in range(PROJECTS_EACH_ROUND)]
+    rows[0].update(day="2019-01-01", cost=100_000_000_000, results=10_000_000)
+    return enter_all("projects/add", rows, lambda row: {"details": {
+        "title": "A project", "story": "word " * 400, "finished": row["day"],
+        "work": {"place": row["place"], "purpose": row["purpose"], "cost": row["cost"] / 100,
+                 "results": row["results"], "singular": "meal", "plural": "meals"}}})
+
+
+def new_gifts(donors):
+    rows = [{"day": any_day(), "donor": rng.choice(donors)["id"], "left": rng.randint(1, 90_000),
+             "place": rng.choice(PLACES + [None] * 6), "purpose": rng.choice(PURPOSES + [None] * 6)}
+            for _ in range(GIFTS_EACH_ROUND)]
+    return enter_all("gifts/add", rows, lambda row: {"donor_id": row["donor"], "details": {
+        "amount": row["left"] / 100, "received": row["day"],
+        "restriction": {"place": row["place"], "purpose": row["purpose"]}}})
+
+
+def spend(gifts, projects):
+    gifts.sort(key=lambda row: (row["day"], row["id"]))
+    for project in sorted(projects, key=lambda row: (row["day"], row["id"])):
+        owed = project["cost"] - sum(project["paid"].values())
+        for gift in gifts:
+            cents = min(owed, gift["left"])
+            if cents and all(gift[part] in (None, project[part]) for part in ("place", "purpose")):
+                project["paid"][gift["donor"]] += cents
+                gift["left"] -= cents
+                owed -= cents
+
+
+def check(projects):
+    listed = {row["id"]: row["progress"] for row in timed("projects/list")}
+    for project in projects:
+        credited = sum(paid * project["results"] // project["cost"] for paid in project["paid"].values())
+        progress = listed[project["id"]]
+        assert round(progress["funded"] * 100) == sum(project["paid"].values())
+        assert (progress["credited"], progress["uncredited"]) == (credited, project["results"] - credited)
+        assert progress["draft"] == 0
+
+
+def sign_in():
+    for _ in range(300):
+        try:
+            return call("account/sign_in", email="director@example.com", password="a-long-password")
+        except ConnectionRefusedError:
+            time.sleep(0.1)
+    raise SystemExit("the server didn't start")
+
+
+def main():
+    sign_in()
+    donors = enter_all("donors/add", [{"n": n} for n in range(DONORS)], lambda row: {
+        "donor": {"name": f"Donor {row['n']}", "email": f"donor{row['n']}@example.com"}})
+    projects, gifts = [], []
+    for _ in range(2):
+        projects += new_projects()
+        gifts += new_gifts(donors)
+        timed("overview/summary")
+        timed("gifts/list", donor_id=None, query={})
+        timed("releases/release", seen=timed("releases/preview")["revision"], letter="Thank you.")
+        spend(gifts, projects)
+        check(projects)
+
+
+settings = {"ADMIN_EMAIL": "director@example.com", "ADMIN_PASSWORD": "a-long-password"}
+with open("server.log", "w") as log:
+    server = subprocess.Popen([os.environ["PROGRAM"]], env=os.environ | settings, stdout=log, stderr=log)
+    try:
+        main()
+    finally:
+        server.terminate()
+        server.wait()
