@@ -58,6 +58,25 @@ test "a gift needs a donor, and a date that has come" {
   })
 }
 
+test "a gift or a donor that someone else has changed isn't overwritten or deleted unseen" {
+  play(() => {
+    staff = signed_in("admin")
+    ann = staff.send(Server.donors.add(donor("Ann")))
+    (was, now) = (gift(80, "2026-01-01"), gift(8_000, "2026-01-01"))
+    id = staff.send(Server.gifts.add(was, ann))
+    _ = staff.send(Server.gifts.update(id, Edit.of(was, now)))
+    _ = staff.send(Server.donors.update(ann, Edit.of(donor("Ann"), donor("Anna"))))
+
+    stale = "changed_elsewhere"
+    expect staff.send(Server.gifts.update(id, Edit.of(was, gift(81, "2026-01-01")))) fails e
+      and e.code == stale
+    expect staff.send(Server.gifts.delete(Seen.of(SavedGift { id, details: was }))) fails e
+      and e.code == stale
+    expect staff.send(Server.donors.update(ann, Edit.of(donor("Ann"), donor("Annie")))) fails e
+      and e.code == stale
+  })
+}
+
 // ## Through the page
 
 test "staff record a gift from a new donor, lift its restriction and delete it" with test_tabs {

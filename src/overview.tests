@@ -33,6 +33,8 @@ test "the overview adds up the money, the results and what's waiting" {
     expect tab.attribute(css("[role=img] .draft"), "style")?.contains("15") == true
     expect tab.texts(css(".outcomes p"))
       == ["200 desks", "20 credited · 180 uncredited", "8 wells", "4 credited · 4 uncredited"]
+    expect tab.attribute(css(".outcomes li:last-child .filled"), "style")?.contains("width: 50%")
+      == true
     expect tab.texts(css(".list .number")) == ["$3,000", "$980"]
     expect tab.texts(css(".list small")) == ["1 gift", "2 gifts"]
   })

@@ -1,9 +1,9 @@
-import calls { Edit }
+import calls { Edit, Seen }
 import test_tabs { css, open_tab }
 import server/scenarios { TestClient, anonymous, becomes_true, kill, start }
 import ./account { join_by_form, joined, signed_in }
-import ./donors
-import ./gifts
+import ./donors { SavedDonor }
+import ./gifts { SavedGift }
 import ./main { play }
 import ./projects
 import ./records { DonorDetails, ProjectDetails, Work }
@@ -153,5 +153,40 @@ test "three donors who share one well are each told that they paid for a part" w
     tab = joined(each("ann", "bo", "cy")).open_tab("/reports")
     expect tab.is_visible("You helped to pay for 1 project.") and tab.count(css(".filled")) == 0
     expect tab.screen().contains("Your $1,000 paid for part of one well.")
+  })
+}
+
+test "a second report completes a result, and says what's new" with test_tabs {
+  play(() => {
+    director = signed_in("admin")
+    _ = director.send(Server.projects.add(wells()))
+    ann = director.send(Server.donors.add(donor("Ann Abara")))
+    for details in [gift(2_000, "2026-01-01"), gift(1_000, "2026-02-01")] {
+      _ = director.send(Server.gifts.add(details, ann))
+      release_all(director)
+    }
+
+    tab = joined("ann").open_tab("/reports")
+    expect tab.is_visible("Credited to you and to nobody else: no. 1.")
+    expect tab.texts(css(".paid"))
+      == ["You paid $3,000 of the $12,000 that it cost, including $1,000 since your last report."]
+  })
+}
+
+test "an unspent gift that was reported by mistake is corrected in the next report" with test_tabs {
+  play(() => {
+    director = signed_in("admin")
+    ann = director.send(Server.donors.add(donor("Ann Abara")))
+    details = gift(10, "2026-01-01")
+    id = director.send(Server.gifts.add(details, ann))
+    release_all(director)
+    director.send(Server.gifts.delete(Seen.of(SavedGift { id, details })))
+    release_all(director)
+
+    tab = joined("ann").open_tab("/reports")
+    expect tab.is_visible("We've corrected our records, which now show no gifts from you.")
+    deleting = Server.donors.delete(Seen.of(SavedDonor { id: ann, details: donor("Ann Abara") }))
+    expect director.send(deleting) fails e
+      and e.message == "A donor who has reports can't be deleted."
   })
 }

@@ -109,6 +109,8 @@ test "each total is the sum of its payments" {
 test "no gift is spent outside its restrictions" {
   rule = "no gift is spent outside its restrictions"
   expect broken_by(:director, db => db.pay(payment("desks", 50))) == rule
+  expect not Restriction { place: "Kenya", purpose: "Schools" }.allows(wells().work)
+  expect Restriction { purpose: "WATER" }.allows(wells().work)
   expect broken_by(:director, db => db.pay(Payment { ..payment("wells", 50), donor_id: "bo" }))
     == rule
 }
