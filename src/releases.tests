@@ -32,7 +32,10 @@ test "a release takes every draft, and the next has only the donors with news" {
 
     _ = director.send(Server.gifts.add(gift(75, "2027-01-01"), sample.bo))
     expect drafted_names(director) == ["Bo Berg"]
+    row = copy director.send(Server.releases.preview()).drafts[0]
+    expect row.newly_spent == 75 and row.newly_credited.map(tally => tally.count) == [1]
     release_all(director)
+    expect drafted_names(director).is_empty()
     expect spending(director) == [13_020, 75]
   })
 }

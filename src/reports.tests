@@ -129,6 +129,7 @@ test "a donor sees what's unspent, and can go back to an earlier report" with te
     expect tab.texts(css(".stats dd")) == ["$10,000", "$7,500", "$2,500"]
     expect tab.attribute(css(".bar .released"), "style")?.contains("75") == true
     expect tab.attribute(css(".strip .filled"), "style")?.contains("width: 100") == true
+    expect tab.attribute(css(".strip .filled"), "style")?.contains("left: 0%") == true
     expect tab.texts(css("tbody td")) == [
       "Jan 10, 2026", "Any work in kenya", "$7,000", "$7,000", "$0",
       "Feb 1, 2027", "Any work in Kenya", "$3,000", "$500", "$2,500",
@@ -188,5 +189,16 @@ test "an unspent gift that was reported by mistake is corrected in the next repo
     deleting = Server.donors.delete(Seen.of(SavedDonor { id: ann, details: donor("Ann Abara") }))
     expect director.send(deleting) fails e
       and e.message == "A donor who has reports can't be deleted."
+  })
+}
+
+test "the headline adds up the wells of different projects" with test_tabs {
+  play(() => {
+    director = signed_in("admin")
+    for _ in 0..2 { _ = director.send(Server.projects.add(wells())) }
+    ann = director.send(Server.donors.add(donor("Ann Abara")))
+    _ = director.send(Server.gifts.add(gift(18_000, "2026-01-01"), ann))
+    release_all(director)
+    expect joined("ann").open_tab("/reports").is_visible("You paid for 6 wells.")
   })
 }
