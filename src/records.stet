@@ -64,6 +64,11 @@ pub fn Restriction.is_no_tighter_than(self, earlier: Restriction) -> Bool {
   (@place is none or @place == earlier.place) and (@purpose is none or @purpose == earlier.purpose)
 }
 
+// Both the rule about spent gifts and the code that corrects one rely on the function above.
+pub proof fn lifting_forbids_nothing(earlier: Restriction, later: Restriction, work: Work) {
+  claim if later.is_no_tighter_than(earlier) and earlier.allows(work) { later.allows(work) }
+}
+
 pub data GiftDetails { amount: Amount, received: Day, restriction: Restriction = Restriction {} }
 
 pub data Gift { donor_id: Text, details: GiftDetails, spent: Money = 0 }
