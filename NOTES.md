@@ -28,3 +28,29 @@
 ### Releases
 - Reports are released all together or not at all, and only as the director last saw them.
 - What has been released never changes, even if an older gift or project is entered later.
+
+## Other rules
+
+### Matching and crediting
+- Of two gifts or two projects with the same date, the one that was entered first is the older.
+- A gift with both a place and a purpose needs a project that meets both. They're compared whole, ignoring capitals, so a gift for Kenya doesn't match a project in "Turkana, Kenya".
+- All of a donor's payments to one project count together, over all releases, so small gifts can add up to a result.
+- Results are numbered from 1 in the order that they're credited. A number doesn't point to a particular well on the ground.
+- Staff screens count the drafts as well as what has been released, and show the drafts' part in stripes.
+
+### Entries and corrections
+- A gift or a project can't be dated in the future, or before 1900. A day has begun once it has anywhere on Earth.
+- An amount is from 0.01 to 1,000,000,000, and a project has from 1 to 10,000,000 results.
+- A gift or a project can be changed or deleted freely until a release has spent from it or paid for it. To move a gift to another donor, delete it and record it again.
+- After that, a project's title, date and description can still change. A gift's date can, its amount can go down as far as what was spent, and its restrictions can be lifted.
+- A donor who has gifts or reports can't be deleted.
+
+### Reports
+- A report covers all of a donor's giving so far. They get a new one only if one of their gifts has been recorded, changed, deleted or spent from.
+- A donor's reports can be read by whoever has confirmed the address that staff have for that donor. Changing it moves all of their reports to the new address, and sends no mail. No two donors have the same address.
+- A donor with no address gets no mail, and staff print their reports.
+- A release is held back while the letter, or a project in one donor's draft, has another donor's whole name in it as separate words. A nickname or a surname alone isn't noticed.
+- The letter is signed "The director", with no name, since a director may be a donor too.
+
+### Accounts
+- Anyone can create an account, which starts as a donor's. Staff can invite and disable donors. Directors can do so for anyone but themselves, including other directors.
