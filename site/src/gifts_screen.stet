@@ -83,26 +83,28 @@ view GiftButtons(row: GiftRow) {
   live name = "{cash(row.gift.details.amount)} from {row.donor_name}"
   var is_editing = false
 
-  if row.spent == row.draft {
-    <button
-      class="ghost icon small"
-      aria-label="Delete {@name}"
-      on.click={
-        if await dialog.confirm(
-          "Delete {@name}?",
-          accept: "Delete the gift",
-          is_destructive: true,
-        ) {
-          await Server.gifts.delete(@decision.seen)
+  <span class="row-buttons">
+    if row.spent == row.draft {
+      <button
+        class="ghost icon small"
+        aria-label="Delete {@name}"
+        on.click={
+          if await dialog.confirm(
+            "Delete {@name}?",
+            accept: "Delete the gift",
+            is_destructive: true,
+          ) {
+            await Server.gifts.delete(@decision.seen)
+          }
         }
-      }
-    >
-      <Icon name={icons.trash}/>
+      >
+        <Icon name={icons.trash}/>
+      </button>
+    }
+    <button class="ghost icon small" aria-label="Edit {@name}" on.click={@is_editing = true}>
+      <Icon name={icons.pencil}/>
     </button>
-  }
-  <button class="ghost icon small" aria-label="Edit {@name}" on.click={@is_editing = true}>
-    <Icon name={icons.pencil}/>
-  </button>
+  </span>
   if @is_editing {
     <EditGiftDialog row={row} on.close={@is_editing = false}/>
   }
