@@ -5,6 +5,7 @@
 2. **May a gift pay for a project that was finished before the gift arrived?** Yes, for now. Only a gift's restrictions decide what it may pay for, and dates only decide the order.
 3. **Should restricted gifts go ahead of older unrestricted ones?** They don't, since the brief says oldest first. So an old unrestricted gift can use up the only project that a newer restricted gift could have paid for, and the newer one then waits.
 4. **How is a mistake put right once it has been released?** Spending that has been released can't be undone, since its results would then go to a second donor. The corrections that are still possible are under "Other rules".
+5. **May a donor's own name have another donor's in it?** Yes, for now. It's the one text in a report that isn't searched, or John Smith Jr. would hold up every release while John Smith is a donor too. So staff mustn't put a note such as "widow of Bo Berg" in a name.
 
 ## Rules that must always hold
 
@@ -49,7 +50,7 @@
 - A report covers all of a donor's giving so far. They get a new one only if one of their gifts has been recorded, changed, deleted or spent from.
 - A donor's reports can be read by whoever has confirmed the address that staff have for that donor. Changing it moves all of their reports to the new address, and sends no mail. No two donors have the same address.
 - A donor with no address gets no mail, and staff print their reports.
-- A release is held back while the letter, or a project in one donor's draft, has another donor's whole name in it as separate words. A nickname or a surname alone isn't noticed.
+- A release is held back while the letter, or a project or a gift's restriction in one donor's draft, has another donor's whole name in it as separate words. A nickname or a surname alone isn't noticed. Nor is someone who only becomes a donor, or takes that name, after the release.
 - The letter is signed "The director", with no name, since a director may be a donor too.
 
 ### Accounts

@@ -1,9 +1,9 @@
-// Staff write a project's words and the director writes the letter, so those are the only way that
-// one donor's name could get into another's report. This finds any that has.
+// Finds another donor's name in a report. Every text in one is searched, apart from the reader's
+// own name, which John Smith Jr. has to be sent even if John Smith is a donor too.
 import text_search
 import unicode
-import ./records { DonorDetails, ProjectDetails }
-import ./statements { Statement }
+import ./records { DonorDetails, GiftDetails, ProjectDetails, Restriction, Work }
+import ./statements { GiftLine, ProjectLine, Statement }
 
 // Returns why these drafts can't be released, if they can't. Both maps are by donor id.
 pub fn objection(
@@ -13,12 +13,19 @@ pub fn objection(
 ) -> Text? {
   var finder = NameFinder(donors)
   for reader_id, draft in drafts {
+    Statement { donor_name, gifts, projects } = draft
     if finder.other_than(reader_id, letter) is some(name) {
       return "The letter names the donor {name}, whom other donors mustn't learn of. Reword it."
     }
 
-    for line in draft.projects {
-      if finder.other_than(reader_id, wording_of(line.project)) is some(name) {
+    for line in gifts {
+      if finder.other_than(reader_id, gift_wording(line)) is some(name) {
+        return "The gift from {donor_name} on {line.details.received} has a restriction that names the donor {name}, whom other donors mustn't learn of. Reword it, or record the donor under a fuller name."
+      }
+    }
+
+    for line in projects {
+      if finder.other_than(reader_id, project_wording(line)) is some(name) {
         return "The project “{line.project.title}” names the donor {name}, whom other donors mustn't learn of. Reword it, or record the donor under a fuller name."
       }
     }
@@ -27,9 +34,20 @@ pub fn objection(
   none
 }
 
-fn wording_of(project: ProjectDetails) -> Text {
-  work = project.work
-  "{project.title} {project.story} {work.purpose} {work.place} {work.singular} {work.plural}"
+// These two list every field, so a new one won't compile until it's added here.
+fn gift_wording(line: GiftLine) -> Text {
+  GiftLine { details, spent: _ } = line
+  GiftDetails { restriction, amount: _, received: _ } = details
+  Restriction { place, purpose } = restriction
+  "{purpose else ""} {place else ""}"
+}
+
+fn project_wording(line: ProjectLine) -> Text {
+  ProjectLine { project, paid: _, numbers: _, left_over: _, newly_paid: _, newly_credited: _ } =
+    line
+  ProjectDetails { title, story, work, finished: _ } = project
+  Work { place, purpose, singular, plural, cost: _, results: _ } = work
+  "{title} {story} {purpose} {place} {singular} {plural}"
 }
 
 data Named { donor_id: Text, name: Text, words: List<Text> }

@@ -8,7 +8,7 @@ import ./main { play }
 import ./people { invited }
 import ./projects { SavedProject }
 import ./records { DonorDetails, ProjectDetails }
-import ./samples { enter_sample, gift, release_all, wells }
+import ./samples { donor, enter_sample, gift, release_all, wells }
 import ./donors
 
 with scenarios
@@ -138,6 +138,30 @@ test "a spent gift can be raised or freed, but not cut, redirected or deleted" {
     _ = director.send(Server.gifts.update(id, Edit.of(was, gift(7_100, "2026-01-10"))))
     release_all(director)
     expect spending(director) == [13_020, 100]
+  })
+}
+
+test "nothing is released while a gift's restriction names another donor" {
+  play(() => {
+    director = signed_in("admin")
+    ann = director.send(Server.donors.add(donor("Ann Abara")))
+    _ = director.send(Server.donors.add(donor("Bo Berg")))
+    named = each(
+      gift(500, "2026-01-01", purpose: "Bo Berg Scholarship"),
+      gift(500, "2026-01-01", place: "Bo Berg Hall"),
+    )
+
+    id = director.send(Server.gifts.add(named, ann))
+    why = director.send(Server.releases.preview()).objection else ""
+    expect why.contains("The gift from Ann Abara on 2026-01-01")
+      and why.contains("names the donor Bo Berg")
+    expect release_all(director) fails e and e.message == why
+    expect spending(director).is_empty()
+
+    own_name = gift(500, "2026-01-01", purpose: "Ann Abara Scholarship")
+    _ = director.send(Server.gifts.update(id, Edit.of(named, own_name)))
+    release_all(director)
+    expect spending(director) == [0]
   })
 }
 
