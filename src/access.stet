@@ -33,6 +33,10 @@ pub fn State.donor(self, staff: Staff, id: Str) -> DonorDetails {
 
 // The records as they'd be if the drafts were released now.
 pub fn State.books(self, staff: Staff) -> Books {
+  claim if @keeps_restrictions() {
+    every it in result.payments { @may_make(it) }
+  }
+
   var books = Books {
     release: @releases.size() + 1,
     donors: @all_donors(staff),

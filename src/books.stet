@@ -15,9 +15,20 @@ pub data Books {
   payments: List<Payment> = [],
 }
 
+// Whether the payment is from a gift of its donor's, to a project that the gift may pay for.
+pub spec fn Books.allows(self, payment: Payment) -> Bool {
+  @gifts.get(payment.gift_id) is some(gift)
+    and @projects.get(payment.project_id) is some(project)
+    and gift.donor_id == payment.donor_id
+    and not gift.details.restriction.forbids(project.details.work)
+}
+
 // Matches the money that's left to the costs that are left, and credits the results. This only adds
 // to what has been released, so a late entry can't move a result from one donor to another.
 pub fn Books.add_draft(edit self) {
+  claim @release == old @release
+  claim every it in @payments { (old @payments).has(it) or (old self).allows(it) }
+
   for payment in @new_payments() {
     edit gift = @gifts.get(payment.gift_id) else panic("it was just matched")
     gift.spent += payment.amount
@@ -37,6 +48,8 @@ pub fn Books.add_draft(edit self) {
 // Ids sort in the order that they were made, so of two with the same date, the first entered is
 // the older.
 fn Books.new_payments(self) -> List<Payment> {
+  claim every it in result { it.release == @release and @allows(it) }
+
   var gifts = @gifts.map((id, gift) => (Text(id), copy gift))
   gifts.retain(((_, gift)) => gift.spent < gift.details.amount)
   gifts.sort_by(((id, gift)) => (gift.details.received, id[..]))

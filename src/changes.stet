@@ -98,16 +98,28 @@ pub fn State.add_release(
   drafts: Map<Text, Statement>,
   take release: Release,
 ) {
+  spec is_allowed = (old self).keeps_restrictions()
+    and every it in books.payments { (old self).may_make(it) }
+  claim if is_allowed { @keeps_restrictions() }
+
   for payment in books.payments {
+    invariant if is_allowed {
+      @keeps_restrictions() and every it in books.payments { @may_make(it) }
+    }
+
     if payment.release == books.release { @pay(payment) }
   }
 
   for id, project in books.projects {
+    invariant if is_allowed { @keeps_restrictions() }
+
     credits = project.credits.filter(credit => credit.release == books.release)
     if not credits.is_empty() { @credit(id, credits) }
   }
 
   for donor_id, statement in drafts {
+    invariant if is_allowed { @keeps_restrictions() }
+
     @reports.insert((donor_id, books.release), Private(donor_id, Report { statement }))
   }
 
@@ -115,6 +127,14 @@ pub fn State.add_release(
 }
 
 fn State.pay(edit self, payment: Payment) {
+  claim every it: Payment {
+    if (old self).may_make(it) { @may_make(it) }
+  }
+
+  claim if (old self).keeps_restrictions() and (old self).may_make(payment) {
+    @keeps_restrictions()
+  }
+
   gift = @gifts.get(payment.gift_id) else panic("a payment comes from a saved gift")
   project = @projects.get(payment.project_id) else panic("a payment goes to a saved project")
   @gifts.put(payment.gift_id, Gift { ..gift, spent: gift.spent + payment.amount })
@@ -123,6 +143,8 @@ fn State.pay(edit self, payment: Payment) {
 }
 
 fn State.credit(edit self, project_id: Str, credits: List<Credit>) {
+  claim if (old self).keeps_restrictions() { @keeps_restrictions() }
+
   project = @projects.get(project_id) else panic("credits are for a saved project")
 
   // allow(slow-guard): this is the check that a project's credits stay within its results.

@@ -52,11 +52,25 @@ pub data Restriction { place: Label? = none, purpose: Label? = none }
 
 // Places and purposes are compared as names are, so capitals make no difference.
 pub fn Restriction.allows(self, work: Work) -> Bool {
+  claim result == not @forbids(work)
+
   is_met(@place, work.place) and is_met(@purpose, work.purpose)
 }
 
 fn is_met(wanted: Label?, label: Label) -> Bool {
   if wanted is some(only) { unicode.name_key(only) == unicode.name_key(label) } else { true }
+}
+
+// The claims use this and not `allows`, so that a slip in one doesn't change both.
+pub spec fn Restriction.forbids(self, work: Work) -> Bool {
+  (@place is some(place) and not are_same(place, work.place))
+    or (@purpose is some(purpose) and not are_same(purpose, work.purpose))
+}
+
+spec fn are_same(a: Str, b: Str) -> Bool {
+  unicode.name_key(a) returns _
+    and unicode.name_key(b) returns _
+    and unicode.name_key(a) == unicode.name_key(b)
 }
 
 // Whether each part is either as it was or lifted, so that this allows all that `earlier` did.

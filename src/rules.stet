@@ -41,6 +41,11 @@ pub State is saved_state.Stored {
       and gifts.all_changes(before.gifts, (_, was, now) => keeps_gift(was, now))
     kept_history = tx.keeps_rule("what has been released stands", nothing_undone)
     proved require kept_history
+
+    // No mutation relies on the guard in `invariants` for this, whether it spends or corrects.
+    if not tx.skips_proof {
+      proved require if before.keeps_restrictions() { after.keeps_restrictions() }
+    }
   }
 
   // These are true of all the rows, and are also tested on those that a new build starts with.
@@ -75,17 +80,51 @@ pub State is saved_state.Stored {
     kept_totals = checks.keeps_rule("each total is the sum of its payments", totals_add_up)
     proved require kept_totals
 
-    all_allowed = payments.all_changes(before.payments, (_, _, now) => {
-      payment = now else return true
-      after.allows(payment)
-    })
+    // At a start every payment is new, and the proof needs to see them all walked.
+    all_allowed = if before.payments.size() == 0 {
+      after.allows_every_payment()
+    } else {
+      payments.all_changes(before.payments, (_, _, now) => {
+        payment = now else return true
+        after.allows(payment)
+      })
+    }
 
     checks.guard_rule("no gift is spent outside its restrictions", all_allowed)
 
     all_earned = projects.all_changes(before.projects, (id, _, _) => after.are_credits_earned(id))
     checks.guard_rule("a donor has paid in full for each of their results", all_earned)
+
+    proved require if before.keeps_restrictions() and checks.have_passed() {
+      after.keeps_restrictions()
+    }
   }
 }
+
+// Every payment that has ever been saved is one that its gift allows today.
+spec fn State.keeps_restrictions(self) -> Bool {
+  every key: (Text, Int, Text) {
+    if @payments.row(key) is some(payment) { @may_make(payment) and @shows(payment) }
+  }
+}
+
+// The gift is the named donor's, and may pay for the project.
+spec fn State.may_make(self, payment: Payment) -> Bool {
+  @gifts.row(payment.gift_id) is some(gift)
+    and @projects.row(payment.project_id) is some(project)
+    and gift.donor_id == payment.donor_id
+    and not gift.details.restriction.forbids(project.details.work)
+}
+
+// Its gift and its project show that they've been used, which is what stops them being changed.
+spec fn State.shows(self, payment: Payment) -> Bool {
+  @gifts.row(payment.gift_id) is some(gift)
+    and gift.spent > 0
+    and @projects.row(payment.project_id) is some(project)
+    and project.funded > 0
+}
+
+pub proof fn new_state_keeps_restrictions() { claim State {}.keeps_restrictions() }
 
 fn State.has_same_entries(self, before: State) -> Bool {
   @projects.all_changes(before.projects, (_, _, _) => false)
@@ -114,10 +153,26 @@ fn keeps_gift(was: Gift?, now: Gift?) -> Bool {
     and later.details.restriction.is_no_tighter_than(earlier.details.restriction)
 }
 
+fn State.allows_every_payment(self) -> Bool {
+  claim if result { @keeps_restrictions() }
+
+  for row in @payments.all() {
+    if not @allows(row.value()) { return false }
+  }
+
+  true
+}
+
 fn State.allows(self, payment: Payment) -> Bool {
+  claim result == (@may_make(payment) and @shows(payment))
+
   gift = @gifts.get(payment.gift_id) else return false
-  work = @projects.read(payment.project_id, project => project.details.work) else return false
-  gift.donor_id == payment.donor_id and gift.details.restriction.allows(work)
+  (work, funded) =
+    @projects.read(payment.project_id, it => (copy it.details.work, it.funded)) else return false
+  gift.donor_id == payment.donor_id
+    and gift.details.restriction.allows(work)
+    and gift.spent > 0
+    and funded > 0
 }
 
 // This doesn't use division.stet, whose answers it checks.

@@ -16,13 +16,19 @@ fn release_saying(letter: Prose) -> Release {
   Release { at: Moment.epoch(), director_id: "someone", letter, report_count: 1 }
 }
 
-// Ann has given 10,000 for Kenya. Of that, 7,000 has gone on wells, and she's credited with one.
-fn sample_state() -> State {
+// Ann has given 10,000 for Kenya.
+fn unspent_state() -> State {
   var sample = State {}
   sample.add_project("wells", wells())
   sample.put_donor("ann", donor("Ann Abara"))
   sample.add_gift("first", "ann", gift(10_000, "2026-01-10", place: "kenya"))
   sample.add_project("desks", desks())
+  sample
+}
+
+// Of her gift, 7,000 has gone on wells, and she's credited with one.
+fn sample_state() -> State {
+  var sample = unspent_state()
   sample.pay(payment("wells", 7_000, release: 1))
   sample.credit("wells", [Credit { release: 1, donor_id: "ann", count: 1 }])
   sample.reports.insert(("ann", 1), report_for("Ann Abara"))
@@ -32,7 +38,10 @@ fn sample_state() -> State {
 
 // Returns the name of the rule that stops someone in this role from making the edit, if any does.
 fn broken_by(role: Role, make_edit: fn(edit State)) -> Text? {
-  before = sample_state()
+  broken_from(sample_state(), role, make_edit)
+}
+
+fn broken_from(before: State, role: Role, make_edit: fn(edit State)) -> Text? {
   var after = copy before, tx = saved_state.fake_tx("someone", Moment.epoch(), role.rank())
   make_edit(edit after)
   saved_state.run_rules(before, after, edit tx)
@@ -109,6 +118,7 @@ test "each total is the sum of its payments" {
 test "no gift is spent outside its restrictions" {
   rule = "no gift is spent outside its restrictions"
   expect broken_by(:director, db => db.pay(payment("desks", 50))) == rule
+  expect broken_from(unspent_state(), :director, db => db.pay(payment("desks", 50))) == rule
   expect not Restriction { place: "Kenya", purpose: "Schools" }.allows(wells().work)
   expect Restriction { purpose: "WATER" }.allows(wells().work)
   expect broken_by(:director, db => db.pay(Payment { ..payment("wells", 50), donor_id: "bo" }))
