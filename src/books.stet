@@ -3,7 +3,7 @@ import unicode
 import ../share/money { Amount, Money }
 import ./division
 import ./matching { Bill, Pot }
-import ./records { Credit, DonorDetails, Gift, Payment, Project, ResultCount }
+import ./records { Credit, Day, DonorDetails, Gift, Payment, Project, ResultCount }
 
 // The maps are by id. `release` is the number that the next release will have, so a payment or a
 // credit with that number is only a draft.
@@ -26,7 +26,7 @@ pub spec fn Books.allows(self, payment: Payment) -> Bool {
 // Matches the money that's left to the costs that are left, and credits the results. This only adds
 // to what has been released, so a late entry can't move a result from one donor to another.
 pub fn Books.add_draft(edit self) {
-  claim @release == old @release
+  claim @release == old @release and @payments == old @payments + (old self).new_payments()
   claim every it in @payments { (old @payments).has(it) or (old self).allows(it) }
 
   for payment in @new_payments() {
@@ -45,28 +45,148 @@ pub fn Books.add_draft(edit self) {
   }
 }
 
+// What would be left of a gift, and of a project's cost, after these payments. Both are in cents.
+spec fn unspent_after(payments: [Payment], id: Str, gift: Gift) -> Int {
+  gift.details.amount.units
+    - gift.spent.units
+    - payments.sum(it => if it.gift_id == id { it.amount.units } else { 0 })
+}
+
+spec fn unpaid_after(payments: [Payment], id: Str, project: Project) -> Int {
+  project.details.work.cost.units
+    - project.funded.units
+    - payments.sum(it => if it.project_id == id { it.amount.units } else { 0 })
+}
+
 // Ids sort in the order that they were made, so of two with the same date, the first entered is
 // the older.
+spec fn is_older(day: Day, id: Str, other_day: Day, other_id: Str) -> Bool {
+  day < other_day or (day == other_day and id < other_id)
+}
+
 fn Books.new_payments(self) -> List<Payment> {
+  // No gift is spent outside its restrictions or beyond its amount, and no project is overpaid.
   claim every it in result { it.release == @release and @allows(it) }
+  claim every id, gift in @gifts { unspent_after(result, id, gift) >= 0 }
+  claim every id, project in @projects { unpaid_after(result, id, project) >= 0 }
 
-  var gifts = @gifts.map((id, gift) => (Text(id), copy gift))
-  gifts.retain(((_, gift)) => gift.spent < gift.details.amount)
-  gifts.sort_by(((id, gift)) => (gift.details.received, id[..]))
+  // Money stays unspent only if there's nothing left that it may pay for.
+  claim every gift_id, gift in @gifts {
+    every project_id, project in @projects {
+      gift.details.restriction.forbids(project.details.work)
+        or unspent_after(result, gift_id, gift) == 0
+        or unpaid_after(result, project_id, project) == 0
+    }
+  }
 
-  var projects = @projects.map((id, project) => (Text(id), copy project))
-  projects.retain(((_, project)) => project.funded < project.details.work.cost)
-  projects.sort_by(((id, project)) => (project.details.finished, id[..]))
+  // No gift is spent while an older one that could have paid has money left.
+  claim every it in result {
+    every id, gift in @gifts {
+      if is_older(gift.details.received, id, @gifts[it.gift_id].details.received, it.gift_id) {
+        gift.details.restriction.forbids(@projects[it.project_id].details.work)
+          or unspent_after(result, id, gift) == 0
+      }
+    }
+  }
 
+  // No gift passes over an older project that it could have paid for.
+  claim every it in result {
+    every id, project in @projects {
+      if is_older(
+        project.details.finished,
+        id,
+        @projects[it.project_id].details.finished,
+        it.project_id,
+      ) {
+        @gifts[it.gift_id].details.restriction.forbids(project.details.work)
+          or unpaid_after(result, id, project) == 0
+      }
+    }
+  }
+
+  gifts = @waiting_gifts()
+  projects = @unpaid_projects()
   pots = gifts.map(((_, gift)) => pot_for(gift))
   bills = projects.map(((_, project)) => bill_for(project))
-  matching.oldest_first(pots, bills).map(transfer => Payment {
+  transfers = matching.oldest_first(pots, bills)
+  payments = transfers.map(transfer => Payment {
     release: @release,
     gift_id: gifts[transfer.pot].0,
     donor_id: gifts[transfer.pot].1.donor_id,
     project_id: projects[transfer.bill].0,
     amount: Amount.of(Money.units(transfer.cents)) else panic("it's part of a gift"),
   })
+
+  // Each pot stands for its gift, and each bill for its project.
+  prove every p, (id, gift) in gifts {
+    unspent_after(payments, id, gift) == pots[p].left - matching.taken_from(transfers, p)
+  }
+
+  prove every b, (id, project) in projects {
+    unpaid_after(payments, id, project) == bills[b].left - matching.paid_to(transfers, b)
+  }
+
+  prove every p, (_, gift) in gifts {
+    every b, (_, project) in projects {
+      matching.is_forbidden(pots[p], bills[b])
+        == gift.details.restriction.forbids(project.details.work)
+    }
+  }
+
+  payments
+}
+
+// The gifts that have money left, oldest first, with their ids.
+fn Books.waiting_gifts(self) -> List<(Text, Gift)> {
+  claim every (id, gift) in result { @gifts.get(id) == gift and gift.spent < gift.details.amount }
+  claim every id, gift in @gifts {
+    gift.spent == gift.details.amount or any i in 0..result.size { result[i].0 == id }
+  }
+
+  claim every j in 0..result.size {
+    every i in 0..j {
+      result[i].0 != result[j].0
+        and is_older(
+          result[i].1.details.received,
+          result[i].0,
+          result[j].1.details.received,
+          result[j].0,
+        )
+    }
+  }
+
+  var gifts = @gifts.map((id, gift) => (Text(id), copy gift))
+  gifts.retain(((_, gift)) => gift.spent < gift.details.amount)
+  gifts.sort_by(((id, gift)) => (gift.details.received, id[..]))
+  gifts
+}
+
+// The projects that have a cost left, oldest first, with their ids.
+fn Books.unpaid_projects(self) -> List<(Text, Project)> {
+  claim every (id, project) in result {
+    @projects.get(id) == project and project.funded < project.details.work.cost
+  }
+
+  claim every id, project in @projects {
+    project.funded == project.details.work.cost or any i in 0..result.size { result[i].0 == id }
+  }
+
+  claim every j in 0..result.size {
+    every i in 0..j {
+      result[i].0 != result[j].0
+        and is_older(
+          result[i].1.details.finished,
+          result[i].0,
+          result[j].1.details.finished,
+          result[j].0,
+        )
+    }
+  }
+
+  var projects = @projects.map((id, project) => (Text(id), copy project))
+  projects.retain(((_, project)) => project.funded < project.details.work.cost)
+  projects.sort_by(((id, project)) => (project.details.finished, id[..]))
+  projects
 }
 
 fn pot_for(gift: Gift) -> Pot {

@@ -15,16 +15,16 @@ fn may_pay(pot: Pot, bill: Bill) -> Bool {
 }
 
 // The claims use this and not `may_pay`, so that a slip in one doesn't change both.
-spec fn is_forbidden(pot: Pot, bill: Bill) -> Bool {
+pub spec fn is_forbidden(pot: Pot, bill: Bill) -> Bool {
   (pot.place is some(place) and place != bill.place)
     or (pot.purpose is some(purpose) and purpose != bill.purpose)
 }
 
-spec fn taken_from(transfers: [Transfer], pot: Int) -> Int {
+pub spec fn taken_from(transfers: [Transfer], pot: Int) -> Int {
   transfers.sum(it => if it.pot == pot { it.cents } else { 0 })
 }
 
-spec fn paid_to(transfers: [Transfer], bill: Int) -> Int {
+pub spec fn paid_to(transfers: [Transfer], bill: Int) -> Int {
   transfers.sum(it => if it.bill == bill { it.cents } else { 0 })
 }
 
