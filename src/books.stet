@@ -3,7 +3,8 @@ import unicode
 import ../share/money { Amount, Money }
 import ./division
 import ./matching { Bill, Pot }
-import ./records { Credit, Day, DonorDetails, Gift, Payment, Project, ResultCount }
+import ./numbering { credited_to }
+import ./records { Credit, Day, DonorDetails, Gift, Payment, Project, ResultCount, Work }
 
 // The maps are by id. `release` is the number that the next release will have, so a payment or a
 // credit with that number is only a draft.
@@ -23,13 +24,21 @@ pub spec fn Books.allows(self, payment: Payment) -> Bool {
     and not gift.details.restriction.forbids(project.details.work)
 }
 
+// The whole results that this many cents pay for.
+spec fn earned_by(cents: Int, work: Work) -> Int { cents * work.results / work.cost.units }
+
 // Matches the money that's left to the costs that are left, and credits the results. This only adds
 // to what has been released, so a late entry can't move a result from one donor to another.
 pub fn Books.add_draft(edit self) {
   claim @release == old @release and @payments == old @payments + (old self).new_payments()
   claim every it in @payments { (old @payments).has(it) or (old self).allows(it) }
+  claim @has_credits_due(old self)
 
   for payment in @new_payments() {
+    invariant every id, project in @projects {
+      (old @projects).get(id) is some(was) and identical(project.credits, was.credits)
+    }
+
     edit gift = @gifts.get(payment.gift_id) else panic("it was just matched")
     gift.spent += payment.amount
     edit project = @projects.get(payment.project_id) else panic("it was just matched")
@@ -37,11 +46,45 @@ pub fn Books.add_draft(edit self) {
     @payments.push(payment)
   }
 
-  for project_id, paid in @paid_by_project() {
+  @add_credits()
+}
+
+fn Books.add_credits(edit self) {
+  claim identical(self, Books { ..old self, projects: @projects })
+  claim @has_credits_due(old self)
+
+  totals = @paid_by_project()
+  for project_id, paid in totals {
+    invariant every id, project in @projects {
+      (old @projects).get(id) is some(was)
+        and if totals.has(id) and not _rest.has(id) {
+          @is_up_to_date(id, project, was)
+        } else {
+          identical(project, was)
+        }
+    }
+
     edit project = @projects.get(project_id) else panic("a project that's paid for is kept")
 
     // allow(slow-guard): Project's rule adds up its credits, which is only done once for each.
     project.credits.append(new_credits(project, paid, @release))
+  }
+}
+
+// Each donor has been brought up to the whole results that their own payments cover, and no
+// further.
+spec fn Books.has_credits_due(self, before: Books) -> Bool {
+  every id, project in @projects {
+    before.projects.get(id) is some(was) and @is_up_to_date(id, project, was)
+  }
+}
+
+spec fn Books.is_up_to_date(self, id: Str, project: Project, was: Project) -> Bool {
+  every donor_id: Text {
+    credited_to(project.credits, donor_id) == max(
+      credited_to(was.credits, donor_id),
+      earned_by(paid_by(@payments, donor_id, id), project.details.work),
+    )
   }
 }
 
@@ -207,10 +250,23 @@ fn bill_for(project: Project) -> Bill {
   }
 }
 
+// What the donor has paid toward the project, in cents.
+pub spec fn paid_by(payments: [Payment], donor_id: Str, project_id: Str) -> Int {
+  payments.sum(it => if it.donor_id == donor_id and it.project_id == project_id {
+    it.amount.units
+  } else {
+    0
+  })
+}
+
 // What each donor has paid in all, by project id and then by donor id.
 pub fn Books.paid_by_project(self) -> Map<Text, Map<Text, Money>> {
+  claim are_totals_of(result, @payments)
+
   var paid = Map<Text, Map<Text, Money>>()
-  for payment in @payments {
+  for done, payment in @payments {
+    invariant are_totals_of(paid, @payments[..done])
+
     paid
       .get_or_insert(payment.project_id, Map())
       .get_or_insert(payment.donor_id, 0) += payment.amount
@@ -219,15 +275,52 @@ pub fn Books.paid_by_project(self) -> Map<Text, Map<Text, Money>> {
   paid
 }
 
+pub spec fn are_totals_of(paid: Map<Text, Map<Text, Money>>, payments: [Payment]) -> Bool {
+  every project_id: Text {
+    every donor_id: Text {
+      if paid.get(project_id) is some(theirs) and theirs.get(donor_id) is some(amount) {
+        amount > 0 and amount.units == paid_by(payments, donor_id, project_id)
+      } else {
+        paid_by(payments, donor_id, project_id) == 0
+      }
+    }
+  }
+}
+
 // A donor's payments count together, so small gifts can add up to a result over several releases.
 fn new_credits(project: Project, paid: Map<Text, Money>, release: Int) -> List<Credit> {
+  claim every it in result { it.release == release }
+  claim every donor_id: Text {
+    credited_to(result, donor_id) == max(
+      0,
+      earned_by((paid.get(donor_id) else 0).units, project.details.work)
+        - credited_to(project.credits, donor_id),
+    )
+  }
+
   var given = Map<Text, Int>()
-  for credit in project.credits { given.get_or_insert(credit.donor_id, 0) += credit.count }
+  for done, credit in project.credits {
+    invariant every donor_id: Text {
+      (given.get(donor_id) else 0) == credited_to(project.credits[..done], donor_id)
+    }
+
+    given.get_or_insert(credit.donor_id, 0) += credit.count
+  }
 
   work = project.details.work
   earned = division.divide(paid.values(), work.cost, work.results)
   var credits = List<Credit>()
   for i, donor_id in paid.keys() {
+    invariant every it in credits { it.release == release }
+    invariant every id: Text {
+      credited_to(credits, id)
+        == if paid.keys()[..i].has(id) {
+          max(0, earned_by(paid[id].units, work) - credited_to(project.credits, id))
+        } else {
+          0
+        }
+    }
+
     if ResultCount.of(earned[i] - (given.get(donor_id) else 0)) is some(count) {
       credits.push(Credit { release, donor_id, count })
     }
