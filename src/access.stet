@@ -37,6 +37,12 @@ pub fn State.books(self, staff: Staff) -> Books {
     every it in result.payments { @may_make(it) }
   }
 
+  claim result.release == @releases.size() + 1
+  claim every id: Text {
+    result.gifts.get(id)?.donor_id == @gifts.row(id)?.donor_id
+      and result.gifts.get(id)?.details == @gifts.row(id)?.details
+  }
+
   var books = Books {
     release: @releases.size() + 1,
     donors: @all_donors(staff),
@@ -51,6 +57,8 @@ pub fn State.books(self, staff: Staff) -> Books {
 
 // The statements that differ from their donors' last reports, by donor id.
 pub fn State.drafts(self, staff: Staff, books: Books) -> Map<Text, Statement> {
+  claim every donor_id, draft in result { draft.is_for(donor_id, books) }
+
   var drafts = statements.for_everyone(books)
   drafts.retain((donor_id, draft) => {
     newest = @reports.all().under(donor_id).reversed().limit(1).values()

@@ -33,8 +33,10 @@ pub fn Books.add_draft(edit self) {
   claim @release == old @release and @payments == old @payments + (old self).new_payments()
   claim every it in @payments { (old @payments).has(it) or (old self).allows(it) }
   claim @has_credits_due(old self)
+  claim identical(@donors, old @donors) and @has_gifts_of(old self)
 
   for payment in @new_payments() {
+    invariant @has_gifts_of(old self)
     invariant every id, project in @projects {
       (old @projects).get(id) is some(was) and identical(project.credits, was.credits)
     }
@@ -68,6 +70,13 @@ fn Books.add_credits(edit self) {
 
     // allow(slow-guard): Project's rule adds up its credits, which is only done once for each.
     project.credits.append(new_credits(project, paid, @release))
+  }
+}
+
+spec fn Books.has_gifts_of(self, before: Books) -> Bool {
+  every id: Text {
+    @gifts.get(id)?.donor_id == before.gifts.get(id)?.donor_id
+      and @gifts.get(id)?.details == before.gifts.get(id)?.details
   }
 }
 

@@ -98,6 +98,8 @@ pub fn State.add_release(
   drafts: Map<Text, Statement>,
   take release: Release,
 ) {
+  proved require every donor_id, draft in drafts { draft.is_for(donor_id, books) }
+
   spec is_allowed = (old self).keeps_restrictions()
     and every it in books.payments { (old self).may_make(it) }
   claim if is_allowed { @keeps_restrictions() }

@@ -48,5 +48,9 @@ pub fn left_over(paid: Money, cost: Amount, results: ResultCount) -> Money {
   require 0 <= paid <= cost
   claim 0 <= result <= paid and result.units * results < cost.units
 
+  // The rest of the payment is the price of their whole results, rounded up to a cent.
+  spec price = whole_results(paid, cost, results) * cost.units
+  claim (paid.units - result.units - 1) * results < price <= (paid.units - result.units) * results
+
   paid - Money.units((whole_results(paid, cost, results) * cost.units).ceil_div(results))
 }

@@ -1,9 +1,9 @@
 // What a report tells its donor. It covers all of their giving so far, and nobody else's.
 import ../share/money { Money }
-import ./books { Books }
+import ./books { Books, paid_by }
 import ./division
-import ./numbering { Span }
-import ./records { GiftDetails, Project, ProjectDetails }
+import ./numbering { Span, are_numbers_of }
+import ./records { Gift, GiftDetails, Project, ProjectDetails }
 
 pub data GiftLine { details: GiftDetails, spent: Money }
 
@@ -26,41 +26,101 @@ pub data Statement {
 // A statement as it was released.
 pub data Report { statement: Statement }
 
+// The statement has the donor's own name, each of their gifts once, and only their own part in
+// any project.
+pub spec fn Statement.is_for(self, donor_id: Str, books: Books) -> Bool {
+  books.donors.get(donor_id)?.name == @donor_name
+    and is_permutation(@gifts, gift_lines_of(donor_id, books.gifts.values()))
+    and every line in @projects {
+      any project_id, _ in books.projects { line.is_part_of(donor_id, project_id, books) }
+    }
+}
+
+spec fn gift_lines_of(donor_id: Str, gifts: [Gift]) -> [GiftLine] {
+  gifts
+    .filter(it => it.donor_id == donor_id)
+    .map(it => GiftLine { details: it.details, spent: it.spent })
+}
+
+// The line has what this donor has paid toward this project, and the numbers of their credits.
+spec fn ProjectLine.is_part_of(self, donor_id: Str, project_id: Str, books: Books) -> Bool {
+  books.projects.get(project_id) is some(project)
+    and @project == project.details
+    and @paid > 0
+    and @paid.units == paid_by(books.payments, donor_id, project_id)
+    and are_numbers_of(@numbers, project.credits, donor_id)
+}
+
 // Returns every donor's statement, by donor id.
 pub fn for_everyone(books: Books) -> Map<Text, Statement> {
+  claim every donor_id, _ in books.donors { result.has(donor_id) }
+  claim every donor_id, statement in result { statement.is_for(donor_id, books) }
+
   var all = Map<Text, Statement>()
   for id, donor in books.donors { all[id] = Statement { donor_name: donor.name } }
 
+  spec var done = 0
   for _, gift in books.gifts {
+    invariant done == books.gifts.size - _rest.size()
+    invariant every donor_id, _ in books.donors { all.has(donor_id) }
+    invariant every donor_id, it in all {
+      books.donors.get(donor_id)?.name == it.donor_name
+        and it.projects.is_empty()
+        and it.gifts == gift_lines_of(donor_id, books.gifts.values()[..done])
+    }
+
     edit statement = all.get(gift.donor_id) else panic("every gift has a donor")
     statement.gifts.push(GiftLine { details: gift.details, spent: gift.spent })
+    spec done += 1
   }
 
   for _, lines in lines_by_project(books) {
+    invariant every id, _ in books.donors { all.has(id) }
+    invariant every id, it in all { it.is_for(id, books) }
+
     for donor_id, line in lines {
+      invariant every id, _ in books.donors { all.has(id) }
+      invariant every id, it in all { it.is_for(id, books) }
+
       edit statement = all.get(donor_id) else panic("every payment has a donor")
       statement.projects.push(line)
     }
   }
 
-  for _, edit statement in all {
-    statement.gifts.sort_by(line => line.details.received)
-    statement.projects.sort_by(line => line.project.finished)
-    statement.projects.reverse()
-  }
-
+  for _, edit statement in all { statement.sort() }
   all
+}
+
+fn Statement.sort(edit self) {
+  claim @donor_name == old @donor_name
+  claim is_permutation(@gifts, old @gifts) and every line in @projects { (old @projects).has(line) }
+
+  @gifts.sort_by(line => line.details.received)
+  @projects.sort_by(line => line.project.finished)
+  @projects.reverse()
+}
+
+spec fn are_parts(lines: Map<Text, Map<Text, ProjectLine>>, books: Books) -> Bool {
+  every project_id, theirs in lines {
+    every donor_id, line in theirs { line.is_part_of(donor_id, project_id, books) }
+  }
 }
 
 // Returns each donor's part in each project, by project id and then by donor id.
 pub fn lines_by_project(books: Books) -> Map<Text, Map<Text, ProjectLine>> {
+  claim are_parts(result, books)
+
   var lines = Map<Text, Map<Text, ProjectLine>>()
   for project_id, paid in books.paid_by_project() {
+    invariant are_parts(lines, books)
+
     project = books.projects.get(project_id) else panic("a project that's paid for is kept")
     lines[project_id] = lines_for(project, paid, books.release)
   }
 
   for payment in books.payments {
+    invariant are_parts(lines, books)
+
     if payment.release != books.release { continue }
     edit theirs = lines.get(payment.project_id) else panic("it has been paid for")
     edit line = theirs.get(payment.donor_id) else panic("they have paid for it")
@@ -71,6 +131,12 @@ pub fn lines_by_project(books: Books) -> Map<Text, Map<Text, ProjectLine>> {
 }
 
 fn lines_for(project: Project, paid: Map<Text, Money>, release: Int) -> Map<Text, ProjectLine> {
+  claim every donor_id, line in result {
+    line.project == project.details
+      and paid.get(donor_id) == line.paid
+      and are_numbers_of(line.numbers, project.credits, donor_id)
+  }
+
   work = project.details.work
   numbers = numbering.by_donor(project.credits)
   fresh = Map.of(project.credits.filter(it => it.release == release), it => (it.donor_id, it.count))
