@@ -33,9 +33,7 @@ pub fn State.donor(self, staff: Staff, id: Str) -> DonorDetails {
 
 // The records as they'd be if the drafts were released now.
 pub fn State.books(self, staff: Staff) -> Books {
-  claim if @keeps_restrictions() {
-    every it in result.payments { @may_make(it) }
-  }
+  claim if @keeps_restrictions() { @may_make_all(result.payments) }
 
   claim result.release == @releases.size() + 1
   claim every id: Text {

@@ -100,32 +100,56 @@ pub fn State.add_release(
 ) {
   proved require every donor_id, draft in drafts { draft.is_for(donor_id, books) }
 
-  spec is_allowed = (old self).keeps_restrictions()
-    and every it in books.payments { (old self).may_make(it) }
+  claim if (old self).keeps_restrictions() and (old self).may_make_all(books.payments) {
+    @keeps_restrictions()
+  }
+
+  claim @has_only_payments_of(books.release, old self)
+    and @has_only_credits_of(books.release, old self)
+    and @has_only_reports_of(books.release, old self)
+
+  @save_payments(books)
+  @save_credits(books)
+  @save_reports(drafts, books.release)
+  @releases.insert(books.release, release)
+}
+
+fn State.save_payments(edit self, books: Books) {
+  spec is_allowed = (old self).keeps_restrictions() and (old self).may_make_all(books.payments)
   claim if is_allowed { @keeps_restrictions() }
+  claim @has_only_payments_of(books.release, old self)
+    and @has_only_credits_of(books.release, old self)
 
   for payment in books.payments {
-    invariant if is_allowed {
-      @keeps_restrictions() and every it in books.payments { @may_make(it) }
-    }
+    invariant if is_allowed { @keeps_restrictions() and @may_make_all(books.payments) }
+    invariant @has_only_payments_of(books.release, old self)
+      and @has_only_credits_of(books.release, old self)
 
     if payment.release == books.release { @pay(payment) }
   }
+}
+
+fn State.save_credits(edit self, books: Books) {
+  claim if (old self).keeps_restrictions() { @keeps_restrictions() }
+  claim @has_only_credits_of(books.release, old self)
 
   for id, project in books.projects {
-    invariant if is_allowed { @keeps_restrictions() }
+    invariant if (old self).keeps_restrictions() { @keeps_restrictions() }
+    invariant @has_only_credits_of(books.release, old self)
 
     credits = project.credits.filter(credit => credit.release == books.release)
     if not credits.is_empty() { @credit(id, credits) }
   }
+}
+
+fn State.save_reports(edit self, drafts: Map<Text, Statement>, release: Int) {
+  claim @has_only_reports_of(release, old self)
 
   for donor_id, statement in drafts {
-    invariant if is_allowed { @keeps_restrictions() }
+    invariant @has_only_reports_of(release, old self)
 
-    @reports.insert((donor_id, books.release), Private(donor_id, Report { statement }))
+    @reports.insert((donor_id, release), Private(donor_id, Report { statement }))
   }
-
-  @releases.insert(books.release, release)
 }
 
 fn State.pay(edit self, payment: Payment) {
@@ -151,4 +175,42 @@ fn State.credit(edit self, project_id: Str, credits: List<Credit>) {
 
   // allow(slow-guard): this is the check that a project's credits stay within its results.
   @projects.put(project_id, Project { ..project, credits: project.credits + credits })
+}
+
+// ## For the proof
+
+// Each of these says that what has been added since `before` is part of that release.
+spec fn State.has_only_payments_of(self, release: Int, before: State) -> Bool {
+  every key: (Text, Int, Text) {
+    identical(@payments.row(key), before.payments.row(key))
+      or (before.payments.row(key) is none
+        and @payments.row(key) is some(it)
+        and it.release == release
+        and key == (it.project_id, release, it.gift_id))
+  }
+}
+
+spec fn State.has_only_credits_of(self, release: Int, before: State) -> Bool {
+  every id: Text {
+    if @projects.row(id) is some(now) {
+      before.projects.row(id) is some(was)
+        and was.credits.size <= now.credits.size
+        and every i in 0..now.credits.size {
+          if i < was.credits.size {
+            now.credits[i] == was.credits[i]
+          } else {
+            now.credits[i].release == release
+          }
+        }
+    }
+  }
+}
+
+spec fn State.has_only_reports_of(self, release: Int, before: State) -> Bool {
+  every key: (Text, Int) {
+    identical(@reports.row(key), before.reports.row(key))
+      or (before.reports.row(key) is none
+        and key.1 == release
+        and @reports.row(key)?.owner == key.0)
+  }
 }

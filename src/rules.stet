@@ -42,6 +42,26 @@ pub State is saved_state.Stored {
     kept_history = tx.keeps_rule("what has been released stands", nothing_undone)
     proved require kept_history
 
+    next = before.releases.size() + 1
+    is_releasing = releases.has(next) and not before.releases.has(next)
+    all_together = releases.all_changes(before.releases, (number, _, _) => number == next)
+      and payments.all_changes(before.payments, (key, _, now) => {
+        payment = now else return false
+        is_releasing
+          and payment.release == next
+          and key == (payment.project_id, next, payment.gift_id)
+      })
+      and projects.all_changes(before.projects, (_, was, now) => {
+        adds_only(credits_in(was), credits_in(now), if is_releasing { next } else { none })
+      })
+      and reports.all_changes(before.reports, ((donor_id, number), _, now) => {
+        is_releasing and number == next and now?.owner == donor_id
+      })
+
+    kept_together =
+      tx.keeps_rule("payments, credits and reports are saved with their release", all_together)
+    proved require kept_together
+
     // No mutation relies on the guard in `invariants` for this, whether it spends or corrects.
     if not tx.skips_proof {
       proved require if before.keeps_restrictions() { after.keeps_restrictions() }
@@ -116,6 +136,10 @@ spec fn State.may_make(self, payment: Payment) -> Bool {
     and not gift.details.restriction.forbids(project.details.work)
 }
 
+spec fn State.may_make_all(self, payments: [Payment]) -> Bool {
+  every payment in payments { @may_make(payment) }
+}
+
 // Its gift and its project show that they've been used, which is what stops them being changed.
 spec fn State.shows(self, payment: Payment) -> Bool {
   @gifts.row(payment.gift_id) is some(gift)
@@ -133,6 +157,13 @@ fn State.has_same_entries(self, before: State) -> Bool {
 }
 
 fn credits_in(project: Project?) -> List<Credit> { project?.credits else [] }
+
+// Whether the credits that have been added, if any, are all that release's.
+fn adds_only(was: [Credit], now: [Credit], release: Int?) -> Bool {
+  claim result == every i in was.size..now.size { now[i].release == release }
+
+  now[min(was.size, now.size)..].all(credit => credit.release == release)
+}
 
 // Once a project has been paid for, its facts are fixed, and its credits are only added to.
 fn keeps_project(was: Project?, now: Project?) -> Bool {

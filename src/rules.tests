@@ -48,6 +48,14 @@ fn broken_from(before: State, role: Role, make_edit: fn(edit State)) -> Text? {
   tx.broken_rule.map(rule => "{rule.text()}")
 }
 
+// The same for an edit that a director makes as part of the next release.
+fn broken_in_release(make_edit: fn(edit State), before: State = sample_state()) -> Text? {
+  broken_from(before, :director, db => {
+    make_edit(edit db)
+    db.releases.insert(db.releases.size() + 1, release_saying(""))
+  })
+}
+
 test "only staff can set someone else's name" {
   expect broken_by(:donor, db => db.names.put("someone", "Ann")) is none
   expect broken_by(:staff, db => db.names.put("ann", "Ann")) is none
@@ -75,9 +83,9 @@ fn wells_for(donor_id: Str, count: Int) -> List<Credit> { [Credit { release: 2, 
 
 test "only a director releases anything" {
   rule = "only a director releases anything"
-  expect broken_by(:director, db => db.pay(payment("wells", 1))) is none
+  expect broken_in_release(db => db.pay(payment("wells", 1))) is none
   expect broken_by(:staff, db => db.pay(payment("wells", 1))) == rule
-  expect broken_by(:director, db => db.credit("wells", wells_for("ann", 1))) is none
+  expect broken_in_release(db => db.credit("wells", wells_for("ann", 1))) is none
   expect broken_by(:staff, db => db.credit("wells", wells_for("ann", 1))) == rule
   expect broken_by(:staff, db => db.reports.put(("ann", 2), report_for("Ann"))) == rule
   expect broken_by(:staff, db => db.releases.put(2, release_saying(""))) == rule
@@ -108,6 +116,23 @@ fn restrict(edit db: State, restriction: Restriction) {
   _ = db.gifts.update("first", it => { it.details.restriction = restriction })
 }
 
+test "payments, credits and reports are saved with their release" {
+  rule = "payments, credits and reports are saved with their release"
+  expect broken_by(:director, db => db.pay(payment("wells", 1))) == rule
+  expect broken_by(:director, db => db.credit("wells", wells_for("ann", 1))) == rule
+  expect broken_by(:director, db => db.reports.put(("ann", 2), report_for("Ann"))) == rule
+  expect broken_by(:director, db => db.releases.put(3, release_saying(""))) == rule
+
+  other = each(0, 3)
+  expect broken_in_release(db => db.pay(payment("wells", 1, release: other))) == rule
+  credit = Credit { release: other, donor_id: "ann", count: 1 }
+  expect broken_in_release(db => db.credit("wells", [credit])) == rule
+  expect broken_in_release(db => db.reports.put(("ann", other), report_for("Ann"))) == rule
+  expect broken_in_release(db => db.reports.put(("bo", 2), report_for("Ann"))) == rule
+  expect broken_in_release(db => db.payments.put(("desks", 2, "first"), payment("wells", 1)))
+    == rule
+}
+
 test "each total is the sum of its payments" {
   rule = "each total is the sum of its payments"
   expect broken_by(:director, db => _ = db.gifts.update("first", it => { it.spent = 1 })) == rule
@@ -117,16 +142,16 @@ test "each total is the sum of its payments" {
 
 test "no gift is spent outside its restrictions" {
   rule = "no gift is spent outside its restrictions"
-  expect broken_by(:director, db => db.pay(payment("desks", 50))) == rule
-  expect broken_from(unspent_state(), :director, db => db.pay(payment("desks", 50))) == rule
+  expect broken_in_release(db => db.pay(payment("desks", 50))) == rule
+  expect broken_in_release(db => db.pay(payment("desks", 50, release: 1)), before: unspent_state())
+    == rule
   expect not Restriction { place: "Kenya", purpose: "Schools" }.allows(wells().work)
   expect Restriction { purpose: "WATER" }.allows(wells().work)
-  expect broken_by(:director, db => db.pay(Payment { ..payment("wells", 50), donor_id: "bo" }))
-    == rule
+  expect broken_in_release(db => db.pay(Payment { ..payment("wells", 50), donor_id: "bo" })) == rule
 }
 
 test "a donor has paid in full for each of their results" {
   rule = "a donor has paid in full for each of their results"
-  expect broken_by(:director, db => db.credit("wells", wells_for("ann", 2))) == rule
-  expect broken_by(:director, db => db.credit("wells", wells_for("bo", 1))) == rule
+  expect broken_in_release(db => db.credit("wells", wells_for("ann", 2))) == rule
+  expect broken_in_release(db => db.credit("wells", wells_for("bo", 1))) == rule
 }
