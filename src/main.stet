@@ -16,11 +16,13 @@ import ./people
 import ./routes
 import ./state { database }
 
-// Nothing else can look inside a donor's private rows. The last two need a `Staff`.
+// Nothing else can look inside a donor's private rows. The middle two need a `Staff`, and the rules
+// show nobody what they read.
 claim never uses private_rows.read_as except [
   state.State.own_folder,
   state.folder_for_staff,
   state.open_for_staff,
+  state.State.rules,
 ]
 
 fn main() {

@@ -62,6 +62,12 @@ pub State is saved_state.Stored {
       tx.keeps_rule("payments, credits and reports are saved with their release", all_together)
     proved require kept_together
 
+    // Nothing that this compares can change afterward, apart from what the next report corrects.
+    tx.guard_rule(
+      "each donor is told what was saved",
+      not is_releasing or after.tells_everyone(next),
+    )
+
     // No mutation relies on the guard in `invariants` for this, whether it spends or corrects.
     if not tx.skips_proof {
       proved require if before.keeps_restrictions() { after.keeps_restrictions() }
@@ -157,6 +163,39 @@ fn State.has_same_entries(self, before: State) -> Bool {
 }
 
 fn credits_in(project: Project?) -> List<Credit> { project?.credits else [] }
+
+// Each report in this release agrees with the saved rows, and a donor who gets none has no news.
+fn State.tells_everyone(self, release: Int) -> Bool {
+  saved = Books {
+    release,
+    donors: Map.of(
+      @donors.all().to_list(),
+      ((id, stored)) => (copy id, open_for_rules(stored).details),
+    ),
+    projects: @projects.all().to_map(),
+    gifts: @gifts.all().to_map(),
+    payments: @payments.all().values(),
+  }
+
+  var report_count = 0
+  for donor_id, account in audit.accounts_in(saved) {
+    if @reports.get((donor_id, release)) is some(stored) {
+      if not account.is_told_by(open_for_rules(stored).statement, saved) { return false }
+      report_count += 1
+    } else {
+      newest = @reports.all().under(donor_id).reversed().limit(1).values()
+      last_report = newest.first().map(stored => open_for_rules(stored).statement)
+      if not account.has_no_news(last_report) { return false }
+    }
+  }
+
+  @releases.get(release)?.report_count == report_count
+}
+
+// main.stet only lets `rules` call this.
+fn open_for_rules<T: Copy + Owned>(stored: Private<T>) -> T {
+  stored.read(private_rows.read_as(stored.owner)) else panic("that's the row's owner")
+}
 
 // Whether the credits that have been added, if any, are all that release's.
 fn adds_only(was: [Credit], now: [Credit], release: Int?) -> Bool {

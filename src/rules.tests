@@ -31,9 +31,26 @@ fn sample_state() -> State {
   var sample = unspent_state()
   sample.pay(payment("wells", 7_000, release: 1))
   sample.credit("wells", [Credit { release: 1, donor_id: "ann", count: 1 }])
-  sample.reports.insert(("ann", 1), report_for("Ann Abara"))
-  sample.releases.insert(1, release_saying("Thank you."))
+  finish_release(edit sample)
   sample
+}
+
+// Saves the next release, with a true report for each donor who hasn't been given one in it.
+fn finish_release(edit db: State) {
+  books = Books {
+    release: db.releases.size() + 1,
+    donors: Map.of(db.donors.all().keys(), id => (copy id, donor("Ann Abara"))),
+    projects: db.projects.all().to_map(),
+    gifts: db.gifts.all().to_map(),
+    payments: db.payments.all().values().filter(it => db.donors.has(it.donor_id)),
+  }
+
+  for id, statement in statements.for_everyone(books) {
+    key = (id, books.release)
+    if not db.reports.has(key) { db.reports.insert(key, Private(id, Report { statement })) }
+  }
+
+  db.releases.insert(books.release, release_saying("Thank you."))
 }
 
 // Returns the name of the rule that stops someone in this role from making the edit, if any does.
@@ -52,7 +69,7 @@ fn broken_from(before: State, role: Role, make_edit: fn(edit State)) -> Text? {
 fn broken_in_release(make_edit: fn(edit State), before: State = sample_state()) -> Text? {
   broken_from(before, :director, db => {
     make_edit(edit db)
-    db.releases.insert(db.releases.size() + 1, release_saying(""))
+    finish_release(edit db)
   })
 }
 
@@ -131,6 +148,40 @@ test "payments, credits and reports are saved with their release" {
   expect broken_in_release(db => db.reports.put(("bo", 2), report_for("Ann"))) == rule
   expect broken_in_release(db => db.payments.put(("desks", 2, "first"), payment("wells", 1)))
     == rule
+}
+
+test "each donor is told what was saved" {
+  rule = "each donor is told what was saved"
+  expect broken_in_release(db => {}) is none
+  expect broken_in_release(db => db.reports.put(("ann", 2), report_for("Ann Abara"))) == rule
+
+  // Her report is true until a payment, a credit or a correction is saved beside it.
+  broken = broken_by(:director, db => {
+    finish_release(edit db)
+    match each(0..4) {
+      0 => db.pay(payment("wells", 1))
+      1 => db.credit("wells", wells_for("ann", 1))
+      2 => restrict(edit db, Restriction {})
+      else => _ = db.releases.update(2, it => { it.report_count = 2 })
+    }
+  })
+
+  expect broken == rule
+}
+
+test "a release can't leave out a donor who has news" {
+  with_no_reports = Release { ..release_saying(""), report_count: 0 }
+  expect broken_by(:director, db => db.releases.insert(2, with_no_reports)) is none
+  broken = broken_by(:director, db => {
+    db.releases.insert(2, with_no_reports)
+    match each(0..3) {
+      0 => db.pay(payment("wells", 1))
+      1 => db.credit("wells", wells_for("ann", 1))
+      else => db.add_gift("second", "ann", gift(5, "2026-01-10"))
+    }
+  })
+
+  expect broken == "each donor is told what was saved"
 }
 
 test "each total is the sum of its payments" {

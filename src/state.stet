@@ -10,6 +10,7 @@ import server/members
 import server/private_rows { Private, Reader }
 import server/saved_state
 import server/store
+import ./audit
 import ./books { Books }
 import ./records {
   Credit, Donor, DonorDetails, Gift, GiftDetails, Name, Payment, Project, ProjectDetails, Release,
