@@ -81,8 +81,13 @@ pub fn open_for_staff<T: Copy + Owned>(_: Staff, stored: Private<T>) -> T {
 pub check Folder { reader: Reader }
 
 // An account's address has been confirmed by mail, so it says which donor the user is.
-pub fn State.own_folder(self, user: User) -> Folder? {
-  member = try database.members().get(user.id)
+pub fn State.own_folder(self, accounts: members.Members, user: User) -> Folder? {
+  claim if result is some(folder) { @is_donor(accounts, user, folder.reader.owner) }
+  claim every id: Text {
+    if @is_donor(accounts, user, id) { result?.reader.owner == id }
+  }
+
+  member = try accounts.get(user.id)
   donor_id = try @donor_id_for(member.name.lower_ascii())
   Folder { reader: private_rows.read_as(donor_id) }
 }
@@ -91,18 +96,50 @@ pub fn folder_for_staff(_: Staff, donor_id: Str) -> Folder {
   Folder { reader: private_rows.read_as(donor_id) }
 }
 
-// The releases that have a report in this folder, by number, oldest first.
-pub fn State.releases_in(self, folder: Folder) -> Map<Int, Release> {
-  Map.of(@reports.all().under(folder.reader.owner).keys(), ((_, number)) => {
-    (number, @releases.get(number) else panic("a report is saved with its release"))
-  })
-}
-
-pub fn State.report(self, folder: Folder, release: Int) -> Statement? {
-  claim if result is not none {
-    @reports.row((folder.reader.owner, release))?.owner == folder.reader.owner
+// The releases that have a report in this folder, newest first.
+pub fn State.issues_in(self, folder: Folder) -> List<Issue> {
+  claim every issue in result {
+    @reports.row((folder.reader.owner, issue.number)) is not none
+      and @releases.row(issue.number)?.at == issue.at
   }
 
-  stored = try @reports.get((folder.reader.owner, release))
-  stored.read(folder.reader)?.statement
+  claim every number: Int {
+    @reports.row((folder.reader.owner, number)) is none
+      or any issue in result { issue.number == number }
+  }
+
+  claim every j in 0..result.size {
+    every i in 0..j { result[i].number > result[j].number }
+  }
+
+  keys = @reports.keys_in(:under(folder.reader.owner))
+  prove every j in 0..keys.size {
+    every i in 0..j { keys[i].1 < keys[j].1 }
+  }
+
+  var issues = List<Issue>()
+  for done, (_, number) in keys {
+    invariant issues.size == done and every i in 0..done {
+      issues[i].number == keys[i].1 and @releases.row(keys[i].1)?.at == issues[i].at
+    }
+
+    issues.push(Issue { number, at: @release(number).at })
+  }
+
+  issues.reversed()
+}
+
+pub fn State.report(self, folder: Folder, number: Int) -> ShownReport? {
+  claim if result is not none {
+    @reports.row((folder.reader.owner, number))?.owner == folder.reader.owner
+  }
+
+  stored = try @reports.get((folder.reader.owner, number))
+  statement = try stored.read(folder.reader)?.statement
+  Release { at, letter, .. } = @release(number)
+  ShownReport { issue: Issue { number, at }, letter, statement }
+}
+
+fn State.release(self, number: Int) -> Release {
+  @releases.get(number) else panic("a report is saved with its release")
 }

@@ -50,6 +50,11 @@ pub fn State.remove_donor(edit self, id: Str) {
 }
 
 fn State.donor_id_for(self, address: Str) -> Text? {
+  claim if result is some(id) { @has_address(id, address) }
+  claim every id: Text {
+    if @has_address(id, address) { result == id }
+  }
+
   @donors.find(it => it.email, address).map(found => found.0)
 }
 

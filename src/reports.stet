@@ -1,18 +1,28 @@
 // Reading reports: donors their own, and staff anyone's.
 import server/backend { Staff, User }
+import server/members { Members }
+import server/saved_state
 import ./state { database, Folder, State }
-import ./statements { Statement }
-
-pub data Issue { key number: Int, at: Moment }
-pub data ShownReport { issue: Issue, letter: Text, statement: Statement }
+import ./statements { Issue, ShownReport, Statement }
 
 // `issues` lists all of the donor's reports, newest first.
 pub data ReportPage { issues: List<Issue> = [], shown: ShownReport? = none }
 
 // Shows the newest report, unless `release` names another of theirs.
 export query mine(user: User, release: Int?) -> ReportPage {
-  db = database.state()  // A query that takes the State can't also look up an account.
-  folder = db.own_folder(user) else return ReportPage {}
+  // privacy.stet is about `own_page`, so any new logic has to go there.
+  claim succeeds and any saved_state.Database<State>.state(_) returned db {
+    any saved_state.Database<State>.members(_) returned accounts {
+      result == own_page(db, accounts, user, release)
+    }
+  }
+
+  // A query that takes the State can't also look up an account.
+  own_page(database.state(), database.members(), user, release)
+}
+
+pub fn own_page(db: State, accounts: Members, user: User, release: Int?) -> ReportPage {
+  folder = db.own_folder(accounts, user) else return ReportPage {}
   page_from(db, folder, release)
 }
 
@@ -28,13 +38,8 @@ export query draft(staff: Staff, db: State, donor_id: Text) -> DraftPage {
 }
 
 fn page_from(db: State, folder: Folder, wanted: Int?) -> ReportPage {
-  releases = db.releases_in(folder)
-  issues = releases.map((number, release) => Issue { number, at: release.at }).reversed()
+  issues = db.issues_in(folder)
   newest = issues.first() else return ReportPage {}
-
-  number = if wanted is some(asked) and releases.has(asked) { asked } else { newest.number }
-  release = releases.get(number) else panic("it's in the folder")
-  statement = db.report(folder, number) else panic("it's in the folder")
-  shown = ShownReport { issue: Issue { number, at: release.at }, letter: release.letter, statement }
-  ReportPage { issues, shown }
+  number = issues.first_where(issue => issue.number == wanted)?.number else newest.number
+  ReportPage { issues, shown: db.report(folder, number) else panic("it's in the folder") }
 }

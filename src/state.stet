@@ -2,6 +2,7 @@
 // at them through access.stet. rules.stet has the rules that every change has to follow.
 part access
 part changes
+part privacy
 part rules
 
 import calls
@@ -15,8 +16,9 @@ import ./books { Books }
 import ./records {
   Credit, Donor, DonorDetails, Gift, GiftDetails, Name, Payment, Project, ProjectDetails, Release,
 }
+import ./reports { own_page }
 import ./roles { Role }
-import ./statements { Report, Statement }
+import ./statements { Issue, Report, ShownReport, Statement }
 
 pub type State {
   pub names: store.Table<Text, Name> = store.Table(),                           // by account id

@@ -26,6 +26,10 @@ pub data Statement {
 // A statement as it was released.
 pub data Report { statement: Statement }
 
+// All that a donor learns of a release, and of their report in it.
+pub data Issue { key number: Int, at: Moment }
+pub data ShownReport { issue: Issue, letter: Text, statement: Statement }
+
 // The statement has the donor's own name, each of their gifts once, and only their own part in
 // any project.
 pub spec fn Statement.is_for(self, donor_id: Str, books: Books) -> Bool {

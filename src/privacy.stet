@@ -1,0 +1,81 @@
+// Proves that a donor's page depends on nothing but their own released reports. Nothing calls this.
+part of state
+
+// Take any two charities' records in which the user is the same donor, with the same released
+// reports, or is a donor in neither. The user is sent just the same page from each. So it can't
+// give away another donor, a draft or anyone else's report, even by a count or an order.
+// `fails nothing` rules out a refusal.
+pub fn a_donor_sees_only_their_own_reports(
+  db: State,
+  other: State,
+  accounts: members.Members,
+  user: User,
+  release: Int?,
+) -> ProofOnly<Bool> fails nothing {
+  claim result
+
+  page = own_page(db, accounts, user, release)
+  other_page = own_page(other, accounts, user, release)
+
+  // `own_page` has just made these calls too.
+  if db.own_folder(accounts, user) is some(folder)
+      and other.own_folder(accounts, user) is some(other_folder) {
+    (issues, other_issues) = (db.issues_in(folder), other.issues_in(other_folder))
+    prove if db.looks_like(other, accounts, user) { identical(issues, other_issues) } by {
+      prove folder.reader.owner == other_folder.reader.owner
+      prove db.has_same_reports(other, folder.reader.owner)
+      prove every it in issues { other_issues.has(it) }
+      prove every it in other_issues { issues.has(it) }
+      same_members_sorted(issues, other_issues, (a, b) => a.number > b.number)
+    }
+  }
+
+  proof_only(if db.looks_like(other, accounts, user) { identical(page, other_page) })
+}
+
+// An empty page would pass that, so this says that a donor does get each report that they ask for.
+pub proof fn a_donor_gets_what_was_saved(
+  db: State,
+  accounts: members.Members,
+  user: User,
+  donor_id: Str,
+  release: Int,
+) {
+  require db.is_donor(accounts, user, donor_id)
+
+  claim if db.reports.row((donor_id, release)) is some(stored) {
+    if own_page(db, accounts, user, release) returns page {
+      page.shown is some(shown)
+        and identical(stored, Private(donor_id, Report { statement: shown.statement }))
+    }
+  }
+}
+
+spec fn State.looks_like(self, other: State, accounts: members.Members, user: User) -> Bool {
+  every id: Text {
+    @is_donor(accounts, user, id) == other.is_donor(accounts, user, id)
+      and if @is_donor(accounts, user, id) { @has_same_reports(other, id) }
+  }
+}
+
+// Of a release, that's only its time and its letter, and only if the donor has a report in it.
+spec fn State.has_same_reports(self, other: State, donor_id: Str) -> Bool {
+  every number: Int {
+    identical(@reports.row((donor_id, number)), other.reports.row((donor_id, number)))
+      and if @reports.row((donor_id, number)) is not none {
+        @releases.row(number)?.at == other.releases.row(number)?.at
+          and @releases.row(number)?.letter == other.releases.row(number)?.letter
+      }
+  }
+}
+
+// The user's account has the address that staff have for this donor.
+spec fn State.is_donor(self, accounts: members.Members, user: User, donor_id: Str) -> Bool {
+  accounts.get(user.id) is some(member) and @has_address(donor_id, member.name.lower_ascii())
+}
+
+spec fn State.has_address(self, donor_id: Str, address: Str) -> Bool {
+  @donors.row(donor_id) is some(stored)
+    and stored.read(private_rows.read_as(stored.owner))?.details.email is some(email)
+    and "{email.local_part}@{email.domain}" == address
+}
