@@ -17,8 +17,14 @@ pub fn State.gift(self, _: Staff, id: Str) -> Gift {
 }
 
 pub fn State.all_donors(self, staff: Staff) -> Map<Text, DonorDetails> {
+  claim every id: Text { result.get(id) == @details_of(id) }
+
   var donors = Map<Text, DonorDetails>()
   for row in @donors.all() {
+    invariant every id: Text {
+      donors.get(id) == if _rest.rows_left().has(id) { none } else { @details_of(id) }
+    }
+
     donors[row.key()] = open_for_staff(staff, row.value()).details
   }
 
@@ -36,6 +42,7 @@ pub fn State.books(self, staff: Staff) -> Books {
   claim if @keeps_restrictions() { @may_make_all(result.payments) }
 
   claim result.release == @releases.size() + 1
+  claim every id: Text { result.donors.get(id) == @details_of(id) }
   claim every id: Text {
     result.gifts.get(id)?.donor_id == @gifts.row(id)?.donor_id
       and result.gifts.get(id)?.details == @gifts.row(id)?.details

@@ -104,6 +104,7 @@ pub fn State.add_release(
   take release: Release,
 ) {
   proved require every donor_id, draft in drafts { draft.is_for(donor_id, books) }
+  proved require discretion.are_discreet(drafts, books.donors, release.letter)
 
   claim if (old self).keeps_restrictions() and (old self).may_make_all(books.payments) {
     @keeps_restrictions()

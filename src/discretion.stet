@@ -5,26 +5,93 @@ import unicode
 import ./records { DonorDetails, GiftDetails, ProjectDetails, Restriction, Work }
 import ./statements { GiftLine, ProjectLine, Statement }
 
+// No donor but the reader is named in the letter, or in any line of the reader's draft.
+pub spec fn are_discreet(
+  drafts: Map<Text, Statement>,
+  donors: Map<Text, DonorDetails>,
+  letter: Str,
+) -> Bool {
+  every reader_id, draft in drafts { is_discreet(draft, reader_id, donors, letter) }
+}
+
+spec fn is_discreet(
+  draft: Statement,
+  reader_id: Str,
+  donors: Map<Text, DonorDetails>,
+  letter: Str,
+) -> Bool {
+  is_safe(letter, reader_id, donors)
+    and (every line in draft.gifts { is_safe_gift(line, reader_id, donors) })
+    and every line in draft.projects { is_safe_project(line, reader_id, donors) }
+}
+
+spec fn is_safe_gift(line: GiftLine, reader_id: Str, donors: Map<Text, DonorDetails>) -> Bool {
+  gift_wording(line) returns _ and is_safe(gift_wording(line), reader_id, donors)
+}
+
+spec fn is_safe_project(
+  line: ProjectLine,
+  reader_id: Str,
+  donors: Map<Text, DonorDetails>,
+) -> Bool {
+  project_wording(line) returns _ and is_safe(project_wording(line), reader_id, donors)
+}
+
+spec fn is_safe(text: Str, reader_id: Str, donors: Map<Text, DonorDetails>) -> Bool {
+  opaque
+
+  every donor_id, donor in donors { donor_id == reader_id or not mentions(text, donor.name) }
+}
+
+// The name's words are in the text, one after another.
+spec fn mentions(text: Str, name: Str) -> Bool {
+  any at in 0..words_of(text).size { begins_at(words_of(text), at, words_of(name)) }
+}
+
+spec fn begins_at(words: [Text], at: Int, run: [Text]) -> Bool {
+  run.size > 0 and 0 <= at <= words.size - run.size and words[at..at + run.size] == run
+}
+
+// The proofs don't look into how a text is split into words.
+spec fn words_of(text: Str) -> [Text] {
+  opaque
+
+  claim if words_in(text) returns words { identical(result, words[..]) }
+
+  if words_in(text) returns _ { words_in(text) } else { [] }
+}
+
 // Returns why these drafts can't be released, if they can't. Both maps are by donor id.
 pub fn objection(
   drafts: Map<Text, Statement>,
   donors: Map<Text, DonorDetails>,
   letter: Str,
 ) -> Text? {
+  claim (result is none) == are_discreet(drafts, donors, letter)
+
   var finder = NameFinder(donors)
   for reader_id, draft in drafts {
+    invariant finder.is_for(donors)
+    invariant every id, it in drafts { _rest.has(id) or is_discreet(it, id, donors, letter) }
+
     Statement { donor_name, gifts, projects } = draft
     if finder.other_than(reader_id, letter) is some(name) {
       return "The letter names the donor {name}, whom other donors mustn't learn of. Reword it."
     }
 
-    for line in gifts {
+    for done, line in gifts {
+      invariant finder.is_for(donors)
+      invariant every it in gifts[..done] { is_safe_gift(it, reader_id, donors) }
+
       if finder.other_than(reader_id, gift_wording(line)) is some(name) {
         return "The gift from {donor_name} on {line.details.received} has a restriction that names the donor {name}, whom other donors mustn't learn of. Reword it, or record the donor under a fuller name."
       }
     }
 
-    for line in projects {
+    for done, line in projects {
+      invariant finder.is_for(donors)
+      invariant every it in projects[..done] { is_safe_project(it, reader_id, donors) }
+
       if finder.other_than(reader_id, project_wording(line)) is some(name) {
         return "The project “{line.project.title}” names the donor {name}, whom other donors mustn't learn of. Reword it, or record the donor under a fuller name."
       }
@@ -57,9 +124,47 @@ type NameFinder {
   found_in: Map<Text, List<Named>> = Map(),  // Many drafts have the same text, which is read once.
 }
 
+// It lists just the donors whose names have any words, and what it remembers of each text is right.
+spec fn NameFinder.is_for(self, donors: Map<Text, DonorDetails>) -> Bool {
+  @lists_only(donors)
+    and (every id, donor in donors { @lists(id, donor.name) })
+    and every text, found in @found_in { are_named_in(found, text, donors) }
+}
+
+spec fn NameFinder.lists_only(self, donors: Map<Text, DonorDetails>) -> Bool {
+  every _, listed in @by_first_word {
+    every it in listed {
+      donors.get(it.donor_id) is some(donor)
+        and it.words.size > 0
+        and identical(it.words[..], words_of(donor.name))
+    }
+  }
+}
+
+spec fn NameFinder.lists(self, donor_id: Str, name: Str) -> Bool {
+  if words_of(name).first() is some(word) {
+    @by_first_word.get(word) is some(listed) and has_donor(listed, donor_id)
+  }
+}
+
+spec fn has_donor(listed: [Named], donor_id: Str) -> Bool {
+  any it in listed { it.donor_id == donor_id }
+}
+
+spec fn are_named_in(found: [Named], text: Str, donors: Map<Text, DonorDetails>) -> Bool {
+  (every it in found {
+    donors.get(it.donor_id) is some(donor) and mentions(text, donor.name)
+  }) and every id, donor in donors { not mentions(text, donor.name) or has_donor(found, id) }
+}
+
 fn NameFinder.new(donors: Map<Text, DonorDetails>) -> NameFinder {
+  claim result.is_for(donors)
+
   var finder = NameFinder {}
   for donor_id, donor in donors {
+    invariant finder.lists_only(donors) and finder.found_in.is_empty()
+    invariant every id, it in donors { _rest.has(id) or finder.lists(id, it.name) }
+
     words = words_in(donor.name)
     first = words.first() else continue
     finder.by_first_word.get_or_insert(first, []).push(Named { donor_id, name: donor.name, words })
@@ -69,21 +174,63 @@ fn NameFinder.new(donors: Map<Text, DonorDetails>) -> NameFinder {
 }
 
 fn NameFinder.other_than(edit self, reader_id: Str, text: Str) -> Text? {
+  claim every donors: Map<Text, DonorDetails> {
+    if (old self).is_for(donors) {
+      @is_for(donors) and (result is none) == is_safe(text, reader_id, donors)
+    }
+  }
+
   if not @found_in.has(text) { @found_in[text] = @names_in(text) }
   found = try @found_in.get(text)
   found.first_where(named => named.donor_id != reader_id)?.name
 }
 
 fn NameFinder.names_in(self, text: Str) -> List<Named> {
+  claim every donors: Map<Text, DonorDetails> {
+    if @is_for(donors) { are_named_in(result, text, donors) }
+  }
+
   words = words_in(text)
   var found = List<Named>()
   for at, word in words {
-    for named in @by_first_word.get(word) else [] {
+    invariant every it in found {
+      any i in 0..at { @finds(it, words, i) }
+    }
+
+    invariant every i in 0..at {
+      every it in @by_first_word.get(words[i]) else [] {
+        if @finds(it, words, i) { has_donor(found, it.donor_id) }
+      }
+    }
+
+    listed = @by_first_word.get(word) else continue
+    for done, named in listed {
+      invariant every it in found {
+        any i in 0..=at { @finds(it, words, i) }
+      }
+
+      invariant every i in 0..at {
+        every it in @by_first_word.get(words[i]) else [] {
+          if @finds(it, words, i) { has_donor(found, it.donor_id) }
+        }
+      }
+
+      invariant every it in listed[..done] {
+        if @finds(it, words, at) { has_donor(found, it.donor_id) }
+      }
+
       if words[at..min(words.size, at + named.words.size)] == named.words[..] { found.push(named) }
     }
   }
 
   found
+}
+
+spec fn NameFinder.finds(self, named: Named, words: [Text], at: Int) -> Bool {
+  0 <= at < words.size
+    and @by_first_word.get(words[at]) is some(listed)
+    and listed.has(named)
+    and words[at..min(words.size, at + named.words.size)] == named.words[..]
 }
 
 // Capitals, accents and punctuation make no difference.

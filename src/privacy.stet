@@ -75,7 +75,10 @@ spec fn State.is_donor(self, accounts: members.Members, user: User, donor_id: St
 }
 
 spec fn State.has_address(self, donor_id: Str, address: Str) -> Bool {
-  @donors.row(donor_id) is some(stored)
-    and stored.read(private_rows.read_as(stored.owner))?.details.email is some(email)
-    and "{email.local_part}@{email.domain}" == address
+  @details_of(donor_id)?.email is some(email) and "{email.local_part}@{email.domain}" == address
+}
+
+spec fn State.details_of(self, donor_id: Str) -> DonorDetails? {
+  stored = try @donors.row(donor_id)
+  stored.read(private_rows.read_as(stored.owner))?.details
 }

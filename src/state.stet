@@ -13,6 +13,7 @@ import server/saved_state
 import server/store
 import ./audit
 import ./books { Books }
+import ./discretion
 import ./records {
   Credit, Donor, DonorDetails, Gift, GiftDetails, Name, Payment, Project, ProjectDetails, Release,
 }
