@@ -58,6 +58,8 @@ fn row_for(donor_id: Str, draft: Statement, has_email: Bool) -> DraftRow {
 
 // `seen` is the revision of the preview that the director was looking at.
 export mutation release(staff: Staff, edit db: State, edit tx: Tx, seen: Seen<Int>, letter: Prose) {
+  claim if succeeds { seen.value == old db.revision }
+
   if not may_release(tx.role) {
     fail calls.forbidden("Only a director can release the reports.")
   }

@@ -68,8 +68,12 @@ pub State is saved_state.Stored {
       not is_releasing or after.tells_everyone(next),
     )
 
-    // No mutation relies on the guard in `invariants` for this, whether it spends or corrects.
     if not tx.skips_proof {
+      // A director releases the revision that they saw, so one number can't stand for two drafts.
+      proved require after.revision > before.revision
+        or (after.revision == before.revision and after.has_same_rows(before))
+
+      // No mutation relies on the guard in `invariants` for this, whether it spends or corrects.
       proved require if before.keeps_restrictions() { after.keeps_restrictions() }
     }
   }
@@ -155,6 +159,19 @@ spec fn State.shows(self, payment: Payment) -> Bool {
 }
 
 pub proof fn new_state_keeps_restrictions() { claim State {}.keeps_restrictions() }
+
+// This has every table that the drafts are worked out from.
+spec fn State.has_same_rows(self, before: State) -> Bool {
+  State { projects, gifts, donors, payments, releases, reports, names: _, revision: _ } = self
+  (every id: Text {
+    projects.row(id) == before.projects.row(id)
+      and gifts.row(id) == before.gifts.row(id)
+      and donors.row(id) == before.donors.row(id)
+  })
+    and (every key: (Text, Int, Text) { payments.row(key) == before.payments.row(key) })
+    and (every number: Int { releases.row(number) == before.releases.row(number) })
+    and every key: (Text, Int) { reports.row(key) == before.reports.row(key) }
+}
 
 fn State.has_same_entries(self, before: State) -> Bool {
   @projects.all_changes(before.projects, (_, _, _) => false)
