@@ -85,6 +85,23 @@ test "of two directors who release at the same moment, only one does" {
   })
 }
 
+test "of a release and a new restriction on one of its gifts, only one is saved" {
+  play(() => {
+    (director, (sam, _)) = (signed_in("admin"), invited("sam", :staff))
+    id = enter_sample(sam).anns_gift
+    seen = Seen.of(director.send(Server.releases.preview()).revision)
+    redirected =
+      Edit.of(gift(7_000, "2026-01-10", place: "kenya"), gift(7_000, "2026-01-10", place: "Peru"))
+    replies = simulate(only: [], () => tasks.map_index(2, i => {
+      if i == 0 { return director.post_call(Server.releases.release(seen, "")) }
+      sam.post_call(Server.gifts.update(id, redirected))
+    }))
+
+    expect replies.count(reply => reply.status() == 200) == 1
+    expect spending(sam) == if replies[0].status() == 200 { [13_020] } else { [] }
+  })
+}
+
 test "a release is saved whole and once, even if the server crashes or its disk fails" {
   set_time_limit(3m)
   play(() => {

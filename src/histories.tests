@@ -1,0 +1,197 @@
+// Plays generated histories, with corrections and restarts, against the real server. A rule that
+// refused a fair release would keep every proof, so this also says which calls have to succeed.
+import calls { Edit, Seen }
+import server/scenarios { TestClient, kill, start }
+import ../share/money { Money }
+import ./account { joined, signed_in }
+import ./books { Choice, Small }
+import ./donors
+import ./gifts { SavedGift }
+import ./main { play }
+import ./projects { SavedProject }
+import ./records { GiftDetails, Label, ProjectDetails, Work }
+import ./reports
+import ./samples { day, donor, gift, release_all, wells }
+import ./statements { GiftLine, Statement }
+
+with scenarios
+
+data Terms { cents: Small, date: Choice, place: Choice? }
+data Plan { cents: Small, results: Small, date: Choice, place: Choice }
+
+// `which` is a position among the gifts or the projects.
+type Action =
+  | give(donor: Choice, terms: Terms)
+  | correct_gift(which: Choice, terms: Terms)
+  | delete_gift(which: Choice)
+  | build(plan: Plan)
+  | correct_project(which: Choice, plan: Plan)
+  | delete_project(which: Choice)
+  | release
+  | restart
+
+type Actions = List<Action> where it.size <= 20
+
+const names: List<Text> = ["ann", "bo", "cy"]
+const places: List<Label> = ["Kenya", "Nepal", "Peru"]
+
+fn gift_on(terms: Terms) -> GiftDetails {
+  gift(Money.units(terms.cents), "202{terms.date}-01-01", terms.place.map(i => places[i]))
+}
+
+fn project_to(plan: Plan, title: Str) -> ProjectDetails {
+  Plan { cents, results, date, place } = plan
+  work = Work { ..wells().work, cost: Money.units(cents), results, place: places[place] }
+  ProjectDetails { title, finished: day("202{date}-01-01"), work }
+}
+
+// ## The model, from NOTES.md
+
+data ModelGift { id: Text, donor: Choice, terms: Terms, spent: Int = 0 }
+
+// `payers` has the donor of each cent that has been paid.
+data ModelProject { id: Text, title: Text, plan: Plan, payers: List<Choice> = [] }
+
+type Model {
+  gifts: List<ModelGift> = [],
+  projects: List<ModelProject> = [],
+  reported: List<List<GiftLine>> = [[], [], []],  // by donor
+  holders: Map<(Text, Int), Choice> = Map(),      // by project title and result number
+}
+
+fn Model.spend(edit self) {
+  for date in 0..=2 {
+    for edit project in @projects {
+      if project.plan.date == date { pay_for(edit project, edit @gifts) }
+    }
+  }
+}
+
+fn pay_for(edit project: ModelProject, edit all_gifts: List<ModelGift>) {
+  for date in 0..=2 {
+    for edit it in all_gifts {
+      may_pay =
+        it.terms.date == date and (it.terms.place else project.plan.place) == project.plan.place
+      while may_pay and it.spent < it.terms.cents and project.payers.size < project.plan.cents {
+        it.spent += 1
+        project.payers.push(it.donor)
+      }
+    }
+  }
+}
+
+fn Model.gift_lines(self, reader: Choice) -> List<GiftLine> {
+  theirs = @gifts.filter(it => it.donor == reader).sorted_by(it => it.terms.date)
+  theirs.map(it => GiftLine { details: gift_on(it.terms), spent: Money.units(it.spent) })
+}
+
+fn Model.check_report(edit self, reader: Choice, report: Statement) {
+  expect report.gifts == @gift_lines(reader)
+  expect report.projects.size == @projects.count(it => it.payers.has(reader))
+  for line in report.projects {
+    project =
+      @projects.first_where(it => it.title == line.project.title) else panic("no such project")
+    paid = project.payers.count(it => it == reader)
+    expect line.paid.units == paid
+    expect line.numbers.sum(it => it.last - it.first + 1)
+      == paid * project.plan.results / project.plan.cents
+    for span in line.numbers {
+      expect 1 <= span.first and span.last <= project.plan.results
+      for number in span.first..=span.last {
+        expect @holders.get_or_insert((project.title, number), reader) == reader
+      }
+    }
+  }
+}
+
+// ## Taking a step in both
+
+data People { director: TestClient, readers: List<TestClient>, donor_ids: List<Text> }
+
+fn Model.follow(edit self, people: People, action: Action, title: Str) {
+  director = people.director
+  match action {
+    :give(donor, terms) => {
+      id = director.send(Server.gifts.add(gift_on(terms), people.donor_ids[donor]))
+      @gifts.push(ModelGift { id, donor, terms })
+    }
+    :correct_gift(which, terms) => if edit @gifts.get(which) is some(it) {
+      call = Server.gifts.update(it.id, Edit.of(gift_on(it.terms), gift_on(terms)))
+      is_lifted = terms.place is none or terms.place == it.terms.place
+      is_fair = it.spent == 0 or (terms.cents >= it.spent and is_lifted)
+      expect (director.post_call(call).status() == 200) == is_fair
+      if is_fair { it.terms = terms }
+    }
+    :delete_gift(which) => if @gifts.get(which) is some(it) {
+      call = Server.gifts.delete(Seen.of(SavedGift { id: it.id, details: gift_on(it.terms) }))
+      expect (director.post_call(call).status() == 200) == (it.spent == 0)
+      if it.spent == 0 { _ = @gifts.remove(which) }
+    }
+    :build(plan) => {
+      id = director.send(Server.projects.add(project_to(plan, title)))
+      @projects.push(ModelProject { id, title, plan })
+    }
+    :correct_project(which, plan) => if edit @projects.get(which) is some(it) {
+      allowed = if it.payers.is_empty() { plan } else { Plan { ..it.plan, date: plan.date } }
+      change = Edit.of(project_to(it.plan, it.title), project_to(allowed, it.title))
+      _ = director.send(Server.projects.update(it.id, change))
+      it.plan = allowed
+    }
+    :delete_project(which) => if @projects.get(which) is some(it) {
+      seen = Seen.of(SavedProject { id: it.id, details: project_to(it.plan, it.title) })
+      expect (director.post_call(Server.projects.delete(seen)).status() == 200)
+        == it.payers.is_empty()
+      if it.payers.is_empty() { _ = @projects.remove(which) }
+    }
+    :release => @release(people)
+    :restart => {
+      kill()
+      start([])
+    }
+  }
+}
+
+fn Model.release(edit self, people: People) {
+  @spend()
+  lines = List.filled_by(3, reader => @gift_lines(reader))
+  before = people.readers.map(reader => reader.send(Server.reports.mine(none)))
+  if lines == @reported {
+    expect release_all(people.director) fails e and e.message == "There's nothing new to report."
+  } else {
+    release_all(people.director)
+  }
+
+  for reader, client in people.readers {
+    page = client.send(Server.reports.mine(none))
+    if lines[reader] == @reported[reader] {
+      expect page == before[reader]
+    } else {
+      expect page.issues[1..] == before[reader].issues[..]
+      @check_report(reader, page.shown?.statement else panic("they have news"))
+    }
+  }
+
+  @reported = lines
+}
+
+// So that even a short history has something released to correct, and something left over.
+const opening: List<Action> = [
+  :give(0, Terms { cents: 5, date: 1, place: 0 }),
+  :give(1, Terms { cents: 9, date: 1, place: none }),
+  :give(2, Terms { cents: 4, date: 1, place: 1 }),
+  :build(Plan { cents: 11, results: 4, date: 1, place: 0 }),
+  :release,
+]
+
+test "over any history, donors are told what a slow model says" (actions: Actions) {
+  set_time_limit(5m)
+  play(() => {
+    director = signed_in("admin")
+    donor_ids = names.map(name => director.send(Server.donors.add(donor(name))))
+    people = People { director, readers: names.map(name => joined(name)), donor_ids }
+    var model = Model {}
+    for i, action in opening + actions + [Action.release] {
+      model.follow(people, action, "Project {i}")
+    }
+  })
+}
