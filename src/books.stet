@@ -16,17 +16,6 @@ pub data Books {
   payments: List<Payment> = [],
 }
 
-// Whether the payment is from a gift of its donor's, to a project that the gift may pay for.
-pub spec fn Books.allows(self, payment: Payment) -> Bool {
-  @gifts.get(payment.gift_id) is some(gift)
-    and @projects.get(payment.project_id) is some(project)
-    and gift.donor_id == payment.donor_id
-    and not gift.details.restriction.forbids(project.details.work)
-}
-
-// The whole results that this many cents pay for.
-spec fn earned_by(cents: Int, work: Work) -> Int { cents * work.results / work.cost.units }
-
 // Matches the money that's left to the costs that are left, and credits the results. This only adds
 // to what has been released, so a late entry can't move a result from one donor to another.
 pub fn Books.add_draft(edit self) {
@@ -71,49 +60,6 @@ fn Books.add_credits(edit self) {
     // allow(slow-guard): Project's rule adds up its credits, which is only done once for each.
     project.credits.append(new_credits(project, paid, @release))
   }
-}
-
-spec fn Books.has_gifts_of(self, before: Books) -> Bool {
-  every id: Text {
-    @gifts.get(id)?.donor_id == before.gifts.get(id)?.donor_id
-      and @gifts.get(id)?.details == before.gifts.get(id)?.details
-  }
-}
-
-// Each donor has been brought up to the whole results that their own payments cover, and no
-// further.
-spec fn Books.has_credits_due(self, before: Books) -> Bool {
-  every id, project in @projects {
-    before.projects.get(id) is some(was) and @is_up_to_date(id, project, was)
-  }
-}
-
-spec fn Books.is_up_to_date(self, id: Str, project: Project, was: Project) -> Bool {
-  every donor_id: Text {
-    credited_to(project.credits, donor_id) == max(
-      credited_to(was.credits, donor_id),
-      earned_by(paid_by(@payments, donor_id, id), project.details.work),
-    )
-  }
-}
-
-// What would be left of a gift, and of a project's cost, after these payments. Both are in cents.
-spec fn unspent_after(payments: [Payment], id: Str, gift: Gift) -> Int {
-  gift.details.amount.units
-    - gift.spent.units
-    - payments.sum(it => if it.gift_id == id { it.amount.units } else { 0 })
-}
-
-spec fn unpaid_after(payments: [Payment], id: Str, project: Project) -> Int {
-  project.details.work.cost.units
-    - project.funded.units
-    - payments.sum(it => if it.project_id == id { it.amount.units } else { 0 })
-}
-
-// Ids sort in the order that they were made, so of two with the same date, the first entered is
-// the older.
-spec fn is_older(day: Day, id: Str, other_day: Day, other_id: Str) -> Bool {
-  day < other_day or (day == other_day and id < other_id)
 }
 
 fn Books.new_payments(self) -> List<Payment> {
@@ -259,15 +205,6 @@ fn bill_for(project: Project) -> Bill {
   }
 }
 
-// What the donor has paid toward the project, in cents.
-pub spec fn paid_by(payments: [Payment], donor_id: Str, project_id: Str) -> Int {
-  payments.sum(it => if it.donor_id == donor_id and it.project_id == project_id {
-    it.amount.units
-  } else {
-    0
-  })
-}
-
 // What each donor has paid in all, by project id and then by donor id.
 pub fn Books.paid_by_project(self) -> Map<Text, Map<Text, Money>> {
   claim are_totals_of(result, @payments)
@@ -282,18 +219,6 @@ pub fn Books.paid_by_project(self) -> Map<Text, Map<Text, Money>> {
   }
 
   paid
-}
-
-pub spec fn are_totals_of(paid: Map<Text, Map<Text, Money>>, payments: [Payment]) -> Bool {
-  every project_id: Text {
-    every donor_id: Text {
-      if paid.get(project_id) is some(theirs) and theirs.get(donor_id) is some(amount) {
-        amount > 0 and amount.units == paid_by(payments, donor_id, project_id)
-      } else {
-        paid_by(payments, donor_id, project_id) == 0
-      }
-    }
-  }
 }
 
 // A donor's payments count together, so small gifts can add up to a result over several releases.
@@ -336,4 +261,81 @@ fn new_credits(project: Project, paid: Map<Text, Money>, release: Int) -> List<C
   }
 
   credits
+}
+
+// ## For the claims
+
+// Whether the payment is from a gift of its donor's, to a project that the gift may pay for.
+pub spec fn Books.allows(self, payment: Payment) -> Bool {
+  @gifts.get(payment.gift_id) is some(gift)
+    and @projects.get(payment.project_id) is some(project)
+    and gift.donor_id == payment.donor_id
+    and not gift.details.restriction.forbids(project.details.work)
+}
+
+// The whole results that this many cents pay for.
+spec fn earned_by(cents: Int, work: Work) -> Int { cents * work.results / work.cost.units }
+
+spec fn Books.has_gifts_of(self, before: Books) -> Bool {
+  every id: Text {
+    @gifts.get(id)?.donor_id == before.gifts.get(id)?.donor_id
+      and @gifts.get(id)?.details == before.gifts.get(id)?.details
+  }
+}
+
+// Each donor has been brought up to the whole results that their own payments cover, and no
+// further.
+spec fn Books.has_credits_due(self, before: Books) -> Bool {
+  every id, project in @projects {
+    before.projects.get(id) is some(was) and @is_up_to_date(id, project, was)
+  }
+}
+
+spec fn Books.is_up_to_date(self, id: Str, project: Project, was: Project) -> Bool {
+  every donor_id: Text {
+    credited_to(project.credits, donor_id) == max(
+      credited_to(was.credits, donor_id),
+      earned_by(paid_by(@payments, donor_id, id), project.details.work),
+    )
+  }
+}
+
+// What would be left of a gift, and of a project's cost, after these payments. Both are in cents.
+spec fn unspent_after(payments: [Payment], id: Str, gift: Gift) -> Int {
+  gift.details.amount.units
+    - gift.spent.units
+    - payments.sum(it => if it.gift_id == id { it.amount.units } else { 0 })
+}
+
+spec fn unpaid_after(payments: [Payment], id: Str, project: Project) -> Int {
+  project.details.work.cost.units
+    - project.funded.units
+    - payments.sum(it => if it.project_id == id { it.amount.units } else { 0 })
+}
+
+// Ids sort in the order that they were made, so of two with the same date, the first entered is
+// the older.
+spec fn is_older(day: Day, id: Str, other_day: Day, other_id: Str) -> Bool {
+  day < other_day or (day == other_day and id < other_id)
+}
+
+// What the donor has paid toward the project, in cents.
+pub spec fn paid_by(payments: [Payment], donor_id: Str, project_id: Str) -> Int {
+  payments.sum(it => if it.donor_id == donor_id and it.project_id == project_id {
+    it.amount.units
+  } else {
+    0
+  })
+}
+
+pub spec fn are_totals_of(paid: Map<Text, Map<Text, Money>>, payments: [Payment]) -> Bool {
+  every project_id: Text {
+    every donor_id: Text {
+      if paid.get(project_id) is some(theirs) and theirs.get(donor_id) is some(amount) {
+        amount > 0 and amount.units == paid_by(payments, donor_id, project_id)
+      } else {
+        paid_by(payments, donor_id, project_id) == 0
+      }
+    }
+  }
 }

@@ -5,62 +5,6 @@ import unicode
 import ./records { DonorDetails, GiftDetails, ProjectDetails, Restriction, Work }
 import ./statements { GiftLine, ProjectLine, Statement }
 
-// No donor but the reader is named in the letter, or in any line of the reader's draft.
-pub spec fn are_discreet(
-  drafts: Map<Text, Statement>,
-  donors: Map<Text, DonorDetails>,
-  letter: Str,
-) -> Bool {
-  every reader_id, draft in drafts { is_discreet(draft, reader_id, donors, letter) }
-}
-
-spec fn is_discreet(
-  draft: Statement,
-  reader_id: Str,
-  donors: Map<Text, DonorDetails>,
-  letter: Str,
-) -> Bool {
-  is_safe(letter, reader_id, donors)
-    and (every line in draft.gifts { is_safe_gift(line, reader_id, donors) })
-    and every line in draft.projects { is_safe_project(line, reader_id, donors) }
-}
-
-spec fn is_safe_gift(line: GiftLine, reader_id: Str, donors: Map<Text, DonorDetails>) -> Bool {
-  gift_wording(line) returns _ and is_safe(gift_wording(line), reader_id, donors)
-}
-
-spec fn is_safe_project(
-  line: ProjectLine,
-  reader_id: Str,
-  donors: Map<Text, DonorDetails>,
-) -> Bool {
-  project_wording(line) returns _ and is_safe(project_wording(line), reader_id, donors)
-}
-
-spec fn is_safe(text: Str, reader_id: Str, donors: Map<Text, DonorDetails>) -> Bool {
-  opaque
-
-  every donor_id, donor in donors { donor_id == reader_id or not mentions(text, donor.name) }
-}
-
-// The name's words are in the text, one after another.
-spec fn mentions(text: Str, name: Str) -> Bool {
-  any at in 0..words_of(text).size { begins_at(words_of(text), at, words_of(name)) }
-}
-
-spec fn begins_at(words: [Text], at: Int, run: [Text]) -> Bool {
-  run.size > 0 and 0 <= at <= words.size - run.size and words[at..at + run.size] == run
-}
-
-// The proofs don't look into how a text is split into words.
-spec fn words_of(text: Str) -> [Text] {
-  opaque
-
-  claim if words_in(text) returns words { identical(result, words[..]) }
-
-  if words_in(text) returns _ { words_in(text) } else { [] }
-}
-
 // Returns why these drafts can't be released, if they can't. Both maps are by donor id.
 pub fn objection(
   drafts: Map<Text, Statement>,
@@ -72,7 +16,6 @@ pub fn objection(
   var finder = NameFinder(donors)
   for reader_id, draft in drafts {
     invariant finder.is_for(donors)
-    invariant every id, it in drafts { _rest.has(id) or is_discreet(it, id, donors, letter) }
 
     Statement { donor_name, gifts, projects } = draft
     if finder.other_than(reader_id, letter) is some(name) {
@@ -80,7 +23,6 @@ pub fn objection(
     }
 
     for done, line in gifts {
-      invariant finder.is_for(donors)
       invariant every it in gifts[..done] { is_safe_gift(it, reader_id, donors) }
 
       if finder.other_than(reader_id, gift_wording(line)) is some(name) {
@@ -89,7 +31,6 @@ pub fn objection(
     }
 
     for done, line in projects {
-      invariant finder.is_for(donors)
       invariant every it in projects[..done] { is_safe_project(it, reader_id, donors) }
 
       if finder.other_than(reader_id, project_wording(line)) is some(name) {
@@ -122,39 +63,6 @@ data Named { donor_id: Text, name: Text, words: List<Text> }
 type NameFinder {
   by_first_word: Map<Text, List<Named>> = Map(),
   found_in: Map<Text, List<Named>> = Map(),  // Many drafts have the same text, which is read once.
-}
-
-// It lists just the donors whose names have any words, and what it remembers of each text is right.
-spec fn NameFinder.is_for(self, donors: Map<Text, DonorDetails>) -> Bool {
-  @lists_only(donors)
-    and (every id, donor in donors { @lists(id, donor.name) })
-    and every text, found in @found_in { are_named_in(found, text, donors) }
-}
-
-spec fn NameFinder.lists_only(self, donors: Map<Text, DonorDetails>) -> Bool {
-  every _, listed in @by_first_word {
-    every it in listed {
-      donors.get(it.donor_id) is some(donor)
-        and it.words.size > 0
-        and identical(it.words[..], words_of(donor.name))
-    }
-  }
-}
-
-spec fn NameFinder.lists(self, donor_id: Str, name: Str) -> Bool {
-  if words_of(name).first() is some(word) {
-    @by_first_word.get(word) is some(listed) and has_donor(listed, donor_id)
-  }
-}
-
-spec fn has_donor(listed: [Named], donor_id: Str) -> Bool {
-  any it in listed { it.donor_id == donor_id }
-}
-
-spec fn are_named_in(found: [Named], text: Str, donors: Map<Text, DonorDetails>) -> Bool {
-  (every it in found {
-    donors.get(it.donor_id) is some(donor) and mentions(text, donor.name)
-  }) and every id, donor in donors { not mentions(text, donor.name) or has_donor(found, id) }
 }
 
 fn NameFinder.new(donors: Map<Text, DonorDetails>) -> NameFinder {
@@ -226,13 +134,6 @@ fn NameFinder.names_in(self, text: Str) -> List<Named> {
   found
 }
 
-spec fn NameFinder.finds(self, named: Named, words: [Text], at: Int) -> Bool {
-  0 <= at < words.size
-    and @by_first_word.get(words[at]) is some(listed)
-    and listed.has(named)
-    and words[at..min(words.size, at + named.words.size)] == named.words[..]
-}
-
 // Capitals, accents and punctuation make no difference.
 fn words_in(text: Str) -> List<Text> {
   var spaced = ""
@@ -241,4 +142,102 @@ fn words_in(text: Str) -> List<Text> {
   }
 
   spaced.split(' ').list().filter(word => not word.is_empty()).map(word => Text(word))
+}
+
+// ## For the claims
+
+// No donor but the reader is named in the letter, or in any line of the reader's draft.
+pub spec fn are_discreet(
+  drafts: Map<Text, Statement>,
+  donors: Map<Text, DonorDetails>,
+  letter: Str,
+) -> Bool {
+  every reader_id, draft in drafts { is_discreet(draft, reader_id, donors, letter) }
+}
+
+spec fn is_discreet(
+  draft: Statement,
+  reader_id: Str,
+  donors: Map<Text, DonorDetails>,
+  letter: Str,
+) -> Bool {
+  is_safe(letter, reader_id, donors)
+    and (every line in draft.gifts { is_safe_gift(line, reader_id, donors) })
+    and every line in draft.projects { is_safe_project(line, reader_id, donors) }
+}
+
+spec fn is_safe_gift(line: GiftLine, reader_id: Str, donors: Map<Text, DonorDetails>) -> Bool {
+  gift_wording(line) returns _ and is_safe(gift_wording(line), reader_id, donors)
+}
+
+spec fn is_safe_project(
+  line: ProjectLine,
+  reader_id: Str,
+  donors: Map<Text, DonorDetails>,
+) -> Bool {
+  project_wording(line) returns _ and is_safe(project_wording(line), reader_id, donors)
+}
+
+spec fn is_safe(text: Str, reader_id: Str, donors: Map<Text, DonorDetails>) -> Bool {
+  opaque
+
+  every donor_id, donor in donors { donor_id == reader_id or not mentions(text, donor.name) }
+}
+
+// The name's words are in the text, one after another.
+spec fn mentions(text: Str, name: Str) -> Bool {
+  any at in 0..words_of(text).size { begins_at(words_of(text), at, words_of(name)) }
+}
+
+spec fn begins_at(words: [Text], at: Int, run: [Text]) -> Bool {
+  run.size > 0 and 0 <= at <= words.size - run.size and words[at..at + run.size] == run
+}
+
+// The proofs don't look into how a text is split into words.
+spec fn words_of(text: Str) -> [Text] {
+  opaque
+
+  claim if words_in(text) returns words { identical(result, words[..]) }
+
+  if words_in(text) returns _ { words_in(text) } else { [] }
+}
+
+// It lists just the donors whose names have any words, and what it remembers of each text is right.
+spec fn NameFinder.is_for(self, donors: Map<Text, DonorDetails>) -> Bool {
+  @lists_only(donors)
+    and (every id, donor in donors { @lists(id, donor.name) })
+    and every text, found in @found_in { are_named_in(found, text, donors) }
+}
+
+spec fn NameFinder.lists_only(self, donors: Map<Text, DonorDetails>) -> Bool {
+  every _, listed in @by_first_word {
+    every it in listed {
+      donors.get(it.donor_id) is some(donor)
+        and it.words.size > 0
+        and identical(it.words[..], words_of(donor.name))
+    }
+  }
+}
+
+spec fn NameFinder.lists(self, donor_id: Str, name: Str) -> Bool {
+  if words_of(name).first() is some(word) {
+    @by_first_word.get(word) is some(listed) and has_donor(listed, donor_id)
+  }
+}
+
+spec fn has_donor(listed: [Named], donor_id: Str) -> Bool {
+  any it in listed { it.donor_id == donor_id }
+}
+
+spec fn are_named_in(found: [Named], text: Str, donors: Map<Text, DonorDetails>) -> Bool {
+  (every it in found {
+    donors.get(it.donor_id) is some(donor) and mentions(text, donor.name)
+  }) and every id, donor in donors { not mentions(text, donor.name) or has_donor(found, id) }
+}
+
+spec fn NameFinder.finds(self, named: Named, words: [Text], at: Int) -> Bool {
+  0 <= at < words.size
+    and @by_first_word.get(words[at]) is some(listed)
+    and listed.has(named)
+    and words[at..min(words.size, at + named.words.size)] == named.words[..]
 }

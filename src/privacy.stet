@@ -22,10 +22,7 @@ pub fn a_donor_sees_only_their_own_reports(
       and other.own_folder(accounts, user) is some(other_folder) {
     (issues, other_issues) = (db.issues_in(folder), other.issues_in(other_folder))
     prove if db.looks_like(other, accounts, user) { identical(issues, other_issues) } by {
-      prove folder.reader.owner == other_folder.reader.owner
       prove db.has_same_reports(other, folder.reader.owner)
-      prove every it in issues { other_issues.has(it) }
-      prove every it in other_issues { issues.has(it) }
       same_members_sorted(issues, other_issues, (a, b) => a.number > b.number)
     }
   }

@@ -131,48 +131,6 @@ pub State is saved_state.Stored {
   }
 }
 
-// Every payment that has ever been saved is one that its gift allows today.
-spec fn State.keeps_restrictions(self) -> Bool {
-  every key: (Text, Int, Text) {
-    if @payments.row(key) is some(payment) { @may_make(payment) and @shows(payment) }
-  }
-}
-
-// The gift is the named donor's, and may pay for the project.
-spec fn State.may_make(self, payment: Payment) -> Bool {
-  @gifts.row(payment.gift_id) is some(gift)
-    and @projects.row(payment.project_id) is some(project)
-    and gift.donor_id == payment.donor_id
-    and not gift.details.restriction.forbids(project.details.work)
-}
-
-spec fn State.may_make_all(self, payments: [Payment]) -> Bool {
-  every payment in payments { @may_make(payment) }
-}
-
-// Its gift and its project show that they've been used, which is what stops them being changed.
-spec fn State.shows(self, payment: Payment) -> Bool {
-  @gifts.row(payment.gift_id) is some(gift)
-    and gift.spent > 0
-    and @projects.row(payment.project_id) is some(project)
-    and project.funded > 0
-}
-
-pub proof fn new_state_keeps_restrictions() { claim State {}.keeps_restrictions() }
-
-// This has every table that the drafts are worked out from.
-spec fn State.has_same_rows(self, before: State) -> Bool {
-  State { projects, gifts, donors, payments, releases, reports, names: _, revision: _ } = self
-  (every id: Text {
-    projects.row(id) == before.projects.row(id)
-      and gifts.row(id) == before.gifts.row(id)
-      and donors.row(id) == before.donors.row(id)
-  })
-    and (every key: (Text, Int, Text) { payments.row(key) == before.payments.row(key) })
-    and (every number: Int { releases.row(number) == before.releases.row(number) })
-    and every key: (Text, Int) { reports.row(key) == before.reports.row(key) }
-}
-
 fn State.has_same_entries(self, before: State) -> Bool {
   @projects.all_changes(before.projects, (_, _, _) => false)
     and @gifts.all_changes(before.gifts, (_, _, _) => false)
@@ -278,4 +236,48 @@ fn State.are_credits_earned(self, project_id: Str) -> Bool {
   }
 
   balances.all((_, balance) => balance >= 0)
+}
+
+// ## For the claims
+
+// Every payment that has ever been saved is one that its gift allows today.
+spec fn State.keeps_restrictions(self) -> Bool {
+  every key: (Text, Int, Text) {
+    if @payments.row(key) is some(payment) { @may_make(payment) and @shows(payment) }
+  }
+}
+
+// The gift is the named donor's, and may pay for the project.
+spec fn State.may_make(self, payment: Payment) -> Bool {
+  @gifts.row(payment.gift_id) is some(gift)
+    and @projects.row(payment.project_id) is some(project)
+    and gift.donor_id == payment.donor_id
+    and not gift.details.restriction.forbids(project.details.work)
+}
+
+spec fn State.may_make_all(self, payments: [Payment]) -> Bool {
+  every payment in payments { @may_make(payment) }
+}
+
+// Its gift and its project show that they've been used, which is what stops them being changed.
+spec fn State.shows(self, payment: Payment) -> Bool {
+  @gifts.row(payment.gift_id) is some(gift)
+    and gift.spent > 0
+    and @projects.row(payment.project_id) is some(project)
+    and project.funded > 0
+}
+
+pub proof fn new_state_keeps_restrictions() { claim State {}.keeps_restrictions() }
+
+// This has every table that the drafts are worked out from.
+spec fn State.has_same_rows(self, before: State) -> Bool {
+  State { projects, gifts, donors, payments, releases, reports, names: _, revision: _ } = self
+  (every id: Text {
+    projects.row(id) == before.projects.row(id)
+      and gifts.row(id) == before.gifts.row(id)
+      and donors.row(id) == before.donors.row(id)
+  })
+    and (every key: (Text, Int, Text) { payments.row(key) == before.payments.row(key) })
+    and (every number: Int { releases.row(number) == before.releases.row(number) })
+    and every key: (Text, Int) { reports.row(key) == before.reports.row(key) }
 }

@@ -30,31 +30,6 @@ pub data Report { statement: Statement }
 pub data Issue { key number: Int, at: Moment }
 pub data ShownReport { issue: Issue, letter: Text, statement: Statement }
 
-// The statement has the donor's own name, each of their gifts once, and only their own part in
-// any project.
-pub spec fn Statement.is_for(self, donor_id: Str, books: Books) -> Bool {
-  books.donors.get(donor_id)?.name == @donor_name
-    and is_permutation(@gifts, gift_lines_of(donor_id, books.gifts.values()))
-    and every line in @projects {
-      any project_id, _ in books.projects { line.is_part_of(donor_id, project_id, books) }
-    }
-}
-
-spec fn gift_lines_of(donor_id: Str, gifts: [Gift]) -> [GiftLine] {
-  gifts
-    .filter(it => it.donor_id == donor_id)
-    .map(it => GiftLine { details: it.details, spent: it.spent })
-}
-
-// The line has what this donor has paid toward this project, and the numbers of their credits.
-spec fn ProjectLine.is_part_of(self, donor_id: Str, project_id: Str, books: Books) -> Bool {
-  books.projects.get(project_id) is some(project)
-    and @project == project.details
-    and @paid > 0
-    and @paid.units == paid_by(books.payments, donor_id, project_id)
-    and are_numbers_of(@numbers, project.credits, donor_id)
-}
-
 // Returns every donor's statement, by donor id.
 pub fn for_everyone(books: Books) -> Map<Text, Statement> {
   claim every donor_id, _ in books.donors { result.has(donor_id) }
@@ -65,8 +40,6 @@ pub fn for_everyone(books: Books) -> Map<Text, Statement> {
 
   spec var done = 0
   for _, gift in books.gifts {
-    invariant done == books.gifts.size - _rest.size()
-    invariant every donor_id, _ in books.donors { all.has(donor_id) }
     invariant every donor_id, it in all {
       books.donors.get(donor_id)?.name == it.donor_name
         and it.projects.is_empty()
@@ -79,11 +52,7 @@ pub fn for_everyone(books: Books) -> Map<Text, Statement> {
   }
 
   for _, lines in lines_by_project(books) {
-    invariant every id, _ in books.donors { all.has(id) }
-    invariant every id, it in all { it.is_for(id, books) }
-
     for donor_id, line in lines {
-      invariant every id, _ in books.donors { all.has(id) }
       invariant every id, it in all { it.is_for(id, books) }
 
       edit statement = all.get(donor_id) else panic("every payment has a donor")
@@ -102,12 +71,6 @@ fn Statement.sort(edit self) {
   @gifts.sort_by(line => line.details.received)
   @projects.sort_by(line => line.project.finished)
   @projects.reverse()
-}
-
-spec fn are_parts(lines: Map<Text, Map<Text, ProjectLine>>, books: Books) -> Bool {
-  every project_id, theirs in lines {
-    every donor_id, line in theirs { line.is_part_of(donor_id, project_id, books) }
-  }
 }
 
 // Returns each donor's part in each project, by project id and then by donor id.
@@ -162,4 +125,37 @@ fn lines_for(project: Project, paid: Map<Text, Money>, release: Int) -> Map<Text
 // Whatever is spent shows in a gift's line, so there's news only if one of those has changed.
 pub fn Statement.has_news(self, last_report: Statement?) -> Bool {
   if last_report is some(last) { @gifts != last.gifts } else { not @gifts.is_empty() }
+}
+
+// ## For the claims
+
+// The statement has the donor's own name, each of their gifts once, and only their own part in
+// any project.
+pub spec fn Statement.is_for(self, donor_id: Str, books: Books) -> Bool {
+  books.donors.get(donor_id)?.name == @donor_name
+    and is_permutation(@gifts, gift_lines_of(donor_id, books.gifts.values()))
+    and every line in @projects {
+      any project_id, _ in books.projects { line.is_part_of(donor_id, project_id, books) }
+    }
+}
+
+spec fn gift_lines_of(donor_id: Str, gifts: [Gift]) -> [GiftLine] {
+  gifts
+    .filter(it => it.donor_id == donor_id)
+    .map(it => GiftLine { details: it.details, spent: it.spent })
+}
+
+// The line has what this donor has paid toward this project, and the numbers of their credits.
+spec fn ProjectLine.is_part_of(self, donor_id: Str, project_id: Str, books: Books) -> Bool {
+  books.projects.get(project_id) is some(project)
+    and @project == project.details
+    and @paid > 0
+    and @paid.units == paid_by(books.payments, donor_id, project_id)
+    and are_numbers_of(@numbers, project.credits, donor_id)
+}
+
+spec fn are_parts(lines: Map<Text, Map<Text, ProjectLine>>, books: Books) -> Bool {
+  every project_id, theirs in lines {
+    every donor_id, line in theirs { line.is_part_of(donor_id, project_id, books) }
+  }
 }
