@@ -103,6 +103,8 @@ pub fn State.add_release(
   drafts: Map<Text, Statement>,
   take release: Release,
 ) {
+  // Each draft is its own donor's, and has been searched for the name of every other saved donor.
+  proved require every id: Text { books.donors.get(id) == @details_of(id) }
   proved require every donor_id, draft in drafts { draft.is_for(donor_id, books) }
   proved require discretion.are_discreet(drafts, books.donors, release.letter)
 

@@ -14,7 +14,7 @@ pub State is saved_state.Stored {
   }
 
   fn rules(before: State, after: State, edit tx: saved_state.Tx) {
-    State { names, projects, gifts, donors: _, payments, releases, reports, revision: _ } = after
+    State { names, projects, gifts, donors, payments, releases, reports, revision: _ } = after
     is_staff = tx.role >= Role.staff.rank()
 
     only_own_name = names.all_changes(before.names, (id, _, _) => id == tx.user_id)
@@ -63,10 +63,9 @@ pub State is saved_state.Stored {
     proved require kept_together
 
     // Nothing that this compares can change afterward, apart from what the next report corrects.
-    tx.guard_rule(
-      "each donor is told what was saved",
-      not is_releasing or after.tells_everyone(next),
-    )
+    all_told = reports.all_changes(before.reports, ((donor_id, _), _, _) => donors.has(donor_id))
+      and (not is_releasing or after.tells_everyone(next))
+    tx.guard_rule("each donor is told what was saved", all_told)
 
     if not tx.skips_proof {
       // A director releases the revision that they saw, so one number can't stand for two drafts.

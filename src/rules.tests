@@ -154,6 +154,8 @@ test "each donor is told what was saved" {
   rule = "each donor is told what was saved"
   expect broken_in_release(db => {}) is none
   expect broken_in_release(db => db.reports.put(("ann", 2), report_for("Ann Abara"))) == rule
+  for_nobody = Private("nobody", Report { statement: Statement { donor_name: "Nobody" } })
+  expect broken_in_release(db => db.reports.put(("nobody", 2), for_nobody)) == rule
 
   // Her report is true until a payment, a credit or a correction is saved beside it.
   broken = broken_by(:director, db => {
