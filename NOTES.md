@@ -28,6 +28,7 @@
 
 ### Releases
 - Reports are released all together or not at all, and only as the director last saw them.
+- A report says just what was saved: its donor's own gifts, payments and result numbers.
 - What has been released never changes, even if an older gift or project is entered later.
 
 ## Other rules
