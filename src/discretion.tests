@@ -33,6 +33,11 @@ test "another donor's whole name is found, however it's written" {
   expect is_held_back(story: text) and is_held_back(letter: text)
 }
 
+test "a name is found when it was pasted in with an invisible character, or in bold" {
+  text = each("Bo Be\u{200b}rg", "Bo Be\u{2060}rg", "𝐁𝐨 𝐁𝐞𝐫𝐠")
+  expect is_held_back(story: text) and is_held_back(letter: text)
+}
+
 test "the reader's own name, or part of another's, is let through" {
   text = each("", "Thanks to Ann Abara", "Bo", "Bo Bergman", "Jumbo Berg", "Berg Bo", "Why?")
   expect not is_held_back(story: text, letter: text)

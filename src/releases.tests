@@ -8,7 +8,7 @@ import ./main { play }
 import ./people { invited }
 import ./projects { SavedProject }
 import ./records { DonorDetails, ProjectDetails }
-import ./samples { donor, enter_sample, gift, release_all, wells }
+import ./samples { day, donor, enter_sample, gift, release_all, wells }
 import ./donors
 
 with scenarios
@@ -179,6 +179,31 @@ test "nothing is released while a gift's restriction names another donor" {
     _ = director.send(Server.gifts.update(id, Edit.of(named, own_name)))
     release_all(director)
     expect spending(director) == [0]
+  })
+}
+
+test "nothing is released while a project has a donor's name with no spaces around it" {
+  play(() => {
+    director = signed_in("admin")
+    _ = enter_sample(director)
+    (name, story) = each(
+      ("王小明", "感谢王小明先生的捐赠"),
+      ("山田 太郎", "山田太郎さんの井戸"),
+      ("김민수", "김민수님의 우물"),
+      ("สมชาย ใจดี", "ขอบคุณสมชาย ใจดีที่บริจาค"),
+      ("דוד לוי", "תודה לדוד לוי"),
+      ("Di Dunn", "感谢Di Dunn先生"),
+      ("Di Dunn", "Di Dunn2026"),
+    )
+
+    _ = director.send(Server.donors.add(DonorDetails { name }))
+    _ = director.send(Server.projects.add(ProjectDetails {
+      ..wells(),
+      story,
+      finished: day("2020-01-01"),
+    }))
+
+    expect release_all(director) fails e and e.message.contains("names the donor {name}")
   })
 }
 
