@@ -48,6 +48,74 @@ test "a donor is sent their own name, even if it has another donor's in it" {
   expect objection(only_for_ann(Statement { donor_name: "Mary Ann Abara" }), donors, "") is none
 }
 
+// ## Every way of writing
+
+// Whether Ann can't be sent this letter while another donor has this name.
+fn is_found(name: Name, letter: Str) -> Bool {
+  donors = donors_named([("other", name)])
+  objection(only_for_ann(Statement { donor_name: "Ann Abara" }), donors, letter) is not none
+}
+
+fn characters_where(is_wanted: fn(Char) -> Bool) -> List<Char> {
+  var found = List<Char>()
+  for code in 0..=0x10ffff {
+    if Char.of(u32(code)) is some(char) and is_wanted(char) { found.push(char) }
+  }
+
+  found
+}
+
+// The Thai and the Hindi each have two vowel signs, which are part of the spelling.
+const alphabets_with_no_capitals: List<Text> = [
+  "王小明", "やまダ", "김민숙", "สมีู", "रनाी", "דול", "محل",
+]
+
+type Spelling = List<u8> where 1 <= it.size <= 3
+
+fn spelled(alphabet: Str, spelling: [u8]) -> Text {
+  letters = alphabet.chars.list()
+  spelling.map(i => "{letters[Int(i) % letters.size]}").join("")
+}
+
+test "in a script with no capitals, a name is found just where its letters are" (
+  parts: (Spelling, Spelling, Spelling),
+  other: Spelling,
+) {
+  for alphabet in alphabets_with_no_capitals {
+    letter = spelled(alphabet, parts.0 + parts.1 + parts.2)
+    for spelling in [parts.1, other] {
+      name = spelled(alphabet, spelling + parts.2)
+      expect is_found(name, letter) == letter.contains(name)
+    }
+  }
+}
+
+test "only a letter that has a capital form can make a name part of a longer word" {
+  set_time_limit(2m)
+  neighbors = characters_where(char => {
+    unicode.category(char) is :other_letter | :decimal_number | :other_symbol
+      and not unicode.is_lower(char)
+  })
+
+  expect neighbors.filter(it => not is_found("Bo Berg", "{it}Bo Berg{it}")).first() is none
+}
+
+test "no invisible character hides a name, in a text or in the donor's record" {
+  for it in characters_where(unicode.is_default_ignorable) {
+    expect is_found("Bo Berg", "Bo Be{it}rg") and is_found("B{it}o Berg", "Bo Berg")
+  }
+}
+
+test "a name is found in every form that Unicode counts as the same letters" {
+  set_time_limit(2m)
+  for it in characters_where(unicode.is_letter) {
+    name = "B{it}o Berg"
+    for other in [unicode.nfd(name), unicode.nfkc(name)] {
+      if other != name { expect is_found(name, other) and is_found(other, name) }
+    }
+  }
+}
+
 // ## Every text that a donor is sent
 
 data Sent { page: ReportPage }
