@@ -51,7 +51,7 @@
 - A report covers all of a donor's giving so far. They get a new one only if one of their gifts has been recorded, changed, deleted or spent from.
 - A donor's reports can be read by whoever has confirmed the address that staff have for that donor. Changing it moves all of their reports to the new address, and sends no mail. No two donors have the same address.
 - A donor with no address gets no mail, and staff print their reports.
-- A release is held back while the letter, or a project or a gift's restriction in one donor's draft, has another donor's whole name in it as separate words. A nickname or a surname alone isn't noticed. Nor is someone who only becomes a donor, or takes that name, after the release.
+- A release is held back while the letter, or a project or a gift's restriction in one donor's draft, has another donor's whole name in it as separate words. In a script with no capitals, such as Chinese, Thai or Arabic, the name's letters are enough, even inside a longer word. A nickname or a surname alone isn't noticed. Nor is someone who only becomes a donor, or takes that name, after the release.
 - The letter is signed "The director", with no name, since a director may be a donor too.
 
 ### Accounts

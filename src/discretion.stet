@@ -136,12 +136,38 @@ fn NameFinder.names_in(self, text: Str) -> List<Named> {
 
 // Capitals, accents and punctuation make no difference.
 fn words_in(text: Str) -> List<Text> {
-  var spaced = ""
-  for char in text_search.fold(text).chars {
-    spaced.push_char(if unicode.is_letter(char) or unicode.is_digit(char) { char } else { ' ' })
+  var spaced = "", previous = Kind.gap
+  for char in text_search.fold(in_plain_letters(text)).chars {
+    kind = kind_of(unicode.category(char))
+    if kind != previous or kind is :alone { spaced.push(' ') }
+    if kind is not :gap { spaced.push_char(char) }
+    previous = kind
   }
 
   spaced.split(' ').list().filter(word => not word.is_empty()).map(word => Text(word))
+}
+
+// Leaves out what's invisible, and writes each letter in its usual form, such as B for a bold 𝐁.
+// Symbols become spaces first, or the ™ after a name would join it as two more letters.
+fn in_plain_letters(text: Str) -> Text {
+  var visible = ""
+  for char in text.chars {
+    if unicode.is_default_ignorable(char) { continue }
+    visible.push_char(if kind_of(unicode.category(char)) is :gap { ' ' } else { char })
+  }
+
+  unicode.nfkc(visible)
+}
+
+// A word is a run of letters or a run of digits. But the scripts that have no capitals often put no
+// space beside a name, so each of their letters and vowel signs is a word alone.
+type Kind = letter | digit | alone | gap
+
+table kind_of(category: unicode.Category) -> Kind {
+  :uppercase_letter or :lowercase_letter or :titlecase_letter => :letter
+  :decimal_number => :digit
+  :other_letter or :modifier_letter or :nonspacing_mark or :spacing_mark => :alone
+  else            => :gap
 }
 
 // ## For the claims

@@ -93,7 +93,7 @@ test "in a script with no capitals, a name is found just where its letters are" 
 test "only a letter that has a capital form can make a name part of a longer word" {
   set_time_limit(2m)
   neighbors = characters_where(char => {
-    unicode.category(char) is :other_letter | :decimal_number | :other_symbol
+    unicode.category(char) is :other_letter | :decimal_number | :letter_number | :other_symbol
       and not unicode.is_lower(char)
   })
 
