@@ -1,6 +1,6 @@
 #!/usr/bin/env python3
-"""Runs a large charity through the built server for two releases, and compares each project's
-payments and credits with a separate working of the rules."""
+"""Runs large charities through the built server. One makes two releases, and each project's
+payments and credits are compared with a separate working of the rules. Another gives monthly."""
 import http.client, json, os, random, subprocess, time, uuid
 from collections import Counter
 from concurrent.futures import ThreadPoolExecutor
@@ -86,6 +86,8 @@ def check(projects):
 
 
 def sign_in():
+    global cookie
+    cookie = ""
     for _ in range(300):
         try:
             return call("account/sign_in", email="director@example.com", password="a-long-password")
@@ -94,11 +96,13 @@ def sign_in():
     raise SystemExit("the server didn't start")
 
 
-def main():
-    sign_in()
-    donors = enter_all("donors/add", [{"n": n} for n in range(DONORS)], lambda row: {
+def new_donors(count):
+    return enter_all("donors/add", [{"n": n} for n in range(count)], lambda row: {
         "donor": {"name": f"Donor {row['n']}", "email": f"donor{row['n']}@example.com"}})
-    projects, gifts = [], []
+
+
+def two_large_releases():
+    donors, projects, gifts = new_donors(DONORS), [], []
     for _ in range(2):
         projects += new_projects()
         gifts += new_gifts(donors)
@@ -109,11 +113,33 @@ def main():
         check(projects)
 
 
-settings = {"ADMIN_EMAIL": "director@example.com", "ADMIN_PASSWORD": "a-long-password"}
-with open("server.log", "w") as log:
-    server = subprocess.Popen([os.environ["PROGRAM"]], env=os.environ | settings, stdout=log, stderr=log)
-    try:
-        main()
-    finally:
-        server.terminate()
-        server.wait()
+def monthly_giving(donor_count, months):
+    """Every donor pays for one meal of each month's project, whose story is as long as can be."""
+    donors, story = new_donors(donor_count), "井" * 2000
+    for month in range(1, months + 1):
+        day = f"2020-{month:02}-01"
+        call("projects/add", details={"title": f"Month {month}", "story": story, "finished": day, "work": {
+            "place": "Kenya", "purpose": "Food", "cost": donor_count, "results": donor_count,
+            "singular": "meal", "plural": "meals"}})
+        enter_all("gifts/add", [{"donor": donor["id"]} for donor in donors], lambda row: {
+            "donor_id": row["donor"], "details": {"amount": 1, "received": day}})
+        call("releases/release", seen=call("releases/preview")["revision"], letter="")
+    lines = call("reports/of_donor", donor_id=donors[-1]["id"], release=None)["shown"]["statement"]["projects"]
+    assert [(line["project"]["title"], line["project"]["story"], line["paid"]) for line in lines] == [
+        (f"Month {month}", story, 1) for month in range(months, 0, -1)]
+
+
+def on_new_server(name, scene):
+    settings = {"ADMIN_EMAIL": "director@example.com", "ADMIN_PASSWORD": "a-long-password", "DATA": name}
+    with open(f"{name}.log", "w") as log:
+        server = subprocess.Popen([os.environ["PROGRAM"]], env=os.environ | settings, stdout=log, stderr=log)
+        try:
+            sign_in()
+            scene()
+        finally:
+            server.terminate()
+            server.wait()
+
+
+on_new_server("large", two_large_releases)
+on_new_server("monthly", lambda: monthly_giving(DONORS, 8))
