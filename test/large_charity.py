@@ -4,6 +4,7 @@ payments and credits are compared with a separate working of the rules. Another 
 import http.client, json, os, random, subprocess, time, uuid
 from collections import Counter
 from concurrent.futures import ThreadPoolExecutor
+from pathlib import Path
 
 DONORS, PROJECTS_EACH_ROUND, GIFTS_EACH_ROUND = 3000, 40, 10000
 PLACES, PURPOSES = ["Kenya", "Nepal", "Peru"], ["Water", "Schools", "Health"]
@@ -113,23 +114,26 @@ def two_large_releases():
         check(projects)
 
 
-def monthly_giving(donor_count, months):
-    """Every donor pays for one meal of each month's project, whose story is as long as can be."""
-    donors, story = new_donors(donor_count), "井" * 2000
+def monthly_giving(donor_count, months, is_wordy=True):
+    """Every donor pays for one result of each month's project. Each text that donors share is as
+    long as it can be, or else one character."""
+    text = lambda limit: "井" * (limit if is_wordy else 1)
+    donors, projects = new_donors(donor_count), []
     for month in range(1, months + 1):
         day = f"2020-{month:02}-01"
-        call("projects/add", details={"title": f"Month {month}", "story": story, "finished": day, "work": {
-            "place": "Kenya", "purpose": "Food", "cost": donor_count, "results": donor_count,
-            "singular": "meal", "plural": "meals"}})
+        projects.append({"title": text(100), "story": text(2000), "finished": day, "work": {
+            "place": text(60), "purpose": text(60), "cost": donor_count, "results": donor_count,
+            "singular": text(60), "plural": text(60)}})
+        call("projects/add", details=projects[-1])
         enter_all("gifts/add", [{"donor": donor["id"]} for donor in donors], lambda row: {
             "donor_id": row["donor"], "details": {"amount": 1, "received": day}})
-        call("releases/release", seen=call("releases/preview")["revision"], letter="")
-    lines = call("reports/of_donor", donor_id=donors[-1]["id"], release=None)["shown"]["statement"]["projects"]
-    assert [(line["project"]["title"], line["project"]["story"], line["paid"]) for line in lines] == [
-        (f"Month {month}", story, 1) for month in range(months, 0, -1)]
+        call("releases/release", seen=call("releases/preview")["revision"], letter=text(2000))
+    report = call("reports/of_donor", donor_id=donors[-1]["id"], release=None)["shown"]["statement"]
+    assert [(line["project"], line["paid"]) for line in report["projects"]] == [(it, 1) for it in projects[::-1]]
 
 
 def on_new_server(name, scene):
+    """Returns how many bytes the scene saved."""
     settings = {"ADMIN_EMAIL": "director@example.com", "ADMIN_PASSWORD": "a-long-password", "DATA": name}
     with open(f"{name}.log", "w") as log:
         server = subprocess.Popen([os.environ["PROGRAM"]], env=os.environ | settings, stdout=log, stderr=log)
@@ -139,7 +143,17 @@ def on_new_server(name, scene):
         finally:
             server.terminate()
             server.wait()
+    return sum(file.stat().st_size for file in Path(name).rglob("*") if file.is_file())
 
 
+def wording_costs_the_same_for_any_number_of_donors():
+    costs = [on_new_server(f"wordy-{count}", lambda: monthly_giving(count, 3))
+             - on_new_server(f"terse-{count}", lambda: monthly_giving(count, 3, is_wordy=False))
+             for count in (1, 300)]
+    print(f"Long texts take {costs[0]:,} more bytes for 1 donor, and {costs[1]:,} for 300", flush=True)
+    assert costs[1] < 2 * costs[0]
+
+
+wording_costs_the_same_for_any_number_of_donors()
 on_new_server("large", two_large_releases)
 on_new_server("monthly", lambda: monthly_giving(DONORS, 8))
