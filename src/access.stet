@@ -142,9 +142,32 @@ pub fn State.report(self, folder: Folder, number: Int) -> ShownReport? {
   }
 
   stored = try @reports.get((folder.reader.owner, number))
-  statement = try stored.read(folder.reader)?.statement
+  statement = @statement_in(try stored.read(folder.reader), number)
   Release { at, letter, .. } = @release(number)
   ShownReport { issue: Issue { number, at }, letter, statement }
+}
+
+fn State.statement_in(self, report: Report, release: Int) -> Statement {
+  // Each saved line follows those that the statement has, with its project as it was described.
+  spec own = report.statement.projects
+  claim identical(result, Statement { ..report.statement, projects: result.projects })
+  claim result.projects.size == own.size + report.lines.size
+  claim every i in 0..result.projects.size {
+    if i < own.size {
+      identical(result.projects[i], own[i])
+    } else {
+      line = report.lines[i - own.size]
+      @descriptions.row((release, line.project_id)) is some(it)
+        and identical(result.projects[i], line.about(it.details))
+    }
+  }
+
+  lines = report.lines.map(line => {
+    key = (release, line.project_id)
+    line.about(@descriptions.get(key)?.details else panic("it was saved with the report"))
+  })
+
+  Statement { ..report.statement, projects: report.statement.projects + lines }
 }
 
 fn State.release(self, number: Int) -> Release {

@@ -76,7 +76,7 @@ fn line_for(project: Project, part: Part) -> ProjectLine {
   work = project.details.work
   spare = part.paid * work.results % work.cost.units  // in fractions of a cent
   ProjectLine {
-    project: project.details,
+    project: Frozen.of(project.details),
     paid: Money.units(part.paid),
     numbers: part.numbers,
     left_over: Money.units(spare / work.results),

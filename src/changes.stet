@@ -118,7 +118,7 @@ pub fn State.add_release(
 
   @save_payments(books)
   @save_credits(books)
-  @save_reports(drafts, books.release)
+  @save_reports(drafts, books)
   @releases.insert(books.release, release)
 }
 
@@ -150,13 +150,28 @@ fn State.save_credits(edit self, books: Books) {
   }
 }
 
-fn State.save_reports(edit self, drafts: Map<Text, Statement>, release: Int) {
-  claim @has_only_reports_of(release, old self)
+fn State.save_reports(edit self, drafts: Map<Text, Statement>, books: Books) {
+  claim @has_only_reports_of(books.release, old self)
 
-  for donor_id, statement in drafts {
-    invariant @has_only_reports_of(release, old self)
+  // If two projects have all the same details, either one's id will do.
+  ids = Map.of(books.projects.keys(), id => (copy books.projects[id].details, copy id))
+  for donor_id, draft in drafts {
+    invariant @has_only_reports_of(books.release, old self)
 
-    @reports.insert((donor_id, release), Private(donor_id, Report { statement }))
+    var report = Report { statement: Statement { ..draft, projects: [] } }
+    for line in draft.projects {
+      invariant @has_only_reports_of(books.release, old self)
+
+      id = ids.get(line.project.value) else panic("a draft's projects are in the books")
+      key = (books.release, id)
+      if not @descriptions.has(key) {
+        @descriptions.insert(key, Description { details: line.project.value })
+      }
+
+      report.lines.push(line.saved_as(id))
+    }
+
+    @reports.insert((donor_id, books.release), Private(donor_id, report))
   }
 }
 
@@ -215,10 +230,14 @@ spec fn State.has_only_credits_of(self, release: Int, before: State) -> Bool {
 }
 
 spec fn State.has_only_reports_of(self, release: Int, before: State) -> Bool {
-  every key: (Text, Int) {
+  (every key: (Text, Int) {
     identical(@reports.row(key), before.reports.row(key))
       or (before.reports.row(key) is none
         and key.1 == release
         and @reports.row(key)?.owner == key.0)
-  }
+  })
+    and every key: (Int, Text) {
+      identical(@descriptions.row(key), before.descriptions.row(key))
+        or (before.descriptions.row(key) is none and key.0 == release)
+    }
 }

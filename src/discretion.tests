@@ -16,7 +16,7 @@ fn is_held_back(story: Prose = "", letter: Str = "") -> Bool {
   donors = donors_named([("ann", "Ann Abara"), ("bo", "Bö Berg"), ("x", "?")])
   project = ProjectDetails { ..wells(), story }
   line = ProjectLine {
-    project,
+    project: Frozen.of(project),
     paid: 1,
     numbers: [],
     left_over: 1,

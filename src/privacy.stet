@@ -25,6 +25,16 @@ pub fn a_donor_sees_only_their_own_reports(
       prove db.has_same_reports(other, folder.reader.owner)
       same_members_sorted(issues, other_issues, (a, b) => a.number > b.number)
     }
+
+    if page.shown is some(shown) and other_page.shown is some(other_shown) {
+      (lines, other_lines) = (shown.statement.projects, other_shown.statement.projects)
+      prove if db.looks_like(other, accounts, user) { identical(lines, other_lines) } by {
+        prove db.has_same_reports(other, folder.reader.owner)
+        prove shown.issue.number == other_shown.issue.number
+        prove lines.size == other_lines.size
+        prove every i in 0..lines.size { identical(lines[i], other_lines[i]) }
+      }
+    }
   }
 
   proof_only(if db.looks_like(other, accounts, user) { identical(page, other_page) })
@@ -43,7 +53,8 @@ pub proof fn a_donor_gets_what_was_saved(
   claim if db.reports.row((donor_id, release)) is some(stored) {
     if own_page(db, accounts, user, release) returns page {
       page.shown is some(shown)
-        and identical(stored, Private(donor_id, Report { statement: shown.statement }))
+        and stored.read(private_rows.read_as(donor_id)) is some(report)
+        and identical(shown.statement, db.statement_in(report, release))
     }
   }
 }
@@ -55,13 +66,22 @@ spec fn State.looks_like(self, other: State, accounts: members.Members, user: Us
   }
 }
 
-// Of a release, that's only its time and its letter, and only if the donor has a report in it.
+// Of a release, that's only its time, its letter and how it describes the donor's own projects, and
+// only if the donor has a report in it.
 spec fn State.has_same_reports(self, other: State, donor_id: Str) -> Bool {
   every number: Int {
     identical(@reports.row((donor_id, number)), other.reports.row((donor_id, number)))
-      and if @reports.row((donor_id, number)) is not none {
+      and if @reports.row((donor_id, number)) is some(stored) {
         @releases.row(number)?.at == other.releases.row(number)?.at
           and @releases.row(number)?.letter == other.releases.row(number)?.letter
+          and if stored.read(private_rows.read_as(donor_id)) is some(report) {
+            every line in report.lines {
+              identical(
+                @descriptions.row((number, line.project_id)),
+                other.descriptions.row((number, line.project_id)),
+              )
+            }
+          }
       }
   }
 }

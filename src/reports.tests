@@ -53,7 +53,7 @@ test "correcting a mistyped address moves the reports to its owner" {
   })
 }
 
-test "a released report stays the same through a late entry, another release and a restart" {
+test "a released report stays the same through late entries, another release and a restart" {
   play(() => {
     (director, bo) = (signed_in("admin"), joined("bo"))
     sample = enter_sample(director)
@@ -62,12 +62,16 @@ test "a released report stays the same through a late entry, another release and
 
     _ = director.send(Server.gifts.add(gift(50_000, "2020-01-01"), sample.cy))
     _ = director.send(Server.gifts.add(gift(10, "2020-01-02"), sample.bo))
+    renamed = ProjectDetails { ..wells(), title: "Lodwar wells" }
+    _ = director.send(Server.projects.update(sample.wells, Edit.of(wells(), renamed)))
     release_all(director)
     kill()
     start([])
     expect bo.send(Server.reports.mine(1)).shown == first
     latest = bo.send(Server.reports.mine(none)).shown else panic("there are two")
     expect latest.issue.number == 2
+    expect latest.statement.projects.map(line => line.project.title)
+      == ["Gorkha desks", "Lodwar wells"]
     expect latest.statement.projects.map(line => line.numbers)
       == first?.statement.projects.map(line => line.numbers)
   })

@@ -14,7 +14,18 @@ pub State is saved_state.Stored {
   }
 
   fn rules(before: State, after: State, edit tx: saved_state.Tx) {
-    State { names, projects, gifts, donors, payments, releases, reports, revision: _ } = after
+    State {
+      names,
+      projects,
+      gifts,
+      donors,
+      payments,
+      releases,
+      reports,
+      descriptions,
+      revision: _,
+    } = after
+
     is_staff = tx.role >= Role.staff.rank()
 
     only_own_name = names.all_changes(before.names, (id, _, _) => id == tx.user_id)
@@ -28,6 +39,7 @@ pub State is saved_state.Stored {
       and projects.all_changes(before.projects, (_, was, now) => credits_in(was) == credits_in(now))
       and releases.all_changes(before.releases, (_, _, _) => false)
       and reports.all_changes(before.reports, (_, _, _) => false)
+      and descriptions.all_changes(before.descriptions, (_, _, _) => false)
     kept_releases = tx.keeps_rule(
       "only a director releases anything",
       tx.role >= Role.director.rank() or nothing_released,
@@ -37,6 +49,7 @@ pub State is saved_state.Stored {
     nothing_undone = payments.all_old_rows(before.payments, _ => false)
       and releases.all_old_rows(before.releases, _ => false)
       and reports.all_old_rows(before.reports, _ => false)
+      and descriptions.all_old_rows(before.descriptions, _ => false)
       and projects.all_changes(before.projects, (_, was, now) => keeps_project(was, now))
       and gifts.all_changes(before.gifts, (_, was, now) => keeps_gift(was, now))
     kept_history = tx.keeps_rule("what has been released stands", nothing_undone)
@@ -56,6 +69,9 @@ pub State is saved_state.Stored {
       })
       and reports.all_changes(before.reports, ((donor_id, number), _, now) => {
         is_releasing and number == next and now?.owner == donor_id
+      })
+      and descriptions.all_changes(before.descriptions, ((number, _), _, _) => {
+        is_releasing and number == next
       })
 
     kept_together =
@@ -154,7 +170,10 @@ fn State.tells_everyone(self, release: Int) -> Bool {
   var report_count = 0
   for donor_id, account in audit.accounts_in(saved) {
     if @reports.get((donor_id, release)) is some(stored) {
-      if not account.is_told_by(open_for_rules(stored).statement, saved) { return false }
+      if not account.is_told_by(@statement_in(open_for_rules(stored), release), saved) {
+        return false
+      }
+
       report_count += 1
     } else {
       newest = @reports.all().under(donor_id).reversed().limit(1).values()
@@ -270,7 +289,18 @@ pub proof fn new_state_keeps_restrictions() { claim State {}.keeps_restrictions(
 
 // This has every table that the drafts are worked out from.
 spec fn State.has_same_rows(self, before: State) -> Bool {
-  State { projects, gifts, donors, payments, releases, reports, names: _, revision: _ } = self
+  State {
+    projects,
+    gifts,
+    donors,
+    payments,
+    releases,
+    reports,
+    descriptions: _,
+    names: _,
+    revision: _,
+  } = self
+
   (every id: Text {
     projects.row(id) == before.projects.row(id)
       and gifts.row(id) == before.gifts.row(id)

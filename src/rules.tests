@@ -12,6 +12,10 @@ fn report_for(donor_name: Str) -> Private<Report> {
   Private("ann", Report { statement: Statement { donor_name } })
 }
 
+fn describe(edit db: State, release: Int) {
+  db.descriptions.put((release, "wells"), Description { details: desks() })
+}
+
 fn release_saying(letter: Prose) -> Release {
   Release { at: Moment.epoch(), director_id: "someone", letter, report_count: 1 }
 }
@@ -45,11 +49,9 @@ fn finish_release(edit db: State) {
     payments: db.payments.all().values().filter(it => db.donors.has(it.donor_id)),
   }
 
-  for id, statement in statements.for_everyone(books) {
-    key = (id, books.release)
-    if not db.reports.has(key) { db.reports.insert(key, Private(id, Report { statement })) }
-  }
-
+  var drafts = statements.for_everyone(books)
+  drafts.retain((id, _) => not db.reports.has((id, books.release)))
+  db.save_reports(drafts, books)
   db.releases.insert(books.release, release_saying("Thank you."))
 }
 
@@ -106,12 +108,15 @@ test "only a director releases anything" {
   expect broken_by(:staff, db => db.credit("wells", wells_for("ann", 1))) == rule
   expect broken_by(:staff, db => db.reports.put(("ann", 2), report_for("Ann"))) == rule
   expect broken_by(:staff, db => db.releases.put(2, release_saying(""))) == rule
+  expect broken_by(:staff, db => describe(edit db, 2)) == rule
 }
 
 test "what has been released stands" {
   rule = "what has been released stands"
   expect broken_by(:director, db => db.reports.put(("ann", 1), report_for("Bo"))) == rule
   expect broken_by(:director, db => db.releases.put(1, release_saying(""))) == rule
+  expect broken_by(:director, db => describe(edit db, 1)) == rule
+  expect broken_by(:director, db => db.descriptions.remove((1, "wells"))) == rule
   expect broken_by(:director, db => db.payments.remove(("wells", 1, "first"))) == rule
   expect broken_by(:director, db => db.projects.remove("wells")) == rule
   expect broken_by(:director, db => db.gifts.remove("first")) == rule
@@ -139,6 +144,7 @@ test "payments, credits and reports are saved with their release" {
   expect broken_by(:director, db => db.credit("wells", wells_for("ann", 1))) == rule
   expect broken_by(:director, db => db.reports.put(("ann", 2), report_for("Ann"))) == rule
   expect broken_by(:director, db => db.releases.put(3, release_saying(""))) == rule
+  expect broken_by(:director, db => describe(edit db, 2)) == rule
 
   other = each(0, 3)
   expect broken_in_release(db => db.pay(payment("wells", 1, release: other))) == rule
@@ -146,6 +152,7 @@ test "payments, credits and reports are saved with their release" {
   expect broken_in_release(db => db.credit("wells", [credit])) == rule
   expect broken_in_release(db => db.reports.put(("ann", other), report_for("Ann"))) == rule
   expect broken_in_release(db => db.reports.put(("bo", 2), report_for("Ann"))) == rule
+  expect broken_in_release(db => describe(edit db, other)) == rule
   expect broken_in_release(db => db.payments.put(("desks", 2, "first"), payment("wells", 1)))
     == rule
 }
@@ -154,6 +161,7 @@ test "each donor is told what was saved" {
   rule = "each donor is told what was saved"
   expect broken_in_release(db => {}) is none
   expect broken_in_release(db => db.reports.put(("ann", 2), report_for("Ann Abara"))) == rule
+  expect broken_in_release(db => describe(edit db, 2)) == rule
   for_nobody = Private("nobody", Report { statement: Statement { donor_name: "Nobody" } })
   expect broken_in_release(db => db.reports.put(("nobody", 2), for_nobody)) == rule
 
@@ -169,6 +177,14 @@ test "each donor is told what was saved" {
   })
 
   expect broken == rule
+}
+
+test "a report that has its own copy of each project reads the same, and needs no description" {
+  db = sample_state()
+  statement =
+    db.statement_in(open_for_rules(db.reports.get(("ann", 1)) else panic("it's there")), 1)
+  expect statement.projects.map(line => line.project.value) == [wells()]
+  expect State {}.statement_in(Report { statement }, 1) == statement
 }
 
 test "a release can't leave out a donor who has news" {

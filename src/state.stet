@@ -19,7 +19,7 @@ import ./records {
 }
 import ./reports { own_page }
 import ./roles { Role }
-import ./statements { Issue, Report, ShownReport, Statement }
+import ./statements { Description, Issue, Report, ShownReport, Statement }
 
 pub type State {
   pub names: store.Table<Text, Name> = store.Table(),                           // by account id
@@ -36,6 +36,9 @@ pub type State {
 
   // By donor id and release. Each row's owner is its donor's id.
   reports: store.Table<(Text, Int), Private<Report>> = store.Table(),
+
+  // By release and project id.
+  descriptions: store.Table<(Int, Text), Description> = store.Table(),
 
   // This goes up with each change that could alter the drafts.
   pub readonly revision: Int = 0,

@@ -8,7 +8,7 @@ import ./records { Gift, GiftDetails, Project, ProjectDetails }
 pub data GiftLine { details: GiftDetails, spent: Money }
 
 pub data ProjectLine {
-  project: ProjectDetails,
+  project: Frozen<ProjectDetails>,  // shared, since thousands of donors can have the same project
   paid: Money,
   numbers: List<Span>,  // of the results that are credited to this donor
   left_over: Money,     // the part of `paid` that didn't complete a result
@@ -23,8 +23,32 @@ pub data Statement {
   projects: List<ProjectLine> = [],
 }
 
-// A statement as it was released.
-pub data Report { statement: Statement }
+// A statement as it was released. Its project lines are in `lines`, and the release saves one copy
+// of each project's details for all of its reports. Those that an earlier version of this program
+// released have their project lines in `statement`.
+pub data Report { statement: Statement, lines: List<SavedLine> = [] }
+
+pub data SavedLine {
+  project_id: Text,
+  paid: Money,
+  numbers: List<Span>,
+  left_over: Money,
+  newly_paid: Money,
+  newly_credited: Int,
+}
+
+// A project as one release's reports describe it.
+pub data Description { details: ProjectDetails }
+
+pub fn ProjectLine.saved_as(self, project_id: Str) -> SavedLine {
+  ProjectLine { project: _, paid, numbers, left_over, newly_paid, newly_credited } = self
+  SavedLine { project_id, paid, numbers, left_over, newly_paid, newly_credited }
+}
+
+pub fn SavedLine.about(self, take details: ProjectDetails) -> ProjectLine {
+  SavedLine { project_id: _, paid, numbers, left_over, newly_paid, newly_credited } = self
+  ProjectLine { project: Frozen.of(details), paid, numbers, left_over, newly_paid, newly_credited }
+}
 
 // All that a donor learns of a release, and of their report in it.
 pub data Issue { key number: Int, at: Moment }
@@ -99,18 +123,18 @@ pub fn lines_by_project(books: Books) -> Map<Text, Map<Text, ProjectLine>> {
 
 fn lines_for(project: Project, paid: Map<Text, Money>, release: Int) -> Map<Text, ProjectLine> {
   claim every donor_id, line in result {
-    line.project == project.details
+    line.project.value == project.details
       and paid.get(donor_id) == line.paid
       and are_numbers_of(line.numbers, project.credits, donor_id)
   }
 
-  work = project.details.work
+  (details, work) = (Frozen.of(project.details), project.details.work)
   numbers = numbering.by_donor(project.credits)
   fresh = Map.of(project.credits.filter(it => it.release == release), it => (it.donor_id, it.count))
   var lines = Map<Text, ProjectLine>()
   for donor_id, amount in paid {
     lines[donor_id] = ProjectLine {
-      project: project.details,
+      project: details,
       paid: amount,
       numbers: numbers.get(donor_id) else [],
       left_over: division.left_over(amount, work.cost, work.results),
@@ -148,7 +172,7 @@ spec fn gift_lines_of(donor_id: Str, gifts: [Gift]) -> [GiftLine] {
 // The line has what this donor has paid toward this project, and the numbers of their credits.
 spec fn ProjectLine.is_part_of(self, donor_id: Str, project_id: Str, books: Books) -> Bool {
   books.projects.get(project_id) is some(project)
-    and @project == project.details
+    and @project.value == project.details
     and @paid > 0
     and @paid.units == paid_by(books.payments, donor_id, project_id)
     and are_numbers_of(@numbers, project.credits, donor_id)

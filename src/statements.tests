@@ -25,7 +25,7 @@ test "a statement has a donor's totals so far, and what's new" {
   expect statement.gifts.map(line => line.spent) == [4_000, 4_620]
   expect statement.projects == [
     ProjectLine {
-      project: desks(),
+      project: Frozen.of(desks()),
       paid: 120,
       numbers: [Span { first: 1, last: 2 }],
       left_over: 20,
@@ -33,7 +33,7 @@ test "a statement has a donor's totals so far, and what's new" {
       newly_credited: 2,
     },
     ProjectLine {
-      project: wells(),
+      project: Frozen.of(wells()),
       paid: 8_500,
       numbers: [Span { first: 1, last: 1 }, Span { first: 3, last: 3 }],
       left_over: 2_500,
