@@ -206,3 +206,17 @@ test "the headline adds up the wells of different projects" with test_tabs {
     expect joined("ann").open_tab("/reports").is_visible("You paid for 6 wells.")
   })
 }
+
+test "the headline adds up wells however they're capitalized, as the overview does" with test_tabs {
+  play(() => {
+    director = signed_in("admin")
+    capitals = Work { ..wells().work, singular: "Well", plural: "Wells" }
+    _ = director.send(Server.projects.add(ProjectDetails { ..wells(), work: capitals }))
+    _ = director.send(Server.projects.add(wells()))
+    ann = director.send(Server.donors.add(donor("Ann Abara")))
+    _ = director.send(Server.gifts.add(gift(18_000, "2026-01-01"), ann))
+    expect director.open_tab("/overview").texts(css(".claim")) == ["8 Wells"]
+    release_all(director)
+    expect joined("ann").open_tab("/reports").texts(css(".cover h2")) == ["You paid for 6 wells."]
+  })
+}
