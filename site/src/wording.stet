@@ -1,5 +1,6 @@
 // How figures are put into words.
 import locale
+import unicode
 import ../../share/money { Money, currency }
 import ../../src/numbering { Span }
 import ../../src/records { Restriction, Work }
@@ -14,11 +15,13 @@ pub fn counted(count: Int, work: Work) -> Text {
   "{count.with_commas()} {if count == 1 { work.singular } else { work.plural }}"
 }
 
-// Such as "3 wells and 20 desks". Results with the same name are added up.
+// Such as "3 wells and 20 desks". Results with the same name are added up, whatever its capitals.
 pub fn listed(results: [(Int, Work)]) -> Text {
   var totals = Map<Text, (Int, Work)>()
   for (count, work) in results {
-    if count > 0 { totals.get_or_insert(work.plural, (0, work)).0 += count }
+    if count > 0 {
+      totals.get_or_insert(unicode.name_key(work.plural), (0, work)).0 += count
+    }
   }
 
   locale.list(totals.values().map(((count, work)) => counted(count, work)))
