@@ -207,6 +207,16 @@ test "nothing is released while a project has a donor's name with no spaces arou
   })
 }
 
+test "a donor whose name is a project's purpose and then its place doesn't hold up a release" {
+  play(() => {
+    director = signed_in("admin")
+    _ = enter_sample(director)
+    _ = director.send(Server.donors.add(donor("Water Kenya")))
+    expect director.send(Server.releases.preview()).objection is none
+    release_all(director)
+  })
+}
+
 // ## Through the page
 
 test "a director reads the drafts, writes a letter and releases them" with test_tabs {
