@@ -160,3 +160,18 @@ test "every text that a donor is sent is searched, apart from their own name" {
 
   expect unsearched == ["page.shown.statement.donor_name"]
 }
+
+test "no two texts are read as one, so a name has to be in one of them" {
+  harmless = filled_in_page()
+  texts = fields.inspect<Sent>(harmless).filter(it => it.kind is :text).map(it => it.name)
+  for first in texts {
+    run_together = texts.filter(second => {
+      var typed = copy harmless
+      typed[first] = "Bo"
+      typed[second] = "Berg"
+      is_page_held_back(typed)
+    })
+
+    expect run_together == []
+  }
+}
