@@ -25,7 +25,7 @@ pub fn objection(
     for done, line in gifts {
       invariant every it in gifts[..done] { is_safe_gift(it, reader_id, donors) }
 
-      if finder.other_than(reader_id, gift_wording(line)) is some(name) {
+      if finder.in_any(reader_id, gift_wording(line)) is some(name) {
         return "The gift from {donor_name} on {line.details.received} has a restriction that names the donor {name}, whom other donors mustn't learn of. Reword it, or record the donor under a fuller name."
       }
     }
@@ -33,7 +33,7 @@ pub fn objection(
     for done, line in projects {
       invariant every it in projects[..done] { is_safe_project(it, reader_id, donors) }
 
-      if finder.other_than(reader_id, project_wording(line)) is some(name) {
+      if finder.in_any(reader_id, project_wording(line)) is some(name) {
         return "The project “{line.project.title}” names the donor {name}, whom other donors mustn't learn of. Reword it, or record the donor under a fuller name."
       }
     }
@@ -43,19 +43,19 @@ pub fn objection(
 }
 
 // These two list every field, so a new one won't compile until it's added here.
-fn gift_wording(line: GiftLine) -> Text {
+fn gift_wording(line: GiftLine) -> List<Text> {
   GiftLine { details, spent: _ } = line
   GiftDetails { restriction, amount: _, received: _ } = details
   Restriction { place, purpose } = restriction
-  "{purpose else ""} {place else ""}"
+  ["{purpose else ""}", "{place else ""}"]
 }
 
-fn project_wording(line: ProjectLine) -> Text {
+fn project_wording(line: ProjectLine) -> List<Text> {
   ProjectLine { project, paid: _, numbers: _, left_over: _, newly_paid: _, newly_credited: _ } =
     line
   ProjectDetails { title, story, work, finished: _ } = project
   Work { place, purpose, singular, plural, cost: _, results: _ } = work
-  "{title} {story} {purpose} {place} {singular} {plural}"
+  [title, story, purpose, place, singular, plural]
 }
 
 data Named { donor_id: Text, name: Text, words: List<Text> }
@@ -79,6 +79,26 @@ fn NameFinder.new(donors: Map<Text, DonorDetails>) -> NameFinder {
   }
 
   finder
+}
+
+fn NameFinder.in_any(edit self, reader_id: Str, texts: [Text]) -> Text? {
+  claim every donors: Map<Text, DonorDetails> {
+    if (old self).is_for(donors) {
+      @is_for(donors) and (result is none) == are_safe(texts, reader_id, donors)
+    }
+  }
+
+  for done, text in texts {
+    invariant every donors: Map<Text, DonorDetails> {
+      if (old self).is_for(donors) {
+        @is_for(donors) and are_safe(texts[..done], reader_id, donors)
+      }
+    }
+
+    if @other_than(reader_id, text) is some(name) { return name }
+  }
+
+  none
 }
 
 fn NameFinder.other_than(edit self, reader_id: Str, text: Str) -> Text? {
@@ -193,7 +213,7 @@ spec fn is_discreet(
 }
 
 spec fn is_safe_gift(line: GiftLine, reader_id: Str, donors: Map<Text, DonorDetails>) -> Bool {
-  gift_wording(line) returns _ and is_safe(gift_wording(line), reader_id, donors)
+  gift_wording(line) returns _ and are_safe(gift_wording(line), reader_id, donors)
 }
 
 spec fn is_safe_project(
@@ -201,7 +221,11 @@ spec fn is_safe_project(
   reader_id: Str,
   donors: Map<Text, DonorDetails>,
 ) -> Bool {
-  project_wording(line) returns _ and is_safe(project_wording(line), reader_id, donors)
+  project_wording(line) returns _ and are_safe(project_wording(line), reader_id, donors)
+}
+
+spec fn are_safe(texts: [Text], reader_id: Str, donors: Map<Text, DonorDetails>) -> Bool {
+  every text in texts { is_safe(text, reader_id, donors) }
 }
 
 spec fn is_safe(text: Str, reader_id: Str, donors: Map<Text, DonorDetails>) -> Bool {
