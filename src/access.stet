@@ -48,6 +48,11 @@ pub fn State.books(self, staff: Staff) -> Books {
       and result.gifts.get(id)?.details == @gifts.row(id)?.details
   }
 
+  // "Oldest first" would mean little if a project could be left out, or given another date.
+  claim every id: Text {
+    result.projects.get(id)?.details == @projects.row(id)?.details
+  }
+
   var books = Books {
     release: @releases.size() + 1,
     donors: @all_donors(staff),

@@ -22,10 +22,10 @@ pub fn Books.add_draft(edit self) {
   claim @release == old @release and @payments == old @payments + (old self).new_payments()
   claim every it in @payments { (old @payments).has(it) or (old self).allows(it) }
   claim @has_credits_due(old self)
-  claim identical(@donors, old @donors) and @has_gifts_of(old self)
+  claim identical(@donors, old @donors) and @has_gifts_of(old self) and @has_projects_of(old self)
 
   for payment in @new_payments() {
-    invariant @has_gifts_of(old self)
+    invariant @has_gifts_of(old self) and @has_projects_of(old self)
     invariant every id, project in @projects {
       (old @projects).get(id) is some(was) and identical(project.credits, was.credits)
     }
@@ -42,10 +42,11 @@ pub fn Books.add_draft(edit self) {
 
 fn Books.add_credits(edit self) {
   claim identical(self, Books { ..old self, projects: @projects })
-  claim @has_credits_due(old self)
+  claim @has_credits_due(old self) and @has_projects_of(old self)
 
   totals = @paid_by_project()
   for project_id, paid in totals {
+    invariant @has_projects_of(old self)
     invariant every id, project in @projects {
       (old @projects).get(id) is some(was)
         and if totals.has(id) and not _rest.has(id) {
@@ -280,6 +281,12 @@ spec fn Books.has_gifts_of(self, before: Books) -> Bool {
   every id: Text {
     @gifts.get(id)?.donor_id == before.gifts.get(id)?.donor_id
       and @gifts.get(id)?.details == before.gifts.get(id)?.details
+  }
+}
+
+spec fn Books.has_projects_of(self, before: Books) -> Bool {
+  every id: Text {
+    @projects.get(id)?.details == before.projects.get(id)?.details
   }
 }
 
