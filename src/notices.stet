@@ -1,5 +1,5 @@
-// The email that tells a donor their report is ready. It has no names or figures, so it gives
-// little away if staff mistyped the address.
+// The email that tells a donor their report is ready. It has no names or figures, but whoever has
+// the address can sign in and read the report, even if staff mistyped it.
 import error
 import smtp
 import server/backend { Tx }

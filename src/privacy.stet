@@ -3,7 +3,7 @@ part of state
 
 // Take any two charities' records in which the user is the same donor, with the same released
 // reports, or is a donor in neither. The user is sent just the same page from each. So it can't
-// give away another donor, a draft or anyone else's report, even by a count or an order.
+// give away any more of another donor, a draft or anyone else's report than those reports do.
 // `fails nothing` rules out a refusal.
 pub fn a_donor_sees_only_their_own_reports(
   db: State,
