@@ -154,6 +154,9 @@ def wording_costs_the_same_for_any_number_of_donors():
     assert costs[1] < 2 * costs[0]
 
 
-wording_costs_the_same_for_any_number_of_donors()
 on_new_server("large", two_large_releases)
 on_new_server("monthly", lambda: monthly_giving(DONORS, 8))
+
+# This goes last. It starts four servers in a row, and test/play.sh, which runs beside the first
+# second of this script, sometimes couldn't remove Chromium's folder meanwhile.
+wording_costs_the_same_for_any_number_of_donors()
