@@ -4,7 +4,7 @@ import ./account { joined, signed_in }
 import ./gifts
 import ./main { play }
 import ./people { invited }
-import ./samples { day, desks, enter_sample, gift, release_all, wells }
+import ./samples { day, desks, enter_sample, gift, release_all, well, wells }
 import ./labels
 
 with scenarios
@@ -32,6 +32,25 @@ test "a project can't have been finished in the future" {
     early = ProjectDetails { ..wells(), finished: day("2027-03-02") }
     expect director.send(Server.projects.add(early)) fails e
       and e.message == "That date is in the future."
+  })
+}
+
+test "a project can't be given another's title, place and date" {
+  play(() => {
+    staff = signed_in("admin")
+    _ = staff.send(Server.projects.add(well("Lodwar well")))
+    refusal = "“Lodwar well” in Kenya, finished on 2026-03-01, has already been entered. A different project needs its own title."
+
+    var again = well("LODWAR  well", place: "kenya")
+    again.work.cost = 2_000
+    expect staff.send(Server.projects.add(again)) fails e and e.message == refusal
+
+    id = staff.send(Server.projects.add(well("Lodwar well 2")))
+    retitled = Edit.of(well("Lodwar well 2"), well("Lodwar well"))
+    expect staff.send(Server.projects.update(id, retitled)) fails e and e.message == refusal
+
+    _ = staff.send(Server.projects.add(well("Lodwar well", finished: "2026-03-02")))
+    expect staff.send(Server.projects.list()).size == 3
   })
 }
 

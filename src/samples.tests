@@ -30,6 +30,12 @@ pub fn wells() -> ProjectDetails {
   }
 }
 
+// One well, which costs 1,000.
+pub fn well(title: Name, place: Label = "Kenya", finished: Str = "2026-03-01") -> ProjectDetails {
+  work = Work { ..wells().work, place, cost: 1_000, results: 1 }
+  ProjectDetails { title, finished: day(finished), work }
+}
+
 // Each desk costs 50.
 pub fn desks() -> ProjectDetails {
   ProjectDetails {
