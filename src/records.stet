@@ -31,6 +31,15 @@ pub data Work {
 
 pub data ProjectDetails { title: Name, story: Prose = "", finished: Day, work: Work }
 
+// A project's title, place and date, with no capitals or extra spaces.
+pub type ProjectIdentity = (Text, Text, time.Date)
+
+pub fn ProjectDetails.identity(self) -> ProjectIdentity {
+  (plainly_written(@title), plainly_written(@work.place), @finished)
+}
+
+fn plainly_written(text: Str) -> Text { unicode.name_key(unicode.words(text).join(" ")) }
+
 // Some of a project's results, which one release gave to one donor.
 pub data Credit { release: Int, donor_id: Text, count: ResultCount }
 

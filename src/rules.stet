@@ -35,6 +35,14 @@ pub State is saved_state.Stored {
     kept_entries = tx.keeps_rule("only staff make entries", is_staff or no_entries)
     proved require kept_entries
 
+    no_new_twins = projects.all_new_values(
+      before.projects,
+      project => project.details.identity(),
+      identity => projects.count_by(it => it.identity, identity) == 1,
+    )
+    kept_apart = tx.keeps_rule("no project is given another's title, place and date", no_new_twins)
+    proved require kept_apart
+
     nothing_released = payments.all_changes(before.payments, (_, _, _) => false)
       and projects.all_changes(before.projects, (_, was, now) => credits_in(was) == credits_in(now))
       and releases.all_changes(before.releases, (_, _, _) => false)

@@ -2,7 +2,7 @@
 // rule were weakened or removed.
 import ../share/money { Amount }
 import ./records { Prose, Release, Restriction }
-import ./samples { desks, donor, gift, wells }
+import ./samples { desks, donor, gift, well, wells }
 
 fn payment(project_id: Str, amount: Amount, release: Int = 2) -> Payment {
   Payment { release, gift_id: "first", donor_id: "ann", project_id, amount }
@@ -84,11 +84,25 @@ test "only staff can set someone else's name" {
 
 test "only staff make entries" {
   rule = "only staff make entries"
-  expect broken_by(:staff, db => db.add_project("more", wells())) is none
-  expect broken_by(:donor, db => db.add_project("more", wells())) == rule
+  expect broken_by(:staff, db => db.add_project("more", well("Lodwar well"))) is none
+  expect broken_by(:donor, db => db.add_project("more", well("Lodwar well"))) == rule
   expect broken_by(:donor, db => db.projects.remove("desks")) == rule
   expect broken_by(:donor, db => db.put_donor("bo", donor("Bo Berg"))) == rule
   expect broken_by(:donor, db => db.gifts.remove("first")) == rule
+}
+
+test "no project is given another's title, place and date" {
+  rule = "no project is given another's title, place and date"
+  twin = well("\tturkana\u{a0} WELLS ", place: "KENYA", finished: "2026-06-01")
+  id = each("more", "desks")
+  expect broken_by(:staff, db => db.projects.put(id, Project { details: twin })) == rule
+
+  different = each(
+    well("Turkanawells", finished: "2026-06-01"),
+    well("Turkana wells", place: "Uganda", finished: "2026-06-01"),
+    well("Turkana wells", finished: "2026-06-02"),
+  )
+  expect broken_by(:staff, db => db.projects.put(id, Project { details: different })) is none
 }
 
 test "every gift has a donor" {

@@ -15,15 +15,16 @@ import ./audit
 import ./books { Books }
 import ./discretion
 import ./records {
-  Credit, Donor, DonorDetails, Gift, GiftDetails, Name, Payment, Project, ProjectDetails, Release,
+  Credit, Donor, DonorDetails, Gift, GiftDetails, Name, Payment, Project, ProjectDetails,
+  ProjectIdentity, Release,
 }
 import ./reports { own_page }
 import ./roles { Role }
 import ./statements { Description, Issue, Report, ShownReport, Statement }
 
 pub type State {
-  pub names: store.Table<Text, Name> = store.Table(),                           // by account id
-  projects: store.Table<Text, Project> = store.Table(),                         // by id
+  pub names: store.Table<Text, Name> = store.Table(),  // by account id
+  projects: store.Table<Text, Project, store.InMemory, ProjectIndexes> = store.Table(),  // by id
   gifts: store.Table<Text, Gift, store.InMemory, GiftIndexes> = store.Table(),  // by id
 
   // By donor id, which is also each row's owner.
@@ -45,6 +46,13 @@ pub type State {
 }
 
 pub State is store.Tables
+
+pub data ProjectIndexes { identity: store.Index<ProjectIdentity> }
+
+pub ProjectIndexes is store.Indexes<Text, Project> {
+  // This isn't `add_unique`, since the server has to start with twins that were saved earlier.
+  fn add_keys(edit self, _id: Text, project: Project) { @identity.add(project.details.identity()) }
+}
 
 pub data GiftIndexes { donor: store.Index<Text> }
 
