@@ -21,6 +21,7 @@ None.
 - No two donors are credited with the same result.
 - A project's credited and uncredited results add up to its total, in whole numbers.
 - Nobody is credited with a result that they didn't pay for in full.
+- No entry or correction makes two projects the same in title, place and date, ignoring capitals and extra spaces.
 
 ### Releases
 - Reports are released all together or not at all, and only as the director last saw them.
@@ -44,6 +45,7 @@ None.
 - An amount is from 0.01 to 1,000,000,000, and a project has from 1 to 10,000,000 results.
 - A gift or a project can be changed or deleted freely until a release has spent from it or paid for it. To move a gift to another donor, delete it and record it again.
 - Spending that has been released can't be undone. But a project's title, date and description can still change. A gift's date can, its amount can go down as far as what was spent, and its restrictions can be lifted.
+- Two projects that are already saved with the same title, place and date still count as two, and take any correction that leaves those alone or tells them apart.
 - A donor who has gifts or reports can't be deleted.
 
 ### Reports

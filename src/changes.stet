@@ -5,6 +5,7 @@ part of state
 // ## Projects
 
 pub fn State.add_project(edit self, id: Str, take details: ProjectDetails) {
+  @check_has_no_twin(details)
   @projects.insert(id, Project { details })  // allow(slow-guard): it has no credits to add up.
 }
 
@@ -16,7 +17,17 @@ pub fn State.correct_project(edit self, id: Str, take details: ProjectDetails) {
     )
   }
 
+  if details.identity() != saved.details.identity() { @check_has_no_twin(details) }
   @projects.put(id, Project { ..saved, details })  // allow(slow-guard): that check is wanted.
+}
+
+fn State.check_has_no_twin(self, details: ProjectDetails) {
+  twins = @projects.all_with_key(it => it.identity, details.identity()).values()
+  ProjectDetails { title, finished, work, .. } = twins.first()?.details else return
+  fail calls.invalid(
+    "“{title}” in {work.place}, finished on {finished}, has already been entered. A different project needs its own title.",
+    field: "title",
+  )
 }
 
 pub fn State.remove_project(edit self, id: Str) {
@@ -112,6 +123,7 @@ pub fn State.add_release(
     @keeps_restrictions()
   }
 
+  claim @has_projects_of(old self)
   claim @has_only_payments_of(books.release, old self)
     and @has_only_credits_of(books.release, old self)
     and @has_only_reports_of(books.release, old self)
@@ -125,6 +137,7 @@ pub fn State.add_release(
 fn State.save_payments(edit self, books: Books) {
   spec is_allowed = (old self).keeps_restrictions() and (old self).may_make_all(books.payments)
   claim if is_allowed { @keeps_restrictions() }
+  claim @has_projects_of(old self)
   claim @has_only_payments_of(books.release, old self)
     and @has_only_credits_of(books.release, old self)
 
@@ -139,7 +152,7 @@ fn State.save_payments(edit self, books: Books) {
 
 fn State.save_credits(edit self, books: Books) {
   claim if (old self).keeps_restrictions() { @keeps_restrictions() }
-  claim @has_only_credits_of(books.release, old self)
+  claim @has_only_credits_of(books.release, old self) and @has_projects_of(old self)
 
   for id, project in books.projects {
     invariant if (old self).keeps_restrictions() { @keeps_restrictions() }
@@ -201,6 +214,10 @@ fn State.credit(edit self, project_id: Str, credits: List<Credit>) {
 }
 
 // ## For the proof
+
+spec fn State.has_projects_of(self, before: State) -> Bool {
+  every id: Text { @projects.row(id)?.details == before.projects.row(id)?.details }
+}
 
 // Each of these says that what has been added since `before` is part of that release.
 spec fn State.has_only_payments_of(self, release: Int, before: State) -> Bool {

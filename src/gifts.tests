@@ -4,7 +4,7 @@ import ./account { signed_in }
 import ./donors { SavedDonor }
 import ./main { play }
 import ./projects
-import ./samples { donor, enter_sample, gift, release_all, wells }
+import ./samples { donor, enter_sample, gift, release_all, well }
 
 with scenarios
 
@@ -139,7 +139,7 @@ test "each gift shows where it went and what's left, and a released one can't be
     expect amounts(staff, Query { sort: "-spent" }) == ["7000.00", "6020.00", "900.00"]
 
     // Cy's gift is now matched, but only in a draft.
-    _ = staff.send(Server.projects.add(wells()))
+    _ = staff.send(Server.projects.add(well("Turkana wells", finished: "2026-06-02")))
     tab.reload()
     expect tab.texts(css("tbody td"))[3..7] == ["Turkana wells", "$900", "$900", "$0"]
     expect tab.attribute(css("tbody tr:first-child .draft"), "style")?.contains("100") == true

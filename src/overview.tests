@@ -21,7 +21,12 @@ test "the overview adds up the money, the results and what's waiting" {
     director = signed_in("admin")
     sample = enter_sample(director)
     release_all(director)
-    elsewhere = ProjectDetails { ..wells(), work: Work { ..wells().work, purpose: "Farms" } }
+    elsewhere = ProjectDetails {
+      ..wells(),
+      title: "Farm wells",
+      work: Work { ..wells().work, purpose: "Farms" },
+    }
+
     _ = director.send(Server.projects.add(elsewhere))
     _ = director.send(Server.gifts.add(gift(3_000, "2027-01-01", purpose: "farms"), sample.ann))
     _ = director.send(Server.gifts.add(gift(80, "2027-01-01", purpose: "WATER"), sample.ann))

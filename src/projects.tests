@@ -54,6 +54,20 @@ test "a project can't be given another's title, place and date" {
   })
 }
 
+test "the form says which project has that title, place and date" with test_tabs {
+  play(() => {
+    staff = signed_in("admin")
+    _ = staff.send(Server.projects.add(well("Lodwar well")))
+    id = staff.send(Server.projects.add(well("Lodwar well 2")))
+    tab = staff.open_tab("/projects/{id}")
+    tab.click("Edit")
+    tab.type("Title", "lodwar well")
+    tab.click("Save")
+    expect tab.has_text(css("dialog"), "“Lodwar well” in Kenya")
+    expect tab.attribute("Title", "aria-invalid") == "true"
+  })
+}
+
 test "a donor can't see or add projects" {
   play(() => {
     ann = joined("ann")
@@ -107,7 +121,7 @@ test "a project that someone else has changed isn't overwritten or deleted unsee
 test "each place and purpose is suggested once, however it was capitalized" {
   play(() => {
     director = signed_in("admin")
-    shouted = ProjectDetails { ..wells(), work: Work { ..wells().work, place: "KENYA" } }
+    shouted = well("Lodwar well", place: "KENYA")
     for details in [desks(), wells(), shouted] { _ = director.send(Server.projects.add(details)) }
     in_use = director.send(Server.labels.in_use())
     expect in_use.places == ["Kenya", "Nepal"] and in_use.purposes == ["Schools", "Water"]

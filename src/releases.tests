@@ -8,7 +8,7 @@ import ./main { play }
 import ./people { invited }
 import ./projects { SavedProject }
 import ./records { DonorDetails, ProjectDetails }
-import ./samples { day, donor, enter_sample, gift, release_all, wells }
+import ./samples { day, donor, enter_sample, gift, release_all, well, wells }
 import ./donors
 
 with scenarios
@@ -56,7 +56,7 @@ test "nothing is released if an entry has changed since the director looked" {
     seen = Seen.of(director.send(Server.releases.preview()).revision)
     match each(0..3) {
       0 => _ = director.send(Server.gifts.add(gift(1, "2020-01-01"), sample.cy))
-      1 => _ = director.send(Server.projects.add(wells()))
+      1 => _ = director.send(Server.projects.add(well("Lodwar well")))
       else => _ = director.send(
         Server.donors.update(
           sample.cy,

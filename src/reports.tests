@@ -199,7 +199,10 @@ test "an unspent gift that was reported by mistake is corrected in the next repo
 test "the headline adds up the wells of different projects" with test_tabs {
   play(() => {
     director = signed_in("admin")
-    for _ in 0..2 { _ = director.send(Server.projects.add(wells())) }
+    for details in [wells(), ProjectDetails { ..wells(), title: "Lodwar wells" }] {
+      _ = director.send(Server.projects.add(details))
+    }
+
     ann = director.send(Server.donors.add(donor("Ann Abara")))
     _ = director.send(Server.gifts.add(gift(18_000, "2026-01-01"), ann))
     release_all(director)
@@ -211,7 +214,12 @@ test "the headline adds up wells however they're capitalized, as the overview do
   play(() => {
     director = signed_in("admin")
     capitals = Work { ..wells().work, singular: "Well", plural: "Wells" }
-    _ = director.send(Server.projects.add(ProjectDetails { ..wells(), work: capitals }))
+    _ = director.send(Server.projects.add(ProjectDetails {
+      ..wells(),
+      title: "Lodwar wells",
+      work: capitals,
+    }))
+
     _ = director.send(Server.projects.add(wells()))
     ann = director.send(Server.donors.add(donor("Ann Abara")))
     _ = director.send(Server.gifts.add(gift(18_000, "2026-01-01"), ann))

@@ -105,6 +105,21 @@ test "no project is given another's title, place and date" {
   expect broken_by(:staff, db => db.projects.put(id, Project { details: different })) is none
 }
 
+test "twins that are already saved take corrections, and can be told apart" {
+  var before = sample_state()
+  before.projects.put("twin", Project { details: wells() })
+  corrected = each(
+    ProjectDetails { ..wells(), story: "They were dug by hand." },
+    ProjectDetails { ..wells(), title: "Turkana wells 2" },
+  )
+  id = each("wells", "twin")
+  expect broken_from(before, :staff, db => db.correct_project(id, corrected) catch e {
+    panic("{e}")
+  }) is none
+
+  expect broken_in_release(db => db.pay(payment(id, 1)), before: before) is none
+}
+
 test "every gift has a donor" {
   rule = "every gift has a donor"
   orphan = Gift { donor_id: "nobody", details: gift(5, "2026-01-10") }

@@ -50,7 +50,7 @@ def new_projects():
             for _ in range(PROJECTS_EACH_ROUND)]
     rows[0].update(day="2019-01-01", cost=100_000_000_000, results=10_000_000)
     return enter_all("projects/add", rows, lambda row: {"details": {
-        "title": "A project", "story": "word " * 400, "finished": row["day"],
+        "title": f"Project {uuid.uuid4()}", "story": "word " * 400, "finished": row["day"],
         "work": {"place": row["place"], "purpose": row["purpose"], "cost": row["cost"] / 100,
                  "results": row["results"], "singular": "meal", "plural": "meals"}}})
 
