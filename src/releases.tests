@@ -7,8 +7,8 @@ import ./gifts { SavedGift }
 import ./main { play }
 import ./people { invited }
 import ./projects { SavedProject }
-import ./records { DonorDetails, ProjectDetails }
-import ./samples { day, donor, enter_sample, gift, release_all, well, wells }
+import ./records { DonorDetails, Name, ProjectDetails }
+import ./samples { day, donor, enter_anns_project, enter_sample, gift, release_all, well, wells }
 import ./donors
 
 with scenarios
@@ -214,6 +214,51 @@ test "a donor whose name is a project's purpose and then its place doesn't hold 
     _ = director.send(Server.donors.add(donor("Water Kenya")))
     expect director.send(Server.releases.preview()).objection is none
     release_all(director)
+  })
+}
+
+test "a donor is found without their title or initial, and with their names run together" {
+  play(() => {
+    director = signed_in("admin")
+    name: Name = each("Dr Bo Berg", "Bo A. Berg", "Berg, Bo", "Bo Berg")
+    project = each(well("The Bo Berg well"), ProjectDetails { ..well("A well"), story: "#BoBerg" })
+    _ = enter_anns_project(director, project, [name])
+    expect release_all(director) fails e and e.message.contains("names the donor {name}")
+  })
+}
+
+test "a surname that's left alone doesn't hold up a release" {
+  play(() => {
+    director = signed_in("admin")
+    _ = enter_anns_project(director, well("The Berg well"), ["Dr Berg"])
+    release_all(director)
+    expect spending(director) == [1_000]
+  })
+}
+
+test "nothing is released while a donor's own name has another's in it" {
+  play(() => {
+    director = signed_in("admin")
+    (ann, _) = enter_anns_project(director, well("Lodwar well"), ["Bo Berg"])
+    (plain, widowed) = (donor("Ann Abara"), donor("Ann Abara, widow of Bo Berg"))
+    _ = director.send(Server.donors.update(ann, Edit.of(plain, widowed)))
+    expect release_all(director) fails e and e.message.contains("names the donor Bo Berg")
+
+    _ = director.send(Server.donors.update(ann, Edit.of(widowed, plain)))
+    release_all(director)
+  })
+}
+
+test "two donors with the very same name hold nothing back" {
+  play(() => {
+    director = signed_in("admin")
+    for _ in 0..2 {
+      id = director.send(Server.donors.add(DonorDetails { name: "John Smith" }))
+      _ = director.send(Server.gifts.add(gift(10, "2026-01-01"), id))
+    }
+
+    release_all(director)
+    expect spending(director) == [0]
   })
 }
 
