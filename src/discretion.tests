@@ -43,9 +43,11 @@ test "the reader's own name, or part of another's, is let through" {
   expect not is_held_back(story: text, letter: text)
 }
 
-test "a donor is sent their own name, even if it has another donor's in it" {
-  donors = donors_named([("ann", "Mary Ann Abara"), ("bo", each("Mary Ann Abara", "Ann Abara"))])
-  expect objection(only_for_ann(Statement { donor_name: "Mary Ann Abara" }), donors, "") is none
+test "a donor is sent their own name, unless it has a different donor's name in it" {
+  other: Name = each("Mary Ann Abara", "Ann Abara", "MARY ANN ABARA", "Dr Mary Ann Abara")
+  donors = donors_named([("ann", "Mary Ann Abara"), ("bo", other)])
+  draft = Statement { donor_name: "Mary Ann Abara" }
+  expect (objection(only_for_ann(draft), donors, "") is none) == (other == "Mary Ann Abara")
 }
 
 // ## Every way of writing
@@ -116,6 +118,59 @@ test "a name is found in every form that Unicode counts as the same letters" {
   }
 }
 
+// ## Every way of recording a name
+
+const name_parts: List<Text> = ["Bo", "Berg", "Åsa", "O’Brien", "Min-A", "Drew", "Missy", "Иван"]
+
+const trimmings: List<Text> = [
+  "Mr", "Mrs.", "MS", "Miss", "dr.", "Prof.Dr.", "(Rev)", "Sir", "A", "é.", "Æ.", "J.R.", "J.-P.",
+  "Ж.",
+]
+
+type NamePart = Int where 0 <= it < name_parts.size
+type Trimming = Int where 0 <= it < trimmings.size
+
+// The words of a name, each of which may be recorded with a title or an initial before it.
+type Recording = List<(Trimming?, NamePart)> where 2 <= it.size <= 4
+
+test "whatever titles, initials and order a name is recorded with, the bare name is found" (
+  recording: Recording,
+) {
+  bare = recording.map(((_, part)) => name_parts[part])
+  full = recording.map(((trimming, part)) => {
+    "{trimming.map(i => trimmings[i]) else ""} {name_parts[part]}"
+  })
+
+  for at in 0..full.size {
+    name = if at == 0 { full.join(" ") } else { "{full[at..].join(" ")},{full[..at].join(" ")}" }
+    expect is_found(name, "Thank you, {name}!")
+    expect is_found(name, "The {bare.join(" ")} well") and is_found(name, "#{bare.join("")}")
+    expect not is_found(name, bare[1..].join(" ")) and not is_found(name, "#{bare.join("")}s")
+  }
+}
+
+test "a script with no capitals has titles and commas, but no initials" {
+  expect is_found("Dr 王 小明", "感谢王小明先生") and not is_found("Dr 王 小明", "小明")
+  expect is_found("لوي، داود", "داود لوي") and is_found("Berg，Bo", "Bo Berg")
+}
+
+test "nothing else is guessed from a name" {
+  (name, letter) = each(
+    ("Dr Berg", "The Berg well"),
+    ("B. Berg", "The Berg well"),
+    ("Dr O'Brien", "The O'Brien well"),
+    ("Dr Berg", "#DrBerg"),
+    ("Berg, Bo, Jr", "Bo Berg, or Bo Jr Berg"),
+    ("Lord Bo Berg", "Bo Berg"),
+    ("Bo Anders Berg", "Bo Berg"),
+    ("Bo Berg", "Bo A. Berg"),
+    ("Bo Berg", "#ThanksBoBerg"),
+    ("Mr A.", "A well"),
+  )
+
+  expect not is_found(name, letter)
+}
+
 // ## Every text that a donor is sent
 
 data Sent { page: ReportPage }
@@ -146,7 +201,7 @@ fn is_page_held_back(typed: Map<Text, Text>) -> Bool {
   objection(only_for_ann(shown.statement), donors, shown.letter) is not none
 }
 
-test "every text that a donor is sent is searched, apart from their own name" {
+test "every text that a donor is sent is searched" {
   harmless = filled_in_page()
   expect not is_page_held_back(harmless)
 
@@ -158,7 +213,7 @@ test "every text that a donor is sent is searched, apart from their own name" {
     not is_page_held_back(typed)
   })
 
-  expect unsearched == ["page.shown.statement.donor_name"]
+  expect unsearched == []
 }
 
 test "no two texts are read as one, so a name has to be in one of them" {
