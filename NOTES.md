@@ -52,7 +52,9 @@ None.
 - Every report repeats all of a donor's giving so far. They get a new one only if one of their gifts has been recorded, changed, deleted or spent from.
 - A donor's reports can be read by whoever has confirmed the address that staff have for that donor, even if it was mistyped. Changing it moves all of their reports to the new address, and sends no mail. No two donors have the same address.
 - A donor with no address gets no mail, and staff print their reports.
-- A release is held back while the letter, or a project or a gift's restriction in one donor's draft, has another donor's whole name in it as separate words. In a script with no capitals, such as Chinese, Thai or Arabic, the name's letters are enough, even inside a longer word.
+- A release is held back while the letter, or any text in one donor's draft, has another donor's name in it as separate words. README.md says which spellings count. In a script with no capitals, such as Chinese, Thai or Arabic, each letter counts as a word, so the name's letters are enough, even inside a longer word.
+- A donor's own name is searched too, except for donors whose recorded name is the very same, down to its capitals and spaces.
+- In a name's short form, a letter that's joined to a word, as in O'Brien or Min-A, isn't an initial. Berg-Olsen counts as two words.
 - A released report stays as it is if someone who is named in it becomes a donor.
 - The letter is signed "The director", with no name, since a director may be a donor too.
 

@@ -1,8 +1,6 @@
-// Finds another donor's name in a report. Every text in one is searched, apart from the reader's
-// own name, which John Smith Jr. has to be sent even if John Smith is a donor too.
-import text_search
-import unicode
+// Finds another donor's name in a report. Every text in one is searched.
 import ./records { DonorDetails, GiftDetails, ProjectDetails, Restriction, Work }
+import ./spellings { spellings_of, words_in }
 import ./statements { GiftLine, ProjectLine, Statement }
 
 // Returns why these drafts can't be released, if they can't. Both maps are by donor id.
@@ -20,6 +18,12 @@ pub fn objection(
     Statement { donor_name, gifts, projects } = draft
     if finder.other_than(reader_id, letter) is some(name) {
       return "The letter names the donor {name}, whom other donors mustn't learn of. Reword it."
+    }
+
+    if finder.names_in(donor_name)
+          .first_where(it => it.donor_id != reader_id and it.name != donor_name)
+        is some(named) {
+      return "The record of {donor_name} names the donor {named.name}, whom other donors mustn't learn of. Reword it."
     }
 
     for done, line in gifts {
@@ -58,27 +62,54 @@ fn project_wording(line: ProjectLine) -> List<Text> {
   [title, story, purpose, place, singular, plural]
 }
 
-data Named { donor_id: Text, name: Text, words: List<Text> }
+data Named { donor_id: Text, name: Text }
 
 type NameFinder {
-  by_first_word: Map<Text, List<Named>> = Map(),
+  by_spelling: Map<List<Text>, List<Named>> = Map(),
+  longest: Map<Text, Size> = Map(),          // the most words in a spelling, by its first word
   found_in: Map<Text, List<Named>> = Map(),  // Many drafts have the same text, which is read once.
 }
+  claim every words, _ in @by_spelling {
+    words.first() is some(first) and words.size <= (@longest.get(first) else 0)
+  }
 
 fn NameFinder.new(donors: Map<Text, DonorDetails>) -> NameFinder {
   claim result.is_for(donors)
 
   var finder = NameFinder {}
   for donor_id, donor in donors {
-    invariant finder.lists_only(donors) and finder.found_in.is_empty()
-    invariant every id, it in donors { _rest.has(id) or finder.lists(id, it.name) }
+    invariant finder.found_in.is_empty()
+    invariant every words: List<Text> {
+      every it: Named {
+        finder.lists(words, it)
+          == (it.is_in(donors)
+            and not _rest.has(it.donor_id)
+            and words.size > 0
+            and spells(words, it.name))
+      }
+    }
 
-    words = words_in(donor.name)
-    first = words.first() else continue
-    finder.by_first_word.get_or_insert(first, []).push(Named { donor_id, name: donor.name, words })
+    finder.add(Named { donor_id, name: donor.name })
   }
 
   finder
+}
+
+fn NameFinder.add(edit self, named: Named) {
+  claim identical(@found_in, old @found_in)
+  claim every words: List<Text> {
+    every it: Named {
+      @lists(words, it)
+        == ((old self).lists(words, it)
+          or (it == named and words.size > 0 and spells(words, it.name)))
+    }
+  }
+
+  for words in spellings_of(named.name) {
+    first = words.first() else continue
+    @longest[first] = max(words.size, @longest.get(first) else 0)
+    @by_spelling.get_or_insert(words, []).push(named)
+  }
 }
 
 fn NameFinder.in_any(edit self, reader_id: Str, texts: [Text]) -> Text? {
@@ -121,78 +152,18 @@ fn NameFinder.names_in(self, text: Str) -> List<Named> {
   words = words_in(text)
   var found = List<Named>()
   for at, word in words {
-    invariant every it in found {
-      any i in 0..at { @finds(it, words, i) }
-    }
-
-    invariant every i in 0..at {
-      every it in @by_first_word.get(words[i]) else [] {
-        if @finds(it, words, i) { has_donor(found, it.donor_id) }
-      }
-    }
-
-    listed = @by_first_word.get(word) else continue
-    for done, named in listed {
-      invariant every it in found {
-        any i in 0..=at { @finds(it, words, i) }
-      }
-
-      invariant every i in 0..at {
-        every it in @by_first_word.get(words[i]) else [] {
-          if @finds(it, words, i) { has_donor(found, it.donor_id) }
-        }
-      }
-
-      invariant every it in listed[..done] {
-        if @finds(it, words, at) { has_donor(found, it.donor_id) }
-      }
-
-      if words[at..min(words.size, at + named.words.size)] == named.words[..] { found.push(named) }
+    for end in at + 1..=min(words.size, at + (@longest.get(word) else 0)) {
+      if @by_spelling.get(words[at..end]) is some(listed) { found.extend(listed) }
     }
   }
 
   found
 }
 
-// Capitals, accents and punctuation make no difference.
-fn words_in(text: Str) -> List<Text> {
-  var spaced = "", previous = Kind.gap
-  for char in text_search.fold(in_plain_letters(text)).chars {
-    kind = kind_of(unicode.category(char))
-    if kind != previous or kind is :alone { spaced.push(' ') }
-    if kind is not :gap { spaced.push_char(char) }
-    previous = kind
-  }
-
-  spaced.split(' ').list().filter(word => not word.is_empty()).map(word => Text(word))
-}
-
-// Leaves out what's invisible, and writes each letter in its usual form, such as B for a bold 𝐁.
-// Symbols become spaces first, or the ™ after a name would join it as two more letters.
-fn in_plain_letters(text: Str) -> Text {
-  var visible = ""
-  for char in text.chars {
-    if unicode.is_default_ignorable(char) { continue }
-    visible.push_char(if kind_of(unicode.category(char)) is :gap { ' ' } else { char })
-  }
-
-  unicode.nfkc(visible)
-}
-
-// A word is a run of letters or a run of digits. But the scripts that have no capitals often put no
-// space beside a name, so each of their letters and vowel signs is a word alone.
-type Kind = letter | digit | alone | gap
-
-table kind_of(category: unicode.Category) -> Kind {
-  :uppercase_letter or :lowercase_letter or :titlecase_letter => :letter
-  :decimal_number => :digit
-  :other_letter or :modifier_letter or :nonspacing_mark or :spacing_mark => :alone
-  else            => :gap
-}
-
 // ## For the claims
 
-// No donor but the reader is named in the letter, or in any line of the reader's draft.
+// No donor but the reader is named in the letter, or anywhere in the reader's draft, unless that's
+// by having the very same name.
 pub spec fn are_discreet(
   drafts: Map<Text, Statement>,
   donors: Map<Text, DonorDetails>,
@@ -208,6 +179,11 @@ spec fn is_discreet(
   letter: Str,
 ) -> Bool {
   is_safe(letter, reader_id, donors)
+    and (every id, donor in donors {
+      id == reader_id
+        or donor.name == draft.donor_name
+        or not mentions(draft.donor_name, donor.name)
+    })
     and (every line in draft.gifts { is_safe_gift(line, reader_id, donors) })
     and every line in draft.projects { is_safe_project(line, reader_id, donors) }
 }
@@ -234,16 +210,14 @@ spec fn is_safe(text: Str, reader_id: Str, donors: Map<Text, DonorDetails>) -> B
   every donor_id, donor in donors { donor_id == reader_id or not mentions(text, donor.name) }
 }
 
-// The name's words are in the text, one after another.
+// The words of one of the name's spellings are in the text, one after another.
 spec fn mentions(text: Str, name: Str) -> Bool {
-  any at in 0..words_of(text).size { begins_at(words_of(text), at, words_of(name)) }
+  any at in 0..words_of(text).size {
+    any end in at + 1..=words_of(text).size { spells(words_of(text)[at..end], name) }
+  }
 }
 
-spec fn begins_at(words: [Text], at: Int, run: [Text]) -> Bool {
-  run.size > 0 and 0 <= at <= words.size - run.size and words[at..at + run.size] == run
-}
-
-// The proofs don't look into how a text is split into words.
+// The proofs don't look into how a text is split into words, or how a name is shortened.
 spec fn words_of(text: Str) -> [Text] {
   opaque
 
@@ -252,42 +226,35 @@ spec fn words_of(text: Str) -> [Text] {
   if words_in(text) returns _ { words_in(text) } else { [] }
 }
 
-// It lists just the donors whose names have any words, and what it remembers of each text is right.
+spec fn spells(words: [Text], name: Str) -> Bool {
+  opaque
+
+  claim if spellings_of(name) returns all {
+    result == any it in all { it[..] == words }
+  }
+
+  spellings_of(name) returns _ and any it in spellings_of(name) { it[..] == words }
+}
+
+// It lists each donor under just their spellings, and what it remembers of each text is right.
 spec fn NameFinder.is_for(self, donors: Map<Text, DonorDetails>) -> Bool {
-  @lists_only(donors)
-    and (every id, donor in donors { @lists(id, donor.name) })
-    and every text, found in @found_in { are_named_in(found, text, donors) }
-}
-
-spec fn NameFinder.lists_only(self, donors: Map<Text, DonorDetails>) -> Bool {
-  every _, listed in @by_first_word {
-    every it in listed {
-      donors.get(it.donor_id) is some(donor)
-        and it.words.size > 0
-        and identical(it.words[..], words_of(donor.name))
+  (every words: List<Text> {
+    every it: Named {
+      @lists(words, it) == (it.is_in(donors) and words.size > 0 and spells(words, it.name))
     }
-  }
+  }) and every text, found in @found_in { are_named_in(found, text, donors) }
 }
 
-spec fn NameFinder.lists(self, donor_id: Str, name: Str) -> Bool {
-  if words_of(name).first() is some(word) {
-    @by_first_word.get(word) is some(listed) and has_donor(listed, donor_id)
-  }
+spec fn NameFinder.lists(self, words: [Text], named: Named) -> Bool {
+  @by_spelling.get(words) is some(listed) and listed.has(named)
 }
 
-spec fn has_donor(listed: [Named], donor_id: Str) -> Bool {
-  any it in listed { it.donor_id == donor_id }
+spec fn Named.is_in(self, donors: Map<Text, DonorDetails>) -> Bool {
+  donors.get(@donor_id)?.name == @name
 }
 
 spec fn are_named_in(found: [Named], text: Str, donors: Map<Text, DonorDetails>) -> Bool {
-  (every it in found {
-    donors.get(it.donor_id) is some(donor) and mentions(text, donor.name)
-  }) and every id, donor in donors { not mentions(text, donor.name) or has_donor(found, id) }
-}
-
-spec fn NameFinder.finds(self, named: Named, words: [Text], at: Int) -> Bool {
-  0 <= at < words.size
-    and @by_first_word.get(words[at]) is some(listed)
-    and listed.has(named)
-    and words[at..min(words.size, at + named.words.size)] == named.words[..]
+  every it: Named {
+    found.has(it) == (it.is_in(donors) and mentions(text, it.name))
+  }
 }

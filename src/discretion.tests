@@ -1,4 +1,5 @@
 import fields
+import unicode
 import ./records { Name, Prose }
 import ./reports { ReportPage }
 import ./samples { wells }
@@ -209,7 +210,7 @@ test "every text that a donor is sent is searched" {
   expect texts.has("page.shown.statement.gifts.0.details.restriction.purpose")
   unsearched = texts.filter(name => {
     var typed = copy harmless
-    typed[name] = "Bo Berg"
+    typed[name] = "For Bo Berg"
     not is_page_held_back(typed)
   })
 
