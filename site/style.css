@@ -85,6 +85,9 @@ fieldset[name=code] { display: contents }
 .draft-sheet { width: min(56rem, 100%); max-width: 100% }
 .draft-sheet > .row { margin-block-end: 1rem }
 
+/* Matches for donors' names */
+.spots { max-height: 10rem; overflow-y: auto }
+
 /* The overview */
 .steps { display: grid; grid-template-columns: repeat(auto-fit, minmax(min(15rem, 100%), 1fr)); gap: 1rem; padding: 0; list-style: none; counter-reset: step }
 .steps > li::before { counter-increment: step; content: counter(step); font: 600 2rem var(--font-heading); color: var(--primary-text) }

@@ -103,7 +103,10 @@ const only_for_directors = """
   /_calls/people/set_disabled
   """
 
-const releasing = "/_calls/releases/* except /_calls/releases/preview /_calls/releases/history"
+const releasing = """
+  /_calls/releases/* except /_calls/releases/preview /_calls/releases/history
+  /_calls/releases/check_letter
+  """
 
 // This is called for each of two users, on one server. If the test can't make an export work, it
 // prints a line to add here, and a release waits for that.

@@ -216,7 +216,9 @@ fn State.credit(edit self, project_id: Str, credits: List<Credit>) {
 // ## For the proof
 
 spec fn State.has_projects_of(self, before: State) -> Bool {
-  every id: Text { @projects.row(id)?.details == before.projects.row(id)?.details }
+  every id: Text {
+    @projects.row(id)?.details == before.projects.row(id)?.details
+  }
 }
 
 // Each of these says that what has been added since `before` is part of that release.

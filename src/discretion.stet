@@ -1,73 +1,110 @@
 // Finds another donor's name in a report. Every text in one is searched.
-import ./records { DonorDetails, GiftDetails, ProjectDetails, Restriction, Work }
+import ./records { DonorDetails, GiftDetails, Match, ProjectDetails, Restriction, Work }
 import ./spellings { spellings_of, words_in }
 import ./statements { GiftLine, ProjectLine, Statement }
 
-// Returns why these drafts can't be released, if they can't. Both maps are by donor id.
-pub fn objection(
+// A part of a report that has texts in it.
+pub type Source =
+  | letter(Text)
+  | reader(name: Text)
+  | gift(giver: Text, details: GiftDetails)
+  | project(Frozen<ProjectDetails>)
+
+pub table Field | label: Str {
+  letter        | "text"
+  reader        | "name"
+  title         | "title"
+  story         | "description"
+  place         | "place"
+  purpose       | "purpose"
+  singular      | "what one result is called"
+  plural        | "what its results are called"
+}
+
+pub data Spot { source: Source, field: Field }
+
+// Returns each match that holds these drafts back, with where it is. Both maps are by donor id.
+pub fn matches_in(
   drafts: Map<Text, Statement>,
   donors: Map<Text, DonorDetails>,
   letter: Str,
-) -> Text? {
-  claim (result is none) == are_discreet(drafts, donors, letter)
+) -> Map<Match, List<Spot>> {
+  claim every it: Match { result.has(it) == is_match(it, drafts, donors, letter) }
 
-  var finder = NameFinder(donors)
-  for reader_id, draft in drafts {
-    invariant finder.is_for(donors)
-
-    Statement { donor_name, gifts, projects } = draft
-    if finder.other_than(reader_id, letter) is some(name) {
-      return "The letter names the donor {name}, whom other donors mustn't learn of. Reword it."
-    }
-
-    if finder.names_in(donor_name)
-          .first_where(it => it.donor_id != reader_id and it.name != donor_name)
-        is some(named) {
-      return "The record of {donor_name} names the donor {named.name}, whom other donors mustn't learn of. Reword it."
-    }
-
-    for done, line in gifts {
-      invariant every it in gifts[..done] { is_safe_gift(it, reader_id, donors) }
-
-      if finder.in_any(reader_id, gift_wording(line)) is some(name) {
-        return "The gift from {donor_name} on {line.details.received} has a restriction that names the donor {name}, whom other donors mustn't learn of. Reword it, or record the donor under a fuller name."
-      }
-    }
-
-    for done, line in projects {
-      invariant every it in projects[..done] { is_safe_project(it, reader_id, donors) }
-
-      if finder.in_any(reader_id, project_wording(line)) is some(name) {
-        return "The project “{line.project.title}” names the donor {name}, whom other donors mustn't learn of. Reword it, or record the donor under a fuller name."
+  finder = NameFinder(donors)
+  var found = Map<Match, List<Spot>>()
+  for source, readers in readers_by_source(drafts, letter) {
+    for (field, text) in source.wording() {
+      for named in finder.names_in(text) {
+        is_own = readers == :only(named.donor_id) or source == :reader(named.name)
+        if is_own { continue }
+        it = Match { text, donor_id: named.donor_id, donor_name: named.name }
+        found.get_or_insert(it, []).push(Spot { source, field })
       }
     }
   }
 
-  none
+  found
+}
+
+type Readers = only(donor_id: Text) | several
+
+// Thousands of drafts can have the same project, which is then only searched once.
+fn readers_by_source(drafts: Map<Text, Statement>, letter: Str) -> Map<Source, Readers> {
+  var all = Map<Source, Readers>()
+  for reader_id, draft in drafts {
+    alone = Readers.only(reader_id)
+    for source in sources_of(draft, letter) {
+      edit readers = all.get_or_insert(source, alone)
+      if readers != alone { readers = :several }
+    }
+  }
+
+  all
 }
 
 // These two list every field, so a new one won't compile until it's added here.
-fn gift_wording(line: GiftLine) -> List<Text> {
-  GiftLine { details, spent: _ } = line
-  GiftDetails { restriction, amount: _, received: _ } = details
-  Restriction { place, purpose } = restriction
-  ["{purpose else ""}", "{place else ""}"]
+fn sources_of(draft: Statement, letter: Str) -> List<Source> {
+  Statement { donor_name, gifts, projects } = draft
+  given = gifts.map(line => {
+    GiftLine { details, spent: _ } = line
+    Source.gift(donor_name, details)
+  })
+
+  paid_for = projects.map(line => {
+    ProjectLine { project, paid: _, numbers: _, left_over: _, newly_paid: _, newly_credited: _ } =
+      line
+    Source.project(project)
+  })
+
+  [Source.letter(letter), Source.reader(donor_name)] + given + paid_for
 }
 
-fn project_wording(line: ProjectLine) -> List<Text> {
-  ProjectLine { project, paid: _, numbers: _, left_over: _, newly_paid: _, newly_credited: _ } =
-    line
-  ProjectDetails { title, story, work, finished: _ } = project
-  Work { place, purpose, singular, plural, cost: _, results: _ } = work
-  [title, story, purpose, place, singular, plural]
+fn Source.wording(self) -> List<(Field, Text)> {
+  match self {
+    :letter(text) => [(:letter, text)]
+    :reader(name) => [(:reader, name)]
+    :gift(_, details) => {
+      GiftDetails { restriction, amount: _, received: _ } = details
+      Restriction { place, purpose } = restriction
+      [(:place, "{place else ""}"), (:purpose, "{purpose else ""}")]
+    }
+    :project(details) => {
+      ProjectDetails { title, story, work, finished: _ } = details
+      Work { place, purpose, singular, plural, cost: _, results: _ } = work
+      [
+        (:title, title), (:story, story), (:place, place), (:purpose, purpose),
+        (:singular, singular), (:plural, plural),
+      ]
+    }
+  }
 }
 
 data Named { donor_id: Text, name: Text }
 
 type NameFinder {
   by_spelling: Map<List<Text>, List<Named>> = Map(),
-  longest: Map<Text, Size> = Map(),          // the most words in a spelling, by its first word
-  found_in: Map<Text, List<Named>> = Map(),  // Many drafts have the same text, which is read once.
+  longest: Map<Text, Size> = Map(),  // the most words in a spelling, by its first word
 }
   claim every words, _ in @by_spelling {
     words.first() is some(first) and words.size <= (@longest.get(first) else 0)
@@ -78,7 +115,6 @@ fn NameFinder.new(donors: Map<Text, DonorDetails>) -> NameFinder {
 
   var finder = NameFinder {}
   for donor_id, donor in donors {
-    invariant finder.found_in.is_empty()
     invariant every words: List<Text> {
       every it: Named {
         finder.lists(words, it)
@@ -96,7 +132,6 @@ fn NameFinder.new(donors: Map<Text, DonorDetails>) -> NameFinder {
 }
 
 fn NameFinder.add(edit self, named: Named) {
-  claim identical(@found_in, old @found_in)
   claim every words: List<Text> {
     every it: Named {
       @lists(words, it)
@@ -112,48 +147,21 @@ fn NameFinder.add(edit self, named: Named) {
   }
 }
 
-fn NameFinder.in_any(edit self, reader_id: Str, texts: [Text]) -> Text? {
+fn NameFinder.names_in(self, text: Str) -> Set<Named> {
   claim every donors: Map<Text, DonorDetails> {
-    if (old self).is_for(donors) {
-      @is_for(donors) and (result is none) == are_safe(texts, reader_id, donors)
-    }
-  }
-
-  for done, text in texts {
-    invariant every donors: Map<Text, DonorDetails> {
-      if (old self).is_for(donors) {
-        @is_for(donors) and are_safe(texts[..done], reader_id, donors)
+    if @is_for(donors) {
+      every it: Named {
+        result.has(it) == (it.is_in(donors) and mentions(text, it.name))
       }
     }
-
-    if @other_than(reader_id, text) is some(name) { return name }
-  }
-
-  none
-}
-
-fn NameFinder.other_than(edit self, reader_id: Str, text: Str) -> Text? {
-  claim every donors: Map<Text, DonorDetails> {
-    if (old self).is_for(donors) {
-      @is_for(donors) and (result is none) == is_safe(text, reader_id, donors)
-    }
-  }
-
-  if not @found_in.has(text) { @found_in[text] = @names_in(text) }
-  found = try @found_in.get(text)
-  found.first_where(named => named.donor_id != reader_id)?.name
-}
-
-fn NameFinder.names_in(self, text: Str) -> List<Named> {
-  claim every donors: Map<Text, DonorDetails> {
-    if @is_for(donors) { are_named_in(result, text, donors) }
   }
 
   words = words_in(text)
-  var found = List<Named>()
+  var found = Set<Named>()
   for at, word in words {
     for end in at + 1..=min(words.size, at + (@longest.get(word) else 0)) {
-      if @by_spelling.get(words[at..end]) is some(listed) { found.extend(listed) }
+      listed = @by_spelling.get(words[at..end]) else continue
+      for named in listed { _ = found.add(named) }
     }
   }
 
@@ -162,52 +170,45 @@ fn NameFinder.names_in(self, text: Str) -> List<Named> {
 
 // ## For the claims
 
-// No donor but the reader is named in the letter, or anywhere in the reader's draft, unless that's
-// by having the very same name.
+// No donor but the reader is named in the letter, or anywhere in the reader's draft.
 pub spec fn are_discreet(
   drafts: Map<Text, Statement>,
   donors: Map<Text, DonorDetails>,
   letter: Str,
 ) -> Bool {
-  every reader_id, draft in drafts { is_discreet(draft, reader_id, donors, letter) }
+  every it: Match { not is_match(it, drafts, donors, letter) }
 }
 
-spec fn is_discreet(
-  draft: Statement,
-  reader_id: Str,
+// The text has that donor's name in it, and someone else would be sent it.
+spec fn is_match(
+  it: Match,
+  drafts: Map<Text, Statement>,
   donors: Map<Text, DonorDetails>,
   letter: Str,
 ) -> Bool {
-  is_safe(letter, reader_id, donors)
-    and (every id, donor in donors {
-      id == reader_id
-        or donor.name == draft.donor_name
-        or not mentions(draft.donor_name, donor.name)
-    })
-    and (every line in draft.gifts { is_safe_gift(line, reader_id, donors) })
-    and every line in draft.projects { is_safe_project(line, reader_id, donors) }
+  donors.get(it.donor_id)?.name == it.donor_name
+    and mentions(it.text, it.donor_name)
+    and any reader_id, draft in drafts { reader_id != it.donor_id and is_sent(it, draft, letter) }
 }
 
-spec fn is_safe_gift(line: GiftLine, reader_id: Str, donors: Map<Text, DonorDetails>) -> Bool {
-  gift_wording(line) returns _ and are_safe(gift_wording(line), reader_id, donors)
+spec fn is_sent(it: Match, draft: Statement, letter: Str) -> Bool {
+  it.text == letter
+    or (it.text == draft.donor_name and it.donor_name != draft.donor_name)
+    or (any line in draft.gifts { is_in_gift(it.text, line.details) })
+    or any line in draft.projects { is_in_project(it.text, line.project.value) }
 }
 
-spec fn is_safe_project(
-  line: ProjectLine,
-  reader_id: Str,
-  donors: Map<Text, DonorDetails>,
-) -> Bool {
-  project_wording(line) returns _ and are_safe(project_wording(line), reader_id, donors)
+spec fn is_in_gift(text: Str, gift: GiftDetails) -> Bool {
+  gift.restriction.place == text or gift.restriction.purpose == text
 }
 
-spec fn are_safe(texts: [Text], reader_id: Str, donors: Map<Text, DonorDetails>) -> Bool {
-  every text in texts { is_safe(text, reader_id, donors) }
-}
-
-spec fn is_safe(text: Str, reader_id: Str, donors: Map<Text, DonorDetails>) -> Bool {
-  opaque
-
-  every donor_id, donor in donors { donor_id == reader_id or not mentions(text, donor.name) }
+spec fn is_in_project(text: Str, project: ProjectDetails) -> Bool {
+  text == project.title
+    or text == project.story
+    or text == project.work.place
+    or text == project.work.purpose
+    or text == project.work.singular
+    or text == project.work.plural
 }
 
 // The words of one of the name's spellings are in the text, one after another.
@@ -236,13 +237,13 @@ spec fn spells(words: [Text], name: Str) -> Bool {
   spellings_of(name) returns _ and any it in spellings_of(name) { it[..] == words }
 }
 
-// It lists each donor under just their spellings, and what it remembers of each text is right.
+// It lists each donor under just their spellings.
 spec fn NameFinder.is_for(self, donors: Map<Text, DonorDetails>) -> Bool {
-  (every words: List<Text> {
+  every words: List<Text> {
     every it: Named {
       @lists(words, it) == (it.is_in(donors) and words.size > 0 and spells(words, it.name))
     }
-  }) and every text, found in @found_in { are_named_in(found, text, donors) }
+  }
 }
 
 spec fn NameFinder.lists(self, words: [Text], named: Named) -> Bool {
@@ -251,10 +252,4 @@ spec fn NameFinder.lists(self, words: [Text], named: Named) -> Bool {
 
 spec fn Named.is_in(self, donors: Map<Text, DonorDetails>) -> Bool {
   donors.get(@donor_id)?.name == @name
-}
-
-spec fn are_named_in(found: [Named], text: Str, donors: Map<Text, DonorDetails>) -> Bool {
-  every it: Named {
-    found.has(it) == (it.is_in(donors) and mentions(text, it.name))
-  }
 }

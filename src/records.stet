@@ -1,6 +1,7 @@
 // What staff enter, and what releases add to it. A form shows the message that follows each
 // `where`.
 import email { Email }
+import fields
 import time
 import unicode
 import ../share/money { Amount, Money }
@@ -102,3 +103,7 @@ pub data Payment { release: Int, gift_id: Text, donor_id: Text, project_id: Text
 
 // `letter` is the director's, and goes at the top of each report.
 pub data Release { at: Moment, director_id: Text, letter: Prose, report_count: Int }
+
+// A text that has a donor's name in it. `donor_name` is as it was recorded when that was found.
+pub data Match { text: Text, donor_id: Text, donor_name: Text }
+pub Match is fields.Fields

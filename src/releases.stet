@@ -4,8 +4,9 @@ import fields
 import server/backend { Staff, Tx }
 import ../share/money { Money }
 import ./account
-import ./discretion
+import ./discretion { matches_in }
 import ./notices
+import ./objections { Objection, objection_to }
 import ./records { Prose, Release, Work }
 import ./state { State, may_release }
 import ./statements { Statement }
@@ -26,7 +27,7 @@ pub data DraftRow {
 pub DraftRow is fields.Fields
 
 // `objection` says why the drafts can't be released as they are.
-pub data Preview { revision: Int, may_release: Bool, drafts: List<DraftRow>, objection: Text? }
+pub data Preview { revision: Int, may_release: Bool, drafts: List<DraftRow>, objection: Objection? }
 
 export query preview(staff: Staff, db: State) -> Preview {
   books = db.books(staff)
@@ -39,7 +40,7 @@ export query preview(staff: Staff, db: State) -> Preview {
     revision: db.revision,
     may_release: may_release(staff.role),
     drafts: rows,
-    objection: discretion.objection(drafts, books.donors, ""),
+    objection: objection_to(matches_in(drafts, books.donors, "")),
   }
 }
 
@@ -54,6 +55,14 @@ fn row_for(donor_id: Str, draft: Statement, has_email: Bool) -> DraftRow {
       .map(line => Tally { count: line.newly_credited, work: line.project.work }),
     unspent: draft.gifts.sum(line => line.details.amount - line.spent),
   }
+}
+
+pub data LetterCheck { objection: Objection? }
+
+// Says why the drafts can't be released with this letter, if they can't.
+export query check_letter(staff: Staff, db: State, letter: Prose) -> LetterCheck {
+  books = db.books(staff)
+  LetterCheck { objection: objection_to(matches_in(db.drafts(staff, books), books.donors, letter)) }
 }
 
 // `seen` is the revision of the preview that the director was looking at.
@@ -72,7 +81,9 @@ export mutation release(staff: Staff, edit db: State, edit tx: Tx, seen: Seen<In
   books = db.books(staff)
   drafts = db.drafts(staff, books)
   if drafts.is_empty() { fail calls.invalid("There's nothing new to report.") }
-  if discretion.objection(drafts, books.donors, letter) is some(why) { fail calls.invalid(why) }
+  if objection_to(matches_in(drafts, books.donors, letter)) is some(objection) {
+    fail calls.invalid(objection.message).with_code("held_back")
+  }
 
   for donor_id, _ in drafts {
     if books.donors.get(donor_id)?.email is some(email) { notices.add(edit tx, "{email}") }

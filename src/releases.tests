@@ -169,7 +169,7 @@ test "nothing is released while a gift's restriction names another donor" {
     )
 
     id = director.send(Server.gifts.add(named, ann))
-    why = director.send(Server.releases.preview()).objection else ""
+    why = director.send(Server.releases.preview()).objection?.message else ""
     expect why.contains("The gift from Ann Abara on 2026-01-01")
       and why.contains("names the donor Bo Berg")
     expect release_all(director) fails e and e.message == why
@@ -355,5 +355,36 @@ test "nothing is released while a project or the letter names another donor" wit
     tab.click("Release")
     expect tab.screen().contains("The letter names the donor Cy Chen")
       and spending(director).is_empty()
+    expect tab.texts(css(".matches tbody td"))[..3]
+      == ["Special thanks to Cy Chen.", "The letter: text", "Cy Chen"]
+
+    tab.type("Your letter to donors (optional)", "Thank you all.")
+    expect tab.count(css(".matches")) == 0
+  })
+}
+
+test "each text and donor is listed once, with everywhere that it is" with test_tabs {
+  play(() => {
+    (sam, _) = invited("sam", :staff)
+    sample = enter_sample(sam)
+    _ = sam.send(Server.donors.add(DonorDetails { name: "Water" }))
+    story = "Ann Abara, Cy Chen and Cy Chen's family"
+    _ = sam.send(Server.projects.update(sample.wells, Edit.of(wells(), ProjectDetails {
+      ..wells(),
+      story,
+    })))
+
+    // Both Ann and Bo have paid for the wells.
+    expect sam.open_tab("/releases").texts(css(".matches tbody td")) == [
+      story,
+      "The project “Turkana wells”: description",
+      "Ann Abara",
+      story,
+      "The project “Turkana wells”: description",
+      "Cy Chen",
+      "Water",
+      "The project “Turkana wells”: purpose The gift from Cy Chen on 2026-03-10: purpose",
+      "Water",
+    ]
   })
 }

@@ -94,7 +94,11 @@ pub fn enter_sample(staff: TestClient) -> Sample {
 
 // Ann Abara gives 1,000, which is all spent on this project. The others haven't given anything.
 // Returns her id and the project's.
-pub fn enter_anns_project(staff: TestClient, project: ProjectDetails, others: [Name]) -> (Text, Text) {
+pub fn enter_anns_project(
+  staff: TestClient,
+  project: ProjectDetails,
+  others: [Name],
+) -> (Text, Text) {
   for name in others { _ = staff.send(Server.donors.add(DonorDetails { name })) }
   ann = staff.send(Server.donors.add(donor("Ann Abara")))
   _ = staff.send(Server.gifts.add(gift(1_000, "2026-01-10"), ann))

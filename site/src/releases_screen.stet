@@ -9,6 +9,7 @@ import ../../src/records { Prose }
 import ../../src/releases { DraftRow, PastRelease, Preview }
 import ../../src/reports
 import ./layout { Shell }
+import ./match_views { ObjectionView }
 import ./statement_view { StatementView }
 import ./wording { cash, listed }
 
@@ -42,7 +43,7 @@ view ReleasesScreen() at "/releases" in Shell {
     </dl>
     <Drafts rows={@preview.drafts} letter={@letter}/>
     if @preview.objection is some(objection) {
-      <p class="alert warning">"These can't be released yet. {objection}"</p>
+      <ObjectionView objection={objection}/>
     } else if @preview.may_release {
       <ReleaseForm preview={@preview} letter={edit @letter}/>
     } else {
@@ -117,11 +118,18 @@ pub view DraftReport(donor_id: Text, letter: Str = "") {
 view ReleaseForm(preview: Preview, edit letter: Text) {
   live decision = calls.deciding_on(preview.revision)
   live reports = preview.drafts.size.with_noun("report", "reports")
+  var refused_letter: Prose? = none
 
   fn release(letter: Prose) {
     detail = "Each donor who has an address is emailed a link. What they say was spent and credited can't be taken back."
     if not await dialog.confirm("Release {@reports}?", detail: detail, accept: "Release") { return }
-    await Server.releases.release(@decision.seen, letter)
+    @refused_letter = none
+    await Server.releases.release(@decision.seen, letter) catch e {
+      if e.code != "held_back" { fail e }
+      @refused_letter = letter
+      return
+    }
+
     @letter = ""
     toasts.show("The reports have been released.", kind: :success)
   }
@@ -130,11 +138,25 @@ view ReleaseForm(preview: Preview, edit letter: Text) {
     <div>
       <label>
         "Your letter to donors (optional)"
-        <textarea name="letter" rows="3" value={edit @letter}></textarea>
+        <textarea
+          name="letter"
+          rows="3"
+          value={edit @letter}
+          on.input={@refused_letter = none}
+        ></textarea>
       </label>
     </div>
     <footer><button class="primary"><Icon name={icons.send}/>"Release {@reports}"</button></footer>
   </form>
+  if @refused_letter is some(refused) { <LetterObjection letter={refused}/> }
+}
+
+view LetterObjection(letter: Prose) {
+  live checked = Server.releases.check_letter(letter)
+
+  <div class="stack" role="status">
+    if @checked?.objection is some(objection) { <ObjectionView objection={objection}/> }
+  </div>
 }
 
 view History(releases: List<PastRelease>) {
