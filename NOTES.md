@@ -7,7 +7,7 @@ None.
 
 ### Who may see and do what
 - A visitor can only sign in or create an account.
-- A donor sees their own released reports, and nothing else. They never see a draft, another donor's report or another donor's name.
+- A donor sees their own released reports, and nothing else. They never see a draft or another donor's report, and their own is searched for other donors' names.
 - Staff see and enter projects, donors and gifts, and read every report and draft. They can't release anything.
 - A director does all that staff do, gives out roles, and releases the reports.
 
@@ -25,6 +25,8 @@ None.
 
 ### Releases
 - Reports are released all together or not at all, and only as the director last saw them.
+- No report is released with a match for another donor's name, unless a director has passed that very match.
+- Only a director makes or undoes a pass. That never changes a payment, a credit or a released report.
 - A report says just what was saved: its donor's own gifts, payments and result numbers.
 - What has been released never changes, even if an older gift or project is entered later.
 
@@ -57,6 +59,12 @@ None.
 - In a name's short form, a letter that's joined to a word, as in O'Brien or Min-A, isn't an initial. Berg-Olsen counts as two words.
 - A released report stays as it is if someone who is named in it becomes a donor.
 - The letter is signed "The director", with no name, since a director may be a donor too.
+
+### Matches
+- The release screen lists each text and donor once, with everywhere that the text is. The letter's matches are listed once a release has been refused for them.
+- A director can pass a match, as not meaning that donor. A pass covers that exact text, in any field, and that donor under that recorded name.
+- A pass lasts until a director undoes it, even if its donor is renamed or deleted. Staff see each one, with who decided.
+- Making or undoing one counts as a change to the drafts that a director last saw, but gives nobody a new report.
 
 ### Accounts
 - Anyone can create an account, which starts as a donor's. Staff can invite and disable donors. Directors can do so for anyone but themselves, including other directors.

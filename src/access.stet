@@ -80,7 +80,28 @@ pub fn State.drafts(self, staff: Staff, books: Books) -> Map<Text, Statement> {
 
 pub fn State.all_releases(self, _: Staff) -> Map<Int, Release> { @releases.all().to_map() }
 
+pub fn State.all_rulings(self, _: Staff) -> Map<Text, Ruling> { @rulings.all().to_map() }
+
+pub fn State.passed(self, _: Staff) -> Set<Match> {
+  claim every it: Match { result.has(it) == @has_decided(:pass(it)) }
+
+  var passed = Set<Match>()
+  for ruling in @rulings.all().values() {
+    match ruling.decision {
+      :pass(it) => _ = passed.add(it)
+    }
+  }
+
+  passed
+}
+
 pub fn may_release(rank: Int) -> Bool { rank >= Role.director.rank() }
+
+pub fn check_may_rule(rank: Int) {
+  if not may_release(rank) {
+    fail calls.forbidden("Only a director can decide about a match.")
+  }
+}
 
 // Staff may look inside any donor's rows.
 pub fn open_for_staff<T: Copy + Owned>(_: Staff, stored: Private<T>) -> T {

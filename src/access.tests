@@ -8,8 +8,10 @@ import ./donors { SavedDonor }
 import ./gifts
 import ./main { play }
 import ./people { invited }
+import ./records { DonorDetails, Match }
 import ./releases
 import ./reports
+import ./rulings
 import ./samples { donor, enter_sample, gift, release_all }
 
 // This fails if a user can see or change what's another's, or use what's only for staff. It finds
@@ -85,8 +87,9 @@ test "a donor who opens a staff screen is told why they can't" with scenarios, t
 // two_worlds can't make up these calls by itself.
 fn try_refused_calls(outsiders: [TestClient], donor_id: Str = "") {
   deleting = Server.donors.delete(Seen.of(SavedDonor { id: donor_id, details: donor("Di Dunn") }))
+  passing = Server.rulings.pass(Match { text: "Di Dunn", donor_id, donor_name: "Di Dunn" })
   for outsider in outsiders {
-    for call in [Server.releases.release(Seen.of(0), ""), copy deleting] {
+    for call in [Server.releases.release(Seen.of(0), ""), copy deleting, copy passing] {
       expect outsider.send(call) fails e and e.kind is :forbidden | :signed_out
     }
   }
@@ -116,7 +119,12 @@ fn set_up_users(name: Str) -> Customer {
   ((clerk, _), (leaver, leaver_id)) =
     (invited("clerk-{name}", :staff), invited("left-{name}", :staff))
   donor_id = admin.send(Server.donors.add(donor(name)))
-  _ = admin.send(Server.gifts.add(gift(100, "2026-01-01"), donor_id))
+  _ = admin.send(Server.gifts.add(gift(100, "2026-01-01", purpose: "Hope"), donor_id))
+  _ = admin.send(Server.donors.add(DonorDetails { name: "Hope" }))
+  for row in admin.send(Server.releases.preview()).objection?.matches else [] {
+    admin.send(Server.rulings.pass(row.found))
+  }
+
   release_all(admin)
   Customer {
     people: [user],
@@ -125,6 +133,7 @@ fn set_up_users(name: Str) -> Customer {
     refused: [
       (signed_out, "/_calls/account/me"),
       (copy clerk, only_for_directors),
+      (copy clerk, "/_calls/rulings/* except /_calls/rulings/list"),
       (clerk, releasing),
     ],
     leavers: [(leaver, admin.new_call(Server.people.set_disabled(leaver_id, true)))],

@@ -105,6 +105,15 @@ pub fn State.remove_gift(edit self, id: Str) {
   @gifts.remove(id)
 }
 
+// ## Rulings
+
+pub fn State.add_ruling(edit self, id: Str, take ruling: Ruling) { @rulings.insert(id, ruling) }
+
+pub fn State.remove_ruling(edit self, id: Str) {
+  if not @rulings.has(id) { fail calls.not_found("That has already been undone.") }
+  @rulings.remove(id)
+}
+
 // ## Releases
 
 // Saves the draft that `books` has, along with the donors' statements, which are by donor id.
@@ -114,10 +123,13 @@ pub fn State.add_release(
   drafts: Map<Text, Statement>,
   take release: Release,
 ) {
-  // Each draft is its own donor's, and has been searched for the name of every other saved donor.
+  // Each draft is its own donor's, and has no match for another saved donor's name, unless a
+  // director has passed that very match.
   proved require every id: Text { books.donors.get(id) == @details_of(id) }
   proved require every donor_id, draft in drafts { draft.is_for(donor_id, books) }
-  proved require discretion.are_discreet(drafts, books.donors, release.letter)
+  proved require every it: Match {
+    if discretion.is_match(it, drafts, books.donors, release.letter) { @has_decided(:pass(it)) }
+  }
 
   claim if (old self).keeps_restrictions() and (old self).may_make_all(books.payments) {
     @keeps_restrictions()
@@ -214,6 +226,10 @@ fn State.credit(edit self, project_id: Str, credits: List<Credit>) {
 }
 
 // ## For the proof
+
+spec fn State.has_decided(self, decision: Decision) -> Bool {
+  any id: Text { @rulings.row(id)?.decision == decision }
+}
 
 spec fn State.has_projects_of(self, before: State) -> Bool {
   every id: Text {

@@ -28,8 +28,11 @@ pub fn matches_in(
   drafts: Map<Text, Statement>,
   donors: Map<Text, DonorDetails>,
   letter: Str,
+  passed: Set<Match>,
 ) -> Map<Match, List<Spot>> {
-  claim every it: Match { result.has(it) == is_match(it, drafts, donors, letter) }
+  claim every it: Match {
+    result.has(it) == (is_match(it, drafts, donors, letter) and not passed.has(it))
+  }
 
   finder = NameFinder(donors)
   var found = Map<Match, List<Spot>>()
@@ -39,7 +42,7 @@ pub fn matches_in(
         is_own = readers == :only(named.donor_id) or source == :reader(named.name)
         if is_own { continue }
         it = Match { text, donor_id: named.donor_id, donor_name: named.name }
-        found.get_or_insert(it, []).push(Spot { source, field })
+        if not passed.has(it) { found.get_or_insert(it, []).push(Spot { source, field }) }
       }
     }
   }
@@ -170,17 +173,8 @@ fn NameFinder.names_in(self, text: Str) -> Set<Named> {
 
 // ## For the claims
 
-// No donor but the reader is named in the letter, or anywhere in the reader's draft.
-pub spec fn are_discreet(
-  drafts: Map<Text, Statement>,
-  donors: Map<Text, DonorDetails>,
-  letter: Str,
-) -> Bool {
-  every it: Match { not is_match(it, drafts, donors, letter) }
-}
-
 // The text has that donor's name in it, and someone else would be sent it.
-spec fn is_match(
+pub spec fn is_match(
   it: Match,
   drafts: Map<Text, Statement>,
   donors: Map<Text, DonorDetails>,

@@ -26,7 +26,7 @@ fn is_held_back(story: Prose = "", letter: Str = "") -> Bool {
   }
 
   drafts = only_for_ann(Statement { donor_name: "Ann Abara", projects: [line] })
-  not matches_in(drafts, donors, letter).is_empty()
+  not matches_in(drafts, donors, letter, Set()).is_empty()
 }
 
 test "another donor's whole name is found, however it's written" {
@@ -48,7 +48,8 @@ test "a donor is sent their own name, unless it has a different donor's name in 
   other: Name = each("Mary Ann Abara", "Ann Abara", "MARY ANN ABARA", "Dr Mary Ann Abara")
   donors = donors_named([("ann", "Mary Ann Abara"), ("bo", other)])
   draft = Statement { donor_name: "Mary Ann Abara" }
-  expect matches_in(only_for_ann(draft), donors, "").is_empty() == (other == "Mary Ann Abara")
+  expect matches_in(only_for_ann(draft), donors, "", Set()).is_empty()
+    == (other == "Mary Ann Abara")
 }
 
 // ## Every way of writing
@@ -56,7 +57,8 @@ test "a donor is sent their own name, unless it has a different donor's name in 
 // Whether Ann can't be sent this letter while another donor has this name.
 fn is_found(name: Name, letter: Str) -> Bool {
   donors = donors_named([("other", name)])
-  not matches_in(only_for_ann(Statement { donor_name: "Ann Abara" }), donors, letter).is_empty()
+  not matches_in(only_for_ann(Statement { donor_name: "Ann Abara" }), donors, letter, Set())
+    .is_empty()
 }
 
 fn characters_where(is_wanted: fn(Char) -> Bool) -> List<Char> {
@@ -199,7 +201,7 @@ fn filled_in_page() -> Map<Text, Text> {
 fn is_page_held_back(typed: Map<Text, Text>) -> Bool {
   shown = fields.read<Sent>(typed)?.page.shown else panic("every field was filled in")
   donors = donors_named([("ann", "Ann Abara"), ("bo", "Bo Berg")])
-  not matches_in(only_for_ann(shown.statement), donors, shown.letter).is_empty()
+  not matches_in(only_for_ann(shown.statement), donors, shown.letter, Set()).is_empty()
 }
 
 test "every text that a donor is sent is searched" {

@@ -107,3 +107,9 @@ pub data Release { at: Moment, director_id: Text, letter: Prose, report_count: I
 // A text that has a donor's name in it. `donor_name` is as it was recorded when that was found.
 pub data Match { text: Text, donor_id: Text, donor_name: Text }
 pub Match is fields.Fields
+
+// A pass says that a match doesn't mean its donor.
+pub type Decision = pass(Match)
+
+// A decision, which stands until a director undoes it.
+pub data Ruling { decision: Decision, director_id: Text, at: Moment }

@@ -40,7 +40,7 @@ export query preview(staff: Staff, db: State) -> Preview {
     revision: db.revision,
     may_release: may_release(staff.role),
     drafts: rows,
-    objection: objection_to(matches_in(drafts, books.donors, "")),
+    objection: objection_to(matches_in(drafts, books.donors, "", db.passed(staff))),
   }
 }
 
@@ -62,7 +62,11 @@ pub data LetterCheck { objection: Objection? }
 // Says why the drafts can't be released with this letter, if they can't.
 export query check_letter(staff: Staff, db: State, letter: Prose) -> LetterCheck {
   books = db.books(staff)
-  LetterCheck { objection: objection_to(matches_in(db.drafts(staff, books), books.donors, letter)) }
+  LetterCheck {
+    objection: objection_to(
+      matches_in(db.drafts(staff, books), books.donors, letter, db.passed(staff))
+    ),
+  }
 }
 
 // `seen` is the revision of the preview that the director was looking at.
@@ -81,7 +85,7 @@ export mutation release(staff: Staff, edit db: State, edit tx: Tx, seen: Seen<In
   books = db.books(staff)
   drafts = db.drafts(staff, books)
   if drafts.is_empty() { fail calls.invalid("There's nothing new to report.") }
-  if objection_to(matches_in(drafts, books.donors, letter)) is some(objection) {
+  if objection_to(matches_in(drafts, books.donors, letter, db.passed(staff))) is some(objection) {
     fail calls.invalid(objection.message).with_code("held_back")
   }
 

@@ -14,6 +14,7 @@ import ./people
 import ./releases
 import ./reports
 import ./reset
+import ./rulings
 import ./state { database }
 
 // To keep one user from filling the server, add `calls_per_tenant` (`stet doc OVERLOAD`).
@@ -35,6 +36,7 @@ pub fn add(edit router: backend.Router) {
   releases.add_routes(edit router)
   reports.add_routes(edit router)
   reset.add_routes(edit router)
+  rulings.add_routes(edit router)
   ledger_sheet.add_route(edit router)
   backend.add_sign_out(edit router, database)
   router.background(() => account_mail.send_codes(database))

@@ -10,6 +10,7 @@ pub State is saved_state.Stored {
   fn add_to_change(before: State, edit after: State, edit _tx: saved_state.Tx) {
     is_same = after.has_same_entries(before)
       and after.releases.all_changes(before.releases, (_, _, _) => false)
+      and after.rulings.all_changes(before.rulings, (_, _, _) => false)
     if not is_same { after.revision += 1 }
   }
 
@@ -23,6 +24,7 @@ pub State is saved_state.Stored {
       releases,
       reports,
       descriptions,
+      rulings,
       revision: _,
     } = after
 
@@ -53,6 +55,18 @@ pub State is saved_state.Stored {
       tx.role >= Role.director.rank() or nothing_released,
     )
     proved require kept_releases
+
+    only_directors = rulings.all_changes(before.rulings, (_, _, now) => {
+      tx.role >= Role.director.rank() and (now is none or now?.director_id == tx.user_id)
+    })
+
+    kept_rulings =
+      tx.keeps_rule("only a director rules on a match, in their own name", only_directors)
+    proved require kept_rulings
+
+    ruled_alone = rulings.all_changes(before.rulings, (_, _, _) => no_entries and nothing_released)
+    kept_alone = tx.keeps_rule("a ruling changes no entry, payment, credit or report", ruled_alone)
+    proved require kept_alone
 
     nothing_undone = payments.all_old_rows(before.payments, _ => false)
       and releases.all_old_rows(before.releases, _ => false)
@@ -304,6 +318,7 @@ spec fn State.has_same_rows(self, before: State) -> Bool {
     payments,
     releases,
     reports,
+    rulings,
     descriptions: _,
     names: _,
     revision: _,
@@ -313,6 +328,7 @@ spec fn State.has_same_rows(self, before: State) -> Bool {
     projects.row(id) == before.projects.row(id)
       and gifts.row(id) == before.gifts.row(id)
       and donors.row(id) == before.donors.row(id)
+      and rulings.row(id) == before.rulings.row(id)
   })
     and (every key: (Text, Int, Text) { payments.row(key) == before.payments.row(key) })
     and (every number: Int { releases.row(number) == before.releases.row(number) })

@@ -140,6 +140,37 @@ test "only a director releases anything" {
   expect broken_by(:staff, db => describe(edit db, 2)) == rule
 }
 
+fn pass_by(director_id: Str) -> Ruling {
+  found = Match { text: "Wells of hope", donor_id: "hope", donor_name: "Hope" }
+  Ruling { decision: :pass(found), director_id, at: Moment.epoch() }
+}
+
+test "only a director rules on a match, in their own name" {
+  rule = "only a director rules on a match, in their own name"
+  expect broken_by(:director, db => db.add_ruling("first", pass_by("someone"))) is none
+  expect broken_by(:staff, db => db.add_ruling("first", pass_by("someone"))) == rule
+  expect broken_by(:director, db => db.add_ruling("first", pass_by("dee"))) == rule
+
+  var passed = sample_state()
+  passed.add_ruling("first", pass_by("dee"))
+  expect broken_from(passed, :director, db => db.rulings.remove("first")) is none
+  expect broken_from(passed, :staff, db => db.rulings.remove("first")) == rule
+}
+
+test "a ruling changes no entry, payment, credit or report" {
+  broken = broken_by(:director, db => {
+    db.add_ruling("first", pass_by("someone"))
+    match each(0..4) {
+      0 => restrict(edit db, Restriction {})
+      1 => db.pay(payment("wells", 1))
+      2 => db.credit("wells", wells_for("ann", 1))
+      else => db.reports.put(("ann", 1), report_for("Ann"))
+    }
+  })
+
+  expect broken == "a ruling changes no entry, payment, credit or report"
+}
+
 test "what has been released stands" {
   rule = "what has been released stands"
   expect broken_by(:director, db => db.reports.put(("ann", 1), report_for("Bo"))) == rule

@@ -1,13 +1,17 @@
-import calls { Edit }
+import calls { Edit, Seen }
+import tasks
 import test_tabs { css }
-import server/scenarios { TestClient }
+import server/scenarios { TestClient, kill, start }
 import ./account { signed_in }
 import ./donors
 import ./gifts
 import ./main { play }
-import ./records { DonorDetails, Label, Name }
+import ./people { invited }
+import ./projects
+import ./records { DonorDetails, Label, Name, ProjectDetails }
+import ./releases
 import ./reports
-import ./samples { donor, enter_anns_project, gift, well }
+import ./samples { donor, enter_anns_project, gift, release_all, well }
 import ./statements { ShownReport }
 
 with scenarios
@@ -16,7 +20,123 @@ fn newest_report(staff: TestClient, donor_id: Str) -> ShownReport {
   staff.send(Server.reports.of_donor(donor_id, none)).shown else panic("they have no report")
 }
 
+fn listed(staff: TestClient) -> List<Match> {
+  staff.send(Server.releases.preview()).objection?.matches.map(row => row.found) else []
+}
+
+fn pass_first(director: TestClient) { director.send(Server.rulings.pass(listed(director)[0])) }
+
+fn undo_first(director: TestClient) {
+  director.send(Server.rulings.undo(director.send(Server.rulings.list())[0].id))
+}
+
+fn give_more(staff: TestClient, donor_id: Str) {
+  _ = staff.send(Server.gifts.add(gift(50, "2026-06-01"), donor_id))
+}
+
+fn has_drafts(staff: TestClient) -> Bool {
+  not staff.send(Server.releases.preview()).drafts.is_empty()
+}
+
 // ## Passing
+
+test "a pass lasts through releases and restarts, but only covers that text" {
+  play(() => {
+    (director, (sam, _)) = (signed_in("admin"), invited("sam", :staff))
+    (ann, project) = enter_anns_project(sam, well("Wells of hope"), ["Hope"])
+    expect listed(sam).size == 1
+    expect pass_first(sam) fails e and e.kind is :forbidden
+    pass_first(director)
+    expect undo_first(sam) fails e and e.kind is :forbidden
+    release_all(director)
+
+    kill()
+    start([])
+    give_more(sam, ann)
+    release_all(director)
+    expect newest_report(sam, ann).issue.number == 2
+
+    title: Name = each("Thanks to Hope", "Wells of Hope")
+    _ = sam.send(Server.projects.update(project, Edit.of(well("Wells of hope"), well(title))))
+    give_more(sam, ann)
+    expect release_all(director) fails e and e.message.contains("“{title}” names the donor Hope")
+  })
+}
+
+test "a pass only covers that donor" {
+  play(() => {
+    director = signed_in("admin")
+    project = ProjectDetails { ..well("Lodwar well"), story: "Bo Berg brought hope" }
+    _ = enter_anns_project(director, project, ["Hope", each("Bo Berg", "Hope")])
+    [other, hopes] = listed(director) else panic("there are two matches")
+    expect hopes.donor_name == "Hope"
+    director.send(Server.rulings.pass(hopes))
+    expect listed(director) == [other]
+    expect release_all(director) fails e
+      and e.message.contains("names the donor {other.donor_name}")
+  })
+}
+
+test "a pass only covers a donor under that recorded name" {
+  play(() => {
+    director = signed_in("admin")
+    _ = enter_anns_project(director, well("The New Hope well"), ["New Hope"])
+    [found] = listed(director) else panic("there's one match")
+    is_in_time = each(true, false)
+    if is_in_time { pass_first(director) }
+    renaming = Edit.of(DonorDetails { name: "New Hope" }, DonorDetails { name: "Dr New Hope" })
+    _ = director.send(Server.donors.update(found.donor_id, renaming))
+    expect director.send(Server.rulings.pass(found)) fails e and e.message.contains("no longer")
+    expect listed(director) == [Match { ..found, donor_name: "Dr New Hope" }]
+  })
+}
+
+test "John Smith Jr. gets his report once his name is passed, and no other when that's undone" {
+  play(() => {
+    director = signed_in("admin")
+    _ = director.send(Server.donors.add(DonorDetails { name: "John Smith" }))
+    junior = director.send(Server.donors.add(DonorDetails { name: "John Smith Jr." }))
+    give_more(director, junior)
+    expect release_all(director) fails e
+      and e.message.contains("The record of John Smith Jr. names the donor John Smith,")
+    pass_first(director)
+    release_all(director)
+
+    undo_first(director)
+    expect newest_report(director, junior).statement.donor_name == "John Smith Jr."
+    expect not has_drafts(director)
+  })
+}
+
+test "making a pass or undoing one changes the drafts that a director saw" {
+  play(() => {
+    (director, (dee, _)) = (signed_in("admin"), invited("dee", :director))
+    _ = enter_anns_project(director, well("Wells of hope"), ["Hope"])
+    for is_undoing in [false, true] {
+      seen = Seen.of(director.send(Server.releases.preview()).revision)
+      if is_undoing { undo_first(dee) } else { pass_first(director) }
+      expect director.send(Server.releases.release(seen, "")) fails e
+        and e.code == "changed_elsewhere"
+    }
+
+    expect director.send(Server.releases.history()).is_empty() and listed(director).size == 1
+  })
+}
+
+test "if two directors pass a match at the same moment, there's one pass to undo" {
+  play(() => {
+    directors = [signed_in("admin"), invited("dee", :director).0]
+    _ = enter_anns_project(directors[0], well("Wells of hope"), ["Hope"])
+    [found] = listed(directors[0]) else panic("there's one match")
+    simulate(only: [], () => {
+      replies = tasks.map_index(2, i => directors[i].post_call(Server.rulings.pass(found)))
+      expect replies.count(reply => reply.status() == 200) == 1
+    })
+
+    undo_first(directors[1])
+    expect listed(directors[0]) == [found]
+  })
+}
 
 test "a director passes an innocent word, and the report goes out with it" with test_tabs {
   play(() => {

@@ -15,8 +15,8 @@ import ./audit
 import ./books { Books }
 import ./discretion
 import ./records {
-  Credit, Donor, DonorDetails, Gift, GiftDetails, Name, Payment, Project, ProjectDetails,
-  ProjectIdentity, Release,
+  Credit, Decision, Donor, DonorDetails, Gift, GiftDetails, Match, Name, Payment, Project,
+  ProjectDetails, ProjectIdentity, Release, Ruling,
 }
 import ./reports { own_page }
 import ./roles { Role }
@@ -40,6 +40,8 @@ pub type State {
 
   // By release and project id.
   descriptions: store.Table<(Int, Text), Description> = store.Table(),
+
+  rulings: store.Table<Text, Ruling> = store.Table(),  // by id
 
   // This goes up with each change that could alter the drafts.
   pub readonly revision: Int = 0,
