@@ -1,7 +1,7 @@
 import calls { Edit, Seen }
 import tasks
 import test_tabs { css }
-import server/scenarios { TestClient, kill, start }
+import server/scenarios { TestClient, becomes_true, kill, start }
 import ./account { signed_in }
 import ./donors
 import ./gifts
@@ -151,6 +151,35 @@ test "a director passes an innocent word, and the report goes out with it" with 
     tab.click("Release 1 report")
     tab.click("Release")
     expect newest_report(director, ann).statement.projects[0].project.title == "Wells of hope"
+  })
+}
+
+test "staff see the matches and who passed one, but can't decide" with test_tabs {
+  play(() => {
+    (director, (sam, _)) = (signed_in("admin"), invited("sam", :staff))
+    _ = enter_anns_project(sam, well("Hope and joy"), ["Hope", "Joy"])
+    pass_first(director)
+    tab = sam.open_tab("/releases")
+    expect tab.texts(css(".matches tbody td"))
+      == ["Hope and joy", "The project “Hope and joy”: title", "Joy"]
+    expect tab.texts(css(".rulings tbody td"))[..3]
+      == ["Hope and joy", "Passed, as not meaning Hope", "Director"]
+    expect tab.count(css(".rulings tbody button")) == 0
+  })
+}
+
+test "a director's release is stopped if another undoes a pass meanwhile" with test_tabs {
+  play(() => {
+    (director, (dee, _)) = (signed_in("admin"), invited("dee", :director))
+    _ = enter_anns_project(director, well("Wells of hope"), ["Hope"])
+    tab = director.open_tab("/releases")
+    tab.click("Pass, as not meaning Hope")
+    tab.click("Release 1 report")
+    dee.open_tab("/releases").click(css(".rulings tbody button"))
+    expect becomes_true(15s, () => tab.count(css(".matches tbody tr")) == 1)
+    expect tab.screen().contains("changed before you could answer “Release 1 report?”")
+      and tab.is_visible("Pass, as not meaning Hope")
+    expect director.send(Server.releases.history()).is_empty()
   })
 }
 

@@ -8,14 +8,16 @@ import widgets/toasts
 import ../../src/records { Prose }
 import ../../src/releases { DraftRow, PastRelease, Preview }
 import ../../src/reports
+import ../../src/rulings
 import ./layout { Shell }
-import ./match_views { ObjectionView }
+import ./match_views { ObjectionView, Rulings }
 import ./statement_view { StatementView }
 import ./wording { cash, listed }
 
 view ReleasesScreen() at "/releases" in Shell {
   live preview = await Server.releases.preview()
   live history = await Server.releases.history()
+  live decided = await Server.rulings.list()
   var letter = ""
 
   <title>"Releases"</title>
@@ -43,12 +45,18 @@ view ReleasesScreen() at "/releases" in Shell {
     </dl>
     <Drafts rows={@preview.drafts} letter={@letter}/>
     if @preview.objection is some(objection) {
-      <ObjectionView objection={objection}/>
+      <ObjectionView objection={objection} may_rule={@preview.may_release}/>
     } else if @preview.may_release {
       <ReleaseForm preview={@preview} letter={edit @letter}/>
     } else {
       <p class="alert">"These are waiting for a director to release them."</p>
     }
+  }
+  if not @decided.is_empty() {
+    <section>
+      <h2>"Decisions about names"</h2>
+      <Rulings rows={@decided} may_rule={@preview.may_release}/>
+    </section>
   }
   if not @history.is_empty() {
     <section>
@@ -155,7 +163,9 @@ view LetterObjection(letter: Prose) {
   live checked = Server.releases.check_letter(letter)
 
   <div class="stack" role="status">
-    if @checked?.objection is some(objection) { <ObjectionView objection={objection}/> }
+    if @checked?.objection is some(objection) {
+      <ObjectionView objection={objection} may_rule={true}/>
+    }
   </div>
 }
 
