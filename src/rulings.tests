@@ -2,7 +2,7 @@ import calls { Edit, Seen }
 import tasks
 import test_tabs { css }
 import server/scenarios { TestClient, becomes_true, kill, start }
-import ./account { signed_in }
+import ./account { joined, signed_in }
 import ./donors
 import ./gifts
 import ./main { play }
@@ -226,5 +226,39 @@ test "wherever an innocent word is, it can be released with no record changed" w
     tab.click("Release 1 report")
     tab.click("Release")
     expect director.post_call(Server.reports.of_donor(ann, none)).body.contains("New hope")
+  })
+}
+
+// ## Withholding
+
+test "a director withholds a name that can't be reworded" with test_tabs {
+  play(() => {
+    (director, reader) = (signed_in("admin"), joined("ann"))
+    var scholarship = well("Lodwar well")
+    scholarship.work.purpose = "Bo Berg Scholarship"
+    project = director.send(Server.projects.add(scholarship))
+    ann = director.send(Server.donors.add(donor("Ann Abara")))
+    _ = director.send(
+      Server.gifts.add(gift(1_000, "2026-01-10", purpose: "Bo Berg Scholarship"), ann)
+    )
+    release_all(director)
+    first = reader.send(Server.reports.mine(1)).shown
+
+    _ = director.send(Server.donors.add(donor("Bo Berg")))
+    give_more(director, ann)
+    tab = director.open_tab("/releases")
+    tab.click("Withhold Bo Berg Scholarship")
+    tab.click("Release 1 report")
+    tab.click("Release")
+
+    second = reader.open_tab("/reports")
+    expect second.has_text(css(".project-card"), "(withheld) in Kenya")
+    expect second.is_visible("Credited to you and to nobody else: no. 1.")
+    expect second.texts(css(".stats dd")) == ["$1,050", "$1,000", "$50"]
+    expect second.texts(css("tbody td:nth-child(2)")) == ["(withheld), anywhere", "Unrestricted"]
+    expect reader.send(Server.reports.mine(1)).shown == first
+
+    tab.visit("/projects/{project}")
+    expect tab.screen().contains("Bo Berg Scholarship")
   })
 }
