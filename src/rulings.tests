@@ -12,7 +12,7 @@ import ./records { DonorDetails, Label, Name, ProjectDetails }
 import ./releases
 import ./reports
 import ./samples { donor, enter_anns_project, gift, release_all, well }
-import ./statements { ShownReport }
+import ./statements { ShownReport, Statement }
 
 with scenarios
 
@@ -184,6 +184,7 @@ test "a director's release is stopped if another undoes a pass meanwhile" with t
 }
 
 const field_count = 10
+const label_count = 6  // These come first, and are the ones that a release can fix for good.
 
 // Puts the text in one of the fields that Ann is sent. Returns her id and the letter.
 fn enter_with(staff: TestClient, text: Label, field: Int, others: [Name]) -> (Text, Text) {
@@ -261,4 +262,31 @@ test "a director withholds a name that can't be reworded" with test_tabs {
     tab.visit("/projects/{project}")
     expect tab.screen().contains("Bo Berg Scholarship")
   })
+}
+
+test "a name can be kept out of any field that can't be reworded" with test_tabs {
+  set_time_limit(5m)
+  play(() => {
+    (director, reader) = (signed_in("admin"), joined("ann"))
+    (ann, _) = enter_with(director, "Bo Berg Hall", each(0..label_count), [])
+    release_all(director)
+    _ = director.send(Server.donors.add(donor("Bo Berg")))
+    give_more(director, ann)
+    draft = director.send(Server.reports.draft(ann)).statement else panic("she has news")
+
+    tab = director.open_tab("/releases")
+    tab.click("Withhold Bo Berg Hall")
+    release_all(director)
+    expect not reader.post_call(Server.reports.mine(none)).body.contains("Berg")
+    expect values_in(newest_report(director, ann).statement)
+      == values_in(draft).map(it => if it == "Bo Berg Hall" { Text("(withheld)") } else { copy it })
+  })
+}
+
+data Sent { statement: Statement }
+Sent is fields.Fields
+
+// Every text and figure in the statement.
+fn values_in(statement: Statement) -> List<Text> {
+  fields.values(Sent { statement }).map(it => it.text)
 }
