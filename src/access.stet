@@ -70,9 +70,11 @@ pub fn State.drafts(self, staff: Staff, books: Books) -> Map<Text, Statement> {
   claim every donor_id, draft in result { draft.is_for(donor_id, books) }
 
   var drafts = statements.for_everyone(books)
-  drafts.retain((donor_id, draft) => {
+  recorded = statements.recorded_gifts(books)
+  drafts.retain((donor_id, _) => {
     newest = @reports.all().under(donor_id).reversed().limit(1).values()
-    draft.has_news(newest.first().map(stored => open_for_staff(staff, stored).statement))
+    last_report = newest.first().map(stored => open_for_staff(staff, stored))
+    statements.has_news(recorded.get(donor_id) else [], last_report)
   })
 
   drafts

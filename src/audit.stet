@@ -1,11 +1,11 @@
 // Checks what donors are told against the saved rows, as each release is saved. It works out every
-// figure afresh, and calls nothing in books.stet, statements.stet, division.stet or numbering.stet,
-// whose answers it checks. So don't merge it with those.
+// figure afresh, and calls nothing in books.stet, statements.stet, division.stet, numbering.stet or
+// withholding.stet, whose answers it checks. So don't merge it with those.
 import ../share/money { Money }
 import ./books { Books }
 import ./numbering { Span }
-import ./records { Project }
-import ./statements { GiftLine, ProjectLine, Statement }
+import ./records { Label, Project }
+import ./statements { GiftLine, ProjectLine, Report, Statement }
 
 // One donor's part in one project. The amounts are in cents.
 data Part { paid: Int = 0, newly_paid: Int = 0, numbers: List<Span> = [], newly_credited: Int = 0 }
@@ -60,29 +60,50 @@ pub fn Account.is_told_by(self, report: Statement, saved: Books) -> Bool {
   var lines = List<ProjectLine>()
   for id, part in @parts {
     project = saved.projects.get(id) else return false
-    lines.push(line_for(project, part))
+    lines.push(line_for(project, part, saved.withheld))
   }
 
-  donor_name == @name and have_same_items(gifts, @gifts) and have_same_items(projects, lines)
+  var shown = copy @gifts
+  for edit line in shown {
+    if edit line.details.restriction.place is some(place) { hide(edit place, saved.withheld) }
+    if edit line.details.restriction.purpose is some(purpose) { hide(edit purpose, saved.withheld) }
+  }
+
+  donor_name == @name and have_same_items(gifts, shown) and have_same_items(projects, lines)
+}
+
+// Whether the report keeps the real words of the account's gifts, for the next release to compare.
+pub fn Account.is_recorded_in(self, report: Report) -> Bool {
+  have_same_items(report.recorded_gifts else report.statement.gifts, @gifts)
 }
 
 // Whether this release may leave the donor out, given their last report.
-pub fn Account.has_no_news(self, last_report: Statement?) -> Bool {
-  have_same_items(last_report?.gifts else [], @gifts)
-    and @parts.all((_, part) => part.newly_paid == 0 and part.newly_credited == 0)
+pub fn Account.has_no_news(self, last_report: Report?) -> Bool {
+  has_same_gifts = if last_report is some(last) { @is_recorded_in(last) } else { @gifts.is_empty() }
+  has_same_gifts and @parts.all((_, part) => part.newly_paid == 0 and part.newly_credited == 0)
 }
 
-fn line_for(project: Project, part: Part) -> ProjectLine {
+fn line_for(project: Project, part: Part, withheld: Set<Text>) -> ProjectLine {
+  var details = copy project.details
+  hide(edit details.work.place, withheld)
+  hide(edit details.work.purpose, withheld)
+  hide(edit details.work.singular, withheld)
+  hide(edit details.work.plural, withheld)
+
   work = project.details.work
   spare = part.paid * work.results % work.cost.units  // in fractions of a cent
   ProjectLine {
-    project: Frozen.of(project.details),
+    project: Frozen.of(details),
     paid: Money.units(part.paid),
     numbers: part.numbers,
     left_over: Money.units(spare / work.results),
     newly_paid: Money.units(part.newly_paid),
     newly_credited: part.newly_credited,
   }
+}
+
+fn hide(edit label: Label, withheld: Set<Text>) {
+  if withheld.has(label) { label = "(withheld)" }
 }
 
 fn have_same_items<T: Key + Copy + Owned>(a: [T], b: [T]) -> Bool {

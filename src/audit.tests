@@ -59,8 +59,18 @@ test "a donor can be left out only if their last report is still true" {
   books = second_release()
   (ann, anns) = sides_of(books, "ann")
   (bo, bos) = sides_of(books, "bo")
-  expect bo.has_no_news(bos)
-  expect not bo.has_no_news(none) and not bo.has_no_news(anns) and not ann.has_no_news(anns)
+  (her_last, his_last) = (Report { statement: anns }, Report { statement: bos })
+  expect bo.has_no_news(his_last)
+  expect not bo.has_no_news(none) and not bo.has_no_news(her_last) and not ann.has_no_news(her_last)
+}
+
+test "a report is refused unless it withholds just what a director has" {
+  plain = second_release()
+  text: Text = each("Kenya", "Water", "Nepal", "Schools", "well", "wells")
+  discreet = Books { ..plain, withheld: Set.of([text]) }
+  ((account, in_full), (_, withheld)) = (sides_of(plain, "ann"), sides_of(discreet, "ann"))
+  expect account.is_told_by(withheld, discreet)
+  expect not account.is_told_by(in_full, discreet) and not account.is_told_by(withheld, plain)
 }
 
 test "over any history, the real statements pass" (steps: List<Step>) {

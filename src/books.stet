@@ -14,6 +14,7 @@ pub data Books {
   projects: Map<Text, Project> = Map(),
   gifts: Map<Text, Gift> = Map(),
   payments: List<Payment> = [],
+  withheld: Set<Text> = Set(),  // the texts that statements leave out
 }
 
 // Matches the money that's left to the costs that are left, and credits the results. This only adds

@@ -178,12 +178,20 @@ fn State.save_credits(edit self, books: Books) {
 fn State.save_reports(edit self, drafts: Map<Text, Statement>, books: Books) {
   claim @has_only_reports_of(books.release, old self)
 
-  // If two projects have all the same details, either one's id will do.
-  ids = Map.of(books.projects.keys(), id => (copy books.projects[id].details, copy id))
+  // If two projects read just the same, either one's id will do.
+  ids = Map.of(
+    books.projects.keys(),
+    id => (shown_project(books.projects[id].details, books.withheld), copy id),
+  )
+  recorded = statements.recorded_gifts(books)
   for donor_id, draft in drafts {
     invariant @has_only_reports_of(books.release, old self)
 
     var report = Report { statement: Statement { ..draft, projects: [] } }
+    if recorded.get(donor_id) is some(gifts) and gifts != draft.gifts {
+      report.recorded_gifts = gifts
+    }
+
     for line in draft.projects {
       invariant @has_only_reports_of(books.release, old self)
 

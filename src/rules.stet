@@ -192,14 +192,13 @@ fn State.tells_everyone(self, release: Int) -> Bool {
   var report_count = 0
   for donor_id, account in audit.accounts_in(saved) {
     if @reports.get((donor_id, release)) is some(stored) {
-      if not account.is_told_by(@statement_in(open_for_rules(stored), release), saved) {
-        return false
-      }
-
+      report = open_for_rules(stored)
+      if not account.is_told_by(@statement_in(report, release), saved) { return false }
+      if not account.is_recorded_in(report) { return false }
       report_count += 1
     } else {
       newest = @reports.all().under(donor_id).reversed().limit(1).values()
-      last_report = newest.first().map(stored => open_for_rules(stored).statement)
+      last_report = newest.first().map(stored => open_for_rules(stored))
       if not account.has_no_news(last_report) { return false }
     }
   }

@@ -228,10 +228,14 @@ test "each donor is told what was saved" {
   // Her report is true until a payment, a credit or a correction is saved beside it.
   broken = broken_by(:director, db => {
     finish_release(edit db)
-    match each(0..4) {
+    match each(0..5) {
       0 => db.pay(payment("wells", 1))
       1 => db.credit("wells", wells_for("ann", 1))
       2 => restrict(edit db, Restriction {})
+      3 => {
+        report = open_for_rules(db.reports.get(("ann", 2)) else panic("it was just saved"))
+        db.reports.put(("ann", 2), Private("ann", Report { ..report, recorded_gifts: some([]) }))
+      }
       else => _ = db.releases.update(2, it => { it.report_count = 2 })
     }
   })

@@ -21,6 +21,7 @@ import ./records {
 import ./reports { own_page }
 import ./roles { Role }
 import ./statements { Description, Issue, Report, ShownReport, Statement }
+import ./withholding { shown_project }
 
 pub type State {
   pub names: store.Table<Text, Name> = store.Table(),  // by account id

@@ -4,6 +4,7 @@ import ./books { Books, paid_by }
 import ./division
 import ./numbering { Span, are_numbers_of }
 import ./records { Gift, GiftDetails, Project, ProjectDetails }
+import ./withholding { shown_gift, shown_project }
 
 pub data GiftLine { details: GiftDetails, spent: Money }
 
@@ -26,7 +27,17 @@ pub data Statement {
 // A statement as it was released. Its project lines are in `lines`, and the release saves one copy
 // of each project's details for all of its reports. Those that an earlier version of this program
 // released have their project lines in `statement`.
-pub data Report { statement: Statement, lines: List<SavedLine> = [] }
+pub data Report {
+  statement: Statement,
+  lines: List<SavedLine> = [],
+
+  // The gifts in their real words, if the statement withholds any. The donor is never sent these.
+  recorded_gifts: List<GiftLine>? = none,
+}
+
+pub fn Report.gifts_as_recorded(self) -> [GiftLine] {
+  if @recorded_gifts is some(gifts) { gifts } else { @statement.gifts }
+}
 
 pub data SavedLine {
   project_id: Text,
@@ -67,11 +78,15 @@ pub fn for_everyone(books: Books) -> Map<Text, Statement> {
     invariant every donor_id, it in all {
       books.donors.get(donor_id)?.name == it.donor_name
         and it.projects.is_empty()
-        and it.gifts == gift_lines_of(donor_id, books.gifts.values()[..done])
+        and it.gifts == gift_lines_of(donor_id, books.gifts.values()[..done], books.withheld)
     }
 
     edit statement = all.get(gift.donor_id) else panic("every gift has a donor")
-    statement.gifts.push(GiftLine { details: gift.details, spent: gift.spent })
+    statement.gifts.push(GiftLine {
+      details: shown_gift(gift.details, books.withheld),
+      spent: gift.spent,
+    })
+
     spec done += 1
   }
 
@@ -106,7 +121,7 @@ pub fn lines_by_project(books: Books) -> Map<Text, Map<Text, ProjectLine>> {
     invariant are_parts(lines, books)
 
     project = books.projects.get(project_id) else panic("a project that's paid for is kept")
-    lines[project_id] = lines_for(project, paid, books.release)
+    lines[project_id] = lines_for(project, paid, books.release, books.withheld)
   }
 
   for payment in books.payments {
@@ -121,14 +136,19 @@ pub fn lines_by_project(books: Books) -> Map<Text, Map<Text, ProjectLine>> {
   lines
 }
 
-fn lines_for(project: Project, paid: Map<Text, Money>, release: Int) -> Map<Text, ProjectLine> {
+fn lines_for(
+  project: Project,
+  paid: Map<Text, Money>,
+  release: Int,
+  withheld: Set<Text>,
+) -> Map<Text, ProjectLine> {
   claim every donor_id, line in result {
-    line.project.value == project.details
+    line.project.value == shown_project(project.details, withheld)
       and paid.get(donor_id) == line.paid
       and are_numbers_of(line.numbers, project.credits, donor_id)
   }
 
-  (details, work) = (Frozen.of(project.details), project.details.work)
+  (details, work) = (Frozen.of(shown_project(project.details, withheld)), project.details.work)
   numbers = numbering.by_donor(project.credits)
   fresh = Map.of(project.credits.filter(it => it.release == release), it => (it.donor_id, it.count))
   var lines = Map<Text, ProjectLine>()
@@ -146,9 +166,25 @@ fn lines_for(project: Project, paid: Map<Text, Money>, release: Int) -> Map<Text
   lines
 }
 
-// Whatever is spent shows in a gift's line, so there's news only if one of those has changed.
-pub fn Statement.has_news(self, last_report: Statement?) -> Bool {
-  if last_report is some(last) { @gifts != last.gifts } else { not @gifts.is_empty() }
+// Returns each donor's gifts in their real words, and in the order of their statement, by donor id.
+pub fn recorded_gifts(books: Books) -> Map<Text, List<GiftLine>> {
+  var all = Map<Text, List<GiftLine>>()
+  for _, gift in books.gifts {
+    all.get_or_insert(gift.donor_id, []).push(GiftLine { details: gift.details, spent: gift.spent })
+  }
+
+  for _, edit lines in all { lines.sort_by(line => line.details.received) }
+  all
+}
+
+// Whatever is spent shows in a gift's line, so there's news only if one of those has changed. That
+// goes by the real words, so that withholding them neither makes news nor hides any.
+pub fn has_news(recorded: [GiftLine], last_report: Report?) -> Bool {
+  if last_report is some(last) {
+    recorded != last.gifts_as_recorded()
+  } else {
+    not recorded.is_empty()
+  }
 }
 
 // ## For the claims
@@ -157,22 +193,22 @@ pub fn Statement.has_news(self, last_report: Statement?) -> Bool {
 // any project.
 pub spec fn Statement.is_for(self, donor_id: Str, books: Books) -> Bool {
   books.donors.get(donor_id)?.name == @donor_name
-    and is_permutation(@gifts, gift_lines_of(donor_id, books.gifts.values()))
+    and is_permutation(@gifts, gift_lines_of(donor_id, books.gifts.values(), books.withheld))
     and every line in @projects {
       any project_id, _ in books.projects { line.is_part_of(donor_id, project_id, books) }
     }
 }
 
-spec fn gift_lines_of(donor_id: Str, gifts: [Gift]) -> [GiftLine] {
+spec fn gift_lines_of(donor_id: Str, gifts: [Gift], withheld: Set<Text>) -> [GiftLine] {
   gifts
     .filter(it => it.donor_id == donor_id)
-    .map(it => GiftLine { details: it.details, spent: it.spent })
+    .map(it => GiftLine { details: shown_gift(it.details, withheld), spent: it.spent })
 }
 
 // The line has what this donor has paid toward this project, and the numbers of their credits.
 spec fn ProjectLine.is_part_of(self, donor_id: Str, project_id: Str, books: Books) -> Bool {
   books.projects.get(project_id) is some(project)
-    and @project.value == project.details
+    and @project.value == shown_project(project.details, books.withheld)
     and @paid > 0
     and @paid.units == paid_by(books.payments, donor_id, project_id)
     and are_numbers_of(@numbers, project.credits, donor_id)

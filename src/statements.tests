@@ -43,17 +43,21 @@ test "a statement has a donor's totals so far, and what's new" {
   ]
 }
 
+fn ann_has_news(books: Books, last_report: Report?) -> Bool {
+  has_news(recorded_gifts(books).get("ann") else [], last_report)
+}
+
 test "there's news when a gift is recorded, spent or taken back, and at no other time" {
   var books = books_with(["ann"])
-  expect not statement_of(books, "ann").has_news(none)
+  expect not ann_has_news(books, none)
   give(edit books, "ann", gift(10, "2026-01-01"))
-  first = statement_of(books, "ann")
-  expect first.has_news(none) and not first.has_news(first)
-  expect Statement { donor_name: "Someone" }.has_news(first)
+  first = Report { statement: statement_of(books, "ann") }
+  expect ann_has_news(books, none) and not ann_has_news(books, first)
+  expect ann_has_news(books_with(["ann"]), first)
 
   build(edit books, wells())
   books.add_draft()
-  expect statement_of(books, "ann").has_news(first)
+  expect ann_has_news(books, first)
 }
 
 test "over any history, no result is in two donors' statements" (steps: List<Step>) {
