@@ -26,7 +26,7 @@ None.
 ### Releases
 - Reports are released all together or not at all, and only as the director last saw them.
 - No report is released with a match for another donor's name, unless a director has passed that very match.
-- Only a director makes or undoes a pass. That never changes a payment, a credit or a released report.
+- Only a director makes or undoes a pass or a withholding. That never changes a payment, a credit or a released report.
 - A report says just what was saved: its donor's own gifts, payments and result numbers.
 - What has been released never changes, even if an older gift or project is entered later.
 
@@ -63,7 +63,8 @@ None.
 ### Matches
 - The release screen lists each text and donor once, with everywhere that the text is. The letter's matches are listed once a release has been refused for them.
 - A director can pass a match, as not meaning that donor. A pass covers that exact text, in any field, and that donor under that recorded name.
-- A pass lasts until a director undoes it, even if its donor is renamed or deleted. Staff see each one, with who decided.
+- Where a match is a place, a purpose or what results are called, a director can withhold it. That exact text then reads "(withheld)" in those fields of every draft and new report, even the named donor's own. The same words as a title or with other capitals are still a match. Staff's records and the matching keep the real words.
+- A pass or a withholding lasts until a director undoes it, even if the donor is renamed or deleted. Staff see each one, with who decided.
 - Making or undoing one counts as a change to the drafts that a director last saw, but gives nobody a new report.
 
 ### Accounts

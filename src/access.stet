@@ -42,6 +42,7 @@ pub fn State.books(self, staff: Staff) -> Books {
   claim if @keeps_restrictions() { @may_make_all(result.payments) }
 
   claim result.release == @releases.size() + 1
+  claim every text: Text { result.withheld.has(text) == @has_decided(:withhold(text)) }
   claim every id: Text { result.donors.get(id) == @details_of(id) }
   claim every id: Text {
     result.gifts.get(id)?.donor_id == @gifts.row(id)?.donor_id
@@ -59,6 +60,7 @@ pub fn State.books(self, staff: Staff) -> Books {
     projects: @all_projects(staff),
     gifts: @all_gifts(staff),
     payments: @payments.all().values(),
+    withheld: @withheld(),
   }
 
   books.add_draft()
@@ -89,12 +91,21 @@ pub fn State.passed(self, _: Staff) -> Set<Match> {
 
   var passed = Set<Match>()
   for ruling in @rulings.all().values() {
-    match ruling.decision {
-      :pass(it) => _ = passed.add(it)
-    }
+    if ruling.decision is :pass(it) { _ = passed.add(it) }
   }
 
   passed
+}
+
+fn State.withheld(self) -> Set<Text> {
+  claim every text: Text { result.has(text) == @has_decided(:withhold(text)) }
+
+  var withheld = Set<Text>()
+  for ruling in @rulings.all().values() {
+    if ruling.decision is :withhold(text) { _ = withheld.add(text) }
+  }
+
+  withheld
 }
 
 pub fn may_release(rank: Int) -> Bool { rank >= Role.director.rank() }

@@ -119,10 +119,19 @@ fn set_up_users(name: Str) -> Customer {
   ((clerk, _), (leaver, leaver_id)) =
     (invited("clerk-{name}", :staff), invited("left-{name}", :staff))
   donor_id = admin.send(Server.donors.add(donor(name)))
-  _ = admin.send(Server.gifts.add(gift(100, "2026-01-01", purpose: "Hope"), donor_id))
+  _ = admin.send(
+    Server.gifts.add(gift(100, "2026-01-01", place: "Cape Hope {name}", purpose: "Hope"), donor_id)
+  )
   _ = admin.send(Server.donors.add(DonorDetails { name: "Hope" }))
-  for row in admin.send(Server.releases.preview()).objection?.matches else [] {
-    admin.send(Server.rulings.pass(row.found))
+  while admin.send(Server.releases.preview()).objection?.matches.first() is some(row) {
+    is_place = row.found.text == "Cape Hope {name}"
+    admin.send(
+      if is_place {
+        Server.rulings.withhold(row.found.text)
+      } else {
+        Server.rulings.pass(row.found)
+      }
+    )
   }
 
   release_all(admin)

@@ -23,6 +23,7 @@ pub fn Books.add_draft(edit self) {
   claim @release == old @release and @payments == old @payments + (old self).new_payments()
   claim every it in @payments { (old @payments).has(it) or (old self).allows(it) }
   claim @has_credits_due(old self)
+  claim identical(@withheld, old @withheld)
   claim identical(@donors, old @donors) and @has_gifts_of(old self) and @has_projects_of(old self)
 
   for payment in @new_payments() {

@@ -10,15 +10,15 @@ pub type Source =
   | gift(giver: Text, details: GiftDetails)
   | project(Frozen<ProjectDetails>)
 
-pub table Field | label: Str {
-  letter        | "text"
-  reader        | "name"
-  title         | "title"
-  story         | "description"
-  place         | "place"
-  purpose       | "purpose"
-  singular      | "what one result is called"
-  plural        | "what its results are called"
+pub table Field | label: Str                    | can_be_withheld: Bool {
+  letter        | "text"                        | false
+  reader        | "name"                        | false
+  title         | "title"                       | false
+  story         | "description"                 | false
+  place         | "place"                       | true
+  purpose       | "purpose"                     | true
+  singular      | "what one result is called"   | true
+  plural        | "what its results are called" | true
 }
 
 pub data Spot { source: Source, field: Field }

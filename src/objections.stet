@@ -2,9 +2,10 @@
 import fields
 import ./discretion { Source, Spot }
 import ./records { Match }
+import ./withholding
 
 // `spots` says where the text is.
-pub data MatchRow { found: Match, spots: List<Text> }
+pub data MatchRow { found: Match, spots: List<Text>, can_withhold: Bool }
 pub MatchRow is fields.Fields
 
 pub data Objection { message: Text, matches: List<MatchRow> }
@@ -16,6 +17,8 @@ pub fn objection_to(found: Map<Match, List<Spot>>) -> Objection? {
   matches = found.map((it, spots) => MatchRow {
     found: it,
     spots: spots.map(spot => "{described(spot.source)}: {spot.field.label}"),
+    can_withhold: spots.any(spot => spot.field.can_be_withheld)
+      and it.text != withholding.placeholder,
   })
 
   first = try matches.first()?.found

@@ -108,8 +108,9 @@ pub data Release { at: Moment, director_id: Text, letter: Prose, report_count: I
 pub data Match { text: Text, donor_id: Text, donor_name: Text }
 pub Match is fields.Fields
 
-// A pass says that a match doesn't mean its donor.
-pub type Decision = pass(Match)
+// A pass says that a match doesn't mean its donor. A withheld text is left out of reports, wherever
+// it's a whole Label.
+pub type Decision = pass(Match) | withhold(Text)
 
 // A decision, which stands until a director undoes it.
 pub data Ruling { decision: Decision, director_id: Text, at: Moment }

@@ -59,14 +59,14 @@ fn row_for(donor_id: Str, draft: Statement, has_email: Bool) -> DraftRow {
 
 pub data LetterCheck { objection: Objection? }
 
-// Says why the drafts can't be released with this letter, if they can't.
 export query check_letter(staff: Staff, db: State, letter: Prose) -> LetterCheck {
+  LetterCheck { objection: objection_with(staff, db, letter) }
+}
+
+// Says why the drafts can't be released with this letter, if they can't.
+pub fn objection_with(staff: Staff, db: State, letter: Str) -> Objection? {
   books = db.books(staff)
-  LetterCheck {
-    objection: objection_to(
-      matches_in(db.drafts(staff, books), books.donors, letter, db.passed(staff))
-    ),
-  }
+  objection_to(matches_in(db.drafts(staff, books), books.donors, letter, db.passed(staff)))
 }
 
 // `seen` is the revision of the preview that the director was looking at.

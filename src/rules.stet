@@ -187,6 +187,7 @@ fn State.tells_everyone(self, release: Int) -> Bool {
     projects: @projects.all().to_map(),
     gifts: @gifts.all().to_map(),
     payments: @payments.all().values(),
+    withheld: @withheld(),
   }
 
   var report_count = 0

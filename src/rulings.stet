@@ -3,26 +3,21 @@ import calls
 import fields
 import server/backend { Staff, Tx }
 import ./account
-import ./discretion { matches_in }
-import ./records { Match, Ruling }
+import ./objections { MatchRow, Objection }
+import ./records { Decision, Match, Ruling }
+import ./releases { objection_with }
 import ./state { State, check_may_rule }
 
-// `donor_name` is whom a passed text doesn't mean.
-pub data RulingRow { key id: Text, text: Text, donor_name: Text, director: Text, at: Moment }
+// `donor_name` is whom a passed text doesn't mean, and is none for one that's withheld.
+pub data RulingRow { key id: Text, text: Text, donor_name: Text?, director: Text, at: Moment }
 pub RulingRow is fields.Fields
 
 export query list(staff: Staff, db: State) -> List<RulingRow> {
   db.all_rulings(staff).map((id, ruling) => {
-    (text, donor_name) = match ruling.decision {
-      :pass(found) => (found.text, found.donor_name)
-    }
-
-    RulingRow {
-      id,
-      text,
-      donor_name,
-      director: account.name_of(db, ruling.director_id),
-      at: ruling.at,
+    (director, at) = (account.name_of(db, ruling.director_id), ruling.at)
+    match ruling.decision {
+      :pass(it) => RulingRow { id, text: it.text, donor_name: it.donor_name, director, at }
+      :withhold(text) => RulingRow { id, text, donor_name: none, director, at }
     }
   })
 }
@@ -31,13 +26,27 @@ export mutation pass(staff: Staff, edit db: State, edit tx: Tx, found: Match) {
   check_may_rule(tx.role)
 
   // The text may be a letter, which isn't saved until it's released.
-  books = db.books(staff)
-  matches = matches_in(db.drafts(staff, books), books.donors, found.text, db.passed(staff))
-  if not matches.has(found) {
-    fail calls.invalid("That match no longer holds the release back.")
-  }
+  check_is_listed(objection_with(staff, db, letter: found.text), row => row.found == found)
+  db.add_ruling(tx.new_id(), ruling_in(tx, :pass(found)))
+}
 
-  db.add_ruling(tx.new_id(), Ruling { decision: :pass(found), director_id: tx.user_id, at: tx.now })
+export mutation withhold(staff: Staff, edit db: State, edit tx: Tx, text: Text) {
+  check_may_rule(tx.role)
+  check_is_listed(
+    objection_with(staff, db, letter: ""),
+    row => row.found.text == text and row.can_withhold,
+  )
+  db.add_ruling(tx.new_id(), ruling_in(tx, :withhold(text)))
+}
+
+fn check_is_listed(objection: Objection?, is_meant: fn(MatchRow) -> Bool) {
+  if objection?.matches.any(is_meant) != true {
+    fail calls.invalid("That choice is no longer open. Check the list of matches again.")
+  }
+}
+
+fn ruling_in(tx: Tx, take decision: Decision) -> Ruling {
+  Ruling { decision, director_id: tx.user_id, at: tx.now }
 }
 
 // A ruling is never edited, so its id stands for just what the director saw.

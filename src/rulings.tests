@@ -232,6 +232,83 @@ test "wherever an innocent word is, it can be released with no record changed" w
 
 // ## Withholding
 
+test "only a director withholds, and only a place, a purpose or what results are called" {
+  play(() => {
+    (director, (sam, _)) = (signed_in("admin"), invited("sam", :staff))
+    field = each(0..field_count)
+    _ = enter_with(sam, "Bo Berg Hall", field, ["Bo Berg"])
+    call = Server.rulings.withhold("Bo Berg Hall")
+    expect sam.send(call) fails e and e.kind is :forbidden
+    expect director.post_call(call).status() == if field < label_count { 200 } else { 400 }
+  })
+}
+
+test "a withheld text still holds a release back as a title, or with other capitals" {
+  play(() => {
+    director = signed_in("admin")
+    (ann, _) =
+      enter_anns_project(director, well("Bo Berg Hall", place: "Bo Berg Hall"), ["Bo Berg"])
+    _ = director.send(Server.gifts.add(gift(50, "2026-06-01", place: "BO BERG HALL"), ann))
+    director.send(Server.rulings.withhold("Bo Berg Hall"))
+    rows = director.send(Server.releases.preview()).objection?.matches else []
+    expect rows.map(row => row.spots.join(", "))
+      == ["The gift from Ann Abara on 2026-06-01: place", "The project “Bo Berg Hall”: title"]
+    expect rows.map(row => row.can_withhold) == [true, false]
+  })
+}
+
+test "a donor who is recorded as Withheld is passed, since withholding again wouldn't help" {
+  play(() => {
+    director = signed_in("admin")
+    _ = enter_with(director, "Bo Berg Hall", 0, ["Bo Berg", "Withheld"])
+    director.send(Server.rulings.withhold("Bo Berg Hall"))
+    expect director.send(Server.rulings.withhold("(withheld)")) fails e and e.kind is :invalid
+    pass_first(director)
+    release_all(director)
+  })
+}
+
+test "withholding or undoing it changes the drafts, but gives nobody a new report" {
+  play(() => {
+    director = signed_in("admin")
+    (ann, _) = enter_with(director, "Bo Berg Hall", each(0..label_count), [])
+    release_all(director)
+    _ = director.send(Server.donors.add(donor("Bo Berg")))
+    cy = director.send(Server.donors.add(donor("Cy Chen")))
+    _ = director.send(Server.gifts.add(gift(5, "2026-06-01", place: "Bo Berg Hall"), cy))
+
+    seen = Seen.of(director.send(Server.releases.preview()).revision)
+    director.send(Server.rulings.withhold("Bo Berg Hall"))
+    expect director.send(Server.releases.release(seen, "")) fails e
+      and e.code == "changed_elsewhere"
+    release_all(director)
+    expect newest_report(director, ann).issue.number == 1
+
+    kill()
+    start([])
+    give_more(director, ann)
+    release_all(director)
+    withheld = newest_report(director, ann)
+    expect values_in(withheld.statement).has("(withheld)") and not has_drafts(director)
+    undo_first(director)
+    expect newest_report(director, ann) == withheld and not has_drafts(director)
+  })
+}
+
+test "a restriction that's changed from one withheld text to another is still news" {
+  play(() => {
+    director = signed_in("admin")
+    (ann, _) = enter_anns_project(director, well("Lodwar well", place: "Bo Berg Hall"), ["Bo Berg"])
+    (was, now) =
+      (gift(5, "2026-06-01", place: "Bo Berg Park"), gift(5, "2026-06-01", place: "Bo Berg Hall"))
+    id = director.send(Server.gifts.add(was, ann))
+    for found in listed(director) { director.send(Server.rulings.withhold(found.text)) }
+    release_all(director)
+    _ = director.send(Server.gifts.update(id, Edit.of(was, now)))
+    expect has_drafts(director)
+  })
+}
+
 test "a director withholds a name that can't be reworded" with test_tabs {
   play(() => {
     (director, reader) = (signed_in("admin"), joined("ann"))
@@ -249,6 +326,8 @@ test "a director withholds a name that can't be reworded" with test_tabs {
     give_more(director, ann)
     tab = director.open_tab("/releases")
     tab.click("Withhold Bo Berg Scholarship")
+    expect tab.texts(css(".rulings tbody td"))[..3]
+      == ["Bo Berg Scholarship", "Withheld", "Director"]
     tab.click("Release 1 report")
     tab.click("Release")
 

@@ -16,7 +16,7 @@ pub view ObjectionView(objection: Objection, may_rule: Bool) {
 
   <p class="alert warning">"These can't be released yet. {objection.message}"</p>
   <p class="muted">
-    "Correct each text below. If one doesn't mean that donor, a director can pass it."
+    "Correct each text below. If one doesn't mean that donor, a director can pass it. A director can also withhold a place, a purpose or what results are called, and reports then say “(withheld)” there."
   </p>
   <data_table.Table table={@table} label="Matches for donors' names" class="matches">
     view cell(row, field) {
@@ -40,6 +40,15 @@ view MatchButtons(row: MatchRow) {
     >
       "Pass"
     </button>
+    if row.can_withhold {
+      <button
+        class="small"
+        aria-label="Withhold {row.found.text}"
+        on.click={await Server.rulings.withhold(row.found.text)}
+      >
+        "Withhold"
+      </button>
+    }
   </span>
 }
 
@@ -57,7 +66,11 @@ pub view Rulings(rows: List<RulingRow>, may_rule: Bool) {
     view cell(row, field) {
       match field {
         "text" => <div class="prose">{row.text}</div>
-        "donor_name" => "Passed, as not meaning {row.donor_name}"
+        "donor_name" => if row.donor_name is some(name) {
+          "Passed, as not meaning {name}"
+        } else {
+          "Withheld"
+        }
         "director" => "{row.director}"
         "at" => "{locale.date_time(row.at)}"
         else => <button class="small" on.click={await Server.rulings.undo(row.id)}>"Undo"</button>
