@@ -89,7 +89,12 @@ fn try_refused_calls(outsiders: [TestClient], donor_id: Str = "") {
   deleting = Server.donors.delete(Seen.of(SavedDonor { id: donor_id, details: donor("Di Dunn") }))
   passing = Server.rulings.pass(Match { text: "Di Dunn", donor_id, donor_name: "Di Dunn" })
   for outsider in outsiders {
-    for call in [Server.releases.release(Seen.of(0), ""), copy deleting, copy passing] {
+    for call in [
+      Server.releases.release(Seen.of(0), ""),
+      copy deleting,
+      copy passing,
+      Server.rulings.withhold("Di Dunn"),
+    ] {
       expect outsider.send(call) fails e and e.kind is :forbidden | :signed_out
     }
   }

@@ -1,5 +1,6 @@
-// Plays generated histories, with corrections and restarts, against the real server. A rule that
-// refused a fair release would keep every proof, so this also says which calls have to succeed.
+// Plays generated histories, with corrections, rulings and restarts, against the real server. A
+// rule that refused a fair release would keep every proof, so this also says which calls have to
+// succeed.
 import calls { Edit, Seen }
 import server/scenarios { TestClient, kill, start }
 import ../share/money { Money }
@@ -10,7 +11,9 @@ import ./gifts { SavedGift }
 import ./main { play }
 import ./projects { SavedProject }
 import ./records { GiftDetails, Label, ProjectDetails, Work }
+import ./releases
 import ./reports
+import ./rulings
 import ./samples { day, donor, gift, release_all, wells }
 import ./statements { GiftLine, Statement }
 
@@ -19,7 +22,7 @@ with scenarios
 data Terms { cents: Small, date: Choice, place: Choice? }
 data Plan { cents: Small, results: Small, date: Choice, place: Choice }
 
-// `which` is a position among the gifts or the projects.
+// `which` is a position among the gifts, the projects or the rulings.
 type Action =
   | give(donor: Choice, terms: Terms)
   | correct_gift(which: Choice, terms: Terms)
@@ -27,6 +30,8 @@ type Action =
   | build(plan: Plan)
   | correct_project(which: Choice, plan: Plan)
   | delete_project(which: Choice)
+  | add_namesake(place: Choice, is_real: Bool)  // a donor whose name is that place
+  | undo_ruling(which: Choice)
   | release
   | restart
 
@@ -56,7 +61,9 @@ type Model {
   gifts: List<ModelGift> = [],
   projects: List<ModelProject> = [],
   reported: List<List<GiftLine>> = [[], [], []],  // by donor
-  holders: Map<(Text, Int), Choice> = Map(),      // by project title and result number
+  holders: Map<(Text, Int), Choice> = Map(),  // by project title and result number
+  namesakes: Map<Text, Bool> = Map(),  // whether the director will withhold each name, or pass it
+  ruled_on: List<Text> = [],
 }
 
 fn Model.spend(edit self) {
@@ -85,14 +92,33 @@ fn Model.gift_lines(self, reader: Choice) -> List<GiftLine> {
   theirs.map(it => GiftLine { details: gift_on(it.terms), spent: Money.units(it.spent) })
 }
 
+fn Model.shown(self, place: Label) -> Label {
+  if @ruled_on.has(place) and @namesakes[place] { "(withheld)" } else { place }
+}
+
+fn Model.is_in_a_draft(self, place: Str) -> Bool {
+  for reader in 0..3 {
+    has_place = @gift_lines(reader).any(it => it.details.restriction.place == place)
+      or @projects.any(it => it.payers.has(reader) and places[it.plan.place] == place)
+    if has_place and @gift_lines(reader) != @reported[reader] { return true }
+  }
+
+  false
+}
+
 fn Model.check_report(edit self, reader: Choice, report: Statement) {
-  expect report.gifts == @gift_lines(reader)
+  var shown = @gift_lines(reader)
+  for edit line in shown {
+    line.details.restriction.place = line.details.restriction.place.map(it => @shown(it))
+  }
+
+  expect report.gifts == shown
   expect report.projects.size == @projects.count(it => it.payers.has(reader))
   for line in report.projects {
     project =
       @projects.first_where(it => it.title == line.project.title) else panic("no such project")
     paid = project.payers.count(it => it == reader)
-    expect line.paid.units == paid
+    expect line.paid.units == paid and line.project.work.place == @shown(places[project.plan.place])
     expect line.numbers.sum(it => it.last - it.first + 1)
       == paid * project.plan.results / project.plan.cents
     for span in line.numbers {
@@ -143,6 +169,14 @@ fn Model.follow(edit self, people: People, action: Action, title: Str) {
         == it.payers.is_empty()
       if it.payers.is_empty() { _ = @projects.remove(which) }
     }
+    :add_namesake(place, is_real) => if not @namesakes.has(places[place]) {
+      _ = director.send(Server.donors.add(donor(places[place])))
+      @namesakes[places[place]] = is_real
+    }
+    :undo_ruling(which) => if which < @ruled_on.size {
+      director.send(Server.rulings.undo(director.send(Server.rulings.list())[which].id))
+      _ = @ruled_on.remove(which)
+    }
     :release => @release(people)
     :restart => {
       kill()
@@ -151,8 +185,23 @@ fn Model.follow(edit self, people: People, action: Action, title: Str) {
   }
 }
 
+// The release is held back until each match has been ruled on.
+fn Model.rule(edit self, director: TestClient) {
+  for name, is_real in @namesakes {
+    if @ruled_on.has(name) or not @is_in_a_draft(name) { continue }
+    expect release_all(director) fails e and e.code == "held_back"
+    matches = director.send(Server.releases.preview()).objection?.matches else []
+    [row] = matches.filter(it => it.found.text == name) else panic("it's listed once")
+    director.send(
+      if is_real { Server.rulings.withhold(name) } else { Server.rulings.pass(row.found) }
+    )
+    @ruled_on.push(name)
+  }
+}
+
 fn Model.release(edit self, people: People) {
   @spend()
+  @rule(people.director)
   lines = List.filled_by(3, reader => @gift_lines(reader))
   before = people.readers.map(reader => reader.send(Server.reports.mine(none)))
   if lines == @reported {
