@@ -90,7 +90,14 @@ pub fn State.passed(self, _: Staff) -> Set<Match> {
   claim every it: Match { result.has(it) == @has_decided(:pass(it)) }
 
   var passed = Set<Match>()
-  for ruling in @rulings.all().values() {
+  rulings = @rulings.all().to_map()
+  for _, ruling in rulings {
+    invariant every it: Match {
+      passed.has(it) == any id: Text {
+        not _rest.has(id) and @rulings.row(id)?.decision == :pass(it)
+      }
+    }
+
     if ruling.decision is :pass(it) { _ = passed.add(it) }
   }
 
@@ -101,7 +108,14 @@ fn State.withheld(self) -> Set<Text> {
   claim every text: Text { result.has(text) == @has_decided(:withhold(text)) }
 
   var withheld = Set<Text>()
-  for ruling in @rulings.all().values() {
+  rulings = @rulings.all().to_map()
+  for _, ruling in rulings {
+    invariant every it: Text {
+      withheld.has(it) == any id: Text {
+        not _rest.has(id) and @rulings.row(id)?.decision == :withhold(it)
+      }
+    }
+
     if ruling.decision is :withhold(text) { _ = withheld.add(text) }
   }
 

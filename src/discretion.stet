@@ -1,6 +1,6 @@
 // Finds another donor's name in a report. Every text in one is searched.
+import ./name_finder { NameFinder, mentions }
 import ./records { DonorDetails, GiftDetails, Match, ProjectDetails, Restriction, Work }
-import ./spellings { spellings_of, words_in }
 import ./statements { GiftLine, ProjectLine, Statement }
 
 // A part of a report that has texts in it.
@@ -35,15 +35,29 @@ pub fn matches_in(
   }
 
   finder = NameFinder(donors)
+  sources = readers_by_source(drafts, letter)
   var found = Map<Match, List<Spot>>()
-  for source, readers in readers_by_source(drafts, letter) {
-    for (field, text) in source.wording() {
-      for named in finder.names_in(text) {
-        is_own = readers == :only(named.donor_id) or source == :reader(named.name)
-        if is_own { continue }
-        it = Match { text, donor_id: named.donor_id, donor_name: named.name }
-        if not passed.has(it) { found.get_or_insert(it, []).push(Spot { source, field }) }
+  for source, readers in sources {
+    invariant every it: Match {
+      found.has(it)
+        == (not passed.has(it) and any done, theirs in sources {
+          not _rest.has(done) and theirs != :only(it.donor_id) and done.has(it) and finder.finds(it)
+        })
+    }
+
+    hits = source.search(finder)
+    spec before = found
+    for done, (hit, field) in hits {
+      invariant every it: Match {
+        found.has(it)
+          == (before.has(it)
+            or (not passed.has(it)
+              and readers != :only(it.donor_id)
+              and is_among(hits[..done], it)))
       }
+
+      if readers == :only(hit.donor_id) or passed.has(hit) { continue }
+      found.get_or_insert(hit, []).push(Spot { source, field })
     }
   }
 
@@ -54,20 +68,78 @@ type Readers = only(donor_id: Text) | several
 
 // Thousands of drafts can have the same project, which is then only searched once.
 fn readers_by_source(drafts: Map<Text, Statement>, letter: Str) -> Map<Source, Readers> {
+  claim every source: Source {
+    every id: Text {
+      has_other_reader(result, source, id)
+        == any reader_id, draft in drafts { reader_id != id and source.is_in(draft, letter) }
+    }
+  }
+
   var all = Map<Source, Readers>()
   for reader_id, draft in drafts {
-    alone = Readers.only(reader_id)
-    for source in sources_of(draft, letter) {
-      edit readers = all.get_or_insert(source, alone)
-      if readers != alone { readers = :several }
+    invariant every source: Source {
+      every id: Text {
+        has_other_reader(all, source, id) == any done, it in drafts {
+          not _rest.has(done) and done != id and source.is_in(it, letter)
+        }
+      }
     }
+
+    add_reader(edit all, reader_id, sources_of(draft, letter))
   }
 
   all
 }
 
+fn add_reader(edit all: Map<Source, Readers>, reader_id: Str, sources: [Source]) {
+  claim every source: Source {
+    every id: Text {
+      has_other_reader(all, source, id)
+        == (has_other_reader(old all, source, id) or (reader_id != id and sources.has(source)))
+    }
+  }
+
+  alone = Readers.only(reader_id)
+  for source in sources {
+    edit readers = all.get_or_insert(source, alone)
+    if readers != alone { readers = :several }
+  }
+}
+
+fn Source.search(self, finder: NameFinder) -> List<(Match, Field)> {
+  claim every it: Match { is_among(result, it) == (@has(it) and finder.finds(it)) }
+
+  wording = @wording()
+  var hits = List<(Match, Field)>()
+  for done, (field, text) in wording {
+    invariant every it: Match {
+      is_among(hits, it)
+        == (finder.finds(it)
+          and self != :reader(it.donor_name)
+          and any pair in wording[..done] { pair.1 == it.text })
+    }
+
+    matches = finder.matches_in(text)
+    spec before = hits
+    for hit in matches {
+      invariant every it: Match {
+        is_among(hits, it)
+          == (is_among(before, it)
+            or (matches.has(it) and not _rest.has(it) and self != :reader(it.donor_name)))
+      }
+
+      // A donor has to be sent their own name, even if another donor has the very same one.
+      if self != :reader(hit.donor_name) { hits.push((hit, field)) }
+    }
+  }
+
+  hits
+}
+
 // These two list every field, so a new one won't compile until it's added here.
 fn sources_of(draft: Statement, letter: Str) -> List<Source> {
+  claim every it: Source { result.has(it) == it.is_in(draft, letter) }
+
   Statement { donor_name, gifts, projects } = draft
   given = gifts.map(line => {
     GiftLine { details, spent: _ } = line
@@ -84,13 +156,20 @@ fn sources_of(draft: Statement, letter: Str) -> List<Source> {
 }
 
 fn Source.wording(self) -> List<(Field, Text)> {
+  claim every text: Text {
+    @has_text(text) == any pair in result { pair.1 == text }
+  }
+
   match self {
     :letter(text) => [(:letter, text)]
     :reader(name) => [(:reader, name)]
     :gift(_, details) => {
       GiftDetails { restriction, amount: _, received: _ } = details
       Restriction { place, purpose } = restriction
-      [(:place, "{place else ""}"), (:purpose, "{purpose else ""}")]
+      var texts = List<(Field, Text)>()
+      if place is some(text) { texts.push((:place, text)) }
+      if purpose is some(text) { texts.push((:purpose, text)) }
+      texts
     }
     :project(details) => {
       ProjectDetails { title, story, work, finished: _ } = details
@@ -101,74 +180,6 @@ fn Source.wording(self) -> List<(Field, Text)> {
       ]
     }
   }
-}
-
-data Named { donor_id: Text, name: Text }
-
-type NameFinder {
-  by_spelling: Map<List<Text>, List<Named>> = Map(),
-  longest: Map<Text, Size> = Map(),  // the most words in a spelling, by its first word
-}
-  claim every words, _ in @by_spelling {
-    words.first() is some(first) and words.size <= (@longest.get(first) else 0)
-  }
-
-fn NameFinder.new(donors: Map<Text, DonorDetails>) -> NameFinder {
-  claim result.is_for(donors)
-
-  var finder = NameFinder {}
-  for donor_id, donor in donors {
-    invariant every words: List<Text> {
-      every it: Named {
-        finder.lists(words, it)
-          == (it.is_in(donors)
-            and not _rest.has(it.donor_id)
-            and words.size > 0
-            and spells(words, it.name))
-      }
-    }
-
-    finder.add(Named { donor_id, name: donor.name })
-  }
-
-  finder
-}
-
-fn NameFinder.add(edit self, named: Named) {
-  claim every words: List<Text> {
-    every it: Named {
-      @lists(words, it)
-        == ((old self).lists(words, it)
-          or (it == named and words.size > 0 and spells(words, it.name)))
-    }
-  }
-
-  for words in spellings_of(named.name) {
-    first = words.first() else continue
-    @longest[first] = max(words.size, @longest.get(first) else 0)
-    @by_spelling.get_or_insert(words, []).push(named)
-  }
-}
-
-fn NameFinder.names_in(self, text: Str) -> Set<Named> {
-  claim every donors: Map<Text, DonorDetails> {
-    if @is_for(donors) {
-      every it: Named {
-        result.has(it) == (it.is_in(donors) and mentions(text, it.name))
-      }
-    }
-  }
-
-  words = words_in(text)
-  var found = Set<Named>()
-  for at, word in words {
-    for end in at + 1..=min(words.size, at + (@longest.get(word) else 0)) {
-      listed = @by_spelling.get(words[at..end]) else continue
-      for named in listed { _ = found.add(named) }
-    }
-  }
-
-  found
 }
 
 // ## For the claims
@@ -182,68 +193,47 @@ pub spec fn is_match(
 ) -> Bool {
   donors.get(it.donor_id)?.name == it.donor_name
     and mentions(it.text, it.donor_name)
-    and any reader_id, draft in drafts { reader_id != it.donor_id and is_sent(it, draft, letter) }
-}
-
-spec fn is_sent(it: Match, draft: Statement, letter: Str) -> Bool {
-  it.text == letter
-    or (it.text == draft.donor_name and it.donor_name != draft.donor_name)
-    or (any line in draft.gifts { is_in_gift(it.text, line.details) })
-    or any line in draft.projects { is_in_project(it.text, line.project.value) }
-}
-
-spec fn is_in_gift(text: Str, gift: GiftDetails) -> Bool {
-  gift.restriction.place == text or gift.restriction.purpose == text
-}
-
-spec fn is_in_project(text: Str, project: ProjectDetails) -> Bool {
-  text == project.title
-    or text == project.story
-    or text == project.work.place
-    or text == project.work.purpose
-    or text == project.work.singular
-    or text == project.work.plural
-}
-
-// The words of one of the name's spellings are in the text, one after another.
-spec fn mentions(text: Str, name: Str) -> Bool {
-  any at in 0..words_of(text).size {
-    any end in at + 1..=words_of(text).size { spells(words_of(text)[at..end], name) }
-  }
-}
-
-// The proofs don't look into how a text is split into words, or how a name is shortened.
-spec fn words_of(text: Str) -> [Text] {
-  opaque
-
-  claim if words_in(text) returns words { identical(result, words[..]) }
-
-  if words_in(text) returns _ { words_in(text) } else { [] }
-}
-
-spec fn spells(words: [Text], name: Str) -> Bool {
-  opaque
-
-  claim if spellings_of(name) returns all {
-    result == any it in all { it[..] == words }
-  }
-
-  spellings_of(name) returns _ and any it in spellings_of(name) { it[..] == words }
-}
-
-// It lists each donor under just their spellings.
-spec fn NameFinder.is_for(self, donors: Map<Text, DonorDetails>) -> Bool {
-  every words: List<Text> {
-    every it: Named {
-      @lists(words, it) == (it.is_in(donors) and words.size > 0 and spells(words, it.name))
+    and any reader_id, draft in drafts {
+      reader_id != it.donor_id
+        and any source: Source { source.is_in(draft, letter) and source.has(it) }
     }
+}
+
+spec fn Source.is_in(self, draft: Statement, letter: Str) -> Bool {
+  opaque
+
+  match self {
+    :letter(text) => text == letter
+    :reader(name) => name == draft.donor_name
+    :gift(giver, details) => giver == draft.donor_name
+      and any line in draft.gifts { line.details == details }
+    :project(details) => any line in draft.projects { line.project == details }
   }
 }
 
-spec fn NameFinder.lists(self, words: [Text], named: Named) -> Bool {
-  @by_spelling.get(words) is some(listed) and listed.has(named)
+spec fn Source.has(self, it: Match) -> Bool {
+  @has_text(it.text) and self != :reader(it.donor_name)
 }
 
-spec fn Named.is_in(self, donors: Map<Text, DonorDetails>) -> Bool {
-  donors.get(@donor_id)?.name == @name
+spec fn Source.has_text(self, text: Str) -> Bool {
+  opaque
+
+  match self {
+    :letter(whole) | :reader(whole) => text == whole
+    :gift(_, gift) => gift.restriction.place == text or gift.restriction.purpose == text
+    :project(project) => text == project.title
+      or text == project.story
+      or text == project.work.place
+      or text == project.work.purpose
+      or text == project.work.singular
+      or text == project.work.plural
+  }
+}
+
+spec fn has_other_reader(all: Map<Source, Readers>, source: Source, donor_id: Text) -> Bool {
+  all.get(source) is some(readers) and readers != :only(donor_id)
+}
+
+spec fn is_among(hits: [(Match, Field)], it: Match) -> Bool {
+  any hit in hits { hit.0 == it }
 }
