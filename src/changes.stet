@@ -123,9 +123,10 @@ pub fn State.add_release(
   drafts: Map<Text, Statement>,
   take release: Release,
 ) {
-  // Each draft is its own donor's, and has no match for another saved donor's name, unless a
-  // director has passed that very match.
+  // Each draft is its own donor's, leaves out what's withheld, and has no match for another saved
+  // donor's name, unless a director has passed that very match.
   proved require every id: Text { books.donors.get(id) == @details_of(id) }
+  proved require every text: Text { books.withheld.has(text) == @has_decided(:withhold(text)) }
   proved require every donor_id, draft in drafts { draft.is_for(donor_id, books) }
   proved require every it: Match {
     if discretion.is_match(it, drafts, books.donors, release.letter) { @has_decided(:pass(it)) }
