@@ -73,10 +73,10 @@ pub fn State.drafts(self, staff: Staff, books: Books) -> Map<Text, Statement> {
 
   var drafts = statements.for_everyone(books)
   recorded = statements.recorded_gifts(books)
-  drafts.retain((donor_id, _) => {
+  drafts.retain((donor_id, draft) => {
     newest = @reports.all().under(donor_id).reversed().limit(1).values()
     last_report = newest.first().map(stored => open_for_staff(staff, stored))
-    statements.has_news(recorded.get(donor_id) else [], last_report)
+    statements.has_news(recorded.get(donor_id) else draft.gifts, last_report)
   })
 
   drafts

@@ -188,9 +188,9 @@ fn State.save_reports(edit self, drafts: Map<Text, Statement>, books: Books) {
   for donor_id, draft in drafts {
     invariant @has_only_reports_of(books.release, old self)
 
-    var report = Report { statement: Statement { ..draft, projects: [] } }
-    if recorded.get(donor_id) is some(gifts) and gifts != draft.gifts {
-      report.recorded_gifts = gifts
+    var report = Report {
+      statement: Statement { ..draft, projects: [] },
+      recorded_gifts: recorded.get(donor_id),
     }
 
     for line in draft.projects {

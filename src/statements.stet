@@ -166,11 +166,17 @@ fn lines_for(
   lines
 }
 
-// Returns each donor's gifts in their real words, and in the order of their statement, by donor id.
+// For each donor whose statement withholds a restriction, returns all of their gifts in their real
+// words, and in the statement's order.
 pub fn recorded_gifts(books: Books) -> Map<Text, List<GiftLine>> {
   var all = Map<Text, List<GiftLine>>()
   for _, gift in books.gifts {
-    all.get_or_insert(gift.donor_id, []).push(GiftLine { details: gift.details, spent: gift.spent })
+    if shown_gift(gift.details, books.withheld) != gift.details { all[gift.donor_id] = [] }
+  }
+
+  for _, gift in books.gifts {
+    edit lines = all.get(gift.donor_id) else continue
+    lines.push(GiftLine { details: gift.details, spent: gift.spent })
   }
 
   for _, edit lines in all { lines.sort_by(line => line.details.received) }

@@ -44,7 +44,7 @@ test "a statement has a donor's totals so far, and what's new" {
 }
 
 fn ann_has_news(books: Books, last_report: Report?) -> Bool {
-  has_news(recorded_gifts(books).get("ann") else [], last_report)
+  has_news(statement_of(books, "ann").gifts, last_report)
 }
 
 test "there's news when a gift is recorded, spent or taken back, and at no other time" {
