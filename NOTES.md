@@ -9,7 +9,7 @@ None.
 - A visitor can only sign in or create an account.
 - A donor sees their own released reports, and nothing else. They never see a draft or another donor's report, and their own is searched for other donors' names.
 - Staff see and enter projects, donors and gifts, and read every report and draft. They can't release anything.
-- A director does all that staff do, gives out roles, and releases the reports.
+- A director does all that staff do, gives out roles, passes or withholds matches, and releases the reports.
 
 ### Money
 - No gift is spent beyond its amount.

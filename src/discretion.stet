@@ -23,7 +23,8 @@ pub table Field | label: Str                    | can_be_withheld: Bool {
 
 pub data Spot { source: Source, field: Field }
 
-// Returns each match that holds these drafts back, with where it is. Both maps are by donor id.
+// Returns each match that holds these drafts back, with where it is. The drafts and the donors are
+// by donor id.
 pub fn matches_in(
   drafts: Map<Text, Statement>,
   donors: Map<Text, DonorDetails>,
