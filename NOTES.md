@@ -7,7 +7,7 @@ None.
 
 ### Who may see and do what
 - A visitor can only sign in or create an account.
-- A donor sees their own released reports, and nothing else. They never see a draft or another donor's report, and their own is searched for other donors' names.
+- A donor sees their own released reports, and nothing else. They never see a draft, another donor's report or another donor's name. README.md gives the limit of the search for names.
 - Staff see and enter projects, donors and gifts, and read every report and draft. They can't release anything.
 - A director does all that staff do, gives out roles, passes or withholds matches, and releases the reports.
 
