@@ -8,7 +8,7 @@ None.
 ### Who may see and do what
 - A visitor can only sign in or create an account.
 - A donor sees their own released reports, and nothing else. They never see a draft, another donor's report or another donor's name. README.md gives the limit of the search for names.
-- Staff see and enter projects, donors and gifts, and read every report and draft. They can't release anything.
+- Staff see and enter projects, donors and gifts, import gifts and undo imports, and read every report and draft. They can't release anything.
 - A director does all that staff do, gives out roles, passes or withholds matches, and releases the reports.
 
 ### Money
@@ -16,6 +16,12 @@ None.
 - No gift is spent outside its restrictions.
 - No project is paid for beyond its cost.
 - The oldest gift is spent first, on the oldest project that it may pay for. Money stays unspent only if there's nothing left that it may pay for.
+
+### References and imports
+- No two gifts have the same reference, ignoring capitals and extra spaces, so importing a file again adds nothing.
+- Donors are never sent a reference, and changing one gives nobody a new report.
+- An import or an undo is saved whole or not at all, and never changes a released payment, credit or report.
+- An import saves just what was previewed, and never changes a saved donor.
 
 ### Results
 - No two donors are credited with the same result.
@@ -49,9 +55,22 @@ None.
 - Spending that has been released can't be undone. But a project's title, date and description can still change. A gift's date can, its amount can go down as far as what was spent, and its restrictions can be lifted.
 - Two projects that are already saved with the same title, place and date still count as two, and take any correction that leaves those alone or tells them apart.
 - A donor who has gifts or reports can't be deleted.
+- A gift may have a reference of up to 60 characters, which can be changed or removed even after the gift is spent. Deleting the gift frees it. References aren't searched for donors' names.
+
+### Importing
+README.md gives the file's form and limits.
+- Rows are taken in order, which is their order of entry. A row is skipped if a saved gift has its reference, whoever that gift is from, and the preview shows that gift's donor.
+- Any other row with an email belongs to the donor with that address, or else to a new donor. One without belongs to the donor of that name, or else to a new donor, but it's a problem if that donor has an address or several have the name. Donors added by earlier rows count. Headings and names are compared ignoring capitals and extra spaces.
+- If that donor has a gift with the same date and amount and no reference, the earliest entered such gift gets the row's reference, and nothing else changes. Otherwise the gift is added, and follows every rule that a typed one does.
+- Any problem blocks the whole file. Anything that the forms would refuse is one, even in a row that would be skipped. A reference that's repeated in the file is one in each of its rows.
+- A row is a problem if it has more cells than row 1, or stops before one of the seven columns, since its cells may have slipped. Nothing is read after a misplaced quotation mark.
+- The preview saves nothing. It points out, without blocking, a skipped or linked row whose date, amount or restriction differs from the saved gift's, a row matched by address to a donor with another name, a new donor whose name another has, and an added gift's place or purpose that no project has. Capitals make no difference to those.
+- Confirming is refused if the file, a donor or a gift has changed since the preview, which includes a release spending from a gift. A change to a project doesn't count. It sends no mail.
+- Staff see each import that added or linked anything. Its counts and total stay as they were on the day, and the total is of the added gifts alone.
+- Any of the staff can undo an import, once. That deletes whichever of its added gifts remain, even corrected ones, and those of its new donors who are left with no gift or report. Linked references stay. It's refused if a release has spent from any gift that the import added.
 
 ### Reports
-- Every report repeats all of a donor's giving so far. They get a new one only if one of their gifts has been recorded, changed, deleted or spent from.
+- Every report repeats all of a donor's giving so far. They get a new one only if one of their gifts has been recorded, deleted, spent from, or changed in more than its reference.
 - A donor's reports can be read by whoever has confirmed the address that staff have for that donor, even if it was mistyped. Changing it moves all of their reports to the new address, and sends no mail. No two donors have the same address.
 - A donor with no address gets no mail, and staff print their reports.
 - A release is held back while the letter, or any text in one donor's draft, has another donor's name in it as separate words. README.md says which spellings count. In a script with no capitals, such as Chinese, Thai or Arabic, each letter counts as a word, so the name's letters are enough, even inside a longer word.
