@@ -43,7 +43,7 @@ fieldset[name=code] { display: contents }
 /* Bars and tiles. Stripes mean that something is still a draft. */
 .bar, .strip { position: relative; display: flex; height: 0.5rem; overflow: hidden; border-radius: 1rem; background: var(--border) }
 .bar .released { background: var(--primary) }
-.bar .draft { background: repeating-linear-gradient(135deg, var(--primary) 0 2px, color-mix(in srgb, var(--primary) 30%, transparent) 2px 5px) }
+.bar .draft, .strip > .filled.draft { background: repeating-linear-gradient(135deg, var(--primary) 0 2px, color-mix(in srgb, var(--primary) 30%, transparent) 2px 5px) }
 .strip { height: 1.75rem; border-radius: 0.3rem }
 .strip > span { position: absolute; inset-block: 0; min-width: 2px }
 .tiles { display: flex; flex-wrap: wrap; gap: 3px }

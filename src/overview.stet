@@ -6,8 +6,9 @@ import ./books { Books }
 import ./records { Restriction, Work }
 import ./state { State }
 
-// All the results that have one name, such as the wells of every project.
-pub data Outcome { work: Work, total: Int = 0, credited: Int = 0 }
+// All the results that have one name, such as the wells of every project. `draft` is the part of
+// `credited` that hasn't been released.
+pub data Outcome { work: Work, total: Int = 0, credited: Int = 0, draft: Int = 0 }
 
 // Unspent money that has one restriction.
 pub data Waiting { restriction: Restriction, amount: Money = 0, gift_count: Int = 0 }
@@ -43,6 +44,7 @@ fn outcomes_in(books: Books) -> List<Outcome> {
     edit outcome = outcomes.get_or_insert(unicode.name_key(work.plural), Outcome { work })
     outcome.total += work.results
     outcome.credited += project.credits.sum(credit => credit.count)
+    outcome.draft += project.credits.filter(it => it.release == books.release).sum(it => it.count)
   }
 
   outcomes.values()

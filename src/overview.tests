@@ -36,11 +36,14 @@ test "the overview adds up the money, the results and what's waiting" {
     expect tab.is_visible("2 reports are waiting to be released.")
     expect tab.texts(css(".stats dd")) == ["$20,000", "$16,020", "$3,980", "$17,980"]
     expect tab.attribute(css("[role=img] .released"), "style")?.contains("width: 65.1") == true
-    expect tab.attribute(css("[role=img] .draft"), "style")?.contains("width: 15%") == true
+    expect tab.attribute(css(".bar[role=img] .draft"), "style")?.contains("width: 15%") == true
     expect tab.texts(css(".outcomes p"))
       == ["200 desks", "20 credited · 180 uncredited", "8 wells", "4 credited · 4 uncredited"]
-    expect tab.attribute(css(".outcomes li:last-child .filled"), "style")?.contains("width: 50%")
-      == true
+
+    // Three of the wells have been released, and so have all 20 desks.
+    expect tab.attribute(css(".outcomes li:last-child .filled:not(.draft)"), "style")
+      == "left: 0%; width: 37.5%;"
+    expect tab.attribute(css(".outcomes .draft"), "style") == "left: 37.5%; width: 12.5%;"
     expect tab.texts(css(".list .number")) == ["$3,000", "$980"]
     expect tab.texts(css(".list small")) == ["1 gift", "2 gifts"]
   })

@@ -28,7 +28,7 @@ pub view BarKey() {
 }
 
 // Some of a project's results, in one of the six colors, or in the page's own if `hue` is 0.
-pub data Stretch { span: Span, hue: Int = 0 }
+pub data Stretch { span: Span, hue: Int = 0, is_draft: Bool = false }
 
 const max_tiles = 200
 const max_numbered_tiles = 40
@@ -54,6 +54,7 @@ pub view ResultStrip(total: Int, stretches: [Stretch], label: Str) {
     for stretch in stretches key stretch.span.first {
       <span
         class="filled paint-{stretch.hue}"
+        class.draft={stretch.is_draft}
         style.left="{percent(stretch.span.first - 1, total)}%"
         style.width="{percent(stretch.span.last - stretch.span.first + 1, total)}%"
       ></span>

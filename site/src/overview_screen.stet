@@ -67,20 +67,18 @@ view Outcomes(outcomes: [Outcome]) {
       <li>
         <p class="claim"><strong>{counted(outcome.total, outcome.work)}</strong></p>
         <p class="muted">{split}</p>
-        <ResultStrip
-          total={outcome.total}
-          stretches={
-            if outcome.credited == 0 {
-              []
-            } else {
-              [Stretch { span: Span { first: 1, last: outcome.credited } }]
-            }
-          }
-          label={split}
-        />
+        <ResultStrip total={outcome.total} stretches={stretches_for(outcome)} label={split}/>
       </li>
     }
   </ul>
+}
+
+fn stretches_for(outcome: Outcome) -> List<Stretch> {
+  released = outcome.credited - outcome.draft
+  [
+    Stretch { span: Span { first: 1, last: released } },
+    Stretch { span: Span { first: released + 1, last: outcome.credited }, is_draft: true },
+  ].filter(it => it.span.first <= it.span.last)
 }
 
 view WaitingMoney(groups: [Waiting]) {
