@@ -1,8 +1,8 @@
-import ./records { GiftDetails, Label, ProjectDetails, Work }
+import ./records { GiftEntry, Label, ProjectDetails, Work }
 import ./samples { day, desks, gift, wells }
 
-pub fn give(edit books: Books, donor_id: Str, take details: GiftDetails) {
-  books.gifts["g{books.gifts.size.zero_pad(3)}"] = Gift { donor_id, details }
+pub fn give(edit books: Books, donor_id: Str, entry: GiftEntry) {
+  books.gifts["g{books.gifts.size.zero_pad(3)}"] = Gift { donor_id, details: entry.details() }
 }
 
 pub fn build(edit books: Books, take details: ProjectDetails) {

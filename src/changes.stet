@@ -71,16 +71,19 @@ fn State.donor_id_for(self, address: Str) -> Text? {
 
 // ## Gifts
 
-pub fn State.add_gift(edit self, id: Str, donor_id: Str, take details: GiftDetails) {
+pub fn State.add_gift(edit self, id: Str, donor_id: Str, entry: GiftEntry) {
   if not @donors.has(donor_id) {
     fail calls.invalid("That donor has been deleted. Choose another.", field: "donor_id")
   }
 
-  @gifts.insert(id, Gift { donor_id, details })
+  gift = Gift { donor_id, details: entry.details(), reference: entry.reference }
+  @check_reference_is_free(gift)
+  @gifts.insert(id, gift)
 }
 
-pub fn State.correct_gift(edit self, id: Str, take details: GiftDetails) {
+pub fn State.correct_gift(edit self, id: Str, entry: GiftEntry) {
   saved = @gifts.get(id) else fail calls.not_found()
+  details = entry.details()
   if details.amount < saved.spent {
     fail calls.invalid(
       "Released reports say that {saved.spent} of this gift was spent, so it can't be less.",
@@ -94,7 +97,16 @@ pub fn State.correct_gift(edit self, id: Str, take details: GiftDetails) {
     )
   }
 
-  @gifts.put(id, Gift { ..saved, details })
+  gift = Gift { ..saved, details, reference: entry.reference }
+  if gift.reference_key() != saved.reference_key() { @check_reference_is_free(gift) }
+  @gifts.put(id, gift)
+}
+
+fn State.check_reference_is_free(self, gift: Gift) {
+  key = gift.reference_key() else return
+  if @gifts.count_by(it => it.reference, key) > 0 {
+    fail calls.invalid("Another gift already has that reference.", field: "reference")
+  }
 }
 
 pub fn State.remove_gift(edit self, id: Str) {

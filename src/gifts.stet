@@ -2,16 +2,17 @@
 import calls { Edit, Seen }
 import fields
 import text_search
+import unicode
 import extra/data_table { Query, ServerPage }
 import extra/text_order
 import server/backend { Staff, Tx }
 import ../share/money { Money }
 import ./books { Books }
 import ./entering { check_has_begun, trimmed }
-import ./records { GiftDetails, Restriction }
+import ./records { GiftEntry, Reference, Restriction }
 import ./state { State }
 
-pub data SavedGift { id: Text, details: GiftDetails }
+pub data SavedGift { id: Text, details: GiftEntry }
 pub SavedGift is fields.Fields
 
 // `spent` counts the drafts, and `draft` is the part of it that hasn't been released.
@@ -34,7 +35,7 @@ export query list(staff: Staff, db: State, donor_id: Text?, query: Query) -> Ser
   for id, gift in books.gifts {
     if donor_id is some(wanted) and gift.donor_id != wanted { continue }
     row = GiftRow {
-      gift: SavedGift { id, details: gift.details },
+      gift: SavedGift { id, details: gift.entry() },
       donor_id: gift.donor_id,
       donor_name: books.donors.get(gift.donor_id)?.name else panic("every gift has a donor"),
       spent: gift.spent,
@@ -63,7 +64,8 @@ fn titles_paid_for(books: Books, gift_id: Str) -> List<Text> {
 
 fn has_word(row: GiftRow, word: Str) -> Bool {
   Restriction { place, purpose } = row.gift.details.restriction
-  text_search.contains("{row.donor_name} {place else ""} {purpose else ""}", word)
+  reference = row.gift.details.reference else ""
+  text_search.contains("{row.donor_name} {place else ""} {purpose else ""} {reference}", word)
 }
 
 fn sort(edit rows: List<GiftRow>, order: data_table.Sort) {
@@ -82,7 +84,7 @@ export mutation add(
   _: Staff,
   edit db: State,
   edit tx: Tx,
-  details: GiftDetails,
+  details: GiftEntry,
   donor_id: Text,
 ) -> Text {
   id = tx.new_id()
@@ -95,27 +97,33 @@ export mutation update(
   edit db: State,
   edit tx: Tx,
   id: Text,
-  change: Edit<GiftDetails>,
-) -> GiftDetails {
-  details = checked(change.over(db.gift(staff, id).details), tx.now)
+  change: Edit<GiftEntry>,
+) -> GiftEntry {
+  details = checked(change.over(db.gift(staff, id).entry()), tx.now)
   db.correct_gift(id, details)
   details
 }
 
 export mutation delete(staff: Staff, edit db: State, seen: Seen<SavedGift>) {
   id = seen.value.id
-  seen.check_unchanged(SavedGift { id, details: db.gift(staff, id).details })
+  seen.check_unchanged(SavedGift { id, details: db.gift(staff, id).entry() })
   db.remove_gift(id)
 }
 
-fn checked(details: GiftDetails, now: Moment) -> GiftDetails {
+fn checked(details: GiftEntry, now: Moment) -> GiftEntry {
   check_has_begun(details.received, now, "received")
   Restriction { place, purpose } = details.restriction
-  GiftDetails {
+  GiftEntry {
     ..details,
     restriction: Restriction {
       place: place.map(label => trimmed(label)),
       purpose: purpose.map(label => trimmed(label)),
     },
+    reference: details.reference.map(it => trimmed_reference(it)),
   }
+}
+
+fn trimmed_reference(reference: Reference) -> Reference {
+  Reference.of(unicode.trim(reference))
+    else fail calls.invalid("That has nothing but spaces in it.", field: "reference")
 }

@@ -1,9 +1,11 @@
 import test_tabs { css }
 import server/scenarios { TestClient, kill, start }
-import ./account { signed_in }
+import ./account { joined, signed_in }
 import ./donors { SavedDonor }
 import ./main { play }
 import ./projects
+import ./releases
+import ./reports
 import ./samples { donor, enter_sample, gift, release_all, well }
 
 with scenarios
@@ -77,7 +79,70 @@ test "a gift or a donor that someone else has changed isn't overwritten or delet
   })
 }
 
+test "a reference is one gift's until it's changed or the gift is deleted, and can be searched" {
+  play(() => {
+    staff = signed_in("admin")
+    ann = staff.send(Server.donors.add(donor("Ann")))
+    (first, plain) = (gift(1, "2026-01-01", reference: "Slip 4"), gift(2, "2026-01-01"))
+    first_id = staff.send(Server.gifts.add(GiftEntry { ..first, reference: " Slip 4 " }, ann))
+    plain_id = staff.send(Server.gifts.add(plain, ann))
+    expect amounts(staff, Query { search: "slip" }) == ["1.00"]
+
+    same = GiftEntry { ..plain, reference: " slip  4" }
+    taken = "Another gift already has that reference."
+    expect staff.send(Server.gifts.add(same, ann)) fails e and e.message == taken
+    expect staff.send(Server.gifts.update(plain_id, Edit.of(plain, same))) fails e
+      and e.message == taken
+
+    shouted = GiftEntry { ..first, reference: "SLIP 4" }
+    _ = staff.send(Server.gifts.update(first_id, Edit.of(first, shouted)))
+    staff.send(Server.gifts.delete(Seen.of(SavedGift { id: first_id, details: shouted })))
+    _ = staff.send(Server.gifts.update(plain_id, Edit.of(plain, same)))
+    expect amounts(staff, Query { search: "slip" }) == ["2.00"]
+  })
+}
+
+test "a donor is never sent a reference, and a new one is no news" {
+  play(() => {
+    director = signed_in("admin")
+    id = enter_sample(director).anns_gift
+    plain = gift(7_000, "2026-01-10", place: "kenya")
+    named = GiftEntry { ..plain, reference: "Bo Berg cheque" }
+    _ = director.send(Server.gifts.update(id, Edit.of(plain, named)))
+    release_all(director)
+    sent = joined("ann").post_call(Server.reports.mine(none)).body
+    expect sent.contains("7000") and not sent.contains("cheque")
+
+    _ = director.send(Server.gifts.update(id, Edit.of(named, plain)))
+    expect director.send(Server.releases.preview()).drafts.is_empty()
+  })
+}
+
 // ## Through the page
+
+test "staff enter, correct and remove a reference, and are told if it's taken" with test_tabs {
+  play(() => {
+    staff = signed_in("admin")
+    ann = staff.send(Server.donors.add(donor("Ann")))
+    _ = staff.send(Server.gifts.add(gift(5, "2026-01-01", reference: "R4"), ann))
+    tab = staff.open_tab("/donors/{ann}")
+    tab.click("Record a gift")
+    tab.type("Amount", "40")
+    tab.type("Reference (optional)", " r4")
+    tab.click("Save")
+    expect tab.is_visible("Another gift already has that reference.")
+    tab.type("Reference (optional)", "R5")
+    tab.click("Save")
+    expect tab.texts(css("tbody td:nth-child(2)")) == ["R5", "R4"]
+
+    tab.click("Edit $5 from Ann")
+    expect tab.value("Reference (optional)") == "R4"
+    (typed, shown) = each(("R6", "R6"), ("", ""), (" ", ""))
+    tab.type("Reference (optional)", typed)
+    tab.click("Save")
+    expect tab.texts(css("tbody td:nth-child(2)")) == ["R5", shown]
+  })
+}
 
 test "staff record a gift from a new donor, lift its restriction and delete it" with test_tabs {
   play(() => {
@@ -92,8 +157,8 @@ test "staff record a gift from a new donor, lift its restriction and delete it" 
     tab.press_in("Name", "enter")
     expect tab.value("Donor") == "Ann Abara"
     tab.click("Save")
-    expect tab.texts(css("tbody td"))[..5]
-      == ["Mar 1, 2027", "Ann Abara", "Water in Kenya", "Waiting for a project", "$250.50"]
+    expect tab.texts(css("tbody td"))[..6]
+      == ["Mar 1, 2027", "Ann Abara", "", "Water in Kenya", "Waiting for a project", "$250.50"]
 
     tab.click("Edit $250.50 from Ann Abara")
     tab.type("Only in this place", "")
@@ -130,10 +195,10 @@ test "each gift shows where it went and what's left, and a released one can't be
     release_all(staff)
     tab = staff.open_tab("/gifts")
     cells = tab.texts(css("tbody td"))
-    expect cells[1..7]
-      == ["Cy Chen", "Water, anywhere", "Waiting for a project", "$900", "$0", "$900"]
-    expect cells[9..15]
-      == ["Bo Berg", "Unrestricted", "Gorkha desks, Turkana wells", "$6,020", "$6,020", "$0"]
+    expect cells[1..8]
+      == ["Cy Chen", "", "Water, anywhere", "Waiting for a project", "$900", "$0", "$900"]
+    expect cells[10..17]
+      == ["Bo Berg", "", "Unrestricted", "Gorkha desks, Turkana wells", "$6,020", "$6,020", "$0"]
     expect not tab.is_visible("Delete $6,020 from Bo Berg")
     expect amounts(staff, Query { sort: "-unspent" })[0] == "900.00"
     expect amounts(staff, Query { sort: "-spent" }) == ["7000.00", "6020.00", "900.00"]
@@ -141,7 +206,7 @@ test "each gift shows where it went and what's left, and a released one can't be
     // Cy's gift is now matched, but only in a draft.
     _ = staff.send(Server.projects.add(well("Turkana wells", finished: "2026-06-02")))
     tab.reload()
-    expect tab.texts(css("tbody td"))[3..7] == ["Turkana wells", "$900", "$900", "$0"]
+    expect tab.texts(css("tbody td"))[4..8] == ["Turkana wells", "$900", "$900", "$0"]
     expect tab.attribute(css("tbody tr:first-child .draft"), "style")?.contains("100") == true
     expect tab.is_visible("Delete $900 from Cy Chen")
   })

@@ -10,7 +10,7 @@ import ./donors
 import ./gifts { SavedGift }
 import ./main { play }
 import ./projects { SavedProject }
-import ./records { GiftDetails, Label, ProjectDetails, Work }
+import ./records { GiftEntry, Label, ProjectDetails, Work }
 import ./releases
 import ./reports
 import ./rulings
@@ -40,7 +40,7 @@ type Actions = List<Action> where it.size <= 20
 const names: List<Text> = ["ann", "bo", "cy"]
 const places: List<Label> = ["Kenya", "Nepal", "Peru"]
 
-fn gift_on(terms: Terms) -> GiftDetails {
+fn gift_on(terms: Terms) -> GiftEntry {
   gift(Money.units(terms.cents), "202{terms.date}-01-01", terms.place.map(i => places[i]))
 }
 
@@ -89,7 +89,7 @@ fn pay_for(edit project: ModelProject, edit all_gifts: List<ModelGift>) {
 
 fn Model.gift_lines(self, reader: Choice) -> List<GiftLine> {
   theirs = @gifts.filter(it => it.donor == reader).sorted_by(it => it.terms.date)
-  theirs.map(it => GiftLine { details: gift_on(it.terms), spent: Money.units(it.spent) })
+  theirs.map(it => GiftLine { details: gift_on(it.terms).details(), spent: Money.units(it.spent) })
 }
 
 fn Model.shown(self, place: Label) -> Label {

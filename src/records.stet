@@ -39,7 +39,7 @@ pub fn ProjectDetails.identity(self) -> ProjectIdentity {
   (plainly_written(@title), plainly_written(@work.place), @finished)
 }
 
-fn plainly_written(text: Str) -> Text { unicode.name_key(unicode.words(text).join(" ")) }
+pub fn plainly_written(text: Str) -> Text { unicode.name_key(unicode.words(text).join(" ")) }
 
 // Some of a project's results, which one release gave to one donor.
 pub data Credit { release: Int, donor_id: Text, count: ResultCount }
@@ -95,8 +95,37 @@ pub proof fn lifting_forbids_nothing(earlier: Restriction, later: Restriction, w
 
 pub data GiftDetails { amount: Amount, received: Day, restriction: Restriction = Restriction {} }
 
-pub data Gift { donor_id: Text, details: GiftDetails, spent: Money = 0 }
-  where 0 <= spent <= details.amount
+// What tells a gift from all others, such as its receipt number.
+pub type Reference = Text
+  where not it.is_blank() and it.char_count() <= 60, "Enter a reference of up to 60 characters."
+
+// Reports copy `details`, so the reference, which is only for staff, stays out of those.
+pub data Gift {
+  donor_id: Text,
+  details: GiftDetails,
+  spent: Money = 0,
+  reference: Reference? = none,
+} where 0 <= spent <= details.amount
+
+// No two gifts have the same one of these.
+pub fn Gift.reference_key(self) -> Text? { @reference.map(it => plainly_written(it)) }
+
+// What staff type for a gift.
+pub data GiftEntry {
+  amount: Amount,
+  received: Day,
+  restriction: Restriction = Restriction {},
+  reference: Reference? = none,
+}
+
+pub fn Gift.entry(self) -> GiftEntry {
+  GiftDetails { amount, received, restriction } = @details
+  GiftEntry { amount, received, restriction, reference: @reference }
+}
+
+pub fn GiftEntry.details(self) -> GiftDetails {
+  GiftDetails { amount: @amount, received: @received, restriction: @restriction }
+}
 
 // Some of a gift, which one release spent on one project.
 pub data Payment { release: Int, gift_id: Text, donor_id: Text, project_id: Text, amount: Amount }

@@ -127,6 +127,18 @@ pub State is saved_state.Stored {
     kept_donors = checks.keeps_rule("every gift has a donor", has_donors)
     proved require kept_donors
 
+    no_repeats = gifts.all_new_values(
+      before.gifts,
+      gift => gift.reference_key(),
+      reference => {
+        key = reference else return true
+        gifts.count_by(it => it.reference, key) == 1
+      },
+    )
+
+    kept_references = checks.keeps_rule("no two gifts have the same reference", no_repeats)
+    proved require kept_references
+
     // A Gift's type keeps its total within its amount, and a Project's within its cost.
     totals_add_up = payments.totals_match(
       before.payments,

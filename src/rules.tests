@@ -122,9 +122,19 @@ test "twins that are already saved take corrections, and can be told apart" {
 
 test "every gift has a donor" {
   rule = "every gift has a donor"
-  orphan = Gift { donor_id: "nobody", details: gift(5, "2026-01-10") }
+  orphan = Gift { donor_id: "nobody", details: gift(5, "2026-01-10").details() }
   expect broken_by(:staff, db => db.gifts.put("second", orphan)) == rule
   expect broken_by(:staff, db => db.donors.remove("ann")) == rule
+}
+
+test "no two gifts have the same reference" {
+  var before = sample_state()
+  before.add_gift("second", "ann", gift(5, "2026-01-10", reference: "Receipt 1"))
+  id = each("first", "third")
+  (reference, rule): (Reference, Text?) =
+    each((" RECEIPT\u{a0} 1", some("no two gifts have the same reference")), ("Receipt1", none))
+  was = before.gifts.get(id) else Gift { donor_id: "ann", details: gift(5, "2026-01-10").details() }
+  expect broken_from(before, :staff, db => db.gifts.put(id, Gift { ..was, reference })) == rule
 }
 
 fn wells_for(donor_id: Str, count: Int) -> List<Credit> { [Credit { release: 2, donor_id, count }] }

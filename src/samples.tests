@@ -9,7 +9,7 @@ import ./gifts
 import ./projects
 import ./releases
 import ./records {
-  Prose, Day, GiftDetails, Label, Restriction, DonorDetails, Name, ProjectDetails, Work,
+  Prose, Day, GiftEntry, Label, Reference, Restriction, DonorDetails, Name, ProjectDetails, Work,
 }
 
 pub fn day(text: Str) -> Day { time.Date.parse(text) else panic("that isn't a date") }
@@ -62,8 +62,14 @@ pub fn gift(
   received: Str,
   place: Label? = none,
   purpose: Label? = none,
-) -> GiftDetails {
-  GiftDetails { amount, received: day(received), restriction: Restriction { place, purpose } }
+  reference: Reference? = none,
+) -> GiftEntry {
+  GiftEntry {
+    amount,
+    received: day(received),
+    restriction: Restriction { place, purpose },
+    reference,
+  }
 }
 
 // The ids of what `enter_sample` adds.

@@ -15,8 +15,8 @@ import ./audit
 import ./books { Books }
 import ./discretion
 import ./records {
-  Credit, Decision, Donor, DonorDetails, Gift, GiftDetails, Match, Name, Payment, Project,
-  ProjectDetails, ProjectIdentity, Release, Ruling,
+  Credit, Decision, Donor, DonorDetails, Gift, GiftEntry, Match, Name, Payment, Project,
+  ProjectDetails, ProjectIdentity, Reference, Release, Ruling, plainly_written,
 }
 import ./reports { own_page }
 import ./roles { Role }
@@ -57,10 +57,13 @@ pub ProjectIndexes is store.Indexes<Text, Project> {
   fn add_keys(edit self, _id: Text, project: Project) { @identity.add(project.details.identity()) }
 }
 
-pub data GiftIndexes { donor: store.Index<Text> }
+pub data GiftIndexes { donor: store.Index<Text>, reference: store.Index<Text> }
 
 pub GiftIndexes is store.Indexes<Text, Gift> {
-  fn add_keys(edit self, _id: Text, gift: Gift) { @donor.add(gift.donor_id) }
+  fn add_keys(edit self, _id: Text, gift: Gift) {
+    @donor.add(gift.donor_id)
+    if gift.reference_key() is some(key) { @reference.add(key) }
+  }
 }
 
 pub data DonorIndexes { email: store.Index<Text> }

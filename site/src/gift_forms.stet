@@ -5,7 +5,7 @@ import widgets/toasts
 import ../../src/donors { SavedDonor }
 import ../../src/gifts { GiftRow }
 import ../../src/labels
-import ../../src/records { GiftDetails }
+import ../../src/records { GiftEntry }
 import ./donor_forms { NewDonorDialog }
 import ./form_parts { FormDialog, LabelField, SaveOrCancel, today }
 import ./layout { Field }
@@ -14,7 +14,7 @@ import ./wording { cash }
 // `from` is the donor to start with, if the screen is about one.
 pub view NewGiftDialog(from: SavedDonor? = none, on.close) {
   var opened_on = today()
-  var draft = Draft<GiftDetails>.blank().preset((edit new) => new.received.set(@opened_on))
+  var draft = Draft<GiftEntry>.blank().preset((edit new) => new.received.set(@opened_on))
   var donor = from
   var is_adding_donor = false
 
@@ -96,7 +96,7 @@ pub view EditGiftDialog(row: GiftRow, on.close) {
   </FormDialog>
 }
 
-view GiftFields(edit gift: Draft<GiftDetails>) {
+view GiftFields(edit gift: Draft<GiftEntry>) {
   live in_use = Server.labels.in_use()
 
   <div class="fields">
@@ -117,6 +117,12 @@ view GiftFields(edit gift: Draft<GiftDetails>) {
       known={@in_use?.purposes else []}
       form-part={edit @gift.restriction.purpose}
       on.enter={editing.enter(edit @gift.restriction.purpose, value)}
+    />
+    <Field
+      label="Reference (optional)"
+      placeholder="Such as a receipt number"
+      value={edit @gift.reference}
+      autocomplete="off"
     />
   </div>
 }

@@ -38,6 +38,7 @@ pub view GiftTable(donor_id: Text? = none) {
   live columns = [
     column("received", "Received"),
     column("donor", "Donor", hidden: donor_id is not none),
+    column("reference", "Reference", sortable: false, cell_class: "wrap"),
     column("restriction", "Restricted to", sortable: false),
     column("spent_on", "Spent on", sortable: false, cell_class: "wrap"),
     column("amount", "Amount", numeric: true),
@@ -62,6 +63,7 @@ pub view GiftTable(donor_id: Text? = none) {
       match field {
         "received" => "{locale.date(details.received)}"
         "donor" => <a class="title" href="/donors/{row.donor_id}">{row.donor_name}</a>
+        "reference" => "{details.reference else ""}"
         "restriction" => "{restricted_to(details.restriction)}"
         "amount" => "{cash(details.amount)}"
         "spent" => <MoneyCell used={row.spent} draft={row.draft} whole={details.amount}/>
