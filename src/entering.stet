@@ -5,8 +5,10 @@ import unicode
 import ./records { Label }
 
 // The server doesn't know where staff are, so a day has begun once it has anywhere on Earth.
+pub fn has_begun(day: time.Date, now: Moment) -> Bool { day <= time.date(now + 14h) }
+
 pub fn check_has_begun(day: time.Date, now: Moment, field: Str) {
-  if day > time.date(now + 14h) {
+  if not has_begun(day, now) {
     fail calls.invalid("That date is in the future.", field: field)
   }
 }

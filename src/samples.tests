@@ -115,3 +115,19 @@ pub fn release_all(director: TestClient, letter: Prose = "") {
   revision = director.send(Server.releases.preview()).revision
   director.send(Server.releases.release(Seen.of(revision), letter))
 }
+
+pub const headings = "Reference,Donor,Email,Received,Amount,Place,Purpose"
+
+// Against `lodwar_wells`, Ann and Bo each get 1,500 spent and one well, with 50 and 500 unspent.
+pub const file_a: List<Text> = [
+  `R1,Ann Abara,ann@example.com,2026-01-10,"1,500.00",,`,
+  "R2,Bo Berg,,2026-01-10,2000,kenya,",
+  "R3,Mrs A Abara,ANN@example.com,2026-02-01,50,,Shcools",
+]
+
+pub fn csv_of(rows: [Text]) -> Text { "{headings}\n{rows.join("\n")}\n" }
+
+// Each of the three wells costs 1,000.
+pub fn lodwar_wells() -> ProjectDetails {
+  ProjectDetails { ..well("Lodwar wells"), work: Work { ..wells().work, cost: 3_000, results: 3 } }
+}
