@@ -1,0 +1,172 @@
+// Decides what importing a spreadsheet would do with each row, and what staff should look at first.
+import unicode
+import ../share/money { Money }
+import ./donor_directory { Directory, Doubt, Giver }
+import ./gift_sheet { Column, Remark, Row, Sheet }
+import ./records { Day, DonorDetails, Gift, GiftDetails, Label, Reference, Work, plainly_written }
+
+pub type Step =
+  | skip
+  | link(gift_id: Text, reference: Reference)
+  | add(giver: Giver, details: GiftDetails, reference: Reference)
+  | blocked  // by one of the row's problems
+
+// `donor` is whose gift the row is. It's only as the file has it if that couldn't be worked out.
+pub data PlannedRow { row: Row, donor: DonorDetails?, step: Step }
+
+// Any of `problems` stops the whole import, and `notes` don't. Both are in the order of their rows.
+pub data Plan {
+  rows: List<PlannedRow>,
+  new_donors: List<DonorDetails>,
+  problems: List<Remark>,
+  notes: List<Remark>,
+}
+
+// The donors and the gifts are by id.
+pub data Saved { donors: Map<Text, DonorDetails>, gifts: Map<Text, Gift>, works: List<Work> }
+
+type Planner {
+  directory: Directory,
+  by_reference: Map<Text, Gift>,
+
+  // The ids of the gifts that no reference or row has claimed, with the earliest entered last.
+  unlinked: Map<(Giver, Day, Money), List<Text>>,
+
+  places: Set<Text>,
+  purposes: Set<Text>,
+  problems: List<Remark>,
+  notes: List<Remark> = [],
+}
+
+pub fn plan_for(sheet: Sheet, saved: Saved) -> Plan {
+  var planner = Planner {
+    directory: Directory(saved.donors),
+    by_reference: by_reference(saved.gifts),
+    unlinked: unlinked(saved.gifts),
+    places: Set.of(saved.works.map(work => unicode.name_key(work.place))),
+    purposes: Set.of(saved.works.map(work => unicode.name_key(work.purpose))),
+    problems: sheet.problems,
+  }
+
+  var rows = List<PlannedRow>()
+  for row in sheet.rows { rows.push(planner.plan(row, saved)) }
+
+  // A repeated reference can be read, so its rows have been planned like any other.
+  with_problems = Set.of(planner.problems.map(it => it.row))
+  for edit it in rows {
+    if with_problems.has(it.row.number) { it.step = :blocked }
+  }
+
+  Plan {
+    rows,
+    new_donors: planner.directory.new_donors,
+    problems: planner.problems.sorted_by(it => it.row),
+    notes: planner.notes,
+  }
+}
+
+fn by_reference(gifts: Map<Text, Gift>) -> Map<Text, Gift> {
+  var found = Map<Text, Gift>()
+  for _, gift in gifts {
+    if gift.reference_key() is some(key) { found[key] = gift }
+  }
+
+  found
+}
+
+// Ids sort in the order that they were made.
+fn unlinked(gifts: Map<Text, Gift>) -> Map<(Giver, Day, Money), List<Text>> {
+  var found = Map<(Giver, Day, Money), List<Text>>()
+  for id in reverse gifts.keys().sorted() {
+    Gift { donor_id, details, reference, .. } = gifts[id]
+    if reference is none {
+      found.get_or_insert((:saved(donor_id), details.received, details.amount), []).push(id)
+    }
+  }
+
+  found
+}
+
+fn Planner.plan(edit self, row: Row, saved: Saved) -> PlannedRow {
+  if row.reference is some(it) and @by_reference.get(plainly_written(it)) is some(gift) {
+    @notes.extend(differences(row, gift.details))
+    return PlannedRow { row, donor: saved.donors[gift.donor_id], step: :skip }
+  }
+
+  giver = @giver_of(row) else return PlannedRow { row, donor: row.donor, step: :blocked }
+  step = @link_or_add(row, giver, saved) else :blocked
+  PlannedRow { row, donor: @directory.donors[giver], step }
+}
+
+fn Planner.giver_of(edit self, row: Row) -> Giver? {
+  donor = try row.donor
+  found = @directory.find(donor) catch doubt {
+    @problems.push(Remark { row: row.number, column: :email, reason: explained(doubt, donor.name) })
+    return none
+  }
+
+  if found is some(giver) {
+    name = copy @directory.donors[giver].name
+    if plainly_written(name) != plainly_written(donor.name) {
+      @note(row, :donor, "The row says {donor.name}, but its address is that of {name}.")
+    }
+
+    return giver
+  }
+
+  if @directory.has_name(donor.name) {
+    @note(row, :donor, "This adds a new donor, though another is already called {donor.name}.")
+  }
+
+  @directory.add(donor)
+}
+
+fn explained(doubt: Doubt, name: Str) -> Text {
+  why = match doubt {
+    :has_address => "The donor called {name} has an address, and this row has none."
+    :several => "Several donors are called {name}."
+  }
+
+  "{why} Give the address, or record the gift by hand with this row's reference."
+}
+
+fn Planner.link_or_add(edit self, row: Row, giver: Giver, saved: Saved) -> Step? {
+  (reference, details) = (try row.reference, try row.details)
+  if edit @unlinked.get((giver, details.received, details.amount)) is some(ids)
+      and ids.pop() is some(id) {
+    @notes.extend(differences(row, saved.gifts[id].details))
+    return :link(id, reference)
+  }
+
+  if details.restriction.place is some(place) and not @places.has(unicode.name_key(place)) {
+    @note(row, :place, "No project has the place “{place}”.")
+  }
+
+  if details.restriction.purpose is some(purpose) and not @purposes.has(unicode.name_key(purpose)) {
+    @note(row, :purpose, "No project has the purpose “{purpose}”.")
+  }
+
+  :add(giver, details, reference)
+}
+
+fn Planner.note(edit self, row: Row, column: Column, reason: Str) {
+  @notes.push(Remark { row: row.number, column, reason })
+}
+
+fn differences(row: Row, saved: GiftDetails) -> List<Remark> {
+  given = row.details else return []
+  cells: [(Column, Text, Text)] = [
+    (:received, "{given.received}", "{saved.received}"),
+    (:amount, "{given.amount}", "{saved.amount}"),
+    (:place, quoted(given.restriction.place), quoted(saved.restriction.place)),
+    (:purpose, quoted(given.restriction.purpose), quoted(saved.restriction.purpose)),
+  ]
+
+  cells.filter_map(((column, in_row, in_gift)) => {
+    if unicode.name_key(in_row) == unicode.name_key(in_gift) { return none }
+    reason = "The row has {in_row}, and the saved gift has {in_gift}, which stays."
+    Remark { row: row.number, column, reason }
+  })
+}
+
+fn quoted(label: Label?) -> Text { label.map(it => "“{it}”") else "none" }
