@@ -6,13 +6,14 @@ import server/two_worlds
 import ./account { joined, signed_in }
 import ./donors { SavedDonor }
 import ./gifts
+import ./imports
 import ./main { play }
 import ./people { invited }
 import ./records { DonorDetails, Match }
 import ./releases
 import ./reports
 import ./rulings
-import ./samples { donor, enter_sample, gift, release_all }
+import ./samples { donor, enter_sample, file_a, gift, release_all, upload }
 
 // This fails if a user can see or change what's another's, or use what's only for staff. It finds
 // each export by itself.
@@ -97,6 +98,9 @@ fn try_refused_calls(outsiders: [TestClient], donor_id: Str = "") {
     ] {
       expect outsider.send(call) fails e and e.kind is :forbidden | :signed_out
     }
+
+    expect outsider.send(Server.imports.preview(upload(file_a))) fails e
+      and e.kind is :forbidden | :signed_out
   }
 }
 

@@ -35,7 +35,7 @@ export query list(staff: Staff, db: State) -> List<DonorRow> {
   rows.values()
 }
 
-fn address(donor: DonorDetails) -> Text { donor.email.map(email => "{email}") else "" }
+pub fn address(donor: DonorDetails) -> Text { donor.email.map(email => "{email}") else "" }
 
 pub data SavedDonor { id: Text, details: DonorDetails }
 

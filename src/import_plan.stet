@@ -3,7 +3,7 @@ import unicode
 import ../share/money { Money }
 import ./donor_directory { Directory, Doubt, Giver }
 import ./gift_sheet { Column, Remark, Row, Sheet }
-import ./records { Day, DonorDetails, Gift, GiftDetails, Label, Reference, Work, plainly_written }
+import ./records { Counts, Day, DonorDetails, Gift, GiftDetails, Label, Reference, Work, plainly_written }
 
 pub type Step =
   | skip
@@ -20,6 +20,23 @@ pub data Plan {
   new_donors: List<DonorDetails>,
   problems: List<Remark>,
   notes: List<Remark>,
+}
+
+pub fn Plan.counts(self) -> Counts {
+  var counts = Counts {}
+  for row in @rows {
+    match row.step {
+      :add(_, details, _) => {
+        counts.added += 1
+        counts.total += details.amount
+      }
+      :link(_, _) => counts.linked += 1
+      :skip => counts.skipped += 1
+      :blocked => {}
+    }
+  }
+
+  counts
 }
 
 // The donors and the gifts are by id.

@@ -127,6 +127,10 @@ pub fn GiftEntry.details(self) -> GiftDetails {
   GiftDetails { amount: @amount, received: @received, restriction: @restriction }
 }
 
+// How many of a file's rows have each outcome. `total` is of the added gifts.
+pub data Counts { added: Int = 0, linked: Int = 0, skipped: Int = 0, total: Money = 0 }
+pub Counts is fields.Fields
+
 // Some of a gift, which one release spent on one project.
 pub data Payment { release: Int, gift_id: Text, donor_id: Text, project_id: Text, amount: Amount }
 

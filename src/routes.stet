@@ -6,6 +6,7 @@ import ./account_mail
 import ./projects
 import ./donors
 import ./gifts
+import ./imports
 import ./labels
 import ./ledger_sheet
 import ./notices
@@ -29,6 +30,7 @@ pub fn add(edit router: backend.Router) {
   account.add_routes(edit router)
   donors.add_routes(edit router)
   gifts.add_routes(edit router)
+  imports.add_routes(edit router)
   labels.add_routes(edit router)
   overview.add_routes(edit router)
   people.add_routes(edit router)

@@ -1,8 +1,9 @@
 // The entries that the tests share.
-import calls { Seen }
+import calls { Seen, Upload }
 import email { Email }
 import time
 import server/scenarios { TestClient }
+import ../share/import_limits { max_bytes }
 import ../share/money { Amount }
 import ./donors
 import ./gifts
@@ -126,6 +127,11 @@ pub const file_a: List<Text> = [
 ]
 
 pub fn csv_of(rows: [Text]) -> Text { "{headings}\n{rows.join("\n")}\n" }
+
+pub fn upload(rows: [Text]) -> Upload<max_bytes> {
+  bytes = csv_of(rows).into_bytes()
+  Upload { client_file_name: "gifts.csv", client_content_type: "text/csv", bytes }
+}
 
 // Each of the three wells costs 1,000.
 pub fn lodwar_wells() -> ProjectDetails {

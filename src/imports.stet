@@ -1,0 +1,87 @@
+// Importing gifts from a spreadsheet.
+import calls { Upload }
+import fields
+import server/backend { Now, Request, Staff }
+import ../share/import_limits { max_bytes }
+import ./donors { address }
+import ./gift_sheet { Remark, Sheet }
+import ./import_plan { Plan, PlannedRow, Saved }
+import ./records { Counts, GiftDetails }
+import ./state { State, database }
+
+pub table Outcome | label: Str {
+  added           | "Added"
+  linked          | "Linked"
+  skipped         | "Skipped"
+  problem         | "Problem"
+}
+
+// A field is empty or none where the row's cell has a problem.
+pub data PreviewRow {
+  key number: Int,
+  outcome: Outcome,
+  reference: Text,
+  donor: Text,
+  email: Text,
+  details: GiftDetails?,
+}
+
+pub PreviewRow is fields.Fields
+
+pub data NewDonor { name: Text, email: Text }
+pub NewDonor is fields.Fields
+
+pub data Preview {
+  counts: Counts,
+  rows: List<PreviewRow>,
+  new_donors: List<NewDonor>,
+  problems: List<Remark>,
+  notes: List<Remark>,
+}
+
+// This is only a mutation because a query can't take a file. It has no way to save anything.
+export mutation preview(
+  staff: Staff,
+  request: Request,
+  now: Now,
+  file: Upload<max_bytes>,
+) -> Preview {
+  safe to repeat
+
+  sheet = gift_sheet.parse(file.bytes, now)
+  database.read(request, db => {
+    plan = plan_in(staff, db, sheet)
+    Preview {
+      counts: plan.counts(),
+      rows: plan.rows.map(row_for),
+      new_donors: plan.new_donors.map(it => NewDonor { name: it.name, email: address(it) }),
+      problems: plan.problems,
+      notes: plan.notes,
+    }
+  })
+}
+
+fn plan_in(staff: Staff, db: State, sheet: Sheet) -> Plan {
+  works = db.all_projects(staff).map((_, project) => project.details.work)
+  import_plan.plan_for(sheet, Saved {
+    donors: db.all_donors(staff),
+    gifts: db.all_gifts(staff),
+    works,
+  })
+}
+
+fn row_for(planned: PlannedRow) -> PreviewRow {
+  PreviewRow {
+    number: planned.row.number,
+    outcome: match planned.step {
+      :add(_, _, _) => :added
+      :link(_, _) => :linked
+      :skip => :skipped
+      :blocked => :problem
+    },
+    reference: planned.row.reference else "",
+    donor: planned.donor?.name else "",
+    email: planned.donor.map(address) else "",
+    details: planned.row.details,
+  }
+}
