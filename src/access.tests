@@ -6,14 +6,14 @@ import server/two_worlds
 import ./account { joined, signed_in }
 import ./donors { SavedDonor }
 import ./gifts
-import ./imports
+import ./imports { Basis }
 import ./main { play }
 import ./people { invited }
 import ./records { DonorDetails, Match }
 import ./releases
 import ./reports
 import ./rulings
-import ./samples { donor, enter_sample, file_a, gift, release_all, upload }
+import ./samples { donor, enter_sample, file_a, gift, import_all, release_all, upload }
 
 // This fails if a user can see or change what's another's, or use what's only for staff. It finds
 // each export by itself.
@@ -95,6 +95,7 @@ fn try_refused_calls(outsiders: [TestClient], donor_id: Str = "") {
       copy deleting,
       copy passing,
       Server.rulings.withhold("Di Dunn"),
+      Server.imports.confirm(upload(file_a), Seen.of(Basis { file_hash: "", giving_revision: 0 })),
     ] {
       expect outsider.send(call) fails e and e.kind is :forbidden | :signed_out
     }
@@ -143,6 +144,7 @@ fn set_up_users(name: Str) -> Customer {
     )
   }
 
+  import_all(admin, ["R-{name},{name},{name}@example.com,2026-02-01,50,,"])
   release_all(admin)
   Customer {
     people: [user],

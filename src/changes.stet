@@ -117,6 +117,46 @@ pub fn State.remove_gift(edit self, id: Str) {
   @gifts.remove(id)
 }
 
+// ## Imports
+
+// Saves the rows in their order, so that of two gifts with one date, the first row's is the older.
+pub fn State.add_import(edit self, edit tx: Tx, plan: Plan, file_name: Str) {
+  var saved = Import { file_name, staff_id: tx.user_id, at: tx.now, counts: plan.counts() }
+  for details in plan.new_donors {
+    id = tx.new_id()
+    @donors.insert(id, Private(id, Donor { details }))
+    saved.donor_ids.push(id)
+  }
+
+  for row in plan.rows {
+    match row.step {
+      :add(giver, entry) => {
+        donor_id = match giver {
+          :saved(known) => copy known
+          :new(position) => copy saved.donor_ids[position]
+        }
+
+        id = tx.new_id()
+        @add_gift(id, donor_id, entry)
+        saved.gift_ids.push(id)
+      }
+      :link(id, reference) => @link_gift(id, reference)
+      :skip => {}
+      :blocked => panic("a file with a problem isn't imported")
+    }
+  }
+
+  if saved.counts.added + saved.counts.linked > 0 { @imports.insert(tx.new_id(), saved) }
+}
+
+fn State.link_gift(edit self, id: Str, reference: Reference) {
+  var gift = @gifts.get(id) else panic("a row is linked to a saved gift")
+  if gift.reference is not none { panic("a row is linked to a gift that has no reference") }
+  gift.reference = reference
+  @check_reference_is_free(gift)
+  @gifts.put(id, gift)
+}
+
 // ## Rulings
 
 pub fn State.add_ruling(edit self, id: Str, take ruling: Ruling) { @rulings.insert(id, ruling) }

@@ -3,12 +3,12 @@ import unicode
 import ../share/money { Money }
 import ./donor_directory { Directory, Doubt, Giver }
 import ./gift_sheet { Column, Remark, Row, Sheet }
-import ./records { Counts, Day, DonorDetails, Gift, GiftDetails, Label, Reference, Work, plainly_written }
+import ./records { Counts, Day, DonorDetails, Gift, GiftDetails, GiftEntry, Label, Reference, Work, plainly_written }
 
 pub type Step =
   | skip
   | link(gift_id: Text, reference: Reference)
-  | add(giver: Giver, details: GiftDetails, reference: Reference)
+  | add(giver: Giver, entry: GiftEntry)
   | blocked  // by one of the row's problems
 
 // `donor` is whose gift the row is. It's only as the file has it if that couldn't be worked out.
@@ -26,9 +26,9 @@ pub fn Plan.counts(self) -> Counts {
   var counts = Counts {}
   for row in @rows {
     match row.step {
-      :add(_, details, _) => {
+      :add(_, entry) => {
         counts.added += 1
-        counts.total += details.amount
+        counts.total += entry.amount
       }
       :link(_, _) => counts.linked += 1
       :skip => counts.skipped += 1
@@ -163,7 +163,7 @@ fn Planner.link_or_add(edit self, row: Row, giver: Giver, saved: Saved) -> Step?
     @note(row, :purpose, "No project has the purpose “{purpose}”.")
   }
 
-  :add(giver, details, reference)
+  :add(giver, details.with_reference(reference))
 }
 
 fn Planner.note(edit self, row: Row, column: Column, reason: Str) {

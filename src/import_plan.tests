@@ -28,8 +28,8 @@ fn steps(plan: Plan) -> List<Text> {
   plan.rows.map(it => match it.step {
     :skip => "skip"
     :link(id, _) => "link {id}"
-    :add(:saved(id), _, _) => "add to {id}"
-    :add(:new(position), _, _) => "add to new {position}"
+    :add(:saved(id), _) => "add to {id}"
+    :add(:new(position), _) => "add to new {position}"
     :blocked => "blocked"
   })
 }

@@ -1,7 +1,9 @@
 // Importing gifts from a spreadsheet.
-import calls { Upload }
+import calls { Seen, Upload }
+import codec
 import fields
-import server/backend { Now, Request, Staff }
+import sha256
+import server/backend { Now, Request, Staff, Tx }
 import ../share/import_limits { max_bytes }
 import ./donors { address }
 import ./gift_sheet { Remark, Sheet }
@@ -31,7 +33,11 @@ pub PreviewRow is fields.Fields
 pub data NewDonor { name: Text, email: Text }
 pub NewDonor is fields.Fields
 
+// What a preview's outcomes were worked out from.
+pub data Basis { file_hash: Text, giving_revision: Int }
+
 pub data Preview {
+  basis: Basis,
   counts: Counts,
   rows: List<PreviewRow>,
   new_donors: List<NewDonor>,
@@ -52,6 +58,7 @@ export mutation preview(
   database.read(request, db => {
     plan = plan_in(staff, db, sheet)
     Preview {
+      basis: basis_of(db, file),
       counts: plan.counts(),
       rows: plan.rows.map(row_for),
       new_donors: plan.new_donors.map(it => NewDonor { name: it.name, email: address(it) }),
@@ -59,6 +66,32 @@ export mutation preview(
       notes: plan.notes,
     }
   })
+}
+
+export mutation confirm(
+  staff: Staff,
+  edit db: State,
+  edit tx: Tx,
+  file: Upload<max_bytes>,
+  seen: Seen<Basis>,
+) {
+  claim if succeeds { seen.value.giving_revision == old db.giving_revision }
+
+  seen.check_unchanged(
+    basis_of(db, file),
+    message: "The donors, the gifts or the file have changed since the preview, so nothing was imported.",
+  )
+
+  plan = plan_in(staff, db, gift_sheet.parse(file.bytes, tx.now))
+  if not plan.problems.is_empty() {
+    fail calls.invalid("This file has problems, so nothing was imported.")
+  }
+
+  db.add_import(edit tx, plan, file.client_file_name)
+}
+
+fn basis_of(db: State, file: Upload<max_bytes>) -> Basis {
+  Basis { file_hash: codec.hex(sha256.sha256(file.bytes)), giving_revision: db.giving_revision }
 }
 
 fn plan_in(staff: Staff, db: State, sheet: Sheet) -> Plan {
@@ -74,7 +107,7 @@ fn row_for(planned: PlannedRow) -> PreviewRow {
   PreviewRow {
     number: planned.row.number,
     outcome: match planned.step {
-      :add(_, _, _) => :added
+      :add(_, _) => :added
       :link(_, _) => :linked
       :skip => :skipped
       :blocked => :problem

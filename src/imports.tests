@@ -1,9 +1,17 @@
+import calls { Edit }
+import tasks
+import extra/data_table { Query }
 import server/scenarios { TestClient }
 import ./account { signed_in }
+import ./donors
+import ./gifts { SavedGift }
 import ./main { play }
+import ./people { invited }
 import ./projects
+import ./records { DonorDetails, GiftEntry }
 import ./releases
-import ./samples { file_a, lodwar_wells, upload }
+import ./reports
+import ./samples { donor, file_a, gift, import_all, lodwar_wells, release_all, upload, well }
 
 with scenarios
 
@@ -39,5 +47,165 @@ test "a preview shows each row's outcome and donor, and saves nothing" {
     ]
     expect shown.problems.is_empty() and places_of(shown.notes) == ["4 Donor", "4 Purpose"]
     expect director.send(Server.releases.preview()) == before
+  })
+}
+
+// In the order of their dates, and then of their entry.
+fn saved_gifts(staff: TestClient) -> List<SavedGift> {
+  staff.send(Server.gifts.list(none, Query { sort: "received" })).rows.map(row => row.gift)
+}
+
+fn references(staff: TestClient) -> List<Text> {
+  saved_gifts(staff).map(it => "{it.details.reference else "none"}")
+}
+
+fn correct(staff: TestClient, saved: SavedGift, now: GiftEntry) {
+  _ = staff.send(Server.gifts.update(saved.id, Edit.of(saved.details, now)))
+}
+
+fn given(staff: TestClient) -> List<Text> {
+  staff.send(Server.donors.list()).map(row => "{row.name} <{row.email}> {row.given}")
+}
+
+fn drafts(staff: TestClient) -> List<Text> {
+  staff.send(Server.releases.preview()).drafts.map(row => {
+    draft = staff.send(Server.reports.draft(row.donor_id)).statement else panic("it's listed")
+    spans = draft.projects.flat_map(line => line.numbers).map(it => "{it.first}-{it.last}")
+    "{row.name}: {draft.gifts.sum(it => it.spent)} spent, wells {spans.join(" ")}, {row.unspent} left"
+  })
+}
+
+test "imported gifts are spent in the order of their rows" {
+  play(() => {
+    director = begin()
+    if each(true, false) {
+      import_all(director, file_a)
+      expect drafts(director) == [
+        "Ann Abara: 1500.00 spent, wells 1-1, 50.00 left",
+        "Bo Berg: 1500.00 spent, wells 2-2, 500.00 left",
+      ]
+    } else {
+      import_all(director, [copy file_a[1], copy file_a[0], copy file_a[2]])
+      expect drafts(director) == [
+        "Bo Berg: 2000.00 spent, wells 1-2, 0.00 left",
+        "Ann Abara: 1000.00 spent, wells 3-3, 550.00 left",
+      ]
+    }
+  })
+}
+
+test "a file that overlaps the last adds only its new rows, and leaves a correction alone" {
+  play(() => {
+    director = begin()
+    import_all(director, file_a)
+    release_all(director)
+    bos = saved_gifts(director)[1]
+    correct(director, bos, GiftEntry { ..bos.details, amount: 1_800 })
+
+    next = file_a.map(row => row.replace("R1", "r1")) + ["R4,Bo Berg,,2025-12-01,100,,"]
+    shown = previewed(director, next)
+    expect shown.counts == Counts { added: 1, skipped: 3, total: 100 }
+    expect places_of(shown.notes) == ["3 Amount"] and shown.new_donors.is_empty()
+
+    import_all(director, next)
+    expect references(director) == ["R4", "R1", "R2", "R3"]
+    expect drafts(director) == ["Bo Berg: 1500.00 spent, wells 2-2, 400.00 left"]
+    ann = director.send(Server.donors.list())[0].id
+    expect director.send(Server.gifts.add(gift(5, "2026-01-01", reference: " r4"), ann)) fails e
+      and e.message == "Another gift already has that reference."
+  })
+}
+
+test "any problem blocks the whole file" {
+  play(() => {
+    director = begin()
+    rows = file_a + [Text(each("R4,Bo Berg,,2999-01-01,5,,", "R4,Ann Abara,,2026-01-01,5,,"))]
+    expect outcomes(previewed(director, rows))[3].starts_with("problem")
+    expect import_all(director, rows) fails e and e.message.contains("has problems")
+    expect given(director).is_empty()
+  })
+}
+
+test "a name that isn't enough is got past by hand, and a saved donor is never given an address" {
+  play(() => {
+    staff = begin()
+    (cy, john) = (DonorDetails { name: "Cy Chen" }, DonorDetails { name: "John Smith" })
+    ids = [cy, donor("Dee Diaz"), copy john, john].map(it => staff.send(Server.donors.add(it)))
+    rows: List<Text> = ["R1,cy  chen,,2026-01-10,1,,", "R2,John Smith,,2026-01-10,2,,"]
+    expect places_of(previewed(staff, rows + ["R3,Dee Diaz,,2026-01-10,3,,"]).problems)
+      == ["3 Email", "4 Email"]
+
+    _ = staff.send(Server.gifts.add(gift(2, "2026-01-10", reference: "R2"), ids[3]))
+    mended = rows + ["R4,Cy Chen,cy@example.com,2026-01-10,4,,"]
+    shown = previewed(staff, mended)
+    expect outcomes(shown) == ["added Cy Chen", "skipped John Smith", "added Cy Chen"]
+    expect places_of(shown.notes) == ["4 Donor"]
+
+    import_all(staff, mended)
+    expect given(staff) == [
+      "Cy Chen <> 1.00", "Dee Diaz <dee@example.com> 0.00", "John Smith <> 0.00",
+      "John Smith <> 2.00", "Cy Chen <cy@example.com> 4.00",
+    ]
+  })
+}
+
+test "of two staff who confirm one file at the same moment, only one imports it" {
+  play(() => {
+    staff = [begin(), invited("sam", :staff).0]
+    seen = staff.map(it => Seen.of(previewed(it, file_a).basis))
+    simulate(only: [], () => {
+      replies =
+        tasks.map_index(2, i => staff[i].post_call(Server.imports.confirm(upload(file_a), seen[i])))
+      expect replies.count(reply => reply.status() == 200) == 1
+    })
+
+    expect previewed(staff[1], file_a).counts == Counts { skipped: 3 }
+    import_all(staff[1], file_a)
+    expect references(staff[1]) == ["R1", "R2", "R3"]
+  })
+}
+
+test "nothing is imported if the file, a donor or a gift has changed since the preview" {
+  play(() => {
+    staff = begin()
+    cy = staff.send(Server.donors.add(donor("Cy Chen")))
+    seen = Seen.of(previewed(staff, file_a).basis)
+    var rows = copy file_a
+    match each(0..3) {
+      0 => rows[1] = rows[1].replace("2000", "9000")
+      1 => _ = staff.send(Server.donors.update(cy, Edit.of(donor("Cy Chen"), donor("Bo Berg"))))
+      else => _ = staff.send(Server.gifts.add(gift(5, "2026-01-01"), cy))
+    }
+
+    expect staff.send(Server.imports.confirm(upload(rows), seen)) fails e
+      and e.code == "changed_elsewhere"
+    expect given(staff).size == 1
+  })
+}
+
+test "a new project doesn't stop an import, but an import stops a release of other drafts" {
+  play(() => {
+    director = begin()
+    import_all(director, ["R0,Cy Chen,,2026-01-01,5,,"])
+    seen = Seen.of(previewed(director, file_a).basis)
+    _ = director.send(Server.projects.add(well("Another well")))
+    opened = Seen.of(director.send(Server.releases.preview()).revision)
+    director.send(Server.imports.confirm(upload(file_a), seen))
+    expect director.send(Server.releases.release(opened, "")) fails e
+      and e.code == "changed_elsewhere"
+  })
+}
+
+test "an import is saved whole and once, even if the server crashes or its disk fails" {
+  set_time_limit(3m)
+  play(() => {
+    director = begin()
+    confirming = Server.imports.confirm(upload(file_a), Seen.of(previewed(director, file_a).basis))
+    same_call = director.with_header("idempotency-key", "first-import")
+    _ = simulate(() => same_call.post_call(confirming))
+    expect (references(director).size, given(director).size) is (0, 0) | (3, 2)
+
+    same_call.send(confirming)
+    expect references(director) == ["R1", "R2", "R3"] and given(director).size == 2
   })
 }

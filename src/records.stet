@@ -118,9 +118,10 @@ pub data GiftEntry {
   reference: Reference? = none,
 }
 
-pub fn Gift.entry(self) -> GiftEntry {
-  GiftDetails { amount, received, restriction } = @details
-  GiftEntry { amount, received, restriction, reference: @reference }
+pub fn Gift.entry(self) -> GiftEntry { @details.with_reference(@reference) }
+
+pub fn GiftDetails.with_reference(self, reference: Reference?) -> GiftEntry {
+  GiftEntry { amount: @amount, received: @received, restriction: @restriction, reference }
 }
 
 pub fn GiftEntry.details(self) -> GiftDetails {
@@ -130,6 +131,18 @@ pub fn GiftEntry.details(self) -> GiftDetails {
 // How many of a file's rows have each outcome. `total` is of the added gifts.
 pub data Counts { added: Int = 0, linked: Int = 0, skipped: Int = 0, total: Money = 0 }
 pub Counts is fields.Fields
+
+// A file that added or linked something. The ids are of the gifts and the donors that it added,
+// which may since have been deleted.
+pub data Import {
+  file_name: Text,
+  staff_id: Text,
+  at: Moment,
+  counts: Counts,
+  gift_ids: List<Text> = [],
+  donor_ids: List<Text> = [],
+  is_undone: Bool = false,
+}
 
 // Some of a gift, which one release spent on one project.
 pub data Payment { release: Int, gift_id: Text, donor_id: Text, project_id: Text, amount: Amount }

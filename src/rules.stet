@@ -12,6 +12,7 @@ pub State is saved_state.Stored {
       and after.releases.all_changes(before.releases, (_, _, _) => false)
       and after.rulings.all_changes(before.rulings, (_, _, _) => false)
     if not is_same { after.revision += 1 }
+    if not after.has_same_giving(before) { after.giving_revision += 1 }
   }
 
   fn rules(before: State, after: State, edit tx: saved_state.Tx) {
@@ -25,7 +26,9 @@ pub State is saved_state.Stored {
       reports,
       descriptions,
       rulings,
+      imports,
       revision: _,
+      giving_revision: _,
     } = after
 
     is_staff = tx.role >= Role.staff.rank()
@@ -34,7 +37,8 @@ pub State is saved_state.Stored {
     tx.guard_rule("only staff can set someone else's name", only_own_name or is_staff)
 
     no_entries = after.has_same_entries(before)
-    kept_entries = tx.keeps_rule("only staff make entries", is_staff or no_entries)
+    no_imports = imports.all_changes(before.imports, (_, _, _) => false)
+    kept_entries = tx.keeps_rule("only staff make entries", is_staff or (no_entries and no_imports))
     proved require kept_entries
 
     no_new_twins = projects.all_new_values(
@@ -67,6 +71,20 @@ pub State is saved_state.Stored {
     ruled_alone = rulings.all_changes(before.rulings, (_, _, _) => no_entries and nothing_released)
     kept_alone = tx.keeps_rule("a ruling changes no entry, payment, credit or report", ruled_alone)
     proved require kept_alone
+
+    kept_from_imports = tx.keeps_rule(
+      "an import or an undo changes no payment, credit or report",
+      no_imports or nothing_released,
+    )
+    proved require kept_from_imports
+
+    is_importing = not imports.all_changes(before.imports, (_, was, _) => was is not none)
+    only_adds = not is_importing
+      or (donors.all_old_rows(before.donors, _ => false)
+        and gifts.all_changes(before.gifts, (_, was, now) => is_added_or_linked(was, now)))
+    kept_saved =
+      tx.keeps_rule("an import changes no saved donor or gift, but to add a reference", only_adds)
+    proved require kept_saved
 
     nothing_undone = payments.all_old_rows(before.payments, _ => false)
       and releases.all_old_rows(before.releases, _ => false)
@@ -109,6 +127,12 @@ pub State is saved_state.Stored {
       // A director releases the revision that they saw, so one number can't stand for two drafts.
       proved require after.revision > before.revision
         or (after.revision == before.revision and after.has_same_rows(before))
+
+      // The same goes for the import that staff saw.
+      proved require after.giving_revision > before.giving_revision
+        or (after.giving_revision == before.giving_revision and every id: Text {
+          gifts.row(id) == before.gifts.row(id) and donors.row(id) == before.donors.row(id)
+        })
 
       // No mutation relies on the guard in `invariants` for this, whether it spends or corrects.
       proved require if before.keeps_restrictions() { after.keeps_restrictions() }
@@ -181,8 +205,11 @@ pub State is saved_state.Stored {
 }
 
 fn State.has_same_entries(self, before: State) -> Bool {
-  @projects.all_changes(before.projects, (_, _, _) => false)
-    and @gifts.all_changes(before.gifts, (_, _, _) => false)
+  @projects.all_changes(before.projects, (_, _, _) => false) and @has_same_giving(before)
+}
+
+fn State.has_same_giving(self, before: State) -> Bool {
+  @gifts.all_changes(before.gifts, (_, _, _) => false)
     and @donors.all_changes(before.donors, (_, _, _) => false)
 }
 
@@ -248,6 +275,12 @@ fn keeps_gift(was: Gift?, now: Gift?) -> Bool {
   later = now else return false
   later.donor_id == earlier.donor_id
     and later.details.restriction.is_no_tighter_than(earlier.details.restriction)
+}
+
+fn is_added_or_linked(was: Gift?, now: Gift?) -> Bool {
+  earlier = was else return true
+  later = now else return false
+  earlier.reference is none and later == Gift { ..earlier, reference: later.reference }
 }
 
 fn State.allows_every_payment(self) -> Bool {
@@ -333,7 +366,9 @@ spec fn State.has_same_rows(self, before: State) -> Bool {
     rulings,
     descriptions: _,
     names: _,
+    imports: _,
     revision: _,
+    giving_revision: _,
   } = self
 
   (every id: Text {

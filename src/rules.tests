@@ -1,7 +1,7 @@
 // These tests break each rule on purpose. The mutations never do, so nothing else would notice if a
 // rule were weakened or removed.
 import ../share/money { Amount }
-import ./records { Prose, Release, Restriction }
+import ./records { Counts, Prose, Release, Restriction }
 import ./samples { desks, donor, gift, well, wells }
 
 fn payment(project_id: Str, amount: Amount, release: Int = 2) -> Payment {
@@ -89,6 +89,7 @@ test "only staff make entries" {
   expect broken_by(:donor, db => db.projects.remove("desks")) == rule
   expect broken_by(:donor, db => db.put_donor("bo", donor("Bo Berg"))) == rule
   expect broken_by(:donor, db => db.gifts.remove("first")) == rule
+  expect broken_by(:donor, db => db.imports.put("file", an_import())) == rule
 }
 
 test "no project is given another's title, place and date" {
@@ -179,6 +180,43 @@ test "a ruling changes no entry, payment, credit or report" {
   })
 
   expect broken == "a ruling changes no entry, payment, credit or report"
+}
+
+fn an_import() -> Import {
+  Import { file_name: "gifts.csv", staff_id: "someone", at: Moment.epoch(), counts: Counts {} }
+}
+
+test "an import or an undo changes no payment, credit or report" {
+  broken = broken_by(:director, db => {
+    db.imports.put("file", an_import())
+    match each(0..3) {
+      0 => db.pay(payment("wells", 1))
+      1 => db.credit("wells", wells_for("ann", 1))
+      else => db.reports.put(("ann", 1), report_for("Ann"))
+    }
+  })
+
+  expect broken == "an import or an undo changes no payment, credit or report"
+}
+
+test "an import changes no saved donor or gift, but to add a reference" {
+  var before = sample_state()
+  before.add_gift("second", "ann", gift(5, "2026-01-10", reference: "R2"))
+  choice = each(0..5)
+  broken = broken_from(before, :staff, db => {
+    db.imports.put("file", an_import())
+    db.link_gift("first", "R1") catch e { panic("{e}") }
+    match choice {
+      0 => {}
+      1 => db.donors.put("ann", Private("ann", Donor { details: donor("Ann Berg") }))
+      2 => restrict(edit db, Restriction {})
+      3 => _ = db.gifts.update("second", it => { it.reference = "R3" })
+      else => db.gifts.remove("second")
+    }
+  })
+
+  rule = "an import changes no saved donor or gift, but to add a reference"
+  expect broken == if choice == 0 { none } else { some(rule) }
 }
 
 test "what has been released stands" {

@@ -7,6 +7,7 @@ import ../share/import_limits { max_bytes }
 import ../share/money { Amount }
 import ./donors
 import ./gifts
+import ./imports
 import ./projects
 import ./releases
 import ./records {
@@ -131,6 +132,11 @@ pub fn csv_of(rows: [Text]) -> Text { "{headings}\n{rows.join("\n")}\n" }
 pub fn upload(rows: [Text]) -> Upload<max_bytes> {
   bytes = csv_of(rows).into_bytes()
   Upload { client_file_name: "gifts.csv", client_content_type: "text/csv", bytes }
+}
+
+pub fn import_all(staff: TestClient, rows: [Text]) {
+  basis = staff.send(Server.imports.preview(upload(rows))).basis
+  staff.send(Server.imports.confirm(upload(rows), Seen.of(basis)))
 }
 
 // Each of the three wells costs 1,000.

@@ -6,7 +6,7 @@ part privacy
 part rules
 
 import calls
-import server/backend { Staff, User }
+import server/backend { Staff, Tx, User }
 import server/members
 import server/private_rows { Private, Reader }
 import server/saved_state
@@ -14,8 +14,9 @@ import server/store
 import ./audit
 import ./books { Books }
 import ./discretion
+import ./import_plan { Plan }
 import ./records {
-  Credit, Decision, Donor, DonorDetails, Gift, GiftEntry, Match, Name, Payment, Project,
+  Credit, Decision, Donor, DonorDetails, Gift, GiftEntry, Import, Match, Name, Payment, Project,
   ProjectDetails, ProjectIdentity, Reference, Release, Ruling, plainly_written,
 }
 import ./reports { own_page }
@@ -44,8 +45,13 @@ pub type State {
 
   rulings: store.Table<Text, Ruling> = store.Table(),  // by id
 
+  imports: store.Table<Text, Import> = store.Table(),  // by id
+
   // This goes up with each change that could alter the drafts.
   pub readonly revision: Int = 0,
+
+  // This goes up with each change to a donor or a gift.
+  pub readonly giving_revision: Int = 0,
 }
 
 pub State is store.Tables
