@@ -84,6 +84,8 @@ pub fn State.drafts(self, staff: Staff, books: Books) -> Map<Text, Statement> {
 
 pub fn State.all_releases(self, _: Staff) -> Map<Int, Release> { @releases.all().to_map() }
 
+pub fn State.all_imports(self, _: Staff) -> Map<Text, Import> { @imports.all().to_map() }
+
 pub fn State.all_rulings(self, _: Staff) -> Map<Text, Ruling> { @rulings.all().to_map() }
 
 pub fn State.passed(self, _: Staff) -> Set<Match> {

@@ -95,6 +95,7 @@ fn try_refused_calls(outsiders: [TestClient], donor_id: Str = "") {
       copy deleting,
       copy passing,
       Server.rulings.withhold("Di Dunn"),
+      Server.imports.undo("any"),
       Server.imports.confirm(upload(file_a), Seen.of(Basis { file_hash: "", giving_revision: 0 })),
     ] {
       expect outsider.send(call) fails e and e.kind is :forbidden | :signed_out

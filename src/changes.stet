@@ -157,6 +157,29 @@ fn State.link_gift(edit self, id: Str, reference: Reference) {
   @gifts.put(id, gift)
 }
 
+pub fn State.undo_import(edit self, id: Str) {
+  saved = @imports.get(id) else fail calls.not_found("There's no such import.")
+  if saved.is_undone { fail calls.invalid("That import has already been undone.") }
+
+  for gift_id in saved.gift_ids {
+    if @gifts.get(gift_id) is some(gift) and gift.spent > 0 {
+      fail calls.invalid(
+        "A release has spent from a gift that this import added, so it can't be undone."
+      )
+    }
+
+    @gifts.remove(gift_id)
+  }
+
+  for donor_id in saved.donor_ids {
+    if @gifts.count_by(it => it.donor, donor_id) == 0 and @reports.count_under(donor_id) == 0 {
+      @donors.remove(donor_id)
+    }
+  }
+
+  @imports.put(id, Import { ..saved, is_undone: true })
+}
+
 // ## Rulings
 
 pub fn State.add_ruling(edit self, id: Str, take ruling: Ruling) { @rulings.insert(id, ruling) }

@@ -5,10 +5,11 @@ import fields
 import sha256
 import server/backend { Now, Request, Staff, Tx }
 import ../share/import_limits { max_bytes }
+import ./account
 import ./donors { address }
 import ./gift_sheet { Remark, Sheet }
 import ./import_plan { Plan, PlannedRow, Saved }
-import ./records { Counts, GiftDetails }
+import ./records { Counts, GiftDetails, Import }
 import ./state { State, database }
 
 pub table Outcome | label: Str {
@@ -118,3 +119,29 @@ fn row_for(planned: PlannedRow) -> PreviewRow {
     details: planned.row.details,
   }
 }
+
+pub data ImportRow {
+  key id: Text,
+  file_name: Text,
+  staff_name: Text,
+  at: Moment,
+  counts: Counts,
+  new_donors: Int,
+  is_undone: Bool,
+}
+
+pub ImportRow is fields.Fields
+
+// The newest is first.
+export query list(staff: Staff, db: State) -> List<ImportRow> {
+  rows = db.all_imports(staff).map((id, saved) => {
+    Import { file_name, staff_id, at, counts, donor_ids, is_undone, gift_ids: _ } = saved
+    staff_name = account.name_of(db, staff_id)
+    ImportRow { id, file_name, staff_name, at, counts, new_donors: donor_ids.size, is_undone }
+  })
+
+  rows.reversed()
+}
+
+// An import is only ever edited by undoing it, so its id stands for just what staff saw.
+export mutation undo(_: Staff, edit db: State, id: Text) { db.undo_import(id) }

@@ -1,8 +1,8 @@
 import calls { Edit }
 import tasks
 import extra/data_table { Query }
-import server/scenarios { TestClient }
-import ./account { signed_in }
+import server/scenarios { TestClient, checkpoint, kill, start, wait }
+import ./account { joined, signed_in }
 import ./donors
 import ./gifts { SavedGift }
 import ./main { play }
@@ -207,5 +207,152 @@ test "an import is saved whole and once, even if the server crashes or its disk 
 
     same_call.send(confirming)
     expect references(director) == ["R1", "R2", "R3"] and given(director).size == 2
+  })
+}
+
+// ## Undoing
+
+fn newest(staff: TestClient) -> ImportRow { staff.send(Server.imports.list())[0] }
+
+fn undo_newest(staff: TestClient) { staff.send(Server.imports.undo(newest(staff).id)) }
+
+test "an import is listed after a restart, unless it changed nothing, and sends no mail" {
+  play(() => {
+    (director, (sam, _)) = (begin(), invited("sam", :staff))
+    since = checkpoint()
+    import_all(sam, file_a)
+    import_all(director, file_a)
+    wait(1m)
+    expect since.outgoing_calls("MAIL ann@example.com").is_empty()
+
+    kill()
+    start([])
+    [row] = director.send(Server.imports.list()) else panic("just one is listed")
+    expect row.file_name == "gifts.csv" and row.staff_name == "sam" and not row.is_undone
+    expect row.counts == Counts { added: 3, total: 3_550 } and row.new_donors == 2
+  })
+}
+
+test "a typed gift is linked once, and keeps its reference when the import is undone" {
+  play(() => {
+    director = begin()
+    ann = director.send(Server.donors.add(donor("Ann Abara")))
+    _ = director.send(Server.gifts.add(gift(1_000, "2026-01-10"), ann))
+    release_all(director)
+    rows = List.filled_by(2, i => "R{i + 1},Ann Abara,ann@example.com,2026-01-10,1000,,")
+    expect outcomes(previewed(director, rows)) == ["linked Ann Abara", "added Ann Abara"]
+    import_all(director, rows)
+    expect given(director) == ["Ann Abara <ann@example.com> 2000.00"]
+    expect newest(director).counts == Counts { added: 1, linked: 1, total: 1_000 }
+
+    undo_newest(director)
+    expect references(director) == ["R1"] and drafts(director).is_empty()
+
+    _ = director.send(Server.donors.add(donor("Bo Berg")))
+    first = saved_gifts(director)[0]
+    correct(director, first, GiftEntry { ..first.details, reference: "Bo Berg cheque" })
+    _ = director.send(Server.gifts.add(gift(50, "2026-02-01"), ann))
+    release_all(director)
+    sent = joined("ann").post_call(Server.reports.mine(none)).body
+    expect sent.contains("2026-02-01") and not sent.contains("cheque") and not sent.contains("Berg")
+  })
+}
+
+test "an undo keeps a donor who has given since, and is refused whole after a release" {
+  play(() => {
+    director = begin()
+    import_all(director, file_a)
+    bo = director.send(Server.donors.list())[1].id
+    _ = director.send(Server.gifts.add(gift(10, "2026-05-01"), bo))
+    undo_newest(director)
+    expect given(director) == ["Bo Berg <> 10.00"] and newest(director).is_undone
+    expect undo_newest(director) fails e and e.message == "That import has already been undone."
+
+    import_all(director, file_a)
+    expect newest(director).counts.added == 3 and newest(director).new_donors == 1
+    release_all(director)
+    expect undo_newest(director) fails e and e.message.contains("A release has spent from a gift")
+    expect references(director) == ["R1", "R2", "R3", "none"] and not newest(director).is_undone
+  })
+}
+
+test "an undo that's refused for its last gift keeps the earlier ones" {
+  play(() => {
+    director = begin()
+    import_all(director, file_a.reversed())
+    release_all(director)
+    expect undo_newest(director) fails e and e.message.contains("A release has spent from a gift")
+    expect references(director) == ["R2", "R1", "R3"]
+  })
+}
+
+test "an undo deletes corrected gifts, but no later one, and keeps a donor who has a report" {
+  play(() => {
+    director = begin()
+    rows = List.filled_by(2, i => "R{i},Ann,ann@example.com,2026-01-10,5,Peru,")
+    import_all(director, rows + ["R2,Bo,,2026-01-11,7,Peru,"])
+    release_all(director)
+    [corrected, deleted, _] = saved_gifts(director) else panic("there are three")
+    correct(director, corrected, gift(6, "2026-02-02", place: "Peru", reference: "Other"))
+    director.send(Server.gifts.delete(Seen.of(deleted)))
+    ann = director.send(Server.donors.list())[0].id
+    _ = director.send(Server.gifts.add(deleted.details, ann))
+
+    reader = joined("ann")
+    report = reader.send(Server.reports.mine(none))
+    undo_newest(director)
+    expect given(director) == ["Ann <ann@example.com> 5.00", "Bo <> 0.00"]
+    expect report.shown is not none and reader.send(Server.reports.mine(none)) == report
+  })
+}
+
+test "a deleted gift comes back if its row is imported again" {
+  play(() => {
+    director = begin()
+    import_all(director, file_a)
+    director.send(Server.gifts.delete(Seen.of(saved_gifts(director)[2])))
+    expect previewed(director, file_a).counts == Counts { added: 1, skipped: 2, total: 50 }
+  })
+}
+
+test "of an undo and a release at the same moment, only one is saved" {
+  play(() => {
+    (director, (sam, _)) = (begin(), invited("sam", :staff))
+    import_all(sam, file_a)
+    (id, seen) = (newest(sam).id, Seen.of(director.send(Server.releases.preview()).revision))
+    replies = simulate(only: [], () => tasks.map_index(2, i => {
+      if i == 0 { return director.post_call(Server.releases.release(seen, "")) }
+      sam.post_call(Server.imports.undo(id))
+    }))
+
+    expect replies.count(reply => reply.status() == 200) == 1
+    expect references(sam).size == if replies[0].status() == 200 { 3 } else { 0 }
+  })
+}
+
+test "an undo is saved whole or not at all, even if the server crashes or its disk fails" {
+  set_time_limit(3m)
+  play(() => {
+    director = begin()
+    import_all(director, file_a)
+    id = newest(director).id
+    _ = simulate(() => director.post_call(Server.imports.undo(id)))
+    expect (references(director).size, given(director).size, newest(director).is_undone) is (
+      3,
+      2,
+      false,
+    ) | (0, 0, true)
+  })
+}
+
+test "a donor can't preview, import, list imports or undo one" {
+  play(() => {
+    (director, ann) = (begin(), joined("ann"))
+    import_all(director, file_a[..1])
+    seen = Seen.of(previewed(director, file_a).basis)
+    expect previewed(ann, file_a) fails e and e.kind is :forbidden
+    expect ann.send(Server.imports.confirm(upload(file_a), seen)) fails e and e.kind is :forbidden
+    expect ann.send(Server.imports.list()) fails e and e.kind is :forbidden
+    expect ann.send(Server.imports.undo(newest(director).id)) fails e and e.kind is :forbidden
   })
 }

@@ -86,6 +86,12 @@ pub State is saved_state.Stored {
       tx.keeps_rule("an import changes no saved donor or gift, but to add a reference", only_adds)
     proved require kept_saved
 
+    undone_whole = imports.all_old_rows(before.imports, was => after.has_undone(was, before))
+    tx.guard_rule(
+      "an undo deletes all of its import's gifts, and only what that added",
+      undone_whole,
+    )
+
     nothing_undone = payments.all_old_rows(before.payments, _ => false)
       and releases.all_old_rows(before.releases, _ => false)
       and reports.all_old_rows(before.reports, _ => false)
@@ -281,6 +287,15 @@ fn is_added_or_linked(was: Gift?, now: Gift?) -> Bool {
   earlier = was else return true
   later = now else return false
   earlier.reference is none and later == Gift { ..earlier, reference: later.reference }
+}
+
+fn State.has_undone(self, undone: Import, before: State) -> Bool {
+  (gift_ids, donor_ids) = (Set.of(undone.gift_ids), Set.of(undone.donor_ids))
+  undone.gift_ids.all(id => not @gifts.has(id))
+    and @gifts.all_changes(before.gifts, (id, _, _) => gift_ids.has(id))
+    and @donors.all_changes(before.donors, (id, _, now) => {
+      donor_ids.has(id) and now is none and @reports.count_under(id) == 0
+    })
 }
 
 fn State.allows_every_payment(self) -> Bool {

@@ -219,6 +219,31 @@ test "an import changes no saved donor or gift, but to add a reference" {
   expect broken == if choice == 0 { none } else { some(rule) }
 }
 
+test "an undo deletes all of its import's gifts, and only what that added" {
+  var before = sample_state()
+  for id in ["bo", "cy", "di"] {
+    before.put_donor(id, donor(Name.of(id) else panic("it's short")))
+  }
+
+  before.reports.put(("di", 1), Private("di", Report { statement: Statement { donor_name: "di" } }))
+  before.add_gift("added", "ann", gift(5, "2026-01-10"))
+  before.imports.put("file", Import { ..an_import(), gift_ids: ["added"], donor_ids: ["bo", "di"] })
+  choice = each(0..5)
+  broken = broken_from(before, :staff, db => {
+    db.undo_import("file") catch e { panic("{e}") }
+    match choice {
+      0 => {}
+      1 => db.gifts.put("added", before.gifts.get("added") else panic("it was there"))
+      2 => restrict(edit db, Restriction {})
+      3 => db.donors.remove("cy")
+      else => db.donors.remove("di")
+    }
+  })
+
+  rule = "an undo deletes all of its import's gifts, and only what that added"
+  expect broken == if choice == 0 { none } else { some(rule) }
+}
+
 test "what has been released stands" {
   rule = "what has been released stands"
   expect broken_by(:director, db => db.reports.put(("ann", 1), report_for("Bo"))) == rule
