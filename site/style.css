@@ -88,6 +88,11 @@ fieldset[name=code] { display: contents }
 /* Matches for donors' names */
 .spots { max-height: 10rem; overflow-y: auto }
 
+/* Importing */
+.column-guide { display: grid; grid-template-columns: auto minmax(0, 44rem); justify-content: start; gap: 0.5rem 1.5rem; margin-block-start: 1rem }
+.column-guide dt { font-weight: 600 }
+.column-guide :is(dt, dd) { margin: 0 }
+
 /* The overview */
 .steps { display: grid; grid-template-columns: repeat(auto-fit, minmax(min(15rem, 100%), 1fr)); gap: 1rem; padding: 0; list-style: none; counter-reset: step }
 .steps > li::before { counter-increment: step; content: counter(step); font: 600 2rem var(--font-heading); color: var(--primary-text) }

@@ -78,7 +78,9 @@ test "a donor can't tell what's in their draft" with scenarios {
 test "a donor who opens a staff screen is told why they can't" with scenarios, test_tabs {
   play(() => {
     tab = joined("ann").open_tab("/")
-    for path in ["/overview", "/projects", "/gifts", "/donors", "/releases", "/people"] {
+    for path in [
+      "/overview", "/projects", "/gifts", "/gifts/import", "/donors", "/releases", "/people",
+    ] {
       tab.visit(path)
       expect tab.texts(css("h1")) == ["You don't have permission to do that."]
     }
@@ -150,7 +152,7 @@ fn set_up_users(name: Str) -> Customer {
   Customer {
     people: [user],
     staff: [copy admin, copy clerk],  // They may see every user's data.
-    staff_only: [only_for_staff, "/payments.csv"],
+    staff_only: [only_for_staff, "/payments.csv", "/gift-headings.csv"],
     refused: [
       (signed_out, "/_calls/account/me"),
       (copy clerk, only_for_directors),

@@ -3,7 +3,9 @@ import unicode
 import ../share/money { Money }
 import ./donor_directory { Directory, Doubt, Giver }
 import ./gift_sheet { Column, Remark, Row, Sheet }
-import ./records { Counts, Day, DonorDetails, Gift, GiftDetails, GiftEntry, Label, Reference, Work, plainly_written }
+import ./records {
+  Counts, Day, DonorDetails, Gift, GiftDetails, GiftEntry, Label, Reference, Work, plainly_written,
+}
 
 pub type Step =
   | skip

@@ -1,16 +1,27 @@
 // Importing gifts from a spreadsheet.
 import calls { Seen, Upload }
 import codec
+import csv
 import fields
 import sha256
 import server/backend { Now, Request, Staff, Tx }
+import server/sheets
+import server/verbs { Verbs }
 import ../share/import_limits { max_bytes }
 import ./account
 import ./donors { address }
-import ./gift_sheet { Remark, Sheet }
+import ./gift_sheet { Column, Remark, Sheet }
 import ./import_plan { Plan, PlannedRow, Saved }
 import ./records { Counts, GiftDetails, Import }
 import ./state { State, database }
+
+pub fn add_headings_route(edit router: backend.Router) {
+  router.read("GET /gift-headings.csv", (_: Staff) => {
+    var sheet = csv.Writer.for_people(',')
+    sheet.write_row(Column.all.map(column => Text(column.heading)))
+    sheets.download("gifts.csv", sheet)
+  })
+}
 
 pub table Outcome | label: Str {
   added           | "Added"

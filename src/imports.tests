@@ -1,5 +1,6 @@
 import calls { Edit }
 import tasks
+import test_tabs { BrowserTab, css }
 import extra/data_table { Query }
 import server/scenarios { TestClient, checkpoint, kill, start, wait }
 import ./account { joined, signed_in }
@@ -11,7 +12,9 @@ import ./projects
 import ./records { DonorDetails, GiftEntry }
 import ./releases
 import ./reports
-import ./samples { donor, file_a, gift, import_all, lodwar_wells, release_all, upload, well }
+import ./samples {
+  csv_of, donor, file_a, gift, headings, import_all, lodwar_wells, release_all, upload, well,
+}
 
 with scenarios
 
@@ -354,5 +357,108 @@ test "a donor can't preview, import, list imports or undo one" {
     expect ann.send(Server.imports.confirm(upload(file_a), seen)) fails e and e.kind is :forbidden
     expect ann.send(Server.imports.list()) fails e and e.kind is :forbidden
     expect ann.send(Server.imports.undo(newest(director).id)) fails e and e.kind is :forbidden
+  })
+}
+
+// ## Through the page
+
+fn choose(tab: BrowserTab, bytes: [u8], name: Str = "march.csv") {
+  tab.add_file(name, "text/csv", bytes)
+  tab.type(css("input[type=file]"), name)
+}
+
+fn cells(tab: BrowserTab, table: Str) -> List<Text> {
+  tab.texts(css("[aria-label='{table}'] tbody td"))
+}
+
+test "staff preview a file and confirm it, and its wells are striped until they're released"
+    with test_tabs {
+  play(() => {
+    director = begin()
+    tab = director.open_tab("/gifts")
+    tab.click("Import gifts")
+    choose(tab, csv_of(file_a))
+    expect tab.texts(css(".stats dd")) == ["3", "$3,550", "0", "0", "2"]
+    expect cells(tab, "Things to check") == [
+      "4",
+      "Donor",
+      "The row says Mrs A Abara, but its address is that of Ann Abara.",
+      "4",
+      "Purpose",
+      "No project has the purpose “Shcools”.",
+    ]
+    expect cells(tab, "Rows")[14..] == [
+      "4",
+      "Added",
+      "R3",
+      "Ann Abara ann@example.com",
+      "Feb 1, 2026",
+      "Shcools, anywhere",
+      "$50",
+    ]
+    expect cells(tab, "New donors") == ["Ann Abara", "ann@example.com", "Bo Berg", ""]
+    expect given(director).is_empty()
+
+    tab.click("Confirm the import")
+    expect references(director) == ["R1", "R2", "R3"] and not tab.is_visible("Confirm the import")
+    tab.click("Overview")
+    expect tab.texts(css(".outcomes .muted")) == ["2 credited · 1 uncredited"]
+    expect tab.count(css(".strip .filled")) == 1 and tab.count(css(".strip .draft")) == 1
+    release_all(director)
+    tab.reload()
+    expect tab.count(css(".strip .filled")) == 1 and tab.count(css(".strip .draft")) == 0
+  })
+}
+
+test "a file with problems can't be confirmed until it's corrected and chosen again"
+    with test_tabs {
+  play(() => {
+    tab = begin().open_tab("/gifts/import")
+    choose(tab, csv_of(file_a + ["R4,Cy,,01/02/2026,5,,", "R5,Cy,,2026-01-01,1,500,,"]))
+    expect cells(tab, "Problems")[..5]
+      == ["5", "Received", "Write a real date, like 2026-03-01.", "6", "Whole row"]
+    expect not tab.is_visible("Confirm the import")
+
+    choose(tab, csv_of(file_a))
+    expect cells(tab, "Problems").is_empty() and tab.is_visible("Confirm the import")
+    tab.click("Cancel")
+    expect tab.count(css(".stats")) == 0
+  })
+}
+
+test "a file that can't be read at all takes the last preview away, and says why" with test_tabs {
+  play(() => {
+    tab = begin().open_tab("/gifts/import")
+    choose(tab, csv_of(file_a))
+    (size, why) = each((2, "isn't a UTF-8 CSV file"), (5_000_001, "can be up to 5 MB"))
+    choose(tab, List.filled(size, u8(0xff)), name: "april.csv")
+    expect tab.screen().contains(why) and not tab.is_visible("Confirm the import")
+  })
+}
+
+test "the second to confirm a file is refused, and previews it again" with test_tabs {
+  play(() => {
+    director = begin()
+    tab = invited("sam", :staff).0.open_tab("/gifts/import")
+    choose(tab, csv_of(file_a))
+    import_all(director, file_a)
+    tab.click("Confirm the import")
+    expect tab.screen().contains("have changed since the preview, so nothing was imported")
+    tab.click("Preview it again")
+    expect tab.texts(css(".stats dd")) == ["0", "$0", "0", "3", "0"]
+    expect tab.is_visible("There's nothing new in this file.")
+      and not tab.is_visible("Confirm the import")
+  })
+}
+
+test "the screen explains each column, and offers a file of the headings" with test_tabs {
+  play(() => {
+    director = begin()
+    tab = director.open_tab("/gifts/import")
+    expect tab.texts(css(".column-guide dt")).join(",") == headings
+    file = director.get(tab.attribute("Download the headings", "href") else "").body
+    expect file == "\u{feff}{headings}\r\n"
+    choose(tab, "{file}{file_a[1]}")
+    expect tab.texts(css(".stats dd")) == ["1", "$2,000", "0", "0", "1"]
   })
 }

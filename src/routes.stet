@@ -39,6 +39,7 @@ pub fn add(edit router: backend.Router) {
   reports.add_routes(edit router)
   reset.add_routes(edit router)
   rulings.add_routes(edit router)
+  imports.add_headings_route(edit router)
   ledger_sheet.add_route(edit router)
   backend.add_sign_out(edit router, database)
   router.background(() => account_mail.send_codes(database))

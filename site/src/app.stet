@@ -8,6 +8,7 @@ import ./account_screen
 import ./donor_screen
 import ./donors_screen
 import ./gifts_screen
+import ./import_screen
 import ./overview_screen
 import ./people_screen
 import ./project_screen

@@ -22,9 +22,12 @@ view GiftsScreen() at "/gifts" in Shell {
         "{@first_page.total.with_noun("gift", "gifts")} so far. The oldest is spent first, on the oldest project that it may pay for."
       </p>
     </hgroup>
-    <button class="primary" on.click={@is_adding = true}>
-      <Icon name={icons.plus}/>"Record a gift"
-    </button>
+    <div class="row">
+      <a class="button" href="/gifts/import"><Icon name={icons.upload}/>"Import gifts"</a>
+      <button class="primary" on.click={@is_adding = true}>
+        <Icon name={icons.plus}/>"Record a gift"
+      </button>
+    </div>
   </header>
   if @is_adding { <NewGiftDialog on.close={@is_adding = false}/> }
   <GiftTable/>
