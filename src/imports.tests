@@ -462,3 +462,30 @@ test "the screen explains each column, and offers a file of the headings" with t
     expect tab.texts(css(".stats dd")) == ["1", "$2,000", "0", "0", "1"]
   })
 }
+
+test "staff see each import, and undo one after being asked" with test_tabs {
+  play(() => {
+    director = begin()
+    sam = invited("sam", :staff).0
+    tab = sam.open_tab("/gifts/import")
+    expect tab.is_visible("Nothing has been imported yet.")
+    bo = sam.send(Server.donors.add(DonorDetails { name: "Bo Berg" }))
+    _ = sam.send(Server.gifts.add(gift(2_000, "2026-01-10"), bo))
+    choose(tab, csv_of(file_a))
+    tab.click("Confirm the import")
+    row = cells(tab, "Past imports")
+    expect row[..2] == ["march.csv", "sam"] and row[2].starts_with("Mar 1, 2027")
+    expect row[3..] == ["2", "1", "0", "1", "$1,550", "Undo"]
+
+    tab.click("Undo march.csv")
+    tab.click("Cancel")
+    expect references(sam).size == 3
+    is_released = each(false, true)
+    if is_released { release_all(director) }
+    tab.click("Undo march.csv")
+    tab.click("Undo the import")
+    expect tab.screen().contains("A release has spent from a gift") == is_released
+    expect cells(tab, "Past imports")[8] == if is_released { "Undo" } else { "Undone" }
+    expect references(sam).size == if is_released { 3 } else { 1 }
+  })
+}

@@ -8,6 +8,7 @@ import ../../share/import_limits { max_bytes, max_gifts, max_megabytes }
 import ../../src/imports { Preview }
 import ./import_preview { PreviewView }
 import ./layout { Shell }
+import ./past_imports { PastImports }
 
 view ImportScreen() at "/gifts/import" in Shell {
   live past = await Server.imports.list()
@@ -25,6 +26,7 @@ view ImportScreen() at "/gifts/import" in Shell {
     </a>
   </header>
   <Importer/>
+  <section><h2>"Past imports"</h2> <PastImports rows={@past}/></section>
 }
 
 type Stage =
@@ -44,6 +46,7 @@ view Importer() {
   }
 
   fn confirm(file: File, preview: Preview) {
+    // allow(unchecked-edit): no refresh changes a preview, so this is the one that they read.
     await Server.imports.confirm(file, Seen.of(preview.basis)) catch e {
       if e.code != "changed_elsewhere" { fail e }
       @stage = :outdated(file, e.message)
