@@ -12,6 +12,7 @@
 .account a { color: var(--muted-foreground); text-decoration: none }
 .narrow-form { max-width: 28rem }
 .title { font-weight: 600 }
+.reference { display: block; max-width: 10rem; font-weight: normal; white-space: normal; overflow-wrap: anywhere }
 .row-buttons { display: inline-flex; gap: 0.25rem; vertical-align: middle }
 .row-buttons > button { margin-inline: 0 }
 .stats dt + dd { font-size: clamp(1.2rem, 0.9rem + 1vw, 1.8rem); white-space: normal; overflow-wrap: anywhere }

@@ -133,14 +133,14 @@ test "staff enter, correct and remove a reference, and are told if it's taken" w
     expect tab.is_visible("Another gift already has that reference.")
     tab.type("Reference (optional)", "R5")
     tab.click("Save")
-    expect tab.texts(css("tbody td:nth-child(2)")) == ["R5", "R4"]
+    expect tab.texts(css(".reference")) == ["Ref. R5", "Ref. R4"]
 
     tab.click("Edit $5 from Ann")
     expect tab.value("Reference (optional)") == "R4"
-    (typed, shown) = each(("R6", "R6"), ("", ""), (" ", ""))
+    (typed, shown) = each(("R6", "Ref. R5, Ref. R6"), ("", "Ref. R5"), (" ", "Ref. R5"))
     tab.type("Reference (optional)", typed)
     tab.click("Save")
-    expect tab.texts(css("tbody td:nth-child(2)")) == ["R5", shown]
+    expect tab.texts(css(".reference")).join(", ") == shown
   })
 }
 
@@ -157,8 +157,8 @@ test "staff record a gift from a new donor, lift its restriction and delete it" 
     tab.press_in("Name", "enter")
     expect tab.value("Donor") == "Ann Abara"
     tab.click("Save")
-    expect tab.texts(css("tbody td"))[..6]
-      == ["Mar 1, 2027", "Ann Abara", "", "Water in Kenya", "Waiting for a project", "$250.50"]
+    expect tab.texts(css("tbody td"))[..5]
+      == ["Mar 1, 2027", "Ann Abara", "Water in Kenya", "Waiting for a project", "$250.50"]
 
     tab.click("Edit $250.50 from Ann Abara")
     tab.type("Only in this place", "")
@@ -195,10 +195,10 @@ test "each gift shows where it went and what's left, and a released one can't be
     release_all(staff)
     tab = staff.open_tab("/gifts")
     cells = tab.texts(css("tbody td"))
-    expect cells[1..8]
-      == ["Cy Chen", "", "Water, anywhere", "Waiting for a project", "$900", "$0", "$900"]
-    expect cells[10..17]
-      == ["Bo Berg", "", "Unrestricted", "Gorkha desks, Turkana wells", "$6,020", "$6,020", "$0"]
+    expect cells[1..7]
+      == ["Cy Chen", "Water, anywhere", "Waiting for a project", "$900", "$0", "$900"]
+    expect cells[9..15]
+      == ["Bo Berg", "Unrestricted", "Gorkha desks, Turkana wells", "$6,020", "$6,020", "$0"]
     expect not tab.is_visible("Delete $6,020 from Bo Berg")
     expect amounts(staff, Query { sort: "-unspent" })[0] == "900.00"
     expect amounts(staff, Query { sort: "-spent" }) == ["7000.00", "6020.00", "900.00"]
@@ -206,7 +206,7 @@ test "each gift shows where it went and what's left, and a released one can't be
     // Cy's gift is now matched, but only in a draft.
     _ = staff.send(Server.projects.add(well("Turkana wells", finished: "2026-06-02")))
     tab.reload()
-    expect tab.texts(css("tbody td"))[4..8] == ["Turkana wells", "$900", "$900", "$0"]
+    expect tab.texts(css("tbody td"))[3..7] == ["Turkana wells", "$900", "$900", "$0"]
     expect tab.attribute(css("tbody tr:first-child .draft"), "style")?.contains("100") == true
     expect tab.is_visible("Delete $900 from Cy Chen")
   })

@@ -41,7 +41,6 @@ pub view GiftTable(donor_id: Text? = none) {
   live columns = [
     column("received", "Received"),
     column("donor", "Donor", hidden: donor_id is not none),
-    column("reference", "Reference", sortable: false, cell_class: "wrap"),
     column("restriction", "Restricted to", sortable: false),
     column("spent_on", "Spent on", sortable: false, cell_class: "wrap"),
     column("amount", "Amount", numeric: true),
@@ -64,9 +63,11 @@ pub view GiftTable(donor_id: Text? = none) {
     view cell(row, field) {
       details = row.gift.details
       match field {
-        "received" => "{locale.date(details.received)}"
+        "received" => {
+          "{locale.date(details.received)}"
+          if details.reference is some(it) { <small class="reference muted">"Ref. {it}"</small> }
+        }
         "donor" => <a class="title" href="/donors/{row.donor_id}">{row.donor_name}</a>
-        "reference" => "{details.reference else ""}"
         "restriction" => "{restricted_to(details.restriction)}"
         "amount" => "{cash(details.amount)}"
         "spent" => <MoneyCell used={row.spent} draft={row.draft} whole={details.amount}/>

@@ -8,7 +8,7 @@ import ./wording { cash, restricted_to }
 pub view PreviewView(file_name: Str, preview: Preview, on.confirm, on.cancel) {
   live counts = preview.counts
 
-  <section class="preview">
+  <section>
     <h2>"Preview of {file_name}"</h2>
     <dl class="stats">
       <div><dt>"Gifts to add"</dt><dd>{@counts.added.with_commas()}</dd></div>
