@@ -1,7 +1,7 @@
 #!/usr/bin/env python3
 """Runs large charities through the built server. One makes two releases, and each project's
 payments and credits are compared with a separate working of the rules. Another gives monthly,
-and a third has donors' names in every text."""
+a third has donors' names in every text, and a fourth imports the largest files."""
 import http.client, json, os, random, subprocess, time, uuid
 from collections import Counter
 from concurrent.futures import ThreadPoolExecutor
@@ -12,24 +12,39 @@ PLACES, PURPOSES = ["Kenya", "Nepal", "Peru"], ["Water", "Schools", "Health"]
 rng, cookie = random.Random(1), ""
 
 
-def call(name, **arguments):
+def post(name, arguments):
+    """An argument called `file` is sent as an upload. Returns the reply's status and its body."""
     global cookie
     headers = {"content-type": "application/json", "origin": os.environ["URL"], "cookie": cookie,
                "idempotency-key": str(uuid.uuid4())}
+    if "file" in arguments:
+        headers["content-type"] = "multipart/form-data; boundary=BOUNDARY"
+        part = "--BOUNDARY\r\ncontent-disposition: form-data; name="
+        sent = (f'{part}"arguments"\r\n\r\n{json.dumps(arguments | {"file": 1})}\r\n'
+                f'{part}"file"; filename="gifts.csv"\r\n\r\n{arguments["file"]}\r\n--BOUNDARY--\r\n')
+    else:
+        sent = json.dumps(arguments)
     connection = http.client.HTTPConnection("127.0.0.1", int(os.environ["PORT"]), timeout=60)
-    connection.request("POST", "/_calls/" + name, json.dumps(arguments), headers)
+    connection.request("POST", "/_calls/" + name, sent.encode(), headers)
     reply = connection.getresponse()
     body = reply.read()
     connection.close()
-    assert reply.status == 200, (name, reply.status, body[:300])
     cookie = reply.getheader("set-cookie", cookie).split(";")[0]
+    return reply.status, body
+
+
+def call(name, **arguments):
+    status, body = post(name, arguments)
+    assert status == 200, (name, status, body[:300])
     return json.loads(body)
 
 
-def timed(name, **arguments):
+def timed(name, within=60, **arguments):
     start = time.monotonic()
     result = call(name, **arguments)
-    print(f"{name}: {time.monotonic() - start:.2f} s", flush=True)
+    seconds = time.monotonic() - start
+    print(f"{name}: {seconds:.2f} s", flush=True)
+    assert seconds < within
     return result
 
 
@@ -161,6 +176,62 @@ def names_everywhere():
     assert fund not in json.dumps(page) and json.dumps(page).count("(withheld)") == 2
 
 
+HEADINGS, MAX_GIFTS, MAX_BYTES = "Reference,Donor,Email,Received,Amount,Place,Purpose,Notes\n", 10_000, 5_000_000
+
+
+def largest_file(count=MAX_GIFTS):
+    """Gift n is of n + 1, and they all have one date. Every other donor has an address."""
+    rows = [f"{n:060},{'井' * 95}{n % DONORS},{f'donor{n % DONORS}@example.com' * (n % 2)},2020-01-01,"
+            f'"{n + 1:,}.00",{"p" * 40},{"q" * 40},' for n in range(count)]
+    file = HEADINGS + "\n".join(rows)
+    return file + "x" * (MAX_BYTES - len(file.encode()))
+
+
+def import_file(file, **counts):
+    preview = timed("imports/preview", within=10, file=file)
+    assert preview["counts"] == {"added": 0, "linked": 0, "skipped": 0, "total": 0} | counts, preview["counts"]
+    timed("imports/confirm", within=10, file=file, seen=preview["basis"])
+    return preview
+
+
+def largest_import():
+    preview = import_file(largest_file(), added=MAX_GIFTS, total=50_005_000)
+    assert (len(preview["new_donors"]), len(preview["notes"])) == (DONORS, 2 * MAX_GIFTS)
+    assert [row["given"] for row in call("donors/list")] == [sum(range(n + 1, MAX_GIFTS + 1, DONORS)) for n in range(DONORS)]
+
+    # This costs just what the first 9,000 rows gave, so it shows their order.
+    call("projects/add", details={"title": "Meals", "finished": "2020-01-01", "work": {
+        "place": "p" * 40, "purpose": "q" * 40, "cost": 40_504_500, "results": 1, "singular": "meal", "plural": "meals"}})
+    assert call("overview/summary")["waiting"][0]["gift_count"] == 1000
+
+
+def largest_import_after_a_restart():
+    [listed] = timed("imports/list")
+    assert (listed["counts"]["added"], listed["new_donors"]) == (MAX_GIFTS, DONORS)
+    import_file(largest_file(), skipped=MAX_GIFTS)
+
+    status, body = post("imports/preview", {"file": largest_file(MAX_GIFTS + 1)})
+    assert status == 400 and b"up to 10,000 gifts" in body, (status, body)
+    status, body = post("imports/preview", {"file": largest_file() + "x"})
+    assert status == 400 and b"too large" in body, (status, body)
+
+    all_wrong = HEADINGS + f"same,,@,?,?,{'p' * 61},{'q' * 61},\n" * MAX_GIFTS
+    assert len(timed("imports/preview", within=10, file=all_wrong)["problems"]) == 7 * MAX_GIFTS
+    for blank in (",", "\n"):
+        import_file(HEADINGS.ljust(MAX_BYTES, blank))
+    import_file(HEADINGS.strip().ljust(MAX_BYTES, ","))
+
+    timed("imports/undo", within=10, id=listed["id"])
+    assert call("donors/list") == []
+
+    # Each of these rows could be linked to any of the typed gifts.
+    [donor] = new_donors(1)
+    enter_all("gifts/add", [{} for _ in range(MAX_GIFTS)], lambda _: {
+        "donor_id": donor["id"], "details": {"amount": 1, "received": "2020-01-01"}})
+    rows = [f"R{n},Donor 0,donor0@example.com,2020-01-01,1,,\n" for n in range(MAX_GIFTS)]
+    import_file(HEADINGS + "".join(rows), linked=MAX_GIFTS)
+
+
 def on_new_server(name, scene):
     """Returns how many bytes the scene saved."""
     settings = {"ADMIN_EMAIL": "director@example.com", "ADMIN_PASSWORD": "a-long-password", "DATA": name}
@@ -185,6 +256,8 @@ def wording_costs_the_same_for_any_number_of_donors():
 
 on_new_server("large", two_large_releases)
 on_new_server("names", names_everywhere)
+on_new_server("imports", largest_import)
+on_new_server("imports", largest_import_after_a_restart)
 on_new_server("monthly", lambda: monthly_giving(DONORS, 8))
 
 # This goes last. It starts four servers in a row, and test/play.sh, which runs beside the first
