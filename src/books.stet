@@ -134,6 +134,14 @@ fn Books.new_payments(self) -> List<Payment> {
     }
   }
 
+  prove every it in transfers {
+    every b, (id, project) in projects {
+      b >= it.bill
+        or gifts[it.pot].1.details.restriction.forbids(project.details.work)
+        or unpaid_after(payments, id, project) == 0
+    }
+  }
+
   payments
 }
 

@@ -72,6 +72,8 @@ fn State.donor_id_for(self, address: Str) -> Text? {
 // ## Gifts
 
 pub fn State.add_gift(edit self, id: Str, donor_id: Str, entry: GiftEntry) {
+  claim @has_only_new_references(old self) and @keeps_references_apart(old self)
+
   if not @donors.has(donor_id) {
     fail calls.invalid("That donor has been deleted. Choose another.", field: "donor_id")
   }
@@ -121,14 +123,26 @@ pub fn State.remove_gift(edit self, id: Str) {
 
 // Saves the rows in their order, so that of two gifts with one date, the first row's is the older.
 pub fn State.add_import(edit self, edit tx: Tx, plan: Plan, file_name: Str) {
+  claim @has_only_new_references(old self) and @follows(old self)
+  claim every id: Text {
+    if (old @donors).row(id) is some(was) { identical(@donors.row(id), some(was)) }
+  }
+
   var saved = Import { file_name, staff_id: tx.user_id, at: tx.now, counts: plan.counts() }
   for details in plan.new_donors {
+    invariant @follows(old self)
+    invariant every id: Text {
+      if (old @donors).row(id) is some(was) { identical(@donors.row(id), some(was)) }
+    }
+
     id = tx.new_id()
     @donors.insert(id, Private(id, Donor { details }))
     saved.donor_ids.push(id)
   }
 
   for row in plan.rows {
+    invariant @has_only_new_references(old self) and @follows(old self)
+
     match row.step {
       :add(giver, entry) => {
         donor_id = match giver {
@@ -150,6 +164,8 @@ pub fn State.add_import(edit self, edit tx: Tx, plan: Plan, file_name: Str) {
 }
 
 fn State.link_gift(edit self, id: Str, reference: Reference) {
+  claim @has_only_new_references(old self) and @keeps_references_apart(old self)
+
   var gift = @gifts.get(id) else panic("a row is linked to a saved gift")
   if gift.reference is not none { panic("a row is linked to a gift that has no reference") }
   gift.reference = reference
@@ -158,10 +174,14 @@ fn State.link_gift(edit self, id: Str, reference: Reference) {
 }
 
 pub fn State.undo_import(edit self, id: Str) {
+  claim @has_references_of(old self) and @follows(old self)
+
   saved = @imports.get(id) else fail calls.not_found("There's no such import.")
   if saved.is_undone { fail calls.invalid("That import has already been undone.") }
 
   for gift_id in saved.gift_ids {
+    invariant @has_references_of(old self) and @follows(old self)
+
     if @gifts.get(gift_id) is some(gift) and gift.spent > 0 {
       fail calls.invalid(
         "A release has spent from a gift that this import added, so it can't be undone."
@@ -172,6 +192,8 @@ pub fn State.undo_import(edit self, id: Str) {
   }
 
   for donor_id in saved.donor_ids {
+    invariant @follows(old self)
+
     if @gifts.count_by(it => it.donor, donor_id) == 0 and @reports.count_under(donor_id) == 0 {
       @donors.remove(donor_id)
     }
@@ -211,7 +233,7 @@ pub fn State.add_release(
     @keeps_restrictions()
   }
 
-  claim @has_projects_of(old self)
+  claim @has_projects_of(old self) and @has_references_of(old self) and @follows(old self)
   claim @has_only_payments_of(books.release, old self)
     and @has_only_credits_of(books.release, old self)
     and @has_only_reports_of(books.release, old self)
@@ -225,11 +247,12 @@ pub fn State.add_release(
 fn State.save_payments(edit self, books: Books) {
   spec is_allowed = (old self).keeps_restrictions() and (old self).may_make_all(books.payments)
   claim if is_allowed { @keeps_restrictions() }
-  claim @has_projects_of(old self)
+  claim @has_projects_of(old self) and @has_references_of(old self) and @follows(old self)
   claim @has_only_payments_of(books.release, old self)
     and @has_only_credits_of(books.release, old self)
 
   for payment in books.payments {
+    invariant @has_references_of(old self) and @follows(old self)
     invariant if is_allowed { @keeps_restrictions() and @may_make_all(books.payments) }
     invariant @has_only_payments_of(books.release, old self)
       and @has_only_credits_of(books.release, old self)
@@ -313,6 +336,39 @@ fn State.credit(edit self, project_id: Str, credits: List<Credit>) {
 
 spec fn State.has_decided(self, decision: Decision) -> Bool {
   any id: Text { @rulings.row(id)?.decision == decision }
+}
+
+// The tables are later states of the same ones, so the rules can tell what has changed in them.
+spec fn State.follows(self, before: State) -> Bool {
+  @gifts.has_same_origin(before.gifts) and @donors.has_same_origin(before.donors)
+}
+
+spec fn State.has_references_of(self, before: State) -> Bool {
+  every id: Text {
+    if @gifts.row(id) is some(now) {
+      before.gifts.row(id) is some(was) and now.reference == was.reference
+    }
+  }
+}
+
+// Each reference that a gift has been given since `before` is its alone.
+spec fn State.has_only_new_references(self, before: State) -> Bool {
+  every id: Text {
+    if @gifts.row(id) is some(now) and now.reference_key() is some(key) {
+      before.gifts.row(id)?.reference == now.reference or not @is_shared(key)
+    }
+  }
+}
+
+// No reference has come to be shared since `before`.
+spec fn State.keeps_references_apart(self, before: State) -> Bool {
+  every key: Text {
+    if not before.is_shared(key) { not @is_shared(key) }
+  }
+}
+
+spec fn State.is_shared(self, reference_key: Text) -> Bool {
+  @gifts.rows_with(it => it.reference, reference_key).size() > 1
 }
 
 spec fn State.has_projects_of(self, before: State) -> Bool {

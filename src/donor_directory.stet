@@ -15,15 +15,33 @@ pub type Directory {
   by_address: Map<Email, Giver> = Map(),
   by_name: Map<Text, List<Giver>> = Map(),
 }
+  claim every address, giver in @by_address { @donors.get(giver)?.email == address }
+  claim every giver, donor in @donors {
+    if giver is :new(at) { @new_donors.get(at) == donor }
+  }
 
 pub fn Directory.new(saved: Map<Text, DonorDetails>) -> Directory {
+  claim result.began_with(saved)
+
   var directory = Directory {}
-  for id, donor in saved { directory.enter(:saved(id), donor) }
+  for id, donor in saved {
+    invariant every it: Text {
+      directory.donors.get(:saved(it)) == if _rest.has(it) { none } else { saved.get(it) }
+    }
+
+    directory.enter(:saved(id), donor)
+  }
+
   directory
 }
 
 // Returns none if the row is a new donor's.
 pub fn Directory.find(self, row: DonorDetails) -> Giver? {
+  // Whoever has the donor's address will read about this gift.
+  claim if succeeds and result is some(giver) {
+    @donors.get(giver) is some(it) and it.email == row.email
+  }
+
   if row.email is some(address) { return @by_address.get(address) }
 
   [giver] = try @by_name.get(plainly_written(row.name)) else fail Doubt.several
@@ -34,6 +52,11 @@ pub fn Directory.find(self, row: DonorDetails) -> Giver? {
 pub fn Directory.has_name(self, name: Str) -> Bool { @by_name.has(plainly_written(name)) }
 
 pub fn Directory.add(edit self, donor: DonorDetails) -> Giver {
+  claim result is :new(_)
+    and @donors.get(result) == donor
+    and @new_donors == old @new_donors + [donor]
+  claim every id: Text { @donors.get(:saved(id)) == (old @donors).get(:saved(id)) }
+
   giver = Giver.new(@new_donors.size)
   @new_donors.push(donor)
   @enter(giver, donor)
@@ -41,7 +64,13 @@ pub fn Directory.add(edit self, donor: DonorDetails) -> Giver {
 }
 
 fn Directory.enter(edit self, giver: Giver, donor: DonorDetails) {
+  proved require not @donors.has(giver) and if giver is :new(at) { @new_donors.get(at) == donor }
+
   @donors[giver] = donor
   if donor.email is some(address) { @by_address[address] = giver }
   @by_name.get_or_insert(plainly_written(donor.name), []).push(giver)
+}
+
+pub spec fn Directory.began_with(self, saved: Map<Text, DonorDetails>) -> Bool {
+  every id: Text { @donors.get(:saved(id)) == saved.get(id) }
 }

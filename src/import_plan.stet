@@ -58,6 +58,9 @@ type Planner {
 }
 
 pub fn plan_for(sheet: Sheet, saved: Saved) -> Plan {
+  claim result.rows.size == sheet.rows.size
+  claim every i, it in result.rows { it.step.suits(sheet.rows[i], saved, result.new_donors) }
+
   var planner = Planner {
     directory: Directory(saved.donors),
     by_reference: by_reference(saved.gifts),
@@ -68,7 +71,14 @@ pub fn plan_for(sheet: Sheet, saved: Saved) -> Plan {
   }
 
   var rows = List<PlannedRow>()
-  for row in sheet.rows { rows.push(planner.plan(row, saved)) }
+  for done, row in sheet.rows {
+    invariant planner.knows(saved) and rows.size == done
+    invariant every i, it in rows {
+      it.step.suits(sheet.rows[i], saved, planner.directory.new_donors)
+    }
+
+    rows.push(planner.plan(row, saved))
+  }
 
   // A repeated reference can be read, so its rows have been planned like any other.
   with_problems = Set.of(planner.problems.map(it => it.row))
@@ -85,8 +95,16 @@ pub fn plan_for(sheet: Sheet, saved: Saved) -> Plan {
 }
 
 fn by_reference(gifts: Map<Text, Gift>) -> Map<Text, Gift> {
+  claim every key: Text {
+    result.has(key) == any _, gift in gifts { gift.reference_key() == key }
+  }
+
   var found = Map<Text, Gift>()
   for _, gift in gifts {
+    invariant every key: Text {
+      found.has(key) == any id, it in gifts { not _rest.has(id) and it.reference_key() == key }
+    }
+
     if gift.reference_key() is some(key) { found[key] = gift }
   }
 
@@ -95,8 +113,12 @@ fn by_reference(gifts: Map<Text, Gift>) -> Map<Text, Gift> {
 
 // Ids sort in the order that they were made.
 fn unlinked(gifts: Map<Text, Gift>) -> Map<(Giver, Day, Money), List<Text>> {
+  claim are_linkable(result, gifts)
+
   var found = Map<(Giver, Day, Money), List<Text>>()
   for id in reverse gifts.keys().sorted() {
+    invariant are_linkable(found, gifts)
+
     Gift { donor_id, details, reference, .. } = gifts[id]
     if reference is none {
       found.get_or_insert((:saved(donor_id), details.received, details.amount), []).push(id)
@@ -107,6 +129,10 @@ fn unlinked(gifts: Map<Text, Gift>) -> Map<(Giver, Day, Money), List<Text>> {
 }
 
 fn Planner.plan(edit self, row: Row, saved: Saved) -> PlannedRow {
+  proved require @knows(saved)
+  claim @knows(saved) and result.step.suits(row, saved, @directory.new_donors)
+  claim every i, it in old @directory.new_donors { @directory.new_donors.get(i) == it }
+
   if row.reference is some(it) and @by_reference.get(plainly_written(it)) is some(gift) {
     @notes.extend(differences(row, gift.details))
     return PlannedRow { row, donor: saved.donors[gift.donor_id], step: :skip }
@@ -189,3 +215,58 @@ fn differences(row: Row, saved: GiftDetails) -> List<Remark> {
 }
 
 fn quoted(label: Label?) -> Text { label.map(it => "“{it}”") else "none" }
+
+// ## For the claims
+
+// A row is skipped only if a saved gift has its reference, and is otherwise never counted as more
+// or less than it says, or for someone whose address isn't the row's.
+spec fn Step.suits(self, row: Row, saved: Saved, new_donors: [DonorDetails]) -> Bool {
+  match self {
+    :blocked => true
+    :skip => row.reference is some(it) and saved.has_reference(it)
+    :link(id, reference) => row.reference == reference
+      and not saved.has_reference(reference)
+      and saved.gifts.get(id) is some(gift)
+      and gift.reference is none
+      and row.details?.received == gift.details.received
+      and row.details?.amount == gift.details.amount
+      and have_same_address(row.donor, saved.donors.get(gift.donor_id))
+    :add(giver, entry) => row.reference is some(it)
+      and not saved.has_reference(it)
+      and entry.reference == it
+      and row.details == entry.details()
+      and match giver {
+        :saved(id) => have_same_address(row.donor, saved.donors.get(id))
+        :new(at) => have_same_address(row.donor, new_donors.get(at))
+      }
+  }
+}
+
+spec fn have_same_address(a: DonorDetails?, b: DonorDetails?) -> Bool {
+  a is some(one) and b is some(other) and one.email == other.email
+}
+
+spec fn Saved.has_reference(self, reference: Str) -> Bool {
+  any _, gift in @gifts { gift.reference_key() == plainly_written(reference) }
+}
+
+spec fn Planner.knows(self, saved: Saved) -> Bool {
+  @directory.began_with(saved.donors) and are_linkable(@unlinked, saved.gifts) and every key: Text {
+    @by_reference.has(key) == any _, gift in saved.gifts { gift.reference_key() == key }
+  }
+}
+
+spec fn are_linkable(
+  unlinked: Map<(Giver, Day, Money), List<Text>>,
+  gifts: Map<Text, Gift>,
+) -> Bool {
+  every (giver, received, amount), ids in unlinked {
+    every id in ids {
+      gifts.get(id) is some(gift)
+        and gift.reference is none
+        and giver == :saved(gift.donor_id)
+        and gift.details.received == received
+        and gift.details.amount == amount
+    }
+  }
+}

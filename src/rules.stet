@@ -162,7 +162,7 @@ pub State is saved_state.Stored {
       gift => gift.reference_key(),
       reference => {
         key = reference else return true
-        gifts.count_by(it => it.reference, key) == 1
+        gifts.count_by(it => it.reference, key) <= 1
       },
     )
 
