@@ -1,20 +1,22 @@
-// Plays generated histories, with corrections, rulings and restarts, against the real server. A
-// rule that refused a fair release would keep every proof, so this also says which calls have to
-// succeed.
+// Plays generated histories, with corrections, imports, rulings and restarts, against the real
+// server. A rule that refused a fair release would keep every proof, so this also says which calls
+// have to succeed.
 import calls { Edit, Seen }
+import extra/data_table { Query }
 import server/scenarios { TestClient, kill, start }
 import ../share/money { Money }
 import ./account { joined, signed_in }
 import ./books { Choice, Small }
 import ./donors
 import ./gifts { SavedGift }
+import ./imports
 import ./main { play }
 import ./projects { SavedProject }
-import ./records { GiftEntry, Label, ProjectDetails, Work }
+import ./records { GiftEntry, Label, ProjectDetails, Reference, Work }
 import ./releases
 import ./reports
 import ./rulings
-import ./samples { day, donor, gift, release_all, wells }
+import ./samples { day, donor, gift, import_all, release_all, wells }
 import ./statements { GiftLine, Statement }
 
 with scenarios
@@ -22,11 +24,16 @@ with scenarios
 data Terms { cents: Small, date: Choice, place: Choice? }
 data Plan { cents: Small, results: Small, date: Choice, place: Choice }
 
-// `which` is a position among the gifts, the projects or the rulings.
+// Each row has its donor. The references count up from the file's `first`, so files overlap.
+type Rows = List<(Choice, Terms)> where it.size <= 3
+
+// `which` is a position among the gifts, the projects, the imports or the rulings.
 type Action =
   | give(donor: Choice, terms: Terms)
   | correct_gift(which: Choice, terms: Terms)
   | delete_gift(which: Choice)
+  | import_file(first: Choice, rows: Rows)
+  | undo_import(which: Choice)
   | build(plan: Plan)
   | correct_project(which: Choice, plan: Plan)
   | delete_project(which: Choice)
@@ -52,7 +59,17 @@ fn project_to(plan: Plan, title: Str) -> ProjectDetails {
 
 // ## The model, from NOTES.md
 
-data ModelGift { id: Text, donor: Choice, terms: Terms, spent: Int = 0 }
+data ModelGift {
+  id: Text,
+  donor: Choice,
+  terms: Terms,
+  spent: Int = 0,
+  reference: Reference? = none,
+}
+
+fn ModelGift.entry(self) -> GiftEntry { GiftEntry { ..gift_on(@terms), reference: @reference } }
+
+data ModelImport { gift_ids: List<Text>, is_undone: Bool = false }
 
 // `payers` has the donor of each cent that has been paid.
 data ModelProject { id: Text, title: Text, plan: Plan, payers: List<Choice> = [] }
@@ -64,6 +81,7 @@ type Model {
   holders: Map<(Text, Int), Choice> = Map(),  // by project title and result number
   namesakes: Map<Text, Bool> = Map(),  // whether the director will withhold each name, or pass it
   ruled_on: List<Text> = [],
+  imports: List<ModelImport> = [],  // newest first
 }
 
 fn Model.spend(edit self) {
@@ -142,16 +160,26 @@ fn Model.follow(edit self, people: People, action: Action, title: Str) {
       @gifts.push(ModelGift { id, donor, terms })
     }
     :correct_gift(which, terms) => if edit @gifts.get(which) is some(it) {
-      call = Server.gifts.update(it.id, Edit.of(gift_on(it.terms), gift_on(terms)))
+      call = Server.gifts.update(it.id, Edit.of(it.entry(), ModelGift { ..it, terms }.entry()))
       is_lifted = terms.place is none or terms.place == it.terms.place
       is_fair = it.spent == 0 or (terms.cents >= it.spent and is_lifted)
       expect (director.post_call(call).status() == 200) == is_fair
       if is_fair { it.terms = terms }
     }
     :delete_gift(which) => if @gifts.get(which) is some(it) {
-      call = Server.gifts.delete(Seen.of(SavedGift { id: it.id, details: gift_on(it.terms) }))
+      call = Server.gifts.delete(Seen.of(SavedGift { id: it.id, details: it.entry() }))
       expect (director.post_call(call).status() == 200) == (it.spent == 0)
       if it.spent == 0 { _ = @gifts.remove(which) }
+    }
+    :import_file(first, rows) => @import_file(director, first, rows)
+    :undo_import(which) => if edit @imports.get(which) is some(it) {
+      call = Server.imports.undo(director.send(Server.imports.list())[which].id)
+      is_fair = not it.is_undone and not @gifts.any(g => it.gift_ids.has(g.id) and g.spent > 0)
+      expect (director.post_call(call).status() == 200) == is_fair
+      if is_fair {
+        @gifts.retain(g => not it.gift_ids.has(g.id))
+        it.is_undone = true
+      }
     }
     :build(plan) => {
       id = director.send(Server.projects.add(project_to(plan, title)))
@@ -183,6 +211,39 @@ fn Model.follow(edit self, people: People, action: Action, title: Str) {
       start([])
     }
   }
+}
+
+fn Model.import_file(edit self, director: TestClient, first: Int, rows: Rows) {
+  var lines = List<Text>()
+  for i, (donor, terms) in rows {
+    GiftEntry { amount, received, restriction, .. } = gift_on(terms)
+    address = "{names[donor]}@example.com"
+    lines.push("R{first + i},Anyone,{address},{received},{amount},{restriction.place else ""},")
+  }
+
+  import_all(director, lines)
+  var gift_ids = List<Text>(), has_changes = false
+  for i, (donor, terms) in rows {
+    reference = Reference.of("R{first + i}")
+    if @gifts.any(it => it.reference == reference) { continue }
+    has_changes = true
+    typed = @gifts.find_where(it => {
+      (it.donor, it.terms.date, it.terms.cents) == (donor, terms.date, terms.cents)
+        and it.reference is none
+    })
+
+    if typed is some(position) {
+      @gifts[position].reference = reference
+    } else {
+      [found] = director.send(Server.gifts.list(none, Query { search: "R{first + i}" })).rows
+        else panic("one gift has it")
+      gift_ids.push(found.gift.id)
+      @gifts.push(ModelGift { id: found.gift.id, donor, terms, reference })
+    }
+  }
+
+  if has_changes { @imports.insert(0, ModelImport { gift_ids }) }
+  expect director.send(Server.imports.list()).size == @imports.size
 }
 
 // The release is held back until each match has been ruled on.
@@ -229,6 +290,10 @@ const opening: List<Action> = [
   :give(1, Terms { cents: 9, date: 1, place: none }),
   :give(2, Terms { cents: 4, date: 1, place: 1 }),
   :build(Plan { cents: 11, results: 4, date: 1, place: 0 }),
+  :import_file(1, [
+    (2, Terms { cents: 4, date: 1, place: none }),
+    (0, Terms { cents: 2, date: 2, place: 2 }),
+  ]),
   :release,
 ]
 
