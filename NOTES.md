@@ -46,7 +46,7 @@ None.
 - A result that several donors paid for between them is credited to nobody. Each is told what they put toward it.
 - All of a donor's payments to one project count together, over all releases, so small gifts can add up to a result.
 - Results are numbered from 1 in the order that they're credited. A number doesn't point to a particular well on the ground.
-- Staff screens count the drafts as well as what has been released, and show the drafts' part in stripes.
+- Staff screens count the drafts as well as what has been released. Their bars of money, and the overview's bars of results, show the drafts' part in stripes.
 
 ### Entries and corrections
 - A gift or a project can't be dated in the future, or before 1900. A day has begun once it has anywhere on Earth.
