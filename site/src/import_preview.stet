@@ -10,7 +10,7 @@ pub view PreviewView(file_name: Str, preview: Preview, on.confirm, on.cancel) {
 
   <section>
     <h2>"Preview of {file_name}"</h2>
-    <dl class="stats">
+    <dl class="stats import-counts">
       <div><dt>"Gifts to add"</dt><dd>{@counts.added.with_commas()}</dd></div>
       <div><dt>"Total to add"</dt><dd>{cash(@counts.total)}</dd></div>
       <div><dt>"To link"</dt><dd>{@counts.linked.with_commas()}</dd></div>
