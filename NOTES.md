@@ -1,14 +1,14 @@
 # Notes
 
 ## Open questions for the owner
-None.
+- **Should a record that has a released report ever be merged away?** The ticket on merging doesn't say. For now that's refused, since its report would be lost or shown to another donor, and results that it was told were its alone would become another's. It can still be the record that's kept, but two records that both have reports stay apart. To allow it, the rules under Results and Releases would need an exception, and you'd have to say who then reads the duplicate's reports.
 
 ## Rules that must always hold
 
 ### Who may see and do what
 - A visitor can only sign in or create an account.
 - A donor sees their own released reports, and nothing else. They never see a draft, another donor's report or another donor's name. README.md gives the limit of the search for names.
-- Staff see and enter projects, donors and gifts, import gifts and undo imports, and read every report and draft. They can't release anything.
+- Staff see and enter projects, donors and gifts, import gifts and undo imports, merge donors, and read every report and draft. They can't release anything.
 - A director does all that staff do, gives out roles, passes or withholds matches, and releases the reports.
 
 ### Money
@@ -22,6 +22,10 @@ None.
 - Donors are never sent a reference, and changing one gives nobody a new report.
 - An import or an undo is saved whole or not at all, and never changes a released payment, credit or report.
 - An import saves just what was previewed, and never changes a saved donor.
+
+### Merges
+- A merge loses no gift and counts none twice, so the total given stays the same.
+- A merge is saved whole or not at all, and never changes a released payment, credit or report.
 
 ### Results
 - No two donors are credited with the same result.
@@ -46,12 +50,12 @@ None.
 - A result that several donors paid for between them is credited to nobody. Each is told what they put toward it.
 - All of a donor's payments to one project count together, over all releases, so small gifts can add up to a result.
 - Results are numbered from 1 in the order that they're credited. A number doesn't point to a particular well on the ground.
-- Staff screens count the drafts as well as what has been released. Their bars of money, and the overview's bars of results, show the drafts' part in stripes.
+- Staff screens count the drafts as well as what has been released. Their bars of money, and the results on the overview and on a project's screen, show the drafts' part in stripes.
 
 ### Entries and corrections
 - A gift or a project can't be dated in the future, or before 1900. A day has begun once it has anywhere on Earth.
 - An amount is from 0.01 to 1,000,000,000, and a project has from 1 to 10,000,000 results.
-- A gift or a project can be changed or deleted freely until a release has spent from it or paid for it. To move a gift to another donor, delete it and record it again.
+- A gift or a project can be changed or deleted freely until a release has spent from it or paid for it. To move one gift to another donor, delete it and record it again.
 - Spending that has been released can't be undone. But a project's title, date and description can still change. A gift's date can, its amount can go down as far as what was spent, and its restrictions can be lifted.
 - Two projects that are already saved with the same title, place and date still count as two, and take any correction that leaves those alone or tells them apart.
 - A donor who has gifts or reports can't be deleted.
@@ -67,10 +71,19 @@ README.md gives the file's form and limits.
 - The preview saves nothing. It points out, without blocking, a skipped or linked row whose date, amount or restriction differs from the saved gift's, a row matched by address to a donor with another name, a new donor whose name another has, and an added gift's place or purpose that no project has. Capitals make no difference to those.
 - Confirming is refused if the file, a donor or a gift has changed since the preview, which includes a release spending from a gift. A change to a project doesn't count. It sends no mail.
 - Staff see each import that added or linked anything. Its counts and total stay as they were on the day, and the total is of the added gifts alone.
-- Any of the staff can undo an import, once. That deletes whichever of its added gifts remain, even corrected ones, and those of its new donors who are left with no gift or report. Linked references stay. It's refused if a release has spent from any gift that the import added.
+- Any of the staff can undo an import, once. That deletes whichever of its added gifts remain, even corrected ones and whoever has them now, and those of its new donors who are left with no gift or report. Linked references stay. It's refused if a release has spent from any gift that the import added.
+- An undo brings back no duplicate, and takes away no address that a merge gave. So a new donor who has taken a duplicate's address stays, even with no gifts.
+
+### Merging
+- Any of the staff can merge a record, the duplicate, into another donor, who is kept. They're first shown each one's name, address, number of gifts and total, and the address that will remain. It can't be undone, and sends no mail.
+- The duplicate's gifts become the kept donor's, and count with theirs toward whole results. Each keeps its date, amount, restriction, reference and place in the order of entry. Two that look alike both stay.
+- The kept donor's name stays. So does their address, but if they have none they take the duplicate's, whose owner can then read their earlier reports too.
+- The duplicate is deleted, and a dropped address is free for another donor. Imports and the search for names no longer know its name, and a pass that was made for it doesn't cover the kept donor.
+- A merge is refused if the two are one record, or if the duplicate has a released report, even one in which nothing was spent.
+- It's also refused if either record or its gifts aren't as they were when it was shown, which includes a release spending from a gift. A change to another donor or to a project doesn't count.
 
 ### Reports
-- Every report repeats all of a donor's giving so far. They get a new one only if one of their gifts has been recorded, deleted, spent from, or changed in more than its reference.
+- Every report repeats all of a donor's giving so far. They get a new one only if one of their gifts has been recorded, merged in, deleted, spent from, or changed in more than its reference.
 - A donor's reports can be read by whoever has confirmed the address that staff have for that donor, even if it was mistyped. Changing it moves all of their reports to the new address, and sends no mail. No two donors have the same address.
 - A donor with no address gets no mail, and staff print their reports.
 - A release is held back while the letter, or any text in one donor's draft, has another donor's name in it as separate words. README.md says which spellings count. In a script with no capitals, such as Chinese, Thai or Arabic, each letter counts as a word, so the name's letters are enough, even inside a longer word.
