@@ -12,6 +12,10 @@ pub fn State.project(self, _: Staff, id: Str) -> Project {
 
 pub fn State.all_gifts(self, _: Staff) -> Map<Text, Gift> { @gifts.all().to_map() }
 
+pub fn State.gifts_from(self, _: Staff, donor_id: Str) -> Map<Text, Gift> {
+  @gifts.all_with_key(it => it.donor, donor_id).to_map()
+}
+
 pub fn State.gift(self, _: Staff, id: Str) -> Gift {
   @gifts.get(id) else fail calls.not_found("There's no such gift. It may have been deleted.")
 }

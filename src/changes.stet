@@ -69,6 +69,23 @@ fn State.donor_id_for(self, address: Str) -> Text? {
   @donors.find(it => it.email, address).map(found => found.0)
 }
 
+// ## Merges
+
+// A donor who has a report stays. Otherwise that report would be lost, or shown to another donor,
+// who would also be credited with the results in it.
+pub fn State.check_can_merge(self, duplicate_id: Str, kept_id: Str) {
+  if duplicate_id == kept_id { fail calls.invalid("A record can't be merged into itself.") }
+  if @reports.count_under(duplicate_id) == 0 { return }
+
+  fail calls.invalid(
+    if @reports.count_under(kept_id) == 0 {
+      "This record has a released report, which can't be changed or given to another donor. Merge the other record into this one instead."
+    } else {
+      "Both records have released reports, which can't be changed or given to another donor, so they can't be merged."
+    }
+  )
+}
+
 // ## Gifts
 
 pub fn State.add_gift(edit self, id: Str, donor_id: Str, entry: GiftEntry) {

@@ -55,6 +55,11 @@ pub data Project { details: ProjectDetails, funded: Money = 0, credits: List<Cre
 // print them.
 pub data DonorDetails { name: Name, email: Email? = none }
 
+// The name stays, and so does the address if there is one.
+pub fn DonorDetails.merged_with(self, duplicate: DonorDetails) -> DonorDetails {
+  if @email is none { DonorDetails { ..self, email: duplicate.email } } else { self }
+}
+
 pub data Donor { details: DonorDetails }
 
 // A gift may pay for work in any place, or for any purpose, unless it names one.

@@ -9,6 +9,7 @@ import ./gifts
 import ./imports
 import ./labels
 import ./ledger_sheet
+import ./merges
 import ./notices
 import ./overview
 import ./people
@@ -32,6 +33,7 @@ pub fn add(edit router: backend.Router) {
   gifts.add_routes(edit router)
   imports.add_routes(edit router)
   labels.add_routes(edit router)
+  merges.add_routes(edit router)
   overview.add_routes(edit router)
   people.add_routes(edit router)
   projects.add_routes(edit router)
