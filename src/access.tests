@@ -8,6 +8,7 @@ import ./donors { SavedDonor }
 import ./gifts
 import ./imports { Basis }
 import ./main { play }
+import ./merges { Side }
 import ./people { invited }
 import ./records { DonorDetails, Match }
 import ./releases
@@ -91,6 +92,8 @@ test "a donor who opens a staff screen is told why they can't" with scenarios, t
 fn try_refused_calls(outsiders: [TestClient], donor_id: Str = "") {
   deleting = Server.donors.delete(Seen.of(SavedDonor { id: donor_id, details: donor("Di Dunn") }))
   passing = Server.rulings.pass(Match { text: "Di Dunn", donor_id, donor_name: "Di Dunn" })
+  side = Side { id: donor_id, details: donor("Di Dunn"), gift_count: 0, total: 0, gifts_hash: "" }
+  merging = merges.Preview { duplicate: side, kept: side, email: none }
   for outsider in outsiders {
     for call in [
       Server.releases.release(Seen.of(0), ""),
@@ -98,6 +101,7 @@ fn try_refused_calls(outsiders: [TestClient], donor_id: Str = "") {
       copy passing,
       Server.rulings.withhold("Di Dunn"),
       Server.imports.undo("any"),
+      Server.merges.confirm(Seen.of(merging)),
       Server.imports.confirm(upload(file_a), Seen.of(Basis { file_hash: "", giving_revision: 0 })),
     ] {
       expect outsider.send(call) fails e and e.kind is :forbidden | :signed_out
@@ -148,6 +152,8 @@ fn set_up_users(name: Str) -> Customer {
   }
 
   import_all(admin, ["R-{name},{name},{name}@example.com,2026-02-01,50,,"])
+  twin = admin.send(Server.donors.add(DonorDetails { name: "Twin" }))
+  admin.send(Server.merges.confirm(Seen.of(admin.send(Server.merges.preview(twin, donor_id)))))
   release_all(admin)
   Customer {
     people: [user],

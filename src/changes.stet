@@ -71,6 +71,19 @@ fn State.donor_id_for(self, address: Str) -> Text? {
 
 // ## Merges
 
+// The gifts keep their ids, which are their places in the order of entry.
+pub fn State.merge_donors(edit self, staff: Staff, duplicate_id: Str, kept_id: Str) {
+  merged = @donor(staff, kept_id).merged_with(@donor(staff, duplicate_id))
+  @check_can_merge(duplicate_id, kept_id)
+  for id, gift in @gifts_from(staff, duplicate_id) {
+    if gift.spent > 0 { panic("a donor whose gift has been spent from has a report") }
+    @gifts.put(id, Gift { ..gift, donor_id: kept_id })
+  }
+
+  @remove_donor(duplicate_id)  // This goes first, to free its address.
+  @put_donor(kept_id, merged)
+}
+
 // A donor who has a report stays. Otherwise that report would be lost, or shown to another donor,
 // who would also be credited with the results in it.
 pub fn State.check_can_merge(self, duplicate_id: Str, kept_id: Str) {

@@ -13,17 +13,11 @@ import ./records { DonorDetails, GiftEntry }
 import ./releases
 import ./reports
 import ./samples {
-  csv_of, donor, file_a, gift, headings, import_all, lodwar_wells, release_all, upload, well,
+  begin, correct, csv_of, donor, drafts, file_a, gift, given, headings, import_all, references,
+  release_all, saved_gifts, upload, well,
 }
 
 with scenarios
-
-// Signs the director in, and enters the project that each scene starts with.
-fn begin() -> TestClient {
-  director = signed_in("admin")
-  _ = director.send(Server.projects.add(lodwar_wells()))
-  director
-}
 
 fn previewed(staff: TestClient, rows: [Text]) -> Preview {
   staff.send(Server.imports.preview(upload(rows)))
@@ -50,31 +44,6 @@ test "a preview shows each row's outcome and donor, and saves nothing" {
     ]
     expect shown.problems.is_empty() and places_of(shown.notes) == ["4 Donor", "4 Purpose"]
     expect director.send(Server.releases.preview()) == before
-  })
-}
-
-// In the order of their dates, and then of their entry.
-fn saved_gifts(staff: TestClient) -> List<SavedGift> {
-  staff.send(Server.gifts.list(none, Query { sort: "received" })).rows.map(row => row.gift)
-}
-
-fn references(staff: TestClient) -> List<Text> {
-  saved_gifts(staff).map(it => "{it.details.reference else "none"}")
-}
-
-fn correct(staff: TestClient, saved: SavedGift, now: GiftEntry) {
-  _ = staff.send(Server.gifts.update(saved.id, Edit.of(saved.details, now)))
-}
-
-fn given(staff: TestClient) -> List<Text> {
-  staff.send(Server.donors.list()).map(row => "{row.name} <{row.email}> {row.given}")
-}
-
-fn drafts(staff: TestClient) -> List<Text> {
-  staff.send(Server.releases.preview()).drafts.map(row => {
-    draft = staff.send(Server.reports.draft(row.donor_id)).statement else panic("it's listed")
-    spans = draft.projects.flat_map(line => line.numbers).map(it => "{it.first}-{it.last}")
-    "{row.name}: {draft.gifts.sum(it => it.spent)} spent, wells {spans.join(" ")}, {row.unspent} left"
   })
 }
 

@@ -1,4 +1,5 @@
 // Merging two records of one donor. The duplicate goes, and the other is kept.
+import calls { Seen }
 import codec
 import email { Email }
 import json
@@ -16,6 +17,16 @@ pub data Preview { duplicate: Side, kept: Side, email: Email? }
 
 export query preview(staff: Staff, db: State, duplicate_id: Text, kept_id: Text) -> Preview {
   preview_in(staff, db, duplicate_id, kept_id)
+}
+
+export mutation confirm(staff: Staff, edit db: State, seen: Seen<Preview>) {
+  shown = preview_in(staff, db, seen.value.duplicate.id, seen.value.kept.id)
+  seen.check_unchanged(
+    shown,
+    message: "One of the records, or its gifts, has changed since you were shown them, so nothing was merged.",
+  )
+
+  db.merge_donors(staff, shown.duplicate.id, shown.kept.id)
 }
 
 fn preview_in(staff: Staff, db: State, duplicate_id: Str, kept_id: Str) -> Preview {

@@ -1,23 +1,25 @@
-import server/scenarios { TestClient }
-import ./account { signed_in }
+import calls { Edit }
+import tasks
+import server/scenarios { TestClient, checkpoint, kill, start, wait }
+import ./account { joined }
 import ./donors
 import ./gifts
+import ./imports
 import ./main { play }
 import ./people { invited }
+import ./overview
 import ./projects
+import ./records { Counts, GiftEntry, Restriction }
 import ./releases
-import ./samples { donor, gift, import_all, lodwar_wells, release_all }
+import ./reports
+import ./samples {
+  begin, correct, day, donor, drafts, gift, given, import_all, references, release_all, saved_gifts,
+  upload, well,
+}
 
 with scenarios
 
 const file_c: List<Text> = ["R1,Cy Chen,cy@example.com,2026-02-01,600,,"]
-
-// Signs the director in, and enters the project that each scene starts with.
-fn begin() -> TestClient {
-  director = signed_in("admin")
-  _ = director.send(Server.projects.add(lodwar_wells()))
-  director
-}
 
 // Cy Chen has no address, and gave 600. Returns his id.
 fn enter_cy(staff: TestClient) -> Text {
@@ -73,5 +75,188 @@ test "a merge that can't be made isn't shown, and staff are told why" {
     release_all(director)
     expect previewed(director, second, first) fails e
       and e.message.starts_with("Both records have released reports")
+  })
+}
+
+// ## Merging
+
+fn merge(staff: TestClient, duplicate_id: Str, kept_id: Str) {
+  staff.send(Server.merges.confirm(Seen.of(previewed(staff, duplicate_id, kept_id))))
+}
+
+test "two records' gifts add up to a well, with no mail, and a later import knows the address" {
+  play(() => {
+    (director, (sam, _)) = (begin(), invited("sam", :staff))
+    (first, second) = (enter_cy(sam), import_c(sam))
+    expect drafts(sam) == List.filled(2, Text("Cy Chen: 600.00 spent, wells , 0.00 left"))
+
+    since = checkpoint()
+    merge(sam, second, first)
+    wait(1m)
+    expect since.outgoing_calls("MAIL cy@example.com").is_empty()
+    if each(false, true) {
+      kill()
+      start([])
+    }
+
+    expect given(sam) == ["Cy Chen <cy@example.com> 1200.00"] and references(sam) == ["none", "R1"]
+    expect drafts(sam) == ["Cy Chen: 1200.00 spent, wells 1-1, 0.00 left"]
+    expect director.send(Server.overview.summary()).given == 1_200
+    expect sam.send(Server.imports.preview(upload(file_c))).counts == Counts { skipped: 1 }
+    import_all(sam, ["R2,C Chen,cy@example.com,2026-02-02,5,,"])
+    expect given(sam) == ["Cy Chen <cy@example.com> 1205.00"]
+  })
+}
+
+test "the kept donor's name and address stay, and each gift keeps its place in the order" {
+  play(() => {
+    staff = begin()
+    earlier = DonorDetails { ..donor("old"), name: "A. Abara" }
+    ids = [earlier, DonorDetails { name: "Bo Berg" }, donor("Ann Abara")].map(it => {
+      staff.send(Server.donors.add(it))
+    })
+
+    for i, id in ids {
+      _ = staff.send(Server.gifts.add(gift(if i < 2 { 2_000 } else { 500 }, "2026-01-10"), id))
+    }
+
+    merge(staff, ids[0], ids[2])
+    expect given(staff) == ["Bo Berg <> 2000.00", "Ann Abara <ann@example.com> 2500.00"]
+    expect drafts(staff) == [
+      "Bo Berg: 1000.00 spent, wells 3-3, 1000.00 left",
+      "Ann Abara: 2000.00 spent, wells 1-2, 500.00 left",
+    ]
+
+    import_all(staff, ["R1,A. Abara,,2026-02-01,1,,", "R2,Olga,old@example.com,2026-02-01,2,,"])
+    expect given(staff)[2..] == ["A. Abara <> 1.00", "Olga <old@example.com> 2.00"]
+  })
+}
+
+test "two gifts that look alike both stay, and a duplicate with none is just removed" {
+  play(() => {
+    staff = begin()
+    ids = List.filled_by(3, _ => staff.send(Server.donors.add(DonorDetails { name: "Dee Diaz" })))
+    _ = staff.send(Server.gifts.add(gift(100, "2026-01-10", place: "Peru"), ids[0]))
+    _ = staff.send(
+      Server.gifts.add(gift(100, "2026-01-10", place: "Peru", reference: "R7"), ids[1])
+    )
+    before = saved_gifts(staff)
+    merge(staff, ids[1], ids[0])
+    expect given(staff) == ["Dee Diaz <> 200.00", "Dee Diaz <> 0.00"]
+    expect drafts(staff) == ["Dee Diaz: 0.00 spent, wells , 200.00 left"]
+
+    release_all(staff)
+    merge(staff, ids[2], ids[0])
+    expect given(staff) == ["Dee Diaz <> 200.00"] and drafts(staff).is_empty()
+    expect saved_gifts(staff) == before and references(staff) == ["none", "R7"]
+  })
+}
+
+test "what was released to the kept donor stays as it was, and counts toward their well" {
+  play(() => {
+    (director, cy) = (begin(), joined("cy"))
+    first = enter_cy(director)
+    release_all(director)
+    released = director.send(Server.reports.of_donor(first, none))
+    merge(director, import_c(director), first)
+    expect drafts(director) == ["Cy Chen: 1200.00 spent, wells 1-1, 0.00 left"]
+    expect director.send(Server.releases.preview()).drafts[0].newly_spent == 600
+    expect cy.send(Server.reports.mine(none)) == released
+
+    release_all(director)
+    expect cy.send(Server.reports.mine(1)).shown == released.shown
+    expect cy.send(Server.reports.mine(2)).shown?.statement.projects[0].newly_credited == 1
+  })
+}
+
+test "a duplicate that has been sent a report keeps it, even if none of its money was spent" {
+  play(() => {
+    (director, ann, bo) = (begin(), joined("ann"), joined("bo"))
+    duplicate = director.send(Server.donors.add(donor("Ann Abara")))
+    kept = director.send(Server.donors.add(donor("Bo Berg")))
+    details = gift(1_000, "2026-01-10", place: each("Kenya", "Peru"))
+    _ = director.send(Server.gifts.add(details, duplicate))
+    seen = Seen.of(previewed(director, duplicate, kept))
+    release_all(director)
+    (report, before) = (ann.send(Server.reports.mine(none)), given(director))
+
+    expect director.send(Server.merges.confirm(seen)) fails e
+      and e.message.starts_with("This record has a released report")
+    expect given(director) == before and bo.send(Server.reports.mine(none)).shown is none
+    expect report.shown is not none and ann.send(Server.reports.mine(none)) == report
+  })
+}
+
+test "a record isn't merged into itself, whatever the page sends" {
+  play(() => {
+    staff = begin()
+    shown = previewed(staff, enter_cy(staff), import_c(staff))
+    side = if each(true, false) { shown.kept } else { shown.duplicate }
+    itself = Preview { duplicate: side, kept: side, email: side.details.email }
+    expect staff.send(Server.merges.confirm(Seen.of(itself))) fails e
+      and e.message == "A record can't be merged into itself."
+    expect given(staff) == ["Cy Chen <> 600.00", "Cy Chen <cy@example.com> 600.00"]
+  })
+}
+
+test "nothing is merged if either record or its gifts have changed since they were shown" {
+  play(() => {
+    staff = begin()
+    ids = [enter_cy(staff), import_c(staff)]
+    seen = Seen.of(previewed(staff, ids[1], ids[0]))
+    which = each(0, 1)
+    (id, saved) = (copy ids[which], copy saved_gifts(staff)[which])
+    details = staff.send(Server.donors.one(id)).details
+    match each(0..7) {
+      0 => _ = staff.send(Server.gifts.add(gift(5, "2026-03-01"), id))
+      1 => staff.send(Server.gifts.delete(Seen.of(saved)))
+      2 => _ = staff.send(Server.donors.update(id, Edit.of(details, donor("Di Dunn"))))
+
+      // The rest leave the number of gifts and their total as they were.
+      3 => correct(staff, saved, GiftEntry { ..saved.details, received: day("2026-01-11") })
+      4 => correct(staff, saved, GiftEntry { ..saved.details, reference: "R9" })
+      5 => correct(staff, saved, GiftEntry {
+        ..saved.details,
+        restriction: Restriction { place: "Peru" },
+      })
+      else => {
+        staff.send(Server.gifts.delete(Seen.of(saved)))
+        _ = staff.send(Server.gifts.add(saved.details, id))
+      }
+    }
+
+    before = staff.send(Server.releases.preview())
+    expect staff.send(Server.merges.confirm(seen)) fails e and e.code == "changed_elsewhere"
+    expect staff.send(Server.releases.preview()) == before
+    merge(staff, ids[1], ids[0])
+    expect given(staff).size == 1
+  })
+}
+
+test "other entries don't stop a merge, but a merge stops a release or an import from before it" {
+  play(() => {
+    (director, (sam, _)) = (begin(), invited("sam", :staff))
+    (first, second) = (enter_cy(sam), import_c(sam))
+    seen = Seen.of(previewed(sam, second, first))
+    import_all(sam, ["R2,Bo Berg,,2025-01-01,2900,,"])
+    _ = sam.send(Server.projects.add(well("Another well")))
+    opened = Seen.of(director.send(Server.releases.preview()).revision)
+    basis = Seen.of(sam.send(Server.imports.preview(upload(file_c))).basis)
+
+    sam.send(Server.merges.confirm(seen))
+    stale = "changed_elsewhere"
+    expect director.send(Server.releases.release(opened, "")) fails e and e.code == stale
+    expect sam.send(Server.imports.confirm(upload(file_c), basis)) fails e and e.code == stale
+  })
+}
+
+test "a donor can neither be shown a merge nor make one" {
+  play(() => {
+    (director, cy) = (begin(), joined("cy"))
+    (first, second) = (enter_cy(director), import_c(director))
+    seen = Seen.of(previewed(director, second, first))
+    expect previewed(cy, second, first) fails e and e.kind is :forbidden
+    expect cy.send(Server.merges.confirm(seen)) fails e and e.kind is :forbidden
+    expect given(director).size == 2
   })
 }

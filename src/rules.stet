@@ -101,6 +101,17 @@ pub State is saved_state.Stored {
     kept_history = tx.keeps_rule("what has been released stands", nothing_undone)
     proved require kept_history
 
+    is_merging = not gifts.all_changes(before.gifts, (_, was, now) => {
+      was is none or now is none or was?.donor_id == now?.donor_id
+    })
+
+    only_moves = not is_merging
+      or (nothing_released
+        and gifts.all_changes(before.gifts, (_, was, now) => { after.has_merged(was, now) }))
+    kept_whole =
+      tx.keeps_rule("a merge moves a removed donor's gifts, and changes nothing else", only_moves)
+    proved require kept_whole
+
     next = before.releases.size() + 1
     is_releasing = releases.has(next) and not before.releases.has(next)
     all_together = releases.all_changes(before.releases, (number, _, _) => number == next)
@@ -156,6 +167,13 @@ pub State is saved_state.Stored {
 
     kept_donors = checks.keeps_rule("every gift has a donor", has_donors)
     proved require kept_donors
+
+    has_readers = donors.all_changes(before.donors, (id, _, _) => {
+      donors.has(id) or after.reports.count_under(id) == 0
+    })
+
+    kept_readers = checks.keeps_rule("a donor who has a report isn't removed", has_readers)
+    proved require kept_readers
 
     no_repeats = gifts.all_new_values(
       before.gifts,
@@ -287,6 +305,12 @@ fn is_added_or_linked(was: Gift?, now: Gift?) -> Bool {
   earlier = was else return true
   later = now else return false
   earlier.reference is none and later == Gift { ..earlier, reference: later.reference }
+}
+
+fn State.has_merged(self, was: Gift?, now: Gift?) -> Bool {
+  earlier = was else return false
+  later = now else return false
+  not @donors.has(earlier.donor_id) and later == Gift { ..earlier, donor_id: later.donor_id }
 }
 
 fn State.has_undone(self, undone: Import, before: State) -> Bool {

@@ -271,6 +271,39 @@ fn restrict(edit db: State, restriction: Restriction) {
   _ = db.gifts.update("first", it => { it.details.restriction = restriction })
 }
 
+test "a merge moves a removed donor's gifts, and changes nothing else" {
+  var before = sample_state()
+  before.put_donor("twin", DonorDetails { name: "Ann Abara" })
+  for id in ["second", "third"] { before.add_gift(id, "twin", gift(5, "2026-01-10")) }
+  choice = each(0..6)
+  broken = broken_from(before, :director, db => {
+    for id in ["second", "third"] {
+      _ = db.gifts.update(id, it => { it.donor_id = "ann" })
+    }
+
+    if choice != 1 { db.donors.remove("twin") }
+    match choice {
+      0 | 1 => {}
+      2 => db.gifts.remove("third")
+      3 => db.add_gift("again", "ann", gift(5, "2026-01-10"))
+      4 => _ = db.gifts.update("third", it => { it.details.amount = 6 })
+      else => db.credit("wells", wells_for("ann", 1))
+    }
+  })
+
+  rule = "a merge moves a removed donor's gifts, and changes nothing else"
+  expect broken == if choice == 0 { none } else { some(rule) }
+}
+
+test "a donor who has a report isn't removed" {
+  var before = sample_state()
+  for id in ["bo", "cy"] { before.put_donor(id, DonorDetails { name: "Someone" }) }
+  before.reports.put(("cy", 1), Private("cy", Report { statement: Statement { donor_name: "Cy" } }))
+  expect broken_from(before, :staff, db => db.donors.remove("bo")) is none
+  expect broken_from(before, :staff, db => db.donors.remove("cy"))
+    == "a donor who has a report isn't removed"
+}
+
 test "payments, credits and reports are saved with their release" {
   rule = "payments, credits and reports are saved with their release"
   expect broken_by(:director, db => db.pay(payment("wells", 1))) == rule

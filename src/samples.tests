@@ -1,15 +1,18 @@
 // The entries that the tests share.
-import calls { Seen, Upload }
+import calls { Edit, Seen, Upload }
 import email { Email }
 import time
+import extra/data_table { Query }
 import server/scenarios { TestClient }
 import ../share/import_limits { max_bytes }
 import ../share/money { Amount }
+import ./account { signed_in }
 import ./donors
-import ./gifts
+import ./gifts { SavedGift }
 import ./imports
 import ./projects
 import ./releases
+import ./reports
 import ./records {
   Prose, Day, GiftEntry, Label, Reference, Restriction, DonorDetails, Name, ProjectDetails, Work,
 }
@@ -142,4 +145,38 @@ pub fn import_all(staff: TestClient, rows: [Text]) {
 // Each of the three wells costs 1,000.
 pub fn lodwar_wells() -> ProjectDetails {
   ProjectDetails { ..well("Lodwar wells"), work: Work { ..wells().work, cost: 3_000, results: 3 } }
+}
+
+// Signs the director in, and enters the project that many scenes start with.
+pub fn begin() -> TestClient {
+  director = signed_in("admin")
+  _ = director.send(Server.projects.add(lodwar_wells()))
+  director
+}
+
+// ## Reading back, and correcting
+
+// In the order of their dates, and then of their entry.
+pub fn saved_gifts(staff: TestClient) -> List<SavedGift> {
+  staff.send(Server.gifts.list(none, Query { sort: "received" })).rows.map(row => row.gift)
+}
+
+pub fn references(staff: TestClient) -> List<Text> {
+  saved_gifts(staff).map(it => "{it.details.reference else "none"}")
+}
+
+pub fn correct(staff: TestClient, saved: SavedGift, now: GiftEntry) {
+  _ = staff.send(Server.gifts.update(saved.id, Edit.of(saved.details, now)))
+}
+
+pub fn given(staff: TestClient) -> List<Text> {
+  staff.send(Server.donors.list()).map(row => "{row.name} <{row.email}> {row.given}")
+}
+
+pub fn drafts(staff: TestClient) -> List<Text> {
+  staff.send(Server.releases.preview()).drafts.map(row => {
+    draft = staff.send(Server.reports.draft(row.donor_id)).statement else panic("it's listed")
+    spans = draft.projects.flat_map(line => line.numbers).map(it => "{it.first}-{it.last}")
+    "{row.name}: {draft.gifts.sum(it => it.spent)} spent, wells {spans.join(" ")}, {row.unspent} left"
+  })
 }
