@@ -58,6 +58,7 @@ pub fn State.remove_donor(edit self, id: Str) {
   }
 
   @donors.remove(id)
+  @merged_addresses.remove(id)
 }
 
 fn State.donor_id_for(self, address: Str) -> Text? {
@@ -73,7 +74,8 @@ fn State.donor_id_for(self, address: Str) -> Text? {
 
 // The gifts keep their ids, which are their places in the order of entry.
 pub fn State.merge_donors(edit self, staff: Staff, duplicate_id: Str, kept_id: Str) {
-  merged = @donor(staff, kept_id).merged_with(@donor(staff, duplicate_id))
+  kept = @donor(staff, kept_id)
+  merged = kept.merged_with(@donor(staff, duplicate_id))
   @check_can_merge(duplicate_id, kept_id)
   for id, gift in @gifts_from(staff, duplicate_id) {
     if gift.spent > 0 { panic("a donor whose gift has been spent from has a report") }
@@ -81,6 +83,7 @@ pub fn State.merge_donors(edit self, staff: Staff, duplicate_id: Str, kept_id: S
   }
 
   @remove_donor(duplicate_id)  // This goes first, to free its address.
+  if merged.email != kept.email { @merged_addresses.put(kept_id, duplicate_id) }
   @put_donor(kept_id, merged)
 }
 
@@ -223,6 +226,9 @@ pub fn State.undo_import(edit self, id: Str) {
 
   for donor_id in saved.donor_ids {
     invariant @follows(old self)
+
+    // Deleting this donor would take away an address that the import didn't give them.
+    if @merged_addresses.has(donor_id) { continue }
 
     if @gifts.count_by(it => it.donor, donor_id) == 0 and @reports.count_under(donor_id) == 0 {
       @donors.remove(donor_id)

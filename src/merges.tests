@@ -260,3 +260,34 @@ test "a donor can neither be shown a merge nor make one" {
     expect given(director).size == 2
   })
 }
+
+// ## Undoing an import afterward
+
+fn undo_import(staff: TestClient) {
+  staff.send(Server.imports.undo(staff.send(Server.imports.list())[0].id))
+}
+
+test "an undo deletes its gift whoever has it, and leaves the one donor with the address" {
+  play(() => {
+    staff = begin()
+    (first, second) = (enter_cy(staff), import_c(staff))
+    if each(true, false) { merge(staff, second, first) } else { merge(staff, first, second) }
+    undo_import(staff)
+    expect given(staff) == ["Cy Chen <cy@example.com> 600.00"] and references(staff) == ["none"]
+  })
+}
+
+test "an undo keeps its own new donor only if they've taken a duplicate's address" {
+  play(() => {
+    staff = begin()
+    has_address = each(true, false)
+    details = if has_address { donor("Cy Chen") } else { DonorDetails { name: "Cy Chen" } }
+    typed = staff.send(Server.donors.add(details))
+    import_all(staff, ["R1,C Chen,,2026-02-01,600,,"])
+    merge(staff, typed, staff.send(Server.donors.list())[1].id)
+    kill()
+    start([])
+    undo_import(staff)
+    expect given(staff).join("") == if has_address { "C Chen <cy@example.com> 0.00" } else { "" }
+  })
+}

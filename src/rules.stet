@@ -27,6 +27,7 @@ pub State is saved_state.Stored {
       descriptions,
       rulings,
       imports,
+      merged_addresses,
       revision: _,
       giving_revision: _,
     } = after
@@ -38,7 +39,11 @@ pub State is saved_state.Stored {
 
     no_entries = after.has_same_entries(before)
     no_imports = imports.all_changes(before.imports, (_, _, _) => false)
-    kept_entries = tx.keeps_rule("only staff make entries", is_staff or (no_entries and no_imports))
+    no_merges = merged_addresses.all_changes(before.merged_addresses, (_, _, _) => false)
+    kept_entries = tx.keeps_rule(
+      "only staff make entries",
+      is_staff or (no_entries and no_imports and no_merges),
+    )
     proved require kept_entries
 
     no_new_twins = projects.all_new_values(
@@ -318,7 +323,10 @@ fn State.has_undone(self, undone: Import, before: State) -> Bool {
   undone.gift_ids.all(id => not @gifts.has(id))
     and @gifts.all_changes(before.gifts, (id, _, _) => gift_ids.has(id))
     and @donors.all_changes(before.donors, (id, _, now) => {
-      donor_ids.has(id) and now is none and @reports.count_under(id) == 0
+      donor_ids.has(id)
+        and now is none
+        and @reports.count_under(id) == 0
+        and not before.merged_addresses.has(id)
     })
 }
 
@@ -406,6 +414,7 @@ spec fn State.has_same_rows(self, before: State) -> Bool {
     descriptions: _,
     names: _,
     imports: _,
+    merged_addresses: _,
     revision: _,
     giving_revision: _,
   } = self

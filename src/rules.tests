@@ -90,6 +90,7 @@ test "only staff make entries" {
   expect broken_by(:donor, db => db.put_donor("bo", donor("Bo Berg"))) == rule
   expect broken_by(:donor, db => db.gifts.remove("first")) == rule
   expect broken_by(:donor, db => db.imports.put("file", an_import())) == rule
+  expect broken_by(:donor, db => db.merged_addresses.put("ann", "twin")) == rule
 }
 
 test "no project is given another's title, place and date" {
@@ -221,14 +222,20 @@ test "an import changes no saved donor or gift, but to add a reference" {
 
 test "an undo deletes all of its import's gifts, and only what that added" {
   var before = sample_state()
-  for id in ["bo", "cy", "di"] {
+  for id in ["bo", "cy", "di", "ed"] {
     before.put_donor(id, donor(Name.of(id) else panic("it's short")))
   }
 
   before.reports.put(("di", 1), Private("di", Report { statement: Statement { donor_name: "di" } }))
   before.add_gift("added", "ann", gift(5, "2026-01-10"))
-  before.imports.put("file", Import { ..an_import(), gift_ids: ["added"], donor_ids: ["bo", "di"] })
-  choice = each(0..5)
+  before.imports.put("file", Import {
+    ..an_import(),
+    gift_ids: ["added"],
+    donor_ids: ["bo", "di", "ed"],
+  })
+
+  before.merged_addresses.put("ed", "twin")
+  choice = each(0..6)
   broken = broken_from(before, :staff, db => {
     db.undo_import("file") catch e { panic("{e}") }
     match choice {
@@ -236,7 +243,8 @@ test "an undo deletes all of its import's gifts, and only what that added" {
       1 => db.gifts.put("added", before.gifts.get("added") else panic("it was there"))
       2 => restrict(edit db, Restriction {})
       3 => db.donors.remove("cy")
-      else => db.donors.remove("di")
+      4 => db.donors.remove("di")
+      else => db.donors.remove("ed")
     }
   })
 

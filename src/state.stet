@@ -47,6 +47,10 @@ pub type State {
 
   imports: store.Table<Text, Import> = store.Table(),  // by id
 
+  // By the id of each donor who took their address from a duplicate. Each row is the duplicate's
+  // id.
+  merged_addresses: store.Table<Text, Text> = store.Table(),
+
   // This goes up with each change that could alter the drafts.
   pub readonly revision: Int = 0,
 

@@ -42,7 +42,7 @@ pub view PastImports(rows: List<ImportRow>) {
 fn undo(row: ImportRow) {
   is_sure = await dialog.confirm(
     "Undo the import of {row.file_name}?",
-    detail: "This deletes whatever remains of the {row.counts.added.with_noun("gift", "gifts")} that it added, even any that have been corrected, and its new donors who are left with no gift or report. Linked gifts keep their references.",
+    detail: "This deletes whatever remains of the {row.counts.added.with_noun("gift", "gifts")} that it added, even any that have been corrected or merged, and its new donors who are left with no gift, report or address from a merge. Linked gifts keep their references.",
     accept: "Undo the import",
     is_destructive: true,
   )
