@@ -1,6 +1,6 @@
-// Plays generated histories, with corrections, imports, rulings and restarts, against the real
-// server. A rule that refused a fair release would keep every proof, so this also says which calls
-// have to succeed.
+// Plays generated histories, with corrections, imports, merges, rulings and restarts, against the
+// real server. A rule that refused a fair release would keep every proof, so this also says which
+// calls have to succeed.
 import calls { Edit, Seen }
 import extra/data_table { Query }
 import server/scenarios { TestClient, kill, start }
@@ -11,6 +11,7 @@ import ./donors
 import ./gifts { SavedGift }
 import ./imports
 import ./main { play }
+import ./merges
 import ./projects { SavedProject }
 import ./records { GiftEntry, Label, ProjectDetails, Reference, Work }
 import ./releases
@@ -21,19 +22,23 @@ import ./statements { GiftLine, Statement }
 
 with scenarios
 
+// A position among the donors. The last has no report when a history begins.
+type Who = Int where 0 <= it <= 3
+
 data Terms { cents: Small, date: Choice, place: Choice? }
 data Plan { cents: Small, results: Small, date: Choice, place: Choice }
 
 // Each row has its donor. The references count up from the file's `first`, so files overlap.
-type Rows = List<(Choice, Terms)> where it.size <= 3
+type Rows = List<(Who, Terms)> where it.size <= 3
 
 // `which` is a position among the gifts, the projects, the imports or the rulings.
 type Action =
-  | give(donor: Choice, terms: Terms)
+  | give(donor: Who, terms: Terms)
   | correct_gift(which: Choice, terms: Terms)
   | delete_gift(which: Choice)
   | import_file(first: Choice, rows: Rows)
   | undo_import(which: Choice)
+  | merge(duplicate: Who, kept: Who)
   | build(plan: Plan)
   | correct_project(which: Choice, plan: Plan)
   | delete_project(which: Choice)
@@ -44,7 +49,7 @@ type Action =
 
 type Actions = List<Action> where it.size <= 20
 
-const names: List<Text> = ["ann", "bo", "cy"]
+const names: List<Text> = ["ann", "bo", "cy", "di"]
 const places: List<Label> = ["Kenya", "Nepal", "Peru"]
 
 fn gift_on(terms: Terms) -> GiftEntry {
@@ -59,26 +64,21 @@ fn project_to(plan: Plan, title: Str) -> ProjectDetails {
 
 // ## The model, from NOTES.md
 
-data ModelGift {
-  id: Text,
-  donor: Choice,
-  terms: Terms,
-  spent: Int = 0,
-  reference: Reference? = none,
-}
+data ModelGift { id: Text, donor: Who, terms: Terms, spent: Int = 0, reference: Reference? = none }
 
 fn ModelGift.entry(self) -> GiftEntry { GiftEntry { ..gift_on(@terms), reference: @reference } }
 
 data ModelImport { gift_ids: List<Text>, is_undone: Bool = false }
 
 // `payers` has the donor of each cent that has been paid.
-data ModelProject { id: Text, title: Text, plan: Plan, payers: List<Choice> = [] }
+data ModelProject { id: Text, title: Text, plan: Plan, payers: List<Who> = [] }
 
 type Model {
   gifts: List<ModelGift> = [],
   projects: List<ModelProject> = [],
-  reported: List<List<GiftLine>> = [[], [], []],  // by donor
-  holders: Map<(Text, Int), Choice> = Map(),  // by project title and result number
+  reported: List<List<GiftLine>> = [[], [], [], []],  // by donor
+  ever_reported: Set<Who> = Set(),
+  holders: Map<(Text, Int), Who> = Map(),  // by project title and result number
   namesakes: Map<Text, Bool> = Map(),  // whether the director will withhold each name, or pass it
   ruled_on: List<Text> = [],
   imports: List<ModelImport> = [],  // newest first
@@ -105,7 +105,7 @@ fn pay_for(edit project: ModelProject, edit all_gifts: List<ModelGift>) {
   }
 }
 
-fn Model.gift_lines(self, reader: Choice) -> List<GiftLine> {
+fn Model.gift_lines(self, reader: Who) -> List<GiftLine> {
   theirs = @gifts.filter(it => it.donor == reader).sorted_by(it => it.terms.date)
   theirs.map(it => GiftLine { details: gift_on(it.terms).details(), spent: Money.units(it.spent) })
 }
@@ -115,7 +115,7 @@ fn Model.shown(self, place: Label) -> Label {
 }
 
 fn Model.is_in_a_draft(self, place: Str) -> Bool {
-  for reader in 0..3 {
+  for reader in 0..names.size {
     has_place = @gift_lines(reader).any(it => it.details.restriction.place == place)
       or @projects.any(it => it.payers.has(reader) and places[it.plan.place] == place)
     if has_place and @gift_lines(reader) != @reported[reader] { return true }
@@ -124,7 +124,7 @@ fn Model.is_in_a_draft(self, place: Str) -> Bool {
   false
 }
 
-fn Model.check_report(edit self, reader: Choice, report: Statement) {
+fn Model.check_report(edit self, reader: Who, report: Statement) {
   var shown = @gift_lines(reader)
   for edit line in shown {
     line.details.restriction.place = line.details.restriction.place.map(it => @shown(it))
@@ -152,8 +152,8 @@ fn Model.check_report(edit self, reader: Choice, report: Statement) {
 
 data People { director: TestClient, readers: List<TestClient>, donor_ids: List<Text> }
 
-fn Model.follow(edit self, people: People, action: Action, title: Str) {
-  director = people.director
+fn Model.follow(edit self, edit people: People, action: Action, title: Str) {
+  director = copy people.director
   match action {
     :give(donor, terms) => {
       id = director.send(Server.gifts.add(gift_on(terms), people.donor_ids[donor]))
@@ -181,6 +181,7 @@ fn Model.follow(edit self, people: People, action: Action, title: Str) {
         it.is_undone = true
       }
     }
+    :merge(duplicate, kept) => @merge(edit people, duplicate, kept)
     :build(plan) => {
       id = director.send(Server.projects.add(project_to(plan, title)))
       @projects.push(ModelProject { id, title, plan })
@@ -246,6 +247,23 @@ fn Model.import_file(edit self, director: TestClient, first: Int, rows: Rows) {
   expect director.send(Server.imports.list()).size == @imports.size
 }
 
+// A new donor with the same name and address takes the duplicate's place.
+fn Model.merge(edit self, edit people: People, duplicate: Who, kept: Who) {
+  director = copy people.director
+  asking = Server.merges.preview(people.donor_ids[duplicate], people.donor_ids[kept])
+  if duplicate == kept or @ever_reported.has(duplicate) {
+    expect director.send(asking) fails e and e.kind is :invalid
+    return
+  }
+
+  director.send(Server.merges.confirm(Seen.of(director.send(asking))))
+  for edit it in @gifts {
+    if it.donor == duplicate { it.donor = kept }
+  }
+
+  people.donor_ids[duplicate] = director.send(Server.donors.add(donor(names[duplicate])))
+}
+
 // The release is held back until each match has been ruled on.
 fn Model.rule(edit self, director: TestClient) {
   for name, is_real in @namesakes {
@@ -263,7 +281,7 @@ fn Model.rule(edit self, director: TestClient) {
 fn Model.release(edit self, people: People) {
   @spend()
   @rule(people.director)
-  lines = List.filled_by(3, reader => @gift_lines(reader))
+  lines = List.filled_by(names.size, reader => @gift_lines(reader))
   before = people.readers.map(reader => reader.send(Server.reports.mine(none)))
   if lines == @reported {
     expect release_all(people.director) fails e and e.message == "There's nothing new to report."
@@ -276,6 +294,7 @@ fn Model.release(edit self, people: People) {
     if lines[reader] == @reported[reader] {
       expect page == before[reader]
     } else {
+      _ = @ever_reported.add(reader)
       expect page.issues[1..] == before[reader].issues[..]
       @check_report(reader, page.shown?.statement else panic("they have news"))
     }
@@ -299,13 +318,33 @@ const opening: List<Action> = [
 
 test "over any history, donors are told what a slow model says" (actions: Actions) {
   set_time_limit(5m)
+  play_history(actions)
+}
+
+// Few generated histories give to a donor and then merge them away before their first report.
+test "over any history after a merge, donors are told what a slow model says" (
+  typed: Terms,
+  imported: Terms,
+  kept: Choice,
+  actions: Actions,
+) {
+  set_time_limit(5m)
+  merging: List<Action> = [
+    :give(3, typed),
+    :import_file(2, [(kept, typed), (3, imported)]),
+    :merge(3, kept),
+  ]
+  play_history(merging + actions)
+}
+
+fn play_history(actions: [Action]) {
   play(() => {
     director = signed_in("admin")
     donor_ids = names.map(name => director.send(Server.donors.add(donor(name))))
-    people = People { director, readers: names.map(name => joined(name)), donor_ids }
+    var people = People { director, readers: names.map(name => joined(name)), donor_ids }
     var model = Model {}
     for i, action in opening + actions + [Action.release] {
-      model.follow(people, action, "Project {i}")
+      model.follow(edit people, action, "Project {i}")
     }
   })
 }

@@ -195,7 +195,7 @@ test "a record isn't merged into itself, whatever the page sends" {
     itself = Preview { duplicate: side, kept: side, email: side.details.email }
     expect staff.send(Server.merges.confirm(Seen.of(itself))) fails e
       and e.message == "A record can't be merged into itself."
-    expect given(staff) == ["Cy Chen <> 600.00", "Cy Chen <cy@example.com> 600.00"]
+    expect given(staff) == apart
   })
 }
 
@@ -289,5 +289,52 @@ test "an undo keeps its own new donor only if they've taken a duplicate's addres
     start([])
     undo_import(staff)
     expect given(staff).join("") == if has_address { "C Chen <cy@example.com> 0.00" } else { "" }
+  })
+}
+
+// ## Crashes and races
+
+const apart: List<Text> = ["Cy Chen <> 600.00", "Cy Chen <cy@example.com> 600.00"]
+const merged: List<Text> = ["Cy Chen <cy@example.com> 1200.00"]
+
+test "a merge is saved whole or not at all, even if the server crashes or its disk fails" {
+  set_time_limit(3m)
+  play(() => {
+    staff = begin()
+    (first, second) = (enter_cy(staff), import_c(staff))
+    confirming = Server.merges.confirm(Seen.of(previewed(staff, second, first)))
+    same_call = staff.with_header("idempotency-key", "first-merge")
+    _ = simulate(() => same_call.post_call(confirming))
+    expect given(staff) == apart or given(staff) == merged
+
+    same_call.send(confirming)
+    expect given(staff) == merged and references(staff) == ["none", "R1"]
+  })
+}
+
+test "of a merge and a change that clashes with it at the same moment, only one is saved" {
+  play(() => {
+    (director, (sam, _)) = (begin(), invited("sam", :staff))
+    (first, second) = (enter_cy(sam), import_c(sam))
+    (seen, reversed) = (previewed(sam, second, first), previewed(director, first, second))
+    opened = Seen.of(director.send(Server.releases.preview()).revision)
+    rival = each(0..3)
+    replies = simulate(only: [], () => tasks.map_index(2, i => {
+      if i == 0 { return sam.post_call(Server.merges.confirm(Seen.of(seen))) }
+      match rival {
+        0 => director.post_call(Server.merges.confirm(Seen.of(reversed)))
+        1 => director.post_call(Server.releases.release(opened, ""))
+        else => director.post_call(Server.gifts.add(gift(5, "2026-03-01"), second))
+      }
+    }))
+
+    expect replies.count(reply => reply.status() == 200) == 1
+    if replies[0].status() == 200 or rival == 0 {
+      expect given(sam) == merged
+    } else if rival == 1 {
+      expect given(sam) == apart
+    } else {
+      expect given(sam) == ["Cy Chen <> 600.00", "Cy Chen <cy@example.com> 605.00"]
+    }
   })
 }
