@@ -38,7 +38,7 @@ fieldset[name=code] { display: contents }
 .fields { display: grid; grid-template-columns: repeat(auto-fit, minmax(min(13rem, 100%), 1fr)); gap: 1rem }
 .prose { max-width: 44rem; white-space: pre-line; overflow-wrap: anywhere }
 .donor-field { display: grid; grid-template-columns: 1fr auto; gap: 0.5rem; align-items: start }
-.donor-field input { width: 100% }
+.donor-field input, .merge-choice input { width: 100% }
 .donor-field > button { margin-block-start: 1.6rem }
 
 /* Bars and tiles. Stripes mean that something is still a draft. */
@@ -94,6 +94,11 @@ fieldset[name=code] { display: contents }
 .column-guide { display: grid; grid-template-columns: auto minmax(0, 44rem); justify-content: start; gap: 0.5rem 1.5rem; margin-block-start: 1rem }
 .column-guide dt { font-weight: 600 }
 .column-guide :is(dt, dd) { margin: 0 }
+
+/* Merging donors */
+.merge-side { display: grid; gap: 0.25rem; align-content: start; overflow-wrap: anywhere }
+.merge-side > * { margin: 0 }
+.merge-side h3 { font: 0.85rem var(--font-sans) }
 
 /* The overview */
 .steps { display: grid; grid-template-columns: repeat(auto-fit, minmax(min(15rem, 100%), 1fr)); gap: 1rem; padding: 0; list-style: none; counter-reset: step }

@@ -1,5 +1,6 @@
 import calls { Edit }
 import tasks
+import test_tabs { BrowserTab, css }
 import server/scenarios { TestClient, checkpoint, kill, start, wait }
 import ./account { joined }
 import ./donors
@@ -336,5 +337,102 @@ test "of a merge and a change that clashes with it at the same moment, only one 
     } else {
       expect given(sam) == ["Cy Chen <> 600.00", "Cy Chen <cy@example.com> 605.00"]
     }
+  })
+}
+
+// ## Through the page
+
+// Picks the option at that position among those that the search finds.
+fn show_merge(tab: BrowserTab, search: Str, position: Int = 0) {
+  tab.click("Merge")
+  tab.type("Donor to keep", search)
+  for _ in 0..position { tab.press("down") }
+  tab.press("enter")
+  tab.click("Show the merge")
+}
+
+test "staff see both records, are asked, and end on the kept donor's screen" with test_tabs {
+  play(() => {
+    (director, (sam, _)) = (begin(), invited("sam", :staff))
+    (first, second) = (enter_cy(director), import_c(director))
+    _ = sam.send(Server.gifts.add(gift(25.50, "2026-03-01"), second))
+    tab = sam.open_tab("/donors/{second}")
+    show_merge(tab, "chen")
+    expect tab.texts(css(".merge-side > *")) == [
+      "Duplicate, to be removed", "Cy Chen", "cy@example.com", "2 gifts, $625.50 in all",
+      "Kept", "Cy Chen", "No email address", "1 gift, $600 in all",
+    ]
+    expect tab.texts(css(".merge-outcome")) == [
+      "The address that will remain is cy@example.com. Whoever signs in with it can read all of the reports for Cy Chen.",
+    ]
+    expect tab.is_focused("Cancel")
+    tab.click("Cancel")
+    expect given(sam).size == 2 and tab.count(css("dialog[open]")) == 0
+
+    show_merge(tab, "chen")
+    tab.click("Merge the records")
+    expect tab.address() == "/donors/{first}" and tab.is_visible("The records have been merged.")
+    expect tab.has_text(css("hgroup"), "cy@example.com") and tab.count(css("tbody tr")) == 3
+    tab.click("Donors")
+    expect tab.texts(css("tbody td"))[..3] == ["Cy Chen", "cy@example.com", "$1,225.50"]
+    expect tab.count(css("tbody tr")) == 1
+  })
+}
+
+test "staff are told which address is dropped, or that there will be none" with test_tabs {
+  play(() => {
+    staff = begin()
+    records = [
+      donor("Old Abara"),
+      donor("Ann Abara"),
+      DonorDetails { name: "Dee Diaz" },
+      DonorDetails { name: "Dee Diaz" },
+      DonorDetails { name: "Dee Diaz" },
+    ]
+    ids = records.map(it => staff.send(Server.donors.add(it)))
+    tab = staff.open_tab("/donors/{ids[0]}")
+    show_merge(tab, "abara")
+    expect tab.has_text(css(".merge-outcome"), "remain is ann@example.com.")
+      and tab.has_text(css(".merge-outcome"), "old@example.com will be dropped.")
+
+    // The other two read the same in the list, and either can be picked.
+    position = each(0, 1)
+    tab.visit("/donors/{ids[2]}")
+    show_merge(tab, "dee", position: position)
+    expect tab.is_visible("Dee Diaz will still have no email address.")
+    tab.click("Merge the records")
+    expect tab.address() == "/donors/{ids[3 + position]}"
+  })
+}
+
+test "a merge is refused after a colleague's gift, and goes through when shown afresh"
+    with test_tabs {
+  play(() => {
+    director = begin()
+    (_, second) = (enter_cy(director), import_c(director))
+    tab = invited("sam", :staff).0.open_tab("/donors/{second}")
+    show_merge(tab, "chen")
+    _ = director.send(Server.gifts.add(gift(5, "2026-03-01"), second))
+    wait(1m)
+    tab.click("Merge the records")
+    expect tab.screen().contains("so nothing was merged") and given(director).size == 2
+
+    tab.click("Show it again")
+    expect tab.is_visible("2 gifts, $605 in all")
+    tab.click("Merge the records")
+    expect given(director) == ["Cy Chen <cy@example.com> 1205.00"]
+  })
+}
+
+test "the dialog says why a record with a released report can't be the duplicate" with test_tabs {
+  play(() => {
+    director = begin()
+    first = enter_cy(director)
+    release_all(director)
+    _ = import_c(director)
+    tab = director.open_tab("/donors/{first}")
+    show_merge(tab, "chen")
+    expect tab.has_text(css("dialog"), "Merge the other record into this one instead.")
+    expect not tab.is_visible("Merge the records")
   })
 }

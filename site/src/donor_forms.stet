@@ -1,5 +1,6 @@
-// The dialogs that add a donor and edit one.
+// The dialogs that add a donor and edit one, and the field that picks one.
 import editing { Draft }
+import widgets/combobox { Option, SearchableSelect }
 import ../../src/donors { SavedDonor }
 import ../../src/records { DonorDetails }
 import ./form_parts { FormDialog, SaveOrCancel }
@@ -46,4 +47,31 @@ view DonorFields(edit donor: Draft<DonorDetails>) {
   <Field label="Name" value={edit @donor.name} required autofocus autocomplete="off"/>
   <Field label="Email (optional)" type="email" value={edit @donor.email} autocomplete="off"/>
   <p class="muted">"Whoever signs in with this address can read this donor's reports."</p>
+}
+
+// Picks a saved donor, for a form's `donor_id`.
+pub view DonorField(label: Str, not_an_option: Str, initial: SavedDonor? = none, except_id: Str = "") {
+  var search = ""
+  live found = Server.donors.suggest(@search)
+
+  <div>
+    <label>
+      {label}
+      <SearchableSelect
+        name="donor_id"
+        options={@found.map(donors => donors.filter(it => it.id != except_id).map(option_for))}
+        initial={initial.map(option_for)}
+        mode={:auto_highlight}
+        not_an_option={not_an_option}
+        on.search={@search = value}
+        required
+      />
+    </label>
+  </div>
+}
+
+// The address tells two donors with the same name apart.
+fn option_for(donor: SavedDonor) -> Option {
+  address = donor.details.email.map(email => " ({email})") else ""
+  Option { value: donor.id, label: "{donor.details.name}{address}" }
 }

@@ -9,6 +9,7 @@ import ./donor_forms { EditDonorDialog }
 import ./gift_forms { NewGiftDialog }
 import ./gifts_screen { GiftTable }
 import ./layout { Shell }
+import ./merge_dialog { MergeDialog }
 import ./releases_screen { DraftReport }
 import ./reports_screen { ReportReader }
 
@@ -71,10 +72,12 @@ view DonorButtons(donor: SavedDonor) {
   live decision = calls.deciding_on(donor)
   var is_editing = false
   var is_giving = false
+  var is_merging = false
 
   <div class="row">
     <button class="primary" on.click={@is_giving = true}>"Record a gift"</button>
     <button on.click={@is_editing = true}>"Edit"</button>
+    <button class="ghost" on.click={@is_merging = true}>"Merge"</button>
     <button
       class="ghost"
       on.click={
@@ -90,6 +93,9 @@ view DonorButtons(donor: SavedDonor) {
   </div>
   if @is_giving {
     <NewGiftDialog from={donor} on.close={@is_giving = false}/>
+  }
+  if @is_merging {
+    <MergeDialog duplicate={donor} on.close={@is_merging = false}/>
   }
   if @is_editing {
     <EditDonorDialog donor={donor} on.close={@is_editing = false}/>

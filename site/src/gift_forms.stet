@@ -1,12 +1,11 @@
 // The dialogs that record a gift and edit one.
 import editing { Draft }
-import widgets/combobox { Option, SearchableSelect }
 import widgets/toasts
 import ../../src/donors { SavedDonor }
 import ../../src/gifts { GiftRow }
 import ../../src/labels
 import ../../src/records { GiftEntry }
-import ./donor_forms { NewDonorDialog }
+import ./donor_forms { DonorField, NewDonorDialog }
 import ./form_parts { FormDialog, LabelField, SaveOrCancel, today }
 import ./layout { Field }
 import ./wording { cash }
@@ -29,7 +28,7 @@ pub view NewGiftDialog(from: SavedDonor? = none, on.close) {
       }
     >
       <div class="donor-field">
-        <DonorField key={@donor?.id else ""} initial={@donor}/>
+        <DonorField key={@donor?.id else ""} label="Donor" initial={@donor} not_an_option="Choose a donor from the list, or add a new one."/>
         <button type="button" on.click={@is_adding_donor = true}>"New donor"</button>
       </div>
       <GiftFields gift={edit @draft}/>
@@ -45,32 +44,6 @@ pub view NewGiftDialog(from: SavedDonor? = none, on.close) {
       on.close={@is_adding_donor = false}
     />
   }
-}
-
-view DonorField(initial: SavedDonor?) {
-  var search = ""
-  live found = Server.donors.suggest(@search)
-
-  <div>
-    <label>
-      "Donor"
-      <SearchableSelect
-        name="donor_id"
-        options={@found.map(donors => donors.map(option_for))}
-        initial={initial.map(option_for)}
-        mode={:auto_highlight}
-        not_an_option="Choose a donor from the list, or add a new one."
-        on.search={@search = value}
-        required
-      />
-    </label>
-  </div>
-}
-
-// The address tells two donors with the same name apart.
-fn option_for(donor: SavedDonor) -> Option {
-  address = donor.details.email.map(email => " ({email})") else ""
-  Option { value: donor.id, label: "{donor.details.name}{address}" }
 }
 
 pub view EditGiftDialog(row: GiftRow, on.close) {
