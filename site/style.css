@@ -44,7 +44,8 @@ fieldset[name=code] { display: contents }
 /* Bars and tiles. Stripes mean that something is still a draft. */
 .bar, .strip { position: relative; display: flex; height: 0.5rem; overflow: hidden; border-radius: 1rem; background: var(--border) }
 .bar .released { background: var(--primary) }
-.bar .draft, .strip > .filled.draft { background: repeating-linear-gradient(135deg, var(--primary) 0 2px, color-mix(in srgb, var(--primary) 30%, transparent) 2px 5px) }
+.bar .draft, .draft.paint-0 { --paint: var(--primary) }
+.bar .draft, .strip > .filled.draft, .tiles > .filled.draft { --stripes: repeating-linear-gradient(135deg, var(--paint) 0 2px, color-mix(in srgb, var(--paint) 30%, transparent) 2px 5px); background: var(--stripes) }
 .strip { height: 1.75rem; border-radius: 0.3rem }
 .strip > span { position: absolute; inset-block: 0; min-width: 2px }
 .tiles { display: flex; flex-wrap: wrap; gap: 3px }
@@ -52,6 +53,7 @@ fieldset[name=code] { display: contents }
 .tiles.numbered { gap: 5px }
 .tiles.numbered > span { display: grid; place-items: center; width: 2.1rem; height: 2.1rem; border-radius: 50%; font-size: 0.8rem; font-weight: 600; color: var(--muted-foreground) }
 .tiles > .filled, .tiles.numbered > .filled, .strip > .filled { background: var(--paint); color: var(--background) }
+.tiles.numbered > .filled.draft { background: radial-gradient(closest-side, var(--background) 58%, transparent 62%), var(--stripes); color: var(--foreground) }
 .bar, .strip, .tiles, .cover { print-color-adjust: exact }
 .money-cell { display: inline-grid; gap: 0.2rem; min-width: 6.5rem; padding-block: 0.3rem }
 .money-cell .bar { height: 0.35rem }

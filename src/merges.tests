@@ -379,6 +379,25 @@ test "staff see both records, are asked, and end on the kept donor's screen" wit
   })
 }
 
+test "the project's screen marks the merged gifts' well as a draft, until it's released"
+    with test_tabs {
+  play(() => {
+    director = begin()
+    first = enter_cy(director)
+    merge(director, import_c(director), first)
+    tab = director.open_tab("/projects")
+    tab.click("Lodwar wells")
+    expect tab.texts(css(".tiles .draft")) == ["1"] and tab.count(css(".bar-key")) == 1
+    expect tab.attribute(css(".tiles"), "aria-label")
+      == "1 of 3 wells credited, 1 in the next release"
+
+    release_all(director)
+    tab.reload()
+    expect tab.texts(css(".tiles .filled")) == ["1"] and tab.count(css(".draft")) == 0
+    expect tab.attribute(css(".tiles"), "aria-label") == "1 of 3 wells credited"
+  })
+}
+
 test "staff are told which address is dropped, or that there will be none" with test_tabs {
   play(() => {
     staff = begin()

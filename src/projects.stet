@@ -51,12 +51,14 @@ pub data SavedProject { id: Text, details: ProjectDetails }
 pub data Share { key donor_id: Text, name: Text, paid: Money, draft: Money, numbers: List<Span> }
 pub Share is fields.Fields
 
-// The shares are in the order of their results, and those with none come last.
+// The shares are in the order of their results, and those with none come last. The results that
+// are numbered up to `last_released` have been released, and any other credit is a draft.
 pub data ProjectPage {
   project: SavedProject,
   is_released: Bool,
   progress: Progress,
   shares: List<Share>,
+  last_released: Int,
 }
 
 export query one(staff: Staff, db: State, id: Text) -> ProjectPage {
@@ -76,6 +78,7 @@ export query one(staff: Staff, db: State, id: Text) -> ProjectPage {
     is_released: saved.funded > 0,
     progress: progress_of(books.projects.get(id) else panic("it's saved"), saved),
     shares: shares.sorted_by(share => share.numbers.first()?.first else Int.max_value()),
+    last_released: saved.credits.sum(credit => credit.count),
   }
 }
 

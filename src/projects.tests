@@ -1,10 +1,11 @@
 import test_tabs { css }
 import server/scenarios
 import ./account { joined, signed_in }
+import ./donors
 import ./gifts
 import ./main { play }
 import ./people { invited }
-import ./samples { day, desks, enter_sample, gift, release_all, well, wells }
+import ./samples { day, desks, donor, enter_sample, gift, release_all, well, wells }
 import ./labels
 
 with scenarios
@@ -156,5 +157,31 @@ test "a project's credited and uncredited results add up to its total" with test
     expect not tab.is_visible("Delete")
     tab.click("Edit")
     expect tab.count(css("dialog input")) == 2
+  })
+}
+
+test "only the draft part of a donor's results is striped, in tiles or in a bar" with test_tabs {
+  play(() => {
+    director = signed_in("admin")
+    results = each(4, 400)
+    details = ProjectDetails { ..wells(), work: Work { ..wells().work, results } }
+    id = director.send(Server.projects.add(details))
+    ids = [donor("Ann Abara"), donor("Bo Berg")].map(it => director.send(Server.donors.add(it)))
+    _ = director.send(Server.gifts.add(gift(3_000, "2026-01-01"), ids[0]))
+    release_all(director)
+    for giver in ids {
+      _ = director.send(Server.gifts.add(gift(3_000, "2026-02-01"), giver))
+    }
+
+    tab = director.open_tab("/projects/{id}")
+    parts = [".paint-1.filled:not(.draft)", ".paint-1.draft", ".paint-2.draft"]
+    expect tab.count(css(".filled")) == 3
+    for i, part in parts {
+      if results == 4 {
+        expect tab.texts(css(part)) == ["{i + 1}"]
+      } else {
+        expect tab.attribute(css(part), "style") == "left: {25 * i}%; width: 25%;"
+      }
+    }
   })
 }

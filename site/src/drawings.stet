@@ -39,7 +39,11 @@ pub view ResultMap(total: Int, stretches: [Stretch], label: Str) {
     <div class="tiles" class.numbered={total <= max_numbered_tiles} role="img" aria-label={label}>
       for number in 1..=total {
         stretch = stretches.first_where(it => it.span.first <= number <= it.span.last)
-        <span class="paint-{stretch?.hue else 0}" class.filled={stretch is not none}>
+        <span
+          class="paint-{stretch?.hue else 0}"
+          class.filled={stretch is not none}
+          class.draft={stretch?.is_draft == true}
+        >
           if total <= max_numbered_tiles { "{number}" }
         </span>
       }

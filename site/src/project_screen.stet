@@ -4,9 +4,10 @@ import locale
 import router
 import extra/data_table { column }
 import widgets/dialog
+import ../../src/numbering { Span }
 import ../../src/projects { Progress, SavedProject, Share }
 import ../../src/records { Work }
-import ./drawings { ResultMap, Stretch }
+import ./drawings { BarKey, ResultMap, Stretch }
 import ./layout { Shell }
 import ./project_forms { EditProjectDialog }
 import ./wording { cash, count_in, counted, numbered }
@@ -16,6 +17,8 @@ view ProjectScreen(id: Text) at "/projects/{id}" in Shell {
   live progress = @page.progress
   live details = @page.project.details
   live work = @details.work
+  live draft_count = @progress.credited - @page.last_released
+  live of_drafts = if @draft_count > 0 { ", {@draft_count} in the next release" } else { "" }
 
   <title>{@details.title}</title>
   <header>
@@ -40,9 +43,10 @@ view ProjectScreen(id: Text) at "/projects/{id}" in Shell {
     <h2>"Who is credited with the {counted(@work.results, @work)}"</h2>
     <ResultMap
       total={@work.results}
-      stretches={stretches_for(@page.shares)}
-      label="{@progress.credited} of {counted(@work.results, @work)} credited"
+      stretches={stretches_for(@page.shares, @page.last_released)}
+      label="{@progress.credited} of {counted(@work.results, @work)} credited{@of_drafts}"
     />
+    if @draft_count > 0 { <BarKey/> }
     if @progress.uncredited > 0 { <p class="muted">{why_uncredited(@work, @progress)}</p> }
     <Shares shares={@page.shares} work={@work}/>
   </section>
@@ -51,13 +55,19 @@ view ProjectScreen(id: Text) at "/projects/{id}" in Shell {
 // Donors take the six colors in turn.
 fn hue_at(position: Int) -> Int { position % 6 + 1 }
 
-fn stretches_for(shares: [Share]) -> List<Stretch> {
+// One span can run on from released results into drafts.
+fn stretches_for(shares: [Share], last_released: Int) -> List<Stretch> {
   var stretches = List<Stretch>()
   for i, share in shares {
-    for span in share.numbers { stretches.push(Stretch { span, hue: hue_at(i) }) }
+    for span in share.numbers {
+      released = Span { ..span, last: min(span.last, last_released) }
+      drafted = Span { ..span, first: max(span.first, last_released + 1) }
+      stretches.push(Stretch { span: released, hue: hue_at(i) })
+      stretches.push(Stretch { span: drafted, hue: hue_at(i), is_draft: true })
+    }
   }
 
-  stretches
+  stretches.filter(it => it.span.first <= it.span.last)
 }
 
 fn why_uncredited(work: Work, progress: Progress) -> Text {
