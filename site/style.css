@@ -93,6 +93,7 @@ fieldset[name=code] { display: contents }
 
 /* Importing */
 .import-counts dt + dd { font-size: 1.2rem }
+.past-imports .wrap { min-width: 5.5rem; overflow-wrap: anywhere }
 .column-guide { display: grid; grid-template-columns: auto minmax(0, 44rem); justify-content: start; gap: 0.5rem 1.5rem; margin-block-start: 1rem }
 .column-guide dt { font-weight: 600 }
 .column-guide :is(dt, dd) { margin: 0 }

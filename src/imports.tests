@@ -458,3 +458,26 @@ test "staff see each import, and undo one after being asked" with test_tabs {
     expect references(sam).size == if is_released { 3 } else { 1 }
   })
 }
+
+test "at 1,280 pixels, the past imports and their Undo buttons are inside the margin"
+    with test_tabs {
+  play(() => {
+    tab = begin().open_tab("/gifts/import")
+    tab.resize(each(1_280, 1_263), 800)  // A scroll bar can take 17 of them.
+    (name, amount) = each(("c.csv", "600"), ("{"all_gifts_".repeat(8)}.csv", "999999999.99"))
+    rows = List.filled_by(11, i => "R{i},Cy Chen,cy@example.com,2026-02-01,{amount},,")
+    choose(tab, csv_of(rows), name: name)
+    tab.click("Confirm the import")
+
+    margin = tab.bounding_box(css("main > header"))
+    for target in [css("table"), "Undo {name}"] {
+      box = tab.bounding_box(target)
+      expect box.x + box.width <= margin.x + margin.width
+    }
+
+    tab.click("Undo {name}")
+    tab.click("Undo the import")
+    badge = tab.bounding_box(css(".badge", text: "Undone"))
+    expect badge.x + badge.width <= margin.x + margin.width
+  })
+}

@@ -16,11 +16,16 @@ pub view PastImports(rows: List<ImportRow>) {
     column("counts.skipped", "Skipped"),
     column("new_donors", "New donors"),
     column("counts.total", "Total added"),
-    actions_column("Undo", width: 110),
+    actions_column("Undo", width: 80),
   ]
   live table = data_table.table(rows, row => row.id, @columns, default_sort: "-at")
 
-  <data_table.Table table={@table} label="Past imports" empty="Nothing has been imported yet.">
+  <data_table.Table
+    table={@table}
+    class="past-imports"
+    label="Past imports"
+    empty="Nothing has been imported yet."
+  >
     view cell(row, field) {
       match field {
         "at" => "{locale.date_time(row.at)}"
