@@ -1,7 +1,8 @@
 #!/usr/bin/env python3
 """Runs large charities through the built server. One makes two releases, and each project's
 payments and credits are compared with a separate working of the rules. Another gives monthly,
-a third has donors' names in every text, and a fourth imports the largest files."""
+a third has donors' names in every text, a fourth imports the largest files, and a fifth merges
+two donors who each have one of those."""
 import http.client, json, os, random, subprocess, time, uuid
 from collections import Counter
 from concurrent.futures import ThreadPoolExecutor
@@ -232,6 +233,19 @@ def largest_import_after_a_restart():
     import_file(HEADINGS + "".join(rows), linked=MAX_GIFTS)
 
 
+def largest_merge():
+    for donor, email in (("a", ""), ("b", "b@example.com")):
+        rows = [f"{donor}{n:059},{donor},{email},2020-01-01,{n + 1},{'井' * 60},{'井' * 60},\n" for n in range(MAX_GIFTS)]
+        import_file(HEADINGS + "".join(rows), added=MAX_GIFTS, total=50_005_000)
+    kept, duplicate = call("donors/list")
+    preview = timed("merges/preview", within=10, duplicate_id=duplicate["id"], kept_id=kept["id"])
+    assert [preview[side]["gift_count"] for side in ("duplicate", "kept")] == [MAX_GIFTS] * 2
+    timed("merges/confirm", within=10, seen=preview)
+    assert [(it["name"], it["email"], it["given"]) for it in call("donors/list")] == [("a", "b@example.com", 100_010_000)]
+    timed("imports/undo", within=10, id=call("imports/list")[0]["id"])
+    assert [(it["email"], it["given"]) for it in call("donors/list")] == [("b@example.com", 50_005_000)]
+
+
 def on_new_server(name, scene):
     """Returns how many bytes the scene saved."""
     settings = {"ADMIN_EMAIL": "director@example.com", "ADMIN_PASSWORD": "a-long-password", "DATA": name}
@@ -258,6 +272,7 @@ on_new_server("large", two_large_releases)
 on_new_server("names", names_everywhere)
 on_new_server("imports", largest_import)
 on_new_server("imports", largest_import_after_a_restart)
+on_new_server("merge", largest_merge)
 on_new_server("monthly", lambda: monthly_giving(DONORS, 8))
 
 # This goes last. It starts four servers in a row, and test/play.sh, which runs beside the first
