@@ -74,6 +74,10 @@ fn State.donor_id_for(self, address: Str) -> Text? {
 
 // The gifts keep their ids, which are their places in the order of entry.
 pub fn State.merge_donors(edit self, staff: Staff, duplicate_id: Str, kept_id: Str) {
+  claim if succeeds { @has_gifts_merged(duplicate_id, kept_id, old self) }
+  claim if succeeds { @has_donors_merged(duplicate_id, kept_id, old self) }
+  claim @gifts.sum_change(old @gifts, gift => gift.details.amount.units) == 0
+
   kept = @donor(staff, kept_id)
   merged = kept.merged_with(@donor(staff, duplicate_id))
   @check_can_merge(duplicate_id, kept_id)
@@ -207,13 +211,13 @@ fn State.link_gift(edit self, id: Str, reference: Reference) {
 }
 
 pub fn State.undo_import(edit self, id: Str) {
-  claim @has_references_of(old self) and @follows(old self)
+  claim @has_gifts_of(old self) and @follows(old self)
 
   saved = @imports.get(id) else fail calls.not_found("There's no such import.")
   if saved.is_undone { fail calls.invalid("That import has already been undone.") }
 
   for gift_id in saved.gift_ids {
-    invariant @has_references_of(old self) and @follows(old self)
+    invariant @has_gifts_of(old self) and @follows(old self)
 
     if @gifts.get(gift_id) is some(gift) and gift.spent > 0 {
       fail calls.invalid(
@@ -269,7 +273,7 @@ pub fn State.add_release(
     @keeps_restrictions()
   }
 
-  claim @has_projects_of(old self) and @has_references_of(old self) and @follows(old self)
+  claim @has_projects_of(old self) and @has_gifts_of(old self) and @follows(old self)
   claim @has_only_payments_of(books.release, old self)
     and @has_only_credits_of(books.release, old self)
     and @has_only_reports_of(books.release, old self)
@@ -283,12 +287,12 @@ pub fn State.add_release(
 fn State.save_payments(edit self, books: Books) {
   spec is_allowed = (old self).keeps_restrictions() and (old self).may_make_all(books.payments)
   claim if is_allowed { @keeps_restrictions() }
-  claim @has_projects_of(old self) and @has_references_of(old self) and @follows(old self)
+  claim @has_projects_of(old self) and @has_gifts_of(old self) and @follows(old self)
   claim @has_only_payments_of(books.release, old self)
     and @has_only_credits_of(books.release, old self)
 
   for payment in books.payments {
-    invariant @has_references_of(old self) and @follows(old self)
+    invariant @has_gifts_of(old self) and @follows(old self)
     invariant if is_allowed { @keeps_restrictions() and @may_make_all(books.payments) }
     invariant @has_only_payments_of(books.release, old self)
       and @has_only_credits_of(books.release, old self)
@@ -379,10 +383,36 @@ spec fn State.follows(self, before: State) -> Bool {
   @gifts.has_same_origin(before.gifts) and @donors.has_same_origin(before.donors)
 }
 
-spec fn State.has_references_of(self, before: State) -> Bool {
+// There are just the same gifts, and all that differs is that the duplicate's are the kept donor's.
+spec fn State.has_gifts_merged(self, duplicate_id: Str, kept_id: Str, before: State) -> Bool {
+  every id: Text {
+    if before.gifts.row(id) is some(was) and was.donor_id == duplicate_id {
+      @gifts.row(id) == Gift { ..was, donor_id: kept_id }
+    } else {
+      @gifts.row(id) == before.gifts.row(id)
+    }
+  }
+}
+
+spec fn State.has_donors_merged(self, duplicate_id: Str, kept_id: Str, before: State) -> Bool {
+  before.details_of(duplicate_id) is some(duplicate)
+    and before.details_of(kept_id) is some(kept)
+    and @donors.row(duplicate_id) is none
+    and @details_of(kept_id) is some(now)
+    and now.name == kept.name
+    and now.email == (if kept.email is none { duplicate.email } else { kept.email })
+    and every id: Text {
+      id == duplicate_id or id == kept_id or @donors.row(id) == before.donors.row(id)
+    }
+}
+
+// No gift has been added since `before`, or given another donor or reference.
+spec fn State.has_gifts_of(self, before: State) -> Bool {
   every id: Text {
     if @gifts.row(id) is some(now) {
-      before.gifts.row(id) is some(was) and now.reference == was.reference
+      before.gifts.row(id) is some(was)
+        and now.donor_id == was.donor_id
+        and now.reference == was.reference
     }
   }
 }

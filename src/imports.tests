@@ -1,7 +1,6 @@
 import calls { Edit }
 import tasks
 import test_tabs { BrowserTab, css }
-import extra/data_table { Query }
 import server/scenarios { TestClient, checkpoint, kill, start, wait }
 import ./account { joined, signed_in }
 import ./donors

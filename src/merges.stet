@@ -20,6 +20,10 @@ export query preview(staff: Staff, db: State, duplicate_id: Text, kept_id: Text)
 }
 
 export mutation confirm(staff: Staff, edit db: State, seen: Seen<Preview>) {
+  claim if succeeds {
+    seen.value == preview_in(staff, old db, seen.value.duplicate.id, seen.value.kept.id)
+  }
+
   shown = preview_in(staff, db, seen.value.duplicate.id, seen.value.kept.id)
   seen.check_unchanged(
     shown,

@@ -50,7 +50,12 @@ view DonorFields(edit donor: Draft<DonorDetails>) {
 }
 
 // Picks a saved donor, for a form's `donor_id`.
-pub view DonorField(label: Str, not_an_option: Str, initial: SavedDonor? = none, except_id: Str = "") {
+pub view DonorField(
+  label: Str,
+  not_an_option: Str,
+  initial: SavedDonor? = none,
+  except_id: Str = "",
+) {
   var search = ""
   live found = Server.donors.suggest(@search)
 

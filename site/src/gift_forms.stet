@@ -28,7 +28,12 @@ pub view NewGiftDialog(from: SavedDonor? = none, on.close) {
       }
     >
       <div class="donor-field">
-        <DonorField key={@donor?.id else ""} label="Donor" initial={@donor} not_an_option="Choose a donor from the list, or add a new one."/>
+        <DonorField
+          key={@donor?.id else ""}
+          label="Donor"
+          initial={@donor}
+          not_an_option="Choose a donor from the list, or add a new one."
+        />
         <button type="button" on.click={@is_adding_donor = true}>"New donor"</button>
       </div>
       <GiftFields gift={edit @draft}/>
