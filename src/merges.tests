@@ -455,3 +455,16 @@ test "the dialog says why a record with a released report can't be the duplicate
     expect not tab.is_visible("Merge the records")
   })
 }
+
+test "a merge whose reply is lost still ends on the kept donor's screen" with test_tabs {
+  play(() => {
+    staff = begin()
+    (first, second) = (enter_cy(staff), import_c(staff))
+    tab = staff.open_tab("/donors/{second}")
+    show_merge(tab, "chen")
+    tab.set_network(:lost_reply(1), only: "/_calls/merges/confirm")
+    tab.click("Merge the records")
+    wait(1m)
+    expect given(staff) == merged and tab.address() == "/donors/{first}"
+  })
+}
