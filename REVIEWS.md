@@ -45,3 +45,48 @@ README.md or NOTES.md names or allows each of these. Each was seen, and could hu
 10. **Namesakes can need hundreds of passes.** With 200 donors called "Anonymous" and 200 called "anonymous", each with an address, a release has 400 matches, to be passed or corrected one at a time.
 
 No document names this one: **the donor picker stops at 20 names, and doesn't say so.** Typing "Li" doesn't offer the donor Li if 20 Julias sort first, and more letters can't narrow it. Typing "Li (" does find her, but nothing tells staff that.
+
+## 2027-01-09, a second review, of 3829773
+
+### What was tried
+What the review above left out, on the built server over HTTP and on the page in scenes. "Lodwar wells" is as above.
+
+- **Places:** gifts and projects whose places look alike, but differ in spaces, capitals or invisible characters.
+- **Accounts:** staff inviting over a director's invitation, an invited or disabled person joining, two directors disabling each other at once, a new ADMIN_EMAIL, and 16 odd addresses.
+- **Mail:** a release to 1,000 donors through a relay that refused or put off 200 of them, with a kill midway. All of the other 800 were mailed, and two mails went twice.
+- **Upgrades:** data saved by the builds of d88bf2c, c3b6e00 and d79d862. Their reports read the same afterward, and the next release worked.
+- **The page:** amounts typed in six languages and regions, far time zones, a lost reply, a phone, being demoted with a screen open, and releasing from a tab that was hidden, offline or left for hours.
+- **Figures:** the largest and smallest amounts and counts, and formulas in the spreadsheet of payments.
+- **Size:** 1,000 to 50,000 monthly donors who go on paying for one project.
+
+### Bugs, worst first
+
+**1. An extra space in a gift's place sends its wells to another donor.**
+- *Input:* "Lodwar wells" is in "South Sudan". Record 3,000 from Ann Abara on 2026-01-10, only in `South  Sudan`, typed with two spaces. Bo Berg gives 3,000 on 2026-02-10, unrestricted. A director releases.
+- *Right answer:* Ann's gift is the oldest that may pay, so she has all three wells. The screens show both places as "South Sudan", and the app takes them for one place elsewhere: it refuses a second "Lodwar wells" in `South  Sudan` as already entered.
+- *What it did:* it saved the gift with no remark, and credited Bo with wells 1 to 3, which can't be undone. Ann's report says "Your money is waiting for the right project" above "Any work in South Sudan". The drafts go the same way for a no-break space, for "Kenya" with an invisible character before or after it, and for "Côte d’Ivoire" against "Côte d'Ivoire". An import's preview does remark that no project has the place.
+
+**2. Releases stop once many donors go on paying for one project.**
+- *Input:* enter "School meals", which costs 5,000,000 for 2,500,000 meals. Import a gift of 20 from each of 50,000 donors, in five files, and release. Import a second gift of 20 from each, and release again.
+- *Right answer:* it's released in about a second. The first release took 1.0 s, and the second takes 1.2 s if each month's gifts have a project of their own. These 100,000 gifts are half of the 200,000 that README.md reports.
+- *What it did:* after 10 s it refused with "this needs more CPU time than a request's limit of 10000 ms: nothing was saved, so ask for less at once", and did so again on a retry. A director can't ask for less, so nobody gets a report. README.md only tells of a limit on memory. With 30,000 donors the third or fourth release was refused, and with 10,000 the 16th or 17th.
+
+**3. Turkish capitals make a different project, so the same wells are credited twice (rare).**
+- *Input:* enter "İzmir wells" in "Türkiye", and then "İZMİR WELLS" in "TÜRKİYE", each with the date, cost and wells of "Lodwar wells". Ann and Bo each give 3,000.
+- *Right answer:* the second project is refused. Only capitals differ, and NOTES.md says that they're ignored, both here and in matching.
+- *What it did:* it saved both, and Ann's and Bo's drafts each had 3 wells. Likewise a gift for "TÜRKİYE" isn't spent in "Türkiye", nor one for "DİYARBAKIR" in "Diyarbakır".
+
+**The first review's bug 1 also has a commoner way in,** which its fix should be tried on. With a donor called "Lodwar", the title is a match from the start. A director reads Ann's draft, a colleague then sets the description to "Unchecked", and a minute later the director passes the match and releases. They weren't stopped, and Ann's report says "Unchecked".
+
+### For the owner to decide
+README.md or NOTES.md names or allows each of these. Each was seen, and could hurt someone.
+
+1. **A mistyped cost goes on taking gifts.** "Lodwar wells" was entered at 30,000, and a release paid 1,000 of it. It then couldn't be corrected or deleted, and Bo's later 10,000 was all drafted to it, for one well. Nothing closes a project or leaves it out of a release.
+2. **A restriction that's cleared by mistake can't be put back.** Ann gave 9,000 for Kenya, and a release spent 3,000. Once the place was cleared, restoring it was refused, though nothing more had been released. Her draft spent the other 6,000 in Nepal.
+3. **A name that slips out can't be taken back.** "With thanks to B. Berg" was released to Ann. Taking it out of the project left "nothing new to report", and her newest report still has it.
+4. **An import makes one donor of two namesakes with no address.** Two rows of 600 from "John Smith" became one donor with a well, with nothing under "Things to check".
+5. **Linking drops a row's restriction.** A row for Peru was linked to a typed gift that had none, and the draft spent it in Kenya. The preview does point out the difference.
+
+No document names these two:
+- **After a release, nothing lists the reports to print.** The drafts mark each donor who has no address, but that list goes with the release, and Donors doesn't say who got a new report.
+- **A colleague's new gift can close an open edit.** With the last of a page's 25 gifts being edited, one newer gift pushed it off the page and its dialog closed. A notice did quote what had been typed.
