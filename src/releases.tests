@@ -1,6 +1,6 @@
 import calls { Edit }
 import tasks
-import test_tabs { css }
+import test_tabs { BrowserTab, css }
 import server/scenarios { TestClient, becomes_true, wait }
 import ./account { signed_in }
 import ./gifts { SavedGift }
@@ -8,7 +8,9 @@ import ./main { play }
 import ./people { invited }
 import ./projects { SavedProject }
 import ./records { DonorDetails, Name, ProjectDetails }
-import ./samples { day, donor, enter_anns_project, enter_sample, gift, release_all, well, wells }
+import ./samples {
+  day, donor, enter_anns_project, enter_sample, gift, lodwar_wells, release_all, well, wells,
+}
 import ./donors
 
 with scenarios
@@ -386,5 +388,57 @@ test "each text and donor is listed once, with everywhere that it is" with test_
       "The project “Turkana wells”: purpose The gift from Cy Chen on 2026-03-10: purpose",
       "Water",
     ]
+  })
+}
+
+// ## What the director last saw
+
+fn reword(staff: TestClient, project_id: Str, story: Prose) {
+  was = staff.send(Server.projects.one(project_id)).project.details
+  _ = staff.send(Server.projects.update(project_id, Edit.of(was, ProjectDetails { ..was, story })))
+}
+
+fn read_anns_draft(director: TestClient) -> BrowserTab {
+  tab = director.open_tab("/releases")
+  tab.click("Ann Abara")
+  tab.click("Close")
+  tab
+}
+
+// Returns whether Ann's report went out. If it didn't, the director has to have been told why.
+fn try_to_release(tab: BrowserTab, staff: TestClient) -> Bool {
+  before = spending(staff).size
+  tab.click("Release 1 report")
+  tab.click("Release")
+  is_released = spending(staff).size > before
+  expect tab.screen().contains("The drafts have changed since you saw them") == not is_released
+  is_released
+}
+
+test "passing a match doesn't hide an edit that was made while it was listed" with test_tabs {
+  play(() => {
+    (director, (sam, _)) = (signed_in("admin"), invited("sam", :staff))
+    (_, project) = enter_anns_project(sam, lodwar_wells(), ["Lodwar"])
+    tab = read_anns_draft(director)
+    is_edited = each(true, false)
+    if is_edited { reword(sam, project, "Unchecked") }
+    wait(1m)
+    tab.click("Pass, as not meaning Lodwar")
+    if is_edited { expect not try_to_release(tab, sam) }
+    expect try_to_release(tab, sam)
+  })
+}
+
+test "a director is stopped once after a match has come and gone" with test_tabs {
+  play(() => {
+    (director, (sam, _)) = (signed_in("admin"), invited("sam", :staff))
+    (_, project) = enter_anns_project(sam, lodwar_wells(), ["Bo Berg"])
+    tab = read_anns_draft(director)
+    reword(sam, project, "With thanks to Bo Berg")
+    wait(1m)
+    reword(sam, project, "With thanks to Mr Berg")
+    wait(1m)
+    expect not try_to_release(tab, sam)
+    expect try_to_release(tab, sam)
   })
 }
