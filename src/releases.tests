@@ -1,10 +1,11 @@
 import calls { Edit }
 import tasks
 import test_tabs { BrowserTab, css }
-import server/scenarios { TestClient, becomes_true, wait }
+import server/scenarios { TestClient, becomes_true, kill, start, wait }
 import ./account { signed_in }
 import ./gifts { SavedGift }
 import ./main { play }
+import ./objections { MatchRow }
 import ./people { invited }
 import ./projects { SavedProject }
 import ./records { DonorDetails, Name, ProjectDetails }
@@ -12,6 +13,7 @@ import ./samples {
   day, donor, enter_anns_project, enter_sample, gift, lodwar_wells, release_all, well, wells,
 }
 import ./donors
+import ./rulings
 
 with scenarios
 
@@ -440,5 +442,98 @@ test "a director is stopped once after a match has come and gone" with test_tabs
     wait(1m)
     expect not try_to_release(tab, sam)
     expect try_to_release(tab, sam)
+  })
+}
+
+// Who makes a change: the director on the screen that they release from, or anyone anywhere else.
+type Hand = own | other
+
+type Event =
+  | reword(names_a_donor: Bool)
+  | give
+  | empty_the_drafts_and_refill
+  | pass(Hand)
+  | withhold(Hand)
+  | undo(Hand)
+  | restart
+  | release
+
+type Events = List<Event> where it.size <= 8
+
+// `is_unseen` is the model: whether there's been a change that wasn't the director's own, since
+// they opened the screen or were last stopped.
+type Sitting { tab: BrowserTab, dee: TestClient, ann: Text, project: Text, is_unseen: Bool = false }
+
+fn Sitting.matches(self) -> List<MatchRow> {
+  @dee.send(Server.releases.preview()).objection?.matches else []
+}
+
+// Returns false once the reports have been released.
+fn Sitting.follow(edit self, event: Event, number: Int) -> Bool {
+  match event {
+    :reword(names_a_donor) => {
+      reword(@dee, @project, if names_a_donor { "Bo Berg {number}" } else { "Mr Berg {number}" })
+      @is_unseen = true
+    }
+    :give => {
+      _ = @dee.send(Server.gifts.add(gift(5, "2026-06-01"), @ann))
+      @is_unseen = true
+    }
+    :empty_the_drafts_and_refill => if @matches().is_empty() {
+      release_all(@dee)
+      wait(1m)
+      return @follow(:give, number)
+    }
+    :pass(hand) => if @matches().first() is some(row) {
+      if hand is :own {
+        @tab.click("Pass, as not meaning {row.found.donor_name}")
+      } else {
+        _ = @dee.post_call(Server.rulings.pass(row.found))
+        @is_unseen = true
+      }
+    }
+    :withhold(hand) => if @matches().any(row => row.can_withhold) {
+      if hand is :own {
+        @tab.click("Withhold Hope Valley")
+      } else {
+        _ = @dee.post_call(Server.rulings.withhold("Hope Valley"))
+        @is_unseen = true
+      }
+    }
+    :undo(hand) => if @dee.send(Server.rulings.list()).first() is some(row) {
+      if hand is :own {
+        @tab.click(css(".rulings tbody tr:first-child button"))
+      } else {
+        _ = @dee.post_call(Server.rulings.undo(row.id))
+        @is_unseen = true
+      }
+    }
+    :restart => {
+      kill()
+      start([])
+    }
+    :release => {
+      while not @matches().is_empty() { _ = @follow(:pass(:own), number) }
+      expect try_to_release(@tab, @dee) == not @is_unseen
+      return replace(edit @is_unseen, false)
+    }
+  }
+
+  wait(1m)
+  true
+}
+
+test "whatever the screen shows meanwhile, a director is stopped once for others' changes alone" (
+  events: Events,
+) with test_tabs {
+  set_time_limit(5m)
+  play(() => {
+    (director, (dee, _)) = (signed_in("admin"), invited("dee", :director))
+    (ann, project) =
+      enter_anns_project(dee, well("Lodwar well", place: "Hope Valley"), ["Hope", "Bo Berg"])
+    var sitting = Sitting { tab: read_anns_draft(director), dee, ann, project }
+    for number, event in events + [Event.release, Event.release] {
+      if not sitting.follow(event, number) { break }
+    }
   })
 }
