@@ -82,6 +82,10 @@ README.md gives the file's form and limits.
 - A merge is refused if the two are one record, or if the duplicate has a released report, even one in which nothing was spent.
 - It's also refused if either record or its gifts aren't as they were when it was shown, which includes a release spending from a gift. A change to another donor or to a project doesn't count.
 
+### Releasing
+- A director's release is stopped once if a project, donor, gift, pass or withholding has changed since they opened Releases, or since it last stopped them, whatever it showed in between. That's so even if the change was taken back, or was their own in another tab.
+- The passes, withholdings and undoings that they make on that screen don't stop them, and don't hide any other change.
+
 ### Reports
 - Every report repeats all of a donor's giving so far. They get a new one only if one of their gifts has been recorded, merged in, deleted, spent from, or changed in more than its reference.
 - A donor's reports can be read by whoever has confirmed the address that staff have for that donor, even if it was mistyped. Changing it moves all of their reports to the new address, and sends no mail. No two donors have the same address.
@@ -97,7 +101,7 @@ README.md gives the file's form and limits.
 - A director can pass a match, as not meaning that donor. A pass covers that exact text, in any field, and that donor under that recorded name.
 - Where a match is a place, a purpose or what results are called, a director can withhold it. That exact text then reads "(withheld)" in those fields of every draft and new report, even the named donor's own. The same words as a title or with other capitals are still a match. Staff's records and the matching keep the real words.
 - A pass or a withholding lasts until a director undoes it, even if the donor is renamed or deleted. Staff see each one, with who decided.
-- Making or undoing one counts as a change to the drafts that a director last saw, but gives nobody a new report.
+- Making or undoing one gives nobody a new report. It counts as a change to the drafts, except on the screen where it was done.
 
 ### Accounts
 - Anyone can create an account, which starts as a donor's. Staff can invite and disable donors. Directors can do so for anyone but themselves, including other directors.

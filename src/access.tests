@@ -98,12 +98,14 @@ fn try_refused_calls(outsiders: [TestClient], donor_id: Str = "") {
     for call in [
       Server.releases.release(Seen.of(0), ""),
       copy deleting,
-      copy passing,
-      Server.rulings.withhold("Di Dunn"),
       Server.imports.undo("any"),
       Server.merges.confirm(Seen.of(merging)),
       Server.imports.confirm(upload(file_a), Seen.of(Basis { file_hash: "", giving_revision: 0 })),
     ] {
+      expect outsider.send(call) fails e and e.kind is :forbidden | :signed_out
+    }
+
+    for call in [copy passing, Server.rulings.withhold("Di Dunn")] {
       expect outsider.send(call) fails e and e.kind is :forbidden | :signed_out
     }
 
@@ -142,7 +144,7 @@ fn set_up_users(name: Str) -> Customer {
   _ = admin.send(Server.donors.add(DonorDetails { name: "Hope" }))
   while admin.send(Server.releases.preview()).objection?.matches.first() is some(row) {
     is_place = row.found.text == "Cape Hope {name}"
-    admin.send(
+    _ = admin.send(
       if is_place {
         Server.rulings.withhold(row.found.text)
       } else {

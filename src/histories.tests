@@ -203,7 +203,7 @@ fn Model.follow(edit self, edit people: People, action: Action, title: Str) {
       @namesakes[places[place]] = is_real
     }
     :undo_ruling(which) => if which < @ruled_on.size {
-      director.send(Server.rulings.undo(director.send(Server.rulings.list())[which].id))
+      _ = director.send(Server.rulings.undo(director.send(Server.rulings.list())[which].id))
       _ = @ruled_on.remove(which)
     }
     :release => @release(people)
@@ -271,7 +271,7 @@ fn Model.rule(edit self, director: TestClient) {
     expect release_all(director) fails e and e.code == "held_back"
     matches = director.send(Server.releases.preview()).objection?.matches else []
     [row] = matches.filter(it => it.found.text == name) else panic("it's listed once")
-    director.send(
+    _ = director.send(
       if is_real { Server.rulings.withhold(name) } else { Server.rulings.pass(row.found) }
     )
     @ruled_on.push(name)

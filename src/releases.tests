@@ -445,6 +445,52 @@ test "a director is stopped once after a match has come and gone" with test_tabs
   })
 }
 
+test "a director is told, and only once, of an edit that their screen hadn't heard of"
+    with test_tabs {
+  play(() => {
+    (director, (sam, _)) = (signed_in("admin"), invited("sam", :staff))
+    (_, project) = enter_anns_project(sam, lodwar_wells(), ["Bo Berg"])
+    tab = read_anns_draft(director)
+    is_match = each(true, false)
+    reword(sam, project, if is_match { "With thanks to Bo Berg" } else { "Unchecked" })
+    expect tab.count(css(".matches")) == 0
+    expect not try_to_release(tab, sam)
+    if is_match { tab.click("Pass, as not meaning Bo Berg") }
+    expect try_to_release(tab, sam)
+  })
+}
+
+test "a director's own pass counts once, even if its reply is lost or it's sent twice"
+    with test_tabs {
+  play(() => {
+    (director, (sam, _)) = (signed_in("admin"), invited("sam", :staff))
+    (_, project) = enter_anns_project(sam, lodwar_wells(), ["Lodwar"])
+    tab = read_anns_draft(director)
+    tab.set_network(each(:lost_reply(1), :late_reply(5s), :repeat(5s)))
+    tab.click("Pass, as not meaning Lodwar")
+    is_edited = each(true, false)
+    if is_edited { reword(sam, project, "Unchecked") }
+    wait(1m)
+    expect try_to_release(tab, sam) == not is_edited
+  })
+}
+
+test "a director isn't stopped by their own undo that's still on its way" with test_tabs {
+  play(() => {
+    director = signed_in("admin")
+    _ = enter_anns_project(director, lodwar_wells(), ["Hope"])
+    objection =
+      director.send(Server.releases.check_letter("Hope")).objection else panic("it's a name")
+    _ = director.send(Server.rulings.pass(objection.matches[0].found))
+    tab = read_anns_draft(director)
+    tab.set_network(:late_reply(1.5s))
+    tab.click("Undo")
+    expect tab.is_disabled("Release 1 report")
+    wait(1m)
+    expect try_to_release(tab, director)
+  })
+}
+
 // Who makes a change: the director on the screen that they release from, or anyone anywhere else.
 type Hand = own | other
 
@@ -488,7 +534,7 @@ fn Sitting.follow(edit self, event: Event, number: Int) -> Bool {
       if hand is :own {
         @tab.click("Pass, as not meaning {row.found.donor_name}")
       } else {
-        _ = @dee.post_call(Server.rulings.pass(row.found))
+        _ = @dee.send(Server.rulings.pass(row.found))
         @is_unseen = true
       }
     }
@@ -496,7 +542,7 @@ fn Sitting.follow(edit self, event: Event, number: Int) -> Bool {
       if hand is :own {
         @tab.click("Withhold Hope Valley")
       } else {
-        _ = @dee.post_call(Server.rulings.withhold("Hope Valley"))
+        _ = @dee.send(Server.rulings.withhold("Hope Valley"))
         @is_unseen = true
       }
     }
@@ -504,7 +550,7 @@ fn Sitting.follow(edit self, event: Event, number: Int) -> Bool {
       if hand is :own {
         @tab.click(css(".rulings tbody tr:first-child button"))
       } else {
-        _ = @dee.post_call(Server.rulings.undo(row.id))
+        _ = @dee.send(Server.rulings.undo(row.id))
         @is_unseen = true
       }
     }

@@ -1,4 +1,5 @@
-// What directors decide about the matches that hold a release back.
+// What directors decide about the matches that hold a release back. Each mutation returns the
+// revision that it was made on, so that a director's screen can tell it from anyone else's change.
 import calls
 import fields
 import server/backend { Staff, Tx }
@@ -22,21 +23,23 @@ export query list(staff: Staff, db: State) -> List<RulingRow> {
   })
 }
 
-export mutation pass(staff: Staff, edit db: State, edit tx: Tx, found: Match) {
+export mutation pass(staff: Staff, edit db: State, edit tx: Tx, found: Match) -> Int {
   check_may_rule(tx.role)
 
   // The text may be a letter, which isn't saved until it's released.
   check_is_listed(objection_with(staff, db, letter: found.text), row => row.found == found)
   db.add_ruling(tx.new_id(), ruling_in(tx, :pass(found)))
+  db.revision
 }
 
-export mutation withhold(staff: Staff, edit db: State, edit tx: Tx, text: Text) {
+export mutation withhold(staff: Staff, edit db: State, edit tx: Tx, text: Text) -> Int {
   check_may_rule(tx.role)
   check_is_listed(
     objection_with(staff, db, letter: ""),
     row => row.found.text == text and row.can_withhold,
   )
   db.add_ruling(tx.new_id(), ruling_in(tx, :withhold(text)))
+  db.revision
 }
 
 fn check_is_listed(objection: Objection?, is_meant: fn(MatchRow) -> Bool) {
@@ -50,7 +53,8 @@ fn ruling_in(tx: Tx, take decision: Decision) -> Ruling {
 }
 
 // A ruling is never edited, so its id stands for just what the director saw.
-export mutation undo(_: Staff, edit db: State, edit tx: Tx, id: Text) {
+export mutation undo(_: Staff, edit db: State, edit tx: Tx, id: Text) -> Int {
   check_may_rule(tx.role)
   db.remove_ruling(id)
+  db.revision
 }

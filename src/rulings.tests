@@ -24,10 +24,10 @@ fn listed(staff: TestClient) -> List<Match> {
   staff.send(Server.releases.preview()).objection?.matches.map(row => row.found) else []
 }
 
-fn pass_first(director: TestClient) { director.send(Server.rulings.pass(listed(director)[0])) }
+fn pass_first(director: TestClient) { _ = director.send(Server.rulings.pass(listed(director)[0])) }
 
 fn undo_first(director: TestClient) {
-  director.send(Server.rulings.undo(director.send(Server.rulings.list())[0].id))
+  _ = director.send(Server.rulings.undo(director.send(Server.rulings.list())[0].id))
 }
 
 fn give_more(staff: TestClient, donor_id: Str) {
@@ -70,7 +70,7 @@ test "a pass only covers that donor" {
     _ = enter_anns_project(director, project, ["Hope", each("Bo Berg", "Hope")])
     [other, hopes] = listed(director) else panic("there are two matches")
     expect hopes.donor_name == "Hope"
-    director.send(Server.rulings.pass(hopes))
+    _ = director.send(Server.rulings.pass(hopes))
     expect listed(director) == [other]
     expect release_all(director) fails e
       and e.message.contains("names the donor {other.donor_name}")
@@ -249,7 +249,7 @@ test "a withheld text still holds a release back as a title, or with other capit
     (ann, _) =
       enter_anns_project(director, well("Bo Berg Hall", place: "Bo Berg Hall"), ["Bo Berg"])
     _ = director.send(Server.gifts.add(gift(50, "2026-06-01", place: "BO BERG HALL"), ann))
-    director.send(Server.rulings.withhold("Bo Berg Hall"))
+    _ = director.send(Server.rulings.withhold("Bo Berg Hall"))
     rows = director.send(Server.releases.preview()).objection?.matches else []
     expect rows.map(row => row.spots.join(", "))
       == ["The gift from Ann Abara on 2026-06-01: place", "The project “Bo Berg Hall”: title"]
@@ -261,7 +261,7 @@ test "a donor who is recorded as Withheld is passed, since withholding again wou
   play(() => {
     director = signed_in("admin")
     _ = enter_with(director, "Bo Berg Hall", 0, ["Bo Berg", "Withheld"])
-    director.send(Server.rulings.withhold("Bo Berg Hall"))
+    _ = director.send(Server.rulings.withhold("Bo Berg Hall"))
     expect director.send(Server.rulings.withhold("(withheld)")) fails e and e.kind is :invalid
     pass_first(director)
     release_all(director)
@@ -278,7 +278,7 @@ test "withholding or undoing it changes the drafts, but gives nobody a new repor
     _ = director.send(Server.gifts.add(gift(5, "2026-06-01", place: "Bo Berg Hall"), cy))
 
     seen = Seen.of(director.send(Server.releases.preview()).revision)
-    director.send(Server.rulings.withhold("Bo Berg Hall"))
+    _ = director.send(Server.rulings.withhold("Bo Berg Hall"))
     expect director.send(Server.releases.release(seen, "")) fails e
       and e.code == "changed_elsewhere"
     release_all(director)
@@ -302,7 +302,7 @@ test "a restriction that's changed from one withheld text to another is still ne
     (was, now) =
       (gift(5, "2026-06-01", place: "Bo Berg Park"), gift(5, "2026-06-01", place: "Bo Berg Hall"))
     id = director.send(Server.gifts.add(was, ann))
-    for found in listed(director) { director.send(Server.rulings.withhold(found.text)) }
+    for found in listed(director) { _ = director.send(Server.rulings.withhold(found.text)) }
     release_all(director)
     _ = director.send(Server.gifts.update(id, Edit.of(was, now)))
     expect has_drafts(director)

@@ -4,7 +4,8 @@ import extra/data_table { actions_column, column }
 import ../../src/objections { MatchRow, Objection }
 import ../../src/rulings { RulingRow }
 
-pub view ObjectionView(objection: Objection, may_rule: Bool) {
+// Here and below, `on.rule` is told the revision that a decision was made or undone on.
+pub view ObjectionView(objection: Objection, may_rule: Bool, on.rule: Int) {
   live columns = [
     column("found.text", "Text", cell_class: "wrap"),
     column("where", "Where it is", cell_class: "wrap", has_data: false),
@@ -23,7 +24,7 @@ pub view ObjectionView(objection: Objection, may_rule: Bool) {
       match field {
         "found.text" => <div class="prose">{row.found.text}</div>
         "where" => <div class="prose spots">{row.spots.join("\n")}</div>
-        "actions" => <MatchButtons row={row}/>
+        "actions" => <MatchButtons row={row} on.rule={await on.rule(value)}/>
         else => "{row.found.donor_name}"
       }
     }
@@ -31,12 +32,12 @@ pub view ObjectionView(objection: Objection, may_rule: Bool) {
   if @table.page_count > 1 { <data_table.Footer table={@table}/> }
 }
 
-view MatchButtons(row: MatchRow) {
+view MatchButtons(row: MatchRow, on.rule: Int) {
   <span class="row-buttons">
     <button
       class="small"
       aria-label="Pass, as not meaning {row.found.donor_name}"
-      on.click={await Server.rulings.pass(row.found)}
+      on.click={await on.rule(await Server.rulings.pass(row.found))}
     >
       "Pass"
     </button>
@@ -44,7 +45,7 @@ view MatchButtons(row: MatchRow) {
       <button
         class="small"
         aria-label="Withhold {row.found.text}"
-        on.click={await Server.rulings.withhold(row.found.text)}
+        on.click={await on.rule(await Server.rulings.withhold(row.found.text))}
       >
         "Withhold"
       </button>
@@ -52,7 +53,7 @@ view MatchButtons(row: MatchRow) {
   </span>
 }
 
-pub view Rulings(rows: List<RulingRow>, may_rule: Bool) {
+pub view Rulings(rows: List<RulingRow>, may_rule: Bool, on.rule: Int) {
   live columns = [
     column("text", "Text", cell_class: "wrap"),
     column("donor_name", "Decision", cell_class: "wrap"),
@@ -73,7 +74,9 @@ pub view Rulings(rows: List<RulingRow>, may_rule: Bool) {
         }
         "director" => "{row.director}"
         "at" => "{locale.date_time(row.at)}"
-        else => <button class="small" on.click={await Server.rulings.undo(row.id)}>"Undo"</button>
+        else => <button class="small" on.click={await on.rule(await Server.rulings.undo(row.id))}>
+          "Undo"
+        </button>
       }
     }
   </data_table.Table>

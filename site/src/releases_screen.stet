@@ -1,12 +1,12 @@
 // The drafts that are waiting, the director's form for releasing them, and the releases so far.
-import calls
+import calls { Seen }
 import icons { Icon }
 import locale
 import extra/data_table { DataTable, column }
 import widgets/dialog
 import widgets/toasts
 import ../../src/records { Prose }
-import ../../src/releases { DraftRow, PastRelease, Preview }
+import ../../src/releases { DraftRow, PastRelease }
 import ../../src/reports
 import ../../src/rulings
 import ./layout { Shell }
@@ -19,6 +19,38 @@ view ReleasesScreen() at "/releases" in Shell {
   live history = await Server.releases.history()
   live decided = await Server.rulings.list()
   var letter = ""
+
+  // The revision that the director has checked. It's kept here, since the release form comes and
+  // goes, and it only moves on for their own decisions or when a release of theirs is stopped.
+  var checked = @preview.revision
+  var why_stopped: Text? = none
+  var refused_letter: Prose? = none
+
+  fn count_ruling(made_on: Int) {
+    if made_on == @checked { @checked += 1 }
+  }
+
+  fn release(letter: Prose) {
+    @why_stopped = none
+    @refused_letter = none
+
+    // allow(unchecked-edit): no refresh changes `checked`.
+    await Server.releases.release(Seen.of(@checked), letter) catch e {
+      if e.code == "changed_elsewhere" {
+        @checked = @preview.revision
+        @why_stopped = e.message
+      } else if e.code == "held_back" {
+        @refused_letter = letter
+      } else {
+        fail e
+      }
+
+      return
+    }
+
+    @letter = ""
+    toasts.show("The reports have been released.", kind: :success)
+  }
 
   <title>"Releases"</title>
   <header>
@@ -44,10 +76,25 @@ view ReleasesScreen() at "/releases" in Shell {
       </div>
     </dl>
     <Drafts rows={@preview.drafts} letter={@letter}/>
+  }
+  if @why_stopped is some(why) { <p class="alert warning" role="alert">{why}</p> }
+  if not @preview.drafts.is_empty() {
     if @preview.objection is some(objection) {
-      <ObjectionView objection={objection} may_rule={@preview.may_release}/>
+      <ObjectionView
+        objection={objection}
+        may_rule={@preview.may_release}
+        on.rule={count_ruling(value)}
+      />
     } else if @preview.may_release {
-      <ReleaseForm preview={@preview} letter={edit @letter}/>
+      <ReleaseForm
+        count={@preview.drafts.size}
+        letter={edit @letter}
+        on.type={@refused_letter = none}
+        on.release={await release(value)}
+      />
+      if @refused_letter is some(refused) {
+        <LetterObjection letter={refused} on.rule={count_ruling(value)}/>
+      }
     } else {
       <p class="alert">"These are waiting for a director to release them."</p>
     }
@@ -55,7 +102,7 @@ view ReleasesScreen() at "/releases" in Shell {
   if not @decided.is_empty() {
     <section>
       <h2>"Decisions about names"</h2>
-      <Rulings rows={@decided} may_rule={@preview.may_release}/>
+      <Rulings rows={@decided} may_rule={@preview.may_release} on.rule={count_ruling(value)}/>
     </section>
   }
   if not @history.is_empty() {
@@ -71,7 +118,7 @@ view ReleasesScreen() at "/releases" in Shell {
   }
 }
 
-// A draft opens over this screen, so that the release form notices any change made meanwhile.
+// A draft opens over this screen, which then notices any change made meanwhile.
 view Drafts(rows: List<DraftRow>, letter: Str) {
   live columns = [
     column("name", "Donor"),
@@ -123,48 +170,42 @@ pub view DraftReport(donor_id: Text, letter: Str = "") {
   }
 }
 
-view ReleaseForm(preview: Preview, edit letter: Text) {
-  live decision = calls.deciding_on(preview.revision)
-  live reports = preview.drafts.size.with_noun("report", "reports")
-  var refused_letter: Prose? = none
+view ReleaseForm(count: Int, edit letter: Text, on.type, on.release: Prose) {
+  live reports = count.with_noun("report", "reports")
 
-  fn release(letter: Prose) {
+  // A decision that's still on its way hasn't been counted as the director's own.
+  live is_ruling = not (Server.rulings.pass.pending.is_empty()
+    and Server.rulings.withhold.pending.is_empty()
+    and Server.rulings.undo.pending.is_empty())
+
+  fn ask(letter: Prose) {
     detail = "Each donor who has an address is emailed a link. What they say was spent and credited can't be taken back."
-    if not await dialog.confirm("Release {@reports}?", detail: detail, accept: "Release") { return }
-    @refused_letter = none
-    await Server.releases.release(@decision.seen, letter) catch e {
-      if e.code != "held_back" { fail e }
-      @refused_letter = letter
-      return
+    if await dialog.confirm("Release {@reports}?", detail: detail, accept: "Release") {
+      await on.release(letter)
     }
-
-    @letter = ""
-    toasts.show("The reports have been released.", kind: :success)
   }
 
-  <form class="card" key={1} on.submit={await release(form)}>
+  <form class="card" key={1} on.submit={await ask(form)}>
     <div>
       <label>
         "Your letter to donors (optional)"
-        <textarea
-          name="letter"
-          rows="3"
-          value={edit @letter}
-          on.input={@refused_letter = none}
-        ></textarea>
+        <textarea name="letter" rows="3" value={edit @letter} on.input={on.type()}></textarea>
       </label>
     </div>
-    <footer><button class="primary"><Icon name={icons.send}/>"Release {@reports}"</button></footer>
+    <footer>
+      <button class="primary" disabled={@is_ruling}>
+        <Icon name={icons.send}/>"Release {@reports}"
+      </button>
+    </footer>
   </form>
-  if @refused_letter is some(refused) { <LetterObjection letter={refused}/> }
 }
 
-view LetterObjection(letter: Prose) {
+view LetterObjection(letter: Prose, on.rule: Int) {
   live checked = Server.releases.check_letter(letter)
 
   <div class="stack" role="status">
     if @checked?.objection is some(objection) {
-      <ObjectionView objection={objection} may_rule={true}/>
+      <ObjectionView objection={objection} may_rule={true} on.rule={await on.rule(value)}/>
     }
   </div>
 }
