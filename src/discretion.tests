@@ -174,6 +174,25 @@ test "nothing else is guessed from a name" {
   expect not is_found(name, letter)
 }
 
+// ## Punctuation inside a word
+
+test "punctuation inside a word doesn't hide a name" {
+  (name, letter) = each(
+    ("I.B.M.", "IBM"),
+    ("IBM", "I.B.M."),
+    ("Mary-Jane Smith", "MaryJane Smith"),
+    ("Dr Pat O'Brien", "Pat OBrien's well"),
+    ("Bo Berg", "Bo Berg's well"),
+    ("Bo Berg", "Thanks.Bo Berg"),
+  )
+
+  expect is_found(name, letter)
+}
+
+test "a name still begins and ends where a word does" {
+  expect not is_found("Bo Berg", "Bo Bergs") and not is_found("Ann Lee", "Joann Lee")
+}
+
 // ## Every text that a donor is sent
 
 data Sent { page: ReportPage }

@@ -231,6 +231,25 @@ test "a donor is found without their title or initial, and with their names run 
   })
 }
 
+test "nothing is released while a project has names that differ only by punctuation" {
+  play(() => {
+    director = signed_in("admin")
+    names: List<Name> = [
+      "St Mary's School", "Acme U.K. Ltd", "JP Morgan", "Pat O'Brien", "Kings College",
+    ]
+    project = ProjectDetails {
+      ..lodwar_wells(),
+      title: "The St Marys School well",
+      story: "Thanks to Acme UK Ltd, J.P. Morgan and Pat OBrien. King's College too",
+    }
+
+    _ = enter_anns_project(director, project, names)
+    matches = director.send(Server.releases.preview()).objection?.matches else []
+    expect matches.map(row => row.found.donor_name) == names.map(name => Text(name))
+    expect release_all(director) fails e and e.code == "held_back"
+  })
+}
+
 test "a surname that's left alone doesn't hold up a release" {
   play(() => {
     director = signed_in("admin")
