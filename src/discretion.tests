@@ -193,6 +193,85 @@ test "a name still begins and ends where a word does" {
   expect not is_found("Bo Berg", "Bo Bergs") and not is_found("Ann Lee", "Joann Lee")
 }
 
+test "no mark of punctuation hides a name, in a text, a record or its short form" {
+  set_time_limit(2m)
+  for it in characters_where(char => unicode.category(char).label.starts_with("P")) {
+    expect is_found("Bo Berg", "Bo Be{it}rg") and is_found("B{it}o Berg", "Bo Berg")
+    if it is not ',' | '，' | '،' { expect is_found("Dr B{it}o Be{it}rg", "Bo B{it}erg") }
+  }
+}
+
+const marks: List<Text> = ["'", "’", ".", "-", "/", ".-"]
+
+type Mark = Int where 0 <= it < marks.size
+type Marking = List<Mark?> where 1 <= it.size <= 5
+
+// Goes round the marking, putting each mark in the next place that's between two letters.
+fn marked(text: Str, marking: Marking) -> Text {
+  var written = "", previous = ' ', place = 0
+  for char in text.chars {
+    if unicode.is_letter(previous) and unicode.is_letter(char) {
+      if marking[place % marking.size] is some(mark) { written.add(marks[mark]) }
+      place += 1
+    }
+
+    written.push_char(char)
+    previous = char
+  }
+
+  written
+}
+
+test "a name that's found is still found with any punctuation inside its words or the text's" (
+  in_name: Marking,
+  in_letter: Marking,
+) {
+  for (name, letter) in [
+    ("IBM", "Thanks to IBM"),
+    ("Dr JP Morgan", "The JP Morgan well"),
+    ("Berg, Miss Åsa B", "Thank you, Asa Berg!"),
+    ("Prof Bo A Berg", "#BoBerg"),
+    ("Dr Иван Berg", "ИВАН BERG"),
+  ] {
+    expect is_found(marked(name, in_name), marked(letter, in_letter))
+  }
+}
+
+type Syllable = ab | ba
+type Between = nothing | mark | space
+type Phrase = List<(Between, Syllable)> where 1 <= it.size <= 6
+
+fn written(phrase: [(Between, Syllable)]) -> Text {
+  var text = ""
+  for (between, syllable) in phrase {
+    text.add(["", "'", " "][Int(between)])
+    text.add(syllable.name)
+  }
+
+  text
+}
+
+// Each way to read the text as words, where a mark may be a space or may not be there at all.
+fn readings(text: Str) -> List<Text> {
+  (before, some(after)) = text.cut('\'') else return [text.words().list().join(" ")]
+  readings("{before} {after}") + readings("{before}{after}")
+}
+
+test "a name is found just where some way of reading the marks gives its words" (
+  phrase: Phrase,
+  spacing: [Between; 3],
+) {
+  letter = written(phrase)
+  for at in 0..phrase.size {
+    for size in 1..=min(3, phrase.size - at) {
+      name = written(List.filled_by(size, i => (spacing[i], phrase[at + i].1)))
+      spellings = readings(name) + readings(name.replace(" ", ""))
+      expect is_found(name, letter)
+        == readings(letter).any(words => spellings.any(it => " {words} ".contains(" {it} ")))
+    }
+  }
+}
+
 // ## Every text that a donor is sent
 
 data Sent { page: ReportPage }
