@@ -92,7 +92,7 @@ README.md gives the file's form and limits.
 - A donor with no address gets no mail, and staff print their reports.
 - A release is held back while the letter, or any text in one donor's draft, has another donor's name in it as separate words. README.md says which spellings count. In a script with no capitals, such as Chinese, Thai or Arabic, each letter counts as a word, so the name's letters are enough, even inside a longer word.
 - A donor's own name is searched too, except for donors whose recorded name is the very same, down to its capitals and spaces.
-- In a name's short form, a letter that's joined to a word, as in O'Brien or Min-A, isn't an initial. Berg-Olsen counts as two words.
+- In a name's short form, a letter that's joined to a word, as in O'Brien or Min-A, isn't an initial. Berg-Olsen counts as two words. A name with punctuation inside a word also has the short form that it would have without it, so Dr J.P. Morgan is found as JP Morgan.
 - A released report stays as it is if someone who is named in it becomes a donor.
 - The letter is signed "The director", with no name, since a director may be a donor too.
 

@@ -169,6 +169,9 @@ test "nothing else is guessed from a name" {
     ("Bo Berg", "Bo A. Berg"),
     ("Bo Berg", "#ThanksBoBerg"),
     ("Mr A.", "A well"),
+    ("JP Morgan", "J. P. Morgan"),
+    ("Bo Anders Berg", "BoAnders Berg"),
+    ("Bo Berg", "Bo Be\u{a0}rg, or Bo Be,\nrg"),
   )
 
   expect not is_found(name, letter)
@@ -182,6 +185,9 @@ test "punctuation inside a word doesn't hide a name" {
     ("IBM", "I.B.M."),
     ("Mary-Jane Smith", "MaryJane Smith"),
     ("Dr Pat O'Brien", "Pat OBrien's well"),
+    ("Dr Pat OʼBrien", "Pat OBrien"),
+    ("Dr Mary-Jane O'Brien", "Mary Jane OBrien"),
+    ("Dr.St.John Smith", "StJohn Smith"),
     ("Bo Berg", "Bo Berg's well"),
     ("Bo Berg", "Thanks.Bo Berg"),
   )

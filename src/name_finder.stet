@@ -1,15 +1,18 @@
 // Searches a text for all of the donors' names at once.
 import ./records { DonorDetails, Match }
-import ./spellings { spellings_of, words_in }
+import ./spellings { Joint, Writing, spellings_of, writing_of }
 
 data Named { donor_id: Text, name: Text }
 
+// One spelling of a name, apart from its letters.
+data Entry { named: Named, joints: List<Joint> }
+
 pub type NameFinder {
-  by_spelling: Map<List<Text>, Set<Named>> = Map(),
-  longest: Map<Text, Size> = Map(),  // the most words in a spelling, by its first word
+  by_letters: Map<List<Char>, Set<Entry>> = Map(),
+  longest: Map<Char, Size> = Map(),  // the most letters in a spelling, by its first letter
 }
-  claim every words, _ in @by_spelling {
-    words.first() is some(first) and words.size <= (@longest.get(first) else 0)
+  claim every letters, _ in @by_letters {
+    letters.first() is some(first) and letters.size <= (@longest.get(first) else 0)
   }
 
 pub fn NameFinder.new(donors: Map<Text, DonorDetails>) -> NameFinder {
@@ -20,13 +23,13 @@ pub fn NameFinder.new(donors: Map<Text, DonorDetails>) -> NameFinder {
 
   var finder = NameFinder {}
   for donor_id, donor in donors {
-    invariant every words: List<Text> {
-      every it: Named {
-        finder.lists(words, it)
-          == (donors.get(it.donor_id)?.name == it.name
-            and not _rest.has(it.donor_id)
-            and words.size > 0
-            and spells(words, it.name))
+    invariant every letters: List<Char> {
+      every it: Entry {
+        finder.lists(letters, it)
+          == (donors.get(it.named.donor_id)?.name == it.named.name
+            and not _rest.has(it.named.donor_id)
+            and letters.size > 0
+            and spells(letters, it.joints, it.named.name))
       }
     }
 
@@ -36,113 +39,169 @@ pub fn NameFinder.new(donors: Map<Text, DonorDetails>) -> NameFinder {
   finder
 }
 
-fn NameFinder.add(edit self, named: Named, all: [List<Text>]) {
+fn NameFinder.add(edit self, named: Named, all: [Writing]) {
   claim @has_added(old self, named, all)
 
-  for done, words in all {
+  for done, spelling in all {
     invariant @has_added(old self, named, all[..done])
 
-    first = words.first() else continue
-    @longest[first] = max(words.size, @longest.get(first) else 0)
-    _ = @by_spelling.get_or_insert(words, Set()).add(named)
+    Writing { letters, joints } = spelling
+    first = letters.first() else continue
+    @longest[first] = max(letters.size, @longest.get(first) else 0)
+    _ = @by_letters.get_or_insert(letters, Set()).add(Entry { named, joints })
   }
 }
 
 pub fn NameFinder.matches_in(self, text: Str) -> Set<Match> {
   claim every it: Match { result.has(it) == (it.text == text and @finds(it)) }
 
-  words = words_in(text)
+  writing = writing_of(text)
+  size = writing.letters.size
   var found = Set<Match>()
-  for at, word in words {
+  for at, letter in writing.letters {
     invariant every it: Match {
-      found.has(it)
-        == (it.text == text and any i in 0..at { @finds_from(words, i, words.size, it) })
+      found.has(it) == (it.text == text and any i in 0..at { @finds_from(writing, i, size, it) })
     }
 
+    if writing.joints[at] is :nothing { continue }
     spec before = found
-    for end in at + 1..=min(words.size, at + (@longest.get(word) else 0)) {
+    for end in at + 1..=min(size, at + (@longest.get(letter) else 0)) {
       invariant every it: Match {
         found.has(it)
-          == (before.has(it) or (it.text == text and @finds_from(words, at, end - 1, it)))
+          == (before.has(it) or (it.text == text and @finds_from(writing, at, end - 1, it)))
       }
 
-      @add_matches(edit found, text, words[at..end])
+      if writing.joints[end] is :nothing { continue }
+      @add_matches(edit found, text, writing.letters[at..end], writing.joints[at..end])
     }
   }
 
   found
 }
 
-fn NameFinder.add_matches(self, edit found: Set<Match>, text: Str, words: [Text]) {
+fn NameFinder.add_matches(
+  self,
+  edit found: Set<Match>,
+  text: Str,
+  letters: [Char],
+  joints: [Joint],
+) {
   claim every it: Match {
-    found.has(it) == ((old found).has(it) or (it.text == text and @lists(words, donor_in(it))))
+    found.has(it)
+      == ((old found).has(it) or (it.text == text and @has_run(letters, joints, donor_in(it))))
   }
 
-  listed = @by_spelling.get(words) else return
-  for named in listed {
+  listed = @by_letters.get(letters) else return
+  for entry in listed {
     invariant every it: Match {
       found.has(it)
         == ((old found).has(it)
-          or (it.text == text and listed.has(donor_in(it)) and not _rest.has(donor_in(it))))
+          or (it.text == text and any done: Entry {
+            listed.has(done)
+              and not _rest.has(done)
+              and done.named == donor_in(it)
+              and are_spaced_alike(done.joints, joints)
+          }))
     }
 
-    _ = found.add(Match { text, donor_id: named.donor_id, donor_name: named.name })
+    if are_spaced_alike(entry.joints, joints) {
+      _ = found.add(Match { text, donor_id: entry.named.donor_id, donor_name: entry.named.name })
+    }
   }
+}
+
+// A mark can stand for a space or for nothing, but neither of those can stand for the other.
+fn are_spaced_alike(a: [Joint], b: [Joint]) -> Bool {
+  claim result == every i in 0..min(a.size, b.size) {
+    (a[i], b[i]) is not (:space, :nothing) | (:nothing, :space)
+  }
+
+  for i in 0..min(a.size, b.size) {
+    if a[i] != b[i] and a[i] is not :mark and b[i] is not :mark { return false }
+  }
+
+  true
 }
 
 // ## For the claims
 
-// The words of one of the name's spellings are in the text, one after another.
+// The text has the letters of one of the name's spellings, from the start of a word to the end of
+// one, and neither has a space where the other has nothing.
 pub spec fn mentions(text: Str, name: Str) -> Bool {
   opaque
 
-  any at in 0..words_of(text).size {
-    any end in at + 1..=words_of(text).size { spells(words_of(text)[at..end], name) }
+  writing = written(text)
+  any at in 0..writing.letters.size {
+    any end in at + 1..=writing.letters.size {
+      are_whole_words(writing, at, end) and any joints: List<Joint> {
+        spells(writing.letters[at..end], joints, name)
+          and are_spaced_alike(joints, writing.joints[at..end])
+      }
+    }
   }
 }
 
-// The proofs don't look into how a text is split into words, or how a name is shortened.
-spec fn words_of(text: Str) -> [Text] {
-  opaque
-
-  claim if words_in(text) returns words { identical(result, words[..]) }
-  claim result.size <= Size.max_items()
-
-  if words_in(text) returns _ { words_in(text) } else { [] }
+spec fn are_whole_words(writing: Writing, at: Int, end: Int) -> Bool {
+  0 <= at < end <= writing.letters.size
+    and writing.joints[at] is not :nothing
+    and writing.joints[end] is not :nothing
 }
 
-spec fn spells(words: [Text], name: Str) -> Bool {
+// The proofs don't look into what counts as a letter or a mark, or how a name is shortened.
+spec fn written(text: Str) -> Writing {
   opaque
 
-  claim if spellings_of(name) returns all {
-    result == any it in all { it[..] == words }
-  }
+  claim if writing_of(text) returns writing { identical(result, writing) }
 
-  spellings_of(name) returns _ and any it in spellings_of(name) { it[..] == words }
+  if writing_of(text) returns _ {
+    writing_of(text)
+  } else {
+    Writing { letters: [], joints: [:space] }
+  }
+}
+
+spec fn spells(letters: [Char], joints: [Joint], name: Str) -> Bool {
+  opaque
+
+  claim if spellings_of(name) returns all { result == is_among(letters, joints, all) }
+
+  spellings_of(name) returns _ and is_among(letters, joints, spellings_of(name))
+}
+
+spec fn is_among(letters: [Char], joints: [Joint], all: [Writing]) -> Bool {
+  any it in all { it.letters[..] == letters and it.joints[..] == joints }
 }
 
 pub spec fn NameFinder.finds(self, it: Match) -> Bool {
   opaque
 
-  words = words_of(it.text)
-  any at in 0..words.size { @finds_from(words, at, words.size, it) }
+  writing = written(it.text)
+  any at in 0..writing.letters.size { @finds_from(writing, at, writing.letters.size, it) }
 }
 
-spec fn NameFinder.finds_from(self, words: [Text], at: Int, limit: Int, it: Match) -> Bool {
+spec fn NameFinder.finds_from(self, writing: Writing, at: Int, limit: Int, it: Match) -> Bool {
   any end in at + 1..=limit {
-    0 <= at and end <= words.size and @lists(words[at..end], donor_in(it))
+    are_whole_words(writing, at, end)
+      and @has_run(writing.letters[at..end], writing.joints[at..end], donor_in(it))
   }
 }
 
-spec fn NameFinder.lists(self, words: [Text], named: Named) -> Bool {
-  @by_spelling.get(words) is some(listed) and listed.has(named)
+spec fn NameFinder.has_run(self, letters: [Char], joints: [Joint], named: Named) -> Bool {
+  any own: List<Joint> {
+    @lists(letters, Entry { named, joints: own }) and are_spaced_alike(own, joints)
+  }
 }
 
-spec fn NameFinder.has_added(self, before: NameFinder, named: Named, all: [List<Text>]) -> Bool {
-  every words: List<Text> {
-    every it: Named {
-      @lists(words, it)
-        == (before.lists(words, it) or (it == named and words.size > 0 and all.has(words)))
+spec fn NameFinder.lists(self, letters: [Char], entry: Entry) -> Bool {
+  @by_letters.get(letters) is some(listed) and listed.has(entry)
+}
+
+spec fn NameFinder.has_added(self, before: NameFinder, named: Named, all: [Writing]) -> Bool {
+  every letters: List<Char> {
+    every it: Entry {
+      @lists(letters, it)
+        == (before.lists(letters, it)
+          or (it.named == named and letters.size > 0 and is_among(letters, it.joints, all)))
     }
   }
 }
