@@ -31,7 +31,7 @@
 - No two donors are credited with the same result.
 - A project's credited and uncredited results add up to its total, in whole numbers.
 - Nobody is credited with a result that they didn't pay for in full.
-- No entry or correction makes two projects the same in title, place and date, ignoring capitals and extra spaces.
+- No entry or correction makes two projects the same in title, place and date. README.md says which titles and places count as the same.
 
 ### Releases
 - Reports are released all together or not at all, and only as the director last saw them.
@@ -44,7 +44,7 @@
 
 ### Matching and crediting
 - Of two gifts or two projects with the same date, the one that was entered first is the older.
-- A gift with both a place and a purpose needs a project that meets both. They're compared whole, ignoring capitals, so a gift for Kenya doesn't match a project in "Turkana, Kenya".
+- A gift with both a place and a purpose needs a project that meets both. They're compared whole, by the rule in README.md, so a gift for Kenya doesn't match a project in "Turkana, Kenya".
 - Only a gift's restrictions decide what it may pay for, so it can pay for a project that was finished before it arrived.
 - A restricted gift doesn't go ahead of an older unrestricted one, even if that uses up the only project that it could have paid for.
 - A result that several donors paid for between them is credited to nobody. Each is told what they put toward it.
@@ -56,8 +56,8 @@
 - A gift or a project can't be dated in the future, or before 1900. A day has begun once it has anywhere on Earth.
 - An amount is from 0.01 to 1,000,000,000, and a project has from 1 to 10,000,000 results.
 - A gift or a project can be changed or deleted freely until a release has spent from it or paid for it. To move one gift to another donor, delete it and record it again.
-- Spending that has been released can't be undone. But a project's title, date and description can still change. A gift's date can, its amount can go down as far as what was spent, and its restrictions can be lifted.
-- Two projects that are already saved with the same title, place and date still count as two, and take any correction that leaves those alone or tells them apart.
+- Spending that has been released can't be undone. But a project's title, date and description can still change. A gift's date can, its amount can go down as far as what was spent, and its restrictions can be lifted. Typing the same place or purpose another way is always allowed, and for a gift it's news.
+- Two projects that are already saved, and have come to count as the same in title, place and date, still count as two, and take any correction that leaves those alone or tells them apart.
 - A donor who has gifts or reports can't be deleted.
 - A gift may have a reference of up to 60 characters, which can be changed or removed even after the gift is spent. Deleting the gift frees it. References aren't searched for donors' names.
 
@@ -68,7 +68,7 @@ README.md gives the file's form and limits.
 - If that donor has a gift with the same date and amount and no reference, the earliest entered such gift gets the row's reference, and nothing else changes. Otherwise the gift is added, and follows every rule that a typed one does.
 - Any problem blocks the whole file. Anything that the forms would refuse is one, even in a row that would be skipped. A reference that's repeated in the file is one in each of its rows.
 - A row is a problem if it has more cells than row 1, or stops before one of the seven columns, since its cells may have slipped. Nothing is read after a misplaced quotation mark.
-- The preview saves nothing. It points out, without blocking, a skipped or linked row whose date, amount or restriction differs from the saved gift's, a row matched by address to a donor with another name, a new donor whose name another has, and an added gift's place or purpose that no project has. Capitals make no difference to those.
+- The preview saves nothing. It points out, without blocking, a skipped or linked row whose date, amount or restriction differs from the saved gift's, a row matched by address to a donor with another name, a new donor whose name another has, and an added gift's place or purpose that no project has. Places and purposes are compared there as they are in matching.
 - Confirming is refused if the file, a donor or a gift has changed since the preview, which includes a release spending from a gift. A change to a project doesn't count. It sends no mail.
 - Staff see each import that added or linked anything. Its counts and total stay as they were on the day, and the total is of the added gifts alone.
 - Any of the staff can undo an import, once. That deletes whichever of its added gifts remain, even corrected ones and whoever has them now, and those of its new donors who are left with no gift or report. Linked references stay. It's refused if a release has spent from any gift that the import added.
@@ -99,7 +99,7 @@ README.md gives the file's form and limits.
 ### Matches
 - The release screen lists each text and donor once, with everywhere that the text is. The letter's matches are listed once a release has been refused for them.
 - A director can pass a match, as not meaning that donor. A pass covers that exact text, in any field, and that donor under that recorded name.
-- Where a match is a place, a purpose or what results are called, a director can withhold it. That exact text then reads "(withheld)" in those fields of every draft and new report, even the named donor's own. The same words as a title or with other capitals are still a match. Staff's records and the matching keep the real words.
+- Where a match is a place, a purpose or what results are called, a director can withhold it. That exact text then reads "(withheld)" in those fields of every draft and new report, even the named donor's own. The same words as a title, or typed in any other way, are still a match. Staff's records and the matching keep the real words.
 - A pass or a withholding lasts until a director undoes it, even if the donor is renamed or deleted. Staff see each one, with who decided.
 - Making or undoing one gives nobody a new report. It counts as a change to the drafts, except on the screen where it was done.
 

@@ -1,10 +1,10 @@
 // The charity's records as plain values, and what the next release would add to them.
-import unicode
+import ../share/label_key { label_key }
 import ../share/money { Amount, Money }
 import ./division
 import ./matching { Bill, Pot }
 import ./numbering { credited_to }
-import ./records { Credit, Day, DonorDetails, Gift, Payment, Project, ResultCount, Work }
+import ./records { Credit, Day, DonorDetails, Gift, Payment, Project, ResultCount, Work, key_of }
 
 // The maps are by id. `release` is the number that the next release will have, so a payment or a
 // credit with that number is only a draft.
@@ -202,8 +202,8 @@ fn pot_for(gift: Gift) -> Pot {
   restriction = gift.details.restriction
   Pot {
     left: (gift.details.amount - gift.spent).units,
-    place: restriction.place.map(label => unicode.name_key(label)),
-    purpose: restriction.purpose.map(label => unicode.name_key(label)),
+    place: key_of(restriction.place),
+    purpose: key_of(restriction.purpose),
   }
 }
 
@@ -211,8 +211,8 @@ fn bill_for(project: Project) -> Bill {
   work = project.details.work
   Bill {
     left: (work.cost - project.funded).units,
-    place: unicode.name_key(work.place),
-    purpose: unicode.name_key(work.purpose),
+    place: label_key(work.place),
+    purpose: label_key(work.purpose),
   }
 }
 

@@ -11,7 +11,7 @@ pub fn State.add_project(edit self, id: Str, take details: ProjectDetails) {
 
 pub fn State.correct_project(edit self, id: Str, take details: ProjectDetails) {
   saved = @projects.get(id) else fail calls.not_found()
-  if saved.funded > 0 and details.work != saved.details.work {
+  if saved.funded > 0 and not details.work.is_same_as(saved.details.work) {
     fail calls.invalid(
       "This project is in released reports, so only its title, date and description can change."
     )

@@ -1,10 +1,11 @@
 // Decides what importing a spreadsheet would do with each row, and what staff should look at first.
-import unicode
+import ../share/label_key { label_key }
 import ../share/money { Money }
 import ./donor_directory { Directory, Doubt, Giver }
 import ./gift_sheet { Column, Remark, Row, Sheet }
 import ./records {
-  Counts, Day, DonorDetails, Gift, GiftDetails, GiftEntry, Label, Reference, Work, plainly_written,
+  Counts, Day, DonorDetails, Gift, GiftDetails, GiftEntry, Label, Reference, Work, key_of,
+  plainly_written,
 }
 
 pub type Step =
@@ -65,8 +66,8 @@ pub fn plan_for(sheet: Sheet, saved: Saved) -> Plan {
     directory: Directory(saved.donors),
     by_reference: by_reference(saved.gifts),
     unlinked: unlinked(saved.gifts),
-    places: Set.of(saved.works.map(work => unicode.name_key(work.place))),
-    purposes: Set.of(saved.works.map(work => unicode.name_key(work.purpose))),
+    places: Set.of(saved.works.map(work => label_key(work.place))),
+    purposes: Set.of(saved.works.map(work => label_key(work.purpose))),
     problems: sheet.problems,
   }
 
@@ -183,11 +184,11 @@ fn Planner.link_or_add(edit self, row: Row, giver: Giver, saved: Saved) -> Step?
     return :link(id, reference)
   }
 
-  if details.restriction.place is some(place) and not @places.has(unicode.name_key(place)) {
+  if details.restriction.place is some(place) and not @places.has(label_key(place)) {
     @note(row, :place, "No project has the place “{place}”.")
   }
 
-  if details.restriction.purpose is some(purpose) and not @purposes.has(unicode.name_key(purpose)) {
+  if details.restriction.purpose is some(purpose) and not @purposes.has(label_key(purpose)) {
     @note(row, :purpose, "No project has the purpose “{purpose}”.")
   }
 
@@ -200,15 +201,21 @@ fn Planner.note(edit self, row: Row, column: Column, reason: Str) {
 
 fn differences(row: Row, saved: GiftDetails) -> List<Remark> {
   given = row.details else return []
-  cells: [(Column, Text, Text)] = [
-    (:received, "{given.received}", "{saved.received}"),
-    (:amount, "{given.amount}", "{saved.amount}"),
-    (:place, quoted(given.restriction.place), quoted(saved.restriction.place)),
-    (:purpose, quoted(given.restriction.purpose), quoted(saved.restriction.purpose)),
+  (wanted, kept) = (given.restriction, saved.restriction)
+  cells: [(Column, Bool, Text, Text)] = [
+    (:received, given.received == saved.received, "{given.received}", "{saved.received}"),
+    (:amount, given.amount == saved.amount, "{given.amount}", "{saved.amount}"),
+    (:place, key_of(wanted.place) == key_of(kept.place), quoted(wanted.place), quoted(kept.place)),
+    (
+      :purpose,
+      key_of(wanted.purpose) == key_of(kept.purpose),
+      quoted(wanted.purpose),
+      quoted(kept.purpose),
+    ),
   ]
 
-  cells.filter_map(((column, in_row, in_gift)) => {
-    if unicode.name_key(in_row) == unicode.name_key(in_gift) { return none }
+  cells.filter_map(((column, is_same, in_row, in_gift)) => {
+    if is_same { return none }
     reason = "The row has {in_row}, and the saved gift has {in_gift}, which stays."
     Remark { row: row.number, column, reason }
   })

@@ -1,7 +1,7 @@
 // Forms suggest the places and purposes that are in use, since a gift only matches a project that
 // spells them the same way.
-import unicode
 import server/backend { Staff }
+import ../share/label_key { label_key }
 import ./records { Label }
 import ./state { State }
 
@@ -18,6 +18,6 @@ export query in_use(staff: Staff, db: State) -> Labels {
 // Keeps the first spelling of each, in alphabetical order.
 fn without_repeats(labels: [Label]) -> List<Text> {
   var spellings = Map<Text, Text>()
-  for label in labels { _ = spellings.get_or_insert(unicode.name_key(label), label) }
-  spellings.values().sorted_by(label => unicode.name_key(label))
+  for label in labels { _ = spellings.get_or_insert(label_key(label), label) }
+  spellings.values().sorted_by(label => label_key(label))
 }

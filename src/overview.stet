@@ -3,7 +3,7 @@ import unicode
 import server/backend { Staff }
 import ../share/money { Money }
 import ./books { Books }
-import ./records { Restriction, Work }
+import ./records { Restriction, Work, key_of }
 import ./state { State }
 
 // All the results that have one name, such as the wells of every project. `draft` is the part of
@@ -51,12 +51,11 @@ fn outcomes_in(books: Books) -> List<Outcome> {
 }
 
 fn waiting_in(books: Books) -> List<Waiting> {
-  var groups = Map<(Text, Text), Waiting>()
+  var groups = Map<(Text?, Text?), Waiting>()
   for _, gift in books.gifts {
     if gift.spent == gift.details.amount { continue }
     restriction = gift.details.restriction
-    place = unicode.name_key("{restriction.place else ""}")
-    purpose = unicode.name_key("{restriction.purpose else ""}")
+    (place, purpose) = (key_of(restriction.place), key_of(restriction.purpose))
     edit group = groups.get_or_insert((place, purpose), Waiting { restriction })
     group.amount += gift.details.amount - gift.spent
     group.gift_count += 1

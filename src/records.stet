@@ -4,6 +4,7 @@ import email { Email }
 import fields
 import time
 import unicode
+import ../share/label_key { label_key }
 import ../share/money { Amount, Money }
 
 pub type Name = Text
@@ -30,15 +31,23 @@ pub data Work {
   plural: Label,    // such as "wells"
 }
 
+// Whether they differ at most in how the place and the purpose are typed.
+pub fn Work.is_same_as(self, other: Work) -> Bool {
+  is_met(@place, other.place)
+    and is_met(@purpose, other.purpose)
+    and Work { ..self, place: other.place, purpose: other.purpose } == other
+}
+
 pub data ProjectDetails { title: Name, story: Prose = "", finished: Day, work: Work }
 
-// A project's title, place and date, with no capitals or extra spaces.
+// The keys of a project's title and place, and its date.
 pub type ProjectIdentity = (Text, Text, time.Date)
 
 pub fn ProjectDetails.identity(self) -> ProjectIdentity {
-  (plainly_written(@title), plainly_written(@work.place), @finished)
+  (label_key(@title), label_key(@work.place), @finished)
 }
 
+// How references, donors' names and a file's headings are compared.
 pub fn plainly_written(text: Str) -> Text { unicode.name_key(unicode.words(text).join(" ")) }
 
 // Some of a project's results, which one release gave to one donor.
@@ -65,15 +74,16 @@ pub data Donor { details: DonorDetails }
 // A gift may pay for work in any place, or for any purpose, unless it names one.
 pub data Restriction { place: Label? = none, purpose: Label? = none }
 
-// Places and purposes are compared as names are, so capitals make no difference.
 pub fn Restriction.allows(self, work: Work) -> Bool {
   claim result == not @forbids(work)
 
   is_met(@place, work.place) and is_met(@purpose, work.purpose)
 }
 
+pub fn key_of(label: Label?) -> Text? { label.map(it => label_key(it)) }
+
 fn is_met(wanted: Label?, label: Label) -> Bool {
-  if wanted is some(only) { unicode.name_key(only) == unicode.name_key(label) } else { true }
+  if wanted is some(only) { label_key(only) == label_key(label) } else { true }
 }
 
 // The claims use this and not `allows`, so that a slip in one doesn't change both.
@@ -83,14 +93,13 @@ pub spec fn Restriction.forbids(self, work: Work) -> Bool {
 }
 
 spec fn are_same(a: Str, b: Str) -> Bool {
-  unicode.name_key(a) returns _
-    and unicode.name_key(b) returns _
-    and unicode.name_key(a) == unicode.name_key(b)
+  label_key(a) returns _ and label_key(b) returns _ and label_key(a) == label_key(b)
 }
 
-// Whether each part is either as it was or lifted, so that this allows all that `earlier` did.
+// Whether each part is either the same or lifted, so that this allows all that `earlier` did.
 pub fn Restriction.is_no_tighter_than(self, earlier: Restriction) -> Bool {
-  (@place is none or @place == earlier.place) and (@purpose is none or @purpose == earlier.purpose)
+  (@place is none or key_of(@place) == key_of(earlier.place))
+    and (@purpose is none or key_of(@purpose) == key_of(earlier.purpose))
 }
 
 // Both the rule about spent gifts and the code that corrects one rely on the function above.

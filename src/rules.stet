@@ -292,7 +292,7 @@ fn keeps_project(was: Project?, now: Project?) -> Bool {
   earlier = was else return true
   if earlier.funded == 0 { return true }
   later = now else return false
-  later.details.work == earlier.details.work
+  later.details.work.is_same_as(earlier.details.work)
     and later.credits.size >= earlier.credits.size
     and later.credits[..earlier.credits.size] == earlier.credits[..]
 }

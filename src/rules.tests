@@ -1,7 +1,7 @@
 // These tests break each rule on purpose. The mutations never do, so nothing else would notice if a
 // rule were weakened or removed.
 import ../share/money { Amount }
-import ./records { Counts, Prose, Release, Restriction }
+import ./records { Counts, Label, Prose, Release, Restriction }
 import ./samples { desks, donor, gift, well, wells }
 
 fn payment(project_id: Str, amount: Amount, release: Int = 2) -> Payment {
@@ -273,6 +273,17 @@ test "what has been released stands" {
     == rule
   expect broken_by(:staff, db => restrict(edit db, Restriction { place: "Nepal" })) == rule
   expect broken_by(:staff, db => restrict(edit db, Restriction {})) is none
+}
+
+test "a released project's place and purpose can be typed another way, but not changed" {
+  (place, purpose, is_same): (Label, Label, Bool) =
+    each(("KENYA\u{200b}", " water", true), ("Kénya", "Water", false), ("Kenya", "Water.", false))
+  broken = broken_by(:staff, db => _ = db.projects.update("wells", it => {
+    it.details.work.place = place
+    it.details.work.purpose = purpose
+  }))
+
+  expect broken == if is_same { none } else { some("what has been released stands") }
 }
 
 fn restrict(edit db: State, restriction: Restriction) {

@@ -4,6 +4,7 @@ import text_search
 import time
 import widgets/combobox { Combobox }
 import widgets/dialog
+import ../../share/label_key { label_key }
 
 pub fn today() -> time.Date { locale.local_date(Clock.now()) else time.date(Clock.now()) }
 
@@ -29,7 +30,7 @@ pub view LabelField(label: Str, text: Str, known: [Text], on.enter: Text, ...Com
       {label}
       <Combobox
         text={text}
-        options={known.filter(option => text_search.contains(option, text))}
+        options={known.filter(option => text_search.contains(label_key(option), label_key(text)))}
         no_options=""
         on.input={on.enter(value)}
         on.pick={on.enter(value)}
