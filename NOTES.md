@@ -83,7 +83,7 @@ README.md gives the file's form and limits.
 - It's also refused if either record or its gifts aren't as they were when it was shown, which includes a release spending from a gift. A change to another donor or to a project doesn't count.
 
 ### Releasing
-- A director's release is stopped once if a project, donor, gift, pass or withholding has changed since they opened Releases, or since it last stopped them, whatever it showed in between. That's so even if the change was taken back, or was their own in another tab.
+- A director's release is stopped once if a project, donor, gift, pass or withholding has changed since they opened Releases, or since it last stopped them, whatever it showed in between. That's so even if the change was taken back, or was their own in another tab. An upgrade that changes the rules for matching counts as a change too.
 - The passes, withholdings and undoings that they make on that screen don't stop them, and don't hide any other change.
 
 ### Reports

@@ -37,7 +37,7 @@ export query preview(staff: Staff, db: State) -> Preview {
   })
 
   Preview {
-    revision: db.revision,
+    revision: db.drafts_revision(),
     may_release: may_release(staff.role),
     drafts: rows,
     objection: objection_to(matches_in(drafts, books.donors, "", db.passed(staff))),
@@ -71,14 +71,14 @@ pub fn objection_with(staff: Staff, db: State, letter: Str) -> Objection? {
 
 // `seen` is the revision of the preview that the director was looking at.
 export mutation release(staff: Staff, edit db: State, edit tx: Tx, seen: Seen<Int>, letter: Prose) {
-  claim if succeeds { seen.value == old db.revision }
+  claim if succeeds { seen.value == (old db).drafts_revision() }
 
   if not may_release(tx.role) {
     fail calls.forbidden("Only a director can release the reports.")
   }
 
   seen.check_unchanged(
-    db.revision,
+    db.drafts_revision(),
     message: "The drafts have changed since you saw them, so nothing was released. Check them again.",
   )
 

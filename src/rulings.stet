@@ -29,7 +29,7 @@ export mutation pass(staff: Staff, edit db: State, edit tx: Tx, found: Match) ->
   // The text may be a letter, which isn't saved until it's released.
   check_is_listed(objection_with(staff, db, letter: found.text), row => row.found == found)
   db.add_ruling(tx.new_id(), ruling_in(tx, :pass(found)))
-  db.revision
+  db.drafts_revision()
 }
 
 export mutation withhold(staff: Staff, edit db: State, edit tx: Tx, text: Text) -> Int {
@@ -39,7 +39,7 @@ export mutation withhold(staff: Staff, edit db: State, edit tx: Tx, text: Text) 
     row => row.found.text == text and row.can_withhold,
   )
   db.add_ruling(tx.new_id(), ruling_in(tx, :withhold(text)))
-  db.revision
+  db.drafts_revision()
 }
 
 fn check_is_listed(objection: Objection?, is_meant: fn(MatchRow) -> Bool) {
@@ -56,5 +56,5 @@ fn ruling_in(tx: Tx, take decision: Decision) -> Ruling {
 export mutation undo(_: Staff, edit db: State, edit tx: Tx, id: Text) -> Int {
   check_may_rule(tx.role)
   db.remove_ruling(id)
-  db.revision
+  db.drafts_revision()
 }

@@ -52,13 +52,19 @@ pub type State {
   merged_addresses: store.Table<Text, Text> = store.Table(),
 
   // This goes up with each change that could alter the drafts.
-  pub readonly revision: Int = 0,
+  revision: Int = 0,
 
   // This goes up with each change to a donor or a gift.
   pub readonly giving_revision: Int = 0,
 }
 
 pub State is store.Tables
+
+// Add 1 to this when a new build would make other drafts from the same rows, so that a director
+// whose screen stays open through the upgrade is stopped.
+const changes_to_drafting = 1
+
+pub fn State.drafts_revision(self) -> Int { @revision + changes_to_drafting }
 
 pub data ProjectIndexes { identity: store.Index<ProjectIdentity> }
 
