@@ -269,6 +269,28 @@ def school_meals(donor_count, months):
                    for it in page["shares"]) == {(20 * months, 0, 10 * months): donor_count}
 
 
+def time_calls_on_meals(seconds, donor_count, months, project_count):
+    """The same gifts pay for that many projects in turn. Notes how long each call takes in the last month."""
+    def note(name, **arguments):
+        start = time.monotonic()
+        result = call(name, **arguments)
+        seconds[name] = time.monotonic() - start
+        return result
+
+    projects = [add_meals(f"Meals {n}", 20 * donor_count * months // project_count) for n in range(project_count)]
+    for month in range(months):
+        everyone_gives_20(donor_count, month)
+        donor = note("donors/list")[-1]["id"]
+        was = note("projects/one", id=projects[0])["project"]["details"]
+        note("projects/update", id=projects[0], change={"was": was, "now": was | {"story": f"Month {month}"}})
+        for name in ("overview/summary", "projects/list", "labels/in_use", "releases/history"):
+            note(name)
+        note("gifts/list", donor_id=None, query={})
+        note("reports/draft", donor_id=donor)
+        note("releases/release", seen=note("releases/preview")["revision"], letter="")
+        note("reports/of_donor", donor_id=donor, release=None)
+
+
 def on_new_server(name, scene):
     """Returns how many bytes the scene saved."""
     settings = {"ADMIN_EMAIL": "director@example.com", "ADMIN_PASSWORD": "a-long-password", "DATA": name}
@@ -291,6 +313,14 @@ def wording_costs_the_same_for_any_number_of_donors():
     assert costs[1] < 2 * costs[0]
 
 
+def one_large_project_is_no_slower_than_many_small_ones():
+    one, many = {}, {}
+    on_new_server("one-project", lambda: time_calls_on_meals(one, 20_000, 3, project_count=1))
+    on_new_server("many-projects", lambda: time_calls_on_meals(many, 20_000, 3, project_count=60))
+    slower = {name: f"{one[name]:.2f} s against {many[name]:.2f} s" for name in one if one[name] > 3 * many[name] + 0.5}
+    assert not slower, slower
+
+
 on_new_server("large", two_large_releases)
 on_new_server("names", names_everywhere)
 on_new_server("imports", largest_import)
@@ -299,6 +329,7 @@ on_new_server("merge", largest_merge)
 on_new_server("monthly", lambda: monthly_giving(DONORS, 8))
 on_new_server("many-donors", lambda: school_meals(50_000, 2))
 on_new_server("many-months", lambda: school_meals(10_000, 15))
+one_large_project_is_no_slower_than_many_small_ones()
 
 # This goes last. It starts four servers in a row, and test/play.sh, which runs beside the first
 # second of this script, sometimes couldn't remove Chromium's folder meanwhile.
