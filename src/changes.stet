@@ -291,13 +291,24 @@ fn State.save_payments(edit self, books: Books) {
   claim @has_only_payments_of(books.release, old self)
     and @has_only_credits_of(books.release, old self)
 
+  var by_project = Map<Text, List<Payment>>()
   for payment in books.payments {
+    invariant every _, payments in by_project {
+      every it in payments { it.release == books.release and books.payments.has(it) }
+    }
+
+    if payment.release == books.release {
+      by_project.get_or_insert(payment.project_id, []).push(payment)
+    }
+  }
+
+  for project_id, payments in by_project {
     invariant @has_gifts_of(old self) and @follows(old self)
     invariant if is_allowed { @keeps_restrictions() and @may_make_all(books.payments) }
     invariant @has_only_payments_of(books.release, old self)
       and @has_only_credits_of(books.release, old self)
 
-    if payment.release == books.release { @pay(payment) }
+    @pay(project_id, payments)
   }
 }
 
@@ -347,20 +358,42 @@ fn State.save_reports(edit self, drafts: Map<Text, Statement>, books: Books) {
   }
 }
 
-fn State.pay(edit self, payment: Payment) {
+// A project's row has all of its credits, so it's saved just once, however many payments it gets.
+fn State.pay(edit self, project_id: Str, payments: [Payment]) {
   claim every it: Payment {
     if (old self).may_make(it) { @may_make(it) }
   }
 
-  claim if (old self).keeps_restrictions() and (old self).may_make(payment) {
+  claim if (old self).keeps_restrictions() and (old self).may_make_all(payments) {
     @keeps_restrictions()
   }
 
-  gift = @gifts.get(payment.gift_id) else panic("a payment comes from a saved gift")
-  project = @projects.get(payment.project_id) else panic("a payment goes to a saved project")
-  @gifts.put(payment.gift_id, Gift { ..gift, spent: gift.spent + payment.amount })
-  @projects.put(payment.project_id, Project { ..project, funded: project.funded + payment.amount })
-  @payments.insert((payment.project_id, payment.release, payment.gift_id), payment)
+  var total: Money = 0
+  for payment in payments {
+    invariant total >= 0 and every it: Payment {
+      if (old self).may_make(it) { @may_make(it) }
+    }
+
+    invariant if (old self).keeps_restrictions() and (old self).may_make_all(payments) {
+      every key: (Text, Int, Text) {
+        if @payments.row(key) is some(it) {
+          @may_make(it)
+            and @gifts.row(it.gift_id) is some(gift)
+            and gift.spent > 0
+            and (@shows(it) or (it.project_id == project_id and total > 0))
+        }
+      }
+    }
+
+    if payment.project_id != project_id { panic("these payments are for one project") }
+    gift = @gifts.get(payment.gift_id) else panic("a payment comes from a saved gift")
+    @gifts.put(payment.gift_id, Gift { ..gift, spent: gift.spent + payment.amount })
+    @payments.insert((project_id, payment.release, payment.gift_id), payment)
+    total += payment.amount
+  }
+
+  project = @projects.get(project_id) else panic("a payment goes to a saved project")
+  @projects.put(project_id, Project { ..project, funded: project.funded + total })
 }
 
 fn State.credit(edit self, project_id: Str, credits: List<Credit>) {

@@ -8,6 +8,8 @@ fn payment(project_id: Str, amount: Amount, release: Int = 2) -> Payment {
   Payment { release, gift_id: "first", donor_id: "ann", project_id, amount }
 }
 
+fn pay(edit db: State, it: Payment) { db.pay(it.project_id, [it]) }
+
 fn report_for(donor_name: Str) -> Private<Report> {
   Private("ann", Report { statement: Statement { donor_name } })
 }
@@ -33,7 +35,7 @@ fn unspent_state() -> State {
 // Of her gift, 7,000 has gone on wells, and she's credited with one.
 fn sample_state() -> State {
   var sample = unspent_state()
-  sample.pay(payment("wells", 7_000, release: 1))
+  pay(edit sample, payment("wells", 7_000, release: 1))
   sample.credit("wells", [Credit { release: 1, donor_id: "ann", count: 1 }])
   finish_release(edit sample)
   sample
@@ -119,7 +121,7 @@ test "twins that are already saved take corrections, and can be told apart" {
     panic("{e}")
   }) is none
 
-  expect broken_in_release(db => db.pay(payment(id, 1)), before: before) is none
+  expect broken_in_release(db => pay(edit db, payment(id, 1)), before: before) is none
 }
 
 test "every gift has a donor" {
@@ -143,8 +145,8 @@ fn wells_for(donor_id: Str, count: Int) -> List<Credit> { [Credit { release: 2, 
 
 test "only a director releases anything" {
   rule = "only a director releases anything"
-  expect broken_in_release(db => db.pay(payment("wells", 1))) is none
-  expect broken_by(:staff, db => db.pay(payment("wells", 1))) == rule
+  expect broken_in_release(db => pay(edit db, payment("wells", 1))) is none
+  expect broken_by(:staff, db => pay(edit db, payment("wells", 1))) == rule
   expect broken_in_release(db => db.credit("wells", wells_for("ann", 1))) is none
   expect broken_by(:staff, db => db.credit("wells", wells_for("ann", 1))) == rule
   expect broken_by(:staff, db => db.reports.put(("ann", 2), report_for("Ann"))) == rule
@@ -174,7 +176,7 @@ test "a ruling changes no entry, payment, credit or report" {
     db.add_ruling("first", pass_by("someone"))
     match each(0..4) {
       0 => restrict(edit db, Restriction {})
-      1 => db.pay(payment("wells", 1))
+      1 => pay(edit db, payment("wells", 1))
       2 => db.credit("wells", wells_for("ann", 1))
       else => db.reports.put(("ann", 1), report_for("Ann"))
     }
@@ -191,7 +193,7 @@ test "an import or an undo changes no payment, credit or report" {
   broken = broken_by(:director, db => {
     db.imports.put("file", an_import())
     match each(0..3) {
-      0 => db.pay(payment("wells", 1))
+      0 => pay(edit db, payment("wells", 1))
       1 => db.credit("wells", wells_for("ann", 1))
       else => db.reports.put(("ann", 1), report_for("Ann"))
     }
@@ -325,14 +327,14 @@ test "a donor who has a report isn't removed" {
 
 test "payments, credits and reports are saved with their release" {
   rule = "payments, credits and reports are saved with their release"
-  expect broken_by(:director, db => db.pay(payment("wells", 1))) == rule
+  expect broken_by(:director, db => pay(edit db, payment("wells", 1))) == rule
   expect broken_by(:director, db => db.credit("wells", wells_for("ann", 1))) == rule
   expect broken_by(:director, db => db.reports.put(("ann", 2), report_for("Ann"))) == rule
   expect broken_by(:director, db => db.releases.put(3, release_saying(""))) == rule
   expect broken_by(:director, db => describe(edit db, 2)) == rule
 
   other = each(0, 3)
-  expect broken_in_release(db => db.pay(payment("wells", 1, release: other))) == rule
+  expect broken_in_release(db => pay(edit db, payment("wells", 1, release: other))) == rule
   credit = Credit { release: other, donor_id: "ann", count: 1 }
   expect broken_in_release(db => db.credit("wells", [credit])) == rule
   expect broken_in_release(db => db.reports.put(("ann", other), report_for("Ann"))) == rule
@@ -354,7 +356,7 @@ test "each donor is told what was saved" {
   broken = broken_by(:director, db => {
     finish_release(edit db)
     match each(0..5) {
-      0 => db.pay(payment("wells", 1))
+      0 => pay(edit db, payment("wells", 1))
       1 => db.credit("wells", wells_for("ann", 1))
       2 => restrict(edit db, Restriction {})
       3 => {
@@ -382,7 +384,7 @@ test "a release can't leave out a donor who has news" {
   broken = broken_by(:director, db => {
     db.releases.insert(2, with_no_reports)
     match each(0..3) {
-      0 => db.pay(payment("wells", 1))
+      0 => pay(edit db, payment("wells", 1))
       1 => db.credit("wells", wells_for("ann", 1))
       else => db.add_gift("second", "ann", gift(5, "2026-01-10"))
     }
@@ -400,12 +402,15 @@ test "each total is the sum of its payments" {
 
 test "no gift is spent outside its restrictions" {
   rule = "no gift is spent outside its restrictions"
-  expect broken_in_release(db => db.pay(payment("desks", 50))) == rule
-  expect broken_in_release(db => db.pay(payment("desks", 50, release: 1)), before: unspent_state())
-    == rule
+  expect broken_in_release(db => pay(edit db, payment("desks", 50))) == rule
+  expect broken_in_release(
+    db => pay(edit db, payment("desks", 50, release: 1)),
+    before: unspent_state(),
+  ) == rule
   expect not Restriction { place: "Kenya", purpose: "Schools" }.allows(wells().work)
   expect Restriction { purpose: "WATER" }.allows(wells().work)
-  expect broken_in_release(db => db.pay(Payment { ..payment("wells", 50), donor_id: "bo" })) == rule
+  expect broken_in_release(db => pay(edit db, Payment { ..payment("wells", 50), donor_id: "bo" }))
+    == rule
 }
 
 test "a donor has paid in full for each of their results" {

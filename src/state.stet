@@ -11,6 +11,7 @@ import server/members
 import server/private_rows { Private, Reader }
 import server/saved_state
 import server/store
+import ../share/money { Money }
 import ./audit
 import ./books { Books }
 import ./discretion
