@@ -2,7 +2,7 @@ import calls { Edit }
 import tasks
 import test_tabs { BrowserTab, css }
 import server/scenarios { TestClient, checkpoint, kill, start, wait }
-import ./account { joined }
+import ./account { joined, signed_in }
 import ./donors
 import ./gifts
 import ./imports
@@ -10,12 +10,13 @@ import ./main { play }
 import ./people { invited }
 import ./overview
 import ./projects
-import ./records { Counts, GiftEntry, Restriction }
+import ./records { Counts, GiftEntry, Match, Name, ProjectDetails, Prose, Restriction }
 import ./releases
 import ./reports
+import ./rulings
 import ./samples {
-  begin, correct, day, donor, drafts, gift, given, import_all, references, release_all, saved_gifts,
-  upload, well,
+  begin, correct, day, donor, drafts, enter_anns_project, gift, given, import_all, lodwar_wells,
+  references, release_all, saved_gifts, upload, well,
 }
 
 with scenarios
@@ -259,6 +260,61 @@ test "a donor can neither be shown a merge nor make one" {
     expect previewed(cy, second, first) fails e and e.kind is :forbidden
     expect cy.send(Server.merges.confirm(seen)) fails e and e.kind is :forbidden
     expect given(director).size == 2
+  })
+}
+
+// ## The duplicate's name
+
+// Enters Ann's gift, and a project with that description. Returns the other donors' ids.
+fn enter_thanks(staff: TestClient, story: Prose, others: [Name]) -> List<Text> {
+  _ = enter_anns_project(staff, ProjectDetails { ..lodwar_wells(), story }, [])
+  others.map(name => staff.send(Server.donors.add(DonorDetails { name })))
+}
+
+fn matches(staff: TestClient) -> List<Match> {
+  staff.send(Server.releases.preview()).objection?.matches.map(row => row.found) else []
+}
+
+test "a duplicate's name holds a release back through a restart and another merge, until it's passed" {
+  play(() => {
+    director = signed_in("admin")
+    text: Prose = "With thanks to Mary Jones"
+    ids = enter_thanks(director, text, ["Mary Jones", "Mary Smith", "M. Smith-Jones"])
+    for kept in 1..=2 {
+      merge(director, ids[kept - 1], ids[kept])
+      kill()
+      start([])
+      expect matches(director) == [Match { text, donor_id: ids[kept], donor_name: "Mary Jones" }]
+      expect release_all(director) fails e and e.code == "held_back"
+    }
+
+    _ = director.send(Server.rulings.pass(matches(director)[0]))
+    release_all(director)
+  })
+}
+
+test "the kept donor can be sent the duplicate's name" {
+  play(() => {
+    director = signed_in("admin")
+    project = ProjectDetails { ..lodwar_wells(), story: "With thanks to Mary Jones" }
+    _ = director.send(Server.projects.add(project))
+    jones = director.send(Server.donors.add(DonorDetails { name: "Mary Jones" }))
+    smith = director.send(Server.donors.add(DonorDetails { name: "Mary Smith" }))
+    _ = director.send(Server.gifts.add(gift(1_000, "2026-01-10"), smith))
+    expect matches(director).size == 1
+    merge(director, jones, smith)
+    expect matches(director).is_empty()
+    release_all(director)
+  })
+}
+
+test "two records of one name have one match once they're merged" {
+  play(() => {
+    staff = signed_in("admin")
+    ids = enter_thanks(staff, "With thanks to Cy Chen", ["Cy Chen", "Cy Chen"])
+    expect matches(staff).size == 2
+    merge(staff, ids[0], ids[1])
+    expect matches(staff).size == 1
   })
 }
 
