@@ -318,6 +318,78 @@ test "two records of one name have one match once they're merged" {
   })
 }
 
+const known_names: List<Name> = ["Mary Jones", "Cy Chen", "Dee Diaz", "Eve Eyre"]
+
+type Slot = Int where 0 <= it < 3
+type KnownName = Int where 0 <= it < known_names.size
+
+// A donor who goes is replaced by a new one, who has the name `next`.
+type NameStep =
+  | merge(duplicate: Slot, kept: Slot, next: KnownName)
+  | delete(Slot, next: KnownName)
+  | rename(Slot, KnownName)
+  | pass(Slot, KnownName)
+  | restart
+
+type NameSteps = List<NameStep> where it.size <= 12
+
+data Person { id: Text, name: Name, merged: List<Name> = [], passed: List<Name> = [] }
+
+fn new_person(staff: TestClient, name: Name) -> Person {
+  Person { id: staff.send(Server.donors.add(DonorDetails { name })), name }
+}
+
+fn Person.holds_back(self, name: Name) -> Bool {
+  (name == @name or @merged.has(name)) and not @passed.has(name)
+}
+
+test "over any history, the matches are the donors' own and merged names that haven't been passed" (
+  steps: NameSteps,
+) {
+  set_time_limit(3m)
+  play(() => {
+    director = signed_in("admin")
+    text: Prose = known_names.join(", ")
+    _ = enter_thanks(director, text, [])
+    var people = List.filled_by(3, i => new_person(director, known_names[i]))
+    for step in [NameStep.merge(0, 1, 3)] + steps {
+      match step {
+        :merge(duplicate, kept, next) => if duplicate != kept {
+          merge(director, people[duplicate].id, people[kept].id)
+          gone = replace(edit people[duplicate], new_person(director, known_names[next]))
+          people[kept].merged.extend(gone.merged + [gone.name])
+        }
+        :delete(slot, next) => {
+          saved = director.send(Server.donors.one(people[slot].id))
+          director.send(Server.donors.delete(Seen.of(saved)))
+          people[slot] = new_person(director, known_names[next])
+        }
+        :rename(slot, name) => {
+          was = DonorDetails { name: replace(edit people[slot].name, known_names[name]) }
+          renaming = Edit.of(was, DonorDetails { name: known_names[name] })
+          _ = director.send(Server.donors.update(people[slot].id, renaming))
+        }
+        :pass(slot, name) => if people[slot].holds_back(known_names[name]) {
+          found = Match { text, donor_id: people[slot].id, donor_name: known_names[name] }
+          _ = director.send(Server.rulings.pass(found))
+          people[slot].passed.push(known_names[name])
+        }
+        :restart => {
+          kill()
+          start([])
+        }
+      }
+
+      expected = people.flat_map(it => {
+        known_names.filter(name => it.holds_back(name)).map(name => "{it.id} {name}")
+      })
+
+      expect matches(director).map(it => "{it.donor_id} {it.donor_name}").sorted()
+        == expected.sorted()
+    }
+  })
+}
+
 // ## Undoing an import afterward
 
 fn undo_import(staff: TestClient) {
