@@ -1,7 +1,7 @@
 # Notes
 
 ## Open questions for the owner
-- **Should a record that has a released report ever be merged away?** The ticket on merging doesn't say. For now that's refused, since its report would be lost or shown to another donor, and results that it was told were its alone would become another's. It can still be the record that's kept, but two records that both have reports stay apart. To allow it, the rules under Results and Releases would need an exception, and you'd have to say who then reads the duplicate's reports.
+None.
 
 ## Rules that must always hold
 
@@ -26,6 +26,7 @@
 ### Merges
 - A merge loses no gift and counts none twice, so the total given stays the same.
 - A merge is saved whole or not at all, and never changes a released payment, credit or report.
+- A record that has a released report is never merged away, so two that both have reports stay apart.
 
 ### Results
 - No two donors are credited with the same result.
@@ -78,7 +79,8 @@ README.md gives the file's form and limits.
 - Any of the staff can merge a record, the duplicate, into another donor, who is kept. They're first shown each one's name, address, number of gifts and total, and the address that will remain. It can't be undone, and sends no mail.
 - The duplicate's gifts become the kept donor's, and count with theirs toward whole results. Each keeps its date, amount, restriction, reference and place in the order of entry. Two that look alike both stay.
 - The kept donor's name stays. So does their address, but if they have none they take the duplicate's, whose owner can then read their earlier reports too.
-- The duplicate is deleted, and a dropped address is free for another donor. Imports and the search for names no longer know its name, and a pass that was made for it doesn't cover the kept donor.
+- The duplicate is deleted, and a dropped address is free for another donor. Imports no longer know its name, and a pass that was made for it doesn't cover the kept donor.
+- The duplicate's name, and any that were merged into it, become other names of the kept donor. The search treats each as it does a recorded name. They stay when that donor is renamed, even if the old name was one of them, and go when that donor is deleted, even by undoing an import. A name that a rename replaces is otherwise forgotten.
 - A merge is refused if the two are one record, or if the duplicate has a released report, even one in which nothing was spent.
 - It's also refused if either record or its gifts aren't as they were when it was shown, which includes a release spending from a gift. A change to another donor or to a project doesn't count.
 
@@ -97,8 +99,8 @@ README.md gives the file's form and limits.
 - The letter is signed "The director", with no name, since a director may be a donor too.
 
 ### Matches
-- The release screen lists each text and donor once, with everywhere that the text is. The letter's matches are listed once a release has been refused for them.
-- A director can pass a match, as not meaning that donor. A pass covers that exact text, in any field, and that donor under that recorded name.
+- The release screen lists each text, donor and name once, with everywhere that the text is. So a text that has two of a donor's names is two matches. The letter's matches are listed once a release has been refused for them.
+- A director can pass a match, as not meaning that donor. A pass covers that exact text, in any field, and that donor under that name.
 - Where a match is a place, a purpose or what results are called, a director can withhold it. That exact text then reads "(withheld)" in those fields of every draft and new report, even the named donor's own. The same words as a title, or typed in any other way, are still a match. Staff's records and the matching keep the real words.
 - A pass or a withholding lasts until a director undoes it, even if the donor is renamed or deleted. Staff see each one, with who decided.
 - Making or undoing one gives nobody a new report. It counts as a change to the drafts, except on the screen where it was done.

@@ -35,10 +35,38 @@ pub fn State.all_donors(self, staff: Staff) -> Map<Text, DonorDetails> {
   donors
 }
 
-pub fn State.donor(self, staff: Staff, id: Str) -> DonorDetails {
+// The names that reports are searched for.
+pub fn State.all_names(self, staff: Staff) -> Set<Named> {
+  claim every it: Named { result.has(it) == @is_called(it.donor_id, it.name) }
+
+  var names = Set<Named>()
+  for row in @donors.all() {
+    invariant every it: Named {
+      names.has(it) == (not _rest.rows_left().has(it.donor_id) and @is_called(it.donor_id, it.name))
+    }
+
+    theirs = open_for_staff(staff, row.value()).names()
+    spec before = names
+    for done, name in theirs {
+      invariant every it: Named {
+        names.has(it)
+          == (before.has(it)
+            or (it.donor_id == row.key() and any own in theirs[..done] { own == it.name }))
+      }
+
+      _ = names.add(Named { donor_id: row.key(), name })
+    }
+  }
+
+  names
+}
+
+pub fn State.donor(self, staff: Staff, id: Str) -> DonorDetails { @saved_donor(staff, id).details }
+
+fn State.saved_donor(self, staff: Staff, id: Str) -> Donor {
   stored =
     @donors.get(id) else fail calls.not_found("There's no such donor. They may have been deleted.")
-  open_for_staff(staff, stored).details
+  open_for_staff(staff, stored)
 }
 
 // The records as they'd be if the drafts were released now.

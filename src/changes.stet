@@ -40,12 +40,20 @@ pub fn State.remove_project(edit self, id: Str) {
 
 // ## Donors
 
-pub fn State.put_donor(edit self, id: Str, take details: DonorDetails) {
+pub fn State.add_donor(edit self, id: Str, take details: DonorDetails) {
+  @check_address_is_free(id, details)
+  @donors.insert(id, Private(id, Donor { details }))
+}
+
+pub fn State.correct_donor(edit self, staff: Staff, id: Str, take details: DonorDetails) {
+  @check_address_is_free(id, details)
+  @donors.put(id, Private(id, Donor { ..@saved_donor(staff, id), details }))
+}
+
+fn State.check_address_is_free(self, id: Str, details: DonorDetails) {
   if details.email is some(email) and @donor_id_for("{email}") is some(other) and other != id {
     fail calls.invalid("Another donor already has that address.", field: "email")
   }
-
-  @donors.put(id, Private(id, Donor { details }))
 }
 
 pub fn State.remove_donor(edit self, id: Str) {
@@ -76,10 +84,15 @@ fn State.donor_id_for(self, address: Str) -> Text? {
 pub fn State.merge_donors(edit self, staff: Staff, duplicate_id: Str, kept_id: Str) {
   claim if succeeds { @has_gifts_merged(duplicate_id, kept_id, old self) }
   claim if succeeds { @has_donors_merged(duplicate_id, kept_id, old self) }
+  claim if succeeds { @has_names_merged(duplicate_id, kept_id, old self) }
   claim @gifts.sum_change(old @gifts, gift => gift.details.amount.units) == 0
 
-  kept = @donor(staff, kept_id)
-  merged = kept.merged_with(@donor(staff, duplicate_id))
+  (kept, duplicate) = (@saved_donor(staff, kept_id), @saved_donor(staff, duplicate_id))
+  merged = Donor {
+    details: kept.details.merged_with(duplicate.details),
+    merged_names: kept.merged_names + duplicate.names(),
+  }
+
   @check_can_merge(duplicate_id, kept_id)
   for id, gift in @gifts_from(staff, duplicate_id) {
     if gift.spent > 0 { panic("a donor whose gift has been spent from has a report") }
@@ -87,8 +100,8 @@ pub fn State.merge_donors(edit self, staff: Staff, duplicate_id: Str, kept_id: S
   }
 
   @remove_donor(duplicate_id)  // This goes first, to free its address.
-  if merged.email != kept.email { @merged_addresses.put(kept_id, duplicate_id) }
-  @put_donor(kept_id, merged)
+  if merged.details.email != kept.details.email { @merged_addresses.put(kept_id, duplicate_id) }
+  @donors.put(kept_id, Private(kept_id, merged))
 }
 
 // A donor who has a report stays. Otherwise that report would be lost, or shown to another donor,
@@ -260,13 +273,16 @@ pub fn State.add_release(
   drafts: Map<Text, Statement>,
   take release: Release,
 ) {
-  // Each draft is its own donor's, leaves out what's withheld, and has no match for another saved
-  // donor's name, unless a director has passed that very match.
+  // Each draft is its own donor's, leaves out what's withheld, and has no match for any name of
+  // another saved donor's, unless a director has passed that very match.
   proved require every id: Text { books.donors.get(id) == @details_of(id) }
   proved require every text: Text { books.withheld.has(text) == @has_decided(:withhold(text)) }
   proved require every donor_id, draft in drafts { draft.is_for(donor_id, books) }
   proved require every it: Match {
-    if discretion.is_match(it, drafts, books.donors, release.letter) { @has_decided(:pass(it)) }
+    if @is_called(it.donor_id, it.donor_name)
+        and discretion.gives_away(it, drafts, release.letter) {
+      @has_decided(:pass(it))
+    }
   }
 
   claim if (old self).keeps_restrictions() and (old self).may_make_all(books.payments) {
@@ -411,6 +427,17 @@ spec fn State.has_decided(self, decision: Decision) -> Bool {
   any id: Text { @rulings.row(id)?.decision == decision }
 }
 
+spec fn State.donor_row(self, id: Str) -> Donor? {
+  stored = try @donors.row(id)
+  stored.read(private_rows.read_as(stored.owner))
+}
+
+// It's the donor's recorded name, or one that was merged into them.
+spec fn State.is_called(self, donor_id: Text, name: Text) -> Bool {
+  @donor_row(donor_id) is some(donor)
+    and (donor.details.name == name or any it in donor.merged_names { it == name })
+}
+
 // The tables are later states of the same ones, so the rules can tell what has changed in them.
 spec fn State.follows(self, before: State) -> Bool {
   @gifts.has_same_origin(before.gifts) and @donors.has_same_origin(before.donors)
@@ -437,6 +464,15 @@ spec fn State.has_donors_merged(self, duplicate_id: Str, kept_id: Str, before: S
     and every id: Text {
       id == duplicate_id or id == kept_id or @donors.row(id) == before.donors.row(id)
     }
+}
+
+// The kept donor has all of the names that either record had, and no other.
+spec fn State.has_names_merged(self, duplicate_id: Str, kept_id: Str, before: State) -> Bool {
+  before.donor_row(duplicate_id) is some(duplicate)
+    and before.donor_row(kept_id) is some(kept)
+    and @donor_row(kept_id) is some(now)
+    and now.merged_names[..]
+      == kept.merged_names[..] + ([duplicate.details.name] + duplicate.merged_names[..])
 }
 
 // No gift has been added since `before`, or given another donor or reference.

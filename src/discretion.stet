@@ -1,6 +1,6 @@
 // Finds another donor's name in a report. Every text in one is searched.
 import ./name_finder { NameFinder, mentions }
-import ./records { DonorDetails, GiftDetails, Match, ProjectDetails, Restriction, Work }
+import ./records { GiftDetails, Match, Named, ProjectDetails, Restriction, Work }
 import ./statements { GiftLine, ProjectLine, Statement }
 
 // A part of a report that has texts in it.
@@ -23,19 +23,19 @@ pub table Field | label: Str                    | can_be_withheld: Bool {
 
 pub data Spot { source: Source, field: Field }
 
-// Returns each match that holds these drafts back, with where it is. The drafts and the donors are
-// by donor id.
+// Returns each match that holds these drafts back, with where it is. The drafts are by donor id.
 pub fn matches_in(
   drafts: Map<Text, Statement>,
-  donors: Map<Text, DonorDetails>,
+  names: Set<Named>,
   letter: Str,
   passed: Set<Match>,
 ) -> Map<Match, List<Spot>> {
   claim every it: Match {
-    result.has(it) == (is_match(it, drafts, donors, letter) and not passed.has(it))
+    result.has(it)
+      == (names.has(it.named()) and gives_away(it, drafts, letter) and not passed.has(it))
   }
 
-  finder = NameFinder(donors)
+  finder = NameFinder(names)
   sources = readers_by_source(drafts, letter)
   var found = Map<Match, List<Spot>>()
   for source, readers in sources {
@@ -60,6 +60,13 @@ pub fn matches_in(
       if readers == :only(hit.donor_id) or passed.has(hit) { continue }
       found.get_or_insert(hit, []).push(Spot { source, field })
     }
+  }
+
+  prove every it: Match {
+    found.has(it)
+      == (not passed.has(it) and finder.finds(it) and any source: Source {
+        has_other_reader(sources, source, it.donor_id) and source.has(it)
+      })
   }
 
   found
@@ -185,19 +192,12 @@ fn Source.wording(self) -> List<(Field, Text)> {
 
 // ## For the claims
 
-// The text has that donor's name in it, and someone else would be sent it.
-pub spec fn is_match(
-  it: Match,
-  drafts: Map<Text, Statement>,
-  donors: Map<Text, DonorDetails>,
-  letter: Str,
-) -> Bool {
-  donors.get(it.donor_id)?.name == it.donor_name
-    and mentions(it.text, it.donor_name)
-    and any reader_id, draft in drafts {
-      reader_id != it.donor_id
-        and any source: Source { source.is_in(draft, letter) and source.has(it) }
-    }
+// The text has that name in it, and someone other than that donor would be sent it.
+pub spec fn gives_away(it: Match, drafts: Map<Text, Statement>, letter: Str) -> Bool {
+  mentions(it.text, it.donor_name) and any reader_id, draft in drafts {
+    reader_id != it.donor_id
+      and any source: Source { source.is_in(draft, letter) and source.has(it) }
+  }
 }
 
 spec fn Source.is_in(self, draft: Statement, letter: Str) -> Bool {

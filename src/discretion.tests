@@ -4,8 +4,8 @@ import ./records { Name, Prose }
 import ./reports { ReportPage }
 import ./samples { wells }
 
-fn donors_named(names: [(Str, Name)]) -> Map<Text, DonorDetails> {
-  Map.of(names, ((id, name)) => (Text(id), DonorDetails { name }))
+fn donors_named(names: [(Str, Name)]) -> Set<Named> {
+  Set.of(names.map(((donor_id, name)) => Named { donor_id, name }))
 }
 
 fn only_for_ann(statement: Statement) -> Map<Text, Statement> {

@@ -55,7 +55,7 @@ export query suggest(staff: Staff, db: State, search: Text) -> List<SavedDonor> 
 
 export mutation add(_: Staff, edit db: State, edit tx: Tx, donor: DonorDetails) -> Text {
   id = tx.new_id()
-  db.put_donor(id, donor)
+  db.add_donor(id, donor)
   id
 }
 
@@ -66,7 +66,7 @@ export mutation update(
   change: Edit<DonorDetails>,
 ) -> DonorDetails {
   donor = change.over(db.donor(staff, id))
-  db.put_donor(id, donor)
+  db.correct_donor(staff, id, donor)
   donor
 }
 

@@ -318,6 +318,31 @@ test "two records of one name have one match once they're merged" {
   })
 }
 
+test "each of a donor's names has its own row, to pass or withhold" with test_tabs {
+  play(() => {
+    director = signed_in("admin")
+    project = ProjectDetails {
+      ..well("Lodwar well", place: "Mary Jones Hall"),
+      story: "Mary Jones, now Mary Smith",
+    }
+
+    (ann, _) = enter_anns_project(director, project, ["Mary Jones", "Mary Smith"])
+    ids = director.send(Server.donors.list()).map(row => row.id)
+    merge(director, ids[0], ids[1])
+    tab = director.open_tab("/releases")
+    expect tab.texts(css(".matches tbody td:nth-child(3)"))
+      == ["Mary Jones", "Mary Smith", "Mary Jones"]
+    tab.click("Withhold Mary Jones Hall")
+    tab.click("Pass, as not meaning Mary Smith")
+    expect tab.texts(css(".matches tbody td:nth-child(3)")) == ["Mary Jones"]
+    tab.click("Pass, as not meaning Mary Jones")
+    tab.click("Release 1 report")
+    tab.click("Release")
+    report = director.send(Server.reports.of_donor(ann, none)).shown
+    expect report?.statement.projects[0].project.work.place == "(withheld)"
+  })
+}
+
 const known_names: List<Name> = ["Mary Jones", "Cy Chen", "Dee Diaz", "Eve Eyre"]
 
 type Slot = Int where 0 <= it < 3

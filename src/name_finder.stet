@@ -1,8 +1,6 @@
 // Searches a text for all of the donors' names at once.
-import ./records { DonorDetails, Match }
+import ./records { Match, Named }
 import ./spellings { Joint, Writing, spellings_of, writing_of }
-
-data Named { donor_id: Text, name: Text }
 
 // One spelling of a name, apart from its letters.
 data Entry { named: Named, joints: List<Joint> }
@@ -15,25 +13,24 @@ pub type NameFinder {
     letters.first() is some(first) and letters.size <= (@longest.get(first) else 0)
   }
 
-pub fn NameFinder.new(donors: Map<Text, DonorDetails>) -> NameFinder {
+pub fn NameFinder.new(names: Set<Named>) -> NameFinder {
   claim every it: Match {
-    result.finds(it)
-      == (donors.get(it.donor_id)?.name == it.donor_name and mentions(it.text, it.donor_name))
+    result.finds(it) == (names.has(it.named()) and mentions(it.text, it.donor_name))
   }
 
   var finder = NameFinder {}
-  for donor_id, donor in donors {
+  for named in names {
     invariant every letters: List<Char> {
       every it: Entry {
         finder.lists(letters, it)
-          == (donors.get(it.named.donor_id)?.name == it.named.name
-            and not _rest.has(it.named.donor_id)
+          == (names.has(it.named)
+            and not _rest.has(it.named)
             and letters.size > 0
             and spells(letters, it.joints, it.named.name))
       }
     }
 
-    finder.add(Named { donor_id, name: donor.name }, spellings_of(donor.name))
+    finder.add(named, spellings_of(named.name))
   }
 
   finder
@@ -88,7 +85,7 @@ fn NameFinder.add_matches(
 ) {
   claim every it: Match {
     found.has(it)
-      == ((old found).has(it) or (it.text == text and @has_run(letters, joints, donor_in(it))))
+      == ((old found).has(it) or (it.text == text and @has_run(letters, joints, it.named())))
   }
 
   listed = @by_letters.get(letters) else return
@@ -99,7 +96,7 @@ fn NameFinder.add_matches(
           or (it.text == text and any done: Entry {
             listed.has(done)
               and not _rest.has(done)
-              and done.named == donor_in(it)
+              and done.named == it.named()
               and are_spaced_alike(done.joints, joints)
           }))
     }
@@ -182,7 +179,7 @@ pub spec fn NameFinder.finds(self, it: Match) -> Bool {
 spec fn NameFinder.finds_from(self, writing: Writing, at: Int, limit: Int, it: Match) -> Bool {
   any end in at + 1..=limit {
     are_whole_words(writing, at, end)
-      and @has_run(writing.letters[at..end], writing.joints[at..end], donor_in(it))
+      and @has_run(writing.letters[at..end], writing.joints[at..end], it.named())
   }
 }
 
@@ -205,5 +202,3 @@ spec fn NameFinder.has_added(self, before: NameFinder, named: Named, all: [Writi
     }
   }
 }
-
-spec fn donor_in(it: Match) -> Named { Named { donor_id: it.donor_id, name: it.donor_name } }

@@ -69,7 +69,14 @@ pub fn DonorDetails.merged_with(self, duplicate: DonorDetails) -> DonorDetails {
   if @email is none { DonorDetails { ..self, email: duplicate.email } } else { self }
 }
 
-pub data Donor { details: DonorDetails }
+// `merged_names` are those of the records that were merged into this one. Only the search for names
+// knows them.
+pub data Donor { details: DonorDetails, merged_names: List<Name> = [] }
+
+pub fn Donor.names(self) -> List<Name> { [@details.name] + @merged_names }
+
+// One of a donor's names.
+pub data Named { donor_id: Text, name: Text }
 
 // A gift may pay for work in any place, or for any purpose, unless it names one.
 pub data Restriction { place: Label? = none, purpose: Label? = none }
@@ -164,9 +171,11 @@ pub data Payment { release: Int, gift_id: Text, donor_id: Text, project_id: Text
 // `letter` is the director's, and goes at the top of each report.
 pub data Release { at: Moment, director_id: Text, letter: Prose, report_count: Int }
 
-// A text that has a donor's name in it. `donor_name` is as it was recorded when that was found.
+// A text that has a donor's name in it. `donor_name` is the one of their names that was found.
 pub data Match { text: Text, donor_id: Text, donor_name: Text }
 pub Match is fields.Fields
+
+pub spec fn Match.named(self) -> Named { Named { donor_id: @donor_id, name: @donor_name } }
 
 // A pass says that a match doesn't mean its donor. A withheld text is left out of reports, wherever
 // it's a whole Label.

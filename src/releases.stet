@@ -40,7 +40,7 @@ export query preview(staff: Staff, db: State) -> Preview {
     revision: db.drafts_revision(),
     may_release: may_release(staff.role),
     drafts: rows,
-    objection: objection_to(matches_in(drafts, books.donors, "", db.passed(staff))),
+    objection: objection_to(matches_in(drafts, db.all_names(staff), "", db.passed(staff))),
   }
 }
 
@@ -66,7 +66,7 @@ export query check_letter(staff: Staff, db: State, letter: Prose) -> LetterCheck
 // Says why the drafts can't be released with this letter, if they can't.
 pub fn objection_with(staff: Staff, db: State, letter: Str) -> Objection? {
   books = db.books(staff)
-  objection_to(matches_in(db.drafts(staff, books), books.donors, letter, db.passed(staff)))
+  objection_to(matches_in(db.drafts(staff, books), db.all_names(staff), letter, db.passed(staff)))
 }
 
 // `seen` is the revision of the preview that the director was looking at.
@@ -85,7 +85,8 @@ export mutation release(staff: Staff, edit db: State, edit tx: Tx, seen: Seen<In
   books = db.books(staff)
   drafts = db.drafts(staff, books)
   if drafts.is_empty() { fail calls.invalid("There's nothing new to report.") }
-  if objection_to(matches_in(drafts, books.donors, letter, db.passed(staff))) is some(objection) {
+  if objection_to(matches_in(drafts, db.all_names(staff), letter, db.passed(staff)))
+      is some(objection) {
     fail calls.invalid(objection.message).with_code("held_back")
   }
 

@@ -117,6 +117,10 @@ pub State is saved_state.Stored {
       tx.keeps_rule("a merge moves a removed donor's gifts, and changes nothing else", only_moves)
     proved require kept_whole
 
+    no_names_lost = donors.all_changes(before.donors, (_, was, now) => keeps_merged_names(was, now))
+    kept_names = tx.keeps_rule("a donor keeps the names that were merged into them", no_names_lost)
+    proved require kept_names
+
     next = before.releases.size() + 1
     is_releasing = releases.has(next) and not before.releases.has(next)
     all_together = releases.all_changes(before.releases, (number, _, _) => number == next)
@@ -304,6 +308,13 @@ fn keeps_gift(was: Gift?, now: Gift?) -> Bool {
   later = now else return false
   later.donor_id == earlier.donor_id
     and later.details.restriction.is_no_tighter_than(earlier.details.restriction)
+}
+
+fn keeps_merged_names(was: Private<Donor>?, now: Private<Donor>?) -> Bool {
+  earlier = open_for_rules(was else return true).merged_names
+  later = open_for_rules(now else return true).merged_names
+  kept = Set.of(later)
+  earlier.all(name => kept.has(name))
 }
 
 fn is_added_or_linked(was: Gift?, now: Gift?) -> Bool {

@@ -26,7 +26,7 @@ fn release_saying(letter: Prose) -> Release {
 fn unspent_state() -> State {
   var sample = State {}
   sample.add_project("wells", wells())
-  sample.put_donor("ann", donor("Ann Abara"))
+  sample.add_donor("ann", donor("Ann Abara"))
   sample.add_gift("first", "ann", gift(10_000, "2026-01-10", place: "kenya"))
   sample.add_project("desks", desks())
   sample
@@ -89,7 +89,7 @@ test "only staff make entries" {
   expect broken_by(:staff, db => db.add_project("more", well("Lodwar well"))) is none
   expect broken_by(:donor, db => db.add_project("more", well("Lodwar well"))) == rule
   expect broken_by(:donor, db => db.projects.remove("desks")) == rule
-  expect broken_by(:donor, db => db.put_donor("bo", donor("Bo Berg"))) == rule
+  expect broken_by(:donor, db => db.add_donor("bo", donor("Bo Berg"))) == rule
   expect broken_by(:donor, db => db.gifts.remove("first")) == rule
   expect broken_by(:donor, db => db.imports.put("file", an_import())) == rule
   expect broken_by(:donor, db => db.merged_addresses.put("ann", "twin")) == rule
@@ -225,7 +225,7 @@ test "an import changes no saved donor or gift, but to add a reference" {
 test "an undo deletes all of its import's gifts, and only what that added" {
   var before = sample_state()
   for id in ["bo", "cy", "di", "ed"] {
-    before.put_donor(id, donor(Name.of(id) else panic("it's short")))
+    before.add_donor(id, donor(Name.of(id) else panic("it's short")))
   }
 
   before.reports.put(("di", 1), Private("di", Report { statement: Statement { donor_name: "di" } }))
@@ -294,7 +294,7 @@ fn restrict(edit db: State, restriction: Restriction) {
 
 test "a merge moves a removed donor's gifts, and changes nothing else" {
   var before = sample_state()
-  before.put_donor("twin", DonorDetails { name: "Ann Abara" })
+  before.add_donor("twin", DonorDetails { name: "Ann Abara" })
   for id in ["second", "third"] { before.add_gift(id, "twin", gift(5, "2026-01-10")) }
   choice = each(0..6)
   broken = broken_from(before, :director, db => {
@@ -316,9 +316,22 @@ test "a merge moves a removed donor's gifts, and changes nothing else" {
   expect broken == if choice == 0 { none } else { some(rule) }
 }
 
+test "a donor keeps the names that were merged into them" {
+  var before = sample_state()
+  merged = Donor { details: donor("Mary Smith"), merged_names: ["Mary Jones"] }
+  before.donors.put("mary", Private("mary", merged))
+  renamed = Donor { ..merged, details: donor("Mary Hill") }
+  expect broken_from(before, :staff, db => db.donors.put("mary", Private("mary", renamed))) is none
+  expect broken_from(before, :staff, db => db.donors.remove("mary")) is none
+
+  forgetful = Donor { ..merged, merged_names: each([], ["Mary Hill"]) }
+  expect broken_from(before, :staff, db => db.donors.put("mary", Private("mary", forgetful)))
+    == "a donor keeps the names that were merged into them"
+}
+
 test "a donor who has a report isn't removed" {
   var before = sample_state()
-  for id in ["bo", "cy"] { before.put_donor(id, DonorDetails { name: "Someone" }) }
+  for id in ["bo", "cy"] { before.add_donor(id, DonorDetails { name: "Someone" }) }
   before.reports.put(("cy", 1), Private("cy", Report { statement: Statement { donor_name: "Cy" } }))
   expect broken_from(before, :staff, db => db.donors.remove("bo")) is none
   expect broken_from(before, :staff, db => db.donors.remove("cy"))

@@ -17,8 +17,8 @@ import ./books { Books }
 import ./discretion
 import ./import_plan { Plan }
 import ./records {
-  Credit, Decision, Donor, DonorDetails, Gift, GiftEntry, Import, Match, Name, Payment, Project,
-  ProjectDetails, ProjectIdentity, Reference, Release, Ruling, plainly_written,
+  Credit, Decision, Donor, DonorDetails, Gift, GiftEntry, Import, Match, Name, Named, Payment,
+  Project, ProjectDetails, ProjectIdentity, Reference, Release, Ruling, plainly_written,
 }
 import ./reports { own_page }
 import ./roles { Role }

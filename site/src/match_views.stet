@@ -2,6 +2,7 @@
 import locale
 import extra/data_table { actions_column, column }
 import ../../src/objections { MatchRow, Objection }
+import ../../src/records { Match }
 import ../../src/rulings { RulingRow }
 
 // Here and below, `on.rule` is told the revision that a decision was made or undone on.
@@ -12,8 +13,7 @@ pub view ObjectionView(objection: Objection, may_rule: Bool, on.rule: Int) {
     column("found.donor_name", "Donor", cell_class: "wrap"),
     actions_column("Decide", width: 190),
   ].filter(it => may_rule or not it.is_actions)
-  live table =
-    data_table.table(objection.matches, row => "{row.found.donor_id} {row.found.text}", @columns)
+  live table = data_table.table(objection.matches, row => key_of(row.found), @columns)
 
   <p class="alert warning">"These can't be released yet. {objection.message}"</p>
   <p class="muted">
@@ -30,6 +30,11 @@ pub view ObjectionView(objection: Objection, may_rule: Bool, on.rule: Int) {
     }
   </data_table.Table>
   if @table.page_count > 1 { <data_table.Footer table={@table}/> }
+}
+
+// One text can have two of a donor's names in it.
+fn key_of(it: Match) -> Text {
+  "{it.donor_id} {it.donor_name.size} {it.donor_name} {it.text}"
 }
 
 view MatchButtons(row: MatchRow, on.rule: Int) {
