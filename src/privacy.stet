@@ -95,7 +95,4 @@ spec fn State.has_address(self, donor_id: Str, address: Str) -> Bool {
   @details_of(donor_id)?.email is some(email) and "{email.local_part}@{email.domain}" == address
 }
 
-spec fn State.details_of(self, donor_id: Str) -> DonorDetails? {
-  stored = try @donors.row(donor_id)
-  stored.read(private_rows.read_as(stored.owner))?.details
-}
+spec fn State.details_of(self, donor_id: Str) -> DonorDetails? { @donor_row(donor_id)?.details }
