@@ -1,7 +1,7 @@
 # Notes
 
 ## Open questions for the owner
-None.
+- **Should Turkish capitals count as capitals in places, purposes and titles?** The ticket says that capitals are ignored and that accents count. For now İ and ı count as other letters than I and i, so a gift for "TÜRKİYE" isn't spent in "Türkiye". Pairing them would also make "Kır" and "Kir" one place, and couldn't be taken back once a payment relied on it.
 
 ## Rules that must always hold
 
