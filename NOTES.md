@@ -57,7 +57,7 @@
 - A gift or a project can't be dated in the future, or before 1900. A day has begun once it has anywhere on Earth.
 - An amount is from 0.01 to 1,000,000,000, and a project has from 1 to 10,000,000 results.
 - A gift or a project can be changed or deleted freely until a release has spent from it or paid for it. To move one gift to another donor, delete it and record it again.
-- Spending that has been released can't be undone. But a project's title, date and description can still change. A gift's date can, its amount can go down as far as what was spent, and its restrictions can be lifted. Typing the same place or purpose another way is always allowed, and for a gift it's news.
+- Spending that has been released can't be undone. But a project's title, date and description can still change. A gift's date can, its amount can go down as far as what was spent, and its restrictions can be lifted. A spent gift's place or purpose can also be typed another way, which gives its donor a new report. The same is accepted for a released project, though its form doesn't offer those fields.
 - Two projects that are already saved, and have come to count as the same in title, place and date, still count as two, and take any correction that leaves those alone or tells them apart.
 - A donor who has gifts or reports can't be deleted.
 - A gift may have a reference of up to 60 characters, which can be changed or removed even after the gift is spent. Deleting the gift frees it. References aren't searched for donors' names.
