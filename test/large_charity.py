@@ -3,7 +3,7 @@
 payments and credits are compared with a separate working of the rules. Another gives monthly,
 a third has donors' names in every text, a fourth imports the largest files, and a fifth merges
 two donors who each have one of those. In the rest, many donors go on paying for one project."""
-import http.client, json, os, random, subprocess, time, uuid
+import http.client, json, os, random, subprocess, threading, time, uuid
 from collections import Counter
 from concurrent.futures import ThreadPoolExecutor
 from pathlib import Path
@@ -11,6 +11,11 @@ from pathlib import Path
 DONORS, PROJECTS_EACH_ROUND, GIFTS_EACH_ROUND = 3000, 40, 10000
 PLACES, PURPOSES = ["Kenya", "Nepal", "Peru"], ["Water", "Schools", "Health"]
 rng, cookie = random.Random(1), ""
+worker = threading.local()  # Each of enter_all's threads keeps a connection, since it makes thousands of calls.
+
+
+def connect():
+    return http.client.HTTPConnection("127.0.0.1", int(os.environ["PORT"]), timeout=60)
 
 
 def post(name, arguments):
@@ -25,11 +30,13 @@ def post(name, arguments):
                 f'{part}"file"; filename="gifts.csv"\r\n\r\n{arguments["file"]}\r\n--BOUNDARY--\r\n')
     else:
         sent = json.dumps(arguments)
-    connection = http.client.HTTPConnection("127.0.0.1", int(os.environ["PORT"]), timeout=60)
+    kept = getattr(worker, "connection", None)
+    connection = kept or connect()
     connection.request("POST", "/_calls/" + name, sent.encode(), headers)
     reply = connection.getresponse()
     body = reply.read()
-    connection.close()
+    if not kept:
+        connection.close()
     cookie = reply.getheader("set-cookie", cookie).split(";")[0]
     return reply.status, body
 
@@ -54,7 +61,7 @@ def any_day():
 
 
 def enter_all(name, rows, arguments_for):
-    with ThreadPoolExecutor(16) as pool:
+    with ThreadPoolExecutor(16, initializer=lambda: setattr(worker, "connection", connect())) as pool:
         for row, id in zip(rows, pool.map(lambda row: call(name, **arguments_for(row)), rows)):
             row["id"] = id
     return rows
