@@ -54,3 +54,17 @@ test "each donor's gifts are added up" with test_tabs {
     expect cells[10..] == ["Cy Chen", "", "$900", "$0", "$900"]
   })
 }
+
+test "the donor picker offers the first 20 names that fit, in order" with test_tabs {
+  play(() => {
+    staff = signed_in("admin")
+    givers = List.filled_by(25, i => "Giver {(i + 1).zero_pad(2)}")
+    for name in givers.reversed() { _ = staff.send(Server.donors.add(DonorDetails { name })) }
+    tab = staff.open_tab("/gifts")
+    tab.click("Record a gift")
+    tab.type("Donor", "giver")
+    expect tab.texts(css("[role=option]")) == givers[..20]
+    tab.type("Donor", "giver 2")
+    expect tab.texts(css("[role=option]")) == givers[19..]
+  })
+}

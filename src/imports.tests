@@ -87,6 +87,15 @@ test "a file that overlaps the last adds only its new rows, and leaves a correct
   })
 }
 
+test "a reference is the same with other capitals and spaces, but not with another apostrophe" {
+  play(() => {
+    staff = begin()
+    import_all(staff, ["Q1'26 7,Bo Berg,,2026-02-10,50,,"])
+    expect outcomes(previewed(staff, ["q1'26  7,Bo Berg,,2026-02-10,50,,"])) == ["skipped Bo Berg"]
+    expect outcomes(previewed(staff, ["Q1’26 7,Bo Berg,,2026-02-10,50,,"])) == ["added Bo Berg"]
+  })
+}
+
 test "any problem blocks the whole file" {
   play(() => {
     director = begin()

@@ -10,7 +10,13 @@ import ./main { play }
 import ./overview
 import ./projects
 import ./records { GiftEntry, ProjectDetails, Restriction, Work }
-import ./samples { begin, drafts, import_all, lodwar_wells, release_all, saved_gifts, upload }
+import ./donors
+import ./numbering { Span }
+import ./releases
+import ./reports
+import ./samples {
+  begin, correct, donor, gift, drafts, import_all, lodwar_wells, release_all, saved_gifts, upload,
+}
 
 fn wells_in(place: Label, purpose: Label = "Water") -> ProjectDetails {
   ProjectDetails { ..lodwar_wells(), work: Work { ..lodwar_wells().work, place, purpose } }
@@ -50,6 +56,39 @@ test "an accent still makes another place" with scenarios {
       "Ann Abara: 0.00 spent, wells , 3000.00 left",
       "Bo Berg: 3000.00 spent, wells 1-3, 0.00 left",
     ]
+  })
+}
+
+test "a Turkish İ is another letter than i, but a plain I isn't" with scenarios {
+  play(() => {
+    staff = signed_in("admin")
+    _ = staff.send(Server.projects.add(wells_in("Türkiye")))
+    (typed, is_same) = each(("TÜRKİYE", false), ("TÜRKIYE", true))
+    import_all(staff, ["R1,Ann Abara,,2026-01-10,3000,{typed},", "R2,Bo Berg,,2026-02-10,3000,,"])
+    (paid, waiting) = ("3000.00 spent, wells 1-3, 0.00 left", "0.00 spent, wells , 3000.00 left")
+    (anns, bos) = if is_same { (paid, waiting) } else { (waiting, paid) }
+    expect drafts(staff) == ["Ann Abara: {anns}", "Bo Berg: {bos}"]
+  })
+}
+
+test "retyping a spent gift's place gives its donor a new report, with the same well"
+    with scenarios {
+  play(() => {
+    director = signed_in("admin")
+    _ = director.send(Server.projects.add(wells_in("South Sudan")))
+    ann = director.send(Server.donors.add(donor("Ann Abara")))
+    _ = director.send(Server.gifts.add(gift(1_000, "2026-01-10", place: "South Sudan"), ann))
+    release_all(director)
+    correct(director, saved_gifts(director)[0], gift(1_000, "2026-01-10", place: "SOUTH SUDAN"))
+    [row] = director.send(Server.releases.preview()).drafts else panic("she has a draft")
+    expect row.newly_spent == 0 and row.newly_credited.is_empty()
+
+    release_all(director)
+    for (release, place) in [(1, "South Sudan"), (2, "SOUTH SUDAN")] {
+      report = director.send(Server.reports.of_donor(ann, release)).shown else panic("it's hers")
+      expect report.statement.gifts[0].details.restriction.place == place
+      expect report.statement.projects[0].numbers == [Span { first: 1, last: 1 }]
+    }
   })
 }
 

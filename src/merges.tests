@@ -293,6 +293,17 @@ test "a duplicate's name holds a release back through a restart and another merg
   })
 }
 
+test "a duplicate's name is found in its short form too" {
+  play(() => {
+    director = signed_in("admin")
+    ids = enter_thanks(director, "", ["Jones, Dr Mary A.", "Mary Smith"])
+    merge(director, ids[0], ids[1])
+    expect release_all(director, "#MaryJones") fails e
+      and e.message
+        == "The letter names the donor Jones, Dr Mary A., whom other donors mustn't learn of."
+  })
+}
+
 test "the kept donor can be sent the duplicate's name" {
   play(() => {
     director = signed_in("admin")
@@ -443,6 +454,34 @@ test "an undo keeps its own new donor only if they've taken a duplicate's addres
     start([])
     undo_import(staff)
     expect given(staff).join("") == if has_address { "C Chen <cy@example.com> 0.00" } else { "" }
+  })
+}
+
+test "an undo keeps the new donor who ended up with an address, after two merges" {
+  play(() => {
+    staff = signed_in("admin")
+    _ = enter_thanks(staff, "", [])
+    cy = staff.send(Server.donors.add(donor("Cy Chen")))
+    import_all(staff, ["R1,C Chen,,2026-02-01,50,,", "R2,Chen Cy,,2026-02-01,70,,"])
+    [_, _, first, second] = staff.send(Server.donors.list()) else panic("there are four")
+    merge(staff, cy, first.id)
+    merge(staff, first.id, second.id)
+    kill()
+    start([])
+    undo_import(staff)
+    expect given(staff) == ["Ann Abara <ann@example.com> 1000.00", "Chen Cy <cy@example.com> 0.00"]
+  })
+}
+
+test "an undo that deletes the kept donor takes the duplicate's name out of the search" {
+  play(() => {
+    staff = signed_in("admin")
+    ids = enter_thanks(staff, "With thanks to Mary Jones", ["Mary Jones"])
+    import_all(staff, ["R1,Mary Smith,,2026-02-01,50,Peru,"])
+    merge(staff, ids[0], staff.send(Server.donors.list())[2].id)
+    expect matches(staff).size == 1
+    undo_import(staff)
+    expect given(staff) == ["Ann Abara <ann@example.com> 1000.00"] and matches(staff).is_empty()
   })
 }
 

@@ -11,7 +11,7 @@ import ./projects
 import ./records { DonorDetails, Label, Name, ProjectDetails }
 import ./releases
 import ./reports
-import ./samples { donor, enter_anns_project, gift, release_all, well }
+import ./samples { donor, enter_anns_project, gift, lodwar_wells, release_all, well }
 import ./statements { ShownReport, Statement }
 
 with scenarios
@@ -306,6 +306,20 @@ test "a restriction that's changed from one withheld text to another is still ne
     release_all(director)
     _ = director.send(Server.gifts.update(id, Edit.of(was, now)))
     expect has_drafts(director)
+  })
+}
+
+test "a withheld purpose stays in the staff's spreadsheet of payments" {
+  play(() => {
+    director = signed_in("admin")
+    var project = lodwar_wells()
+    project.work.purpose = "Bo Berg Fund"
+    (ann, _) = enter_anns_project(director, project, ["Bo Berg"])
+    _ = director.send(Server.rulings.withhold("Bo Berg Fund"))
+    release_all(director)
+    expect newest_report(director, ann).statement.projects[0].project.work.purpose == "(withheld)"
+    expect director.get("/payments.csv").body.lines()[1..]
+      == ["1,Ann Abara,2026-01-10,1000.00,,,Lodwar wells,Kenya,Bo Berg Fund,1000.00"]
   })
 }
 
