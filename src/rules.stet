@@ -1,5 +1,7 @@
 // The rules that every change has to follow, whichever mutation, job or sign-up made it. If one is
-// broken, nothing is saved. rules.tests breaks each on purpose.
+// broken, nothing is saved. `guard_rule` only checks a rule as a change is saved, and `keeps_rule`
+// with its `proved require` also proves that no change breaks it. rules.tests breaks each on
+// purpose.
 part of state
 
 pub State is saved_state.Stored {
@@ -8,146 +10,57 @@ pub State is saved_state.Stored {
   staff_role = Role.staff.rank()
 
   fn add_to_change(before: State, edit after: State, edit _tx: saved_state.Tx) {
-    is_same = after.has_same_entries(before)
-      and after.releases.all_changes(before.releases, (_, _, _) => false)
-      and after.rulings.all_changes(before.rulings, (_, _, _) => false)
+    is_same = has_same_entries(before, after)
+      and is_unchanged(before.releases, after.releases)
+      and is_unchanged(before.rulings, after.rulings)
     if not is_same { after.revision += 1 }
-    if not after.has_same_giving(before) { after.giving_revision += 1 }
+    if not has_same_giving(before, after) { after.giving_revision += 1 }
   }
 
+  // Each rule is a function below, in this order.
   fn rules(before: State, after: State, edit tx: saved_state.Tx) {
+    // A new table won't compile until it's listed here, as a reminder to give it rules.
     State {
-      names,
-      projects,
-      gifts,
-      donors,
-      payments,
-      releases,
-      reports,
-      descriptions,
-      rulings,
-      imports,
-      merged_addresses,
+      names: _,
+      projects: _,
+      gifts: _,
+      donors: _,
+      payments: _,
+      releases: _,
+      reports: _,
+      descriptions: _,
+      rulings: _,
+      imports: _,
+      merged_addresses: _,
       revision: _,
       giving_revision: _,
     } = after
 
-    is_staff = tx.role >= Role.staff.rank()
+    // Who may make a change
+    only_staff_name_others(before, after, edit tx)
+    only_staff_make_entries(before, after, edit tx)
+    only_directors_release(before, after, edit tx)
+    only_directors_rule(before, after, edit tx)
 
-    only_own_name = names.all_changes(before.names, (id, _, _) => id == tx.user_id)
-    tx.guard_rule("only staff can set someone else's name", only_own_name or is_staff)
+    // Projects
+    no_project_gains_a_twin(before, after, edit tx)
 
-    no_entries = after.has_same_entries(before)
-    no_imports = imports.all_changes(before.imports, (_, _, _) => false)
-    no_merges = merged_addresses.all_changes(before.merged_addresses, (_, _, _) => false)
-    kept_entries = tx.keeps_rule(
-      "only staff make entries",
-      is_staff or (no_entries and no_imports and no_merges),
-    )
-    proved require kept_entries
+    // Rulings
+    a_ruling_changes_nothing_else(before, after, edit tx)
 
-    no_new_twins = projects.all_new_values(
-      before.projects,
-      project => project.details.identity(),
-      identity => projects.count_by(it => it.identity, identity) == 1,
-    )
-    kept_apart = tx.keeps_rule("no project is given another's title, place and date", no_new_twins)
-    proved require kept_apart
+    // Imports
+    an_import_releases_nothing(before, after, edit tx)
+    an_import_only_adds(before, after, edit tx)
+    an_undo_deletes_just_its_import(before, after, edit tx)
 
-    nothing_released = payments.all_changes(before.payments, (_, _, _) => false)
-      and projects.all_changes(before.projects, (_, was, now) => credits_in(was) == credits_in(now))
-      and releases.all_changes(before.releases, (_, _, _) => false)
-      and reports.all_changes(before.reports, (_, _, _) => false)
-      and descriptions.all_changes(before.descriptions, (_, _, _) => false)
-    kept_releases = tx.keeps_rule(
-      "only a director releases anything",
-      tx.role >= Role.director.rank() or nothing_released,
-    )
-    proved require kept_releases
+    // Merges
+    a_merge_only_moves_gifts(before, after, edit tx)
+    merged_names_are_kept(before, after, edit tx)
 
-    only_directors = rulings.all_changes(before.rulings, (_, _, now) => {
-      tx.role >= Role.director.rank() and (now is none or now?.director_id == tx.user_id)
-    })
-
-    kept_rulings =
-      tx.keeps_rule("only a director rules on a match, in their own name", only_directors)
-    proved require kept_rulings
-
-    ruled_alone = rulings.all_changes(before.rulings, (_, _, _) => no_entries and nothing_released)
-    kept_alone = tx.keeps_rule("a ruling changes no entry, payment, credit or report", ruled_alone)
-    proved require kept_alone
-
-    kept_from_imports = tx.keeps_rule(
-      "an import or an undo changes no payment, credit or report",
-      no_imports or nothing_released,
-    )
-    proved require kept_from_imports
-
-    is_importing = not imports.all_changes(before.imports, (_, was, _) => was is not none)
-    only_adds = not is_importing
-      or (donors.all_old_rows(before.donors, _ => false)
-        and gifts.all_changes(before.gifts, (_, was, now) => is_added_or_linked(was, now)))
-    kept_saved =
-      tx.keeps_rule("an import changes no saved donor or gift, but to add a reference", only_adds)
-    proved require kept_saved
-
-    undone_whole = imports.all_old_rows(before.imports, was => after.has_undone(was, before))
-    tx.guard_rule(
-      "an undo deletes all of its import's gifts, and only what that added",
-      undone_whole,
-    )
-
-    nothing_undone = payments.all_old_rows(before.payments, _ => false)
-      and releases.all_old_rows(before.releases, _ => false)
-      and reports.all_old_rows(before.reports, _ => false)
-      and descriptions.all_old_rows(before.descriptions, _ => false)
-      and projects.all_changes(before.projects, (_, was, now) => keeps_project(was, now))
-      and gifts.all_changes(before.gifts, (_, was, now) => keeps_gift(was, now))
-    kept_history = tx.keeps_rule("what has been released stands", nothing_undone)
-    proved require kept_history
-
-    is_merging = not gifts.all_changes(before.gifts, (_, was, now) => {
-      was is none or now is none or was?.donor_id == now?.donor_id
-    })
-
-    only_moves = not is_merging
-      or (nothing_released
-        and gifts.all_changes(before.gifts, (_, was, now) => { after.has_merged(was, now) }))
-    kept_whole =
-      tx.keeps_rule("a merge moves a removed donor's gifts, and changes nothing else", only_moves)
-    proved require kept_whole
-
-    no_names_lost = donors.all_changes(before.donors, (_, was, now) => keeps_merged_names(was, now))
-    kept_names = tx.keeps_rule("a donor keeps the names that were merged into them", no_names_lost)
-    proved require kept_names
-
-    next = before.releases.size() + 1
-    is_releasing = releases.has(next) and not before.releases.has(next)
-    all_together = releases.all_changes(before.releases, (number, _, _) => number == next)
-      and payments.all_changes(before.payments, (key, _, now) => {
-        payment = now else return false
-        is_releasing
-          and payment.release == next
-          and key == (payment.project_id, next, payment.gift_id)
-      })
-      and projects.all_changes(before.projects, (_, was, now) => {
-        adds_only(credits_in(was), credits_in(now), if is_releasing { next } else { none })
-      })
-      and reports.all_changes(before.reports, ((donor_id, number), _, now) => {
-        is_releasing and number == next and now?.owner == donor_id
-      })
-      and descriptions.all_changes(before.descriptions, ((number, _), _, _) => {
-        is_releasing and number == next
-      })
-
-    kept_together =
-      tx.keeps_rule("payments, credits and reports are saved with their release", all_together)
-    proved require kept_together
-
-    // Nothing that this compares can change afterward, apart from what the next report corrects.
-    all_told = reports.all_changes(before.reports, ((donor_id, _), _, _) => donors.has(donor_id))
-      and (not is_releasing or after.tells_everyone(next))
-    tx.guard_rule("each donor is told what was saved", all_told)
+    // Releases
+    what_was_released_stands(before, after, edit tx)
+    a_release_is_saved_together(before, after, edit tx)
+    donors_are_told_what_was_saved(before, after, edit tx)
 
     if not tx.skips_proof {
       // A director releases the revision that they saw, so one number can't stand for two drafts.
@@ -157,7 +70,8 @@ pub State is saved_state.Stored {
       // The same goes for the import that staff saw.
       proved require after.giving_revision > before.giving_revision
         or (after.giving_revision == before.giving_revision and every id: Text {
-          gifts.row(id) == before.gifts.row(id) and donors.row(id) == before.donors.row(id)
+          after.gifts.row(id) == before.gifts.row(id)
+            and after.donors.row(id) == before.donors.row(id)
         })
 
       // No mutation relies on the guard in `invariants` for this, whether it spends or corrects.
@@ -237,16 +151,199 @@ pub State is saved_state.Stored {
   }
 }
 
-fn State.has_same_entries(self, before: State) -> Bool {
-  @projects.all_changes(before.projects, (_, _, _) => false) and @has_same_giving(before)
+// ## Who may make a change
+
+fn only_staff_name_others(before: State, after: State, edit tx: saved_state.Tx) {
+  only_own_name = after.names.all_changes(before.names, (id, _, _) => id == tx.user_id)
+  tx.guard_rule("only staff can set someone else's name", only_own_name or is_by(:staff, tx))
 }
 
-fn State.has_same_giving(self, before: State) -> Bool {
-  @gifts.all_changes(before.gifts, (_, _, _) => false)
-    and @donors.all_changes(before.donors, (_, _, _) => false)
+fn only_staff_make_entries(before: State, after: State, edit tx: saved_state.Tx) {
+  holds = is_by(:staff, tx)
+    or (has_same_entries(before, after)
+      and is_unchanged(before.imports, after.imports)
+      and is_unchanged(before.merged_addresses, after.merged_addresses))
+  kept = tx.keeps_rule("only staff make entries", holds)
+  proved require kept
 }
 
-fn credits_in(project: Project?) -> List<Credit> { project?.credits else [] }
+fn only_directors_release(before: State, after: State, edit tx: saved_state.Tx) {
+  holds = is_by(:director, tx) or releases_nothing(before, after)
+  kept = tx.keeps_rule("only a director releases anything", holds)
+  proved require kept
+}
+
+fn only_directors_rule(before: State, after: State, edit tx: saved_state.Tx) {
+  holds = after.rulings.all_changes(before.rulings, (_, _, now) => {
+    is_by(:director, tx) and (now is none or now?.director_id == tx.user_id)
+  })
+
+  kept = tx.keeps_rule("only a director rules on a match, in their own name", holds)
+  proved require kept
+}
+
+fn is_by(least: Role, tx: saved_state.Tx) -> Bool { tx.role >= least.rank() }
+
+// ## Projects
+
+fn no_project_gains_a_twin(before: State, after: State, edit tx: saved_state.Tx) {
+  holds = after.projects.all_new_values(
+    before.projects,
+    project => project.details.identity(),
+    identity => after.projects.count_by(it => it.identity, identity) == 1,
+  )
+  kept = tx.keeps_rule("no project is given another's title, place and date", holds)
+  proved require kept
+}
+
+// ## Rulings
+
+fn a_ruling_changes_nothing_else(before: State, after: State, edit tx: saved_state.Tx) {
+  holds = is_unchanged(before.rulings, after.rulings)
+    or (has_same_entries(before, after) and releases_nothing(before, after))
+  kept = tx.keeps_rule("a ruling changes no entry, payment, credit or report", holds)
+  proved require kept
+}
+
+// ## Imports
+
+fn an_import_releases_nothing(before: State, after: State, edit tx: saved_state.Tx) {
+  holds = is_unchanged(before.imports, after.imports) or releases_nothing(before, after)
+  kept = tx.keeps_rule("an import or an undo changes no payment, credit or report", holds)
+  proved require kept
+}
+
+fn an_import_only_adds(before: State, after: State, edit tx: saved_state.Tx) {
+  is_importing = not after.imports.all_changes(before.imports, (_, was, _) => was is not none)
+  holds = not is_importing
+    or (only_gains_rows(before.donors, after.donors)
+      and after.gifts.all_changes(before.gifts, (_, was, now) => is_added_or_linked(was, now)))
+  kept = tx.keeps_rule("an import changes no saved donor or gift, but to add a reference", holds)
+  proved require kept
+}
+
+fn is_added_or_linked(was: Gift?, now: Gift?) -> Bool {
+  earlier = was else return true
+  later = now else return false
+  earlier.reference is none and later == Gift { ..earlier, reference: later.reference }
+}
+
+// A saved import is only ever edited by undoing it.
+fn an_undo_deletes_just_its_import(before: State, after: State, edit tx: saved_state.Tx) {
+  holds = after.imports.all_old_rows(before.imports, was => after.has_undone(was, before))
+  tx.guard_rule("an undo deletes all of its import's gifts, and only what that added", holds)
+}
+
+fn State.has_undone(self, undone: Import, before: State) -> Bool {
+  (gift_ids, donor_ids) = (Set.of(undone.gift_ids), Set.of(undone.donor_ids))
+  undone.gift_ids.all(id => not @gifts.has(id))
+    and @gifts.all_changes(before.gifts, (id, _, _) => gift_ids.has(id))
+    and @donors.all_changes(before.donors, (id, _, now) => {
+      donor_ids.has(id)
+        and now is none
+        and @reports.count_under(id) == 0
+        and not before.merged_addresses.has(id)
+    })
+}
+
+// ## Merges
+
+// Any change that gives a gift to another donor counts as a merge.
+fn a_merge_only_moves_gifts(before: State, after: State, edit tx: saved_state.Tx) {
+  is_merging = not after.gifts.all_changes(before.gifts, (_, was, now) => {
+    was is none or now is none or was?.donor_id == now?.donor_id
+  })
+
+  holds = not is_merging
+    or (releases_nothing(before, after)
+      and after.gifts.all_changes(before.gifts, (_, was, now) => after.has_merged(was, now)))
+  kept = tx.keeps_rule("a merge moves a removed donor's gifts, and changes nothing else", holds)
+  proved require kept
+}
+
+fn State.has_merged(self, was: Gift?, now: Gift?) -> Bool {
+  earlier = was else return false
+  later = now else return false
+  not @donors.has(earlier.donor_id) and later == Gift { ..earlier, donor_id: later.donor_id }
+}
+
+fn merged_names_are_kept(before: State, after: State, edit tx: saved_state.Tx) {
+  holds = after.donors.all_changes(before.donors, (_, was, now) => keeps_merged_names(was, now))
+  kept = tx.keeps_rule("a donor keeps the names that were merged into them", holds)
+  proved require kept
+}
+
+fn keeps_merged_names(was: Private<Donor>?, now: Private<Donor>?) -> Bool {
+  earlier = open_for_rules(was else return true).merged_names
+  later = open_for_rules(now else return true).merged_names
+  kept = Set.of(later)
+  earlier.all(name => kept.has(name))
+}
+
+// ## Releases
+
+fn what_was_released_stands(before: State, after: State, edit tx: saved_state.Tx) {
+  holds = only_gains_rows(before.payments, after.payments)
+    and only_gains_rows(before.releases, after.releases)
+    and only_gains_rows(before.reports, after.reports)
+    and only_gains_rows(before.descriptions, after.descriptions)
+    and after.projects.all_changes(before.projects, (_, was, now) => keeps_project(was, now))
+    and after.gifts.all_changes(before.gifts, (_, was, now) => keeps_gift(was, now))
+  kept = tx.keeps_rule("what has been released stands", holds)
+  proved require kept
+}
+
+// Once a project has been paid for, its facts are fixed, and its credits are only added to.
+fn keeps_project(was: Project?, now: Project?) -> Bool {
+  earlier = was else return true
+  if earlier.funded == 0 { return true }
+  later = now else return false
+  later.details.work.is_same_as(earlier.details.work)
+    and later.credits.size >= earlier.credits.size
+    and later.credits[..earlier.credits.size] == earlier.credits[..]
+}
+
+// Once a gift has been spent from, it stays its donor's, and still allows all that it did.
+fn keeps_gift(was: Gift?, now: Gift?) -> Bool {
+  earlier = was else return true
+  if earlier.spent == 0 { return true }
+  later = now else return false
+  later.donor_id == earlier.donor_id
+    and later.details.restriction.is_no_tighter_than(earlier.details.restriction)
+}
+
+fn a_release_is_saved_together(before: State, after: State, edit tx: saved_state.Tx) {
+  State { projects, payments, releases, reports, descriptions, .. } = after
+  release = new_release(before, after)
+  holds = releases.all_changes(before.releases, (number, _, _) => number == release)
+    and payments.all_changes(before.payments, (key, _, now) => {
+      payment = now else return false
+      payment.release == release and key == (payment.project_id, payment.release, payment.gift_id)
+    })
+    and projects.all_changes(before.projects, (_, was, now) => {
+      adds_only(credits_in(was), credits_in(now), release)
+    })
+    and reports.all_changes(before.reports, ((donor_id, number), _, now) => {
+      number == release and now?.owner == donor_id
+    })
+    and descriptions.all_changes(before.descriptions, ((number, _), _, _) => number == release)
+  kept = tx.keeps_rule("payments, credits and reports are saved with their release", holds)
+  proved require kept
+}
+
+// Whether the credits that have been added, if any, are all that release's.
+fn adds_only(was: [Credit], now: [Credit], release: Int?) -> Bool {
+  claim result == every i in was.size..now.size { now[i].release == release }
+
+  now[min(was.size, now.size)..].all(credit => credit.release == release)
+}
+
+// Nothing that this compares can change afterward, apart from what the next report corrects.
+fn donors_are_told_what_was_saved(before: State, after: State, edit tx: saved_state.Tx) {
+  holds = after.reports.all_changes(before.reports, ((id, _), _, _) => after.donors.has(id))
+    and if new_release(before, after) is some(number) { after.tells_everyone(number) } else { true }
+  tx.guard_rule("each donor is told what was saved", holds)
+}
 
 // Each report in this release agrees with the saved rows, and a donor who gets none has no news.
 fn State.tells_everyone(self, release: Int) -> Bool {
@@ -279,67 +376,59 @@ fn State.tells_everyone(self, release: Int) -> Bool {
   @releases.get(release)?.report_count == report_count
 }
 
+// ## What several rules ask about a change
+
+// No row has been added, edited or removed.
+fn is_unchanged<K: store.SavedKey, V: Copy + Owned + Equal, By: store.Indexes<K, V>>(
+  before: store.Table<K, V, store.InMemory, By>,
+  after: store.Table<K, V, store.InMemory, By>,
+) -> Bool {
+  after.all_changes(before, (_, _, _) => false)
+}
+
+// No row has been edited or removed.
+fn only_gains_rows<K: store.SavedKey, V: Copy + Owned + Equal, By: store.Indexes<K, V>>(
+  before: store.Table<K, V, store.InMemory, By>,
+  after: store.Table<K, V, store.InMemory, By>,
+) -> Bool {
+  after.all_old_rows(before, _ => false)
+}
+
+// The entries are the projects, the gifts and the donors.
+fn has_same_entries(before: State, after: State) -> Bool {
+  is_unchanged(before.projects, after.projects) and has_same_giving(before, after)
+}
+
+fn has_same_giving(before: State, after: State) -> Bool {
+  is_unchanged(before.gifts, after.gifts) and is_unchanged(before.donors, after.donors)
+}
+
+// It touches no payment, credit, release, report or description.
+fn releases_nothing(before: State, after: State) -> Bool {
+  is_unchanged(before.payments, after.payments)
+    and after.projects.all_changes(
+      before.projects,
+      (_, was, now) => credits_in(was) == credits_in(now),
+    )
+    and is_unchanged(before.releases, after.releases)
+    and is_unchanged(before.reports, after.reports)
+    and is_unchanged(before.descriptions, after.descriptions)
+}
+
+// The number of the next release, if this change adds that.
+fn new_release(before: State, after: State) -> Int? {
+  next = before.releases.size() + 1
+  if after.releases.has(next) and not before.releases.has(next) { next } else { none }
+}
+
+fn credits_in(project: Project?) -> List<Credit> { project?.credits else [] }
+
 // main.stet only lets `rules` call this.
 fn open_for_rules<T: Copy + Owned>(stored: Private<T>) -> T {
   stored.read(private_rows.read_as(stored.owner)) else panic("that's the row's owner")
 }
 
-// Whether the credits that have been added, if any, are all that release's.
-fn adds_only(was: [Credit], now: [Credit], release: Int?) -> Bool {
-  claim result == every i in was.size..now.size { now[i].release == release }
-
-  now[min(was.size, now.size)..].all(credit => credit.release == release)
-}
-
-// Once a project has been paid for, its facts are fixed, and its credits are only added to.
-fn keeps_project(was: Project?, now: Project?) -> Bool {
-  earlier = was else return true
-  if earlier.funded == 0 { return true }
-  later = now else return false
-  later.details.work.is_same_as(earlier.details.work)
-    and later.credits.size >= earlier.credits.size
-    and later.credits[..earlier.credits.size] == earlier.credits[..]
-}
-
-// Once a gift has been spent from, it stays its donor's, and still allows all that it did.
-fn keeps_gift(was: Gift?, now: Gift?) -> Bool {
-  earlier = was else return true
-  if earlier.spent == 0 { return true }
-  later = now else return false
-  later.donor_id == earlier.donor_id
-    and later.details.restriction.is_no_tighter_than(earlier.details.restriction)
-}
-
-fn keeps_merged_names(was: Private<Donor>?, now: Private<Donor>?) -> Bool {
-  earlier = open_for_rules(was else return true).merged_names
-  later = open_for_rules(now else return true).merged_names
-  kept = Set.of(later)
-  earlier.all(name => kept.has(name))
-}
-
-fn is_added_or_linked(was: Gift?, now: Gift?) -> Bool {
-  earlier = was else return true
-  later = now else return false
-  earlier.reference is none and later == Gift { ..earlier, reference: later.reference }
-}
-
-fn State.has_merged(self, was: Gift?, now: Gift?) -> Bool {
-  earlier = was else return false
-  later = now else return false
-  not @donors.has(earlier.donor_id) and later == Gift { ..earlier, donor_id: later.donor_id }
-}
-
-fn State.has_undone(self, undone: Import, before: State) -> Bool {
-  (gift_ids, donor_ids) = (Set.of(undone.gift_ids), Set.of(undone.donor_ids))
-  undone.gift_ids.all(id => not @gifts.has(id))
-    and @gifts.all_changes(before.gifts, (id, _, _) => gift_ids.has(id))
-    and @donors.all_changes(before.donors, (id, _, now) => {
-      donor_ids.has(id)
-        and now is none
-        and @reports.count_under(id) == 0
-        and not before.merged_addresses.has(id)
-    })
-}
+// ## For the invariants
 
 fn State.allows_every_payment(self) -> Bool {
   claim if result { @keeps_restrictions() }

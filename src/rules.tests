@@ -271,10 +271,23 @@ test "what has been released stands" {
   expect broken_by(:director, db => _ =
       db.projects.update("wells", it => { it.details.work.results = 5 }))
     == rule
-  expect broken_by(:director, db => _ = db.gifts.update("first", it => { it.donor_id = "bo" }))
-    == rule
   expect broken_by(:staff, db => restrict(edit db, Restriction { place: "Nepal" })) == rule
   expect broken_by(:staff, db => restrict(edit db, Restriction {})) is none
+}
+
+test "a spent gift stays its donor's, even in what would otherwise be a merge" {
+  is_donor_removed = each(true, false)
+  broken = broken_by(:director, db => {
+    _ = db.gifts.update("first", it => { it.donor_id = "bo" })
+    if is_donor_removed { db.donors.remove("ann") }
+  })
+
+  expect broken
+    == if is_donor_removed {
+      "what has been released stands"
+    } else {
+      "a merge moves a removed donor's gifts, and changes nothing else"
+    }
 }
 
 test "a released project's place and purpose can be typed another way, but not changed" {
