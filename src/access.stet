@@ -190,6 +190,15 @@ pub fn folder_for_staff(_: Staff, donor_id: Str) -> Folder {
   Folder { reader: private_rows.read_as(donor_id) }
 }
 
+fn State.donor_id_for(self, address: Str) -> Text? {
+  claim if result is some(id) { @has_address(id, address) }
+  claim every id: Text {
+    if @has_address(id, address) { result == id }
+  }
+
+  @donors.find(it => it.email, address).map(found => found.0)
+}
+
 // The releases that have a report in this folder, newest first.
 pub fn State.issues_in(self, folder: Folder) -> List<Issue> {
   claim every issue in result {
@@ -259,4 +268,32 @@ fn State.statement_in(self, report: Report, release: Int) -> Statement {
 
 fn State.release(self, number: Int) -> Release {
   @releases.get(number) else panic("a report is saved with its release")
+}
+
+// ## For the claims
+
+spec fn State.donor_row(self, id: Str) -> Donor? {
+  stored = try @donors.row(id)
+  stored.read(private_rows.read_as(stored.owner))
+}
+
+spec fn State.details_of(self, donor_id: Str) -> DonorDetails? { @donor_row(donor_id)?.details }
+
+// It's the donor's recorded name, or one that was merged into them.
+spec fn State.is_called(self, donor_id: Text, name: Text) -> Bool {
+  @donor_row(donor_id) is some(donor)
+    and (donor.details.name == name or any it in donor.merged_names { it == name })
+}
+
+spec fn State.has_address(self, donor_id: Str, address: Str) -> Bool {
+  @details_of(donor_id)?.email is some(email) and "{email.local_part}@{email.domain}" == address
+}
+
+// The user's account has the address that staff have for this donor.
+spec fn State.is_donor(self, accounts: members.Members, user: User, donor_id: Str) -> Bool {
+  accounts.get(user.id) is some(member) and @has_address(donor_id, member.name.lower_ascii())
+}
+
+spec fn State.has_decided(self, decision: Decision) -> Bool {
+  any id: Text { @rulings.row(id)?.decision == decision }
 }

@@ -69,15 +69,6 @@ pub fn State.remove_donor(edit self, id: Str) {
   @merged_addresses.remove(id)
 }
 
-fn State.donor_id_for(self, address: Str) -> Text? {
-  claim if result is some(id) { @has_address(id, address) }
-  claim every id: Text {
-    if @has_address(id, address) { result == id }
-  }
-
-  @donors.find(it => it.email, address).map(found => found.0)
-}
-
 // ## Merges
 
 // The gifts keep their ids, which are their places in the order of entry.
@@ -422,21 +413,6 @@ fn State.credit(edit self, project_id: Str, credits: List<Credit>) {
 }
 
 // ## For the proof
-
-spec fn State.has_decided(self, decision: Decision) -> Bool {
-  any id: Text { @rulings.row(id)?.decision == decision }
-}
-
-spec fn State.donor_row(self, id: Str) -> Donor? {
-  stored = try @donors.row(id)
-  stored.read(private_rows.read_as(stored.owner))
-}
-
-// It's the donor's recorded name, or one that was merged into them.
-spec fn State.is_called(self, donor_id: Text, name: Text) -> Bool {
-  @donor_row(donor_id) is some(donor)
-    and (donor.details.name == name or any it in donor.merged_names { it == name })
-}
 
 // The tables are later states of the same ones, so the rules can tell what has changed in them.
 spec fn State.follows(self, before: State) -> Bool {

@@ -85,14 +85,3 @@ spec fn State.has_same_reports(self, other: State, donor_id: Str) -> Bool {
       }
   }
 }
-
-// The user's account has the address that staff have for this donor.
-spec fn State.is_donor(self, accounts: members.Members, user: User, donor_id: Str) -> Bool {
-  accounts.get(user.id) is some(member) and @has_address(donor_id, member.name.lower_ascii())
-}
-
-spec fn State.has_address(self, donor_id: Str, address: Str) -> Bool {
-  @details_of(donor_id)?.email is some(email) and "{email.local_part}@{email.domain}" == address
-}
-
-spec fn State.details_of(self, donor_id: Str) -> DonorDetails? { @donor_row(donor_id)?.details }
