@@ -1,9 +1,18 @@
 // What the server saves. The charity's tables are private to this module, so an export can only get
 // at them through access.stet. rules.stet has the rules that every change has to follow.
 part access
-part changes
 part privacy
 part rules
+
+// These are the only code that edits the charity's tables. Where a change would break one of the
+// rules, they refuse it first, in words that staff can act on.
+part changes/donors
+part changes/gifts
+part changes/imports
+part changes/merges
+part changes/projects
+part changes/releases
+part changes/rulings
 
 import calls
 import server/backend { Staff, Tx, User }
