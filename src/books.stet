@@ -1,10 +1,10 @@
 // The charity's records as plain values, and what the next release would add to them.
-import ../share/label_key { label_key }
 import ../share/money { Amount, Money }
+import ../share/text_keys { label_key }
 import ./division
 import ./matching { Bill, Pot }
 import ./numbering { credited_to }
-import ./records { Credit, Day, DonorDetails, Gift, Payment, Project, ResultCount, Work, key_of }
+import ./records { Credit, Day, DonorDetails, Gift, Payment, Project, ResultCount, Work }
 
 // The maps are by id. `release` is the number that the next release will have, so a payment or a
 // credit with that number is only a draft.
@@ -202,8 +202,8 @@ fn pot_for(gift: Gift) -> Pot {
   restriction = gift.details.restriction
   Pot {
     left: (gift.details.amount - gift.spent).units,
-    place: key_of(restriction.place),
-    purpose: key_of(restriction.purpose),
+    place: restriction.place_key(),
+    purpose: restriction.purpose_key(),
   }
 }
 

@@ -1,6 +1,7 @@
 // Works out whose gift a spreadsheet's row is.
 import email { Email }
-import ./records { DonorDetails, plainly_written }
+import ../share/text_keys { identifier_key }
+import ./records { DonorDetails }
 
 // A saved donor's id, or a position among the donors that the file adds.
 pub type Giver = saved(Text) | new(Int)
@@ -44,12 +45,12 @@ pub fn Directory.find(self, row: DonorDetails) -> Giver? {
 
   if row.email is some(address) { return @by_address.get(address) }
 
-  [giver] = try @by_name.get(plainly_written(row.name)) else fail Doubt.several
+  [giver] = try @by_name.get(identifier_key(row.name)) else fail Doubt.several
   if @donors[giver].email is not none { fail Doubt.has_address }
   giver
 }
 
-pub fn Directory.has_name(self, name: Str) -> Bool { @by_name.has(plainly_written(name)) }
+pub fn Directory.has_name(self, name: Str) -> Bool { @by_name.has(identifier_key(name)) }
 
 pub fn Directory.add(edit self, donor: DonorDetails) -> Giver {
   claim result is :new(_)
@@ -68,7 +69,7 @@ fn Directory.enter(edit self, giver: Giver, donor: DonorDetails) {
 
   @donors[giver] = donor
   if donor.email is some(address) { @by_address[address] = giver }
-  @by_name.get_or_insert(plainly_written(donor.name), []).push(giver)
+  @by_name.get_or_insert(identifier_key(donor.name), []).push(giver)
 }
 
 pub spec fn Directory.began_with(self, saved: Map<Text, DonorDetails>) -> Bool {

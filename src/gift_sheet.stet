@@ -7,10 +7,9 @@ import time
 import unicode
 import ../share/import_limits { max_gifts }
 import ../share/money { Amount, Money }
+import ../share/text_keys { identifier_key }
 import ./entering { has_begun }
-import ./records {
-  Day, DonorDetails, GiftDetails, Label, Name, Reference, Restriction, plainly_written,
-}
+import ./records { Day, DonorDetails, GiftDetails, Label, Name, Reference, Restriction }
 
 pub table Column | heading: Str {
   reference      | "Reference"
@@ -67,9 +66,9 @@ fn Sheet.add_rows(edit self, edit reader: csv.Reader, now: Moment) {
 fn Sheet.layout_of(edit self, headings: [Text]) -> Layout? {
   var positions = List<Size>()
   for column in Column.all {
-    wanted = plainly_written(column.heading)
-    if headings.find_where(it => plainly_written(it) == wanted) is some(position) {
-      if headings[position + 1..].any(it => plainly_written(it) == wanted) {
+    wanted = identifier_key(column.heading)
+    if headings.find_where(it => identifier_key(it) == wanted) is some(position) {
+      if headings[position + 1..].any(it => identifier_key(it) == wanted) {
         @refuse(1, column, "Row 1 has this heading more than once.")
       } else {
         positions.push(position)
@@ -174,7 +173,7 @@ fn Sheet.refuse_repeats(edit self) {
   var rows_with = Map<Text, List<Int>>()
   for row in @rows {
     reference = row.reference else continue
-    rows_with.get_or_insert(plainly_written(reference), []).push(row.number)
+    rows_with.get_or_insert(identifier_key(reference), []).push(row.number)
   }
 
   for _, numbers in rows_with {

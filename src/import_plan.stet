@@ -1,12 +1,9 @@
 // Decides what importing a spreadsheet would do with each row, and what staff should look at first.
-import ../share/label_key { label_key }
 import ../share/money { Money }
+import ../share/text_keys { identifier_key, label_key }
 import ./donor_directory { Directory, Doubt, Giver }
 import ./gift_sheet { Column, Remark, Row, Sheet }
-import ./records {
-  Counts, Day, DonorDetails, Gift, GiftDetails, GiftEntry, Label, Reference, Work, key_of,
-  plainly_written,
-}
+import ./records { Counts, Day, DonorDetails, Gift, GiftDetails, GiftEntry, Label, Reference, Work }
 
 pub type Step =
   | skip
@@ -134,7 +131,7 @@ fn Planner.plan(edit self, row: Row, saved: Saved) -> PlannedRow {
   claim @knows(saved) and result.step.suits(row, saved, @directory.new_donors)
   claim every i, it in old @directory.new_donors { @directory.new_donors.get(i) == it }
 
-  if row.reference is some(it) and @by_reference.get(plainly_written(it)) is some(gift) {
+  if row.reference is some(it) and @by_reference.get(identifier_key(it)) is some(gift) {
     @notes.extend(differences(row, gift.details))
     return PlannedRow { row, donor: saved.donors[gift.donor_id], step: :skip }
   }
@@ -153,7 +150,7 @@ fn Planner.giver_of(edit self, row: Row) -> Giver? {
 
   if found is some(giver) {
     name = copy @directory.donors[giver].name
-    if plainly_written(name) != plainly_written(donor.name) {
+    if identifier_key(name) != identifier_key(donor.name) {
       @note(row, :donor, "The row says {donor.name}, but its address is that of {name}.")
     }
 
@@ -205,10 +202,10 @@ fn differences(row: Row, saved: GiftDetails) -> List<Remark> {
   cells: [(Column, Bool, Text, Text)] = [
     (:received, given.received == saved.received, "{given.received}", "{saved.received}"),
     (:amount, given.amount == saved.amount, "{given.amount}", "{saved.amount}"),
-    (:place, key_of(wanted.place) == key_of(kept.place), quoted(wanted.place), quoted(kept.place)),
+    (:place, wanted.place_key() == kept.place_key(), quoted(wanted.place), quoted(kept.place)),
     (
       :purpose,
-      key_of(wanted.purpose) == key_of(kept.purpose),
+      wanted.purpose_key() == kept.purpose_key(),
       quoted(wanted.purpose),
       quoted(kept.purpose),
     ),
@@ -254,7 +251,7 @@ spec fn have_same_address(a: DonorDetails?, b: DonorDetails?) -> Bool {
 }
 
 spec fn Saved.has_reference(self, reference: Str) -> Bool {
-  any _, gift in @gifts { gift.reference_key() == plainly_written(reference) }
+  any _, gift in @gifts { gift.reference_key() == identifier_key(reference) }
 }
 
 spec fn Planner.knows(self, saved: Saved) -> Bool {

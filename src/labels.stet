@@ -1,7 +1,7 @@
 // Forms suggest the places and purposes that are in use, since a gift only matches a project that
 // spells them the same way.
 import server/backend { Staff }
-import ../share/label_key { label_key }
+import ../share/text_keys { label_key }
 import ./records { Label }
 import ./state { State }
 

@@ -1,9 +1,9 @@
 // The charity's position at a glance, counting the drafts.
-import unicode
 import server/backend { Staff }
 import ../share/money { Money }
+import ../share/text_keys { results_key }
 import ./books { Books }
-import ./records { Restriction, Work, key_of }
+import ./records { Restriction, Work }
 import ./state { State }
 
 // All the results that have one name, such as the wells of every project. `draft` is the part of
@@ -41,7 +41,7 @@ fn outcomes_in(books: Books) -> List<Outcome> {
   var outcomes = Map<Text, Outcome>()
   for _, project in books.projects {
     work = project.details.work
-    edit outcome = outcomes.get_or_insert(unicode.name_key(work.plural), Outcome { work })
+    edit outcome = outcomes.get_or_insert(results_key(work.plural), Outcome { work })
     outcome.total += work.results
     outcome.credited += project.credits.sum(credit => credit.count)
     outcome.draft += project.credits.filter(it => it.release == books.release).sum(it => it.count)
@@ -55,8 +55,8 @@ fn waiting_in(books: Books) -> List<Waiting> {
   for _, gift in books.gifts {
     if gift.spent == gift.details.amount { continue }
     restriction = gift.details.restriction
-    (place, purpose) = (key_of(restriction.place), key_of(restriction.purpose))
-    edit group = groups.get_or_insert((place, purpose), Waiting { restriction })
+    key = (restriction.place_key(), restriction.purpose_key())
+    edit group = groups.get_or_insert(key, Waiting { restriction })
     group.amount += gift.details.amount - gift.spent
     group.gift_count += 1
   }

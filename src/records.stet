@@ -3,9 +3,8 @@
 import email { Email }
 import fields
 import time
-import unicode
-import ../share/label_key { label_key }
 import ../share/money { Amount, Money }
+import ../share/text_keys { identifier_key, label_key }
 
 pub type Name = Text
   where not it.is_blank() and it.char_count() <= 100, "Enter a name of up to 100 characters."
@@ -33,8 +32,8 @@ pub data Work {
 
 // Whether they differ at most in how the place and the purpose are typed.
 pub fn Work.is_same_as(self, other: Work) -> Bool {
-  is_met(@place, other.place)
-    and is_met(@purpose, other.purpose)
+  label_key(@place) == label_key(other.place)
+    and label_key(@purpose) == label_key(other.purpose)
     and Work { ..self, place: other.place, purpose: other.purpose } == other
 }
 
@@ -46,9 +45,6 @@ pub type ProjectIdentity = (Text, Text, time.Date)
 pub fn ProjectDetails.identity(self) -> ProjectIdentity {
   (label_key(@title), label_key(@work.place), @finished)
 }
-
-// How references, donors' names and a file's headings are compared.
-pub fn plainly_written(text: Str) -> Text { unicode.name_key(unicode.words(text).join(" ")) }
 
 // Some of a project's results, which one release gave to one donor.
 pub data Credit { release: Int, donor_id: Text, count: ResultCount }
@@ -87,11 +83,12 @@ pub fn Restriction.allows(self, work: Work) -> Bool {
   is_met(@place, work.place) and is_met(@purpose, work.purpose)
 }
 
-pub fn key_of(label: Label?) -> Text? { label.map(it => label_key(it)) }
-
 fn is_met(wanted: Label?, label: Label) -> Bool {
   if wanted is some(only) { label_key(only) == label_key(label) } else { true }
 }
+
+pub fn Restriction.place_key(self) -> Text? { @place.map(it => label_key(it)) }
+pub fn Restriction.purpose_key(self) -> Text? { @purpose.map(it => label_key(it)) }
 
 // The claims use this and not `allows`, so that a slip in one doesn't change both.
 pub spec fn Restriction.forbids(self, work: Work) -> Bool {
@@ -105,8 +102,8 @@ spec fn are_same(a: Str, b: Str) -> Bool {
 
 // Whether each part is either the same or lifted, so that this allows all that `earlier` did.
 pub fn Restriction.is_no_tighter_than(self, earlier: Restriction) -> Bool {
-  (@place is none or key_of(@place) == key_of(earlier.place))
-    and (@purpose is none or key_of(@purpose) == key_of(earlier.purpose))
+  (@place is none or @place_key() == earlier.place_key())
+    and (@purpose is none or @purpose_key() == earlier.purpose_key())
 }
 
 // Both the rule about spent gifts and the code that corrects one rely on the function above.
@@ -129,7 +126,7 @@ pub data Gift {
 } where 0 <= spent <= details.amount
 
 // No two gifts have the same one of these.
-pub fn Gift.reference_key(self) -> Text? { @reference.map(it => plainly_written(it)) }
+pub fn Gift.reference_key(self) -> Text? { @reference.map(it => identifier_key(it)) }
 
 // What staff type for a gift.
 pub data GiftEntry {

@@ -27,7 +27,7 @@ import ./discretion
 import ./import_plan { Plan }
 import ./records {
   Credit, Decision, Donor, DonorDetails, Gift, GiftEntry, Import, Match, Name, Named, Payment,
-  Project, ProjectDetails, ProjectIdentity, Reference, Release, Ruling, plainly_written,
+  Project, ProjectDetails, ProjectIdentity, Reference, Release, Ruling,
 }
 import ./reports { own_page }
 import ./roles { Role }

@@ -4,7 +4,7 @@ import text_search
 import time
 import widgets/combobox { Combobox }
 import widgets/dialog
-import ../../share/label_key { label_key }
+import ../../share/text_keys { label_key }
 
 pub fn today() -> time.Date { locale.local_date(Clock.now()) else time.date(Clock.now()) }
 

@@ -13,7 +13,7 @@ pub view ObjectionView(objection: Objection, may_rule: Bool, on.rule: Int) {
     column("found.donor_name", "Donor", cell_class: "wrap"),
     actions_column("Decide", width: 190),
   ].filter(it => may_rule or not it.is_actions)
-  live table = data_table.table(objection.matches, row => key_of(row.found), @columns)
+  live table = data_table.table(objection.matches, row => row_id(row.found), @columns)
 
   <p class="alert warning">"These can't be released yet. {objection.message}"</p>
   <p class="muted">
@@ -33,7 +33,7 @@ pub view ObjectionView(objection: Objection, may_rule: Bool, on.rule: Int) {
 }
 
 // One text can have two of a donor's names in it.
-fn key_of(it: Match) -> Text {
+fn row_id(it: Match) -> Text {
   "{it.donor_id} {it.donor_name.size} {it.donor_name} {it.text}"
 }
 

@@ -1,7 +1,7 @@
 // How figures are put into words.
 import locale
-import unicode
 import ../../share/money { Money, currency }
+import ../../share/text_keys { results_key }
 import ../../src/numbering { Span }
 import ../../src/records { Restriction, Work }
 
@@ -20,7 +20,7 @@ pub fn listed(results: [(Int, Work)]) -> Text {
   var totals = Map<Text, (Int, Work)>()
   for (count, work) in results {
     if count > 0 {
-      totals.get_or_insert(unicode.name_key(work.plural), (0, work)).0 += count
+      totals.get_or_insert(results_key(work.plural), (0, work)).0 += count
     }
   }
 
