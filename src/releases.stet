@@ -40,7 +40,7 @@ export query preview(staff: Staff, db: State) -> Preview {
     revision: db.drafts_revision(),
     may_release: may_release(staff.role),
     drafts: rows,
-    objection: objection_to(matches_in(drafts, db.all_names(staff), "", db.passed(staff))),
+    objection: objection_to_releasing(staff, db, drafts, ""),
   }
 }
 
@@ -63,10 +63,19 @@ export query check_letter(staff: Staff, db: State, letter: Prose) -> LetterCheck
   LetterCheck { objection: objection_with(staff, db, letter) }
 }
 
-// Says why the drafts can't be released with this letter, if they can't.
+// Says why today's drafts can't be released with this letter, if they can't.
 pub fn objection_with(staff: Staff, db: State, letter: Str) -> Objection? {
-  books = db.books(staff)
-  objection_to(matches_in(db.drafts(staff, books), db.all_names(staff), letter, db.passed(staff)))
+  objection_to_releasing(staff, db, db.drafts(staff, db.books(staff)), letter)
+}
+
+// The same, for a caller that has already worked out the drafts.
+fn objection_to_releasing(
+  staff: Staff,
+  db: State,
+  drafts: Map<Text, Statement>,
+  letter: Str,
+) -> Objection? {
+  objection_to(matches_in(drafts, db.all_names(staff), letter, db.passed(staff)))
 }
 
 // `seen` is the revision of the preview that the director was looking at.
@@ -85,8 +94,7 @@ export mutation release(staff: Staff, edit db: State, edit tx: Tx, seen: Seen<In
   books = db.books(staff)
   drafts = db.drafts(staff, books)
   if drafts.is_empty() { fail calls.invalid("There's nothing new to report.") }
-  if objection_to(matches_in(drafts, db.all_names(staff), letter, db.passed(staff)))
-      is some(objection) {
+  if objection_to_releasing(staff, db, drafts, letter) is some(objection) {
     fail calls.invalid(objection.message).with_code("held_back")
   }
 
