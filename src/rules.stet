@@ -13,7 +13,7 @@ pub State is saved_state.Stored {
     is_same = has_same_entries(before, after)
       and is_unchanged(before.releases, after.releases)
       and is_unchanged(before.rulings, after.rulings)
-    if not is_same { after.revision += 1 }
+    if not is_same { after.revision += revision_step }
     if not has_same_giving(before, after) { after.giving_revision += 1 }
   }
 

@@ -2,6 +2,7 @@ import calls { Edit, Seen }
 import tasks
 import test_tabs { css }
 import server/scenarios { TestClient, becomes_true, kill, start }
+import ../share/revisions { revision_step }
 import ./account { joined, signed_in }
 import ./donors
 import ./gifts
@@ -120,6 +121,24 @@ test "making a pass or undoing one changes the drafts that a director saw" {
     }
 
     expect director.send(Server.releases.history()).is_empty() and listed(director).size == 1
+  })
+}
+
+test "each ruling returns the revision that it was made on, and moves that on by one step" {
+  play(() => {
+    director = signed_in("admin")
+    _ = enter_anns_project(director, well("Wells of hope", place: "Cape Hope"), ["Hope"])
+    for kind in ["pass", "withhold", "undo"] {
+      before = director.send(Server.releases.preview()).revision
+      made_on = director.send(match kind {
+        "pass" => Server.rulings.pass(listed(director)[0])
+        "withhold" => Server.rulings.withhold("Cape Hope")
+        else => Server.rulings.undo(director.send(Server.rulings.list())[0].id)
+      })
+
+      expect made_on == before
+      expect director.send(Server.releases.preview()).revision == made_on + revision_step
+    }
   })
 }
 

@@ -21,6 +21,7 @@ import server/private_rows { Private, Reader }
 import server/saved_state
 import server/store
 import ../share/money { Money }
+import ../share/revisions { revision_step }
 import ./audit
 import ./books { Books }
 import ./discretion
@@ -61,7 +62,7 @@ pub type State {
   // id.
   merged_addresses: store.Table<Text, Text> = store.Table(),
 
-  // This goes up with each change that could alter the drafts.
+  // This goes up by `revision_step` with each change that could alter the drafts.
   revision: Int = 0,
 
   // This goes up with each change to a donor or a gift.

@@ -6,11 +6,11 @@ import widgets/tabs
 import ../../src/donors { SavedDonor }
 import ../../src/reports
 import ./donor_forms { EditDonorDialog }
+import ./draft_report { DraftReport }
 import ./gift_forms { NewGiftDialog }
 import ./gifts_screen { GiftTable }
 import ./layout { Shell }
 import ./merge_dialog { MergeDialog }
-import ./releases_screen { DraftReport }
 import ./reports_screen { ReportReader }
 
 table Tab | label: Str {

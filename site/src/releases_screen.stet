@@ -1,5 +1,4 @@
 // The drafts that are waiting, the director's form for releasing them, and the releases so far.
-import calls { Seen }
 import icons { Icon }
 import locale
 import extra/data_table { DataTable, column }
@@ -7,11 +6,11 @@ import widgets/dialog
 import widgets/toasts
 import ../../src/records { Prose }
 import ../../src/releases { DraftRow, PastRelease }
-import ../../src/reports
 import ../../src/rulings
+import ./draft_report { DraftReport }
 import ./layout { Shell }
 import ./match_views { ObjectionView, Rulings }
-import ./statement_view { StatementView }
+import ./sitting { sitting_at_releases }
 import ./wording { cash, listed }
 
 view ReleasesScreen() at "/releases" in Shell {
@@ -19,37 +18,13 @@ view ReleasesScreen() at "/releases" in Shell {
   live history = await Server.releases.history()
   live decided = await Server.rulings.list()
   var letter = ""
-
-  // The revision that the director has checked. It's kept here, since the release form comes and
-  // goes, and it only moves on for their own decisions or when a release of theirs is stopped.
-  var checked = @preview.revision
-  var why_stopped: Text? = none
-  var refused_letter: Prose? = none
-
-  fn count_ruling(made_on: Int) {
-    if made_on == @checked { @checked += 1 }
-  }
+  live sitting = sitting_at_releases(() => @preview.revision)
 
   fn release(letter: Prose) {
-    @why_stopped = none
-    @refused_letter = none
-
-    // allow(unchecked-edit): no refresh changes `checked`.
-    await Server.releases.release(Seen.of(@checked), letter) catch e {
-      if e.code == "changed_elsewhere" {
-        @checked = @preview.revision
-        @why_stopped = e.message
-      } else if e.code == "held_back" {
-        @refused_letter = letter
-      } else {
-        fail e
-      }
-
-      return
+    if await @sitting.try_release(letter) {
+      @letter = ""
+      toasts.show("The reports have been released.", kind: :success)
     }
-
-    @letter = ""
-    toasts.show("The reports have been released.", kind: :success)
   }
 
   <title>"Releases"</title>
@@ -77,23 +52,24 @@ view ReleasesScreen() at "/releases" in Shell {
     </dl>
     <Drafts rows={@preview.drafts} letter={@letter}/>
   }
-  if @why_stopped is some(why) { <p class="alert warning" role="alert">{why}</p> }
+  if @sitting.why_stopped is some(why) { <p class="alert warning" role="alert">{why}</p> }
   if not @preview.drafts.is_empty() {
     if @preview.objection is some(objection) {
       <ObjectionView
         objection={objection}
         may_rule={@preview.may_release}
-        on.rule={count_ruling(value)}
+        on.rule={@sitting.count_own_ruling(value)}
       />
     } else if @preview.may_release {
       <ReleaseForm
         count={@preview.drafts.size}
+        is_waiting={@sitting.has_uncounted_ruling}
         letter={edit @letter}
-        on.type={@refused_letter = none}
+        on.type={@sitting.forget_refused_letter()}
         on.release={await release(value)}
       />
-      if @refused_letter is some(refused) {
-        <LetterObjection letter={refused} on.rule={count_ruling(value)}/>
+      if @sitting.refused_letter is some(refused) {
+        <LetterObjection letter={refused} on.rule={@sitting.count_own_ruling(value)}/>
       }
     } else {
       <p class="alert">"These are waiting for a director to release them."</p>
@@ -102,7 +78,11 @@ view ReleasesScreen() at "/releases" in Shell {
   if not @decided.is_empty() {
     <section>
       <h2>"Decisions about names"</h2>
-      <Rulings rows={@decided} may_rule={@preview.may_release} on.rule={count_ruling(value)}/>
+      <Rulings
+        rows={@decided}
+        may_rule={@preview.may_release}
+        on.rule={@sitting.count_own_ruling(value)}
+      />
     </section>
   }
   if not @history.is_empty() {
@@ -158,25 +138,8 @@ view Drafts(rows: List<DraftRow>, letter: Str) {
   }
 }
 
-pub view DraftReport(donor_id: Text, letter: Str = "") {
-  live draft = Server.reports.draft(donor_id)
-
-  page = @draft else return
-
-  if page.statement is some(statement) {
-    <StatementView statement={statement} dateline="Draft, not yet released" letter={letter}/>
-  } else {
-    <p class="empty">"There's nothing new to tell this donor."</p>
-  }
-}
-
-view ReleaseForm(count: Int, edit letter: Text, on.type, on.release: Prose) {
+view ReleaseForm(count: Int, is_waiting: Bool, edit letter: Text, on.type, on.release: Prose) {
   live reports = count.with_noun("report", "reports")
-
-  // A decision that's still on its way hasn't been counted as the director's own.
-  live is_ruling = not (Server.rulings.pass.pending.is_empty()
-    and Server.rulings.withhold.pending.is_empty()
-    and Server.rulings.undo.pending.is_empty())
 
   fn ask(letter: Prose) {
     detail = "Each donor who has an address is emailed a link. What they say was spent and credited can't be taken back."
@@ -193,7 +156,7 @@ view ReleaseForm(count: Int, edit letter: Text, on.type, on.release: Prose) {
       </label>
     </div>
     <footer>
-      <button class="primary" disabled={@is_ruling}>
+      <button class="primary" disabled={is_waiting}>
         <Icon name={icons.send}/>"Release {@reports}"
       </button>
     </footer>
@@ -201,10 +164,10 @@ view ReleaseForm(count: Int, edit letter: Text, on.type, on.release: Prose) {
 }
 
 view LetterObjection(letter: Prose, on.rule: Int) {
-  live checked = Server.releases.check_letter(letter)
+  live letter_check = Server.releases.check_letter(letter)
 
   <div class="stack" role="status">
-    if @checked?.objection is some(objection) {
+    if @letter_check?.objection is some(objection) {
       <ObjectionView objection={objection} may_rule={true} on.rule={await on.rule(value)}/>
     }
   </div>
