@@ -14,7 +14,7 @@ import ./records { DonorDetails, Match }
 import ./releases
 import ./reports
 import ./rulings
-import ./samples { donor, enter_sample, file_a, gift, import_all, release_all, upload }
+import ./samples { ann_and_bos_rows, donor, enter_sample, gift, import_all, release_all, upload }
 
 // This fails if a user can see or change what's another's, or use what's only for staff. It finds
 // each export by itself.
@@ -100,7 +100,10 @@ fn try_refused_calls(outsiders: [TestClient], donor_id: Str = "") {
       copy deleting,
       Server.imports.undo("any"),
       Server.merges.confirm(Seen.of(merging)),
-      Server.imports.confirm(upload(file_a), Seen.of(Basis { file_hash: "", giving_revision: 0 })),
+      Server.imports.confirm(
+        upload(ann_and_bos_rows),
+        Seen.of(Basis { file_hash: "", giving_revision: 0 }),
+      ),
     ] {
       expect outsider.send(call) fails e and e.kind is :forbidden | :signed_out
     }
@@ -109,7 +112,7 @@ fn try_refused_calls(outsiders: [TestClient], donor_id: Str = "") {
       expect outsider.send(call) fails e and e.kind is :forbidden | :signed_out
     }
 
-    expect outsider.send(Server.imports.preview(upload(file_a))) fails e
+    expect outsider.send(Server.imports.preview(upload(ann_and_bos_rows))) fails e
       and e.kind is :forbidden | :signed_out
   }
 }

@@ -1,19 +1,22 @@
-import ./samples { csv_of, donor, file_a, gift, headings }
+import ./samples { ann_and_bos_rows, csv_of, donor, gift, headings }
 
 fn parsed(text: Str) -> Sheet {
   parse(text, time.parse("2027-03-01T09:00:00Z") else panic("that's a time"))
 }
 
-fn places_of_problems(text: Str) -> List<Text> {
-  parsed(text).problems.map(it => "{it.row} {it.column?.heading else "row"}")
+// Where each remark is, as in "4 Donor", or "4 row" if it's about the whole row.
+pub fn cells_of(remarks: [Remark]) -> List<Text> {
+  remarks.map(it => "{it.row} {it.column?.heading else "row"}")
 }
+
+fn problem_cells(text: Str) -> List<Text> { cells_of(parsed(text).problems) }
 
 fn amount_in(cell: Str) -> Amount? {
   parsed(csv_of(["R1,Ann,,2026-01-10,\"{cell}\",,"])).rows[0].details?.amount
 }
 
 test "each cell is read into its field" {
-  sheet = parsed(csv_of(file_a))
+  sheet = parsed(csv_of(ann_and_bos_rows))
   expect sheet.problems.is_empty()
   expect sheet.rows.map(row => (row.number, "{row.reference else ""}"))
     == [(2, "R1"), (3, "R2"), (4, "R3")]
@@ -38,7 +41,7 @@ test "a mark, line ends, spaces, the columns' order, other columns and blank row
     ",,, ,,,,,,,,",
   ]
 
-  expect parsed(rows.join(each("\r\n", "\n"))) == parsed(csv_of(file_a))
+  expect parsed(rows.join(each("\r\n", "\n"))) == parsed(csv_of(ann_and_bos_rows))
 }
 
 test "every problem is listed, with its row and column" {
@@ -55,7 +58,7 @@ test "every problem is listed, with its row and column" {
     "r9,Ann,,2026-01-10,5,,",
   ])
 
-  expect places_of_problems(text) == [
+  expect problem_cells(text) == [
     "3 Received", "4 Received", "5 Amount", "6 Amount", "7 Amount", "8 Reference", "9 Email",
     "10 Reference", "11 Reference",
   ]
@@ -65,17 +68,16 @@ test "every problem is listed, with its row and column" {
 
 test "each cell may be as long as a form allows, and one row can have a problem in all of them" {
   (label, name) = ("井".repeat(60), "井".repeat(100))
-  expect places_of_problems(csv_of(["{label},{name},,1900-01-01,0.01,{label},{label}"])).is_empty()
-  expect places_of_problems(csv_of(["{label}a,{name}a,a@,1899-12-31,0,{label}a,{label}a"]))
+  expect problem_cells(csv_of(["{label},{name},,1900-01-01,0.01,{label},{label}"])).is_empty()
+  expect problem_cells(csv_of(["{label}a,{name}a,a@,1899-12-31,0,{label}a,{label}a"]))
     == Column.all.map(it => "2 {it.heading}")
-  expect places_of_problems(csv_of([",,,,,Kenya,"]))
+  expect problem_cells(csv_of([",,,,,Kenya,"]))
     == ["2 Reference", "2 Donor", "2 Received", "2 Amount"]
 }
 
 test "a date has to be real, have begun, and be written in one way" {
   date = each("2027-03-02", "2026-02-29", "2026-3-1", "20260301", "2026-03-01 00:00", "46082")
-  expect places_of_problems(csv_of(["R1,Ann,,{date},5,,", "R2,Ann,,2027-03-01,5,,"]))
-    == ["2 Received"]
+  expect problem_cells(csv_of(["R1,Ann,,{date},5,,", "R2,Ann,,2027-03-01,5,,"])) == ["2 Received"]
 }
 
 test "an amount is read with or without commas between its thousands" (amount: Amount) {
@@ -117,28 +119,32 @@ test "no other form of amount is guessed" {
 }
 
 test "row 1 needs each heading once" {
-  rows = file_a.join("\n")
-  expect places_of_problems("{headings.replace("Purpose", "Purpse")}\n{rows}") == ["1 Purpose"]
-  expect places_of_problems("{headings}, amount\n{rows}") == ["1 Amount"]
-  no_headings = each("", "\n{csv_of(file_a)}", csv_of(file_a).replace(",", ";").replace("\"", ""))
-  expect places_of_problems(no_headings) == Column.all.map(it => "1 {it.heading}")
+  rows = ann_and_bos_rows.join("\n")
+  expect problem_cells("{headings.replace("Purpose", "Purpse")}\n{rows}") == ["1 Purpose"]
+  expect problem_cells("{headings}, amount\n{rows}") == ["1 Amount"]
+  no_headings = each(
+    "",
+    "\n{csv_of(ann_and_bos_rows)}",
+    csv_of(ann_and_bos_rows).replace(",", ";").replace("\"", ""),
+  )
+  expect problem_cells(no_headings) == Column.all.map(it => "1 {it.heading}")
   expect parsed(headings) == Sheet {}
 }
 
 test "a row whose cells may have slipped is a problem" {
   row = each("R1,Ann,,2026-01-10,1,500.00,,", "R1,Ann,,2026-01-10,15")
-  expect places_of_problems(csv_of([row])) == ["2 row"]
+  expect problem_cells(csv_of([row])) == ["2 row"]
 }
 
 test "rows are numbered as a spreadsheet shows them, up to a misplaced quotation mark" {
   broken = each(`R3,"Ann,,2026-01-10,5,,`, `R3,Ann "A",,2026-01-10,5,,`)
   rows: List<Text> = ["", "R1,\"Ann\nAbara\",,2026-01-10,5,,", ",,", "R2,Ann,,soon,5,,", "", broken]
-  expect places_of_problems(csv_of(rows + ["R4,Ann,,2026-01-10,5,,"])) == ["5 Received", "7 row"]
-  expect places_of_problems("\"{headings}") == ["1 row"]
+  expect problem_cells(csv_of(rows + ["R4,Ann,,2026-01-10,5,,"])) == ["5 Received", "7 row"]
+  expect problem_cells("\"{headings}") == ["1 row"]
 }
 
 test "a file has to be UTF-8, with up to 10,000 gifts" {
-  latin = concat([csv_of(file_a), "R4,Jos", [0xe9], ",,2026-01-10,5,,"])
+  latin = concat([csv_of(ann_and_bos_rows), "R4,Jos", [0xe9], ",,2026-01-10,5,,"])
   expect parse(latin, Moment.epoch()) fails e and e.message.contains("UTF-8")
 
   rows = List.filled_by(10_001, n => "R{n},Ann,,2026-01-10,5,,\n,,,,,,")
@@ -147,7 +153,7 @@ test "a file has to be UTF-8, with up to 10,000 gifts" {
 }
 
 test "a row that can't be read in full always has a problem" (at: u8, damage: Text) {
-  good = csv_of(file_a)
+  good = csv_of(ann_and_bos_rows)
   start = good.first_bytes(at)
   sheet = parsed("{start}{damage}{good[start.size..]}")
   for row in sheet.rows {

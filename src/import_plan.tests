@@ -1,8 +1,9 @@
 import email { Email }
 import time
 import ./books { Choice }
+import ./gift_sheet { cells_of }
 import ./records { GiftEntry, Name }
-import ./samples { csv_of, donor, file_a, gift, lodwar_wells }
+import ./samples { ann_and_bos_rows, csv_of, donor, gift, lodwar_wells }
 
 // Each donor's id is their position, and so is each gift's. A gift comes with its donor's position.
 fn saved_with(donors: [DonorDetails], gifts: [(Int, GiftEntry)] = []) -> Saved {
@@ -34,15 +35,11 @@ fn steps(plan: Plan) -> List<Text> {
   })
 }
 
-fn places_of(remarks: [Remark]) -> List<Text> {
-  remarks.map(it => "{it.row} {it.column?.heading else "row"}")
-}
-
 test "a donor that an earlier row added is found by address, and another name is pointed out" {
-  plan = planned(file_a)
+  plan = planned(ann_and_bos_rows)
   expect steps(plan) == ["add to new 0", "add to new 1", "add to new 0"]
   expect plan.new_donors == [donor("Ann Abara"), DonorDetails { name: "Bo Berg" }]
-  expect plan.problems.is_empty() and places_of(plan.notes) == ["4 Donor", "4 Purpose"]
+  expect plan.problems.is_empty() and cells_of(plan.notes) == ["4 Donor", "4 Purpose"]
 }
 
 test "a name alone only finds the one donor who has it, if they have no address" {
@@ -60,8 +57,8 @@ test "a name alone only finds the one donor who has it, if they have no address"
   )
 
   expect steps(plan) == ["add to 0", "blocked", "blocked", "add to new 0", "blocked"]
-  expect places_of(plan.problems) == ["3 Email", "4 Received", "4 Email", "6 Email"]
-  expect places_of(plan.notes) == ["5 Donor"] and plan.new_donors == [donor("Cy Chen")]
+  expect cells_of(plan.problems) == ["3 Email", "4 Received", "4 Email", "6 Email"]
+  expect cells_of(plan.notes) == ["5 Donor"] and plan.new_donors == [donor("Cy Chen")]
 }
 
 test "what differs from a skipped or a linked gift is pointed out, apart from capitals" {
@@ -86,7 +83,7 @@ test "what differs from a skipped or a linked gift is pointed out, apart from ca
 
   expect steps(plan) == ["skip", "skip", "link 2", "add to 0"]
   expect plan.rows[0].donor == donor("Ann") and plan.new_donors.is_empty()
-  expect places_of(plan.notes)
+  expect cells_of(plan.notes)
     == ["2 Received", "2 Amount", "2 Place", "2 Purpose", "4 Purpose", "5 Place", "5 Purpose"]
   expect plan.notes[1].reason == "The row has 5.01, and the saved gift has 5.00, which stays."
 }

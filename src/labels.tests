@@ -15,7 +15,8 @@ import ./numbering { Span }
 import ./releases
 import ./reports
 import ./samples {
-  begin, correct, donor, gift, drafts, import_all, lodwar_wells, release_all, saved_gifts, upload,
+  correct, director_with_lodwar_wells, donor, drafts, gift, import_all, lodwar_wells, release_all,
+  saved_gifts, upload,
 }
 
 fn wells_in(place: Label, purpose: Label = "Water") -> ProjectDetails {
@@ -95,7 +96,7 @@ test "retyping a spent gift's place gives its donor a new report, with the same 
 test "an invisible character in its title doesn't make another project" with scenarios {
   play(() => {
     again = ProjectDetails { ..lodwar_wells(), title: "Lodwar wells\u{200b}" }
-    expect begin().send(Server.projects.add(again)) fails e
+    expect director_with_lodwar_wells().send(Server.projects.add(again)) fails e
       and e.message.contains("has already been entered")
   })
 }

@@ -15,13 +15,14 @@ import ./releases
 import ./reports
 import ./rulings
 import ./samples {
-  begin, correct, day, donor, drafts, enter_anns_project, gift, given, import_all, lodwar_wells,
-  references, release_all, saved_gifts, upload, well,
+  correct, day, director_with_lodwar_wells, donor, drafts, enter_anns_project, gift, given,
+  import_all, lodwar_wells, matches, references, release_all, saved_gifts, undo_newest_import,
+  upload, well,
 }
 
 with scenarios
 
-const file_c: List<Text> = ["R1,Cy Chen,cy@example.com,2026-02-01,600,,"]
+const cys_row: List<Text> = ["R1,Cy Chen,cy@example.com,2026-02-01,600,,"]
 
 // Cy Chen has no address, and gave 600. Returns his id.
 fn enter_cy(staff: TestClient) -> Text {
@@ -30,9 +31,9 @@ fn enter_cy(staff: TestClient) -> Text {
   id
 }
 
-// Returns the id of the second Cy Chen, whom that adds.
-fn import_c(staff: TestClient) -> Text {
-  import_all(staff, file_c)
+// The row has an address, so it adds another Cy Chen. Returns his id.
+fn import_second_cy(staff: TestClient) -> Text {
+  import_all(staff, cys_row)
   staff.send(Server.donors.list()).last()?.id else panic("it added a donor")
 }
 
@@ -42,8 +43,8 @@ fn previewed(staff: TestClient, duplicate_id: Str, kept_id: Str) -> Preview {
 
 test "a preview has each record's gifts and the address that will remain, and saves nothing" {
   play(() => {
-    (director, (sam, _)) = (begin(), invited("sam", :staff))
-    (first, second) = (enter_cy(sam), import_c(sam))
+    (director, (sam, _)) = (director_with_lodwar_wells(), invited("sam", :staff))
+    (first, second) = (enter_cy(sam), import_second_cy(sam))
     _ = sam.send(Server.gifts.add(gift(25.50, "2026-03-01", place: "Peru"), second))
     ann = sam.send(Server.donors.add(donor("Ann Abara")))
     before = director.send(Server.releases.preview())
@@ -60,10 +61,10 @@ test "a preview has each record's gifts and the address that will remain, and sa
 
 test "a merge that can't be made isn't shown, and staff are told why" {
   play(() => {
-    director = begin()
+    director = director_with_lodwar_wells()
     first = enter_cy(director)
     release_all(director)
-    second = import_c(director)
+    second = import_second_cy(director)
     for id in [copy first, copy second] {
       expect previewed(director, id, id) fails e
         and e.message == "A record can't be merged into itself."
@@ -88,8 +89,8 @@ fn merge(staff: TestClient, duplicate_id: Str, kept_id: Str) {
 
 test "two records' gifts add up to a well, with no mail, and a later import knows the address" {
   play(() => {
-    (director, (sam, _)) = (begin(), invited("sam", :staff))
-    (first, second) = (enter_cy(sam), import_c(sam))
+    (director, (sam, _)) = (director_with_lodwar_wells(), invited("sam", :staff))
+    (first, second) = (enter_cy(sam), import_second_cy(sam))
     expect drafts(sam) == List.filled(2, Text("Cy Chen: 600.00 spent, wells , 0.00 left"))
 
     since = checkpoint()
@@ -104,7 +105,7 @@ test "two records' gifts add up to a well, with no mail, and a later import know
     expect given(sam) == ["Cy Chen <cy@example.com> 1200.00"] and references(sam) == ["none", "R1"]
     expect drafts(sam) == ["Cy Chen: 1200.00 spent, wells 1-1, 0.00 left"]
     expect director.send(Server.overview.summary()).given == 1_200
-    expect sam.send(Server.imports.preview(upload(file_c))).counts == Counts { skipped: 1 }
+    expect sam.send(Server.imports.preview(upload(cys_row))).counts == Counts { skipped: 1 }
     import_all(sam, ["R2,C Chen,cy@example.com,2026-02-02,5,,"])
     expect given(sam) == ["Cy Chen <cy@example.com> 1205.00"]
   })
@@ -112,7 +113,7 @@ test "two records' gifts add up to a well, with no mail, and a later import know
 
 test "the kept donor's name and address stay, and each gift keeps its place in the order" {
   play(() => {
-    staff = begin()
+    staff = director_with_lodwar_wells()
     earlier = DonorDetails { ..donor("old"), name: "A. Abara" }
     ids = [earlier, DonorDetails { name: "Bo Berg" }, donor("Ann Abara")].map(it => {
       staff.send(Server.donors.add(it))
@@ -136,7 +137,7 @@ test "the kept donor's name and address stay, and each gift keeps its place in t
 
 test "two gifts that look alike both stay, and a duplicate with none is just removed" {
   play(() => {
-    staff = begin()
+    staff = director_with_lodwar_wells()
     ids = List.filled_by(3, _ => staff.send(Server.donors.add(DonorDetails { name: "Dee Diaz" })))
     _ = staff.send(Server.gifts.add(gift(100, "2026-01-10", place: "Peru"), ids[0]))
     _ = staff.send(
@@ -156,11 +157,11 @@ test "two gifts that look alike both stay, and a duplicate with none is just rem
 
 test "what was released to the kept donor stays as it was, and counts toward their well" {
   play(() => {
-    (director, cy) = (begin(), joined("cy"))
+    (director, cy) = (director_with_lodwar_wells(), joined("cy"))
     first = enter_cy(director)
     release_all(director)
     released = director.send(Server.reports.of_donor(first, none))
-    merge(director, import_c(director), first)
+    merge(director, import_second_cy(director), first)
     expect drafts(director) == ["Cy Chen: 1200.00 spent, wells 1-1, 0.00 left"]
     expect director.send(Server.releases.preview()).drafts[0].newly_spent == 600
     expect cy.send(Server.reports.mine(none)) == released
@@ -173,7 +174,7 @@ test "what was released to the kept donor stays as it was, and counts toward the
 
 test "a duplicate that has been sent a report keeps it, even if none of its money was spent" {
   play(() => {
-    (director, ann, bo) = (begin(), joined("ann"), joined("bo"))
+    (director, ann, bo) = (director_with_lodwar_wells(), joined("ann"), joined("bo"))
     duplicate = director.send(Server.donors.add(donor("Ann Abara")))
     kept = director.send(Server.donors.add(donor("Bo Berg")))
     details = gift(1_000, "2026-01-10", place: each("Kenya", "Peru"))
@@ -191,8 +192,8 @@ test "a duplicate that has been sent a report keeps it, even if none of its mone
 
 test "a record isn't merged into itself, whatever the page sends" {
   play(() => {
-    staff = begin()
-    shown = previewed(staff, enter_cy(staff), import_c(staff))
+    staff = director_with_lodwar_wells()
+    shown = previewed(staff, enter_cy(staff), import_second_cy(staff))
     side = if each(true, false) { shown.kept } else { shown.duplicate }
     itself = Preview { duplicate: side, kept: side, email: side.details.email }
     expect staff.send(Server.merges.confirm(Seen.of(itself))) fails e
@@ -203,8 +204,8 @@ test "a record isn't merged into itself, whatever the page sends" {
 
 test "nothing is merged if either record or its gifts have changed since they were shown" {
   play(() => {
-    staff = begin()
-    ids = [enter_cy(staff), import_c(staff)]
+    staff = director_with_lodwar_wells()
+    ids = [enter_cy(staff), import_second_cy(staff)]
     seen = Seen.of(previewed(staff, ids[1], ids[0]))
     which = each(0, 1)
     (id, saved) = (copy ids[which], copy saved_gifts(staff)[which])
@@ -237,25 +238,25 @@ test "nothing is merged if either record or its gifts have changed since they we
 
 test "other entries don't stop a merge, but a merge stops a release or an import from before it" {
   play(() => {
-    (director, (sam, _)) = (begin(), invited("sam", :staff))
-    (first, second) = (enter_cy(sam), import_c(sam))
+    (director, (sam, _)) = (director_with_lodwar_wells(), invited("sam", :staff))
+    (first, second) = (enter_cy(sam), import_second_cy(sam))
     seen = Seen.of(previewed(sam, second, first))
     import_all(sam, ["R2,Bo Berg,,2025-01-01,2900,,"])
     _ = sam.send(Server.projects.add(well("Another well")))
     opened = Seen.of(director.send(Server.releases.preview()).revision)
-    basis = Seen.of(sam.send(Server.imports.preview(upload(file_c))).basis)
+    basis = Seen.of(sam.send(Server.imports.preview(upload(cys_row))).basis)
 
     sam.send(Server.merges.confirm(seen))
     stale = "changed_elsewhere"
     expect director.send(Server.releases.release(opened, "")) fails e and e.code == stale
-    expect sam.send(Server.imports.confirm(upload(file_c), basis)) fails e and e.code == stale
+    expect sam.send(Server.imports.confirm(upload(cys_row), basis)) fails e and e.code == stale
   })
 }
 
 test "a donor can neither be shown a merge nor make one" {
   play(() => {
-    (director, cy) = (begin(), joined("cy"))
-    (first, second) = (enter_cy(director), import_c(director))
+    (director, cy) = (director_with_lodwar_wells(), joined("cy"))
+    (first, second) = (enter_cy(director), import_second_cy(director))
     seen = Seen.of(previewed(director, second, first))
     expect previewed(cy, second, first) fails e and e.kind is :forbidden
     expect cy.send(Server.merges.confirm(seen)) fails e and e.kind is :forbidden
@@ -269,10 +270,6 @@ test "a donor can neither be shown a merge nor make one" {
 fn enter_thanks(staff: TestClient, story: Prose, others: [Name]) -> List<Text> {
   _ = enter_anns_project(staff, ProjectDetails { ..lodwar_wells(), story }, [])
   others.map(name => staff.send(Server.donors.add(DonorDetails { name })))
-}
-
-fn matches(staff: TestClient) -> List<Match> {
-  staff.send(Server.releases.preview()).objection?.matches.map(row => row.found) else []
 }
 
 test "a duplicate's name holds a release back through a restart and another merge, until it's passed" {
@@ -428,23 +425,19 @@ test "over any history, the matches are the donors' own and merged names that ha
 
 // ## Undoing an import afterward
 
-fn undo_import(staff: TestClient) {
-  staff.send(Server.imports.undo(staff.send(Server.imports.list())[0].id))
-}
-
 test "an undo deletes its gift whoever has it, and leaves the one donor with the address" {
   play(() => {
-    staff = begin()
-    (first, second) = (enter_cy(staff), import_c(staff))
+    staff = director_with_lodwar_wells()
+    (first, second) = (enter_cy(staff), import_second_cy(staff))
     if each(true, false) { merge(staff, second, first) } else { merge(staff, first, second) }
-    undo_import(staff)
+    undo_newest_import(staff)
     expect given(staff) == ["Cy Chen <cy@example.com> 600.00"] and references(staff) == ["none"]
   })
 }
 
 test "an undo keeps its own new donor only if they've taken a duplicate's address" {
   play(() => {
-    staff = begin()
+    staff = director_with_lodwar_wells()
     has_address = each(true, false)
     details = if has_address { donor("Cy Chen") } else { DonorDetails { name: "Cy Chen" } }
     typed = staff.send(Server.donors.add(details))
@@ -452,7 +445,7 @@ test "an undo keeps its own new donor only if they've taken a duplicate's addres
     merge(staff, typed, staff.send(Server.donors.list())[1].id)
     kill()
     start([])
-    undo_import(staff)
+    undo_newest_import(staff)
     expect given(staff).join("") == if has_address { "C Chen <cy@example.com> 0.00" } else { "" }
   })
 }
@@ -468,7 +461,7 @@ test "an undo keeps the new donor who ended up with an address, after two merges
     merge(staff, first.id, second.id)
     kill()
     start([])
-    undo_import(staff)
+    undo_newest_import(staff)
     expect given(staff) == ["Ann Abara <ann@example.com> 1000.00", "Chen Cy <cy@example.com> 0.00"]
   })
 }
@@ -480,7 +473,7 @@ test "an undo that deletes the kept donor takes the duplicate's name out of the 
     import_all(staff, ["R1,Mary Smith,,2026-02-01,50,Peru,"])
     merge(staff, ids[0], staff.send(Server.donors.list())[2].id)
     expect matches(staff).size == 1
-    undo_import(staff)
+    undo_newest_import(staff)
     expect given(staff) == ["Ann Abara <ann@example.com> 1000.00"] and matches(staff).is_empty()
   })
 }
@@ -493,8 +486,8 @@ const merged: List<Text> = ["Cy Chen <cy@example.com> 1200.00"]
 test "a merge is saved whole or not at all, even if the server crashes or its disk fails" {
   set_time_limit(3m)
   play(() => {
-    staff = begin()
-    (first, second) = (enter_cy(staff), import_c(staff))
+    staff = director_with_lodwar_wells()
+    (first, second) = (enter_cy(staff), import_second_cy(staff))
     confirming = Server.merges.confirm(Seen.of(previewed(staff, second, first)))
     same_call = staff.with_header("idempotency-key", "first-merge")
     _ = simulate(() => same_call.post_call(confirming))
@@ -507,8 +500,8 @@ test "a merge is saved whole or not at all, even if the server crashes or its di
 
 test "of a merge and a change that clashes with it at the same moment, only one is saved" {
   play(() => {
-    (director, (sam, _)) = (begin(), invited("sam", :staff))
-    (first, second) = (enter_cy(sam), import_c(sam))
+    (director, (sam, _)) = (director_with_lodwar_wells(), invited("sam", :staff))
+    (first, second) = (enter_cy(sam), import_second_cy(sam))
     (seen, reversed) = (previewed(sam, second, first), previewed(director, first, second))
     opened = Seen.of(director.send(Server.releases.preview()).revision)
     rival = each(0..3)
@@ -545,8 +538,8 @@ fn show_merge(tab: BrowserTab, search: Str, position: Int = 0) {
 
 test "staff see both records, are asked, and end on the kept donor's screen" with test_tabs {
   play(() => {
-    (director, (sam, _)) = (begin(), invited("sam", :staff))
-    (first, second) = (enter_cy(director), import_c(director))
+    (director, (sam, _)) = (director_with_lodwar_wells(), invited("sam", :staff))
+    (first, second) = (enter_cy(director), import_second_cy(director))
     _ = sam.send(Server.gifts.add(gift(25.50, "2026-03-01"), second))
     tab = sam.open_tab("/donors/{second}")
     show_merge(tab, "chen")
@@ -574,9 +567,9 @@ test "staff see both records, are asked, and end on the kept donor's screen" wit
 test "the project's screen marks the merged gifts' well as a draft, until it's released"
     with test_tabs {
   play(() => {
-    director = begin()
+    director = director_with_lodwar_wells()
     first = enter_cy(director)
-    merge(director, import_c(director), first)
+    merge(director, import_second_cy(director), first)
     tab = director.open_tab("/projects")
     tab.click("Lodwar wells")
     expect tab.texts(css(".tiles .draft")) == ["1"] and tab.count(css(".bar-key")) == 1
@@ -592,7 +585,7 @@ test "the project's screen marks the merged gifts' well as a draft, until it's r
 
 test "staff are told which address is dropped, or that there will be none" with test_tabs {
   play(() => {
-    staff = begin()
+    staff = director_with_lodwar_wells()
     records = [
       donor("Old Abara"),
       donor("Ann Abara"),
@@ -619,8 +612,8 @@ test "staff are told which address is dropped, or that there will be none" with 
 test "a merge is refused after a colleague's gift, and goes through when shown afresh"
     with test_tabs {
   play(() => {
-    director = begin()
-    (_, second) = (enter_cy(director), import_c(director))
+    director = director_with_lodwar_wells()
+    (_, second) = (enter_cy(director), import_second_cy(director))
     tab = invited("sam", :staff).0.open_tab("/donors/{second}")
     show_merge(tab, "chen")
     _ = director.send(Server.gifts.add(gift(5, "2026-03-01"), second))
@@ -637,10 +630,10 @@ test "a merge is refused after a colleague's gift, and goes through when shown a
 
 test "the dialog says why a record with a released report can't be the duplicate" with test_tabs {
   play(() => {
-    director = begin()
+    director = director_with_lodwar_wells()
     first = enter_cy(director)
     release_all(director)
-    _ = import_c(director)
+    _ = import_second_cy(director)
     tab = director.open_tab("/donors/{first}")
     show_merge(tab, "chen")
     expect tab.has_text(css("dialog"), "Merge the other record into this one instead.")
@@ -650,8 +643,8 @@ test "the dialog says why a record with a released report can't be the duplicate
 
 test "a merge whose reply is lost still ends on the kept donor's screen" with test_tabs {
   play(() => {
-    staff = begin()
-    (first, second) = (enter_cy(staff), import_c(staff))
+    staff = director_with_lodwar_wells()
+    (first, second) = (enter_cy(staff), import_second_cy(staff))
     tab = staff.open_tab("/donors/{second}")
     show_merge(tab, "chen")
     tab.set_network(:lost_reply(1), only: "/_calls/merges/confirm")

@@ -5,12 +5,12 @@ import server/scenarios { TestClient, becomes_true, kill, start, wait }
 import ./account { signed_in }
 import ./gifts { SavedGift }
 import ./main { play }
-import ./objections { MatchRow }
 import ./people { invited }
 import ./projects { SavedProject }
 import ./records { DonorDetails, Name, ProjectDetails }
 import ./samples {
-  day, donor, enter_anns_project, enter_sample, gift, lodwar_wells, release_all, well, wells,
+  day, donor, enter_anns_project, enter_sample, gift, lodwar_wells, match_rows, matches,
+  release_all, well, wells,
 }
 import ./donors
 import ./rulings
@@ -244,8 +244,7 @@ test "nothing is released while a project has names that differ only by punctuat
     }
 
     _ = enter_anns_project(director, project, names)
-    matches = director.send(Server.releases.preview()).objection?.matches else []
-    expect matches.map(row => row.found.donor_name) == names.map(name => Text(name))
+    expect matches(director).map(it => it.donor_name) == names.map(name => Text(name))
     expect release_all(director) fails e and e.code == "held_back"
   })
 }
@@ -529,10 +528,6 @@ type Events = List<Event> where it.size <= 8
 // they opened the screen or were last stopped.
 type Sitting { tab: BrowserTab, dee: TestClient, ann: Text, project: Text, is_unseen: Bool = false }
 
-fn Sitting.matches(self) -> List<MatchRow> {
-  @dee.send(Server.releases.preview()).objection?.matches else []
-}
-
 // Returns false once the reports have been released.
 fn Sitting.follow(edit self, event: Event, number: Int) -> Bool {
   match event {
@@ -544,12 +539,12 @@ fn Sitting.follow(edit self, event: Event, number: Int) -> Bool {
       _ = @dee.send(Server.gifts.add(gift(5, "2026-06-01"), @ann))
       @is_unseen = true
     }
-    :empty_the_drafts_and_refill => if @matches().is_empty() {
+    :empty_the_drafts_and_refill => if match_rows(@dee).is_empty() {
       release_all(@dee)
       wait(1m)
       return @follow(:give, number)
     }
-    :pass(hand) => if @matches().first() is some(row) {
+    :pass(hand) => if match_rows(@dee).first() is some(row) {
       if hand is :own {
         @tab.click("Pass, as not meaning {row.found.donor_name}")
       } else {
@@ -557,7 +552,7 @@ fn Sitting.follow(edit self, event: Event, number: Int) -> Bool {
         @is_unseen = true
       }
     }
-    :withhold(hand) => if @matches().any(row => row.can_withhold) {
+    :withhold(hand) => if match_rows(@dee).any(row => row.can_withhold) {
       if hand is :own {
         @tab.click("Withhold Hope Valley")
       } else {
@@ -578,7 +573,7 @@ fn Sitting.follow(edit self, event: Event, number: Int) -> Bool {
       start([])
     }
     :release => {
-      while not @matches().is_empty() { _ = @follow(:pass(:own), number) }
+      while not match_rows(@dee).is_empty() { _ = @follow(:pass(:own), number) }
       expect try_to_release(@tab, @dee) == not @is_unseen
       return replace(edit @is_unseen, false)
     }

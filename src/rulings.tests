@@ -12,7 +12,9 @@ import ./projects
 import ./records { DonorDetails, Label, Name, ProjectDetails }
 import ./releases
 import ./reports
-import ./samples { donor, enter_anns_project, gift, lodwar_wells, release_all, well }
+import ./samples {
+  donor, enter_anns_project, gift, lodwar_wells, match_rows, matches, release_all, well,
+}
 import ./statements { ShownReport, Statement }
 
 with scenarios
@@ -21,11 +23,7 @@ fn newest_report(staff: TestClient, donor_id: Str) -> ShownReport {
   staff.send(Server.reports.of_donor(donor_id, none)).shown else panic("they have no report")
 }
 
-fn listed(staff: TestClient) -> List<Match> {
-  staff.send(Server.releases.preview()).objection?.matches.map(row => row.found) else []
-}
-
-fn pass_first(director: TestClient) { _ = director.send(Server.rulings.pass(listed(director)[0])) }
+fn pass_first(director: TestClient) { _ = director.send(Server.rulings.pass(matches(director)[0])) }
 
 fn undo_first(director: TestClient) {
   _ = director.send(Server.rulings.undo(director.send(Server.rulings.list())[0].id))
@@ -45,7 +43,7 @@ test "a pass lasts through releases and restarts, but only covers that text" {
   play(() => {
     (director, (sam, _)) = (signed_in("admin"), invited("sam", :staff))
     (ann, project) = enter_anns_project(sam, well("Wells of hope"), ["Hope"])
-    expect listed(sam).size == 1
+    expect matches(sam).size == 1
     expect pass_first(sam) fails e and e.kind is :forbidden
     pass_first(director)
     expect undo_first(sam) fails e and e.kind is :forbidden
@@ -69,10 +67,10 @@ test "a pass only covers that donor" {
     director = signed_in("admin")
     project = ProjectDetails { ..well("Lodwar well"), story: "Bo Berg brought hope" }
     _ = enter_anns_project(director, project, ["Hope", each("Bo Berg", "Hope")])
-    [other, hopes] = listed(director) else panic("there are two matches")
+    [other, hopes] = matches(director) else panic("there are two matches")
     expect hopes.donor_name == "Hope"
     _ = director.send(Server.rulings.pass(hopes))
-    expect listed(director) == [other]
+    expect matches(director) == [other]
     expect release_all(director) fails e
       and e.message.contains("names the donor {other.donor_name}")
   })
@@ -82,13 +80,13 @@ test "a pass only covers a donor under that recorded name" {
   play(() => {
     director = signed_in("admin")
     _ = enter_anns_project(director, well("The New Hope well"), ["New Hope"])
-    [found] = listed(director) else panic("there's one match")
+    [found] = matches(director) else panic("there's one match")
     is_in_time = each(true, false)
     if is_in_time { pass_first(director) }
     renaming = Edit.of(DonorDetails { name: "New Hope" }, DonorDetails { name: "Dr New Hope" })
     _ = director.send(Server.donors.update(found.donor_id, renaming))
     expect director.send(Server.rulings.pass(found)) fails e and e.message.contains("no longer")
-    expect listed(director) == [Match { ..found, donor_name: "Dr New Hope" }]
+    expect matches(director) == [Match { ..found, donor_name: "Dr New Hope" }]
   })
 }
 
@@ -120,7 +118,7 @@ test "making a pass or undoing one changes the drafts that a director saw" {
         and e.code == "changed_elsewhere"
     }
 
-    expect director.send(Server.releases.history()).is_empty() and listed(director).size == 1
+    expect director.send(Server.releases.history()).is_empty() and matches(director).size == 1
   })
 }
 
@@ -131,7 +129,7 @@ test "each ruling returns the revision that it was made on, and moves that on by
     for kind in ["pass", "withhold", "undo"] {
       before = director.send(Server.releases.preview()).revision
       made_on = director.send(match kind {
-        "pass" => Server.rulings.pass(listed(director)[0])
+        "pass" => Server.rulings.pass(matches(director)[0])
         "withhold" => Server.rulings.withhold("Cape Hope")
         else => Server.rulings.undo(director.send(Server.rulings.list())[0].id)
       })
@@ -146,14 +144,14 @@ test "if two directors pass a match at the same moment, there's one pass to undo
   play(() => {
     directors = [signed_in("admin"), invited("dee", :director).0]
     _ = enter_anns_project(directors[0], well("Wells of hope"), ["Hope"])
-    [found] = listed(directors[0]) else panic("there's one match")
+    [found] = matches(directors[0]) else panic("there's one match")
     simulate(only: [], () => {
       replies = tasks.map_index(2, i => directors[i].post_call(Server.rulings.pass(found)))
       expect replies.count(reply => reply.status() == 200) == 1
     })
 
     undo_first(directors[1])
-    expect listed(directors[0]) == [found]
+    expect matches(directors[0]) == [found]
   })
 }
 
@@ -202,24 +200,37 @@ test "a director's release is stopped if another undoes a pass meanwhile" with t
   })
 }
 
-const field_count = 10
-const label_count = 6  // These come first, and are the ones that a release can fix for good.
+// Each text that Ann is sent. The labels are the ones that a release can fix for good.
+table SentField   | is_label: Bool {
+  project_place   | true
+  project_purpose | true
+  singular        | true
+  plural          | true
+  gift_place      | true
+  gift_purpose    | true
+  title           | false
+  story           | false
+  own_name        | false
+  letter          | false
+}
 
-// Puts the text in one of the fields that Ann is sent. Returns her id and the letter.
-fn enter_with(staff: TestClient, text: Label, field: Int, others: [Name]) -> (Text, Text) {
+const label_fields: List<SentField> = SentField.all.filter(field => field.is_label)
+
+// Enters Ann's project and gifts, with the text in that field. Returns her id and the letter.
+fn enter_with(staff: TestClient, text: Label, field: SentField, others: [Name]) -> (Text, Text) {
   var project = well("Lodwar well"), unspent = gift(50, "2026-02-01"), name: Name = "Ann Abara"
   var letter = ""
   match field {
-    0 => project.work.place = text
-    1 => project.work.purpose = text
-    2 => project.work.singular = text
-    3 => project.work.plural = text
-    4 => unspent.restriction.place = text
-    5 => unspent.restriction.purpose = text
-    6 => project.title = text
-    7 => project.story = text
-    8 => name = text
-    else => letter = text
+    :project_place => project.work.place = text
+    :project_purpose => project.work.purpose = text
+    :singular => project.work.singular = text
+    :plural => project.work.plural = text
+    :gift_place => unspent.restriction.place = text
+    :gift_purpose => unspent.restriction.purpose = text
+    :title => project.title = text
+    :story => project.story = text
+    :own_name => name = text
+    :letter => letter = text
   }
 
   (ann, _) = enter_anns_project(staff, project, others)
@@ -233,7 +244,7 @@ test "wherever an innocent word is, it can be released with no record changed" w
   set_time_limit(5m)
   play(() => {
     director = signed_in("admin")
-    (ann, letter) = enter_with(director, "New hope", each(0..field_count), ["Hope"])
+    (ann, letter) = enter_with(director, "New hope", each(SentField.all), ["Hope"])
     tab = director.open_tab("/releases")
     if not letter.is_empty() {
       tab.type("Your letter to donors (optional)", letter)
@@ -254,11 +265,11 @@ test "wherever an innocent word is, it can be released with no record changed" w
 test "only a director withholds, and only a place, a purpose or what results are called" {
   play(() => {
     (director, (sam, _)) = (signed_in("admin"), invited("sam", :staff))
-    field = each(0..field_count)
+    field = each(SentField.all)
     _ = enter_with(sam, "Bo Berg Hall", field, ["Bo Berg"])
     call = Server.rulings.withhold("Bo Berg Hall")
     expect sam.send(call) fails e and e.kind is :forbidden
-    expect director.post_call(call).status() == if field < label_count { 200 } else { 400 }
+    expect director.post_call(call).status() == if field.is_label { 200 } else { 400 }
   })
 }
 
@@ -269,7 +280,7 @@ test "a withheld text still holds a release back as a title, or with other capit
       enter_anns_project(director, well("Bo Berg Hall", place: "Bo Berg Hall"), ["Bo Berg"])
     _ = director.send(Server.gifts.add(gift(50, "2026-06-01", place: "BO BERG HALL"), ann))
     _ = director.send(Server.rulings.withhold("Bo Berg Hall"))
-    rows = director.send(Server.releases.preview()).objection?.matches else []
+    rows = match_rows(director)
     expect rows.map(row => row.spots.join(", "))
       == ["The gift from Ann Abara on 2026-06-01: place", "The project “Bo Berg Hall”: title"]
     expect rows.map(row => row.can_withhold) == [true, false]
@@ -279,7 +290,7 @@ test "a withheld text still holds a release back as a title, or with other capit
 test "a donor who is recorded as Withheld is passed, since withholding again wouldn't help" {
   play(() => {
     director = signed_in("admin")
-    _ = enter_with(director, "Bo Berg Hall", 0, ["Bo Berg", "Withheld"])
+    _ = enter_with(director, "Bo Berg Hall", :project_place, ["Bo Berg", "Withheld"])
     _ = director.send(Server.rulings.withhold("Bo Berg Hall"))
     expect director.send(Server.rulings.withhold("(withheld)")) fails e and e.kind is :invalid
     pass_first(director)
@@ -290,7 +301,7 @@ test "a donor who is recorded as Withheld is passed, since withholding again wou
 test "withholding or undoing it changes the drafts, but gives nobody a new report" {
   play(() => {
     director = signed_in("admin")
-    (ann, _) = enter_with(director, "Bo Berg Hall", each(0..label_count), [])
+    (ann, _) = enter_with(director, "Bo Berg Hall", each(label_fields), [])
     release_all(director)
     _ = director.send(Server.donors.add(donor("Bo Berg")))
     cy = director.send(Server.donors.add(donor("Cy Chen")))
@@ -321,7 +332,7 @@ test "a restriction that's changed from one withheld text to another is still ne
     (was, now) =
       (gift(5, "2026-06-01", place: "Bo Berg Park"), gift(5, "2026-06-01", place: "Bo Berg Hall"))
     id = director.send(Server.gifts.add(was, ann))
-    for found in listed(director) { _ = director.send(Server.rulings.withhold(found.text)) }
+    for found in matches(director) { _ = director.send(Server.rulings.withhold(found.text)) }
     release_all(director)
     _ = director.send(Server.gifts.update(id, Edit.of(was, now)))
     expect has_drafts(director)
@@ -380,7 +391,7 @@ test "a name can be kept out of any field that can't be reworded" with test_tabs
   set_time_limit(5m)
   play(() => {
     (director, reader) = (signed_in("admin"), joined("ann"))
-    (ann, _) = enter_with(director, "Bo Berg Hall", each(0..label_count), [])
+    (ann, _) = enter_with(director, "Bo Berg Hall", each(label_fields), [])
     release_all(director)
     _ = director.send(Server.donors.add(donor("Bo Berg")))
     give_more(director, ann)

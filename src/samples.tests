@@ -10,11 +10,13 @@ import ./account { signed_in }
 import ./donors
 import ./gifts { SavedGift }
 import ./imports
+import ./objections { MatchRow }
 import ./projects
 import ./releases
 import ./reports
 import ./records {
-  Prose, Day, GiftEntry, Label, Reference, Restriction, DonorDetails, Name, ProjectDetails, Work,
+  Day, DonorDetails, GiftEntry, Label, Match, Name, ProjectDetails, Prose, Reference, Restriction,
+  Work,
 }
 
 pub fn day(text: Str) -> Day { time.Date.parse(text) else panic("that isn't a date") }
@@ -124,7 +126,7 @@ pub fn release_all(director: TestClient, letter: Prose = "") {
 pub const headings = "Reference,Donor,Email,Received,Amount,Place,Purpose"
 
 // Against `lodwar_wells`, Ann and Bo each get 1,500 spent and one well, with 50 and 500 unspent.
-pub const file_a: List<Text> = [
+pub const ann_and_bos_rows: List<Text> = [
   `R1,Ann Abara,ann@example.com,2026-01-10,"1,500.00",,`,
   "R2,Bo Berg,,2026-01-10,2000,kenya,",
   "R3,Mrs A Abara,ANN@example.com,2026-02-01,50,,Shcools",
@@ -142,13 +144,16 @@ pub fn import_all(staff: TestClient, rows: [Text]) {
   staff.send(Server.imports.confirm(upload(rows), Seen.of(basis)))
 }
 
+pub fn undo_newest_import(staff: TestClient) {
+  staff.send(Server.imports.undo(staff.send(Server.imports.list())[0].id))
+}
+
 // Each of the three wells costs 1,000.
 pub fn lodwar_wells() -> ProjectDetails {
   ProjectDetails { ..well("Lodwar wells"), work: Work { ..wells().work, cost: 3_000, results: 3 } }
 }
 
-// Signs the director in, and enters the project that many scenes start with.
-pub fn begin() -> TestClient {
+pub fn director_with_lodwar_wells() -> TestClient {
   director = signed_in("admin")
   _ = director.send(Server.projects.add(lodwar_wells()))
   director
@@ -180,3 +185,10 @@ pub fn drafts(staff: TestClient) -> List<Text> {
     "{row.name}: {draft.gifts.sum(it => it.spent)} spent, wells {spans.join(" ")}, {row.unspent} left"
   })
 }
+
+// What holds the drafts back, leaving out the letter.
+pub fn match_rows(staff: TestClient) -> List<MatchRow> {
+  staff.send(Server.releases.preview()).objection?.matches else []
+}
+
+pub fn matches(staff: TestClient) -> List<Match> { match_rows(staff).map(row => row.found) }
