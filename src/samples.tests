@@ -5,7 +5,7 @@ import time
 import extra/data_table { Query }
 import server/scenarios { TestClient }
 import ../share/import_limits { max_bytes }
-import ../share/money { Amount }
+import ../share/money { Amount, Money }
 import ./account { signed_in }
 import ./donors
 import ./gifts { SavedGift }
@@ -192,3 +192,12 @@ pub fn match_rows(staff: TestClient) -> List<MatchRow> {
 }
 
 pub fn matches(staff: TestClient) -> List<Match> { match_rows(staff).map(row => row.found) }
+
+pub fn drafted_names(staff: TestClient) -> List<Text> {
+  staff.send(Server.releases.preview()).drafts.map(row => row.name)
+}
+
+// How much each release spent.
+pub fn spending(staff: TestClient) -> List<Money> {
+  staff.send(Server.releases.history()).map(release => release.spent)
+}
