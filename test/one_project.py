@@ -4,7 +4,7 @@ import sys, time
 from collections import Counter
 
 sys.dont_write_bytecode = True
-from large_charity import HEADINGS, MAX_GIFTS, call, on_new_server, timed
+from client import HEADINGS, MAX_GIFTS, call, on_new_server, timed
 
 
 def add_meals(title, cost):
