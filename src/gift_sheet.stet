@@ -33,6 +33,16 @@ pub data Sheet { rows: List<Row> = [], problems: List<Remark> = [] }
 // Where each of `Column.all` is in a row, and how many cells row 1 has.
 data Layout { positions: List<Size>, width: Size }
 
+// These cells are refused in the same words as the forms' fields.
+const bad_reference: Text = where_message<Reference>()
+const bad_name: Text = where_message<Name>()
+const bad_amount: Text = where_message<Amount>()
+
+fn where_message<T: fields.Fields>() -> Text {
+  :checked(_, some(rule)) = fields.shape<T>() else panic("the type has a `where`")
+  rule.message
+}
+
 pub fn parse(bytes: [u8], now: Moment) -> Sheet {
   file = bytes.utf8()
     else fail calls.invalid("That isn't a UTF-8 CSV file. Save the spreadsheet as “CSV UTF-8”.")
@@ -92,7 +102,7 @@ fn Sheet.row_from(edit self, cells: [Text], number: Int, layout: Layout, now: Mo
   var line = Line { number, cells: layout.positions.map(at => Text(unicode.trim(cells[at]))) }
   row = Row {
     number,
-    reference: line.cell(:reference, Reference.of, "Enter a reference of up to 60 characters."),
+    reference: line.cell(:reference, Reference.of, bad_reference),
     donor: line.donor(),
     details: line.details(now),
   }
@@ -118,7 +128,7 @@ fn Line.optional<T: Owned>(edit self, column: Column, read: fn(Str) -> T?, reaso
 }
 
 fn Line.donor(edit self) -> DonorDetails? {
-  name = @cell(:donor, Name.of, "Enter a name of up to 100 characters.")
+  name = @cell(:donor, Name.of, bad_name)
   address = @optional(:email, Email.read, "Enter an address such as ann@example.com, or nothing.")
   DonorDetails { name: try name, email: try address }
 }
@@ -143,11 +153,7 @@ fn Line.received(edit self, now: Moment) -> Day? {
 
 fn Line.amount(edit self) -> Amount? {
   digits = try @cell(:amount, without_commas, "Write an amount like 1250.5 or 1,250.50.")
-  @cell(
-    :amount,
-    _ => Amount.of(try Money.read(digits)),
-    "Enter an amount from 0.01 to 1,000,000,000.",
-  )
+  @cell(:amount, _ => Amount.of(try Money.read(digits)), bad_amount)
 }
 
 // Returns none unless the text is digits, with commas between all or none of its thousands, and up

@@ -75,6 +75,14 @@ test "each cell may be as long as a form allows, and one row can have a problem 
     == ["2 Reference", "2 Donor", "2 Received", "2 Amount"]
 }
 
+test "a reference, a name or an amount that doesn't fit is refused in the form's words" {
+  expect parsed(csv_of([",,,2026-01-10,0,,"])).problems.map(it => it.reason) == [
+    "Enter a reference of up to 60 characters.",
+    "Enter a name of up to 100 characters.",
+    "Enter an amount from 0.01 to 1,000,000,000.",
+  ]
+}
+
 test "a date has to be real, have begun, and be written in one way" {
   date = each("2027-03-02", "2026-02-29", "2026-3-1", "20260301", "2026-03-01 00:00", "46082")
   expect problem_cells(csv_of(["R1,Ann,,{date},5,,", "R2,Ann,,2027-03-01,5,,"])) == ["2 Received"]
