@@ -3,6 +3,7 @@ import calls { Edit, Seen }
 import fields
 import text_search
 import server/backend { Staff, Tx }
+import ../share/addresses { address_text }
 import ../share/money { Money }
 import ./records { DonorDetails }
 import ./state { State }
@@ -22,7 +23,7 @@ export query list(staff: Staff, db: State) -> List<DonorRow> {
   books = db.books(staff)
   var rows = Map<Text, DonorRow>()
   for id, donor in books.donors {
-    rows[id] = DonorRow { id, name: donor.name, email: address(donor) }
+    rows[id] = DonorRow { id, name: donor.name, email: address_text(donor.email) }
   }
 
   for _, gift in books.gifts {
@@ -35,8 +36,6 @@ export query list(staff: Staff, db: State) -> List<DonorRow> {
   rows.values()
 }
 
-pub fn address(donor: DonorDetails) -> Text { donor.email.map(email => "{email}") else "" }
-
 pub data SavedDonor { id: Text, details: DonorDetails }
 
 export query one(staff: Staff, db: State, id: Text) -> SavedDonor {
@@ -47,7 +46,10 @@ const max_suggestions = 20
 
 export query suggest(staff: Staff, db: State, search: Text) -> List<SavedDonor> {
   var found = db.all_donors(staff).map((id, details) => SavedDonor { id, details })
-  found.retain(it => text_search.contains("{it.details.name} ({address(it.details)})", search))
+  found.retain(it => {
+    text_search.contains("{it.details.name} ({address_text(it.details.email)})", search)
+  })
+
   found.sort_by(it => text_search.fold(it.details.name))
   found.truncate(max_suggestions)
   found

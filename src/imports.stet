@@ -7,9 +7,9 @@ import sha256
 import server/backend { Now, Request, Staff, Tx }
 import server/sheets
 import server/verbs { Verbs }
+import ../share/addresses { address_text }
 import ../share/import_limits { max_bytes }
 import ./account
-import ./donors { address }
 import ./gift_sheet { Column, Remark, Sheet }
 import ./import_plan { Plan, PlannedRow, Saved }
 import ./records { Counts, GiftDetails, Import }
@@ -73,7 +73,10 @@ export mutation preview(
       basis: basis_of(db, file),
       counts: plan.counts(),
       rows: plan.rows.map(row_for),
-      new_donors: plan.new_donors.map(it => NewDonor { name: it.name, email: address(it) }),
+      new_donors: plan.new_donors.map(it => NewDonor {
+        name: it.name,
+        email: address_text(it.email),
+      }),
       problems: plan.problems,
       notes: plan.notes,
     }
@@ -126,7 +129,7 @@ fn row_for(planned: PlannedRow) -> PreviewRow {
     },
     reference: planned.row.reference else "",
     donor: planned.donor?.name else "",
-    email: planned.donor.map(address) else "",
+    email: address_text(planned.donor?.email),
     details: planned.row.details,
   }
 }

@@ -1,6 +1,7 @@
 // The dialogs that add a donor and edit one, and the field that picks one.
 import editing { Draft }
 import widgets/combobox { Option, SearchableSelect }
+import ../../share/addresses { address_text }
 import ../../src/donors { SavedDonor }
 import ../../src/records { DonorDetails }
 import ./form_parts { FormDialog, SaveOrCancel }
@@ -77,6 +78,9 @@ pub view DonorField(
 
 // The address tells two donors with the same name apart.
 fn option_for(donor: SavedDonor) -> Option {
-  address = donor.details.email.map(email => " ({email})") else ""
-  Option { value: donor.id, label: "{donor.details.name}{address}" }
+  DonorDetails { name, email } = donor.details
+  Option {
+    value: donor.id,
+    label: if email is none { name } else { "{name} ({address_text(email)})" },
+  }
 }

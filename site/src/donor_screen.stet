@@ -3,6 +3,7 @@ import calls
 import router
 import widgets/dialog
 import widgets/tabs
+import ../../share/addresses { address_text }
 import ../../src/donors { SavedDonor }
 import ../../src/reports
 import ./donor_forms { EditDonorDialog }
@@ -19,6 +20,8 @@ table Tab | label: Str {
   draft   | "Draft"
 }
 
+const no_address = "No email address, so their reports have to be printed."
+
 view DonorScreen(id: Text, edit tab: Tab = :gifts) at "/donors/{id}" in Shell {
   live donor = await Server.donors.one(id)
 
@@ -26,13 +29,7 @@ view DonorScreen(id: Text, edit tab: Tab = :gifts) at "/donors/{id}" in Shell {
   <header class="no-print">
     <hgroup>
       <h1>{@donor.details.name}</h1>
-      <p>
-        if @donor.details.email is some(email) {
-          "{email}"
-        } else {
-          "No email address, so their reports have to be printed."
-        }
-      </p>
+      <p>{address_text(@donor.details.email, if_none: no_address)}</p>
     </hgroup>
     <DonorButtons donor={@donor}/>
   </header>

@@ -2,6 +2,7 @@
 import calls { Seen }
 import router
 import widgets/toasts
+import ../../share/addresses { address_text }
 import ../../src/donors { SavedDonor }
 import ../../src/merges { Preview, Side }
 import ./donor_forms { DonorField }
@@ -77,7 +78,7 @@ view Record(heading: Str, side: Side) {
   <div class="card merge-side">
     <h3 class="muted">{heading}</h3>
     <p class="title">{side.details.name}</p>
-    <p>{side.details.email.map(email => "{email}") else "No email address"}</p>
+    <p>{address_text(side.details.email, if_none: "No email address")}</p>
     <p>"{side.gift_count.with_noun("gift", "gifts")}, {cash(side.total)} in all"</p>
   </div>
 }
