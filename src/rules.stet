@@ -31,7 +31,7 @@ pub State is saved_state.Stored {
       descriptions: _,
       rulings: _,
       imports: _,
-      merged_addresses: _,
+      donors_with_merged_address: _,
       revision: _,
       giving_revision: _,
     } = after
@@ -162,7 +162,7 @@ fn only_staff_make_entries(before: State, after: State, edit tx: saved_state.Tx)
   holds = is_by(:staff, tx)
     or (has_same_entries(before, after)
       and is_unchanged(before.imports, after.imports)
-      and is_unchanged(before.merged_addresses, after.merged_addresses))
+      and is_unchanged(before.donors_with_merged_address, after.donors_with_merged_address))
   kept = tx.keeps_rule("only staff make entries", holds)
   proved require kept
 }
@@ -242,7 +242,7 @@ fn State.has_undone(self, undone: Import, before: State) -> Bool {
       donor_ids.has(id)
         and now is none
         and @reports.count_under(id) == 0
-        and not before.merged_addresses.has(id)
+        and not before.donors_with_merged_address.has(id)
     })
 }
 
@@ -514,7 +514,7 @@ spec fn State.has_same_rows(self, before: State) -> Bool {
     descriptions: _,
     names: _,
     imports: _,
-    merged_addresses: _,
+    donors_with_merged_address: _,
     revision: _,
     giving_revision: _,
   } = self

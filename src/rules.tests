@@ -92,7 +92,7 @@ test "only staff make entries" {
   expect broken_by(:donor, db => db.add_donor("bo", donor("Bo Berg"))) == rule
   expect broken_by(:donor, db => db.gifts.remove("first")) == rule
   expect broken_by(:donor, db => db.imports.put("file", an_import())) == rule
-  expect broken_by(:donor, db => db.merged_addresses.put("ann", "twin")) == rule
+  expect broken_by(:donor, db => db.donors_with_merged_address.put("ann", "twin")) == rule
 }
 
 test "no project is given another's title, place and date" {
@@ -236,7 +236,7 @@ test "an undo deletes all of its import's gifts, and only what that added" {
     donor_ids: ["bo", "di", "ed"],
   })
 
-  before.merged_addresses.put("ed", "twin")
+  before.donors_with_merged_address.put("ed", "twin")
   choice = each(0..6)
   broken = broken_from(before, :staff, db => {
     db.undo_import("file") catch e { panic("{e}") }

@@ -58,9 +58,9 @@ pub type State {
 
   imports: store.Table<Text, Import> = store.Table(),  // by id
 
-  // By the id of each donor who took their address from a duplicate. Each row is the duplicate's
-  // id.
-  merged_addresses: store.Table<Text, Text> = store.Table(),
+  // Marks, by id, each donor who took their address from a duplicate, so that undoing an import
+  // doesn't delete them. Each row is the duplicate's id, but only the keys are ever read.
+  donors_with_merged_address: store.Table<Text, Text> = store.Table(),
 
   // This goes up by `revision_step` with each change that could alter the drafts.
   revision: Int = 0,
@@ -69,7 +69,7 @@ pub type State {
   pub readonly giving_revision: Int = 0,
 }
 
-pub State is store.Tables
+pub State is store.Tables { donors_with_merged_address as "merged_addresses" }
 
 // Add 1 to this when a new build would make other drafts from the same rows, so that a director
 // whose screen stays open through the upgrade is stopped.

@@ -27,5 +27,5 @@ pub fn State.remove_donor(edit self, id: Str) {
   }
 
   @donors.remove(id)
-  @merged_addresses.remove(id)
+  @donors_with_merged_address.remove(id)
 }

@@ -65,7 +65,7 @@ pub fn State.undo_import(edit self, id: Str) {
     invariant @follows(old self)
 
     // Deleting this donor would take away an address that the import didn't give them.
-    if @merged_addresses.has(donor_id) { continue }
+    if @donors_with_merged_address.has(donor_id) { continue }
 
     if @gifts.count_by(it => it.donor, donor_id) == 0 and @reports.count_under(donor_id) == 0 {
       @donors.remove(donor_id)

@@ -21,7 +21,10 @@ pub fn State.merge_donors(edit self, staff: Staff, duplicate_id: Str, kept_id: S
   }
 
   @remove_donor(duplicate_id)  // This goes first, to free its address.
-  if merged.details.email != kept.details.email { @merged_addresses.put(kept_id, duplicate_id) }
+  if merged.details.email != kept.details.email {
+    @donors_with_merged_address.put(kept_id, duplicate_id)
+  }
+
   @donors.put(kept_id, Private(kept_id, merged))
 }
 
