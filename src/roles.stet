@@ -4,7 +4,7 @@ import calls
 
 pub type Role = donor | staff | director
 
-// The gap is for roles that you add later, since a saved rank can't change its meaning.
+// Accounts are saved with these numbers, so none of them can change.
 pub table Role.rank(self) -> Int {
   :donor    => 0
   :staff    => 1
