@@ -51,7 +51,7 @@
 ### Importing
 - A row is skipped if a saved gift has its reference, whoever that gift is from, and the preview shows that gift's donor.
 - Any other row with an email belongs to the donor with that address, or else to a new donor. One without belongs to the donor of that name, or else to a new donor, but it's a problem if that donor has an address or several have the name. Donors added by earlier rows count.
-- If the row could be linked to several typed gifts, the earliest entered gets its reference. A row that's added follows every rule that a typed gift does.
+- If that donor has typed gifts that the row can be linked to, the earliest entered is linked. Otherwise the row is added, and follows every rule that a typed gift does.
 - Any problem blocks the whole file. Anything that the forms would refuse is one, even in a row that would be skipped. A reference that's repeated in the file is one in each of its rows.
 - A row is a problem if it has more cells than row 1, or stops before one of the seven columns, since its cells may have slipped. Nothing is read after a misplaced quotation mark.
 - The preview saves nothing. It points out, without blocking, a skipped or linked row whose date, amount or restriction differs from the saved gift's, a row matched by address to a donor with another name, a new donor whose name another has, and an added gift's place or purpose that no project has.
